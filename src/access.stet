@@ -1,0 +1,28 @@
+// Who may see what. Handlers look inside private rows only through these functions.
+import server/http
+import server/private_rows { Reader }
+import server/saved_state { Tx }
+import ./state { State }
+import ./traveler { Traveler }
+
+// Who is asking. The field is private, so that handlers can't read a row themselves.
+pub check Viewer { reader: Reader }
+
+pub fn viewer_for(caller: http.SignedIn<Text>) -> Viewer {
+  claim result.reader.owner == caller.id
+
+  Viewer { reader: private_rows.read_as(caller.id) }
+}
+
+// Who a change is for, which a handler can't set.
+pub fn writer_for(tx: Tx) -> Viewer {
+  claim result.reader.owner == tx.user_id
+
+  Viewer { reader: private_rows.read_as(tx.user_id) }
+}
+
+// A member who has saved nothing yet has the default profile.
+pub fn own_record(state: State, viewer: Viewer) -> Traveler {
+  stored = state.travelers.get(viewer.reader.owner) else return Traveler {}
+  stored.read(viewer.reader) else panic("a traveler's row is kept under its owner's id")
+}

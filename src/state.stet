@@ -1,0 +1,37 @@
+// The stored data, and the rules that every change to it follows.
+import server/private_rows { Private }
+import server/saved_state { Tx }
+import server/store
+import ./traveler { Traveler }
+
+pub type State {
+  pub travelers: store.Table<Text, Private<Traveler>> = store.Table(),  // by member id
+}
+
+pub State is store.Tables
+
+pub const database = saved_state.Database<State>.new()
+
+pub fn State.save_traveler(edit self, tx: Tx, take own: Traveler) {
+  @travelers.put(tx.user_id, Private(tx.user_id, own))
+}
+
+// Deletes a removed member's rows. The library calls it as that member.
+pub fn State.remove_member(edit self, edit tx: Tx, _member_id: Str) {
+  State { travelers: _ } = self  // A new table won't compile until it's listed here.
+  @travelers.remove(tx.user_id)
+}
+
+pub State is saved_state.Stored {
+  keeps_members = true
+
+  fn rules(before: State, after: State, edit tx: Tx) {
+    State { travelers } = after  // A new table won't compile until it's listed here.
+
+    only_own_record = travelers.all_changes(before.travelers, (id, _, row) => {
+      id == tx.user_id and (row is none or row?.owner == tx.user_id)
+    })
+
+    tx.guard_rule("a traveler can change only her own record", only_own_record)
+  }
+}

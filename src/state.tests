@@ -1,0 +1,26 @@
+// These tests break each rule in `State.rules` on purpose. The routes never do, so nothing else
+// would notice if a rule were weakened or removed.
+
+// Returns whether the rules let `user_id` make this edit to a State that has Ann's record.
+fn is_allowed(user_id: Str, make_edit: fn(edit State)) -> Bool {
+  var before = State {}
+  before.travelers.put("ann", Private("ann", Traveler {}))
+  var after = copy before, tx = saved_state.fake_tx(user_id, Moment.epoch())
+  make_edit(edit after)
+  saved_state.run_rules(before, after, edit tx)
+  tx.broken_rule is none
+}
+
+test "a traveler can change only her own record" {
+  expect is_allowed("ann", state => state.travelers.remove("ann"))
+  expect not is_allowed("bo", state => state.travelers.remove("ann"))
+  expect not is_allowed("bo", state => state.travelers.put("cy", Private("bo", Traveler {})))
+  expect not is_allowed("bo", state => state.travelers.put("bo", Private("ann", Traveler {})))
+}
+
+test "a removed member's rows are deleted, and nobody else's are" {
+  var state = State {}, tx = saved_state.fake_tx("ann", Moment.epoch())
+  for owner in ["ann", "bo"] { state.travelers.put(owner, Private(owner, Traveler {})) }
+  state.remove_member(edit tx, "ann")
+  expect state.travelers.all().keys() == ["bo"]
+}
