@@ -1,12 +1,15 @@
-// Signing up, logging in and leaving.
+// Signing up, logging in, leaving, and who is staff.
+import error
+import json { Json }
 import server/account
 import server/http { Anyone, NoLimit, Request, Response, SignedIn }
 import server/members
 import server/verbs { Verbs }
-import ./state { database, State }
+import ./state { admin_role, database, staff_role, State }
 
 pub fn add_routes(edit router: http.Router<Text>) {
   router.write("POST /logout", log_out)
+  router.write("PUT /staff/:name", set_staff)
 
   // These hash a password, so they get a longer time limit.
   router.with(members.slow, group => {
@@ -35,4 +38,21 @@ fn log_out(caller: SignedIn<Text>, request: Request) -> Response {
 fn leave(caller: SignedIn<Text>, request: Request) -> Response {
   password = account.password_if_sent(request)
   members.delete_account(request, caller, password, database, password_grace: 600s)
+}
+
+data Appointment is Json { is_staff: Bool }
+
+fn set_staff(
+  admin: verbs.HasRole<Text, admin_role>,
+  request: Request,
+  name: Str,
+  appointment: Appointment,
+) -> Response {
+  database.write(request, admin.caller, (_, tx) => {
+    member = error.found(tx.members.by_name(name))
+    if member.role >= admin_role { fail error.conflict("an admin is always staff") }
+    role = if appointment.is_staff { staff_role } else { 0 }
+    members.set_role(edit tx, member.id, role, members.allowed_by_app(), database)
+    http.empty(204)
+  })
 }

@@ -1,28 +1,27 @@
 // These tests run the real server on a simulated network, disk and clock.
 import server/access_test { Customer }
 import server/request_search
-import server/scenarios { TestClient, anonymous, as_user, day, kill, start, wait }
+import server/scenarios { day, kill, start, wait }
+import ./scenes { log_in, sign_up }
 
-fn with_server(scenario: fn()) { scenarios.run(main, scenario) }
-
-fn sign_up(name: Str) -> TestClient {
-  as_user(name).with_login(anonymous().post("/join", "name={name}&password={name}+password", :form))
-}
-
-fn log_in(name: Str) -> TestClient {
-  as_user(name)
-    .with_login(anonymous().post("/login", "name={name}&password={name}+password", :form))
-}
+fn with_server(scenario: fn()) { scenarios.run(main, settings: scenes.settings, scenario) }
 
 fn set_up_customer(name: Str) -> Customer {
   (owner, spare) = (sign_up(name), log_in(name))
   expect owner.patch("/profile", `{"language":"de"}`).status() == 200
-  Customer { people: [owner], leavers: [(spare, spare.new_request("POST", "/logout", ""))] }
+  admin = log_in("admin")
+  expect admin.put("/stations/BN", `{"name":"Bern","walk_seconds":120}`).status() == 204
+  Customer {
+    people: [owner],
+    leavers: [(spare, spare.new_request("POST", "/logout", ""))],
+    staff: [admin],
+    staff_only: ["PUT /staff/:name", "PUT /stations/:id"],
+  }
 }
 
 test "each route keeps travelers apart" with scenarios {
   set_time_limit(5m)
-  access_test.run(with_server, set_up_customer)
+  access_test.run(with_server, set_up_customer, [:shared("GET /stations/*")])
 }
 
 test "no sequence of requests breaks a rule" (seed: request_search.Seed) with scenarios {
@@ -50,5 +49,24 @@ test "a profile keeps the fields that a change leaves out, and survives a crash"
     start([])
     expect ann.get("/profile").body
       == `{"language":"fr","pace_percent":150,"min_change_minutes":2,"threshold_minutes":5}`
+  })
+}
+
+test "a member may save a station only while the admin has made them staff" with scenarios {
+  with_server(() => {
+    (admin, sam) = (log_in("admin"), sign_up("sam"))
+    bern = `{"name":"Bern","walk_seconds":120,"walks":[{"from":"1","to":"9","seconds":300}]}`
+    expect sam.put("/stations/BN", bern).status() == 403
+
+    expect admin.put("/staff/sam", `{"is_staff":true}`).status() == 204
+    expect sam.put("/stations/BN", bern).status() == 204
+    expect sam.put("/stations/BN", `{"name":"Bern","walk_seconds":0}`).status() == 400
+    expect sam.put("/staff/sam", `{"is_staff":true}`).status() == 403
+
+    expect admin.put("/staff/admin", `{"is_staff":false}`).status() == 409
+    expect admin.put("/staff/sam", `{"is_staff":false}`).status() == 204
+    expect sam.put("/stations/BN", bern).status() == 403
+    expect sam.get("/stations/BN").body == bern
+    expect sam.get("/stations").body == `{"stations":[{"id":"BN","name":"Bern"}]}`
   })
 }

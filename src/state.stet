@@ -2,9 +2,14 @@
 import server/private_rows { Private }
 import server/saved_state { Tx }
 import server/store
+import ./timetable { Timetable }
 import ./traveler { Traveler }
 
+pub const staff_role = 1
+pub const admin_role = 2
+
 pub type State {
+  pub timetable: Timetable = Timetable {},
   pub travelers: store.Table<Text, Private<Traveler>> = store.Table(),  // by member id
 }
 
@@ -18,7 +23,7 @@ pub fn State.save_traveler(edit self, tx: Tx, take own: Traveler) {
 
 // Deletes a removed member's rows. The library calls it as that member.
 pub fn State.remove_member(edit self, edit tx: Tx, _member_id: Str) {
-  State { travelers: _ } = self  // A new table won't compile until it's listed here.
+  State { timetable: _, travelers: _ } = self  // A new table won't compile until it's listed here.
   @travelers.remove(tx.user_id)
 }
 
@@ -26,7 +31,13 @@ pub State is saved_state.Stored {
   keeps_members = true
 
   fn rules(before: State, after: State, edit tx: Tx) {
-    State { travelers } = after  // A new table won't compile until it's listed here.
+    // A new table won't compile until it's listed here.
+    State { timetable, travelers } = after
+    Timetable { stations } = timetable
+
+    is_staff = tx.role >= staff_role
+    only_staff = stations.all_changes(before.timetable.stations, (_, _, _) => is_staff)
+    tx.guard_rule("only staff change the timetable", only_staff)
 
     only_own_record = travelers.all_changes(before.travelers, (id, _, row) => {
       id == tx.user_id and (row is none or row?.owner == tx.user_id)

@@ -1,11 +1,12 @@
 // These tests break each rule in `State.rules` on purpose. The routes never do, so nothing else
 // would notice if a rule were weakened or removed.
+import ./station
 
 // Returns whether the rules let `user_id` make this edit to a State that has Ann's record.
-fn is_allowed(user_id: Str, make_edit: fn(edit State)) -> Bool {
+fn is_allowed(user_id: Str, make_edit: fn(edit State), role: Int = 0) -> Bool {
   var before = State {}
   before.travelers.put("ann", Private("ann", Traveler {}))
-  var after = copy before, tx = saved_state.fake_tx(user_id, Moment.epoch())
+  var after = copy before, tx = saved_state.fake_tx(user_id, Moment.epoch(), role)
   make_edit(edit after)
   saved_state.run_rules(before, after, edit tx)
   tx.broken_rule is none
@@ -23,4 +24,10 @@ test "a removed member's rows are deleted, and nobody else's are" {
   for owner in ["ann", "bo"] { state.travelers.put(owner, Private(owner, Traveler {})) }
   state.remove_member(edit tx, "ann")
   expect state.travelers.all().keys() == ["bo"]
+}
+
+test "only staff change the timetable" {
+  bern = station.Station { name: "Bern", walk_seconds: 60 }
+  role = each(0, 1)
+  expect is_allowed("bo", state => state.timetable.stations.put("BN", bern), role) == (role == 1)
 }

@@ -1,0 +1,23 @@
+fn with_walks(walks: [(Platform, Platform, WalkSeconds)]) -> Station {
+  Station {
+    name: "Bern",
+    walk_seconds: 300,
+    walks: walks.map(((from, to, seconds)) => Walk { from, to, seconds }),
+  }
+}
+
+test "a walk applies both ways, unless the way back is listed" {
+  bern = with_walks([("1", "2", 60), ("1", "3", 90), ("3", "1", 200)])
+  expect bern.seconds_between("1", "2") == 60 and bern.seconds_between("2", "1") == 60
+  expect bern.seconds_between("1", "3") == 90 and bern.seconds_between("3", "1") == 200
+}
+
+test "a walk that isn't listed takes the station's own time" {
+  bern = with_walks([("1", "2", 60)])
+  expect bern.seconds_between("2", "3") == 300 and bern.seconds_between("1", "1") == 300
+}
+
+test "a walk that's listed twice takes the longer time" {
+  expect with_walks([("1", "2", 60), ("1", "2", 90)]).seconds_between("1", "2") == 90
+  expect with_walks([("1", "2", 90), ("1", "2", 60)]).seconds_between("1", "2") == 90
+}
