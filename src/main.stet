@@ -15,6 +15,7 @@ import ./accounts
 import ./profiles
 import ./state { admin_role, database, staff_role }
 import ./stations
+import ./trains
 
 // A traveler's record can only be opened by these functions, each of which claims whom it lets in.
 claim never uses private_rows.read_as except [access.viewer_for, access.writer_for]
@@ -23,6 +24,7 @@ fn add_routes(edit router: http.Router<Text>) {
   accounts.add_routes(edit router)
   profiles.add_routes(edit router)
   stations.add_routes(edit router)
+  trains.add_routes(edit router)
   router.health("/healthz", () => true)
 }
 

@@ -2,26 +2,29 @@
 import server/access_test { Customer }
 import server/request_search
 import server/scenarios { day, kill, start, wait }
-import ./scenes { log_in, sign_up }
+import ./sample
+import ./scenes { log_in, sign_up, supply_railway }
 
 fn with_server(scenario: fn()) { scenarios.run(main, settings: scenes.settings, scenario) }
 
 fn set_up_customer(name: Str) -> Customer {
   (owner, spare) = (sign_up(name), log_in(name))
   expect owner.patch("/profile", `{"language":"de"}`).status() == 200
-  admin = log_in("admin")
-  expect admin.put("/stations/BN", `{"name":"Bern","walk_seconds":120}`).status() == 204
+  admin = supply_railway()
   Customer {
     people: [owner],
     leavers: [(spare, spare.new_request("POST", "/logout", ""))],
     staff: [admin],
-    staff_only: ["PUT /staff/:name", "PUT /stations/:id"],
+    staff_only: ["PUT /staff/:name", "PUT /stations/:id", "PUT DELETE /trains/:id"],
   }
 }
 
 test "each route keeps travelers apart" with scenarios {
   set_time_limit(5m)
-  access_test.run(with_server, set_up_customer, [:shared("GET /stations/*")])
+  access_test.run(with_server, set_up_customer, [
+    :shared("GET /stations/*"),
+    :shared("GET /trains/:id"),
+  ])
 }
 
 test "no sequence of requests breaks a rule" (seed: request_search.Seed) with scenarios {
@@ -68,5 +71,44 @@ test "a member may save a station only while the admin has made them staff" with
     expect sam.put("/stations/BN", bern).status() == 403
     expect sam.get("/stations/BN").body == bern
     expect sam.get("/stations").body == `{"stations":[{"id":"BN","name":"Bern"}]}`
+  })
+}
+
+test "a station lists each section that leaves within the hour" with scenarios {
+  with_server(() => {
+    (admin, ann) = (supply_railway(), sign_up("ann"))
+    expect ann.get("/stations/bern/departures").int_at("departures.size") == 0
+
+    wait(1h)
+    board = ann.get("/stations/bern/departures")
+    expect board.int_at("departures.size") == 2
+    expect board.text_at("departures.0.to") == "brig"
+    expect board.text_at("departures.1.to") == "zweisimmen"
+
+    expect admin.delete("/trains/RE1").status() == 204
+    expect ann.get("/trains/RE1").status() == 404
+    expect ann.get("/stations/bern/departures").int_at("departures.size") == 0
+  })
+}
+
+test "a train that couldn't run is refused" with scenarios {
+  with_server(() => {
+    admin = supply_railway()
+    valid = scenes.train_json(
+      sample.train_of("S2", "A=bern 1 10:00, thun 1 10:20; B=bern 1 10:00, spiez 1 10:30")
+    )
+    mistakes = [
+      ("thun", "paris"),
+      ("thun", "bern"),
+      ("10:20:00", "09:20:00"),
+      ("10:20:00", "10:20:30"),
+      ("2027", "9999"),
+      (`"B"`, `"A"`),
+    ]
+    for (right, wrong) in mistakes {
+      expect admin.put("/trains/S2", valid.replace(right, wrong)).status() == 400
+    }
+
+    expect admin.put("/trains/S2", valid).status() == 204
   })
 }

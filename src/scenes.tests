@@ -1,5 +1,8 @@
 // Steps that the server's tests share.
+import json { Json }
 import server/scenarios { TestClient, anonymous, as_user }
+import ./sample
+import ./train { Train }
 
 pub const settings: List<Text> = ["ADMIN_NAME=admin", "ADMIN_PASSWORD=admin password"]
 
@@ -10,4 +13,36 @@ pub fn sign_up(name: Str) -> TestClient {
 pub fn log_in(name: Str) -> TestClient {
   as_user(name)
     .with_login(anonymous().post("/login", "name={name}&password={name}+password", :form))
+}
+
+data SentStop { station: Text, platform: Text, arrival: Moment, departure: Moment }
+data SentSection { name: Text, stops: List<SentStop> }
+data SentTrain is Json { name: Text, sections: List<SentSection> }
+
+pub fn train_json(run: Train) -> Text {
+  sections = run.sections.map(section => SentSection {
+    name: section.name,
+    stops: section.stops.map(stop => SentStop {
+      station: stop.station,
+      platform: stop.platform,
+      arrival: stop.arrival,
+      departure: stop.departure,
+    }),
+  })
+
+  json.encode(SentTrain { name: run.name, sections })
+}
+
+// Supplies the sample railway, and returns the admin who did.
+pub fn supply_railway() -> TestClient {
+  (admin, railway) = (log_in("admin"), sample.railway())
+  for (id, place) in railway.stations.all().to_list() {
+    expect admin.put("/stations/{id}", json.encode(place)).status() == 204
+  }
+
+  for (id, run) in railway.trains.all().to_list() {
+    expect admin.put("/trains/{id}", train_json(run)).status() == 204
+  }
+
+  admin
 }

@@ -33,11 +33,22 @@ pub State is saved_state.Stored {
   fn rules(before: State, after: State, edit tx: Tx) {
     // A new table won't compile until it's listed here.
     State { timetable, travelers } = after
-    Timetable { stations } = timetable
+    Timetable { stations, trains } = timetable
 
     is_staff = tx.role >= staff_role
     only_staff = stations.all_changes(before.timetable.stations, (_, _, _) => is_staff)
+      and trains.all_changes(before.timetable.trains, (_, _, _) => is_staff)
     tx.guard_rule("only staff change the timetable", only_staff)
+
+    // Trains and journeys refer to stations, and look them up without a fallback.
+    stations_stay = stations.all_changes(before.timetable.stations, (_, _, row) => row is not none)
+    tx.guard_rule("a station is never removed", stations_stay)
+
+    known_stations = trains.all_changes(before.timetable.trains, (_, _, row) => {
+      if row is some(run) { timetable.has_stations_of(run) } else { true }
+    })
+
+    tx.guard_rule("a train calls only at known stations", known_stations)
 
     only_own_record = travelers.all_changes(before.travelers, (id, _, row) => {
       id == tx.user_id and (row is none or row?.owner == tx.user_id)

@@ -1,10 +1,12 @@
 // These tests break each rule in `State.rules` on purpose. The routes never do, so nothing else
 // would notice if a rule were weakened or removed.
+import ./sample
 import ./station
 
-// Returns whether the rules let `user_id` make this edit to a State that has Ann's record.
+// Returns whether the rules let `user_id` make this edit to a State that has Ann's record and
+// the sample railway.
 fn is_allowed(user_id: Str, make_edit: fn(edit State), role: Int = 0) -> Bool {
-  var before = State {}
+  var before = State { timetable: sample.railway() }
   before.travelers.put("ann", Private("ann", Traveler {}))
   var after = copy before, tx = saved_state.fake_tx(user_id, Moment.epoch(), role)
   make_edit(edit after)
@@ -30,4 +32,11 @@ test "only staff change the timetable" {
   bern = station.Station { name: "Bern", walk_seconds: 60 }
   role = each(0, 1)
   expect is_allowed("bo", state => state.timetable.stations.put("BN", bern), role) == (role == 1)
+  expect is_allowed("bo", state => state.timetable.trains.remove("IC1"), role) == (role == 1)
+}
+
+test "a train's stations always exist" {
+  to_paris = sample.train_of("TGV", "A=bern 1 10:00, paris 1 14:00")
+  expect not is_allowed("bo", state => state.timetable.trains.put("TGV", to_paris), staff_role)
+  expect not is_allowed("bo", state => state.timetable.stations.remove("bern"), staff_role)
 }

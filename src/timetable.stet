@@ -1,7 +1,31 @@
 // The railway as staff have described it. Anyone who is signed in may read all of it.
 import server/store
 import ./station { Station }
+import ./train { Train }
 
-pub type Timetable { pub stations: store.Table<Text, Station> = store.Table() }
+data TrainIndexes { hour: store.Index<Moment> }
+
+// A train is found by the start of each hour in which it leaves a stop.
+TrainIndexes is store.Indexes<Text, Train> {
+  fn add_keys(edit self, _id: Text, train: Train) {
+    for section in train.sections {
+      for stop in section.stops { @hour.add(stop.departure.round_down(1h)) }
+    }
+  }
+}
+
+pub type Timetable {
+  pub stations: store.Table<Text, Station> = store.Table(),
+  pub trains: store.Table<Text, Train, store.InMemory, TrainIndexes> = store.Table(),
+}
 
 pub Timetable is store.Tables
+
+// The trains that leave any stop in the hour that starts at `hour`, with their ids.
+pub fn Timetable.trains_in_hour(self, hour: Moment) -> List<(Text, Train)> {
+  @trains.all_with_key(it => it.hour, hour).to_list()
+}
+
+pub fn Timetable.has_stations_of(self, train: Train) -> Bool {
+  train.sections.all(section => section.stops.all(stop => @stations.has(stop.station)))
+}

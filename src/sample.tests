@@ -1,0 +1,73 @@
+// A small railway for tests, and a short way to write its trains.
+import time
+import ./station { Station, Walk }
+import ./timetable { Timetable }
+import ./train { Section, Stop, Train }
+
+// A time such as "10:04" on the day that scenes run, in UTC. Swiss clocks are an hour ahead.
+pub fn at(clock: Str) -> Moment {
+  seconds = if clock.size == 5 { ":00" } else { "" }
+  time.parse("2027-03-01T{clock}{seconds}Z") else panic("that isn't a time")
+}
+
+// Reads a stop such as "bern 4 10:00 10:04". The departure may be left out.
+fn stop_of(line: Str) -> Stop {
+  words = line.words().list()
+  (arrival, departure) = (at(words[2]), at(words[words.size - 1]))
+  Stop {
+    station: words[0],
+    platform: words[1],
+    planned_arrival: arrival,
+    planned_departure: departure,
+    arrival,
+    departure,
+  }
+}
+
+// Reads sections such as "A=bern 4 10:00, thun 1 10:20", with a semicolon between them.
+pub fn train_of(name: Str, sections: Str) -> Train {
+  Train {
+    name,
+    sections: sections.split(';').map(line => {
+      (section, stops) = line.trim().cut('=')
+      Section { name: section, stops: (stops else "").split(',').map(stop => stop_of(stop)) }
+    }),
+  }
+}
+
+// Any walk takes two minutes, apart from those listed in Bern.
+pub fn with_trains(trains: [(Str, Str)]) -> Timetable {
+  var railway = Timetable {}
+  for name in ["Zurich", "Olten", "Bern", "Thun", "Spiez", "Brig", "Zweisimmen"] {
+    walks: List<Walk> = if name == "Bern" {
+      [Walk { from: "4", to: "9", seconds: 300 }]
+    } else {
+      []
+    }
+
+    railway.stations.put(name.lower_ascii(), Station { name, walk_seconds: 120, walks })
+  }
+
+  for (id, sections) in trains { railway.trains.put(id, train_of(id, sections)) }
+
+  railway
+}
+
+// IC1 meets RE1 in Bern with six minutes for a walk of five. RE1 and RE2 divide in Spiez. S1 is
+// another way to Thun and Spiez, from Olten.
+pub fn railway() -> Timetable {
+  with_trains([
+    ("IC1", "A=zurich 31 09:30, olten 7 10:00 10:02, bern 4 10:30"),
+    ("S1", "A=olten 8 10:10, thun 2 11:10 11:11, spiez 2 11:20 11:21, zweisimmen 1 11:55"),
+    (
+      "RE1",
+      "front=bern 9 10:36, thun 1 10:55 10:56, spiez 3 11:05 11:09, brig 1 12:00;"
+        + "rear=bern 9 10:36, thun 1 10:55 10:56, spiez 3 11:05 11:12, zweisimmen 1 11:45",
+    ),
+    (
+      "RE2",
+      "front=bern 9 11:36, thun 1 11:55 11:56, spiez 3 12:05 12:09, brig 1 13:00;"
+        + "rear=bern 9 11:36, thun 1 11:55 11:56, spiez 3 12:05 12:12, zweisimmen 1 12:45",
+    ),
+  ])
+}

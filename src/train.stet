@@ -1,0 +1,39 @@
+// One dated run of a train. Each section has its own stops, which is how a train divides.
+import json { Json }
+import ./station { Id, Name, Platform }
+
+// As it's shown to travelers, such as "A" or "1-4".
+pub type SectionName = Text where 1 <= it.size <= 32
+
+// `arrival` and `departure` are what's expected now, which is all that a plan looks at.
+pub data Stop {
+  station: Id,
+  platform: Platform,
+  planned_arrival: Moment,
+  planned_departure: Moment,
+  arrival: Moment,
+  departure: Moment,
+  may_board: Bool = true,
+  may_alight: Bool = true,
+}
+
+pub fn Stop.lets_on(self) -> Bool { @may_board }
+pub fn Stop.lets_off(self) -> Bool { @may_alight }
+
+pub data Section { name: SectionName, stops: List<Stop> } where runs_forward(stops)
+
+pub data Train is Json { name: Name, sections: List<Section> }
+
+pub fn runs_forward(stops: [Stop]) -> Bool {
+  stops.all(stop => stop.arrival <= stop.departure)
+    and every i in 1..stops.size { stops[i - 1].departure <= stops[i].arrival }
+}
+
+// A section calls at a station at most once, so the station identifies the stop.
+pub fn Section.find_stop(self, station: Str) -> Size? {
+  @stops.find_where(stop => stop.station == station)
+}
+
+pub fn Train.section(self, name: Str) -> read Section? {
+  @sections.first_where(section => section.name == name)
+}
