@@ -13,6 +13,7 @@ import server/saved_state
 import ./access
 import ./accounts
 import ./profiles
+import ./reports
 import ./state { admin_role, database, staff_role }
 import ./stations
 import ./trains
@@ -25,6 +26,7 @@ fn add_routes(edit router: http.Router<Text>) {
   profiles.add_routes(edit router)
   stations.add_routes(edit router)
   trains.add_routes(edit router)
+  reports.add_routes(edit router)
   router.health("/healthz", () => true)
 }
 

@@ -1,4 +1,5 @@
 // These tests run the real server on a simulated network, disk and clock.
+import tasks
 import server/access_test { Customer }
 import server/request_search
 import server/scenarios { day, kill, start, wait }
@@ -11,11 +12,20 @@ fn set_up_customer(name: Str) -> Customer {
   (owner, spare) = (sign_up(name), log_in(name))
   expect owner.patch("/profile", `{"language":"de"}`).status() == 200
   admin = supply_railway()
+  reports = [
+    ("delays", `{"station":"thun","section":"rear","minutes":1,"departure_only":true}`),
+    ("platforms", `{"station":"thun","section":"rear","platform":"5"}`),
+    ("cancellations", `{"station":"thun","section":"rear","onward":true,"is_canceled":false}`),
+  ]
+  for (kind, body) in reports {
+    expect admin.post("/trains/RE2/{kind}", body).status() == 204
+  }
+
   Customer {
     people: [owner],
     leavers: [(spare, spare.new_request("POST", "/logout", ""))],
     staff: [admin],
-    staff_only: ["PUT /staff/:name", "PUT /stations/:id", "PUT DELETE /trains/:id"],
+    staff_only: ["PUT /staff/:name", "PUT /stations/:id", "POST PUT DELETE /trains/*"],
   }
 }
 
@@ -110,5 +120,27 @@ test "a train that couldn't run is refused" with scenarios {
     }
 
     expect admin.put("/trains/S2", valid).status() == 204
+  })
+}
+
+test "reports that are sent at the same time all take effect" with scenarios {
+  with_server(() => {
+    admin = supply_railway()
+    reports = [
+      ("delays", `{"station":"olten","minutes":5}`),
+      ("platforms", `{"station":"bern","platform":"8"}`),
+      ("cancellations", `{"station":"olten"}`),
+    ]
+    statuses = simulate(only: [], () => {
+      tasks.map(reports, ((kind, body)) => admin.post("/trains/IC1/{kind}", body).status())
+    })
+
+    expect statuses == [204, 204, 204]
+
+    run = admin.get("/trains/IC1")
+    expect run.text_at("sections.0.stops.2.arrival") == "2027-03-01T10:35:00.000Z"
+    expect run.text_at("sections.0.stops.2.platform") == "8"
+    expect run.json_at("sections.0.stops.1.is_canceled") == "true"
+    expect admin.post("/trains/IC1/delays", `{"station":"brig","minutes":5}`).status() == 409
   })
 }

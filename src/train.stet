@@ -15,10 +15,11 @@ pub data Stop {
   departure: Moment,
   may_board: Bool = true,
   may_alight: Bool = true,
+  is_canceled: Bool = false,
 }
 
-pub fn Stop.lets_on(self) -> Bool { @may_board }
-pub fn Stop.lets_off(self) -> Bool { @may_alight }
+pub fn Stop.lets_on(self) -> Bool { @may_board and not @is_canceled }
+pub fn Stop.lets_off(self) -> Bool { @may_alight and not @is_canceled }
 
 pub data Section { name: SectionName, stops: List<Stop> } where runs_forward(stops)
 

@@ -1,0 +1,51 @@
+// What staff report about a train as it runs.
+import ./station { Platform }
+import ./train { Section, Stop, Train }
+import ./walking { Minutes }
+
+pub type Report =
+  // A delay is counted from the timetable, and holds for the rest of the run.
+  | arrives_late(Minutes)
+  | leaves_late(Minutes)
+  | moves_to(Platform)
+  | cancels(is_canceled: Bool, onward: Bool)
+
+pub type ReportError = no_such_stop | times_go_backward
+
+// Applies a report to the named section, or else to every section that calls at the station.
+pub fn with_report(run: Train, station: Str, only_section: Text?, report: Report) -> Train {
+  var sections = List<Section>(), is_found = false
+  for section in run.sections {
+    is_meant = only_section is none or only_section == section.name
+    if is_meant and section.find_stop(station) is some(at) {
+      stops = reported_stops(section.stops, at, report)
+      if not train.runs_forward(stops) { fail ReportError.times_go_backward }
+      sections.push(Section { name: section.name, stops })
+      is_found = true
+    } else {
+      sections.push(section)
+    }
+  }
+
+  if not is_found { fail ReportError.no_such_stop }
+  Train { name: run.name, sections }
+}
+
+fn reported_stops(take stops: List<Stop>, at: Size, report: Report) -> List<Stop> {
+  for i in at..stops.size {
+    edit stop = stops[i]
+    match report {
+      :arrives_late(minutes) | :leaves_late(minutes) => {
+        if i > at or report is :arrives_late(_) {
+          stop.arrival = stop.planned_arrival + 1m * minutes
+        }
+
+        stop.departure = stop.planned_departure + 1m * minutes
+      }
+      :moves_to(platform) => if i == at { stop.platform = platform }
+      :cancels(is_canceled, onward) => if i == at or onward { stop.is_canceled = is_canceled }
+    }
+  }
+
+  stops
+}
