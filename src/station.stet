@@ -37,3 +37,13 @@ fn Station.listed(self, from: Str, to: Str) -> WalkSeconds? {
 
   longest
 }
+
+// The time to allow someone who could be anywhere in the station.
+pub fn Station.longest_walk_to(self, platform: Str) -> WalkSeconds {
+  var longest = @walk_seconds
+  for walk in @walks {
+    if walk.from == platform or walk.to == platform { longest = max(longest, walk.seconds) }
+  }
+
+  longest
+}

@@ -1,0 +1,94 @@
+// Where a traveler last said that she was, and which trains she can catch or leave from there.
+import ./station { Platform, Station, WalkSeconds }
+import ./train { Section, Stop }
+import ./walking { Walker }
+
+pub type Position = aboard(Aboard) | walking(Walking) | waiting(Waiting) | arrived(Moment)
+
+pub data Aboard { train: Text, section: Text, boarded_at: Text }
+
+// She is somewhere among the platforms in `near`, or anywhere in the station if that's empty.
+// Since `since` she has been on her way to `to`, or has been free to go if there's none.
+pub data Walking { station: Text, near: List<Platform> = [], to: Platform? = none, since: Moment }
+
+pub data Waiting { station: Text, platform: Platform }
+
+// Sends her to a platform. If she was going to another, she may be at either end of that walk.
+pub fn Walking.sent_to(self, platform: Platform, now: Moment) -> Walking {
+  if @to == platform { return self }
+  var near = copy @near
+  if @to is some(abandoned) and not near.is_empty() { near.push_unique(abandoned) }
+  Walking { station: @station, near, to: platform, since: max(@since, now) }
+}
+
+// The longest walk that she may have ahead of her.
+pub fn Walking.seconds_to(self, place: Station, platform: Str) -> WalkSeconds {
+  claim every from in @near { result >= place.seconds_between(from, platform) }
+
+  @near.map(from => place.seconds_between(from, platform)).max()
+    else place.longest_walk_to(platform)
+}
+
+// All that decides which plans she can follow, apart from the timetable.
+pub data Situation { position: Position, destination: Text, walker: Walker, now: Moment }
+
+// A new plan is timed to the second. One that she's already following is timed to the minute, as
+// the timetable is, or a change that just fits would be lost in the seconds of stepping off.
+pub fn Situation.to_the_minute(self) -> Situation {
+  var rounded = Situation { ..self, now: @now.round_down(1m) }
+  if edit rounded.position is :walking(walk) { walk.since = walk.since.round_down(1m) }
+  rounded
+}
+
+// Whether she can be at this stop's platform in time, without taking another train first. `place`
+// is the stop's station.
+pub fn Situation.can_catch(self, place: Station, stop: Stop) -> Bool {
+  claim if result { stop.departure >= @now }
+  claim if result and @position is :waiting(wait) and wait.platform != stop.platform {
+    walking.is_enough(
+      @walker,
+      place.seconds_between(wait.platform, stop.platform),
+      @now,
+      stop.departure,
+    )
+  }
+
+  claim if result and @position is :walking(walk) {
+    set_off = if walk.to == stop.platform { walk.since } else { max(walk.since, @now) }
+    every from in walk.near {
+      walking.is_enough(
+        @walker,
+        place.seconds_between(from, stop.platform),
+        set_off,
+        stop.departure,
+      )
+    }
+  }
+
+  if stop.departure < @now { return false }
+  match @position {
+    :aboard(_) | :arrived(_) => false
+    :waiting(wait) => {
+      if wait.station != stop.station { return false }
+      seconds = place.seconds_between(wait.platform, stop.platform)
+      wait.platform == stop.platform or @walker.has_time(seconds, @now, stop.departure)
+    }
+    :walking(walk) => {
+      if walk.station != stop.station { return false }
+      sent = walk.sent_to(stop.platform, @now)
+      @walker.has_time(sent.seconds_to(place, stop.platform), sent.since, stop.departure)
+    }
+  }
+}
+
+// When she can step off at stop `at` of the section that she boarded at stop `boarded`, if she
+// still can. A section whose later stops are all canceled stays where it is.
+pub fn exit_time(section: Section, boarded: Size, at: Size, now: Moment) -> Moment? {
+  require at < section.stops.size
+
+  stop = section.stops[at]
+  has_left = stop.departure < now and section.stops[at + 1..].any(later => not later.is_canceled)
+  if at < boarded or has_left { return none }
+  if at == boarded { return now }
+  if stop.lets_off() { max(stop.arrival, now) } else { none }
+}
