@@ -1,8 +1,12 @@
 // A small railway for tests, and a short way to write its trains.
 import time
+import ./itinerary { Leg }
+import ./position { Aboard, Position, Situation, Waiting }
+import ./running { Report }
 import ./station { Station, Walk }
 import ./timetable { Timetable }
 import ./train { Section, Stop, Train }
+import ./walking { Pace, Walker }
 
 // A time such as "10:04" on the day that scenes run, in UTC. Swiss clocks are an hour ahead.
 pub fn at(clock: Str) -> Moment {
@@ -70,4 +74,27 @@ pub fn railway() -> Timetable {
         + "rear=bern 9 11:36, thun 1 11:55 11:56, spiez 3 12:05 12:12, zweisimmen 1 12:45",
     ),
   ])
+}
+
+pub fn report(edit timetable: Timetable, id: Str, station: Str, news: Report) {
+  run = timetable.trains.get(id) else panic("there's no such train")
+  timetable.trains.put(id, running.with_report(run, station, none, news))
+}
+
+// Reads legs such as "IC1 A zurich bern, RE1 front bern brig".
+pub fn legs(text: Str) -> List<Leg> {
+  text.split(',').map(leg => {
+    words = leg.words().list()
+    Leg { train: words[0], section: words[1], from: words[2], to: words[3] }
+  })
+}
+
+pub fn aboard(train: Str, section: Str, boarded_at: Str) -> Position {
+  :aboard(Aboard { train, section, boarded_at })
+}
+
+pub fn waiting(station: Str, platform: Str) -> Position { :waiting(Waiting { station, platform }) }
+
+pub fn situation(position: Position, now: Str, destination: Str, pace: Pace = 100) -> Situation {
+  Situation { position, destination, walker: Walker { pace, min_minutes: 2 }, now: at(now) }
 }

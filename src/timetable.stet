@@ -29,3 +29,8 @@ pub fn Timetable.trains_in_hour(self, hour: Moment) -> List<(Text, Train)> {
 pub fn Timetable.has_stations_of(self, train: Train) -> Bool {
   train.sections.all(section => section.stops.all(stop => @stations.has(stop.station)))
 }
+
+// For an id that was checked when it was saved.
+pub fn Timetable.station(self, id: Str) -> Station {
+  @stations.get(id) else panic("a station is never removed")
+}

@@ -1,0 +1,130 @@
+// The check that every plan passes before a traveler hears of it. The search only proposes.
+import ./position { Situation }
+import ./station { Station }
+import ./timetable { Timetable }
+import ./train { Section, Stop }
+import ./walking
+
+// A ride as a plan saves it. It has no times or platforms, so it follows the staff's reports.
+pub data Leg { train: Text, section: Text, from: Text, to: Text }
+
+// A leg as the timetable has it now. `place` is the station where it starts.
+pub data Ride { train: Text, name: Text, section: Section, from: Size, to: Size, place: Station }
+  where from <= to < section.stops.size
+
+pub fn Ride.start(self) -> read Stop { @section.stops[@from] }
+pub fn Ride.end(self) -> read Stop { @section.stops[@to] }
+
+pub fn Ride.leg(self) -> Leg {
+  Leg { train: @train, section: @section.name, from: @start().station, to: @end().station }
+}
+
+fn look_up(timetable: Timetable, leg: Leg) -> Ride? {
+  run = try timetable.trains.get(leg.train)
+  section = try run.section(leg.section)
+  (from, to) = (try section.find_stop(leg.from), try section.find_stop(leg.to))
+  if to < from { return none }
+  Ride { train: leg.train, name: run.name, section, from, to, place: timetable.station(leg.from) }
+}
+
+// Rides that she can really make, from where she is to her destination. She's off the first of
+// them at `first_exit`.
+pub type Itinerary {
+  pub readonly situation: Situation,
+  pub readonly rides: List<Ride>,
+  pub readonly first_exit: Moment,
+}
+  claim @rides.size > 0 and @rides[@rides.size - 1].end().station == @situation.destination
+  claim starts_where_she_is(@situation, @rides[0], @first_exit)
+  claim every i in 1..@rides.size {
+    off = if i == 1 { @first_exit } else { @rides[i - 1].end().arrival }
+    allows_change(@situation.walker, @rides[i - 1].end(), off, @rides[i])
+  }
+
+// If she's aboard, the first ride is in her own section, to a stop that it hasn't left and where
+// she can get off. Otherwise she can reach it in time.
+spec fn starts_where_she_is(situation: Situation, ride: Ride, off: Moment) -> Bool {
+  end = ride.end()
+  if situation.position is :aboard(seat) {
+    is_her_section = ride.train == seat.train and ride.section.name == seat.section
+    is_last_stop = every later in ride.section.stops[ride.to + 1..] { later.is_canceled }
+    is_still_there = situation.now <= end.departure or is_last_stop
+    doors_open = end.may_alight and not end.is_canceled and off >= end.arrival
+    is_her_section
+      and is_still_there
+      and off >= situation.now
+      and (doors_open or end.station == seat.boarded_at)
+  } else {
+    situation.can_catch(ride.place, ride.start()) and is_open(ride) and off == end.arrival
+  }
+}
+
+spec fn allows_change(walker: walking.Walker, left: Stop, off: Moment, next: Ride) -> Bool {
+  start = next.start()
+  seconds = next.place.seconds_between(left.platform, start.platform)
+  left.station == start.station
+    and is_open(next)
+    and walking.is_enough(walker, seconds, off, start.departure)
+}
+
+spec fn is_open(ride: Ride) -> Bool {
+  (start, end) = (ride.start(), ride.end())
+  ride.from < ride.to
+    and start.may_board
+    and end.may_alight
+    and not start.is_canceled
+    and not end.is_canceled
+}
+
+// Returns none if she can't follow these legs, as the trains are running now.
+pub fn check(timetable: Timetable, situation: Situation, legs: [Leg]) -> Itinerary? {
+  var rides = List<Ride>()
+  for leg in legs { rides.push(try look_up(timetable, leg)) }
+
+  check_rides(situation, rides)
+}
+
+fn check_rides(situation: Situation, take rides: List<Ride>) -> Itinerary? {
+  claim if result is some(checked) { checked.situation == situation and checked.rides == rides }
+
+  if (try rides.last()).end().station != situation.destination { return none }
+  first_exit = try end_of_first_ride(situation, rides[0])
+  for i in 1..rides.size {
+    off = if i == 1 { first_exit } else { rides[i - 1].end().arrival }
+    if not can_change(situation.walker, rides[i - 1].end(), off, rides[i]) { return none }
+  }
+
+  Itinerary { situation, rides, first_exit }
+}
+
+fn end_of_first_ride(situation: Situation, ride: Ride) -> Moment? {
+  claim if result is some(off) { starts_where_she_is(situation, ride, off) }
+
+  if situation.position is :aboard(seat) {
+    if (ride.train, ride.section.name) != (seat.train, seat.section) { return none }
+    if ride.start().station != seat.boarded_at { return none }
+    return position.exit_time(ride.section, ride.from, ride.to, situation.now)
+  }
+
+  can_board = ride.takes_passengers() and situation.can_catch(ride.place, ride.start())
+  if can_board { ride.end().arrival } else { none }
+}
+
+fn can_change(walker: walking.Walker, left: Stop, off: Moment, next: Ride) -> Bool {
+  claim result == allows_change(walker, left, off, next)
+
+  start = next.start()
+  if start.station != left.station or not next.takes_passengers() { return false }
+  walker.has_time(next.place.seconds_between(left.platform, start.platform), off, start.departure)
+}
+
+fn Ride.takes_passengers(self) -> Bool { @from < @to and @start().lets_on() and @end().lets_off() }
+
+pub fn Itinerary.legs(self) -> List<Leg> { @rides.map(ride => ride.leg()) }
+
+// When she's off the ride at this position.
+pub fn Itinerary.exit_time(self, ride: Size) -> Moment {
+  if ride == 0 { @first_exit } else { @rides[ride].end().arrival }
+}
+
+pub fn Itinerary.arrival(self) -> Moment { @exit_time(@rides.size - 1) }
