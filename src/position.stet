@@ -40,10 +40,19 @@ pub fn Situation.to_the_minute(self) -> Situation {
   rounded
 }
 
+// Whether she's in this station, and not on a train.
+pub fn Situation.is_in(self, station: Str) -> Bool {
+  match @position {
+    :walking(walk) => walk.station == station
+    :waiting(wait) => wait.station == station
+    :aboard(_) | :arrived(_) => false
+  }
+}
+
 // Whether she can be at this stop's platform in time, without taking another train first. `place`
 // is the stop's station.
 pub fn Situation.can_catch(self, place: Station, stop: Stop) -> Bool {
-  claim if result { stop.departure >= @now }
+  claim if result { stop.departure >= @now and @is_in(stop.station) }
   claim if result and @position is :waiting(wait) and wait.platform != stop.platform {
     walking.is_enough(
       @walker,
@@ -65,16 +74,14 @@ pub fn Situation.can_catch(self, place: Station, stop: Stop) -> Bool {
     }
   }
 
-  if stop.departure < @now { return false }
+  if stop.departure < @now or not @is_in(stop.station) { return false }
   match @position {
     :aboard(_) | :arrived(_) => false
     :waiting(wait) => {
-      if wait.station != stop.station { return false }
       seconds = place.seconds_between(wait.platform, stop.platform)
       wait.platform == stop.platform or @walker.has_time(seconds, @now, stop.departure)
     }
     :walking(walk) => {
-      if walk.station != stop.station { return false }
       sent = walk.sent_to(stop.platform, @now)
       @walker.has_time(sent.seconds_to(place, stop.platform), sent.since, stop.departure)
     }

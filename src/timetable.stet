@@ -21,9 +21,14 @@ pub type Timetable {
 
 pub Timetable is store.Tables
 
-// The trains that leave any stop in the hour that starts at `hour`, with their ids.
-pub fn Timetable.trains_in_hour(self, hour: Moment) -> List<(Text, Train)> {
-  @trains.all_with_key(it => it.hour, hour).to_list()
+// The ids of the trains that leave any stop in the hour that starts at `hour`.
+pub fn Timetable.trains_in_hour(self, hour: Moment) -> List<Text> {
+  @trains.all_with_key(it => it.hour, hour).keys()
+}
+
+// For an id that `trains_in_hour` returned.
+pub fn Timetable.train(self, id: Str) -> Train {
+  @trains.get(id) else panic("an index lists only rows that exist")
 }
 
 pub fn Timetable.has_stations_of(self, train: Train) -> Bool {

@@ -98,7 +98,8 @@ fn list_departures(_: SignedIn<Text>, request: Request, id: Id) -> Departures {
     var departures = List<Departure>()
     for offset in -1..=1 {
       hour = now.round_down(1h) + 1h * offset
-      for (train_id, run) in state.timetable.trains_in_hour(hour) {
+      for train_id in state.timetable.trains_in_hour(hour) {
+        run = state.timetable.train(train_id)
         for section in run.sections {
           at = section.find_stop(id) else continue
           (stop, last) = (section.stops[at], section.stops.size - 1)

@@ -1,0 +1,148 @@
+// Finds the earliest arrival, and among those the one with the fewest rides. It goes through the
+// departures once, in order of time, noting which trips she could be on and where she could get
+// off.
+import ./itinerary { Itinerary, Leg }
+import ./network { Hop, Network }
+import ./position { Aboard, Situation }
+import ./station { Station }
+import ./train { Stop }
+
+// The way onto a trip that takes the fewest rides so far. `after` is a position in `Search.exits`.
+data Boarding { stop: Size, rides: Int, after: Size? }
+
+// A way to get off a train, at the end of `leg`.
+data Exit { leg: Leg, platform: Text, time: Moment, rides: Int, after: Size? }
+
+// A station that she can get to, and the positions in `Search.exits` of the ways there.
+data Reached { place: Station, exits: List<Size> = [] }
+
+type Search {
+  situation: Situation,
+  boardings: List<Boarding?> = [],  // by trip
+  exits: List<Exit> = [],
+  reached: Map<Text, Reached> = Map(),
+  best: Size? = none,
+}
+
+// Returns none if the network has no way to her destination.
+pub fn best_itinerary(edit trains: Network, situation: Situation) -> Itinerary? {
+  legs = try propose(edit trains, situation)
+  itinerary.check(trains.timetable, situation, legs)
+    else panic("the search proposed a plan that she can't follow")
+}
+
+fn propose(edit trains: Network, situation: Situation) -> List<Leg>? {
+  var search = Search { situation }
+  match situation.position {
+    :aboard(seat) => search.add_own_exits(trains, seat)
+    :walking(walk) => search.reached[walk.station] = Reached {
+      place: trains.timetable.station(walk.station),
+    }
+    :waiting(wait) => search.reached[wait.station] = Reached {
+      place: trains.timetable.station(wait.station),
+    }
+    :arrived(_) => return none
+  }
+
+  for hour in max(trains.hour_of(situation.now), 0)..network.hours_ahead {
+    trains.load_through(hour)
+    search.boardings.grow_to(trains.trips.size, none)
+    for hop in trains.hops_by_hour[hour] {
+      if search.best is some(best) and search.exits[best].time < hop.departure {
+        return search.legs_to(best)
+      }
+
+      search.follow(trains, hop)
+    }
+  }
+
+  search.legs_to(try search.best)
+}
+
+// Staff may have removed her train, or changed it so that it no longer has her section or her stop.
+// Then there's no exit, until she says where she is.
+fn Search.add_own_exits(edit self, trains: Network, seat: Aboard) {
+  run = trains.timetable.trains.get(seat.train) else return
+  section = run.section(seat.section) else return
+  boarded = section.find_stop(seat.boarded_at) else return
+  for at, stop in section.stops {
+    time = position.exit_time(section, boarded, at, @situation.now) else continue
+    leg = Leg { train: seat.train, section: seat.section, from: seat.boarded_at, to: stop.station }
+    @add_exit(trains, Exit { leg, platform: stop.platform, time, rides: 1, after: none })
+  }
+}
+
+fn Search.follow(edit self, trains: Network, hop: Hop) {
+  trip = trains.trips[hop.trip]
+  stops = trip.section.stops
+  if stops[hop.stop].lets_on() { @try_boarding(hop, stops[hop.stop]) }
+
+  boarding = @boardings[hop.trip] else return
+  next = stops[hop.stop + 1]
+  if not next.lets_off() or @has_exit_as_good(next, boarding.rides) { return }
+  leg = Leg {
+    train: trip.train,
+    section: trip.section.name,
+    from: stops[boarding.stop].station,
+    to: next.station,
+  }
+
+  @add_exit(trains, Exit {
+    leg,
+    platform: next.platform,
+    time: next.arrival,
+    rides: boarding.rides,
+    after: boarding.after,
+  })
+}
+
+fn Search.try_boarding(edit self, hop: Hop, stop: Stop) {
+  here = @reached.get(stop.station) else return
+  edit boarding = @boardings[hop.trip]
+  if boarding?.rides != 1 and @situation.can_catch(here.place, stop) {
+    boarding = Boarding { stop: hop.stop, rides: 1, after: none }
+  }
+
+  for index in here.exits {
+    exit = @exits[index]
+    if boarding is some(known) and known.rides <= exit.rides + 1 { continue }
+    seconds = here.place.seconds_between(exit.platform, stop.platform)
+    if @situation.walker.has_time(seconds, exit.time, stop.departure) {
+      boarding = Boarding { stop: hop.stop, rides: exit.rides + 1, after: index }
+    }
+  }
+}
+
+// Exits onto different platforms aren't compared, since the later one may have the shorter walk.
+fn Search.has_exit_as_good(self, stop: Stop, rides: Int) -> Bool {
+  here = @reached.get(stop.station) else return false
+  here.exits.any(index => {
+    exit = @exits[index]
+    exit.time <= stop.arrival and exit.rides <= rides and exit.platform == stop.platform
+  })
+}
+
+fn Search.add_exit(edit self, trains: Network, take exit: Exit) {
+  (index, id) = (@exits.size, exit.leg.to)
+  @reached
+    .get_or_insert_by(id, () => Reached { place: trains.timetable.station(id) }).exits
+    .push(index)
+  is_better = if @best is some(best) {
+    (exit.time, exit.rides) < (@exits[best].time, @exits[best].rides)
+  } else {
+    true
+  }
+
+  if id == @situation.destination and is_better { @best = index }
+  @exits.push(exit)
+}
+
+fn Search.legs_to(self, last: Size) -> List<Leg> {
+  var legs = List<Leg>(), next: Size? = last
+  while next is some(index) {
+    legs.push(@exits[index].leg)
+    next = @exits[index].after
+  }
+
+  legs.reversed()
+}

@@ -1,0 +1,48 @@
+import ./sample { aboard, at, legs, railway, situation, waiting }
+import ./timetable { Timetable }
+
+fn best(timetable: Timetable, her: Situation) -> List<Leg>? {
+  var trains = Network(timetable, her.now)
+  best_itinerary(edit trains, her)?.legs()
+}
+
+test "she's put in the section that goes her way" {
+  start = waiting("zurich", "31")
+  expect best(railway(), situation(start, "09:20", "brig"))
+    == legs("IC1 A zurich bern, RE1 front bern brig")
+  expect best(railway(), situation(start, "09:20", "zweisimmen"))
+    == legs("IC1 A zurich bern, RE1 rear bern zweisimmen")
+}
+
+test "a slower walker is sent another way" {
+  expect best(railway(), situation(waiting("zurich", "31"), "09:20", "zweisimmen", pace: 150))
+    == legs("IC1 A zurich olten, S1 A olten zweisimmen")
+}
+
+test "a stop that her train has left is no longer a way out" {
+  her = situation(aboard("IC1", "A", "zurich"), "10:03", "zweisimmen", pace: 150)
+  expect best(railway(), her) == legs("IC1 A zurich bern, RE2 rear bern zweisimmen")
+}
+
+test "in the wrong section she changes coaches where there's time, or else takes the next train" {
+  wrong = aboard("RE1", "rear", "bern")
+  expect best(railway(), situation(wrong, "10:30", "brig"))
+    == legs("RE1 rear bern bern, RE1 front bern brig")
+  expect best(railway(), situation(wrong, "10:40", "brig"))
+    == legs("RE1 rear bern spiez, RE1 front spiez brig")
+  expect best(railway(), situation(wrong, "10:40", "brig", pace: 250))
+    == legs("RE1 rear bern thun, RE2 front thun brig")
+}
+
+test "the search looks a day ahead" {
+  var her = situation(waiting("bern", "9"), "12:00", "brig")
+  expect best(railway(), her) is none
+  her.now = at("12:00") - 24h
+  expect best(railway(), her) == legs("RE1 front bern brig")
+  her.now = at("09:00") - 24h
+  expect best(railway(), her) is none
+}
+
+test "there's no plan from a train that staff have removed" {
+  expect best(railway(), situation(aboard("gone", "A", "bern"), "10:00", "brig")) is none
+}
