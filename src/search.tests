@@ -46,3 +46,18 @@ test "the search looks a day ahead" {
 test "there's no plan from a train that staff have removed" {
   expect best(railway(), situation(aboard("gone", "A", "bern"), "10:00", "brig")) is none
 }
+
+test "of two plans that arrive together, the one with fewer rides wins" {
+  her = situation(waiting("zurich", "1"), "09:00", "brig")
+  timetable = sample.with_trains([
+    ("first", "A=zurich 1 09:10, olten 1 09:20"),
+    ("second", "A=olten 1 09:25, thun 1 09:40"),
+    ("direct", "A=zurich 1 09:30, thun 1 09:50"),
+    ("last", "A=thun 1 10:00, brig 1 11:00"),
+  ])
+  expect best(timetable, her) == legs("direct A zurich thun, last A thun brig")
+
+  var tied = timetable
+  tied.trains.put("through", sample.train_of("IC", "A=zurich 1 10:00, spiez 1 11:00, brig 1 11:00"))
+  expect best(tied, her) == legs("through A zurich brig")
+}

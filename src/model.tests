@@ -1,0 +1,151 @@
+// A slow planner that tries every sequence of rides. It's written from the rules in NOTES.md, and
+// calls none of the real planner's code.
+import random
+import ./network { Network }
+import ./position { Position, Situation, Walking }
+import ./sample
+import ./search
+import ./station { Station, Walk }
+import ./timetable { Timetable }
+import ./train { Section, Stop, Train }
+import ./walking { Walker }
+
+// When she arrives, and after how many rides.
+type Outcome = (Moment, Int)
+
+const platforms: List<Text> = ["1", "2", "3"]
+
+fn better(a: Outcome?, b: Outcome?) -> Outcome? {
+  if a is some(first) and b is some(second) and second < first { b } else { a else b }
+}
+
+fn change_time(place: Station, walker: Walker, from: Str, to: Str) -> Duration {
+  listed = place.walks.first_where(walk => walk.from == from and walk.to == to)
+    else place.walks.first_where(walk => walk.from == to and walk.to == from)
+  var minutes = Int(walker.min_minutes)
+  while minutes * 6_000 < (listed?.seconds else place.walk_seconds) * walker.pace { minutes += 1 }
+
+  1m * minutes
+}
+
+// She has just got off a train on this platform, unless she has taken none yet.
+fn onward(railway: Timetable, her: Situation, id: Str, platform: Str, so_far: Outcome) -> Outcome? {
+  if id == her.destination { return so_far }
+  (time, rides) = so_far
+  place = railway.stations.get(id) else panic("it exists")
+  var best: Outcome? = none
+  for run in railway.trains.all().values() {
+    for section in run.sections {
+      for at, stop in section.stops {
+        if stop.station != id or not stop.may_board or stop.is_canceled { continue }
+        is_there = rides == 0 and stop.platform == platform
+        needed = if is_there { 0s } else { change_time(place, her.walker, platform, stop.platform) }
+        if time + needed > stop.departure { continue }
+        for end in section.stops[at + 1..] {
+          if end.is_canceled or not end.may_alight { continue }
+          best =
+            better(best, onward(railway, her, end.station, end.platform, (end.arrival, rides + 1)))
+        }
+      }
+    }
+  }
+
+  best
+}
+
+fn from_aboard(railway: Timetable, her: Situation, stops: [Stop]) -> Outcome? {
+  var best: Outcome? = none
+  for at, stop in stops {
+    goes_on = stops[at + 1..].count(later => not later.is_canceled) > 0
+    if goes_on and stop.departure < her.now { continue }
+    if at > 0 and (stop.is_canceled or not stop.may_alight) { continue }
+    off = if at == 0 { her.now } else { max(her.now, stop.arrival) }
+    best = better(best, onward(railway, her, stop.station, stop.platform, (off, 1)))
+  }
+
+  best
+}
+
+fn pick(edit rng: random.Rng, names: [Text]) -> Text { names[rng.below(names.size)] }
+
+fn random_stops(edit rng: random.Rng, stations: [Text], start: Moment) -> List<Stop> {
+  var stops = List<Stop>(), time = start
+  for station in stations {
+    arrival = time + 1m * rng.below(10)
+    time = arrival + 1m * rng.below(5)
+    stops.push(Stop {
+      station,
+      platform: pick(edit rng, platforms),
+      planned_arrival: arrival,
+      planned_departure: time,
+      arrival,
+      departure: time,
+      may_board: rng.chance(0.9),
+      may_alight: rng.chance(0.9),
+      is_canceled: rng.chance(0.05),
+    })
+  }
+
+  stops
+}
+
+// Each train divides at its second stop. They run across the turn of an hour.
+fn random_railway(edit rng: random.Rng, ids: [Text]) -> Timetable {
+  var railway = Timetable {}
+  for id in ids {
+    walks: List<Walk> = [("1", "2"), ("2", "1"), ("3", "1")].map(((from, to)) => Walk {
+      from,
+      to,
+      seconds: rng.between(1, 900),
+    })
+
+    railway.stations.put(id, Station { name: id, walk_seconds: rng.between(1, 150), walks })
+  }
+
+  for number in 0..10 {
+    var route = copy ids
+    rng.shuffle(edit route)
+    trunk = random_stops(edit rng, route[..2], sample.at("09:30") + 1m * rng.below(40))
+    var sections = List<Section>()
+    for (name, branch) in [("A", route[2..4]), ("B", route[4..5])] {
+      sections.push(Section {
+        name,
+        stops: trunk + random_stops(edit rng, branch, trunk[1].departure),
+      })
+    }
+
+    railway.trains.put("T{number}", Train { name: "T", sections })
+  }
+
+  railway
+}
+
+// Few railways have a change that only a later train onto a nearer platform makes, so try many.
+test "the search finds the best of all the plans that she could follow" (seed: u64) {
+  var rng = random.new(seed)
+  for _ in 0..8 { compare_on_a_railway(edit rng) }
+}
+
+fn compare_on_a_railway(edit rng: random.Rng) {
+  ids: List<Text> = ["a", "b", "c", "d", "e", "f", "g", "h"]
+  railway = random_railway(edit rng, ids)
+  for destination in ids[1..] {
+    walker = Walker { pace: rng.between(50, 200), min_minutes: rng.below(4) }
+    (now, platform) = (sample.at("09:25") + 20s * rng.below(120), pick(edit rng, platforms))
+    var her = Situation { position: sample.waiting("a", platform), destination, walker, now }
+    expect found(railway, her) == onward(railway, her, "a", platform, (now, 0))
+
+    id = "T{rng.below(10)}"
+    run = railway.trains.get(id) else panic("it exists")
+    section = run.sections[rng.below(2)]
+    stops = section.stops[rng.below(2)..]
+    her.position = sample.aboard(id, section.name, stops[0].station)
+    expect found(railway, her) == from_aboard(railway, her, stops)
+  }
+}
+
+fn found(railway: Timetable, her: Situation) -> Outcome? {
+  var trains = Network(railway, her.now)
+  plan = try search.best_itinerary(edit trains, her)
+  (plan.arrival(), plan.rides.size)
+}
