@@ -40,6 +40,11 @@ pub fn Situation.to_the_minute(self) -> Situation {
   rounded
 }
 
+// The earliest that she could set off.
+pub fn Situation.start_time(self) -> Moment {
+  if @position is :walking(walk) { max(walk.since, @now) } else { @now }
+}
+
 // Whether she's in this station, and not on a train.
 pub fn Situation.is_in(self, station: Str) -> Bool {
   match @position {

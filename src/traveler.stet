@@ -1,5 +1,6 @@
 // All that's kept about one traveler.
 import json { Json }
+import ./journey { Journey }
 import ./walking { Minutes, Pace }
 
 // A tag such as "de" or "fr-ch". It's in lower case, so that each language has one spelling.
@@ -14,4 +15,4 @@ pub data Profile is Json {
   threshold_minutes: Minutes = 5,
 }
 
-pub data Traveler { profile: Profile = Profile {} }
+pub data Traveler { profile: Profile = Profile {}, journey: Journey? = none }

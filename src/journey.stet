@@ -1,0 +1,34 @@
+// A traveler's journey: where she is, where she's going, and the plan that she was last given.
+import ./itinerary { Itinerary, Leg }
+import ./position { Position, Situation, Walking }
+import ./timetable { Timetable }
+import ./traveler { Profile }
+import ./walking { Walker }
+
+// `plan_number` goes up with each new plan, so a client that lost a reply still notices one.
+pub data Journey {
+  destination: Text,
+  position: Position,
+  plan: List<Leg> = [],
+  plan_number: Int = 0,
+}
+
+// She'll be somewhere in the station `from` at `ready_at`.
+pub fn Journey.new(from: Str, destination: Str, ready_at: Moment) -> Journey {
+  Journey { destination, position: :walking(Walking { station: from, since: ready_at }) }
+}
+
+pub fn Journey.situation(self, profile: Profile, now: Moment) -> Situation {
+  walker = Walker { pace: profile.pace_percent, min_minutes: profile.min_change_minutes }
+  Situation { position: @position, destination: @destination, walker, now }
+}
+
+// Returns none if she can no longer follow the plan that she was last given.
+pub fn Journey.workable_plan(
+  self,
+  timetable: Timetable,
+  profile: Profile,
+  now: Moment,
+) -> Itinerary? {
+  itinerary.check(timetable, @situation(profile, now).to_the_minute(), @plan)
+}

@@ -1,0 +1,57 @@
+// Decides whether a traveler keeps her plan or gets another.
+import ./itinerary { Itinerary }
+import ./journey { Journey }
+import ./network { Network }
+import ./position { Position, Situation, Walking }
+import ./search
+import ./timetable { Timetable }
+import ./traveler { Profile }
+import ./walking { Minutes }
+
+// The journey as it stands once she has been told of `itinerary`, which is none if there's no way
+// to her destination or she's there.
+pub data Revision { journey: Journey, itinerary: Itinerary? }
+
+pub fn revise(timetable: Timetable, trip: Journey, profile: Profile, now: Moment) -> Revision {
+  situation = trip.situation(profile, now)
+  var trains = Network(timetable, situation.start_time())
+  current = trip.workable_plan(timetable, profile, now)
+  best = search.best_itinerary(edit trains, situation)
+
+  // With no way onward the old plan stays on file, since the next report may mend it.
+  chosen = choose(current, best, profile.threshold_minutes)
+    else return Revision { journey: trip, itinerary: none }
+  plan = chosen.legs()
+  position = sent_to(trip.position, chosen.rides[0].start().platform, now)
+  plan_number = trip.plan_number + if plan == trip.plan { 0 } else { 1 }
+  Revision { journey: Journey { ..trip, plan, plan_number, position }, itinerary: chosen }
+}
+
+fn choose(current: Itinerary?, best: Itinerary?, threshold: Minutes) -> Itinerary? {
+  claim if current is some(kept) and best is some(other) {
+    gain = kept.arrival().micros() - other.arrival().micros()
+    result == if gain > threshold * 60_000_000 { best } else { current }
+  }
+
+  claim if current is none { result == best }
+  claim if best is none { result == current }
+
+  // She's never left without a plan, or given one that's later than the one she has.
+  claim if current is some(kept) {
+    result is some(chosen) and chosen.arrival() <= kept.arrival()
+  }
+
+  kept = current else return best
+  other = best else return current
+  if kept.arrival() - other.arrival() > 1m * threshold { best } else { current }
+}
+
+// A walk starts when she's told of it.
+fn sent_to(position: Position, platform: Str, now: Moment) -> Position {
+  match position {
+    :walking(walk) => :walking(walk.sent_to(platform, now))
+    :waiting(wait) if wait.platform != platform =>
+      :walking(Walking { station: wait.station, near: [wait.platform], to: platform, since: now })
+    :waiting(_) | :aboard(_) | :arrived(_) => position
+  }
+}
