@@ -12,6 +12,7 @@ import server/private_rows
 import server/saved_state
 import ./access
 import ./accounts
+import ./journeys
 import ./profiles
 import ./reports
 import ./state { admin_role, database, staff_role }
@@ -27,6 +28,7 @@ fn add_routes(edit router: http.Router<Text>) {
   stations.add_routes(edit router)
   trains.add_routes(edit router)
   reports.add_routes(edit router)
+  journeys.add_routes(edit router)
   router.health("/healthz", () => true)
 }
 

@@ -21,6 +21,9 @@ fn set_up_customer(name: Str) -> Customer {
     expect admin.post("/trains/RE2/{kind}", body).status() == 204
   }
 
+  trip = `{"from":"zurich","to":"brig","ready_at":"2027-03-01T09:10:00Z"}`
+  expect owner.put("/journey", trip).status() == 200
+  expect owner.post("/journey/instruction", "").status() == 200
   Customer {
     people: [owner],
     leavers: [(spare, spare.new_request("POST", "/logout", ""))],

@@ -1,0 +1,82 @@
+// The routes for a traveler's journey. She has one at a time.
+import error
+import json { Json }
+import server/http { Request, Response, SignedIn }
+import server/verbs { Verbs }
+import ./access
+import ./journey { Journey }
+import ./replies
+import ./revision { Revision }
+import ./state { database, State }
+import ./station { Id }
+import ./traveler { Traveler }
+
+pub fn add_routes(edit router: http.Router<Text>) {
+  router.write("PUT /journey", begin)
+  router.read("GET /journey", show)
+  router.write("DELETE /journey", end)
+  router.write("POST /journey/instruction", instruct)
+}
+
+data NewJourney is Json { from: Id, to: Id, ready_at: Moment? }
+
+fn begin(caller: SignedIn<Text>, request: Request, new: NewJourney) -> Response {
+  error.check(new.from != new.to, "a journey has to lead to another station")
+  database.write(request, caller, (state, tx) => {
+    for id in [new.from, new.to] { check_station(state, id) }
+
+    trip = Journey(new.from, new.to, max(new.ready_at else tx.now, tx.now))
+    var own = access.own_record(state, access.writer_for(tx))
+    own.journey = trip
+    state.save_traveler(tx, own)
+    http.json_of(200, replies.whereabouts(trip))
+  })
+}
+
+fn show(caller: SignedIn<Text>) -> replies.Whereabouts {
+  own = access.own_record(database.state(), access.viewer_for(caller))
+  replies.whereabouts(error.found(own.journey))
+}
+
+fn end(caller: SignedIn<Text>, request: Request) -> Response {
+  database.write(request, caller, (state, tx) => {
+    var own = access.own_record(state, access.writer_for(tx))
+    _ = error.found(own.journey.take())
+    state.save_traveler(tx, own)
+    http.empty(204)
+  })
+}
+
+// This is a write, since the plan that she's told of is the one that the next has to beat. The
+// search runs before the change, so that it doesn't hold up other writers.
+fn instruct(caller: SignedIn<Text>, request: Request) -> Response {
+  now = Clock.now()
+  (seen, proposed, reply) = database.read(request, state => {
+    own = access.own_record(state, access.viewer_for(caller))
+    revised = revise(state, own, now)
+    (own, revised.journey, replies.advice(revised))
+  })
+
+  if seen.journey == proposed { return http.json_of(200, reply) }
+
+  database.write(request, caller, (state, tx) => {
+    own = access.own_record(state, access.writer_for(tx))
+    if own == seen {
+      state.save_traveler(tx, Traveler { ..own, journey: proposed })
+      return http.json_of(200, reply)
+    }
+
+    // Another of her requests came in between.
+    revised = revise(state, own, tx.now)
+    state.save_traveler(tx, Traveler { ..own, journey: revised.journey })
+    http.json_of(200, replies.advice(revised))
+  })
+}
+
+fn revise(state: State, own: Traveler, now: Moment) -> Revision {
+  revision.revise(state.timetable, error.found(own.journey), own.profile, now)
+}
+
+fn check_station(state: State, id: Str) {
+  error.check(state.timetable.stations.has(id), "there's no such station", code: "no_such_station")
+}

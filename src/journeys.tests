@@ -1,0 +1,78 @@
+// Whole journeys on the real server. A scene starts just after 09:00.
+import tasks
+import server/scenarios { Reply, TestClient, kill, start }
+import ./main
+import ./scenes { sign_up, supply_railway }
+
+with scenarios
+
+// Gives the scene the admin, and Ann, who is in Zurich and going to `destination`.
+fn with_journey(destination: Str, scene: fn(TestClient, TestClient)) {
+  scenarios.run(main.main, settings: scenes.settings, () => {
+    (admin, ann) = (supply_railway(), sign_up("ann"))
+    expect ann.put("/journey", `{"from":"zurich","to":"` + destination + `"}`).status() == 200
+    scene(admin, ann)
+  })
+}
+
+fn ask(ann: TestClient) -> Reply { ann.post("/journey/instruction", "") }
+
+fn delay(admin: TestClient, train: Str, station: Str, minutes: Int) {
+  body = json.object().put("station", station).put("minutes", minutes).finish()
+  expect admin.post("/trains/{train}/delays", body).status() == 204
+}
+
+test "a plan shows each change, with the minutes that she has and needs" {
+  with_journey("brig", (_, ann) => {
+    advice = ask(ann)
+    expect advice.text_at("expected_arrival") == "2027-03-01T12:00:00.000Z"
+    expect advice.text_at("plan.1.section") == "front"
+    expect advice.json_at("plan.1.change") == `{"minutes":6,"required_minutes":5}`
+
+    expect ann.patch("/profile", `{"pace_percent":130}`).status() == 200
+    expect ask(ann).text_at("expected_arrival") == "2027-03-01T13:00:00.000Z"
+  })
+}
+
+test "the plan that she was told of is the one to beat, even after a crash" {
+  with_journey("zweisimmen", (admin, ann) => {
+    delay(admin, "RE1", "thun", 20)
+    expect ask(ann).text_at("plan.1.train") == "S1"
+
+    kill()
+    start([])
+    delay(admin, "RE1", "thun", 5)
+    expect ask(ann).text_at("plan.1.train") == "S1" and ask(ann).int_at("plan_number") == 1
+    delay(admin, "RE1", "thun", 4)
+    expect ask(ann).text_at("plan.1.train") == "RE1" and ask(ann).int_at("plan_number") == 2
+  })
+}
+
+test "asking for an instruction doesn't undo a change that she makes at the same time" {
+  with_journey("brig", (_, ann) => {
+    statuses = simulate(only: [], () => tasks.map_index(3, i => match i {
+      0 => ask(ann).status()
+      1 => ann.put("/journey", `{"from":"zurich","to":"olten"}`).status()
+      else => ann.patch("/profile", `{"language":"fr"}`).status()
+    }))
+
+    expect statuses == [200, 200, 200]
+    expect ask(ann).text_at("plan.0.to.station") == "olten"
+    expect ann.get("/profile").text_at("language") == "fr"
+  })
+}
+
+test "a journey needs two known stations, and can be removed" {
+  with_journey("brig", (_, ann) => {
+    expect ann.put("/journey", `{"from":"zurich","to":"paris"}`).status() == 400
+    expect ann.put("/journey", `{"from":"zurich","to":"zurich"}`).status() == 400
+    expect ann.get("/journey").text_at("destination") == "brig"
+
+    later = `{"from":"zurich","to":"brig","ready_at":"2027-03-01T10:45:00+01:00"}`
+    expect ann.put("/journey", later).status() == 200
+    expect ask(ann).json_at("expected_arrival") == "null"
+
+    expect ann.delete("/journey").status() == 204
+    expect ask(ann).status() == 404
+  })
+}

@@ -1,0 +1,80 @@
+// What a traveler is sent about her journey.
+import json { Json }
+import ./itinerary { Itinerary }
+import ./journey { Journey }
+import ./revision { Revision }
+
+type Status = aboard | walking | waiting | arrived
+
+// If she's aboard, `station` is where she boarded.
+pub data Whereabouts is Json {
+  destination: Text,
+  status: Status,
+  station: Text,
+  platform: Text? = none,
+  train: Text? = none,
+  section: Text? = none,
+}
+
+pub fn whereabouts(trip: Journey) -> Whereabouts {
+  destination = trip.destination
+  match trip.position {
+    :aboard(seat) => Whereabouts {
+      destination,
+      status: :aboard,
+      station: seat.boarded_at,
+      train: seat.train,
+      section: seat.section,
+    }
+    :walking(walk) => Whereabouts { destination, status: :walking, station: walk.station }
+    :waiting(wait) => Whereabouts {
+      destination,
+      status: :waiting,
+      station: wait.station,
+      platform: wait.platform,
+    }
+    :arrived(_) => Whereabouts { destination, status: :arrived, station: destination }
+  }
+}
+
+data Call { station: Text, platform: Text, time: Moment }
+
+// For a ride that follows a change, the minutes that she has for it and the minutes that she needs.
+data Change { minutes: Int, required_minutes: Int }
+
+data RideReply { train: Text, name: Text, section: Text, from: Call, to: Call, change: Change? }
+
+pub data Advice { expected_arrival: Moment?, plan_number: Int, plan: List<RideReply> }
+pub Advice is Json { writes_null = true }
+
+pub fn advice(revised: Revision) -> Advice {
+  Advice {
+    expected_arrival: revised.itinerary?.arrival(),
+    plan_number: revised.journey.plan_number,
+    plan: if revised.itinerary is some(plan) { rides(plan) } else { [] },
+  }
+}
+
+fn rides(plan: Itinerary) -> List<RideReply> {
+  List.filled_by(plan.rides.size, at => {
+    ride = plan.rides[at]
+    (start, end) = (ride.start(), ride.end())
+    RideReply {
+      train: ride.train,
+      name: ride.name,
+      section: ride.section.name,
+      from: Call { station: start.station, platform: start.platform, time: start.departure },
+      to: Call { station: end.station, platform: end.platform, time: plan.exit_time(at) },
+      change: if at == 0 { none } else { change_before(plan, at) },
+    }
+  })
+}
+
+fn change_before(plan: Itinerary, at: Size) -> Change {
+  (left, next) = (plan.rides[at - 1].end(), plan.rides[at])
+  seconds = next.place.seconds_between(left.platform, next.start().platform)
+  Change {
+    minutes: (next.start().departure - plan.exit_time(at - 1)).seconds() / 60,
+    required_minutes: plan.situation.walker.required_minutes(seconds),
+  }
+}
