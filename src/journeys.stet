@@ -2,13 +2,17 @@
 import error
 import json { Json }
 import server/http { Request, Response, SignedIn }
+import server/saved_state { Tx }
 import server/verbs { Verbs }
 import ./access
 import ./journey { Journey }
+import ./position { Aboard, Waiting }
+import ./progress
 import ./replies
 import ./revision { Revision }
 import ./state { database, State }
-import ./station { Id }
+import ./station { Id, Platform }
+import ./train { SectionName }
 import ./traveler { Traveler }
 
 pub fn add_routes(edit router: http.Router<Text>) {
@@ -16,6 +20,9 @@ pub fn add_routes(edit router: http.Router<Text>) {
   router.read("GET /journey", show)
   router.write("DELETE /journey", end)
   router.write("POST /journey/instruction", instruct)
+  router.write("POST /journey/boarding", confirm_boarding)
+  router.write("POST /journey/arrival", confirm_arrival)
+  router.write("POST /journey/platform", confirm_platform)
 }
 
 data NewJourney is Json { from: Id, to: Id, ready_at: Moment? }
@@ -75,6 +82,54 @@ fn instruct(caller: SignedIn<Text>, request: Request) -> Response {
 
 fn revise(state: State, own: Traveler, now: Moment) -> Revision {
   revision.revise(state.timetable, error.found(own.journey), own.profile, now)
+}
+
+data Boarding is Json { train: Id, section: SectionName, station: Id }
+
+fn confirm_boarding(caller: SignedIn<Text>, request: Request, sent: Boarding) -> Response {
+  database.write(request, caller, (state, tx) => {
+    (own, trip) = traveling(state, tx)
+    if state.timetable.stop(sent.train, sent.section, sent.station) is none {
+      fail error.bad_request("no such section calls there", code: "no_such_stop")
+    }
+
+    seat = Aboard { train: sent.train, section: sent.section, boarded_at: sent.station }
+    save_progress(edit state, tx, own, progress.boarded(trip, seat))
+  })
+}
+
+data Arrival is Json { station: Id }
+
+fn confirm_arrival(caller: SignedIn<Text>, request: Request, sent: Arrival) -> Response {
+  database.write(request, caller, (state, tx) => {
+    (own, trip) = traveling(state, tx)
+    check_station(state, sent.station)
+    moved = progress.arrived(state.timetable, trip, own.profile, sent.station, tx.now)
+    save_progress(edit state, tx, own, moved)
+  })
+}
+
+data OnPlatform is Json { station: Id, platform: Platform }
+
+fn confirm_platform(caller: SignedIn<Text>, request: Request, sent: OnPlatform) -> Response {
+  database.write(request, caller, (state, tx) => {
+    (own, trip) = traveling(state, tx)
+    check_station(state, sent.station)
+    wait = Waiting { station: sent.station, platform: sent.platform }
+    moved = progress.reached_platform(state.timetable, trip, own.profile, wait, tx.now)
+    save_progress(edit state, tx, own, moved)
+  })
+}
+
+// The record and the journey of whoever a change is for. Fails with 404 if she has no journey.
+fn traveling(state: State, tx: Tx) -> (Traveler, Journey) {
+  own = access.own_record(state, access.writer_for(tx))
+  (own, error.found(own.journey))
+}
+
+fn save_progress(edit state: State, tx: Tx, own: Traveler, moved: Journey) -> Response {
+  state.save_traveler(tx, Traveler { ..own, journey: moved })
+  http.json_of(200, replies.whereabouts(moved))
 }
 
 fn check_station(state: State, id: Str) {

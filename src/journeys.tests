@@ -1,7 +1,8 @@
 // Whole journeys on the real server. A scene starts just after 09:00.
 import tasks
-import server/scenarios { Reply, TestClient, kill, start }
+import server/scenarios { Reply, TestClient, kill, start, wait }
 import ./main
+import ./sample { at }
 import ./scenes { sign_up, supply_railway }
 
 with scenarios
@@ -20,6 +21,17 @@ fn ask(ann: TestClient) -> Reply { ann.post("/journey/instruction", "") }
 fn delay(admin: TestClient, train: Str, station: Str, minutes: Int) {
   body = json.object().put("station", station).put("minutes", minutes).finish()
   expect admin.post("/trains/{train}/delays", body).status() == 204
+}
+
+fn wait_until(clock: Str) { wait(at(clock) - Clock.now()) }
+
+fn board(ann: TestClient, train: Str, section: Str, station: Str) -> Reply {
+  body = json.object().put("train", train).put("section", section).put("station", station)
+  ann.post("/journey/boarding", body.finish())
+}
+
+fn arrive(ann: TestClient, station: Str) -> Reply {
+  ann.post("/journey/arrival", json.object().put("station", station).finish())
 }
 
 test "a plan shows each change, with the minutes that she has and needs" {
@@ -74,5 +86,28 @@ test "a journey needs two known stations, and can be removed" {
 
     expect ann.delete("/journey").status() == 204
     expect ask(ann).status() == 404
+  })
+}
+
+test "a confirmation has to name a real stop, and a mistaken one can be corrected" {
+  with_journey("brig", (_, ann) => {
+    expect board(ann, "RE1", "rear", "brig").status() == 400
+    expect arrive(ann, "paris").status() == 400
+    expect arrive(ann, "brig").text_at("status") == "arrived"
+
+    wait_until("09:31")
+    expect board(ann, "IC1", "A", "zurich").text_at("status") == "aboard"
+    expect ask(ann).text_at("expected_arrival") == "2027-03-01T12:00:00.000Z"
+  })
+}
+
+test "whatever fails, a boarding that was acknowledged is kept" {
+  with_journey("brig", (_, ann) => {
+    replies = simulate(() => tasks.map_index(2, i => {
+      if i == 0 { board(ann, "IC1", "A", "zurich") } else { ask(ann) }
+    }))
+
+    if replies[0].end is :status(200) { expect ann.get("/journey").text_at("train") == "IC1" }
+    expect ask(ann).text_at("expected_arrival") == "2027-03-01T12:00:00.000Z"
   })
 }

@@ -24,6 +24,13 @@ fn set_up_customer(name: Str) -> Customer {
   trip = `{"from":"zurich","to":"brig","ready_at":"2027-03-01T09:10:00Z"}`
   expect owner.put("/journey", trip).status() == 200
   expect owner.post("/journey/instruction", "").status() == 200
+  steps = [
+    ("platform", `{"station":"zurich","platform":"31"}`),
+    ("boarding", `{"train":"IC1","section":"A","station":"zurich"}`),
+    ("arrival", `{"station":"olten"}`),
+  ]
+  for (step, body) in steps { expect owner.post("/journey/{step}", body).status() == 200 }
+
   Customer {
     people: [owner],
     leavers: [(spare, spare.new_request("POST", "/logout", ""))],

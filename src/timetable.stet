@@ -1,7 +1,7 @@
 // The railway as staff have described it. Anyone who is signed in may read all of it.
 import server/store
 import ./station { Station }
-import ./train { Train }
+import ./train { Stop, Train }
 
 data TrainIndexes { hour: store.Index<Moment> }
 
@@ -38,4 +38,10 @@ pub fn Timetable.has_stations_of(self, train: Train) -> Bool {
 // For an id that was checked when it was saved.
 pub fn Timetable.station(self, id: Str) -> Station {
   @stations.get(id) else panic("a station is never removed")
+}
+
+pub fn Timetable.stop(self, train: Str, section_name: Str, station: Str) -> Stop? {
+  run = try @trains.get(train)
+  section = try run.section(section_name)
+  section.stops[try section.find_stop(station)]
 }

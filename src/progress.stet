@@ -1,0 +1,71 @@
+// What a traveler confirms as she goes. Her word on where she is overrides the timetable and the
+// plan. Each confirmation drops the legs that are behind her, and the next revision judges the
+// rest.
+import ./itinerary { Leg }
+import ./journey { Journey }
+import ./position { Aboard, Waiting, Walking }
+import ./station { Platform }
+import ./timetable { Timetable }
+import ./traveler { Profile }
+
+// If she took another section of the planned train, the plan is kept in that section, since it may
+// still get her there.
+pub fn boarded(take trip: Journey, seat: Aboard) -> Journey {
+  claim result.position == :aboard(seat)
+
+  planned = trip.plan.find_where(leg => leg.train == seat.train and leg.section == seat.section)
+    else trip.plan.find_where(leg => leg.train == seat.train)
+  if planned is some(at) {
+    trip.plan.remove_range(0, at)
+    trip.plan[0] = Leg { ..trip.plan[0], section: seat.section, from: seat.boarded_at }
+  }
+
+  trip.position = :aboard(seat)
+  trip
+}
+
+// She has got off at `station`, or come to it in some other way.
+pub fn arrived(
+  timetable: Timetable,
+  take trip: Journey,
+  profile: Profile,
+  station: Str,
+  now: Moment,
+) -> Journey {
+  if trip.situation(profile, now).is_in(station) { return trip }
+  if station == trip.destination {
+    if trip.position is not :arrived(_) { trip.position = :arrived(now) }
+    return trip
+  }
+
+  var near = List<Platform>()
+  if trip.position is :aboard(seat)
+      and timetable.stop(seat.train, seat.section, station) is some(stop) {
+    near.push(stop.platform)
+  }
+
+  if trip.plan.find_last_where(leg => leg.from == station) is some(at) {
+    trip.plan.remove_range(0, at)
+  }
+
+  // If her plan still works, she knows where to go and is on her way.
+  walk = Walking { station, near, since: now }
+  trip.position = :walking(walk)
+  if trip.workable_plan(timetable, profile, now) is some(plan) {
+    trip.position = :walking(walk.sent_to(plan.rides[0].start().platform, now))
+  }
+
+  trip
+}
+
+pub fn reached_platform(
+  timetable: Timetable,
+  trip: Journey,
+  profile: Profile,
+  wait: Waiting,
+  now: Moment,
+) -> Journey {
+  var moved = arrived(timetable, trip, profile, wait.station, now)
+  if moved.position is not :arrived(_) { moved.position = :waiting(wait) }
+  moved
+}

@@ -1,0 +1,59 @@
+import ./revision
+import ./sample { aboard, at, legs, railway }
+
+fn to_brig() -> Journey {
+  plan = legs("IC1 A zurich bern, RE1 front bern brig")
+  Journey { destination: "brig", position: aboard("IC1", "A", "zurich"), plan }
+}
+
+fn told(trip: Journey, now: Str) -> Journey {
+  revision.revise(railway(), trip, Profile {}, at(now)).journey
+}
+
+fn off_at(station: Str, now: Str, trip: Journey = to_brig()) -> Journey {
+  arrived(railway(), trip, Profile {}, station, at(now))
+}
+
+fn seat(train: Str, section: Str) -> Aboard { Aboard { train, section, boarded_at: "bern" } }
+
+test "her walk counts from when she got off, however often she says so" {
+  walking = off_at("bern", "10:31:30")
+  expect walking.plan == legs("RE1 front bern brig")
+  expect off_at("bern", "10:33", walking) == walking
+  expect told(walking, "10:35") == walking
+}
+
+test "if she gets off too late or somewhere else, she's replanned from there" {
+  expect told(off_at("bern", "10:32"), "10:32").plan == legs("RE2 front bern brig")
+  expect told(off_at("olten", "10:00"), "10:01").plan
+    == legs("S1 A olten thun, RE2 front thun brig")
+}
+
+test "she can still take a train that she reached faster than expected" {
+  slow = told(off_at("bern", "10:32"), "10:32")
+  there = reached_platform(
+    railway(),
+    slow,
+    Profile {},
+    Waiting { station: "bern", platform: "9" },
+    at("10:35"),
+  )
+  expect told(there, "10:35").plan == legs("RE1 front bern brig")
+}
+
+test "she can board without saying that she got off" {
+  on_re1 = boarded(to_brig(), seat("RE1", "front"))
+  expect on_re1.plan == legs("RE1 front bern brig") and told(on_re1, "10:40") == on_re1
+}
+
+test "the other section is as good, unless it goes another way" {
+  to_spiez = Journey { ..to_brig(), destination: "spiez", plan: legs("RE1 front bern spiez") }
+  expect told(boarded(to_spiez, seat("RE1", "rear")), "10:40").plan_number == 0
+
+  expect told(boarded(to_brig(), seat("RE1", "rear")), "10:40").plan
+    == legs("RE1 rear bern spiez, RE1 front spiez brig")
+}
+
+test "the time of her arrival is when she first confirmed it" {
+  expect off_at("brig", "12:30", off_at("brig", "12:01")).position == :arrived(at("12:01"))
+}
