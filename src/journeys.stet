@@ -6,6 +6,7 @@ import server/saved_state { Tx }
 import server/verbs { Verbs }
 import ./access
 import ./journey { Journey }
+import ./pace
 import ./position { Aboard, Waiting }
 import ./progress
 import ./replies
@@ -127,8 +128,12 @@ fn traveling(state: State, tx: Tx) -> (Traveler, Journey) {
   (own, error.found(own.journey))
 }
 
-fn save_progress(edit state: State, tx: Tx, own: Traveler, moved: Journey) -> Response {
-  state.save_traveler(tx, Traveler { ..own, journey: moved })
+fn save_progress(edit state: State, tx: Tx, take own: Traveler, moved: Journey) -> Response {
+  before = error.found(own.journey).position
+  own.profile.pace_percent =
+    pace.learn(state.timetable, own.profile.pace_percent, before, moved.position, tx.now)
+  own.journey = moved
+  state.save_traveler(tx, own)
   http.json_of(200, replies.whereabouts(moved))
 }
 

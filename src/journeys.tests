@@ -34,6 +34,11 @@ fn arrive(ann: TestClient, station: Str) -> Reply {
   ann.post("/journey/arrival", json.object().put("station", station).finish())
 }
 
+fn reach(ann: TestClient, station: Str, platform: Str) -> Reply {
+  body = json.object().put("station", station).put("platform", platform)
+  ann.post("/journey/platform", body.finish())
+}
+
 test "a plan shows each change, with the minutes that she has and needs" {
   with_journey("brig", (_, ann) => {
     advice = ask(ann)
@@ -109,5 +114,24 @@ test "whatever fails, a boarding that was acknowledged is kept" {
 
     if replies[0].end is :status(200) { expect ann.get("/journey").text_at("train") == "IC1" }
     expect ask(ann).text_at("expected_arrival") == "2027-03-01T12:00:00.000Z"
+  })
+}
+
+test "a slow walk is learned once, and the rest of the journey allows for it" {
+  with_journey("brig", (admin, ann) => {
+    expect admin.delete("/trains/RE1").status() == 204
+    _ = board(ann, "IC1", "A", "zurich")
+    expect ask(ann).text_at("plan.1.train") == "RE2"
+
+    wait_until("10:30")
+    _ = arrive(ann, "bern")
+    wait_until("10:49:59")
+    _ = simulate(only: [], () => tasks.map_index(2, _ => reach(ann, "bern", "9").status()))
+    expect ann.get("/profile").int_at("pace_percent") == 250
+
+    // She now needs five minutes along the platform in Spiez, where the front leaves after four.
+    wait_until("11:40")
+    _ = board(ann, "RE2", "rear", "bern")
+    expect ask(ann).json_at("expected_arrival") == "null"
   })
 }
