@@ -1,4 +1,5 @@
 // A traveler's journey: where she is, where she's going, and the plan that she was last given.
+import ./fallbacks { Fallback }
 import ./itinerary { Itinerary, Leg }
 import ./position { Position, Situation, Walking }
 import ./timetable { Timetable }
@@ -11,6 +12,7 @@ pub data Journey {
   position: Position,
   plan: List<Leg> = [],
   plan_number: Int = 0,
+  fallbacks: List<Fallback> = [],
 }
 
 // She'll be somewhere in the station `from` at `ready_at`.

@@ -39,12 +39,14 @@ fn reach(ann: TestClient, station: Str, platform: Str) -> Reply {
   ann.post("/journey/platform", body.finish())
 }
 
-test "a plan shows each change, with the minutes that she has and needs" {
+test "a plan shows each change, with the minutes that she has and needs, and its fallback" {
   with_journey("brig", (_, ann) => {
     advice = ask(ann)
     expect advice.text_at("expected_arrival") == "2027-03-01T12:00:00.000Z"
     expect advice.text_at("plan.1.section") == "front"
     expect advice.json_at("plan.1.change") == `{"minutes":6,"required_minutes":5}`
+    expect advice.text_at("plan.1.fallback.rides.0.train") == "RE2"
+    expect advice.text_at("plan.1.fallback.expected_arrival") == "2027-03-01T13:00:00.000Z"
 
     expect ann.patch("/profile", `{"pace_percent":130}`).status() == 200
     expect ask(ann).text_at("expected_arrival") == "2027-03-01T13:00:00.000Z"

@@ -20,7 +20,8 @@ test "her walk counts from when she got off, however often she says so" {
   walking = off_at("bern", "10:31:30")
   expect walking.plan == legs("RE1 front bern brig")
   expect off_at("bern", "10:33", walking) == walking
-  expect told(walking, "10:35") == walking
+  kept = told(walking, "10:35")
+  expect kept == Journey { ..walking, fallbacks: kept.fallbacks }
 }
 
 test "if she gets off too late or somewhere else, she's replanned from there" {

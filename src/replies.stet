@@ -1,4 +1,5 @@
 // What a traveler is sent about her journey.
+import format
 import json { Json }
 import ./itinerary { Itinerary }
 import ./journey { Journey }
@@ -44,15 +45,34 @@ data Change { minutes: Int, required_minutes: Int }
 
 data RideReply { train: Text, name: Text, section: Text, from: Call, to: Call, change: Change? }
 
-pub data Advice { expected_arrival: Moment?, plan_number: Int, plan: List<RideReply> }
+data FallbackReply { expected_arrival: Moment, rides: List<RideReply> }
+
+// A ride of her plan, and what she does if she misses it.
+data PlannedRide { ride: format.Flat<RideReply>, fallback: FallbackReply? }
+
+pub data Advice { expected_arrival: Moment?, plan_number: Int, plan: List<PlannedRide> }
 pub Advice is Json { writes_null = true }
 
 pub fn advice(revised: Revision) -> Advice {
   Advice {
     expected_arrival: revised.itinerary?.arrival(),
     plan_number: revised.journey.plan_number,
-    plan: if revised.itinerary is some(plan) { rides(plan) } else { [] },
+    plan: if revised.itinerary is some(plan) { planned_rides(plan, revised.fallbacks) } else { [] },
   }
+}
+
+fn planned_rides(plan: Itinerary, fallbacks: [Itinerary?]) -> List<PlannedRide> {
+  var planned = List<PlannedRide>()
+  for at, ride in rides(plan) {
+    fallback = fallbacks[at].map(onward => FallbackReply {
+      expected_arrival: onward.arrival(),
+      rides: rides(onward),
+    })
+
+    planned.push(PlannedRide { ride: format.Flat { value: ride }, fallback })
+  }
+
+  planned
 }
 
 fn rides(plan: Itinerary) -> List<RideReply> {

@@ -1,4 +1,5 @@
 // Decides whether a traveler keeps her plan or gets another.
+import ./fallbacks
 import ./itinerary { Itinerary }
 import ./journey { Journey }
 import ./network { Network }
@@ -9,28 +10,49 @@ import ./traveler { Profile }
 import ./walking { Minutes }
 
 // The journey as it stands once she has been told of `itinerary`, which is none if there's no way
-// to her destination or she's there.
-pub data Revision { journey: Journey, itinerary: Itinerary? }
+// to her destination or she's there. `fallbacks` has an entry for each of its rides.
+pub data Revision {
+  journey: Journey,
+  itinerary: Itinerary? = none,
+  fallbacks: List<Itinerary?> = [],
+}
 
 pub fn revise(timetable: Timetable, trip: Journey, profile: Profile, now: Moment) -> Revision {
+  claim if trip.workable_plan(timetable, profile, now) is some(kept) {
+    result.itinerary is some(chosen)
+      and (chosen == kept or gains_enough(kept, chosen, profile.threshold_minutes))
+  }
+
+  claim if result.itinerary is some(chosen) { result.journey.plan == chosen.legs() }
+
   situation = trip.situation(profile, now)
   var trains = Network(timetable, situation.start_time())
   current = trip.workable_plan(timetable, profile, now)
+    else fallbacks.mend(timetable, situation, trip.plan, trip.fallbacks)
   best = search.best_itinerary(edit trains, situation)
 
   // With no way onward the old plan stays on file, since the next report may mend it.
-  chosen = choose(current, best, profile.threshold_minutes)
-    else return Revision { journey: trip, itinerary: none }
+  chosen = choose(current, best, profile.threshold_minutes) else return Revision { journey: trip }
   plan = chosen.legs()
-  position = sent_to(trip.position, chosen.rides[0].start().platform, now)
-  plan_number = trip.plan_number + if plan == trip.plan { 0 } else { 1 }
-  Revision { journey: Journey { ..trip, plan, plan_number, position }, itinerary: chosen }
+  onward = fallbacks.find(edit trains, chosen)
+  told = Journey {
+    destination: trip.destination,
+    position: sent_to(trip.position, chosen.rides[0].start().platform, now),
+    plan,
+    plan_number: trip.plan_number + if plan == trip.plan { 0 } else { 1 },
+    fallbacks: fallbacks.to_save(plan, onward),
+  }
+
+  Revision { journey: told, itinerary: chosen, fallbacks: onward }
+}
+
+spec fn gains_enough(kept: Itinerary, other: Itinerary, threshold: Int) -> Bool {
+  kept.arrival().micros() - other.arrival().micros() > threshold * 60_000_000
 }
 
 fn choose(current: Itinerary?, best: Itinerary?, threshold: Minutes) -> Itinerary? {
   claim if current is some(kept) and best is some(other) {
-    gain = kept.arrival().micros() - other.arrival().micros()
-    result == if gain > threshold * 60_000_000 { best } else { current }
+    result == if gains_enough(kept, other, threshold) { best } else { current }
   }
 
   claim if current is none { result == best }

@@ -34,7 +34,8 @@ test "a plan that no longer works is replaced, whatever her threshold" {
 
 test "a change that just fits outlasts the seconds of stepping off, but isn't newly proposed" {
   trip = on_ic1("zweisimmen", by_bern)
-  expect revise(railway(), trip, Profile {}, at("10:31:59")).journey == trip
+  kept = revise(railway(), trip, Profile {}, at("10:31:59")).journey
+  expect kept == Journey { ..trip, fallbacks: kept.fallbacks }
   expect revise(railway(), trip, Profile {}, at("10:32")).journey.plan != trip.plan
 
   unplanned = Journey { ..trip, plan: [] }
