@@ -13,6 +13,7 @@ pub data Journey {
   plan: List<Leg> = [],
   plan_number: Int = 0,
   fallbacks: List<Fallback> = [],
+  exits_early: Bool = false,  // She's aboard, and gets off sooner than an earlier plan said.
 }
 
 // She'll be somewhere in the station `from` at `ready_at`.

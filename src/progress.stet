@@ -20,6 +20,7 @@ pub fn boarded(take trip: Journey, seat: Aboard) -> Journey {
     trip.plan[0] = Leg { ..trip.plan[0], section: seat.section, from: seat.boarded_at }
   }
 
+  if trip.position != :aboard(seat) { trip.exits_early = false }
   trip.position = :aboard(seat)
   trip
 }

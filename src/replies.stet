@@ -1,9 +1,11 @@
 // What a traveler is sent about her journey.
 import format
 import json { Json }
+import ./instruction { Instruction }
 import ./itinerary { Itinerary }
 import ./journey { Journey }
 import ./revision { Revision }
+import ./timetable { Timetable }
 
 type Status = aboard | walking | waiting | arrived
 
@@ -50,11 +52,18 @@ data FallbackReply { expected_arrival: Moment, rides: List<RideReply> }
 // A ride of her plan, and what she does if she misses it.
 data PlannedRide { ride: format.Flat<RideReply>, fallback: FallbackReply? }
 
-pub data Advice { expected_arrival: Moment?, plan_number: Int, plan: List<PlannedRide> }
+pub data Advice {
+  instruction: Instruction,
+  expected_arrival: Moment?,
+  plan_number: Int,
+  plan: List<PlannedRide>,
+}
+
 pub Advice is Json { writes_null = true }
 
-pub fn advice(revised: Revision) -> Advice {
+pub fn advice(timetable: Timetable, revised: Revision) -> Advice {
   Advice {
+    instruction: instruction.next(timetable, revised),
     expected_arrival: revised.itinerary?.arrival(),
     plan_number: revised.journey.plan_number,
     plan: if revised.itinerary is some(plan) { planned_rides(plan, revised.fallbacks) } else { [] },

@@ -1,6 +1,6 @@
 // Decides whether a traveler keeps her plan or gets another.
 import ./fallbacks
-import ./itinerary { Itinerary }
+import ./itinerary { Itinerary, Ride }
 import ./journey { Journey }
 import ./network { Network }
 import ./position { Position, Situation, Walking }
@@ -41,6 +41,7 @@ pub fn revise(timetable: Timetable, trip: Journey, profile: Profile, now: Moment
     plan,
     plan_number: trip.plan_number + if plan == trip.plan { 0 } else { 1 },
     fallbacks: fallbacks.to_save(plan, onward),
+    exits_early: exits_early(trip, chosen.rides[0]),
   }
 
   Revision { journey: told, itinerary: chosen, fallbacks: onward }
@@ -76,4 +77,13 @@ fn sent_to(position: Position, platform: Str, now: Moment) -> Position {
       :walking(Walking { station: wait.station, near: [wait.platform], to: platform, since: now })
     :waiting(_) | :aboard(_) | :arrived(_) => position
   }
+}
+
+// Whether `ride` takes her off her train before the stop that `trip` had planned, which her section
+// may not even reach.
+fn exits_early(trip: Journey, ride: Ride) -> Bool {
+  planned = trip.plan.first() else return false
+  if trip.position is not :aboard(_) or planned.train != ride.train { return false }
+  planned_exit = ride.section.find_stop(planned.to) else return true
+  if ride.to == planned_exit { trip.exits_early } else { ride.to < planned_exit }
 }
