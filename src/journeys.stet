@@ -62,7 +62,7 @@ fn instruct(caller: SignedIn<Text>, request: Request) -> Response {
   (seen, proposed, reply) = database.read(request, state => {
     own = access.own_record(state, access.viewer_for(caller))
     revised = revise(state, own, now)
-    (own, revised.journey, replies.advice(state.timetable, revised))
+    (own, revised.journey, replies.advice(state, revised, own.profile.language))
   })
 
   if seen.journey == proposed { return http.json_of(200, reply) }
@@ -77,7 +77,7 @@ fn instruct(caller: SignedIn<Text>, request: Request) -> Response {
     // Another of her requests came in between.
     revised = revise(state, own, tx.now)
     state.save_traveler(tx, Traveler { ..own, journey: revised.journey })
-    http.json_of(200, replies.advice(state.timetable, revised))
+    http.json_of(200, replies.advice(state, revised, own.profile.language))
   })
 }
 

@@ -137,3 +137,41 @@ test "a slow walk is learned once, and the rest of the journey allows for it" {
     expect ask(ann).json_at("expected_arrival") == "null"
   })
 }
+
+fn hear(ann: TestClient) -> Text { ask(ann).text_at("instruction.text") }
+
+test "she's guided across the country in her language, though she boards the wrong section" {
+  with_journey("brig", (admin, ann) => {
+    expect ann.patch("/profile", `{"language":"de-ch"}`).status() == 200
+    expect hear(ann) == "In Zurich, go to platform 31 for IC1 at 10:30, section A."
+    expect ann.get("/templates/de").status() == 404
+
+    expect admin.put("/templates/de", scenes.german.replace("Willkommen", `{time}`)).status() == 400
+    expect admin.put("/templates/de", scenes.german).status() == 204
+    expect ask(ann).text_at("instruction.language") == "de"
+    _ = reach(ann, "zurich", "31")
+    expect hear(ann) == "Steigen Sie in den Zugteil A von IC1 ein."
+
+    wait_until("09:31")
+    _ = board(ann, "IC1", "A", "zurich")
+    expect hear(ann) == "Bleiben Sie bis Bern im Zug."
+    wait_until("10:30:20")
+    expect hear(ann) == "Steigen Sie um 11:30 in Bern aus."
+    _ = arrive(ann, "bern")
+    expect hear(ann) == "Gehen Sie in Bern zu Gleis 9. RE1 fährt um 11:36."
+
+    wait_until("10:37")
+    _ = board(ann, "RE1", "rear", "bern")
+    expect hear(ann) == "Bleiben Sie bis Spiez im Zug."
+    wait_until("11:00")
+    expect hear(ann) == "Wechseln Sie in Spiez in den Zugteil front."
+    wait_until("11:08")
+    _ = board(ann, "RE1", "front", "spiez")
+    expect hear(ann) == "Bleiben Sie bis Brig im Zug."
+
+    wait_until("12:00")
+    _ = arrive(ann, "brig")
+    expect hear(ann) == "Willkommen in Brig."
+    expect ask(ann).int_at("plan_number") == 2
+  })
+}

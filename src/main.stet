@@ -13,6 +13,7 @@ import server/saved_state
 import ./access
 import ./accounts
 import ./journeys
+import ./languages
 import ./profiles
 import ./reports
 import ./state { admin_role, database, staff_role }
@@ -29,6 +30,7 @@ fn add_routes(edit router: http.Router<Text>) {
   trains.add_routes(edit router)
   reports.add_routes(edit router)
   journeys.add_routes(edit router)
+  languages.add_routes(edit router)
   router.health("/healthz", () => true)
 }
 

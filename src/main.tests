@@ -21,6 +21,7 @@ fn set_up_customer(name: Str) -> Customer {
     expect admin.post("/trains/RE2/{kind}", body).status() == 204
   }
 
+  expect admin.put("/templates/de", scenes.german).status() == 204
   trip = `{"from":"zurich","to":"brig","ready_at":"2027-03-01T09:10:00Z"}`
   expect owner.put("/journey", trip).status() == 200
   expect owner.post("/journey/instruction", "").status() == 200
@@ -35,7 +36,12 @@ fn set_up_customer(name: Str) -> Customer {
     people: [owner],
     leavers: [(spare, spare.new_request("POST", "/logout", ""))],
     staff: [admin],
-    staff_only: ["PUT /staff/:name", "PUT /stations/:id", "POST PUT DELETE /trains/*"],
+    staff_only: [
+      "PUT /staff/:name",
+      "PUT /stations/:id",
+      "PUT /templates/:language",
+      "POST PUT DELETE /trains/*",
+    ],
   }
 }
 
@@ -44,6 +50,7 @@ test "each route keeps travelers apart" with scenarios {
   access_test.run(with_server, set_up_customer, [
     :shared("GET /stations/*"),
     :shared("GET /trains/:id"),
+    :shared("GET /templates/:language"),
   ])
 }
 

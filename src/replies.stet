@@ -1,11 +1,12 @@
 // What a traveler is sent about her journey.
 import format
 import json { Json }
-import ./instruction { Instruction }
+import ./instruction { Details, Kind }
 import ./itinerary { Itinerary }
 import ./journey { Journey }
+import ./languages
 import ./revision { Revision }
-import ./timetable { Timetable }
+import ./state { State }
 
 type Status = aboard | walking | waiting | arrived
 
@@ -52,8 +53,10 @@ data FallbackReply { expected_arrival: Moment, rides: List<RideReply> }
 // A ride of her plan, and what she does if she misses it.
 data PlannedRide { ride: format.Flat<RideReply>, fallback: FallbackReply? }
 
+data InstructionReply { kind: Kind, text: Text, language: Text, station: Text, details: Details? }
+
 pub data Advice {
-  instruction: Instruction,
+  instruction: InstructionReply,
   expected_arrival: Moment?,
   plan_number: Int,
   plan: List<PlannedRide>,
@@ -61,9 +64,17 @@ pub data Advice {
 
 pub Advice is Json { writes_null = true }
 
-pub fn advice(timetable: Timetable, revised: Revision) -> Advice {
+pub fn advice(state: State, revised: Revision, wanted_language: Str) -> Advice {
+  next = instruction.next(state.timetable, revised)
+  (language, templates) = languages.closest(state, wanted_language)
   Advice {
-    instruction: instruction.next(timetable, revised),
+    instruction: InstructionReply {
+      kind: next.kind,
+      text: templates.say(next),
+      language,
+      station: next.station,
+      details: next.details,
+    },
     expected_arrival: revised.itinerary?.arrival(),
     plan_number: revised.journey.plan_number,
     plan: if revised.itinerary is some(plan) { planned_rides(plan, revised.fallbacks) } else { [] },

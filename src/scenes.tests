@@ -3,6 +3,7 @@ import json { Json }
 import server/scenarios { TestClient, anonymous, as_user }
 import ./sample
 import ./train { Train }
+import ./wording
 
 pub const settings: List<Text> = ["ADMIN_NAME=admin", "ADMIN_PASSWORD=admin password"]
 
@@ -46,3 +47,14 @@ pub fn supply_railway() -> TestClient {
 
   admin
 }
+
+pub const german: Text = json.encode(wording.Templates {
+  go_to_platform: `Gehen Sie in {station} zu Gleis {platform}. {train} fährt um {time}.`,
+  board: `Steigen Sie in den Zugteil {section} von {train} ein.`,
+  stay_aboard: `Bleiben Sie bis {station} im Zug.`,
+  get_off: `Steigen Sie um {time} in {station} aus.`,
+  get_off_early: `Steigen Sie schon in {station} aus.`,
+  change_coaches: `Wechseln Sie in {station} in den Zugteil {section}.`,
+  arrived: `Willkommen in {station}.`,
+  no_route: `Keine Verbindung nach {station}.`,
+})

@@ -4,12 +4,14 @@ import server/saved_state { Tx }
 import server/store
 import ./timetable { Timetable }
 import ./traveler { Traveler }
+import ./wording { Templates }
 
 pub const staff_role = 1
 pub const admin_role = 2
 
 pub type State {
   pub timetable: Timetable = Timetable {},
+  pub templates: store.Table<Text, Templates> = store.Table(),          // by language
   pub travelers: store.Table<Text, Private<Traveler>> = store.Table(),  // by member id
 }
 
@@ -23,7 +25,8 @@ pub fn State.save_traveler(edit self, tx: Tx, take own: Traveler) {
 
 // Deletes a removed member's rows. The library calls it as that member.
 pub fn State.remove_member(edit self, edit tx: Tx, _member_id: Str) {
-  State { timetable: _, travelers: _ } = self  // A new table won't compile until it's listed here.
+  // A new table won't compile until it's listed here.
+  State { timetable: _, templates: _, travelers: _ } = self
   @travelers.remove(tx.user_id)
 }
 
@@ -32,13 +35,14 @@ pub State is saved_state.Stored {
 
   fn rules(before: State, after: State, edit tx: Tx) {
     // A new table won't compile until it's listed here.
-    State { timetable, travelers } = after
+    State { timetable, templates, travelers } = after
     Timetable { stations, trains } = timetable
 
     is_staff = tx.role >= staff_role
     only_staff = stations.all_changes(before.timetable.stations, (_, _, _) => is_staff)
       and trains.all_changes(before.timetable.trains, (_, _, _) => is_staff)
-    tx.guard_rule("only staff change the timetable", only_staff)
+      and templates.all_changes(before.templates, (_, _, _) => is_staff)
+    tx.guard_rule("only staff change the timetable and the templates", only_staff)
 
     // Trains and journeys refer to stations, and look them up without a fallback.
     stations_stay = stations.all_changes(before.timetable.stations, (_, _, row) => row is not none)

@@ -2,6 +2,7 @@
 // would notice if a rule were weakened or removed.
 import ./sample
 import ./station
+import ./wording
 
 // Returns whether the rules let `user_id` make this edit to a State that has Ann's record and
 // the sample railway.
@@ -28,11 +29,12 @@ test "a removed member's rows are deleted, and nobody else's are" {
   expect state.travelers.all().keys() == ["bo"]
 }
 
-test "only staff change the timetable" {
+test "only staff change the timetable and the templates" {
   bern = station.Station { name: "Bern", walk_seconds: 60 }
   role = each(0, 1)
   expect is_allowed("bo", state => state.timetable.stations.put("BN", bern), role) == (role == 1)
   expect is_allowed("bo", state => state.timetable.trains.remove("IC1"), role) == (role == 1)
+  expect is_allowed("bo", state => state.templates.put("en", wording.english), role) == (role == 1)
 }
 
 test "a train's stations always exist" {

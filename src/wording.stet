@@ -1,0 +1,90 @@
+// Puts an instruction into a traveler's language.
+import json { Json }
+import tzdata
+import ./instruction { Instruction, Kind }
+
+const ride_names: [Str] = ["station", "platform", "time", "train", "section"]
+
+type RideTemplate = Text
+  where is_template(it, ride_names),
+    "must be 1 to 500 bytes, with only station, platform, time, train or section in braces"
+
+type EndTemplate = Text
+  where is_template(it, ["station"]), "must be 1 to 500 bytes, with only station in braces"
+
+// A language has a template for every kind of instruction, so a journey never mixes two.
+pub data Templates is Json {
+  go_to_platform: RideTemplate,
+  board: RideTemplate,
+  stay_aboard: RideTemplate,
+  get_off: RideTemplate,
+  get_off_early: RideTemplate,
+  change_coaches: RideTemplate,
+  arrived: EndTemplate,
+  no_route: EndTemplate,
+}
+
+// For as long as staff have supplied no English of their own.
+pub const english = Templates {
+  go_to_platform: `In {station}, go to platform {platform} for {train} at {time}, section {section}.`,
+  board: `Board section {section} of {train} on platform {platform}. It leaves at {time}.`,
+  stay_aboard: `Stay aboard until {station}, at {time}.`,
+  get_off: `Get off at {station}, at {time}.`,
+  get_off_early: `Your plan has changed. Get off early, at {station}, at {time}.`,
+  change_coaches: `At {station}, at {time}, step out and change to section {section} of {train}.`,
+  arrived: `You have arrived in {station}.`,
+  no_route: `No train to {station} is known from here. Please ask the staff.`,
+}
+
+fn is_template(text: Str, names: [Str]) -> Bool {
+  1 <= text.size <= 500 and fill(text, names.map(name => (name, ""))) is not none
+}
+
+// Returns none if a brace isn't part of a name in `values`. A value's own braces are left alone.
+fn fill(template: Str, values: [(Str, Str)]) -> Text? {
+  var filled = "", rest = template
+  loop {
+    (plain, after) = rest.cut('{')
+    if plain.has('}') { return none }
+    filled.add(plain)
+    (name, remainder) = (after else return filled).cut('}')
+    filled.add((try values.first_where(value => value.0 == name)).1)
+    rest = try remainder
+  }
+}
+
+fn Templates.for_kind(self, kind: Kind) -> Str {
+  match kind {
+    :go_to_platform => @go_to_platform
+    :board => @board
+    :stay_aboard => @stay_aboard
+    :get_off => @get_off
+    :get_off_early => @get_off_early
+    :change_coaches => @change_coaches
+    :arrived => @arrived
+    :no_route => @no_route
+  }
+}
+
+pub fn Templates.say(self, next: Instruction) -> Text {
+  template = @for_kind(next.kind)
+  text = if next.details is some(details) {
+    clock = swiss_clock(details.time)
+    fill(template, [
+      ("station", next.station),
+      ("platform", details.platform),
+      ("time", clock),
+      ("train", details.train),
+      ("section", details.section),
+    ])
+  } else {
+    fill(template, [("station", next.station)])
+  }
+
+  text else panic("a template names only what its kind of instruction has")
+}
+
+// A time as the station's clocks show it.
+fn swiss_clock(time: Moment) -> Text {
+  (tzdata.load("Europe/Zurich") else panic("that zone is built in")).format("%H:%M", time)
+}
