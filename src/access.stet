@@ -2,7 +2,8 @@
 import server/http
 import server/private_rows { Reader }
 import server/saved_state { Tx }
-import ./state { State }
+import ./arrival { ExpectedArrival }
+import ./state { Invitation, State }
 import ./traveler { Traveler }
 
 // Who is asking. The field is private, so that handlers can't read a row themselves.
@@ -25,4 +26,20 @@ pub fn writer_for(tx: Tx) -> Viewer {
 pub fn own_record(state: State, viewer: Viewer) -> Traveler {
   stored = state.travelers.get(viewer.reader.owner) else return Traveler {}
   stored.read(viewer.reader) else panic("a traveler's row is kept under its owner's id")
+}
+
+// With their ids.
+pub fn own_invitations(state: State, viewer: Viewer) -> List<(Text, Invitation)> {
+  state.invitations.all().under(viewer.reader.owner).to_list().map((((_, id), stored)) => {
+    invitation = stored.read(viewer.reader) else panic("an invitation is kept under its owner's id")
+    (id, copy invitation)
+  })
+}
+
+// A relative gets no Viewer, which could read the whole journey.
+pub fn shared_arrival(state: State, token_hash: [u8; 32], now: Moment) -> ExpectedArrival? {
+  claim if result is not none { state.inviter(token_hash) is not none }
+
+  own = own_record(state, Viewer { reader: private_rows.read_as(try state.inviter(token_hash)) })
+  arrival.expected(state.timetable, try own.journey, own.profile, now)
 }

@@ -34,9 +34,8 @@ fn begin(caller: SignedIn<Text>, request: Request, new: NewJourney) -> Response 
     for id in [new.from, new.to] { check_station(state, id) }
 
     trip = Journey(new.from, new.to, max(new.ready_at else tx.now, tx.now))
-    var own = access.own_record(state, access.writer_for(tx))
-    own.journey = trip
-    state.save_traveler(tx, own)
+    own = access.own_record(state, access.writer_for(tx))
+    state.replace_journey(tx, own, trip)
     http.json_of(200, replies.whereabouts(trip))
   })
 }
@@ -48,9 +47,8 @@ fn show(caller: SignedIn<Text>) -> replies.Whereabouts {
 
 fn end(caller: SignedIn<Text>, request: Request) -> Response {
   database.write(request, caller, (state, tx) => {
-    var own = access.own_record(state, access.writer_for(tx))
-    _ = error.found(own.journey.take())
-    state.save_traveler(tx, own)
+    (own, _) = traveling(state, tx)
+    state.replace_journey(tx, own, none)
     http.empty(204)
   })
 }

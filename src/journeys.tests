@@ -1,6 +1,6 @@
 // Whole journeys on the real server. A scene starts just after 09:00.
 import tasks
-import server/scenarios { Reply, TestClient, kill, start, wait }
+import server/scenarios { Reply, TestClient, anonymous, becomes_true, kill, start, wait }
 import ./main
 import ./sample { at }
 import ./scenes { sign_up, supply_railway }
@@ -23,7 +23,8 @@ fn delay(admin: TestClient, train: Str, station: Str, minutes: Int) {
   expect admin.post("/trains/{train}/delays", body).status() == 204
 }
 
-fn wait_until(clock: Str) { wait(at(clock) - Clock.now()) }
+// A wait is in whole milliseconds, so without the extra one it could end just short.
+fn wait_until(clock: Str) { wait(at(clock) - Clock.now() + 1ms) }
 
 fn board(ann: TestClient, train: Str, section: Str, station: Str) -> Reply {
   body = json.object().put("train", train).put("section", section).put("station", station)
@@ -173,5 +174,53 @@ test "she's guided across the country in her language, though she boards the wro
     _ = arrive(ann, "brig")
     expect hear(ann) == "Willkommen in Brig."
     expect ask(ann).int_at("plan_number") == 2
+  })
+}
+
+fn invite(ann: TestClient) -> Reply { ann.post("/journey/invitations", `{"name":"Mum"}`) }
+
+fn look(invited: Reply) -> Reply { anonymous().get("/arrivals/{invited.text_at("token")}") }
+
+test "a relative sees just her expected arrival, which follows delays before she has asked" {
+  with_journey("brig", (admin, ann) => {
+    invited = invite(ann)
+    _ = ask(ann)
+    expect look(invited).body
+      == `{"destination":"Brig","expected_arrival":"2027-03-01T12:00:00.000Z","has_arrived":false}`
+
+    delay(admin, "IC1", "bern", 10)
+    expect look(invited).text_at("expected_arrival") == "2027-03-01T13:00:00.000Z"
+    _ = ask(ann)
+
+    // She hasn't heard that the faster plan works again, so she isn't following it.
+    delay(admin, "IC1", "bern", 0)
+    expect look(invited).text_at("expected_arrival") == "2027-03-01T13:00:00.000Z"
+
+    wait_until("13:02")
+    _ = arrive(ann, "brig")
+    expect look(invited).json_at("has_arrived") == "true"
+    expect look(invited).text_at("expected_arrival").starts_with("2027-03-01T13:02")
+  })
+}
+
+test "an invitation ends when it's withdrawn, or with its journey or her account" {
+  with_journey("brig", (_, ann) => {
+    (first, second) = (invite(ann), invite(ann))
+    expect ann.delete("/journey/invitations/{first.text_at("id")}").status() == 204
+    expect look(first).status() == 404 and look(second).status() == 200
+    expect ann.get("/journey/invitations").int_at("invitations.size") == 1
+
+    another = `{"from":"zurich","to":"brig"}`
+    expect ann.put("/journey", another).status() == 200
+    expect look(second).status() == 404
+
+    third = invite(ann)
+    expect ann.delete("/journey").status() == 204 and invite(ann).status() == 404
+    expect ann.put("/journey", another).status() == 200
+    expect look(third).status() == 404
+
+    fourth = invite(ann)
+    expect ann.delete("/me").status() == 204
+    expect becomes_true(1m, () => look(fourth).status() == 404)
   })
 }

@@ -12,6 +12,7 @@ import server/private_rows
 import server/saved_state
 import ./access
 import ./accounts
+import ./invitations
 import ./journeys
 import ./languages
 import ./profiles
@@ -21,7 +22,11 @@ import ./stations
 import ./trains
 
 // A traveler's record can only be opened by these functions, each of which claims whom it lets in.
-claim never uses private_rows.read_as except [access.viewer_for, access.writer_for]
+claim never uses private_rows.read_as except [
+  access.viewer_for,
+  access.writer_for,
+  access.shared_arrival,
+]
 
 fn add_routes(edit router: http.Router<Text>) {
   accounts.add_routes(edit router)
@@ -31,6 +36,7 @@ fn add_routes(edit router: http.Router<Text>) {
   reports.add_routes(edit router)
   journeys.add_routes(edit router)
   languages.add_routes(edit router)
+  invitations.add_routes(edit router)
   router.health("/healthz", () => true)
 }
 

@@ -1,8 +1,10 @@
 // These tests run the real server on a simulated network, disk and clock.
+import json
 import tasks
 import server/access_test { Customer }
 import server/request_search
-import server/scenarios { day, kill, start, wait }
+import server/scenarios { anonymous, day, kill, start, wait }
+import server/two_worlds
 import ./sample
 import ./scenes { log_in, sign_up, supply_railway }
 
@@ -32,6 +34,8 @@ fn set_up_customer(name: Str) -> Customer {
   ]
   for (step, body) in steps { expect owner.post("/journey/{step}", body).status() == 200 }
 
+  invited = owner.post("/journey/invitations", json.object().put("name", "{name}'s aunt").finish())
+  expect owner.get("/arrivals/{invited.text_at("token")}").status() == 200
   Customer {
     people: [owner],
     leavers: [(spare, spare.new_request("POST", "/logout", ""))],
@@ -50,12 +54,25 @@ test "each route keeps travelers apart" with scenarios {
   access_test.run(with_server, set_up_customer, [
     :shared("GET /stations/*"),
     :shared("GET /trains/:id"),
+    :shared_input("GET /arrivals/:token", "token"),
+    :outlives_removal("GET /arrivals/:token"),
     :shared("GET /templates/:language"),
   ])
 }
 
 test "no sequence of requests breaks a rule" (seed: request_search.Seed) with scenarios {
   request_search.run(with_server, seed, set_up_customer)
+}
+
+test "nobody else can tell that Ann is on a journey" with scenarios {
+  two_worlds.run(with_server, worlds => {
+    (admin, ann, bo) = (supply_railway(), sign_up("ann"), sign_up("bo"))
+    _ = worlds.secretly(
+      owner: ann,
+      outsiders: [bo, admin, anonymous()],
+      () => ann.put("/journey", `{"from":"zurich","to":"brig"}`),
+    )
+  })
 }
 
 test "an old session needs the password to delete the account" with scenarios {

@@ -2,6 +2,7 @@
 import server/private_rows { Private }
 import server/saved_state { Tx }
 import server/store
+import ./journey { Journey }
 import ./timetable { Timetable }
 import ./traveler { Traveler }
 import ./wording { Templates }
@@ -9,10 +10,24 @@ import ./wording { Templates }
 pub const staff_role = 1
 pub const admin_role = 2
 
+pub data Invitation { name: Text, token_hash: [u8; 32] }
+
+data InvitationIndexes { token: store.Index<[u8; 32]> }
+
+InvitationIndexes is store.Indexes<(Text, Text), Private<Invitation>> {
+  fn add_keys(edit self, _key: (Text, Text), stored: Private<Invitation>) {
+    @token.add_unique(stored.read_for_index(@token).token_hash)
+  }
+}
+
+// An invitation's key is the traveler's id and its own.
+type Invitations = store.Table<(Text, Text), Private<Invitation>, store.InMemory, InvitationIndexes>
+
 pub type State {
   pub timetable: Timetable = Timetable {},
   pub templates: store.Table<Text, Templates> = store.Table(),          // by language
   pub travelers: store.Table<Text, Private<Traveler>> = store.Table(),  // by member id
+  pub invitations: Invitations = store.Table(),
 }
 
 pub State is store.Tables
@@ -23,11 +38,24 @@ pub fn State.save_traveler(edit self, tx: Tx, take own: Traveler) {
   @travelers.put(tx.user_id, Private(tx.user_id, own))
 }
 
+// An invitation is to one journey, so it ends with that.
+pub fn State.replace_journey(edit self, tx: Tx, own: Traveler, journey: Journey?) {
+  @save_traveler(tx, Traveler { ..own, journey })
+  _ = @invitations.remove_range(:under(tx.user_id))
+}
+
+// The id of the traveler who made the invitation with this token, if it still stands.
+pub fn State.inviter(self, token_hash: [u8; 32]) -> Text? {
+  ((traveler_id, _), _) = try @invitations.find(it => it.token, token_hash)
+  traveler_id
+}
+
 // Deletes a removed member's rows. The library calls it as that member.
 pub fn State.remove_member(edit self, edit tx: Tx, _member_id: Str) {
   // A new table won't compile until it's listed here.
-  State { timetable: _, templates: _, travelers: _ } = self
+  State { timetable: _, templates: _, travelers: _, invitations: _ } = self
   @travelers.remove(tx.user_id)
+  _ = @invitations.remove_range(:under(tx.user_id))
 }
 
 pub State is saved_state.Stored {
@@ -35,7 +63,7 @@ pub State is saved_state.Stored {
 
   fn rules(before: State, after: State, edit tx: Tx) {
     // A new table won't compile until it's listed here.
-    State { timetable, templates, travelers } = after
+    State { timetable, templates, travelers, invitations } = after
     Timetable { stations, trains } = timetable
 
     is_staff = tx.role >= staff_role
@@ -59,5 +87,17 @@ pub State is saved_state.Stored {
     })
 
     tx.guard_rule("a traveler can change only her own record", only_own_record)
+
+    only_own_invitations = invitations.all_changes(before.invitations, ((id, _), _, row) => {
+      id == tx.user_id and (row is none or row?.owner == tx.user_id)
+    })
+
+    tx.guard_rule("a traveler can change only her own invitations", only_own_invitations)
+
+    tx.guard_rule(
+      "a journey has at most 100 invitations",
+      invitations.count_under(tx.user_id) <= 100,
+      message: "You have too many invitations.",
+    )
   }
 }

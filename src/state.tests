@@ -22,11 +22,28 @@ test "a traveler can change only her own record" {
   expect not is_allowed("bo", state => state.travelers.put("bo", Private("ann", Traveler {})))
 }
 
+fn invite(edit state: State, traveler_id: Str, owner: Str, number: u8) {
+  invitation = Invitation { name: "Mum", token_hash: [number; 32] }
+  state.invitations.put((traveler_id, "{number}"), Private(owner, invitation))
+}
+
+test "a traveler can make only her own invitations, and at most 100" {
+  expect not is_allowed("bo", state => invite(edit state, "ann", "bo", 0))
+  expect not is_allowed("bo", state => invite(edit state, "bo", "ann", 0))
+  expect is_allowed("bo", state => for i in 0..100 { invite(edit state, "bo", "bo", u8(i)) })
+  expect not is_allowed("bo", state => for i in 0..101 { invite(edit state, "bo", "bo", u8(i)) })
+}
+
 test "a removed member's rows are deleted, and nobody else's are" {
   var state = State {}, tx = saved_state.fake_tx("ann", Moment.epoch())
-  for owner in ["ann", "bo"] { state.travelers.put(owner, Private(owner, Traveler {})) }
+  for i, owner in ["ann", "bo"] {
+    state.travelers.put(owner, Private(owner, Traveler {}))
+    invite(edit state, owner, owner, u8(i))
+  }
+
   state.remove_member(edit tx, "ann")
   expect state.travelers.all().keys() == ["bo"]
+  expect state.invitations.all().keys() == [("bo", "1")]
 }
 
 test "only staff change the timetable and the templates" {

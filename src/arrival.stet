@@ -1,0 +1,28 @@
+// All that an invited relative sees.
+import json { Json }
+import ./journey { Journey }
+import ./revision
+import ./timetable { Timetable }
+import ./traveler { Profile }
+
+// `expected_arrival` is none if no train gets her there.
+pub data ExpectedArrival { destination: Text, expected_arrival: Moment?, has_arrived: Bool }
+pub ExpectedArrival is Json { writes_null = true }
+
+// While her plan works, a faster one that she hasn't been told of doesn't count. Once it's broken,
+// this is the arrival of the plan that she'll get when she next asks.
+pub fn expected(
+  timetable: Timetable,
+  trip: Journey,
+  profile: Profile,
+  now: Moment,
+) -> ExpectedArrival {
+  destination = timetable.station(trip.destination).name
+  if trip.position is :arrived(time) {
+    return ExpectedArrival { destination, expected_arrival: time, has_arrived: true }
+  }
+
+  plan = trip.workable_plan(timetable, profile, now)
+    else revision.revise(timetable, trip, profile, now).itinerary
+  ExpectedArrival { destination, expected_arrival: plan?.arrival(), has_arrived: false }
+}
