@@ -10,6 +10,7 @@ import server/rate
 import server/verbs { Verbs }
 import ./access
 import ./arrival { ExpectedArrival }
+import ./journeys
 import ./state { database, Invitation }
 import ./station { Name }
 
@@ -17,7 +18,7 @@ pub fn add_routes(edit router: http.Router<Text>) {
   router.write("POST /journey/invitations", invite)
   router.read("GET /journey/invitations", list)
   router.write("DELETE /journey/invitations/:id", withdraw)
-  router.read("GET /arrivals/:token", show_arrival)
+  router.with(journeys.searching, group => group.read("GET /arrivals/:token", show_arrival))
 }
 
 data NewInvitation is Json { name: Name }

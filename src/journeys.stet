@@ -16,11 +16,15 @@ import ./station { Id, Platform }
 import ./train { SectionName }
 import ./traveler { Traveler }
 
+// For a route that may search the timetable. Crossing the country takes about 0.1 s, which is too
+// close to the default limit.
+pub const searching = http.Options { cpu: 2s }
+
 pub fn add_routes(edit router: http.Router<Text>) {
   router.write("PUT /journey", begin)
   router.read("GET /journey", show)
   router.write("DELETE /journey", end)
-  router.write("POST /journey/instruction", instruct)
+  router.with(searching, group => group.write("POST /journey/instruction", instruct))
   router.write("POST /journey/boarding", confirm_boarding)
   router.write("POST /journey/arrival", confirm_arrival)
   router.write("POST /journey/platform", confirm_platform)

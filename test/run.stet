@@ -1,35 +1,139 @@
-// Checks the built server on real sockets and files.
+// Runs the built server with a timetable of Switzerland's size: 1,600 stations on a grid, and a day
+// of 11,520 trains. It also sends the largest station and train that the server accepts.
 import exec
 import json { Json }
 import settings
+import tasks
 import unix
 import web
 
 data Login is Json { name: Text, password: Text }
-data Joined is Json { token: Text }
-data Profile is Json { pace_percent: Int }
+data Session is Json { token: Text }
+
+data Walk { from: Text, to: Text, seconds: Int }
+data Station is Json { name: Text, walk_seconds: Int, walks: List<Walk> }
+data Stop { station: Text, platform: Text, arrival: Moment, departure: Moment }
+data Section { name: Text, stops: List<Stop> }
+data Train is Json { name: Text, sections: List<Section> }
+
+data Fallback { expected_arrival: Moment }
+data Ride { train: Text, fallback: Fallback? }
+data Advice is Json { expected_arrival: Moment?, plan_number: Int, plan: List<Ride> }
+
+const side = 40
 
 // Starts the server, and waits until it says that it's ready.
 fn start() -> exec.Child {
   program = settings.program("PROGRAM") else panic("PROGRAM isn't set")
-  options = exec.Start { output: :pipe, error: :inherit, overrides: exec.any_environment() }
+  options = exec.Start {
+    settings: [
+      exec.EnvVar { name: "ADMIN_NAME", value: "admin" },
+      exec.EnvVar { name: "ADMIN_PASSWORD", value: "a long password" },
+    ],
+    output: :pipe,
+    overrides: exec.any_environment(),
+  }
+
   :started(server) = exec.start(program, options) else panic("the server didn't start")
   if Exec.stream(server, :output)?.next() is none { panic("the server didn't start") }
   server
 }
 
-fn main() {
+fn sign_in(path: Url, name: Str) -> web.Client {
   url = settings.url("URL") else panic("URL isn't set")
-  var api = web.Client { site: web.site(url) }, server = start()
-  login = Login { name: "ann", password: "a long password" }
-  token = api.post_json<Joined>("/join", json.encode(login)).token
+  var api = web.Client { site: web.site(url) }
+  token =
+    api.post_json<Session>(path, json.encode(Login { name, password: "a long password" })).token
   api.auth = web.bearer_from_secret(copy token, url)
-  _ = api.request("/profile", web.Request { method: "PATCH", body: :json(`{"pace_percent":150}`) })
+  api
+}
 
-  // The profile is really on the disk.
+fn put<T: Json>(api: web.Client, path: Url, body: T) {
+  _ = api.request(path, web.Request { method: "PUT", body: :json(json.encode(body)) })
+}
+
+fn station_with(platforms: Int) -> Station {
+  var walks = List<Walk>()
+  for from in 0..platforms {
+    for to in 0..platforms {
+      walks.push(Walk { from: "{from}", to: "{to}", seconds: 60 + 10 * (from - to).abs() })
+    }
+  }
+
+  Station { name: "Station", walk_seconds: 120, walks }
+}
+
+fn stops_along(stations: [Text], platform: Int, start: Moment) -> List<Stop> {
+  List.filled_by(stations.size, at => Stop {
+    station: stations[at],
+    platform: "{platform}",
+    arrival: start + 4m * at,
+    departure: start + 4m * at + 1m,
+  })
+}
+
+// Each row and column has three lines end to end, served hourly in both directions.
+fn grid_train(number: Int, first_hour: Moment) -> Train {
+  (heading, part, line, hour) = (number % 4, number / 4 % 3, number / 12 % side, number / 12 / side)
+  var stations = List.filled_by(14, at => {
+    if heading < 2 { "{line}-{part * 13 + at}" } else { "{part * 13 + at}-{line}" }
+  })
+
+  if heading % 2 == 1 { stations.reverse() }
+  stops = stops_along(stations, heading, first_hour + 1h * hour + 1m * (number % 480 * 7 % 60))
+  var sections: List<Section> = [Section { name: "A", stops }]
+  if line % 5 == 0 { sections.push(Section { name: "B", stops: stops[..8] }) }
+  Train { name: "R{number}", sections }
+}
+
+fn supply_timetable(admin: web.Client) {
+  put(admin, "/stations/island", station_with(1))
+  _ = tasks.map_index(side * side, max_tasks: 16, n => {
+    put(admin, "/stations/{n / side}-{n % side}", station_with(if n % 100 == 0 { 50 } else { 4 }))
+  })
+
+  first_hour = Clock.now().round_down(1h)
+  _ = tasks.map_index(24 * 12 * side, max_tasks: 16, n => {
+    put(admin, "/trains/R{n}", grid_train(n, first_hour))
+  })
+
+  stops = stops_along(List.filled_by(200, n => "{n / side}-{n % side}"), 1, first_hour + 2h)
+  sections = List.filled_by(8, n => Section { name: "{n}", stops })
+  put(admin, "/trains/longest", Train { name: "Longest", sections })
+}
+
+data NewJourney is Json { from: Text, to: Text }
+
+fn ask(traveler: web.Client) -> Advice {
+  began = Clock.monotonic()
+  advice = traveler.post_json<Advice>("/journey/instruction", "\{\}")
+  Console.print("a plan of {advice.plan.size} rides took {Clock.monotonic() - began}")
+  advice
+}
+
+fn main() {
+  var server = start()
+  supply_timetable(sign_in("/login", "admin"))
+  ann = sign_in("/join", "ann")
+  _ = ann.get("/stations/0-0/departures")
+
+  // No train calls at the island, so this searches the whole day.
+  put(ann, "/journey", NewJourney { from: "0-0", to: "island" })
+  if ask(ann).expected_arrival is not none { panic("there's a plan to the island") }
+
+  put(ann, "/journey", NewJourney { from: "0-0", to: "39-39" })
+  across = ask(ann)
+  if across.plan.size < 2 { panic("there's no plan across the country") }
+  if across.plan.any(ride => ride.fallback is none) { panic("a ride has no fallback") }
+
+  if tasks.map_index(32, _ => ask(ann)).any(advice => advice.plan_number != across.plan_number) {
+    panic("the plan changed for no reason")
+  }
+
+  // The timetable and her plan are really on the disk.
   _ = exec.stop(server, :kill, 0s)
   server = start()
-  if api.get_json<Profile>("/profile").pace_percent != 150 { panic("the profile is lost") }
+  if ask(ann) != across { panic("the plan is lost") }
 
   // On Windows, :term is a kill.
   stopped = exec.stop(server, :term, 10s)
