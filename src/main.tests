@@ -171,6 +171,7 @@ test "reports that are sent at the same time all take effect" with scenarios {
 
     expect statuses == [204, 204, 204]
 
+    _ = supply_railway()  // Sending the timetable again loses none of them.
     run = admin.get("/trains/IC1")
     expect run.text_at("sections.0.stops.2.arrival") == "2027-03-01T10:35:00.000Z"
     expect run.text_at("sections.0.stops.2.platform") == "8"

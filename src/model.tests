@@ -73,9 +73,11 @@ fn random_stops(edit rng: random.Rng, stations: [Text], start: Moment) -> List<S
   for station in stations {
     arrival = time + 1m * rng.below(10)
     time = arrival + 1m * rng.below(5)
+    platform = pick(edit rng, platforms)
     stops.push(Stop {
       station,
-      platform: pick(edit rng, platforms),
+      platform,
+      planned_platform: platform,
       planned_arrival: arrival,
       planned_departure: time,
       arrival,

@@ -49,3 +49,24 @@ fn reported_stops(take stops: List<Stop>, at: Size, report: Report) -> List<Stop
 
   stops
 }
+
+// Staff may send a timetable again, which mustn't make a late or canceled train look punctual. So a
+// section that's planned as it was before keeps its reports.
+pub fn with_earlier_reports(take run: Train, earlier: Train) -> Train {
+  for edit section in run.sections {
+    known = earlier.section(section.name) else continue
+    if known.stops.map(stop => as_planned(stop)) == section.stops { section = known }
+  }
+
+  run
+}
+
+fn as_planned(stop: Stop) -> Stop {
+  Stop {
+    ..stop,
+    platform: stop.planned_platform,
+    arrival: stop.planned_arrival,
+    departure: stop.planned_departure,
+    is_canceled: false,
+  }
+}

@@ -53,3 +53,15 @@ test "a report has to name a stop of the section" {
   expect with_report(dividing(), "brig", "rear", :arrives_late(1)) fails :no_such_stop
   expect with_report(dividing(), "thun", "middle", :arrives_late(1)) fails :no_such_stop
 }
+
+test "a new timetable clears the reports only of a section that it changes" {
+  var reported = dividing(), resent = dividing()
+  for news in [Report.arrives_late(7), :moves_to("5"), :cancels(true, false)] {
+    reported = with_report(reported, "thun", none, news)
+  }
+
+  expect with_earlier_reports(resent, reported) == reported
+  resent.sections[1].stops[1].may_board = false
+  expect with_earlier_reports(resent, reported).sections
+    == [reported.sections[0], resent.sections[1]]
+}

@@ -21,6 +21,7 @@ fn stop_of(line: Str) -> Stop {
   Stop {
     station: words[0],
     platform: words[1],
+    planned_platform: words[1],
     planned_arrival: arrival,
     planned_departure: departure,
     arrival,

@@ -5,10 +5,11 @@ import ./station { Id, Name, Platform }
 // As it's shown to travelers, such as "A" or "1-4".
 pub type SectionName = Text where 1 <= it.size <= 32
 
-// `arrival` and `departure` are what's expected now, which is all that a plan looks at.
+// `platform`, `arrival` and `departure` are what's expected now, which is all that a plan looks at.
 pub data Stop {
   station: Id,
   platform: Platform,
+  planned_platform: Platform,
   planned_arrival: Moment,
   planned_departure: Moment,
   arrival: Moment,

@@ -3,6 +3,7 @@ import error
 import json { Json }
 import server/http { Request, Response, SignedIn, Staff }
 import server/verbs { Verbs }
+import ./running
 import ./state { database }
 import ./station { Id, Name, Platform }
 import ./train { Section, SectionName, Stop, Train }
@@ -43,6 +44,7 @@ fn NewStop.to_stop(self) -> Stop {
   Stop {
     station: @station,
     platform: @platform,
+    planned_platform: @platform,
     planned_arrival: arrival,
     planned_departure: departure,
     arrival,
@@ -74,7 +76,8 @@ fn save(staff: Staff<Text>, request: Request, id: Id, new: NewTrain) -> Response
   run = new.to_train()
   database.write(request, staff, (state, _) => {
     error.check(state.timetable.has_stations_of(run), "the train calls at an unknown station")
-    state.timetable.trains.put(id, run)
+    earlier = state.timetable.trains.get(id) else run
+    state.timetable.trains.put(id, running.with_earlier_reports(run, earlier))
     http.empty(204)
   })
 }
