@@ -24,6 +24,7 @@ fn set_up_customer(name: Str) -> Customer {
   }
 
   expect admin.put("/templates/de", scenes.german).status() == 204
+  expect admin.put("/trains/night", scenes.night_train).status() == 204
   trip = `{"from":"zurich","to":"brig","ready_at":"2027-03-01T09:10:00Z"}`
   expect owner.put("/journey", trip).status() == 200
   expect owner.post("/journey/instruction", "").status() == 200
@@ -72,6 +73,9 @@ test "nobody else can tell that Ann is on a journey" with scenarios {
       outsiders: [bo, admin, anonymous()],
       () => ann.put("/journey", `{"from":"zurich","to":"brig"}`),
     )
+    for outsider in [bo, admin, anonymous()] {
+      _ = outsider.put("/staff/ann", `{"is_staff":false}`)
+    }
   })
 }
 
@@ -129,6 +133,9 @@ test "a station lists each section that leaves within the hour" with scenarios {
     expect board.text_at("departures.0.to") == "brig"
     expect board.text_at("departures.1.to") == "zweisimmen"
 
+    expect admin.post("/trains/RE1/cancellations", `{"station":"brig"}`).status() == 204
+    expect ann.get("/stations/bern/departures").text_at("departures.0.to") == "spiez"
+
     expect admin.delete("/trains/RE1").status() == 204
     expect ann.get("/trains/RE1").status() == 404
     expect ann.get("/stations/bern/departures").int_at("departures.size") == 0
@@ -177,5 +184,22 @@ test "reports that are sent at the same time all take effect" with scenarios {
     expect run.text_at("sections.0.stops.2.platform") == "8"
     expect run.json_at("sections.0.stops.1.is_canceled") == "true"
     expect admin.post("/trains/IC1/delays", `{"station":"brig","minutes":5}`).status() == 409
+  })
+}
+
+test "nobody is sent to get on or off where the timetable forbids it" with scenarios {
+  with_server(() => {
+    (admin, ann) = (supply_railway(), sign_up("ann"))
+    expect admin.put("/trains/night", scenes.night_train).status() == 204
+    wait(12h)
+    for (from, to, rides) in [
+      ("zurich", "olten", 1),
+      ("olten", "brig", 0),
+      ("zurich", "bern", 0),
+      ("bern", "brig", 1),
+    ] {
+      _ = ann.put("/journey", json.object().put("from", from).put("to", to).finish())
+      expect ann.post("/journey/instruction", "").int_at("plan.size") == rides
+    }
   })
 }

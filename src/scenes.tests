@@ -58,3 +58,10 @@ pub const german: Text = json.encode(wording.Templates {
   arrived: `Willkommen in {station}.`,
   no_route: `Keine Verbindung nach {station}.`,
 })
+
+// It only sets down in Olten, and only picks up in Bern.
+pub const night_train = `{"name":"Night","sections":[{"name":"A","stops":[`
+  + `{"station":"zurich","platform":"1","departure":"2027-03-01T22:00:00Z"},`
+  + `{"station":"olten","platform":"1","arrival":"2027-03-01T22:30:00Z","may_board":false},`
+  + `{"station":"bern","platform":"1","departure":"2027-03-01T23:00:00Z","may_alight":false},`
+  + `{"station":"brig","platform":"1","arrival":"2027-03-02T00:30:00Z"}]}]}`

@@ -105,8 +105,9 @@ fn list_departures(_: SignedIn<Text>, request: Request, id: Id) -> Departures {
         run = state.timetable.train(train_id)
         for section in run.sections {
           at = section.find_stop(id) else continue
-          (stop, last) = (section.stops[at], section.stops.size - 1)
-          if at == last or not stop.lets_on() or stop.departure.round_down(1h) != hour { continue }
+          last = section.stops.find_last_where(later => later.lets_off()) else continue
+          stop = section.stops[at]
+          if at >= last or not stop.lets_on() or stop.departure.round_down(1h) != hour { continue }
           departures.push(Departure {
             train: train_id,
             name: run.name,
