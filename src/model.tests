@@ -1,13 +1,18 @@
 // A slow planner that tries every sequence of rides. It's written from the rules in NOTES.md, and
 // calls none of the real planner's code.
 import random
+import ./instruction
+import ./journey { Journey }
 import ./network { Network }
-import ./position { Position, Situation, Walking }
+import ./position { Aboard, Situation }
+import ./progress
+import ./revision
 import ./sample
 import ./search
 import ./station { Station, Walk }
 import ./timetable { Timetable }
 import ./train { Section, Stop, Train }
+import ./traveler { Profile }
 import ./walking { Walker }
 
 // When she arrives, and after how many rides.
@@ -150,4 +155,33 @@ fn found(railway: Timetable, her: Situation) -> Outcome? {
   var trains = Network(railway, her.now)
   plan = try search.best_itinerary(edit trains, her)
   (plan.arrival(), plan.rides.size)
+}
+
+// She asks twice a minute, and does just what she's told, at the time that she's told.
+test "if nothing is reported, following the instructions gets her there as first promised" (
+  seed: u64,
+) {
+  var rng = random.new(seed), now = sample.at("09:20")
+  ids: List<Text> = ["a", "b", "c", "d", "e", "f", "g", "h"]
+  railway = random_railway(edit rng, ids)
+  profile = Profile { pace_percent: rng.between(50, 200), min_change_minutes: rng.below(4) }
+  var trip = Journey("a", pick(edit rng, ids[1..]), now)
+  promised = revision.revise(railway, trip, profile, now).itinerary?.arrival() else return
+  while trip.position is not :arrived(_) {
+    revised = revision.revise(railway, trip, profile, now)
+    trip = revised.journey
+    expect trip.plan_number == 1 and now <= promised
+    (next, leg) = (instruction.next(railway, revised), trip.plan[0])
+    if next.details is some(details) and now < details.time {
+      now += 30s
+    } else if next.kind is :go_to_platform {
+      seat = Aboard { train: leg.train, section: leg.section, boarded_at: next.station }
+      trip = progress.boarded(trip, seat)
+    } else {
+      expect next.kind is :get_off | :change_coaches
+      trip = progress.arrived(railway, trip, profile, next.station, now)
+    }
+  }
+
+  expect trip.position == :arrived(promised)
 }
