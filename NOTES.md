@@ -7,12 +7,53 @@
 - **Can she walk through a train from one section to another?** It's assumed that she can't. She
   changes coaches on the platform, at a stop that's long enough for it.
 - **What is a "gain"?** Only minutes of arrival at her destination. Fewer changes just break a tie.
+- **How long are past trains kept?** Until staff remove or replace them. Nothing expires by itself.
 
 ## Rules that must always hold
 1. I'm never offered a change with less time than I need between those platforms.
 2. I'm only told to leave a train where my own section still stops and lets people off.
 3. A plan that still works is only replaced if I'd arrive earlier by more than my threshold.
-4. If trains can still get me there, I have a plan, and a fallback for each train that I could miss.
+4. If trains can get me there within a day, I have a plan, and a fallback for each train that I
+   could miss.
 5. Nobody else sees or changes my journey. A relative whom I invite sees only my expected arrival,
-   and only until I withdraw the invitation or the journey is removed.
+   and only until I withdraw the invitation or the journey is removed or replaced.
 6. Only staff change timetables, walking times, delays and templates.
+
+## Other rules
+Where she is
+- She has one journey at a time. Starting another replaces it.
+- She is where she last confirmed, whatever the plan or the timetable says. A later confirmation corrects a mistaken one.
+- Until she confirms her arrival she counts as aboard, and is replanned from the stops that are left.
+- She can step off again where she boarded, until the train leaves.
+- A section whose remaining stops are all canceled is taken to stay at its last one.
+- If staff remove her train, she gets `no_route` until she confirms where she is.
+
+Changes
+- Every change takes at least a minute, and a change of coaches takes the walk from a platform to itself.
+- A listed walk applies both ways unless the way back is listed. If it's listed twice, the longer time counts.
+- If her platform isn't known, as at the start, she's allowed the longest walk to the one that she needs.
+- If she's sent elsewhere during a walk, the new walk counts from then, and from the farther end of the old one.
+- Once she has confirmed a platform, she can take any train there at once.
+- A new plan is timed to the second. One that she's following is timed to the minute, so that a change that just fits survives stepping off.
+
+Plans
+- A plan and its fallbacks use departures from the hour in which she can set off, and the 24 after it.
+- A fallback is the best way onward from the missed train's platform, a minute after it has left. It's worked out afresh each time.
+- A broken plan gives way to its fallback, unless another plan beats that by more than her threshold.
+- She's told to stay aboard until her stop is the next one. It's "early" if it comes before the stop in her previous plan.
+
+Pace
+- Pace runs from 50 to 500 percent of the staff's walking times. She can set it, and learning goes on from there.
+- It's learned from a walk that she was sent on, between two known platforms. A walk outside that range is ignored.
+- A slower walk moves it halfway, and a faster one a quarter of the way. A walk that ends with boarding can only make it faster, since it includes the wait.
+
+Timetables and wording
+- Times are whole minutes. A train has up to 8 sections of up to 200 stops, and a section calls at a station once, so a circular run is two trains.
+- A delay is counted from the timetable, is at most a day, and replaces earlier ones from its stop onward. One that would make the train arrive before it left is refused.
+- Sending a train again keeps the reports of each section that hasn't changed, and clears those of the others.
+- A station can be changed but not removed. Its departures are listed for an hour either side of now.
+- For "de-ch" the templates are those of "de-ch", else "de", else English. They show Swiss time, and JSON has UTC.
+
+Relatives
+- Whoever has an invitation's token may use it. It's shown once, and a journey has at most 100.
+- They see the destination and the arrival of the plan that she's following, or of its replacement if it's broken.

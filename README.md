@@ -1,3 +1,94 @@
 # Rail Journey Companion
 
-An HTTP service that gives a rail traveler one instruction at a time.
+An HTTP service that gives a rail traveler one instruction at a time. It revises her connections
+from where she is, the section that she boarded and how fast she walks, keeps a fallback for each
+train, and lets a relative see when she'll arrive. [NOTES.md](NOTES.md) has the rules in detail.
+
+## Running it
+
+    stet build
+    ADMIN_NAME=admin ADMIN_PASSWORD='a long password' tmp/main
+
+It listens on `HOST` and `PORT` (127.0.0.1:8080), and keeps its data in the folder `DATA` (data).
+`HOSTS` lists the names that it answers to once it's deployed. In another shell:
+
+```sh
+call() { curl -s -X "$2" "127.0.0.1:8080$3" -H "Authorization: Bearer $1" ${4:+--json "$4"}; echo; }
+token() { sed 's/.*"token":"\([^"]*\)".*/\1/'; }
+staff=$(curl -s 127.0.0.1:8080/login --json '{"name":"admin","password":"a long password"}' | token)
+ann=$(curl -s 127.0.0.1:8080/join --json '{"name":"ann","password":"another password"}' | token)
+
+call $staff PUT /stations/bern '{"name":"Bern","walk_seconds":120,
+  "walks":[{"from":"4","to":"9","seconds":300}]}'
+call $staff PUT /stations/thun '{"name":"Thun","walk_seconds":90}'
+call $staff PUT /trains/RE1-0603 '{"name":"RE1","sections":[{"name":"1-4","stops":[
+  {"station":"bern","platform":"9","departure":"2030-06-03T10:36:00+02:00"},
+  {"station":"thun","platform":"1","arrival":"2030-06-03T10:55:00+02:00"}]}]}'
+
+call $ann PUT /journey '{"from":"bern","to":"thun","ready_at":"2030-06-03T10:00:00+02:00"}'
+call $ann POST /journey/instruction  # In Bern, go to platform 9 for RE1 at 10:36, section 1-4.
+call $ann POST /journey/boarding '{"train":"RE1-0603","section":"1-4","station":"bern"}'
+call $staff POST /trains/RE1-0603/delays '{"station":"thun","minutes":4}'
+call $ann POST /journey/instruction  # Stay aboard until Thun, at 10:59.
+
+link=$(call $ann POST /journey/invitations '{"name":"Mum"}' | token)
+curl -s 127.0.0.1:8080/arrivals/$link
+```
+
+## Routes
+Bodies are JSON, and `?` marks a field that may be left out. An error is `{"error", "message"}`.
+
+| A traveler | Sends | To |
+|-|-|-|
+| `POST /join`, `POST /login` | `name`, `password` | Get a bearer token |
+| `POST /logout`, `DELETE /me` | `password?` | End the session, or the account and its data |
+| `GET`, `PATCH /profile` | `language?`, `pace_percent?`, `min_change_minutes?`, `threshold_minutes?` | See or change her settings, at first en, 100, 2 and 5 |
+| `PUT`, `GET`, `DELETE /journey` | `from`, `to`, `ready_at?` | Start a journey, see where she is, or remove it |
+| `POST /journey/instruction` | | Revise the plan, and get the `instruction`, `expected_arrival`, `plan_number` and `plan`, whose rides each have their `change` and `fallback` |
+| `POST /journey/boarding` | `train`, `section`, `station` | Confirm that she's aboard |
+| `POST /journey/arrival` | `station` | Confirm that she has got off |
+| `POST /journey/platform` | `station`, `platform` | Confirm that she has reached a platform |
+| `POST`, `GET /journey/invitations` | `name` | Invite a relative and get their `token`, or list invitations |
+| `DELETE /journey/invitations/:id` | | Withdraw one |
+| `GET /stations`, `/stations/:id`, `/stations/:id/departures`, `/trains/:id`, `/templates/:language` | | Read what staff supplied. Pass the list's `next` as `?from=` |
+
+A client asks for the instruction after each confirmation, and every so often in between. A relative
+calls `GET /arrivals/:token`, with no account.
+
+| Staff | Send |
+|-|-|
+| `PUT /stations/:id` | `name`, `walk_seconds` for any walk that isn't listed, `walks?` of `from`, `to`, `seconds` |
+| `PUT`, `DELETE /trains/:id` | One dated run: `name`, and `sections` of `name` and `stops`. A stop has `station`, `platform`, `arrival?`, `departure?`, `may_board?`, `may_alight?`. A train divides where its sections' stops differ |
+| `POST /trains/:id/delays` | `station`, `minutes`, `section?`, `departure_only?` |
+| `POST /trains/:id/platforms` | `station`, `platform`, `section?` |
+| `POST /trains/:id/cancellations` | `station`, `section?`, `onward?`, `is_canceled?` (false restores it) |
+| `PUT /templates/:language` | A text for each of `go_to_platform`, `board`, `stay_aboard`, `get_off`, `get_off_early`, `change_coaches`, `arrived` and `no_route`. It may use `{station}`, and all but the last two `{platform}`, `{time}`, `{train}` and `{section}` |
+| `PUT /staff/:name` (the admin only) | `is_staff` |
+
+## What's proved, checked and tested
+**Checked on every call, by a check that's proved.** Every plan and fallback passes it before she's
+told of it. The search itself isn't proved.
+- Each change between two rides leaves at least her minimum, and enough whole minutes for the walk
+  at her pace. So does a walk to the first train from a platform that she's known to be near. The
+  allowance for starting from an unknown platform is only tested.
+- If she's aboard, the plan starts in her own section. She leaves it at a stop that it hasn't left
+  (or where it ends), and which lets people off or is where she boarded.
+
+For a plan that she's already following, the check reads the clock to the minute. Looking up the
+trains and walking times that it's given is only tested, and so is that it accepts every plan that
+she could follow.
+
+**Proved.**
+- A plan that still passes that check is replaced only by one that arrives earlier by more than her
+  threshold. Trimming the plan as she confirms, and saving it, are only tested.
+- A learned pace lies between her old pace and that of the walk. Timing the walk is only tested.
+- A traveler's record is opened only for her, or to work out her expected arrival for the holder of
+  a standing invitation. Signing in, ending invitations, and what the relative is sent are only tested.
+
+**Checked on every change to the data.** Only staff change the timetable and the templates, and a
+traveler changes only her own rows.
+
+**Only tested.** The search finds the earliest arrival with the fewest rides, which is compared with
+a planner that tries every sequence of rides. Also fallbacks, the choice and wording of instructions,
+staff's reports, simultaneous requests, crashes and disk faults. With 1,600 stations and 11,520
+trains a day, a plan of eight rides with its fallbacks takes about 0.1 s.
