@@ -34,7 +34,8 @@ Changes
 - If her platform isn't known, as at the start, she's allowed the longest walk to the one that she needs.
 - If she's sent elsewhere during a walk, the new walk counts from then, and from the farther end of the old one.
 - Once she has confirmed a platform, she can take any train there at once.
-- A new plan is timed to the second. One that she's following is timed to the minute, so that a change that just fits survives stepping off.
+- When she gets off, she's taken to set off for the platform that she was last told of in that station.
+- A new plan is timed to the second, and so is every walk that's new to her. In the plan that she's following, a train is there for all of the minute in which it leaves, and a change between the two platforms that she was told of counts from the start of the minute in which she steps off.
 
 Plans
 - A plan and its fallbacks use departures from the hour in which she can set off, and the 24 after it.

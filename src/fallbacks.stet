@@ -20,8 +20,9 @@ pub fn find(edit trains: Network, plan: Itinerary) -> List<Itinerary?> {
 
     stop = ride.start()
     too_late = Situation {
-      ..plan.situation,
       position: :waiting(Waiting { station: stop.station, platform: stop.platform }),
+      destination: plan.situation.destination,
+      walker: plan.situation.walker,
       now: stop.departure + 1m,
     }
 

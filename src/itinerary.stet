@@ -1,5 +1,5 @@
 // The check that every plan passes before a traveler hears of it. The search only proposes.
-import ./position { Situation }
+import ./position { Change, Situation }
 import ./station { Station }
 import ./timetable { Timetable }
 import ./train { Section, Stop }
@@ -17,6 +17,10 @@ pub fn Ride.end(self) -> read Stop { @section.stops[@to] }
 
 pub fn Ride.leg(self) -> Leg {
   Leg { train: @train, section: @section.name, from: @start().station, to: @end().station }
+}
+
+fn change_between(ride: Ride, next: Ride) -> Change {
+  Change { station: ride.end().station, from: ride.end().platform, to: next.start().platform }
 }
 
 fn look_up(timetable: Timetable, leg: Leg) -> Ride? {
@@ -40,6 +44,11 @@ pub type Itinerary {
     off = if i == 1 { @first_exit } else { @rides[i - 1].end().arrival }
     allows_change(@situation.walker, @rides[i - 1].end(), off, @rides[i])
   }
+  // Only a change that she has been told of counts from before now.
+  claim if @situation.position is :aboard(_) and @rides.size > 1 {
+    @first_exit >= @situation.now
+      or @situation.told_changes.has(change_between(@rides[0], @rides[1]))
+  }
 
 // If she's aboard, the first ride is in her own section, to a stop that it hasn't left and where
 // she can get off. Otherwise she can reach it in time.
@@ -48,11 +57,11 @@ spec fn starts_where_she_is(situation: Situation, ride: Ride, off: Moment) -> Bo
   if situation.position is :aboard(seat) {
     is_her_section = ride.train == seat.train and ride.section.name == seat.section
     is_last_stop = every later in ride.section.stops[ride.to + 1..] { later.is_canceled }
-    is_still_there = situation.now <= end.departure or is_last_stop
+    is_still_there = situation.earliest_departure() <= end.departure or is_last_stop
     doors_open = end.may_alight and not end.is_canceled and off >= end.arrival
     is_her_section
       and is_still_there
-      and off >= situation.now
+      and off >= situation.earliest_departure()
       and (doors_open or end.station == seat.boarded_at)
   } else {
     situation.can_catch(ride.place, ride.start()) and is_open(ride) and off == end.arrival
@@ -88,7 +97,12 @@ fn check_rides(situation: Situation, take rides: List<Ride>) -> Itinerary? {
   claim if result is some(checked) { checked.situation == situation and checked.rides == rides }
 
   if (try rides.last()).end().station != situation.destination { return none }
-  first_exit = try end_of_first_ride(situation, rides[0])
+  var first_exit = try end_of_first_ride(situation, rides[0])
+  if situation.position is :aboard(_) and rides.get(1) is some(next) {
+    is_new = not situation.told_changes.has(change_between(rides[0], next))
+    if is_new { first_exit = max(first_exit, situation.now) }
+  }
+
   for i in 1..rides.size {
     off = if i == 1 { first_exit } else { rides[i - 1].end().arrival }
     if not can_change(situation.walker, rides[i - 1].end(), off, rides[i]) { return none }
@@ -103,7 +117,7 @@ fn end_of_first_ride(situation: Situation, ride: Ride) -> Moment? {
   if situation.position is :aboard(seat) {
     if (ride.train, ride.section.name) != (seat.train, seat.section) { return none }
     if ride.start().station != seat.boarded_at { return none }
-    return position.exit_time(ride.section, ride.from, ride.to, situation.now)
+    return position.exit_time(ride.section, ride.from, ride.to, situation.earliest_departure())
   }
 
   can_board = ride.takes_passengers() and situation.can_catch(ride.place, ride.start())
@@ -121,6 +135,10 @@ fn can_change(walker: walking.Walker, left: Stop, off: Moment, next: Ride) -> Bo
 fn Ride.takes_passengers(self) -> Bool { @from < @to and @start().lets_on() and @end().lets_off() }
 
 pub fn Itinerary.legs(self) -> List<Leg> { @rides.map(ride => ride.leg()) }
+
+pub fn Itinerary.changes(self) -> List<Change> {
+  List.filled_by(@rides.size - 1, at => change_between(@rides[at], @rides[at + 1]))
+}
 
 // When she's off the ride at this position.
 pub fn Itinerary.exit_time(self, ride: Size) -> Moment {

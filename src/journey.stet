@@ -1,7 +1,7 @@
 // A traveler's journey: where she is, where she's going, and the plan that she was last given.
 import ./fallbacks { Fallback }
 import ./itinerary { Itinerary, Leg }
-import ./position { Position, Situation, Walking }
+import ./position { Change, Position, Situation, Walking }
 import ./timetable { Timetable }
 import ./traveler { Profile }
 import ./walking { Walker }
@@ -13,7 +13,8 @@ pub data Journey {
   plan: List<Leg> = [],
   plan_number: Int = 0,
   fallbacks: List<Fallback> = [],
-  exits_early: Bool = false,  // She's aboard, and gets off sooner than an earlier plan said.
+  exits_early: Bool = false,        // She's aboard, and gets off sooner than an earlier plan said.
+  told_changes: List<Change> = [],  // Those of her plan, with the platforms that she last heard.
 }
 
 // She'll be somewhere in the station `from` at `ready_at`.
@@ -26,6 +27,11 @@ pub fn Journey.situation(self, profile: Profile, now: Moment) -> Situation {
   Situation { position: @position, destination: @destination, walker, now }
 }
 
+// Her situation as it bears on the plan that she was last given.
+pub fn Journey.following(self, profile: Profile, now: Moment) -> Situation {
+  Situation { ..@situation(profile, now), is_following: true, told_changes: @told_changes }
+}
+
 // Returns none if she can no longer follow the plan that she was last given.
 pub fn Journey.workable_plan(
   self,
@@ -33,5 +39,5 @@ pub fn Journey.workable_plan(
   profile: Profile,
   now: Moment,
 ) -> Itinerary? {
-  itinerary.check(timetable, @situation(profile, now).to_the_minute(), @plan)
+  itinerary.check(timetable, @following(profile, now), @plan)
 }

@@ -139,6 +139,19 @@ test "a slow walk is learned once, and the rest of the journey allows for it" {
   })
 }
 
+test "she isn't sent to another platform with five seconds for a walk of a minute" {
+  with_journey("brig", (admin, ann) => {
+    expect admin.put("/stations/bern", `{"name":"Bern","walk_seconds":60}`).status() == 204
+    expect ann.patch("/profile", `{"min_change_minutes":1}`).status() == 200
+    _ = reach(ann, "bern", "9")
+    expect ask(ann).text_at("plan.0.train") == "RE1"
+
+    wait_until("10:35:55")
+    expect admin.post("/trains/RE1/platforms", `{"station":"bern","platform":"10"}`).status() == 204
+    expect hear(ann) == "Board section front of RE2 on platform 9. It leaves at 12:36."
+  })
+}
+
 fn hear(ann: TestClient) -> Text { ask(ann).text_at("instruction.text") }
 
 test "she's guided across the country in her language, though she boards the wrong section" {

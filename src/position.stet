@@ -9,16 +9,25 @@ pub data Aboard { train: Text, section: Text, boarded_at: Text }
 
 // She is somewhere among the platforms in `near`, or anywhere in the station if that's empty.
 // Since `since` she has been on her way to `to`, or has been free to go if there's none.
-pub data Walking { station: Text, near: List<Platform> = [], to: Platform? = none, since: Moment }
+pub data Walking {
+  station: Text,
+  near: List<Platform> = [],
+  to: Platform? = none,
+  since: Moment,
+  is_told_change: Bool = false,  // She began it by stepping off, for a change that she knew of.
+}
 
 pub data Waiting { station: Text, platform: Platform }
+
+// The walk between two rides.
+pub data Change { station: Text, from: Platform, to: Platform }
 
 // Sends her to a platform. If she was going to another, she may be at either end of that walk.
 pub fn Walking.sent_to(self, platform: Platform, now: Moment) -> Walking {
   if @to == platform { return self }
   var near = copy @near
   if @to is some(abandoned) and not near.is_empty() { near.push_unique(abandoned) }
-  Walking { station: @station, near, to: platform, since: max(@since, now) }
+  Walking { station: @station, near, to: platform, since: max(@since, now), is_told_change: false }
 }
 
 // The longest walk that she may have ahead of her.
@@ -29,15 +38,22 @@ pub fn Walking.seconds_to(self, place: Station, platform: Str) -> WalkSeconds {
     else place.longest_walk_to(platform)
 }
 
-// All that decides which plans she can follow, apart from the timetable.
-pub data Situation { position: Position, destination: Text, walker: Walker, now: Moment }
+// All that decides which plans she can follow, apart from the timetable. A new plan is timed to the
+// second. The one that she's following gets two allowances, since the timetable is in whole
+// minutes: its trains are there for all of the minute in which they leave, and a change that she
+// was told of counts from the start of the minute in which she steps off. No other walk gets any.
+pub data Situation {
+  position: Position,
+  destination: Text,
+  walker: Walker,
+  now: Moment,
+  is_following: Bool = false,
+  told_changes: List<Change> = [],
+}
 
-// A new plan is timed to the second. One that she's already following is timed to the minute, as
-// the timetable is, or a change that just fits would be lost in the seconds of stepping off.
-pub fn Situation.to_the_minute(self) -> Situation {
-  var rounded = Situation { ..self, now: @now.round_down(1m) }
-  if edit rounded.position is :walking(walk) { walk.since = walk.since.round_down(1m) }
-  rounded
+// A train that's due to leave before this has gone.
+pub fn Situation.earliest_departure(self) -> Moment {
+  if @is_following { @now.round_down(1m) } else { @now }
 }
 
 // The earliest that she could set off.
@@ -57,7 +73,10 @@ pub fn Situation.is_in(self, station: Str) -> Bool {
 // Whether she can be at this stop's platform in time, without taking another train first. `place`
 // is the stop's station.
 pub fn Situation.can_catch(self, place: Station, stop: Stop) -> Bool {
-  claim if result { stop.departure >= @now and @is_in(stop.station) }
+  claim if result {
+    stop.departure >= @earliest_departure() and @is_in(stop.station)
+  }
+
   claim if result and @position is :waiting(wait) and wait.platform != stop.platform {
     walking.is_enough(
       @walker,
@@ -68,7 +87,14 @@ pub fn Situation.can_catch(self, place: Station, stop: Stop) -> Bool {
   }
 
   claim if result and @position is :walking(walk) {
-    set_off = if walk.to == stop.platform { walk.since } else { max(walk.since, @now) }
+    set_off = if walk.to != stop.platform {
+      max(walk.since, @now)
+    } else if @is_following and walk.is_told_change {
+      walk.since.round_down(1m)
+    } else {
+      walk.since
+    }
+
     every from in walk.near {
       walking.is_enough(
         @walker,
@@ -79,7 +105,7 @@ pub fn Situation.can_catch(self, place: Station, stop: Stop) -> Bool {
     }
   }
 
-  if stop.departure < @now or not @is_in(stop.station) { return false }
+  if stop.departure < @earliest_departure() or not @is_in(stop.station) { return false }
   match @position {
     :aboard(_) | :arrived(_) => false
     :waiting(wait) => {
@@ -88,7 +114,13 @@ pub fn Situation.can_catch(self, place: Station, stop: Stop) -> Bool {
     }
     :walking(walk) => {
       sent = walk.sent_to(stop.platform, @now)
-      @walker.has_time(sent.seconds_to(place, stop.platform), sent.since, stop.departure)
+      since = if @is_following and sent.is_told_change {
+        sent.since.round_down(1m)
+      } else {
+        sent.since
+      }
+
+      @walker.has_time(sent.seconds_to(place, stop.platform), since, stop.departure)
     }
   }
 }

@@ -49,13 +49,10 @@ pub fn arrived(
     trip.plan.remove_range(0, at)
   }
 
-  // If her plan still works, she knows where to go and is on her way.
-  walk = Walking { station, near, since: now }
-  trip.position = :walking(walk)
-  if trip.workable_plan(timetable, profile, now) is some(plan) {
-    trip.position = :walking(walk.sent_to(plan.rides[0].start().platform, now))
-  }
-
+  // She sets off for the platform that she last heard of, even if staff have moved her train since.
+  told = trip.told_changes.first_where(change => change.station == station)
+  is_told_change = told is some(change) and near == [change.from]
+  trip.position = :walking(Walking { station, near, to: told?.to, since: now, is_told_change })
   trip
 }
 

@@ -1,9 +1,11 @@
+import ./position { Change }
 import ./revision
 import ./sample { aboard, at, legs, railway }
 
 fn to_brig() -> Journey {
   plan = legs("IC1 A zurich bern, RE1 front bern brig")
-  Journey { destination: "brig", position: aboard("IC1", "A", "zurich"), plan }
+  told_changes: List<Change> = [Change { station: "bern", from: "4", to: "9" }]
+  Journey { destination: "brig", position: aboard("IC1", "A", "zurich"), plan, told_changes }
 }
 
 fn told(trip: Journey, now: Str) -> Journey {
@@ -21,7 +23,26 @@ test "her walk counts from when she got off, however often she says so" {
   expect walking.plan == legs("RE1 front bern brig")
   expect off_at("bern", "10:33", walking) == walking
   kept = told(walking, "10:35")
-  expect kept == Journey { ..walking, fallbacks: kept.fallbacks }
+  expect kept == Journey { ..walking, fallbacks: kept.fallbacks, told_changes: [] }
+}
+
+test "her walk to a train that has moved starts only when she hears of it" {
+  var timetable = railway()
+  sample.report(edit timetable, "RE1", "bern", :moves_to("1"))
+  walking = arrived(timetable, to_brig(), Profile {}, "bern", at("10:30"))
+  expect revision.revise(timetable, walking, Profile {}, at("10:34")).journey.plan == walking.plan
+  expect revision.revise(timetable, walking, Profile {}, at("10:34:01")).journey.plan
+    == legs("RE2 front bern brig")
+}
+
+test "stepping off onto a platform that she didn't expect is timed to the second" {
+  var timetable = railway()
+  sample.report(edit timetable, "IC1", "bern", :moves_to("1"))
+  sample.report(edit timetable, "IC1", "bern", :arrives_late(4))
+  for (now, train) in [("10:34", "RE1"), ("10:34:01", "RE2")] {
+    walking = arrived(timetable, to_brig(), Profile {}, "bern", at(now))
+    expect revision.revise(timetable, walking, Profile {}, at(now)).journey.plan[0].train == train
+  }
 }
 
 test "if she gets off too late or somewhere else, she's replanned from there" {
@@ -44,7 +65,8 @@ test "she can still take a train that she reached faster than expected" {
 
 test "she can board without saying that she got off" {
   on_re1 = boarded(to_brig(), seat("RE1", "front"))
-  expect on_re1.plan == legs("RE1 front bern brig") and told(on_re1, "10:40") == on_re1
+  expect on_re1.plan == legs("RE1 front bern brig")
+  expect told(on_re1, "10:40") == Journey { ..on_re1, told_changes: [] }
 }
 
 test "the other section is as good, unless it goes another way" {

@@ -42,6 +42,7 @@ pub fn revise(timetable: Timetable, trip: Journey, profile: Profile, now: Moment
     plan_number: trip.plan_number + if plan == trip.plan { 0 } else { 1 },
     fallbacks: fallbacks.to_save(plan, onward),
     exits_early: exits_early(trip, chosen.rides[0]),
+    told_changes: chosen.changes(),
   }
 
   Revision { journey: told, itinerary: chosen, fallbacks: onward }

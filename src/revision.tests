@@ -1,4 +1,5 @@
 import ./sample { aboard, at, legs, railway }
+import ./station { Station }
 
 fn on_ic1(destination: Str, plan: Str) -> Journey {
   Journey { destination, position: aboard("IC1", "A", "zurich"), plan: legs(plan) }
@@ -33,9 +34,9 @@ test "a plan that no longer works is replaced, whatever her threshold" {
 }
 
 test "a change that just fits outlasts the seconds of stepping off, but isn't newly proposed" {
-  trip = on_ic1("zweisimmen", by_bern)
-  kept = revise(railway(), trip, Profile {}, at("10:31:59")).journey
-  expect kept == Journey { ..trip, fallbacks: kept.fallbacks }
+  trip = revise(railway(), on_ic1("zweisimmen", by_bern), Profile {}, at("10:30")).journey
+  expect trip.plan == legs(by_bern)
+  expect revise(railway(), trip, Profile {}, at("10:31:59")).journey == trip
   expect revise(railway(), trip, Profile {}, at("10:32")).journey.plan != trip.plan
 
   unplanned = Journey { ..trip, plan: [] }
@@ -58,4 +59,64 @@ test "the plan holds while she walks, but a new platform starts a new walk" {
 test "a journey can be planned days ahead" {
   revised = revise(railway(), Journey("zurich", "brig", at("09:00")), Profile {}, at("09:00") - 72h)
   expect revised.itinerary?.arrival() == at("12:00")
+}
+
+// She needs a minute for any walk in Thun.
+fn with_short_walks() -> Timetable {
+  var timetable = sample.with_trains([
+    ("in", "A=bern 1 10:00, thun 8 10:35 10:37, spiez 1 10:50"),
+    ("out", "A=thun 9 10:36, brig 1 11:00"),
+    ("later", "A=thun 9 11:36, brig 1 12:00"),
+  ])
+  timetable.stations.put("thun", Station { name: "Thun", walk_seconds: 60 })
+  timetable
+}
+
+fn told(timetable: Timetable, trip: Journey, now: Str) -> Journey {
+  revise(timetable, trip, Profile { min_change_minutes: 1 }, at(now)).journey
+}
+
+test "a walk that's new to her is timed to the second, wherever she is" {
+  var timetable = with_short_walks()
+  position = each(
+    sample.waiting("thun", "9"),
+    :walking(Walking { station: "thun", near: ["8"], since: at("10:30") }),
+    aboard("in", "A", "bern"),
+  )
+  trip = told(timetable, Journey { destination: "brig", position }, "10:30")
+  expect told(timetable, trip, "10:35:55").plan == trip.plan
+
+  sample.report(edit timetable, "out", "thun", :moves_to("10"))
+  expect told(timetable, trip, "10:35").plan == trip.plan
+  expect told(timetable, trip, each("10:35:01", "10:35:55")).plan.last()?.train == "later"
+}
+
+test "a change is new to her if her own train comes in on another platform" {
+  var timetable = with_short_walks()
+  trip =
+    told(timetable, Journey { destination: "brig", position: aboard("in", "A", "bern") }, "10:30")
+  sample.report(edit timetable, "in", "thun", :moves_to("7"))
+  expect told(timetable, trip, "10:35:55").plan.last()?.train == "later"
+}
+
+test "a walk that didn't begin with stepping off keeps its seconds" {
+  var timetable = with_short_walks()
+  sample.report(edit timetable, "out", "thun", :leaves_late(5))
+  waits = Journey { destination: "brig", position: sample.waiting("thun", "8") }
+  trip = told(timetable, waits, "10:35:50")
+  expect trip.plan == legs("out A thun brig")
+  expect told(with_short_walks(), trip, "10:35:55").plan == legs("later A thun brig")
+}
+
+test "a train of her plan is there for the whole minute in which it leaves" {
+  var timetable = with_short_walks()
+  waits = Journey { destination: "brig", position: sample.waiting("thun", "9") }
+  expect told(timetable, told(timetable, waits, "10:30"), "10:36:59").plan_number == 1
+  expect told(timetable, told(timetable, waits, "10:30"), "10:37").plan_number == 2
+
+  // So she can still get off for a walk that's new to her, if there's time for it.
+  timetable.trains.remove("out")
+  trip = told(timetable, Journey { ..waits, position: aboard("in", "A", "bern") }, "10:30")
+  sample.report(edit timetable, "later", "thun", :moves_to("10"))
+  expect told(timetable, trip, "10:37:55").plan == legs("in A bern thun, later A thun brig")
 }
