@@ -32,7 +32,7 @@ Changes
 - Every change takes at least a minute, and a change of coaches takes the walk from a platform to itself.
 - A listed walk applies both ways unless the way back is listed. If it's listed twice, the longer time counts.
 - If her platform isn't known, as at the start, she's allowed the longest walk to the one that she needs.
-- If she's sent elsewhere during a walk, the new walk counts from then, and from the farther end of the old one.
+- If she's sent elsewhere during a walk, the new walk counts from then, and from the farther end of the old one. The same goes for any walk after she was told `no_route`.
 - Once she has confirmed a platform, she can take any train there at once.
 - When she gets off, she's taken to set off for the platform that she was last told of in that station.
 - A new plan is timed to the second, and so is every walk that's new to her. In the plan that she's following, a train is there for all of the minute in which it leaves, and a change between the two platforms that she was told of counts from the start of the minute in which she steps off.

@@ -22,12 +22,17 @@ pub data Waiting { station: Text, platform: Platform }
 // The walk between two rides.
 pub data Change { station: Text, from: Platform, to: Platform }
 
-// Sends her to a platform. If she was going to another, she may be at either end of that walk.
-pub fn Walking.sent_to(self, platform: Platform, now: Moment) -> Walking {
-  if @to == platform { return self }
+// Ends the walk that she was on, if any. She may be at either end of it.
+pub fn Walking.stopped(self) -> Walking {
   var near = copy @near
   if @to is some(abandoned) and not near.is_empty() { near.push_unique(abandoned) }
-  Walking { station: @station, near, to: platform, since: max(@since, now), is_told_change: false }
+  Walking { station: @station, near, to: none, since: @since, is_told_change: false }
+}
+
+// Sends her to a platform, which is a new walk unless she's on her way there.
+pub fn Walking.sent_to(self, platform: Platform, now: Moment) -> Walking {
+  if @to == platform { return self }
+  Walking { ..@stopped(), to: platform, since: max(@since, now) }
 }
 
 // The longest walk that she may have ahead of her.

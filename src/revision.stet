@@ -31,8 +31,8 @@ pub fn revise(timetable: Timetable, trip: Journey, profile: Profile, now: Moment
     else fallbacks.mend(timetable, situation, trip.plan, trip.fallbacks)
   best = search.best_itinerary(edit trains, situation)
 
-  // With no way onward the old plan stays on file, since the next report may mend it.
-  chosen = choose(current, best, profile.threshold_minutes) else return Revision { journey: trip }
+  chosen = choose(current, best, profile.threshold_minutes)
+    else return Revision { journey: stranded(trip) }
   plan = chosen.legs()
   onward = fallbacks.find(edit trains, chosen)
   told = Journey {
@@ -68,6 +68,14 @@ fn choose(current: Itinerary?, best: Itinerary?, threshold: Minutes) -> Itinerar
   kept = current else return best
   other = best else return current
   if kept.arrival() - other.arrival() > 1m * threshold { best } else { current }
+}
+
+// With no way onward the old plan stays on file, since the next report may mend it. But she's told
+// to go nowhere, so its walks will be new to her then.
+fn stranded(take trip: Journey) -> Journey {
+  if trip.position is :walking(walk) { trip.position = :walking(walk.stopped()) }
+  trip.told_changes = []
+  trip
 }
 
 // A walk starts when she's told of it.

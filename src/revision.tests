@@ -120,3 +120,17 @@ test "a train of her plan is there for the whole minute in which it leaves" {
   sample.report(edit timetable, "later", "thun", :moves_to("10"))
   expect told(timetable, trip, "10:37:55").plan == legs("in A bern thun, later A thun brig")
 }
+
+test "once she's told that there's no route, a walk starts afresh" {
+  var canceled = with_short_walks()
+  for id in ["out", "later"] {
+    sample.report(edit canceled, id, "thun", :cancels(true, false))
+  }
+
+  position = each(sample.waiting("thun", "8"), aboard("in", "A", "bern"))
+  var trip = told(with_short_walks(), Journey { destination: "brig", position }, "10:30")
+  trip = told(canceled, trip, "10:30:10")
+  expect told(canceled, trip, "10:31") == trip
+  expect told(with_short_walks(), trip, "10:35").plan_number == 1
+  expect told(with_short_walks(), trip, "10:35:55").plan.last()?.train == "later"
+}
