@@ -21,13 +21,41 @@ type Walks = List<Walk> where it.size <= 2_500
 // `walk_seconds` is for every walk that isn't listed, including one along a single platform.
 pub data Station is Json { name: Name, walk_seconds: WalkSeconds, walks: Walks = [] }
 
+spec fn Station.lists(self, from: Str, to: Str) -> Bool {
+  any walk in @walks { walk.from == from and walk.to == to }
+}
+
+// Whether `seconds` is the longest time that's listed from one platform to the other.
+spec fn Station.lists_longest(self, from: Str, to: Str, seconds: Int) -> Bool {
+  (any walk in @walks {
+    walk.from == from and walk.to == to and walk.seconds == seconds
+  })
+    and every walk in @walks {
+      if walk.from == from and walk.to == to { walk.seconds <= seconds }
+    }
+}
+
 // A listed walk applies in both directions, unless the way back is listed too.
 pub fn Station.seconds_between(self, from: Str, to: Str) -> WalkSeconds {
+  claim if @lists(from, to) {
+    @lists_longest(from, to, result)
+  } else if @lists(to, from) {
+    @lists_longest(to, from, result)
+  } else {
+    result == @walk_seconds
+  }
+
   @listed(from, to) else @listed(to, from) else @walk_seconds
 }
 
 // If staff list a walk twice, the longer time is the safe one.
 fn Station.listed(self, from: Str, to: Str) -> WalkSeconds? {
+  claim if result is some(seconds) {
+    @lists_longest(from, to, seconds)
+  } else {
+    not @lists(from, to)
+  }
+
   var longest: WalkSeconds? = none
   for walk in @walks {
     if walk.from == from and walk.to == to and walk.seconds > (longest else 0) {
@@ -40,9 +68,38 @@ fn Station.listed(self, from: Str, to: Str) -> WalkSeconds? {
 
 // The time to allow someone who could be anywhere in the station.
 pub fn Station.longest_walk_to(self, platform: Str) -> WalkSeconds {
+  claim every from: Text { @seconds_between(from, platform) <= result }
+  claim result == @walk_seconds or any walk in @walks {
+    result <= @seconds_between(walk.from, platform) or result <= @seconds_between(walk.to, platform)
+  }
+
   var longest = @walk_seconds
-  for walk in @walks {
-    if walk.from == platform or walk.to == platform { longest = max(longest, walk.seconds) }
+  for at, walk in @walks {
+    invariant longest >= @walk_seconds
+    invariant every done in @walks[..at] {
+      if done.to == platform { done.seconds <= longest }
+    }
+
+    invariant longest == @walk_seconds
+      or any known in @walks { longest <= @seconds_between(known.from, platform) }
+
+    if walk.to == platform { longest = max(longest, walk.seconds) }
+  }
+
+  // A walk away from the platform counts only if it stands for the way back too.
+  spec inward = longest
+  for at, walk in @walks {
+    invariant longest >= inward
+    invariant every done in @walks[..at] {
+      if done.from == platform and not @lists(done.to, platform) { done.seconds <= longest }
+    }
+
+    invariant longest == inward
+      or any known in @walks { longest <= @seconds_between(known.to, platform) }
+
+    if walk.from == platform and walk.seconds > longest and @listed(walk.to, platform) is none {
+      longest = walk.seconds
+    }
   }
 
   longest

@@ -21,3 +21,9 @@ test "a walk that's listed twice takes the longer time" {
   expect with_walks([("1", "2", 60), ("1", "2", 90)]).seconds_between("1", "2") == 90
   expect with_walks([("1", "2", 90), ("1", "2", 60)]).seconds_between("1", "2") == 90
 }
+
+test "the longest walk to a platform isn't one that only leads away from it" {
+  bern = with_walks([("1", "2", 900), ("2", "1", 400), ("1", "3", 500)])
+  expect ["1", "2", "3", "4"].map(platform => bern.longest_walk_to(platform))
+    == [500, 900, 500, 300]
+}
