@@ -16,15 +16,15 @@ import ./traveler { Profile }
 import ./walking { Walker }
 
 // When she arrives, and after how many rides.
-type Outcome = (Moment, Int)
+pub type Outcome = (Moment, Int)
 
-const platforms: List<Text> = ["1", "2", "3"]
+pub const platforms: List<Text> = ["1", "2", "3"]
 
-fn better(a: Outcome?, b: Outcome?) -> Outcome? {
+pub fn better(a: Outcome?, b: Outcome?) -> Outcome? {
   if a is some(first) and b is some(second) and second < first { b } else { a else b }
 }
 
-fn change_time(place: Station, walker: Walker, from: Str, to: Str) -> Duration {
+pub fn change_time(place: Station, walker: Walker, from: Str, to: Str) -> Duration {
   listed = place.walks.first_where(walk => walk.from == from and walk.to == to)
     else place.walks.first_where(walk => walk.from == to and walk.to == from)
   var minutes = Int(walker.min_minutes)
@@ -34,7 +34,13 @@ fn change_time(place: Station, walker: Walker, from: Str, to: Str) -> Duration {
 }
 
 // She has just got off a train on this platform, unless she has taken none yet.
-fn onward(railway: Timetable, her: Situation, id: Str, platform: Str, so_far: Outcome) -> Outcome? {
+pub fn onward(
+  railway: Timetable,
+  her: Situation,
+  id: Str,
+  platform: Str,
+  so_far: Outcome,
+) -> Outcome? {
   if id == her.destination { return so_far }
   (time, rides) = so_far
   place = railway.stations.get(id) else panic("it exists")
@@ -58,7 +64,7 @@ fn onward(railway: Timetable, her: Situation, id: Str, platform: Str, so_far: Ou
   best
 }
 
-fn from_aboard(railway: Timetable, her: Situation, stops: [Stop]) -> Outcome? {
+pub fn from_aboard(railway: Timetable, her: Situation, stops: [Stop]) -> Outcome? {
   var best: Outcome? = none
   for at, stop in stops {
     goes_on = stops[at + 1..].count(later => not later.is_canceled) > 0
@@ -71,7 +77,7 @@ fn from_aboard(railway: Timetable, her: Situation, stops: [Stop]) -> Outcome? {
   best
 }
 
-fn pick(edit rng: random.Rng, names: [Text]) -> Text { names[rng.below(names.size)] }
+pub fn pick(edit rng: random.Rng, names: [Text]) -> Text { names[rng.below(names.size)] }
 
 fn random_stops(edit rng: random.Rng, stations: [Text], start: Moment) -> List<Stop> {
   var stops = List<Stop>(), time = start
@@ -97,7 +103,7 @@ fn random_stops(edit rng: random.Rng, stations: [Text], start: Moment) -> List<S
 }
 
 // Each train divides at its second stop. They run across the turn of an hour.
-fn random_railway(edit rng: random.Rng, ids: [Text]) -> Timetable {
+pub fn random_railway(edit rng: random.Rng, ids: [Text], trains: Int = 10) -> Timetable {
   var railway = Timetable {}
   for id in ids {
     walks: List<Walk> = [("1", "2"), ("2", "1"), ("3", "1")].map(((from, to)) => Walk {
@@ -109,10 +115,14 @@ fn random_railway(edit rng: random.Rng, ids: [Text]) -> Timetable {
     railway.stations.put(id, Station { name: id, walk_seconds: rng.between(1, 150), walks })
   }
 
-  for number in 0..10 {
+  for number in 0..trains {
     var route = copy ids
     rng.shuffle(edit route)
-    trunk = random_stops(edit rng, route[..2], sample.at("09:30") + 1m * rng.below(40))
+    trunk = random_stops(
+      edit rng,
+      route[..2],
+      sample.at("09:30") + 1m * rng.below(40 + 2 * (trains - 10)),
+    )
     var sections = List<Section>()
     for (name, branch) in [("A", route[2..4]), ("B", route[4..5])] {
       sections.push(Section {

@@ -41,19 +41,25 @@ pub fn whereabouts(trip: Journey) -> Whereabouts {
   }
 }
 
-data Call { station: Text, platform: Text, time: Moment }
+pub data Call { station: Text, platform: Text, time: Moment }
 
 // For a ride that follows a change, the minutes that she has for it and the minutes that she needs.
-data Change { minutes: Int, required_minutes: Int }
+pub data Change { minutes: Int, required_minutes: Int }
 
-data RideReply { train: Text, name: Text, section: Text, from: Call, to: Call, change: Change? }
+pub data RideReply { train: Text, name: Text, section: Text, from: Call, to: Call, change: Change? }
 
-data FallbackReply { expected_arrival: Moment, rides: List<RideReply> }
+pub data FallbackReply { expected_arrival: Moment, rides: List<RideReply> }
 
 // A ride of her plan, and what she does if she misses it.
-data PlannedRide { ride: format.Flat<RideReply>, fallback: FallbackReply? }
+pub data PlannedRide { ride: format.Flat<RideReply>, fallback: FallbackReply? }
 
-data InstructionReply { kind: Kind, text: Text, language: Text, station: Text, details: Details? }
+pub data InstructionReply {
+  kind: Kind,
+  text: Text,
+  language: Text,
+  station: Text,
+  details: Details?,
+}
 
 pub data Advice {
   instruction: InstructionReply,

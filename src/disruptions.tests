@@ -1,0 +1,298 @@
+// Drawn journeys on which things go wrong. Staff report delays, platforms, cancellations, walking
+// times and extra trains, and she takes the wrong section, misses trains and confirms late. An
+// observer judges every reply that she gets.
+import random
+import ./arrival
+import ./journey { Journey }
+import ./model
+import ./observer { Seen, Walk, legs_of, station_of, stops_from }
+import ./position { Aboard, Waiting }
+import ./progress
+import ./replies { Advice, RideReply }
+import ./revision
+import ./running { Report }
+import ./sample
+import ./state { State }
+import ./train { Stop }
+import ./traveler { Profile }
+import ./walking { Walker }
+
+// What a journey may run into. A test below makes sure that the drawn ones meet all of these.
+type Event =
+  | kept_despite_a_gain
+  | replaced_for_a_gain
+  | mended_by_a_fallback
+  | fallback_was_beaten
+  | broke_without_a_fallback
+  | no_route
+  | kept_by_an_allowance
+  | wrong_section
+  | missed_train
+  | late_confirmation
+  | arrived
+
+type World {
+  rng: random.Rng,
+  state: State,
+  trip: Journey,
+  profile: Profile,
+  seen: Seen,
+  events: Set<Event> = Set(),
+}
+
+const stations: List<Text> = ["a", "b", "c", "d", "e", "f", "g", "h", "i", "j", "k", "l"]
+const trains = 24
+
+fn World.new(seed: u64) -> World {
+  var rng = random.new(seed)
+  timetable = model.random_railway(edit rng, stations, trains)
+  now = sample.at("09:20")
+  place = observer.Place.on_foot(Walk { station: "a", near: [], to: none, since: now })
+  var seen = Seen { destination: "b", place, walker: Walker { pace: 100, min_minutes: 2 }, now }
+
+  // The journey with the most changes has the most to go wrong.
+  seen.destination = stations[1..5].max_by(
+    destination => Seen { ..seen, destination }.best(timetable)?.1 else 0
+  ) else "b"
+  trip = Journey("a", seen.destination, now)
+  var world = World { rng, state: State { timetable }, trip, profile: Profile {}, seen }
+  world.change_profile()
+  world
+}
+
+fn World.change_profile(edit self) {
+  @profile = Profile {
+    pace_percent: @rng.between(50, 150),
+    min_change_minutes: @rng.below(4),
+    threshold_minutes: @rng.choice([0, 2, 3, 10]) else 0,
+  }
+
+  @seen.walker = Walker { pace: @profile.pace_percent, min_minutes: @profile.min_change_minutes }
+}
+
+// Most reports are about a stop of her plan or of a fallback.
+fn World.disrupt(edit self) {
+  legs = @seen.plan + @seen.plan + @seen.fallbacks.flat_map(((_, onward)) => onward)
+  var id = "T{@rng.below(trains)}", station = model.pick(edit @rng, stations)
+  if @rng.chance(0.8) and @rng.choice(legs) is some(leg) {
+    id = leg.train
+    station = if @rng.chance(0.5) { leg.from } else { leg.to }
+  }
+
+  report: Report = match @rng.below(23) {
+    0..=3 => :arrives_late(@rng.below(4) * @rng.below(7))
+    4..=7 => :leaves_late(@rng.below(4) * @rng.below(7))
+    8..=13 => :moves_to(model.pick(edit @rng, model.platforms))
+    14..=16 => :cancels(@rng.chance(0.7), @rng.chance(0.3))
+    17 => return @change_profile()
+    18..=20 => return @add_extra_train(station)
+    else => {
+      var place = station_of(@state.timetable, station)
+      place.walk_seconds = @rng.between(1, 240)
+      return @state.timetable.stations.put(station, place)
+    }
+  }
+
+  run = @state.timetable.trains.get(id) else panic("it exists")
+  section: Text? = if @rng.chance(0.2) { "A" } else { none }
+  reported = running.with_report(run, station, section, report) catch _ { return }
+  @state.timetable.trains.put(id, reported)
+}
+
+// It reaches her destination a little before her plan does, so the gain is close to her threshold.
+fn World.add_extra_train(edit self, from: Str) {
+  promised = @seen.arrival_by(@state.timetable, @seen.plan, is_following: true) else return
+  if from == @seen.destination { return }
+  time = promised.round_down(1m) - 1m * @rng.below(5)
+  var run = sample.train_of("Extra", "A={from} 1 10:00, {@seen.destination} 1 10:00")
+  run.sections[0].stops = run.sections[0].stops.map(stop => Stop {
+    ..stop,
+    planned_arrival: time,
+    planned_departure: time,
+    arrival: time,
+    departure: time,
+  })
+
+  @state.timetable.trains.put("X{@state.timetable.trains.size()}", run)
+}
+
+// Each ride that she's sent has the platforms and times that staff last reported.
+fn expect_as_reported(state: State, seen: Seen, rides: [RideReply]) {
+  for at, ride in rides {
+    stops = stops_from(state.timetable, ride.train, ride.section, ride.from.station)
+    end = stops.first_where(stop => stop.station == ride.to.station) else panic("it calls there")
+    expect (ride.from.platform, ride.from.time) == (stops[0].platform, stops[0].departure)
+    expect ride.to.platform == end.platform
+    expect ride.to.time == end.arrival or (at == 0 and seen.place is :on_train(_))
+    if at == 0 { continue }
+    left = rides[at - 1].to
+    needed = model.change_time(
+      station_of(state.timetable, left.station),
+      seen.walker,
+      left.platform,
+      ride.from.platform,
+    )
+    change = ride.change else panic("a later ride has a change")
+    expect 1m * change.required_minutes == needed and change.minutes >= change.required_minutes
+  }
+}
+
+// She keeps a plan that works, or else its fallback, unless the best one gains enough.
+fn World.expect_right_plan(edit self, advice: Advice) {
+  (railway, seen) = (@state.timetable, @seen)
+  rides = advice.plan.map(planned => planned.ride.value)
+  expect_as_reported(@state, seen, rides)
+
+  (legs, best) = (legs_of(rides), seen.best(railway))
+  kept = seen.arrival_by(railway, seen.plan, is_following: true)
+  to_beat = if kept is none { seen.mended(railway) else [] } else { seen.plan }
+  promised = kept else seen.arrival_by(railway, to_beat)
+  if promised is some(time) and time - (best?.0 else time) <= 1m * @profile.threshold_minutes {
+    expect (legs, advice.expected_arrival) == (to_beat, time)
+    if kept is none { @events.add(:mended_by_a_fallback) }
+    if kept is not none and (best?.0 else time) < time { @events.add(:kept_despite_a_gain) }
+    if seen.arrival_by(railway, legs) is none { @events.add(:kept_by_an_allowance) }
+  } else if best is some((time, count)) {
+    expect (advice.expected_arrival, legs.size) == (time, count)
+    expect seen.arrival_by(railway, legs) == time
+    if kept is not none { @events.add(:replaced_for_a_gain) }
+    if kept is none and promised is not none { @events.add(:fallback_was_beaten) }
+    if promised is none and not seen.plan.is_empty() { @events.add(:broke_without_a_fallback) }
+  } else {
+    expect legs.is_empty() and advice.instruction.kind is :no_route
+    @events.add(:no_route)
+  }
+
+  is_new = not legs.is_empty() and legs != seen.plan
+  expect advice.plan_number == @trip.plan_number + if is_new { 1 } else { 0 }
+
+  relative = arrival.expected(railway, @trip, @profile, seen.now)
+  expect relative.expected_arrival == (kept else advice.expected_arrival)
+}
+
+// A train that she could miss has the best fallback that there is.
+fn World.expect_right_fallbacks(self, advice: Advice) {
+  for at, planned in advice.plan {
+    if at == 0 and @seen.place is :on_train(_) {
+      expect planned.fallback is none
+      continue
+    }
+
+    missed = planned.ride.value.from
+    late = Seen {
+      ..@seen,
+      place: :on_platform(missed.station, missed.platform),
+      now: missed.time + 1m,
+    }
+
+    expect planned.fallback.map(onward => (onward.expected_arrival, onward.rides.size))
+      == late.best(@state.timetable)
+    onward = planned.fallback else continue
+    expect late.arrival_by(@state.timetable, legs_of(onward.rides)) == onward.expected_arrival
+    expect_as_reported(@state, late, onward.rides)
+  }
+}
+
+fn World.expect_right_instruction(self, advice: Advice) {
+  said = advice.instruction
+  ride = advice.plan.first()?.ride.value else return
+  details = said.details else panic("a plan's instruction has details")
+  call = if @seen.place is :on_train(_) { ride.to } else { ride.from }
+  expect (said.station, details.platform, details.time) == (call.station, call.platform, call.time)
+  expect details.section
+    == if said.kind is :change_coaches { advice.plan[1].ride.value.section } else { ride.section }
+  match @seen.place {
+    :on_train(_) => expect said.kind is :stay_aboard | :get_off | :get_off_early | :change_coaches
+    :on_platform(_, platform) if platform == call.platform => expect said.kind is :board
+    else => expect said.kind is :go_to_platform
+  }
+}
+
+fn World.ask(edit self) -> Advice {
+  revised = revision.revise(@state.timetable, @trip, @profile, @seen.now)
+  advice = replies.advice(@state, revised, "en")
+  @expect_right_plan(advice)
+  @expect_right_fallbacks(advice)
+  @expect_right_instruction(advice)
+  @trip = revised.journey
+  @seen.hears(advice)
+  advice
+}
+
+// She acts on the plan that she last heard, more or less.
+fn World.act(edit self) {
+  (railway, now) = (@state.timetable, @seen.now)
+  leg = copy @seen.plan.first() else return
+  if @seen.place is :on_train(seat) {
+    stops = stops_from(railway, seat.train, seat.section, seat.boarded_at)
+    var stop = stops.first_where(stop => stop.station == leg.to) else stops[stops.size - 1]
+    if @rng.chance(0.03) {
+      stop = stops.last_where(passed => passed.arrival <= now) else stop
+    }
+
+    if now < stop.arrival and stop.station != seat.boarded_at { return }
+    if now - stop.arrival > 1m { @events.add(:late_confirmation) }
+    @trip = progress.arrived(railway, @trip, @profile, stop.station, now)
+    return @seen.gets_off(stop)
+  }
+
+  station = match @seen.place {
+    :on_foot(walk) => walk.station
+    :on_platform(station, _) => station
+    else => return
+  }
+
+  section = if @rng.chance(0.25) { model.pick(edit @rng, ["A", "B"]) } else { leg.section }
+  stop = stops_from(railway, leg.train, section, station).first() else return
+  if now >= stop.departure + 2m {
+    @events.add(:missed_train)
+  } else if now >= stop.arrival {
+    if section != leg.section { @events.add(:wrong_section) }
+    seat = Aboard { train: leg.train, section, boarded_at: station }
+    @trip = progress.boarded(@trip, seat)
+    @seen.boards(seat)
+  } else if @rng.chance(0.3) {
+    platform = if @rng.chance(0.8) { stop.platform } else { model.pick(edit @rng, model.platforms) }
+    @trip = progress.reached_platform(railway, @trip, @profile, Waiting { station, platform }, now)
+    @seen.place = :on_platform(station, platform)
+  }
+}
+
+fn travel(seed: u64) -> Set<Event> {
+  var world = World(seed), due = world.seen.now
+  unrest = world.rng.between(2, 6)
+  for _ in 0..60 {
+    if world.rng.chance(0.7) { due = world.ask().instruction.details?.time else due }
+
+    // Most steps end close to the time of her instruction, where seconds count.
+    now = world.seen.now + 1s * world.rng.below(50)
+    world.seen.now = if world.rng.chance(0.4) {
+      max(now, due + 1s * world.rng.between(-150, 90))
+    } else {
+      now
+    }
+
+    for _ in 0..world.rng.below(unrest) { world.disrupt() }
+    if world.rng.chance(0.6) { world.act() }
+    if world.seen.place is :done {
+      expect world.trip.position == :arrived(world.seen.now)
+      world.events.add(:arrived)
+      break
+    }
+  }
+
+  world.events
+}
+
+test "whatever goes wrong, each reply has the plan, fallbacks and instruction that the rules ask for" (
+  seed: u64,
+) {
+  set_time_limit(120s)
+  _ = travel(seed)
+}
+
+test "the drawn journeys run into every kind of trouble" {
+  set_time_limit(120s)
+  journeys = List.filled_by(60, seed => travel(u64(seed)))
+  expect Event.all.filter(event => journeys.count(events => events.has(event)) < 3) == []
+}

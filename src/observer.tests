@@ -1,0 +1,222 @@
+// Someone who watches a journey from outside. They know what she confirmed, what she was sent and
+// what staff reported, and judge a plan by the rules in NOTES.md. This calls none of the real code.
+import ./itinerary { Leg }
+import ./model { Outcome }
+import ./position { Aboard, Situation }
+import ./replies { Advice }
+import ./station { Station }
+import ./timetable { Timetable }
+import ./train { Stop }
+import ./walking { Walker }
+
+// She's at one of `near`, or anywhere if that's empty. `is_eased` is for a change that she knew of.
+pub data Walk { station: Text, near: List<Text>, to: Text?, since: Moment, is_eased: Bool = false }
+
+pub type Place = on_train(Aboard) | on_foot(Walk) | on_platform(Text, Text) | done
+
+pub data Seen {
+  destination: Text,
+  place: Place,
+  walker: Walker,
+  now: Moment,
+  plan: List<Leg> = [],
+  fallbacks: List<(Leg, List<Leg>)> = [],
+  changes: List<(Text, Text, Text)> = [],  // A station and two platforms.
+}
+
+pub fn station_of(railway: Timetable, id: Str) -> Station {
+  railway.stations.get(id) else panic("it exists")
+}
+
+// The section's stops from `station` onward, which is none of them if it doesn't call there.
+pub fn stops_from(railway: Timetable, train: Str, section: Str, station: Str) -> List<Stop> {
+  run = railway.trains.get(train) else return []
+  stops = run.sections.first_where(part => part.name == section)?.stops else return []
+  stops[(stops.find_where(stop => stop.station == station) else return [])..]
+}
+
+fn Walk.ends(self) -> List<Text> {
+  if @to is some(end) and not @near.is_empty() { @near + [end] } else { @near }
+}
+
+fn Seen.can_reach(self, railway: Timetable, stop: Stop, is_following: Bool) -> Bool {
+  place = station_of(railway, stop.station)
+  match @place {
+    :on_platform(station, platform) => {
+      walk = model.change_time(place, @walker, platform, stop.platform)
+      station == stop.station and (platform == stop.platform or @now + walk <= stop.departure)
+    }
+    :on_foot(walk) => {
+      var starts = walk.ends(), since = max(walk.since, @now)
+      if walk.to == stop.platform {
+        starts = walk.near
+        since = if is_following and walk.is_eased { walk.since.round_down(1m) } else { walk.since }
+      }
+
+      if starts.is_empty() { starts = model.platforms + ["the hall"] }
+      walk.station == stop.station
+        and starts.all(
+          from => since + model.change_time(place, @walker, from, stop.platform) <= stop.departure
+        )
+    }
+    :on_train(_) | :done => false
+  }
+}
+
+// When these legs get her there, if she can follow them.
+pub fn Seen.arrival_by(
+  self,
+  railway: Timetable,
+  legs: [Leg],
+  is_following: Bool = false,
+) -> Moment? {
+  clock = if is_following { @now.round_down(1m) } else { @now }
+  var left: Stop? = none, time = clock
+  for at, leg in legs {
+    stops = stops_from(railway, leg.train, leg.section, leg.from)
+    exit = try stops.find_where(stop => stop.station == leg.to)
+    (start, end) = (stops[0], stops[exit])
+    doors_open = exit > 0 and end.may_alight and not end.is_canceled
+    if at == 0 and @place is :on_train(seat) {
+      if (leg.train, leg.section, leg.from) != (seat.train, seat.section, seat.boarded_at) {
+        return none
+      }
+
+      if end.departure < clock and stops[exit + 1..].any(stop => not stop.is_canceled) {
+        return none
+      }
+
+      if exit > 0 and not doors_open { return none }
+      if exit > 0 { time = max(time, end.arrival) }
+      left = end
+      continue
+    }
+
+    if not doors_open or not start.may_board or start.is_canceled { return none }
+    if left is some(off) {
+      is_known = is_following and @changes.has((off.station, off.platform, start.platform))
+      if at == 1 and @place is :on_train(_) and not is_known { time = max(time, @now) }
+      walk =
+        model.change_time(station_of(railway, off.station), @walker, off.platform, start.platform)
+      if off.station != start.station or time + walk > start.departure { return none }
+    } else if start.departure < clock or not @can_reach(railway, start, is_following) {
+      return none
+    }
+
+    left = end
+    time = end.arrival
+  }
+
+  if left?.station == @destination { time } else { none }
+}
+
+// The best of all the plans that she could newly be given.
+pub fn Seen.best(self, railway: Timetable) -> Outcome? {
+  her = Situation {
+    position: :arrived(@now),
+    destination: @destination,
+    walker: @walker,
+    now: @now,
+  }
+
+  if @place is :on_train(seat) {
+    return model.from_aboard(
+      railway,
+      her,
+      stops_from(railway, seat.train, seat.section, seat.boarded_at),
+    )
+  }
+
+  var best: Outcome? = none
+  for run in railway.trains.all().values() {
+    for section in run.sections {
+      for at, stop in section.stops {
+        if not stop.may_board or stop.is_canceled or stop.departure < @now { continue }
+        if not @can_reach(railway, stop, false) { continue }
+        for end in section.stops[at + 1..] {
+          if end.is_canceled or not end.may_alight { continue }
+          best = model.better(
+            best,
+            model.onward(railway, her, end.station, end.platform, (end.arrival, 1)),
+          )
+        }
+      }
+    }
+  }
+
+  best
+}
+
+// Her plan up to the last train whose fallback she can still follow, and then that fallback.
+pub fn Seen.mended(self, railway: Timetable) -> List<Leg>? {
+  var mended: List<Leg>? = none
+  for at, leg in @plan {
+    (_, onward) = @fallbacks.first_where(((missed, _)) => missed == leg) else continue
+    boards_again = at > 0
+      and @plan[at - 1].train == onward[0].train
+      and @plan[at - 1].section == onward[0].section
+    legs = @plan[..at] + onward
+    if not boards_again and @arrival_by(railway, legs) is not none { mended = legs }
+  }
+
+  mended
+}
+
+pub fn Seen.boards(edit self, seat: Aboard) {
+  @place = :on_train(seat)
+  at = @plan.find_where(leg => (leg.train, leg.section) == (seat.train, seat.section))
+    else @plan.find_where(leg => leg.train == seat.train)
+    else return
+  ride = Leg { train: seat.train, section: seat.section, from: seat.boarded_at, to: @plan[at].to }
+  @plan = [ride] + @plan[at + 1..]
+}
+
+// She gets off her train at this stop.
+pub fn Seen.gets_off(edit self, stop: Stop) {
+  told = @changes.first_where(((station, _, _)) => station == stop.station)
+  @place = if stop.station == @destination {
+    :done
+  } else {
+    :on_foot(Walk {
+      station: stop.station,
+      near: [stop.platform],
+      to: told?.2,
+      since: @now,
+      is_eased: told?.1 == stop.platform,
+    })
+  }
+
+  while @plan.size > 1 and @plan[1..].any(leg => leg.from == stop.station) { @plan.remove(0) }
+}
+
+pub fn Seen.hears(edit self, advice: Advice) {
+  rides = advice.plan.map(planned => planned.ride.value)
+  @changes = List.filled_by(max(rides.size - 1, 0), at => {
+    (rides[at].to.station, rides[at].to.platform, rides[at + 1].from.platform)
+  })
+
+  to = rides.first()?.from.platform
+  match copy @place {
+    :on_foot(walk) if walk.to != to => @place =
+      :on_foot(Walk { station: walk.station, near: walk.ends(), to, since: max(walk.since, @now) })
+    :on_platform(station, platform) if to is not none and to != platform =>
+      @place = :on_foot(Walk { station, near: [platform], to, since: @now })
+    else => {}
+  }
+
+  if rides.is_empty() { return }
+  @plan = legs_of(rides)
+  @fallbacks = []
+  for at, planned in advice.plan {
+    if planned.fallback is some(onward) { @fallbacks.push((@plan[at], legs_of(onward.rides))) }
+  }
+}
+
+pub fn legs_of(rides: [replies.RideReply]) -> List<Leg> {
+  rides.map(ride => Leg {
+    train: ride.train,
+    section: ride.section,
+    from: ride.from.station,
+    to: ride.to.station,
+  })
+}
