@@ -1,5 +1,6 @@
 // The check that every plan passes before a traveler hears of it. The search only proposes.
 import ./position { Change, Situation }
+import ./rules
 import ./station { Station }
 import ./timetable { Timetable }
 import ./train { Section, Stop }
@@ -24,6 +25,9 @@ fn change_between(ride: Ride, next: Ride) -> Change {
 }
 
 fn look_up(timetable: Timetable, leg: Leg) -> Ride? {
+  claim result == rules.ride_for(timetable, leg)
+  claim if result is some(ride) { ride.leg() == leg }
+
   run = try timetable.trains.get(leg.train)
   section = try run.section(leg.section)
   (from, to) = (try section.find_stop(leg.from), try section.find_stop(leg.to))
@@ -38,62 +42,39 @@ pub type Itinerary {
   pub readonly rides: List<Ride>,
   pub readonly first_exit: Moment,
 }
-  claim @rides.size > 0 and @rides[@rides.size - 1].end().station == @situation.destination
-  claim starts_where_she_is(@situation, @rides[0], @first_exit)
-  claim every i in 1..@rides.size {
-    off = if i == 1 { @first_exit } else { @rides[i - 1].end().arrival }
-    allows_change(@situation.walker, @rides[i - 1].end(), off, @rides[i])
-  }
+  claim rules.can_ride(@situation, @rides)
+  claim @first_exit == rules.time_off(@situation, @rides, 0)
   // Only a change that she has been told of counts from before now.
   claim if @situation.position is :aboard(_) and @rides.size > 1 {
     @first_exit >= @situation.now
       or @situation.told_changes.has(change_between(@rides[0], @rides[1]))
   }
 
-// If she's aboard, the first ride is in her own section, to a stop that it hasn't left and where
-// she can get off. Otherwise she can reach it in time.
-spec fn starts_where_she_is(situation: Situation, ride: Ride, off: Moment) -> Bool {
-  end = ride.end()
-  if situation.position is :aboard(seat) {
-    is_her_section = ride.train == seat.train and ride.section.name == seat.section
-    is_last_stop = every later in ride.section.stops[ride.to + 1..] { later.is_canceled }
-    is_still_there = situation.earliest_departure() <= end.departure or is_last_stop
-    doors_open = end.may_alight and not end.is_canceled and off >= end.arrival
-    is_her_section
-      and is_still_there
-      and off >= situation.earliest_departure()
-      and (doors_open or end.station == seat.boarded_at)
-  } else {
-    situation.can_catch(ride.place, ride.start()) and is_open(ride) and off == end.arrival
-  }
-}
-
-spec fn allows_change(walker: walking.Walker, left: Stop, off: Moment, next: Ride) -> Bool {
-  start = next.start()
-  seconds = next.place.seconds_between(left.platform, start.platform)
-  left.station == start.station
-    and is_open(next)
-    and walking.is_enough(walker, seconds, off, start.departure)
-}
-
-spec fn is_open(ride: Ride) -> Bool {
-  (start, end) = (ride.start(), ride.end())
-  ride.from < ride.to
-    and start.may_board
-    and end.may_alight
-    and not start.is_canceled
-    and not end.is_canceled
-}
-
 // Returns none if she can't follow these legs, as the trains are running now.
 pub fn check(timetable: Timetable, situation: Situation, legs: [Leg]) -> Itinerary? {
+  claim (result is not none) == rules.can_follow(timetable, situation, legs)
+  claim if result is some(plan) {
+    plan.situation == situation
+      and plan.legs() == legs
+      and plan.rides == rules.rides_for(timetable, legs)
+      and rules.is_as_reported(timetable, plan)
+  }
+
   var rides = List<Ride>()
-  for leg in legs { rides.push(try look_up(timetable, leg)) }
+  for at, leg in legs {
+    invariant rides.size == at and rides == rules.rides_for(timetable, legs[..at])
+    invariant every i in 0..at {
+      rules.ride_for(timetable, legs[i]) == some(rides[i]) and rides[i].leg() == legs[i]
+    }
+
+    rides.push(try look_up(timetable, leg))
+  }
 
   check_rides(situation, rides)
 }
 
 fn check_rides(situation: Situation, take rides: List<Ride>) -> Itinerary? {
+  claim (result is not none) == rules.can_ride(situation, rides)
   claim if result is some(checked) { checked.situation == situation and checked.rides == rides }
 
   if (try rides.last()).end().station != situation.destination { return none }
@@ -112,7 +93,8 @@ fn check_rides(situation: Situation, take rides: List<Ride>) -> Itinerary? {
 }
 
 fn end_of_first_ride(situation: Situation, ride: Ride) -> Moment? {
-  claim if result is some(off) { starts_where_she_is(situation, ride, off) }
+  claim (result is not none) == rules.can_start(situation, ride)
+  claim if result is some(off) { off == rules.time_off(situation, [ride], 0) }
 
   if situation.position is :aboard(seat) {
     if (ride.train, ride.section.name) != (seat.train, seat.section) { return none }
@@ -125,7 +107,7 @@ fn end_of_first_ride(situation: Situation, ride: Ride) -> Moment? {
 }
 
 fn can_change(walker: walking.Walker, left: Stop, off: Moment, next: Ride) -> Bool {
-  claim result == allows_change(walker, left, off, next)
+  claim result == rules.allows_change(walker, left, off, next)
 
   start = next.start()
   if start.station != left.station or not next.takes_passengers() { return false }

@@ -1,4 +1,5 @@
 // Where a traveler last said that she was, and which trains she can catch or leave from there.
+import ./rules
 import ./station { Platform, Station, WalkSeconds }
 import ./train { Section, Stop }
 import ./walking { Walker }
@@ -38,6 +39,11 @@ pub fn Walking.sent_to(self, platform: Platform, now: Moment) -> Walking {
 // The longest walk that she may have ahead of her.
 pub fn Walking.seconds_to(self, place: Station, platform: Str) -> WalkSeconds {
   claim every from in @near { result >= place.seconds_between(from, platform) }
+  claim if @near.is_empty() {
+    result == place.longest_walk_to(platform)
+  } else {
+    any from in @near { result == place.seconds_between(from, platform) }
+  }
 
   @near.map(from => place.seconds_between(from, platform)).max()
     else place.longest_walk_to(platform)
@@ -78,37 +84,7 @@ pub fn Situation.is_in(self, station: Str) -> Bool {
 // Whether she can be at this stop's platform in time, without taking another train first. `place`
 // is the stop's station.
 pub fn Situation.can_catch(self, place: Station, stop: Stop) -> Bool {
-  claim if result {
-    stop.departure >= @earliest_departure() and @is_in(stop.station)
-  }
-
-  claim if result and @position is :waiting(wait) and wait.platform != stop.platform {
-    walking.is_enough(
-      @walker,
-      place.seconds_between(wait.platform, stop.platform),
-      @now,
-      stop.departure,
-    )
-  }
-
-  claim if result and @position is :walking(walk) {
-    set_off = if walk.to != stop.platform {
-      max(walk.since, @now)
-    } else if @is_following and walk.is_told_change {
-      walk.since.round_down(1m)
-    } else {
-      walk.since
-    }
-
-    every from in walk.near {
-      walking.is_enough(
-        @walker,
-        place.seconds_between(from, stop.platform),
-        set_off,
-        stop.departure,
-      )
-    }
-  }
+  claim result == rules.can_reach(self, place, stop)
 
   if stop.departure < @earliest_departure() or not @is_in(stop.station) { return false }
   match @position {

@@ -1,0 +1,137 @@
+// What it means that a traveler can follow a plan. These definitions are only for claims. Apart
+// from the walking times, which have claims of their own, they share no logic with the planner, and
+// it has to stay that way: a slip in shared code would change both.
+import ./itinerary { Itinerary, Leg, Ride }
+import ./position { Situation, Walking }
+import ./station { Station }
+import ./timetable { Timetable }
+import ./train { Stop }
+import ./walking { Walker, is_enough }
+
+// Whether she can make these legs, one after another, from where she is to her destination.
+pub spec fn can_follow(timetable: Timetable, her: Situation, legs: [Leg]) -> Bool {
+  (every leg in legs { ride_for(timetable, leg) is not none })
+    and can_ride(her, rides_for(timetable, legs))
+}
+
+// A leg with the stops, platforms, times and walks that the timetable has for it now.
+pub spec fn ride_for(timetable: Timetable, leg: Leg) -> Ride? {
+  run = try timetable.trains.row(leg.train)
+  section = run.sections[try run.sections.find_where(part => part.name == leg.section)]
+  from = try section.stops.find_where(stop => stop.station == leg.from)
+  to = try section.stops.find_where(stop => stop.station == leg.to)
+  place = try timetable.stations.row(leg.from)
+  if from <= to {
+    Ride { train: leg.train, name: run.name, section, from, to, place }
+  } else {
+    none
+  }
+}
+
+pub spec fn rides_for(timetable: Timetable, legs: [Leg]) -> [Ride] {
+  legs.filter_map(leg => ride_for(timetable, leg))
+}
+
+pub spec fn is_as_reported(timetable: Timetable, plan: Itinerary) -> Bool {
+  every ride in plan.rides { ride_for(timetable, ride.leg()) == some(ride) }
+}
+
+pub spec fn can_ride(her: Situation, rides: [Ride]) -> Bool {
+  rides.size > 0
+    and rides[rides.size - 1].end().station == her.destination
+    and can_start(her, rides[0])
+    and every i in 1..rides.size {
+      allows_change(her.walker, rides[i - 1].end(), time_off(her, rides, i - 1), rides[i])
+    }
+}
+
+// If she's aboard, the first ride is in her own section, to a stop that it hasn't left and where
+// she can get off. Otherwise she can reach it in time.
+pub spec fn can_start(her: Situation, ride: Ride) -> Bool {
+  (start, end) = (ride.start(), ride.end())
+  if her.position is :aboard(seat) {
+    is_last_stop = every later in ride.section.stops[ride.to + 1..] { later.is_canceled }
+    (ride.train, ride.section.name, start.station) == (seat.train, seat.section, seat.boarded_at)
+      and (end.departure >= train_clock(her) or is_last_stop)
+      and (ride.to == ride.from or (end.may_alight and not end.is_canceled))
+  } else {
+    is_open(ride) and can_reach(her, ride.place, start)
+  }
+}
+
+// The trains of the plan that she's following are there for all of the minute in which they leave.
+pub spec fn train_clock(her: Situation) -> Moment {
+  if her.is_following { her.now.round_down(1m) } else { her.now }
+}
+
+// When she's off the ride at this position. That's not before now, unless she's stepping off at her
+// destination, or for a change that she was told of.
+pub spec fn time_off(her: Situation, rides: [Ride], at: Int) -> Moment {
+  ride = rides.get(at) else return her.now
+  end = ride.end()
+  if at > 0 or her.position is not :aboard(_) { return end.arrival }
+  is_expected = rides.size == 1 or any told in her.told_changes {
+    (told.station, told.from, told.to) == (end.station, end.platform, rides[1].start().platform)
+  }
+
+  clock = if is_expected { train_clock(her) } else { her.now }
+  if ride.to == ride.from { clock } else { max(end.arrival, clock) }
+}
+
+pub spec fn can_reach(her: Situation, place: Station, stop: Stop) -> Bool {
+  stop.departure >= train_clock(her) and match her.position {
+    :waiting(wait) => {
+      seconds = place.seconds_between(wait.platform, stop.platform)
+      wait.station == stop.station
+        and (wait.platform == stop.platform
+          or is_enough(her.walker, seconds, her.now, stop.departure))
+    }
+    :walking(walk) => walk.station == stop.station and can_walk(her, walk, place, stop)
+    :aboard(_) | :arrived(_) => false
+  }
+}
+
+// A walk to another platform than the one that she's heading for counts from now, and she may be at
+// either end of the one that she gives up.
+spec fn can_walk(her: Situation, walk: Walking, place: Station, stop: Stop) -> Bool {
+  set_off = if walk.to != stop.platform {
+    max(walk.since, her.now)
+  } else if her.is_following and walk.is_told_change {
+    walk.since.round_down(1m)
+  } else {
+    walk.since
+  }
+
+  if walk.near.is_empty() {
+    return is_enough(her.walker, place.longest_walk_to(stop.platform), set_off, stop.departure)
+  }
+
+  (every from in walk.near {
+    is_enough(her.walker, place.seconds_between(from, stop.platform), set_off, stop.departure)
+  })
+    and if walk.to is some(abandoned) and abandoned != stop.platform {
+      is_enough(
+        her.walker,
+        place.seconds_between(abandoned, stop.platform),
+        set_off,
+        stop.departure,
+      )
+    }
+}
+
+pub spec fn allows_change(walker: Walker, left: Stop, off: Moment, next: Ride) -> Bool {
+  start = next.start()
+  seconds = next.place.seconds_between(left.platform, start.platform)
+  left.station == start.station
+    and is_open(next)
+    and is_enough(walker, seconds, off, start.departure)
+}
+
+spec fn is_open(ride: Ride) -> Bool {
+  (start, end) = (ride.start(), ride.end())
+  ride.from < ride.to
+    and start.may_board
+    and end.may_alight
+    and not start.is_canceled
+    and not end.is_canceled
+}
