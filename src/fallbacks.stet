@@ -2,15 +2,33 @@
 import ./itinerary { Itinerary, Leg }
 import ./network { Network }
 import ./position { Situation, Waiting }
+import ./rules
 import ./search
 import ./timetable { Timetable }
 
 // The way to her destination from where `missed` starts.
 pub data Fallback { missed: Leg, legs: List<Leg> }
 
+// There's an entry for each ride, and each fallback is one that she can follow at her own pace,
+// from that ride's platform, a minute after it has left.
+pub spec fn are_for(timetable: Timetable, plan: Itinerary, found: [Itinerary?]) -> Bool {
+  found.size == plan.rides.size and every at in 0..found.size {
+    if found[at] is some(onward) {
+      (her, missed) = (onward.situation, plan.rides[at].start())
+      her.position == :waiting(Waiting { station: missed.station, platform: missed.platform })
+        and her.now == missed.departure + 1m
+        and not her.is_following
+        and (her.walker, her.destination) == (plan.situation.walker, plan.situation.destination)
+        and rules.is_as_reported(timetable, onward)
+    }
+  }
+}
+
 // For each ride, the best way onward if she reaches its platform in the minute after it has left.
 // It's none for the ride that she's on, and where no later train gets her there.
 pub fn find(edit trains: Network, plan: Itinerary) -> List<Itinerary?> {
+  claim are_for((old trains).timetable, plan, result)
+
   var found = List<Itinerary?>()
   for at, ride in plan.rides {
     if at == 0 and plan.situation.position is :aboard(_) {
@@ -33,12 +51,35 @@ pub fn find(edit trains: Network, plan: Itinerary) -> List<Itinerary?> {
 }
 
 pub fn to_save(plan: [Leg], found: [Itinerary?]) -> List<Fallback> {
+  claim every at in 0..plan.size {
+    if found.get(at) is some(some(onward)) {
+      result.has(Fallback { missed: plan[at], legs: onward.legs() })
+    }
+  }
+
   var saved = List<Fallback>()
   for at, missed in plan {
     if found[at] is some(onward) { saved.push(Fallback { missed, legs: onward.legs() }) }
   }
 
   saved
+}
+
+// The plan up to the leg at `at`, and then that leg's fallback, if she can follow the two.
+pub spec fn mends_at(
+  timetable: Timetable,
+  her: Situation,
+  plan: [Leg],
+  saved: [Fallback],
+  at: Int,
+) -> [Leg]? {
+  missed = try plan.get(at)
+  onward = saved[try saved.find_where(fallback => fallback.missed == missed)].legs
+  next = try onward.first()
+  boards_again =
+    at > 0 and plan[at - 1].train == next.train and plan[at - 1].section == next.section
+  legs = plan[..at] + onward
+  if not boards_again and rules.can_follow(timetable, her, legs) { legs } else { none }
 }
 
 // Mends a broken plan with a fallback that she has been told of, keeping as much of it as it can.
@@ -48,7 +89,26 @@ pub fn mend(
   plan: [Leg],
   saved: [Fallback],
 ) -> Itinerary? {
+  claim if result is some(mended) {
+    mended.situation == situation and rules.is_as_reported(timetable, mended)
+  }
+
+  claim if result is some(mended) {
+    any at in 0..plan.size {
+      mends_at(timetable, situation, plan, saved, at) == mended.legs()
+        and every later in at + 1..plan.size {
+          mends_at(timetable, situation, plan, saved, later) is none
+        }
+    }
+  } else {
+    every at in 0..plan.size { mends_at(timetable, situation, plan, saved, at) is none }
+  }
+
   for at, leg in reverse plan {
+    invariant every later in at..plan.size {
+      mends_at(timetable, situation, plan, saved, later) is none
+    }
+
     fallback = saved.first_where(candidate => candidate.missed == leg) else continue
 
     // It may carry on in the section that brings her there, which is no reason to get off.

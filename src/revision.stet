@@ -4,6 +4,7 @@ import ./itinerary { Itinerary, Ride }
 import ./journey { Journey }
 import ./network { Network }
 import ./position { Position, Situation, Walking }
+import ./rules
 import ./search
 import ./timetable { Timetable }
 import ./traveler { Profile }
@@ -17,7 +18,30 @@ pub data Revision {
   fallbacks: List<Itinerary?> = [],
 }
 
+// Whether the plan and its fallbacks start from her saved position, at her own pace and minimum,
+// and have the trains, platforms and walks of this timetable. Only her old plan gets any allowance.
+pub spec fn Revision.is_for(
+  self,
+  timetable: Timetable,
+  trip: Journey,
+  profile: Profile,
+  now: Moment,
+) -> Bool {
+  plan = @itinerary else return true
+  her = plan.situation
+  (her.position, her.destination, her.now) == (trip.position, trip.destination, now)
+    and (her.walker.pace, her.walker.min_minutes)
+      == (profile.pace_percent, profile.min_change_minutes)
+    and (if her.is_following {
+      plan.legs() == trip.plan and her.told_changes == trip.told_changes
+    })
+    and rules.is_as_reported(timetable, plan)
+    and fallbacks.are_for(timetable, plan, @fallbacks)
+}
+
 pub fn revise(timetable: Timetable, trip: Journey, profile: Profile, now: Moment) -> Revision {
+  claim result.is_for(timetable, trip, profile, now)
+
   claim if trip.workable_plan(timetable, profile, now) is some(kept) {
     result.itinerary is some(chosen)
       and (chosen == kept or gains_enough(kept, chosen, profile.threshold_minutes))

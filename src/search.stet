@@ -4,6 +4,7 @@
 import ./itinerary { Itinerary, Leg }
 import ./network { Hop, Network }
 import ./position { Aboard, Situation }
+import ./rules
 import ./station { Station }
 import ./train { Stop }
 
@@ -26,6 +27,11 @@ type Search {
 
 // Returns none if the network has no way to her destination.
 pub fn best_itinerary(edit trains: Network, situation: Situation) -> Itinerary? {
+  claim identical(trains.timetable, (old trains).timetable)
+  claim if result is some(plan) {
+    plan.situation == situation and rules.is_as_reported(trains.timetable, plan)
+  }
+
   legs = try propose(edit trains, situation)
   itinerary.check(trains.timetable, situation, legs)
     else panic("the search proposed a plan that she can't follow")
