@@ -119,12 +119,24 @@ fn Ride.takes_passengers(self) -> Bool { @from < @to and @start().lets_on() and 
 pub fn Itinerary.legs(self) -> List<Leg> { @rides.map(ride => ride.leg()) }
 
 pub fn Itinerary.changes(self) -> List<Change> {
+  claim result.size == @rides.size - 1
+  claim every at, change in result {
+    (left, next) = (@rides[at].end(), @rides[at + 1].start())
+    (change.station, change.from, change.to) == (left.station, left.platform, next.platform)
+  }
+
   List.filled_by(@rides.size - 1, at => change_between(@rides[at], @rides[at + 1]))
 }
 
 // When she's off the ride at this position.
 pub fn Itinerary.exit_time(self, ride: Size) -> Moment {
+  claim result == rules.time_off(@situation, @rides, ride)
+
   if ride == 0 { @first_exit } else { @rides[ride].end().arrival }
 }
 
-pub fn Itinerary.arrival(self) -> Moment { @exit_time(@rides.size - 1) }
+pub fn Itinerary.arrival(self) -> Moment {
+  claim result == rules.time_off(@situation, @rides, @rides.size - 1)
+
+  @exit_time(@rides.size - 1)
+}

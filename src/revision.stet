@@ -6,6 +6,7 @@ import ./network { Network }
 import ./position { Position, Situation, Walking }
 import ./rules
 import ./search
+import ./station { Platform }
 import ./timetable { Timetable }
 import ./traveler { Profile }
 import ./walking { Minutes }
@@ -28,13 +29,8 @@ pub spec fn Revision.is_for(
   now: Moment,
 ) -> Bool {
   plan = @itinerary else return true
-  her = plan.situation
-  (her.position, her.destination, her.now) == (trip.position, trip.destination, now)
-    and (her.walker.pace, her.walker.min_minutes)
-      == (profile.pace_percent, profile.min_change_minutes)
-    and (if her.is_following {
-      plan.legs() == trip.plan and her.told_changes == trip.told_changes
-    })
+  is_following = plan.situation.is_following and plan.legs() == trip.plan
+  plan.situation == rules.situation_of(trip, profile, now, is_following)
     and rules.is_as_reported(timetable, plan)
     and fallbacks.are_for(timetable, plan, @fallbacks)
 }
@@ -42,12 +38,28 @@ pub spec fn Revision.is_for(
 pub fn revise(timetable: Timetable, trip: Journey, profile: Profile, now: Moment) -> Revision {
   claim result.is_for(timetable, trip, profile, now)
 
-  claim if trip.workable_plan(timetable, profile, now) is some(kept) {
+  // A plan that she can follow is kept, unless the new one gains more than her threshold.
+  claim keeps_unless_beaten(timetable, trip, profile, now, result)
+
+  // So is the fallback that mends a broken one.
+  claim if trip.workable_plan(timetable, profile, now) is none
+      and fallbacks.mend(timetable, trip.situation(profile, now), trip.plan, trip.fallbacks)
+        is some(mended) {
     result.itinerary is some(chosen)
-      and (chosen == kept or gains_enough(kept, chosen, profile.threshold_minutes))
+      and (chosen == mended or gains_enough(mended.arrival(), chosen, profile.threshold_minutes))
   }
 
-  claim if result.itinerary is some(chosen) { result.journey.plan == chosen.legs() }
+  // What's saved is what she's told, so that's what the next revision starts from.
+  claim result.journey.destination == trip.destination
+  claim if result.itinerary is some(chosen) {
+    result.journey.plan == chosen.legs()
+      and result.journey.told_changes == chosen.changes()
+      and result.journey.fallbacks == fallbacks.to_save(chosen.legs(), result.fallbacks)
+      and is_sent_to(trip.position, result.journey.position, chosen.rides[0].start().platform, now)
+  } else {
+    result.journey.told_changes.is_empty()
+      and is_sent_to(trip.position, result.journey.position, none, now)
+  }
 
   situation = trip.situation(profile, now)
   var trains = Network(timetable, situation.start_time())
@@ -72,13 +84,45 @@ pub fn revise(timetable: Timetable, trip: Journey, profile: Profile, now: Moment
   Revision { journey: told, itinerary: chosen, fallbacks: onward }
 }
 
-spec fn gains_enough(kept: Itinerary, other: Itinerary, threshold: Int) -> Bool {
-  kept.arrival().micros() - other.arrival().micros() > threshold * 60_000_000
+pub spec fn keeps_unless_beaten(
+  timetable: Timetable,
+  trip: Journey,
+  profile: Profile,
+  now: Moment,
+  revised: Revision,
+) -> Bool {
+  her = rules.situation_of(trip, profile, now, is_following: true)
+  if not rules.can_follow(timetable, her, trip.plan) { return true }
+  chosen = revised.itinerary else return false
+  is_kept = chosen.legs() == trip.plan and revised.journey.plan_number == trip.plan_number
+  is_kept
+    or gains_enough(rules.arrival_by(timetable, her, trip.plan), chosen, profile.threshold_minutes)
+}
+
+spec fn gains_enough(promised: Moment, other: Itinerary, threshold: Int) -> Bool {
+  promised.micros() - other.arrival().micros() > threshold * 60_000_000
+}
+
+// Being told of a platform, or of none, moves her nowhere. If it starts a walk, that counts from
+// now at the earliest, and from everywhere that she may be.
+spec fn is_sent_to(before: Position, after: Position, to: Platform?, now: Moment) -> Bool {
+  match before {
+    :waiting(wait) if to is not none and to != wait.platform =>
+      after == :walking(Walking { station: wait.station, near: [wait.platform], to, since: now })
+    :walking(was) if was.to != to => after is :walking(walk)
+      and (walk.station, walk.to, walk.is_told_change) == (was.station, to, false)
+      and walk.since == (if to is none { was.since } else { max(was.since, now) })
+      and every from: Platform {
+        walk.near.has(from) == (was.near.has(from) or (was.to == from and not was.near.is_empty()))
+      }
+    :walking(was) if to is none => after == :walking(Walking { ..was, is_told_change: false })
+    else => after == before
+  }
 }
 
 fn choose(current: Itinerary?, best: Itinerary?, threshold: Minutes) -> Itinerary? {
   claim if current is some(kept) and best is some(other) {
-    result == if gains_enough(kept, other, threshold) { best } else { current }
+    result == if gains_enough(kept.arrival(), other, threshold) { best } else { current }
   }
 
   claim if current is none { result == best }

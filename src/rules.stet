@@ -2,16 +2,39 @@
 // from the walking times, which have claims of their own, they share no logic with the planner, and
 // it has to stay that way: a slip in shared code would change both.
 import ./itinerary { Itinerary, Leg, Ride }
-import ./position { Situation, Walking }
-import ./station { Station }
+import ./journey { Journey }
+import ./position { Change, Situation, Walking }
+import ./station { Platform, Station }
 import ./timetable { Timetable }
 import ./train { Stop }
+import ./traveler { Profile }
 import ./walking { Walker, is_enough }
+
+// Her situation, from what's saved about her.
+pub spec fn situation_of(
+  trip: Journey,
+  profile: Profile,
+  now: Moment,
+  is_following: Bool,
+) -> Situation {
+  Situation {
+    position: trip.position,
+    destination: trip.destination,
+    walker: Walker { pace: profile.pace_percent, min_minutes: profile.min_change_minutes },
+    now,
+    is_following,
+    told_changes: if is_following { trip.told_changes } else { [] },
+  }
+}
 
 // Whether she can make these legs, one after another, from where she is to her destination.
 pub spec fn can_follow(timetable: Timetable, her: Situation, legs: [Leg]) -> Bool {
   (every leg in legs { ride_for(timetable, leg) is not none })
     and can_ride(her, rides_for(timetable, legs))
+}
+
+pub spec fn arrival_by(timetable: Timetable, her: Situation, legs: [Leg]) -> Moment {
+  time_off(her, rides_for(timetable, legs), legs.size - 1)
 }
 
 // A leg with the stops, platforms, times and walks that the timetable has for it now.
@@ -134,4 +157,32 @@ spec fn is_open(ride: Ride) -> Bool {
     and end.may_alight
     and not start.is_canceled
     and not end.is_canceled
+}
+
+// The harm, from her side: she's at `from`, and hears of a walk to another platform for the first
+// time. Whichever plan it's in, she has all the minutes that she needs for it, by the real clock.
+pub proof fn no_new_walk_is_rushed(plan: Itinerary, from: Platform) {
+  spec her = plan.situation
+  spec at = if her.position is :aboard(_) { 1 } else { 0 }
+
+  claim if plan.rides.get(at) is some(next) {
+    stop = next.start()
+    is_new = match her.position {
+      :waiting(wait) => from == wait.platform and from != stop.platform
+      :walking(walk) => walk.to != stop.platform
+        and (walk.near.is_empty() or walk.near.has(from) or walk.to == from)
+      :aboard(_) => from == plan.rides[0].end().platform
+        and not her.told_changes.has(Change { station: stop.station, from, to: stop.platform })
+      :arrived(_) => true
+    }
+
+    if is_new {
+      is_enough(
+        her.walker,
+        next.place.seconds_between(from, stop.platform),
+        her.now,
+        stop.departure,
+      )
+    }
+  }
 }
