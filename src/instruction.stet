@@ -1,6 +1,7 @@
 // The one thing that a traveler should do next.
 import ./itinerary { Itinerary }
 import ./revision { Revision }
+import ./rules
 import ./station { Platform }
 import ./timetable { Timetable }
 
@@ -20,17 +21,61 @@ pub data Details { platform: Platform, time: Moment, train: Text, section: Text 
 // `station` is a name. With no plan there are no details, and it's her destination's.
 pub data Instruction { kind: Kind, station: Text, details: Details? = none }
 
+// Whether this names the next step of the plan: where its first ride ends if she's aboard, and
+// otherwise where it starts.
+pub spec fn Instruction.follows(self, timetable: Timetable, revised: Revision) -> Bool {
+  plan = revised.itinerary else {
+    has_arrived = revised.journey.position is :arrived(_)
+    return @kind == (if has_arrived { Kind.arrived } else { :no_route })
+      and @details is none
+      and timetable.stations.row(revised.journey.destination)?.name == @station
+  }
+
+  details = @details else return false
+  (her, ride) = (plan.situation, plan.rides[0])
+  if her.position is not :aboard(_) {
+    stop = ride.start()
+    is_there = her.position is :waiting(wait) and wait.platform == stop.platform
+    return @kind == (if is_there { Kind.board } else { :go_to_platform })
+      and @station == ride.place.name
+      and (details.platform, details.time) == (stop.platform, stop.departure)
+      and (details.train, details.section) == (ride.name, ride.section.name)
+  }
+
+  (stop, off) = (ride.end(), rules.time_off(her, plan.rides, 0))
+  has_stop_before = off > her.now and any earlier in ride.section.stops[ride.from..ride.to] {
+    not earlier.is_canceled and earlier.departure >= her.now.round_down(1m)
+  }
+
+  changes_coaches = not has_stop_before and plan.rides.get(1)?.train == ride.train
+  section = plan.rides[if changes_coaches { 1 } else { 0 }].section.name
+  is_right_kind = match @kind {
+    :stay_aboard => has_stop_before
+    :change_coaches => changes_coaches
+    :get_off | :get_off_early => not has_stop_before and not changes_coaches
+    :go_to_platform | :board | :arrived | :no_route => false
+  }
+
+  is_right_kind
+    and timetable.stations.row(stop.station)?.name == @station
+    and (details.platform, details.time) == (stop.platform, off)
+    and (details.train, details.section) == (ride.name, section)
+}
+
 pub fn next(timetable: Timetable, revised: Revision) -> Instruction {
+  claim result.follows(timetable, revised)
+
   trip = revised.journey
   plan = revised.itinerary else {
     kind: Kind = if trip.position is :arrived(_) { :arrived } else { :no_route }
     return Instruction { kind, station: timetable.station(trip.destination).name }
   }
 
-  if trip.position is :aboard(_) { return on_the_train(timetable, plan, trip.exits_early) }
-  ride = plan.rides[0]
+  (position, ride) = (plan.situation.position, plan.rides[0])
+  if position is :aboard(_) { return on_the_train(timetable, plan, trip.exits_early) }
+  is_there = position is :waiting(wait) and wait.platform == ride.start().platform
   Instruction {
-    kind: if trip.position is :waiting(_) { :board } else { :go_to_platform },
+    kind: if is_there { :board } else { :go_to_platform },
     station: ride.place.name,
     details: Details {
       platform: ride.start().platform,

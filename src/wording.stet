@@ -40,10 +40,26 @@ fn is_template(text: Str, names: [Str]) -> Bool {
   1 <= text.size <= 500 and fill(text, names.map(name => (name, ""))) is not none
 }
 
+// The template, with each name in braces replaced by its value.
+spec fn filled_in(template: [u8], values: [(Str, Str)]) -> [u8] {
+  decreases template.size
+
+  (plain, after) = template.cut('{')
+  opened = after else return plain
+  (name, closed) = opened.cut('}')
+  rest = closed else return plain
+  value = values.first_where(pair => pair.0.bytes == name)?.1 else ""
+  plain + value.bytes + filled_in(rest, values)
+}
+
 // Returns none if a brace isn't part of a name in `values`. A value's own braces are left alone.
 fn fill(template: Str, values: [(Str, Str)]) -> Text? {
+  claim if result is some(text) { text.bytes == filled_in(template, values) }
+
   var filled = "", rest = template
   loop {
+    invariant filled.bytes + filled_in(rest, values) == filled_in(template, values)
+
     (plain, after) = rest.cut('{')
     if plain.has('}') { return none }
     filled.add(plain)
@@ -66,7 +82,32 @@ fn Templates.for_kind(self, kind: Kind) -> Str {
   }
 }
 
+// Whether `text` is the template for this kind of instruction, with each value in its own place.
+pub spec fn Templates.words(self, next: Instruction, text: Str) -> Bool {
+  template = match next.kind {
+    :go_to_platform => @go_to_platform[..]
+    :board => @board
+    :stay_aboard => @stay_aboard
+    :get_off => @get_off
+    :get_off_early => @get_off_early
+    :change_coaches => @change_coaches
+    :arrived => @arrived
+    :no_route => @no_route
+  }
+
+  details = next.details else return text.bytes == filled_in(template, [("station", next.station)])
+  text.bytes == filled_in(template, [
+    ("station", next.station),
+    ("platform", details.platform),
+    ("time", swiss_clock(details.time)),
+    ("train", details.train),
+    ("section", details.section),
+  ])
+}
+
 pub fn Templates.say(self, next: Instruction) -> Text {
+  claim @words(next, result)
+
   template = @for_kind(next.kind)
   text = if next.details is some(details) {
     clock = swiss_clock(details.time)
