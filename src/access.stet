@@ -24,6 +24,12 @@ pub fn writer_for(tx: Tx) -> Viewer {
 
 // A member who has saved nothing yet has the default profile.
 pub fn own_record(state: State, viewer: Viewer) -> Traveler {
+  claim if state.travelers.row(viewer.reader.owner) is some(stored) {
+    stored.read(viewer.reader) == result
+  } else {
+    result == Traveler {}
+  }
+
   stored = state.travelers.get(viewer.reader.owner) else return Traveler {}
   stored.read(viewer.reader) else panic("a traveler's row is kept under its owner's id")
 }

@@ -16,6 +16,7 @@ import ./state { State }
 import ./train { Stop }
 import ./traveler { Profile }
 import ./walking { Walker }
+import ./wording
 
 // What a journey may run into. A test below makes sure that the drawn ones meet all of these.
 type Event =
@@ -210,7 +211,7 @@ fn World.expect_right_instruction(self, advice: Advice) {
 
 fn World.ask(edit self) -> Advice {
   revised = revision.revise(@state.timetable, @trip, @profile, @seen.now)
-  advice = replies.advice(@state, revised, "en")
+  advice = replies.advice(@state.timetable, revised, "en", wording.english)
   @expect_right_plan(advice)
   @expect_right_fallbacks(advice)
   @expect_right_instruction(advice)

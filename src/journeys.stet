@@ -4,17 +4,19 @@ import json { Json }
 import server/http { Request, Response, SignedIn }
 import server/saved_state { Tx }
 import server/verbs { Verbs }
-import ./access
+import ./access { Viewer }
 import ./journey { Journey }
+import ./languages
 import ./pace
 import ./position { Aboard, Waiting }
 import ./progress
-import ./replies
-import ./revision { Revision }
+import ./replies { Advice }
+import ./revision
 import ./state { database, State }
 import ./station { Id, Platform }
 import ./train { SectionName }
 import ./traveler { Traveler }
+import ./wording { Templates }
 
 // For a route that may search the timetable. Crossing the country takes about 0.1 s, which is too
 // close to the default limit.
@@ -62,9 +64,9 @@ fn end(caller: SignedIn<Text>, request: Request) -> Response {
 fn instruct(caller: SignedIn<Text>, request: Request) -> Response {
   now = Clock.now()
   (seen, proposed, reply) = database.read(request, state => {
-    own = access.own_record(state, access.viewer_for(caller))
-    revised = revise(state, own, now)
-    (own, revised.journey, replies.advice(state, revised, own.profile.language))
+    viewer = access.viewer_for(caller)
+    (told, advice) = advise(state, viewer, now)
+    (access.own_record(state, viewer), told, advice)
   })
 
   if seen.journey == proposed { return http.json_of(200, reply) }
@@ -77,14 +79,40 @@ fn instruct(caller: SignedIn<Text>, request: Request) -> Response {
     }
 
     // Another of her requests came in between.
-    revised = revise(state, own, tx.now)
-    state.save_traveler(tx, Traveler { ..own, journey: revised.journey })
-    http.json_of(200, replies.advice(state, revised, own.profile.language))
+    (told, advice) = advise(state, access.writer_for(tx), tx.now)
+    state.save_traveler(tx, Traveler { ..own, journey: told })
+    http.json_of(200, advice)
   })
 }
 
-fn revise(state: State, own: Traveler, now: Moment) -> Revision {
-  revision.revise(state.timetable, error.found(own.journey), own.profile, now)
+// The journey to save, and what to send her. Fails with 404 if she has no journey.
+fn advise(state: State, viewer: Viewer, now: Moment) -> (Journey, Advice) {
+  (language, templates) =
+    languages.closest(state, access.own_record(state, viewer).profile.language)
+  advise_in(state, viewer, now, language, templates)
+}
+
+fn advise_in(
+  state: State,
+  viewer: Viewer,
+  now: Moment,
+  language: Str,
+  templates: Templates,
+) -> (Journey, Advice) {
+  spec saved = access.own_record(state, viewer)
+
+  // She's sent the revision of her own saved journey, by her own profile and the saved timetable.
+  claim succeeds == (saved.journey is not none)
+  claim if succeeds and saved.journey is some(trip) {
+    revised = revision.revise(state.timetable, trip, saved.profile, now)
+    result.0 == revised.journey
+      and result.1.tells(state.timetable, revised, templates)
+      and revised.is_for(state.timetable, trip, saved.profile, now)
+  }
+
+  own = access.own_record(state, viewer)
+  revised = revision.revise(state.timetable, error.found(own.journey), own.profile, now)
+  (revised.journey, replies.advice(state.timetable, revised, language, templates))
 }
 
 data Boarding is Json { train: Id, section: SectionName, station: Id }

@@ -16,6 +16,7 @@ import ./invitations
 import ./journeys
 import ./languages
 import ./profiles
+import ./replies
 import ./reports
 import ./state { admin_role, database, staff_role }
 import ./stations
@@ -27,6 +28,9 @@ claim never uses private_rows.read_as except [
   access.writer_for,
   access.shared_arrival,
 ]
+
+// Advice comes only from the function that claims that it's for her saved record.
+claim never uses replies.advice except [journeys.advise_in]
 
 fn add_routes(edit router: http.Router<Text>) {
   accounts.add_routes(edit router)

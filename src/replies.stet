@@ -1,12 +1,13 @@
 // What a traveler is sent about her journey.
 import format
 import json { Json }
-import ./instruction { Details, Kind }
+import ./instruction { Details, Instruction, Kind }
 import ./itinerary { Itinerary }
 import ./journey { Journey }
-import ./languages
 import ./revision { Revision }
-import ./state { State }
+import ./rules
+import ./timetable { Timetable }
+import ./wording { Templates }
 
 type Status = aboard | walking | waiting | arrived
 
@@ -70,9 +71,65 @@ pub data Advice {
 
 pub Advice is Json { writes_null = true }
 
-pub fn advice(state: State, revised: Revision, wanted_language: Str) -> Advice {
-  next = instruction.next(state.timetable, revised)
-  (language, templates) = languages.closest(state, wanted_language)
+// Whether this is the revision, as she's sent it: its instruction, its plan and its fallbacks.
+pub spec fn Advice.tells(
+  self,
+  timetable: Timetable,
+  revised: Revision,
+  templates: Templates,
+) -> Bool {
+  said = Instruction {
+    kind: @instruction.kind,
+    station: @instruction.station,
+    details: @instruction.details,
+  }
+
+  said.follows(timetable, revised)
+    and templates.words(said, @instruction.text)
+    and @plan_number == revised.journey.plan_number
+    and if revised.itinerary is some(plan) {
+      @expected_arrival == plan.arrival() and shows_plan(@plan, plan, revised.fallbacks)
+    } else {
+      @expected_arrival is none and @plan.is_empty()
+    }
+}
+
+spec fn shows_plan(sent: [PlannedRide], plan: Itinerary, fallbacks: [Itinerary?]) -> Bool {
+  sent.size == plan.rides.size and every at in 0..sent.size {
+    shows_ride(sent[at].ride.value, plan, at)
+      and if fallbacks.get(at) is some(some(onward)) {
+        sent[at].fallback is some(shown)
+          and shown.expected_arrival == onward.arrival()
+          and shown.rides.size == onward.rides.size
+          and every i in 0..shown.rides.size { shows_ride(shown.rides[i], onward, i) }
+      } else {
+        sent[at].fallback is none
+      }
+  }
+}
+
+spec fn shows_ride(sent: RideReply, plan: Itinerary, at: Int) -> Bool {
+  ride = plan.rides.get(at) else return false
+  (start, end) = (ride.start(), ride.end())
+  off = rules.time_off(plan.situation, plan.rides, at)
+  (sent.train, sent.name, sent.section) == (ride.train, ride.name, ride.section.name)
+    and (sent.from.station, sent.from.platform, sent.from.time)
+      == (start.station, start.platform, start.departure)
+    and (sent.to.station, sent.to.platform, sent.to.time) == (end.station, end.platform, off)
+    and if at > 0 {
+      sent.change is some(change) and change.minutes >= change.required_minutes
+    }
+}
+
+pub fn advice(
+  timetable: Timetable,
+  revised: Revision,
+  language: Str,
+  templates: Templates,
+) -> Advice {
+  claim result.tells(timetable, revised, templates)
+
+  next = instruction.next(timetable, revised)
   Advice {
     instruction: InstructionReply {
       kind: next.kind,
@@ -88,6 +145,8 @@ pub fn advice(state: State, revised: Revision, wanted_language: Str) -> Advice {
 }
 
 fn planned_rides(plan: Itinerary, fallbacks: [Itinerary?]) -> List<PlannedRide> {
+  claim shows_plan(result, plan, fallbacks)
+
   var planned = List<PlannedRide>()
   for at, ride in rides(plan) {
     fallback = fallbacks[at].map(onward => FallbackReply {
@@ -102,6 +161,9 @@ fn planned_rides(plan: Itinerary, fallbacks: [Itinerary?]) -> List<PlannedRide> 
 }
 
 fn rides(plan: Itinerary) -> List<RideReply> {
+  claim result.size == plan.rides.size
+    and every at in 0..result.size { shows_ride(result[at], plan, at) }
+
   List.filled_by(plan.rides.size, at => {
     ride = plan.rides[at]
     (start, end) = (ride.start(), ride.end())
