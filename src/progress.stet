@@ -4,6 +4,7 @@
 import ./itinerary { Leg }
 import ./journey { Journey }
 import ./position { Aboard, Waiting, Walking }
+import ./rules
 import ./station { Platform }
 import ./timetable { Timetable }
 import ./traveler { Profile }
@@ -12,6 +13,14 @@ import ./traveler { Profile }
 // still get her there.
 pub fn boarded(take trip: Journey, seat: Aboard) -> Journey {
   claim result.position == :aboard(seat)
+  claim result.destination == (old trip).destination
+    and result.told_changes == (old trip).told_changes
+
+  // Boarding as she was told changes nothing in her plan.
+  claim if (old trip).plan.first() is some(leg)
+      and (leg.train, leg.section, leg.from) == (seat.train, seat.section, seat.boarded_at) {
+    result.plan == (old trip).plan
+  }
 
   planned = trip.plan.find_where(leg => leg.train == seat.train and leg.section == seat.section)
     else trip.plan.find_where(leg => leg.train == seat.train)
@@ -25,6 +34,38 @@ pub fn boarded(take trip: Journey, seat: Aboard) -> Journey {
   trip
 }
 
+// The walk starts now, from her own section's platform, and leads only where she has been told to
+// go.
+spec fn starts_walk(
+  timetable: Timetable,
+  trip: Journey,
+  walk: Walking,
+  station: Str,
+  now: Moment,
+) -> Bool {
+  left = if trip.position is :aboard(seat) {
+    rules.ride_for(timetable, Leg {
+      train: seat.train,
+      section: seat.section,
+      from: station,
+      to: station,
+    })
+  } else {
+    none
+  }
+
+  (walk.station, walk.since) == (station, now)
+    and (if left is some(ride) { walk.near == [ride.end().platform] })
+    and (if walk.to is some(to) {
+      any told in trip.told_changes { told.station == station and told.to == to }
+    })
+    and if walk.is_told_change {
+      any told in trip.told_changes {
+        told.station == station and walk.near == [told.from] and walk.to == told.to
+      }
+    }
+}
+
 // She has got off at `station`, or come to it in some other way.
 pub fn arrived(
   timetable: Timetable,
@@ -33,6 +74,21 @@ pub fn arrived(
   station: Str,
   now: Moment,
 ) -> Journey {
+  spec before = old trip
+  spec is_news = not before.situation(profile, now).is_in(station)
+
+  claim result.destination == before.destination
+  claim if not is_news { result == before }
+  claim if is_news and station == before.destination { result.position is :arrived(_) }
+  claim if is_news and station != before.destination {
+    result.position is :walking(walk) and starts_walk(timetable, before, walk, station, now)
+  }
+
+  // She keeps the rest of her plan, from the last leg that starts here.
+  claim if is_news and station != before.destination {
+    result.plan == before.plan[before.plan.find_last_where(leg => leg.from == station) else 0..]
+  }
+
   if trip.situation(profile, now).is_in(station) { return trip }
   if station == trip.destination {
     if trip.position is not :arrived(_) { trip.position = :arrived(now) }
@@ -63,6 +119,9 @@ pub fn reached_platform(
   wait: Waiting,
   now: Moment,
 ) -> Journey {
+  claim result.position == :waiting(wait)
+    or (wait.station == trip.destination and result.position is :arrived(_))
+
   var moved = arrived(timetable, trip, profile, wait.station, now)
   if moved.position is not :arrived(_) { moved.position = :waiting(wait) }
   moved

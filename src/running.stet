@@ -12,8 +12,49 @@ pub type Report =
 
 pub type ReportError = no_such_stop | times_go_backward
 
+// A stop after a report, which is about this stop or else about an earlier one of its section.
+spec fn after_report(stop: Stop, is_named: Bool, report: Report) -> Stop {
+  match report {
+    :arrives_late(minutes) | :leaves_late(minutes) => Stop {
+      ..stop,
+      arrival: if is_named and report is :leaves_late(_) {
+        stop.arrival
+      } else {
+        stop.planned_arrival + 1m * minutes
+      },
+      departure: stop.planned_departure + 1m * minutes,
+    }
+    :moves_to(platform) => if is_named { Stop { ..stop, platform } } else { stop }
+    :cancels(is_canceled, onward) => if is_named or onward {
+      Stop { ..stop, is_canceled }
+    } else {
+      stop
+    }
+  }
+}
+
+spec fn shows_report(before: [Stop], after: [Stop], at: Int, report: Report) -> Bool {
+  after.size == before.size and every i in 0..before.size {
+    after[i] == if i < at { before[i] } else { after_report(before[i], i == at, report) }
+  }
+}
+
 // Applies a report to the named section, or else to every section that calls at the station.
 pub fn with_report(run: Train, station: Str, only_section: Text?, report: Report) -> Train {
+  claim if succeeds {
+    result.name == run.name
+      and result.sections.size == run.sections.size
+      and every i, before in run.sections {
+        after = result.sections[i]
+        named = before.stops.find_where(stop => stop.station == station)
+        if named is some(at) and (only_section else before.name) == before.name {
+          after.name == before.name and shows_report(before.stops, after.stops, at, report)
+        } else {
+          after == before
+        }
+      }
+  }
+
   var sections = List<Section>(), is_found = false
   for section in run.sections {
     is_meant = only_section is none or only_section == section.name
@@ -32,6 +73,8 @@ pub fn with_report(run: Train, station: Str, only_section: Text?, report: Report
 }
 
 fn reported_stops(take stops: List<Stop>, at: Size, report: Report) -> List<Stop> {
+  claim shows_report(old stops, result, at, report)
+
   for i in at..stops.size {
     edit stop = stops[i]
     match report {
