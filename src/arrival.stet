@@ -2,6 +2,7 @@
 import json { Json }
 import ./journey { Journey }
 import ./revision
+import ./rules
 import ./timetable { Timetable }
 import ./traveler { Profile }
 
@@ -17,6 +18,13 @@ pub fn expected(
   profile: Profile,
   now: Moment,
 ) -> ExpectedArrival {
+  spec her = rules.situation_of(trip, profile, now, is_following: true)
+
+  claim result.has_arrived == (trip.position is :arrived(_))
+  claim if rules.can_follow(timetable, her, trip.plan) {
+    result.expected_arrival == rules.arrival_by(timetable, her, trip.plan)
+  }
+
   destination = timetable.station(trip.destination).name
   if trip.position is :arrived(time) {
     return ExpectedArrival { destination, expected_arrival: time, has_arrived: true }

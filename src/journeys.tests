@@ -82,6 +82,20 @@ test "asking for an instruction doesn't undo a change that she makes at the same
   })
 }
 
+test "a platform that moves as she asks is in her next instruction, and her plan stays" {
+  with_journey("brig", (admin, ann) => {
+    moved = `{"station":"zurich","platform":"32"}`
+    statuses = simulate(only: [], () => tasks.map_index(3, i => {
+      if i == 0 { admin.post("/trains/IC1/platforms", moved).status() } else { ask(ann).status() }
+    }))
+
+    expect statuses == [204, 200, 200]
+    advice = ask(ann)
+    expect advice.text_at("instruction.details.platform") == "32"
+    expect advice.int_at("plan_number") == 1
+  })
+}
+
 test "a journey needs two known stations, and can be removed" {
   with_journey("brig", (_, ann) => {
     expect ann.put("/journey", `{"from":"zurich","to":"paris"}`).status() == 400

@@ -79,6 +79,26 @@ test "nobody else can tell that Ann is on a journey" with scenarios {
   })
 }
 
+// Both sections of RE1 reach Spiez at 11:05.
+test "a relative can't tell where Ann is, if she'd arrive at the same time" with scenarios {
+  two_worlds.run(with_server, worlds => {
+    (admin, ann, mum) = (supply_railway(), sign_up("ann"), sign_up("mum"))
+    expect ann.put("/journey", `{"from":"zurich","to":"spiez"}`).status() == 200
+    token = ann.post("/journey/invitations", `{"name":"Mum"}`).text_at("token")
+    _ = worlds.secretly_either(
+      owner: ann,
+      outsiders: [mum, admin, anonymous()],
+      () => ann.post("/journey/boarding", `{"train":"IC1","section":"A","station":"zurich"}`),
+      () => ann.post("/journey/boarding", `{"train":"RE1","section":"rear","station":"bern"}`),
+    )
+    expect mum.get("/arrivals/{token}").text_at("expected_arrival") == "2027-03-01T11:05:00.000Z"
+    for outsider in [mum, admin, anonymous()] {
+      _ = outsider.post("/journey/platform", `{"station":"bern","platform":"9"}`)
+      _ = outsider.put("/staff/ann", `{"is_staff":false}`)
+    }
+  })
+}
+
 test "an old session needs the password to delete the account" with scenarios {
   with_server(() => {
     ann = sign_up("ann")

@@ -40,6 +40,8 @@ pub fn State.save_traveler(edit self, tx: Tx, take own: Traveler) {
 
 // An invitation is to one journey, so it ends with that.
 pub fn State.replace_journey(edit self, tx: Tx, own: Traveler, journey: Journey?) {
+  claim every id: Text { @invitations.row((tx.user_id, id)) is none }
+
   @save_traveler(tx, Traveler { ..own, journey })
   _ = @invitations.remove_range(:under(tx.user_id))
 }
@@ -70,11 +72,13 @@ pub State is saved_state.Stored {
     only_staff = stations.all_changes(before.timetable.stations, (_, _, _) => is_staff)
       and trains.all_changes(before.timetable.trains, (_, _, _) => is_staff)
       and templates.all_changes(before.templates, (_, _, _) => is_staff)
-    tx.guard_rule("only staff change the timetable and the templates", only_staff)
+    kept_only_staff = tx.keeps_rule("only staff change the timetable and the templates", only_staff)
+    proved require kept_only_staff
 
     // Trains and journeys refer to stations, and look them up without a fallback.
     stations_stay = stations.all_changes(before.timetable.stations, (_, _, row) => row is not none)
-    tx.guard_rule("a station is never removed", stations_stay)
+    kept_stations_stay = tx.keeps_rule("a station is never removed", stations_stay)
+    proved require kept_stations_stay
 
     known_stations = trains.all_changes(before.timetable.trains, (_, _, row) => {
       if row is some(run) { timetable.has_stations_of(run) } else { true }
@@ -86,13 +90,17 @@ pub State is saved_state.Stored {
       id == tx.user_id and (row is none or row?.owner == tx.user_id)
     })
 
-    tx.guard_rule("a traveler can change only her own record", only_own_record)
+    kept_only_own_record =
+      tx.keeps_rule("a traveler can change only her own record", only_own_record)
+    proved require kept_only_own_record
 
     only_own_invitations = invitations.all_changes(before.invitations, ((id, _), _, row) => {
       id == tx.user_id and (row is none or row?.owner == tx.user_id)
     })
 
-    tx.guard_rule("a traveler can change only her own invitations", only_own_invitations)
+    kept_only_own_invitations =
+      tx.keeps_rule("a traveler can change only her own invitations", only_own_invitations)
+    proved require kept_only_own_invitations
 
     tx.guard_rule(
       "a journey has at most 100 invitations",
