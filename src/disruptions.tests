@@ -27,6 +27,8 @@ type Event =
   | broke_without_a_fallback
   | no_route
   | kept_by_an_allowance
+  | seconds_short_on_foot
+  | seconds_short_aboard
   | wrong_section
   | missed_train
   | late_confirmation
@@ -100,6 +102,26 @@ fn World.disrupt(edit self) {
   @state.timetable.trains.put(id, reported)
 }
 
+// Her next train moves when she has just enough time for the new walk, or a few seconds too little.
+fn World.move_her_train_late(edit self) {
+  (railway, is_aboard) = (copy @state.timetable, @seen.place is :on_train(_))
+  next = @seen.plan.get(if is_aboard { 1 } else { 0 }) else return
+  stop = stops_from(railway, next.train, next.section, next.from).first() else return
+  from = if @seen.place is :on_train(seat) {
+    stops_from(railway, seat.train, seat.section, next.from).first()?.platform else return
+  } else {
+    stop.platform
+  }
+
+  to = model.pick(edit @rng, model.platforms)
+  walk = model.change_time(station_of(railway, next.from), @seen.walker, from, to)
+  time = stop.departure - walk + 1s * @rng.between(-20, 59)
+  if time < @seen.now { return }
+  @seen.now = time
+  sample.report(edit @state.timetable, next.train, next.from, :moves_to(to))
+  _ = @ask()
+}
+
 // It reaches her destination a little before her plan does, so the gain is close to her threshold.
 fn World.add_extra_train(edit self, from: Str) {
   promised = @seen.arrival_by(@state.timetable, @seen.plan, is_following: true) else return
@@ -162,6 +184,13 @@ fn World.expect_right_plan(edit self, advice: Advice) {
   } else {
     expect legs.is_empty() and advice.instruction.kind is :no_route
     @events.add(:no_route)
+  }
+
+  a_moment_ago = Seen { ..seen, now: seen.now.round_down(1m) }
+  if kept is none and a_moment_ago.arrival_by(railway, seen.plan, is_following: true) is not none {
+    @events.add(
+      if seen.place is :on_train(_) { :seconds_short_aboard } else { :seconds_short_on_foot }
+    )
   }
 
   is_new = not legs.is_empty() and legs != seen.plan
@@ -265,6 +294,8 @@ fn travel(seed: u64) -> Set<Event> {
   for _ in 0..60 {
     if world.rng.chance(0.7) { due = world.ask().instruction.details?.time else due }
 
+    if world.rng.chance(0.15) { world.move_her_train_late() }
+
     // Most steps end close to the time of her instruction, where seconds count.
     now = world.seen.now + 1s * world.rng.below(50)
     world.seen.now = if world.rng.chance(0.4) {
@@ -294,6 +325,6 @@ test "whatever goes wrong, each reply has the plan, fallbacks and instruction th
 
 test "the drawn journeys run into every kind of trouble" {
   set_time_limit(120s)
-  journeys = List.filled_by(60, seed => travel(u64(seed)))
+  journeys = List.filled_by(100, seed => travel(u64(seed)))
   expect Event.all.filter(event => journeys.count(events => events.has(event)) < 3) == []
 }
