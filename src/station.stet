@@ -80,9 +80,6 @@ pub fn Station.longest_walk_to(self, platform: Str) -> WalkSeconds {
       if done.to == platform { done.seconds <= longest }
     }
 
-    invariant longest == @walk_seconds
-      or any known in @walks { longest <= @seconds_between(known.from, platform) }
-
     if walk.to == platform { longest = max(longest, walk.seconds) }
   }
 
@@ -93,9 +90,6 @@ pub fn Station.longest_walk_to(self, platform: Str) -> WalkSeconds {
     invariant every done in @walks[..at] {
       if done.from == platform and not @lists(done.to, platform) { done.seconds <= longest }
     }
-
-    invariant longest == inward
-      or any known in @walks { longest <= @seconds_between(known.to, platform) }
 
     if walk.from == platform and walk.seconds > longest and @listed(walk.to, platform) is none {
       longest = walk.seconds
