@@ -56,6 +56,7 @@ spec fn starts_walk(
 
   (walk.station, walk.since) == (station, now)
     and (if left is some(ride) { walk.near == [ride.end().platform] })
+    and (if left is none and timetable.stations.has(station) { walk.near.is_empty() })
     and (if walk.to is some(to) {
       any told in trip.told_changes { told.station == station and told.to == to }
     })
@@ -77,7 +78,7 @@ pub fn arrived(
   spec before = old trip
   spec is_news = not before.situation(profile, now).is_in(station)
 
-  claim result.destination == before.destination
+  claim result.destination == before.destination and result.told_changes == before.told_changes
   claim if not is_news { result == before }
   claim if is_news and station == before.destination { result.position is :arrived(_) }
   claim if is_news and station != before.destination {
