@@ -4,6 +4,9 @@
 - **What are "her required whole minutes"?** They could be a number that she chooses, or the walk at
   her pace. Both are honored: the staff's walking time is scaled by her pace and rounded up, and is
   never less than the minimum that she chose.
+- **Do the seconds of stepping off count against a change?** Not if she was told of that change,
+  between the same two platforms. Otherwise one that just fits would be lost as the doors open. So
+  for such a change, and no other, rule 1 counts from the start of the minute in which she steps off.
 - **Can she walk through a train from one section to another?** It's assumed that she can't. She
   changes coaches on the platform, at a stop that's long enough for it.
 - **What is a "gain"?** Only minutes of arrival at her destination. Fewer changes just break a tie.

@@ -66,29 +66,59 @@ calls `GET /arrivals/:token`, with no account.
 | `PUT /staff/:name` (the admin only) | `is_staff` |
 
 ## What's proved, checked and tested
-**Checked on every call, by a check that's proved.** Every plan and fallback passes it before she's
-told of it. The search itself isn't proved.
-- Each change between two rides leaves at least her minimum, and enough whole minutes for the walk
-  at her pace. So does a walk to the first train from a platform that she's known to be near. The
-  allowance for starting from an unknown platform is only tested.
-- If she's aboard, the plan starts in her own section. She leaves it at a stop that it hasn't left
-  (or where it ends), and which lets people off or is where she boarded.
+[src/rules.stet](src/rules.stet) says when she *can follow* a plan:
+- Each change leaves at least her minimum, and enough whole minutes for the walk at her pace. So does
+  the walk to the first train, from every platform that she may be on.
+- If she's aboard, it starts in her own section. She leaves that at a stop that it hasn't left (or
+  where it ends), and which lets people off or is where she boarded.
+- The plan that she's already following gets two allowances of under a minute. Its trains are there
+  for all of the minute in which they leave, and a change between the two platforms that she was told
+  of counts from the start of the minute in which she steps off.
 
-For a plan that she's already following, the check reads the clock to the minute. Looking up the
-trains and walking times that it's given is only tested, and so is that it accepts every plan that
-she could follow.
+**Checked on every call, by a check that's proved.** Every plan and fallback passes it before she's
+told of it, since the search itself isn't proved. If the search proposed a bad one, the request would
+fail.
 
 **Proved.**
-- A plan that still passes that check is replaced only by one that arrives earlier by more than her
-  threshold. Trimming the plan as she confirms, and saving it, are only tested.
+- The check accepts exactly the plans that she can follow. A walk that's new to her is timed by the
+  real clock, with no allowance.
+- Her plan is checked against her own saved position, pace and minimum, and against the trains,
+  platforms and walks in the saved timetable. So is each fallback, but from the missed train's
+  platform, a minute after it has left. That there is a fallback whenever there could be is only tested.
+- A plan that she can follow is replaced only by one that arrives earlier by more than her threshold.
+  A broken plan gives way to the last of its saved fallbacks that she can follow, on the same terms.
+- The instruction has the station, platform, time, train and section of that plan's next step, and
+  its text has each of them in the template's place for it. She isn't told to get off while a stop
+  comes before hers. The rides and fallbacks in the reply are the checked ones. Showing a time on a
+  Swiss clock, choosing her language, and calling an exit "early" are only tested.
+- The journey that's handed back for saving has the plan and the changes that she was told of, and
+  starts any new walk no sooner than now.
+- A confirmation puts her where she says. Boarding as she was told keeps her plan, and getting off
+  keeps its legs from that station on. What another boarding does to the plan is only tested.
+- A report that's accepted changes the stops that it's about, and no others. Sending a train again
+  is only tested.
 - A learned pace lies between her old pace and that of the walk. Timing the walk is only tested.
 - A traveler's record is opened only for her, or to work out her expected arrival for the holder of
-  a standing invitation. Signing in, ending invitations, and what the relative is sent are only tested.
+  a standing invitation. While she can follow her plan, that's the plan's arrival. Replacing or
+  removing a journey ends its invitations. Signing in and withdrawing an invitation are only tested.
+- On every route, only staff change the timetable and the templates, a traveler changes only her own
+  rows, and no station is removed.
 
-**Checked on every change to the data.** Only staff change the timetable and the templates, and a
-traveler changes only her own rows.
+The proofs stop at the handlers. It's only tested that those pass on the caller, the clock and the
+request's fields, and save and send the result. A reply goes by the clock and the timetable as its
+request read them, so a report that comes in during the search shows in the next one. The proofs
+assume that the store works as it says, and cover calls that return.
 
-**Only tested.** The search finds the earliest arrival with the fewest rides, which is compared with
-a planner that tries every sequence of rides. Also fallbacks, the choice and wording of instructions,
-staff's reports, simultaneous requests, crashes and disk faults. With 1,600 stations and 11,520
-trains a day, a plan of eight rides with its fallbacks takes about 0.1 s.
+**Checked on every change to the data.** A train calls only at known stations, and a journey has at
+most 100 invitations.
+
+**Only tested.**
+- The search finds the earliest arrival with the fewest rides. It's compared with a planner that
+  tries every sequence of rides.
+- On drawn journeys with delays, new platforms, cancellations, extra trains, wrong sections, missed
+  trains and late confirmations, an observer with a planner of its own judges every plan, fallback
+  and instruction. These call the planner directly, and don't learn her pace.
+- No reply to anyone else shows that she's on a journey, and a relative's doesn't show where she is.
+- Simultaneous requests, crashes and disk faults.
+- With 1,600 stations and 11,520 trains a day, a plan of eight rides with its fallbacks takes about
+  0.1 s.
