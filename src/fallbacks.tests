@@ -51,3 +51,33 @@ test "a fallback doesn't take her off her own section just to board it again" {
   timetable.trains.remove("fast")
   expect told(timetable, trip, "10:10").plan == legs("slow A bern brig")
 }
+
+test "nor does it have her overtake her own section, only to board it again" {
+  var timetable = sample.with_trains([
+    ("slow", "A=bern 1 10:00, thun 1 10:20 10:21, spiez 1 11:00 11:01, brig 1 12:00"),
+    ("fast", "A=thun 2 10:25, spiez 2 10:40"),
+    ("last", "A=spiez 3 10:45, brig 1 11:15"),
+  ])
+  trip =
+    told(timetable, Journey { destination: "brig", position: aboard("slow", "A", "bern") }, "10:05")
+  expect trip.fallbacks.last()?.legs == legs("slow A spiez brig")
+
+  sample.report(edit timetable, "last", "spiez", :cancels(true, true))
+  expect told(timetable, trip, "10:10").plan == legs("slow A bern brig")
+}
+
+test "a fallback doesn't send her out and back for a train that she could wait for" {
+  var timetable = sample.with_trains([
+    ("in", "A=zurich 1 09:30, olten 1 10:00"),
+    ("out", "A=olten 2 10:05, bern 1 10:30"),
+    ("last", "A=bern 2 10:35, brig 1 11:30"),
+    ("back", "A=bern 2 10:40, olten 2 11:05"),
+    ("direct", "A=olten 3 11:10, brig 1 12:30"),
+  ])
+  trip =
+    told(timetable, Journey { destination: "brig", position: aboard("in", "A", "zurich") }, "09:40")
+  expect trip.fallbacks.last()?.legs == legs("back A bern olten, direct A olten brig")
+
+  sample.report(edit timetable, "last", "bern", :cancels(true, true))
+  expect told(timetable, trip, "09:45").plan == legs("in A zurich olten, direct A olten brig")
+}
