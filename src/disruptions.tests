@@ -195,6 +195,7 @@ fn World.expect_right_plan(edit self, advice: Advice) {
 
   is_new = not legs.is_empty() and legs != seen.plan
   expect advice.plan_number == @trip.plan_number + if is_new { 1 } else { 0 }
+  if is_new { expect not seen.could_skip_a_ride(railway, legs) }
 
   relative = arrival.expected(railway, @trip, @profile, seen.now)
   expect relative.expected_arrival == (kept else advice.expected_arrival)
@@ -327,4 +328,21 @@ test "the drawn journeys run into every kind of trouble" {
   set_time_limit(120s)
   journeys = List.filled_by(100, seed => travel(u64(seed)))
   expect Event.all.filter(event => journeys.count(events => events.has(event)) < 3) == []
+}
+
+// The journeys above seldom lose a ride far down the line, where a fallback has most to keep.
+test "whichever ride is canceled, she gets the right plan in its place" (seed: u64) {
+  set_time_limit(120s)
+  start = World(seed)
+  for destination in stations[1..] {
+    var world = copy start
+    world.seen.destination = destination
+    world.trip = Journey("a", destination, world.seen.now)
+    _ = world.ask()
+    for leg in world.seen.plan {
+      var broken = copy world
+      sample.report(edit broken.state.timetable, leg.train, leg.to, :cancels(true, false))
+      _ = broken.ask()
+    }
+  }
 }

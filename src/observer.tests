@@ -147,6 +147,20 @@ pub fn Seen.best(self, railway: Timetable) -> Outcome? {
   best
 }
 
+// Whether she could do without some of these rides, by boarding a later one's section sooner.
+pub fn Seen.could_skip_a_ride(self, railway: Timetable, legs: [Leg]) -> Bool {
+  for at, wanted in legs {
+    for skipped, leg in legs[..at] {
+      var fewer = copy legs[..skipped]
+      fewer.push(Leg { ..wanted, from: leg.from })
+      fewer.extend(legs[at + 1..])
+      if @arrival_by(railway, fewer) is not none { return true }
+    }
+  }
+
+  false
+}
+
 // Her plan up to the last train whose fallback she can still follow, and then that fallback.
 pub fn Seen.mended(self, railway: Timetable) -> List<Leg>? {
   var mended: List<Leg>? = none
