@@ -43,7 +43,7 @@ Changes
 Plans
 - A plan and its fallbacks use departures from the hour in which she can set off, and the 24 after it.
 - A fallback is the best way onward from the missed train's platform, a minute after it has left. It's worked out afresh each time.
-- A broken plan gives way to its fallback, unless another plan beats that by more than her threshold.
+- A broken plan gives way to its fallback, unless another plan beats that by more than her threshold. A fallback is passed over if it would give her rides that she could skip, by staying aboard or by boarding a later train sooner.
 - She's told to stay aboard until her stop is the next one. It's "early" if it comes before the stop in her previous plan.
 
 Pace

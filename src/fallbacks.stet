@@ -65,7 +65,33 @@ pub fn to_save(plan: [Leg], found: [Itinerary?]) -> List<Fallback> {
   saved
 }
 
-// The plan up to the leg at `at`, and then that leg's fallback, if she can follow the two.
+fn has_shortcut(timetable: Timetable, her: Situation, legs: [Leg]) -> Bool {
+  claim result == rules.can_skip_a_ride(timetable, her, legs)
+
+  for later, wanted in legs {
+    invariant every done in 0..later {
+      every earlier in 0..done {
+        not rules.can_follow(timetable, her, rules.skipping(legs, earlier, done))
+      }
+    }
+
+    for earlier in 0..later {
+      invariant every tried in 0..earlier {
+        not rules.can_follow(timetable, her, rules.skipping(legs, tried, later))
+      }
+
+      sooner = Leg { ..wanted, from: legs[earlier].from }
+      fewer = legs[..earlier] + [sooner] + legs[later + 1..]
+      prove fewer == rules.skipping(legs, earlier, later)
+      if itinerary.check(timetable, her, fewer) is not none { return true }
+    }
+  }
+
+  false
+}
+
+// The plan up to the leg at `at`, and then that leg's fallback, if she can follow the two and needs
+// all of their rides.
 pub spec fn mends_at(
   timetable: Timetable,
   her: Situation,
@@ -75,11 +101,12 @@ pub spec fn mends_at(
 ) -> [Leg]? {
   missed = try plan.get(at)
   onward = saved[try saved.find_where(fallback => fallback.missed == missed)].legs
-  next = try onward.first()
-  boards_again =
-    at > 0 and plan[at - 1].train == next.train and plan[at - 1].section == next.section
   legs = plan[..at] + onward
-  if not boards_again and rules.can_follow(timetable, her, legs) { legs } else { none }
+  if rules.can_follow(timetable, her, legs) and not rules.can_skip_a_ride(timetable, her, legs) {
+    legs
+  } else {
+    none
+  }
 }
 
 // Mends a broken plan with a fallback that she has been told of, keeping as much of it as it can.
@@ -110,16 +137,11 @@ pub fn mend(
     }
 
     fallback = saved.first_where(candidate => candidate.missed == leg) else continue
+    legs = plan[..at] + fallback.legs
+    mended = itinerary.check(timetable, situation, legs) else continue
 
-    // It may carry on in the section that brings her there, which is no reason to get off.
-    next = fallback.legs[0]
-    if at > 0 and (plan[at - 1].train, plan[at - 1].section) == (next.train, next.section) {
-      continue
-    }
-
-    if itinerary.check(timetable, situation, plan[..at] + fallback.legs) is some(mended) {
-      return mended
-    }
+    // A fallback is for someone who has come that far. She may be able to join it on her way there.
+    if not has_shortcut(timetable, situation, legs) { return mended }
   }
 
   none

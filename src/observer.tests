@@ -166,11 +166,10 @@ pub fn Seen.mended(self, railway: Timetable) -> List<Leg>? {
   var mended: List<Leg>? = none
   for at, leg in @plan {
     (_, onward) = @fallbacks.first_where(((missed, _)) => missed == leg) else continue
-    boards_again = at > 0
-      and @plan[at - 1].train == onward[0].train
-      and @plan[at - 1].section == onward[0].section
     legs = @plan[..at] + onward
-    if not boards_again and @arrival_by(railway, legs) is not none { mended = legs }
+    if @arrival_by(railway, legs) is not none and not @could_skip_a_ride(railway, legs) {
+      mended = legs
+    }
   }
 
   mended

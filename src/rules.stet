@@ -33,6 +33,20 @@ pub spec fn can_follow(timetable: Timetable, her: Situation, legs: [Leg]) -> Boo
     and can_ride(her, rides_for(timetable, legs))
 }
 
+// Whether she could do without some of these legs, by boarding a later one's section where an
+// earlier one starts. That includes staying aboard, if the two are in the same section.
+pub spec fn can_skip_a_ride(timetable: Timetable, her: Situation, legs: [Leg]) -> Bool {
+  any later in 0..legs.size {
+    any earlier in 0..later { can_follow(timetable, her, skipping(legs, earlier, later)) }
+  }
+}
+
+pub spec fn skipping(legs: [Leg], earlier: Int, later: Int) -> [Leg] {
+  require 0 <= earlier < later < legs.size
+
+  legs[..earlier] + [Leg { ..legs[later], from: legs[earlier].from }] + legs[later + 1..]
+}
+
 pub spec fn arrival_by(timetable: Timetable, her: Situation, legs: [Leg]) -> Moment {
   time_off(her, rides_for(timetable, legs), legs.size - 1)
 }
