@@ -1,6 +1,7 @@
 import ./position { Change }
 import ./revision
 import ./sample { aboard, at, legs, railway }
+import ./station { Station, Walk }
 
 fn to_brig() -> Journey {
   plan = legs("IC1 A zurich bern, RE1 front bern brig")
@@ -49,6 +50,32 @@ test "if she gets off too late or somewhere else, she's replanned from there" {
   expect told(off_at("bern", "10:32"), "10:32").plan == legs("RE2 front bern brig")
   expect told(off_at("olten", "10:00"), "10:01").plan
     == legs("S1 A olten thun, RE2 front thun brig")
+}
+
+test "getting off as she was told keeps a plan that comes back through that station" {
+  var timetable = sample.with_trains([
+    ("in", "A=zurich 1 09:30, bern 4 10:30"),
+    ("out", "A=bern 5 10:33, thun 1 10:36"),
+    ("back", "A=thun 1 10:39, bern 8 10:42"),
+    ("on", "A=bern 9 10:44, brig 1 12:00"),
+    ("later", "A=bern 9 10:48, brig 1 12:04"),
+  ])
+
+  // The walk from platform 4 to platform 9 takes her a quarter of an hour.
+  timetable.stations.put("bern", Station {
+    name: "Bern",
+    walk_seconds: 40,
+    walks: [Walk { from: "4", to: "9", seconds: 300 }],
+  })
+
+  timetable.stations.put("thun", Station { name: "Thun", walk_seconds: 40 })
+  slow = Profile { pace_percent: 300 }
+  on_board = Journey { destination: "brig", position: aboard("in", "A", "zurich") }
+  trip = revision.revise(timetable, on_board, slow, at("10:29")).journey
+  expect trip.plan.map(leg => leg.train) == ["in", "out", "back", "on"]
+
+  walking = arrived(timetable, trip, slow, "bern", at("10:30"))
+  expect revision.revise(timetable, walking, slow, at("10:30")).journey.plan == trip.plan[1..]
 }
 
 test "she can still take a train that she reached faster than expected" {
