@@ -168,14 +168,9 @@ fn found(railway: Timetable, her: Situation) -> Outcome? {
 }
 
 // She asks twice a minute, and does just what she's told, at the time that she's told.
-test "if nothing is reported, following the instructions gets her there as first promised" (
-  seed: u64,
-) {
-  var rng = random.new(seed), now = sample.at("09:20")
-  ids: List<Text> = ["a", "b", "c", "d", "e", "f", "g", "h"]
-  railway = random_railway(edit rng, ids)
-  profile = Profile { pace_percent: rng.between(50, 200), min_change_minutes: rng.below(4) }
-  var trip = Journey("a", pick(edit rng, ids[1..]), now)
+fn expect_to_arrive_as_promised(railway: Timetable, profile: Profile, from: Str, to: Str) {
+  var now = sample.at("09:20")
+  var trip = Journey(from, to, now)
   promised = revision.revise(railway, trip, profile, now).itinerary?.arrival() else return
   while trip.position is not :arrived(_) {
     revised = revision.revise(railway, trip, profile, now)
@@ -194,4 +189,30 @@ test "if nothing is reported, following the instructions gets her there as first
   }
 
   expect trip.position == :arrived(promised)
+}
+
+test "if nothing is reported, following the instructions gets her there as first promised" (
+  seed: u64,
+) {
+  var rng = random.new(seed)
+  ids: List<Text> = ["a", "b", "c", "d", "e", "f", "g", "h"]
+  railway = random_railway(edit rng, ids)
+  profile = Profile { pace_percent: rng.between(50, 200), min_change_minutes: rng.below(4) }
+  expect_to_arrive_as_promised(railway, profile, "a", pick(edit rng, ids[1..]))
+}
+
+// Her only way is through "a", where she hasn't time to walk from one train to the other.
+test "so it does if she has to ride out and back to reach her platform" (seed: u64) {
+  var rng = random.new(seed)
+  var railway = random_railway(edit rng, ["a", "b", "c", "d", "e"], 20)
+  for id in ["home", "away"] {
+    railway.stations.put(id, Station { name: id, walk_seconds: 60 })
+  }
+
+  far = Walk { from: "west", to: "east", seconds: 3_600 }
+  railway.stations.put("a", Station { name: "a", walk_seconds: rng.between(1, 150), walks: [far] })
+  railway.trains.put("in", sample.train_of("in", "A=home 1 09:25, a west 09:{rng.between(35, 59)}"))
+  railway.trains.put("on", sample.train_of("on", "A=a east 10:{rng.between(15, 34)}, away 1 11:00"))
+  profile = Profile { pace_percent: rng.between(100, 200), min_change_minutes: rng.below(4) }
+  expect_to_arrive_as_promised(railway, profile, "home", "away")
 }

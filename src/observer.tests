@@ -199,7 +199,10 @@ pub fn Seen.gets_off(edit self, stop: Stop) {
     })
   }
 
-  while @plan.size > 1 and @plan[1..].any(leg => leg.from == stop.station) { @plan.remove(0) }
+  // The next ride from here is the first that's still ahead of her.
+  for at in 1..@plan.size {
+    if @plan[at].from == stop.station { return @plan.remove_range(0, at) }
+  }
 }
 
 pub fn Seen.hears(edit self, advice: Advice) {

@@ -85,6 +85,11 @@ pub fn arrived(
     result.position is :walking(walk) and starts_walk(timetable, before, walk, station, now)
   }
 
+  // Getting off where her ride ends costs her none of the rides that come after it.
+  claim if is_news and station != before.destination and before.plan.first()?.to == station {
+    result.plan == before.plan[1..]
+  }
+
   // She keeps the rest of her plan, from the last leg that starts here.
   claim if is_news and station != before.destination {
     result.plan == before.plan[before.plan.find_last_where(leg => leg.from == station) else 0..]
@@ -122,6 +127,7 @@ pub fn reached_platform(
 ) -> Journey {
   claim result.position == :waiting(wait)
     or (wait.station == trip.destination and result.position is :arrived(_))
+  claim result.plan == arrived(timetable, trip, profile, wait.station, now).plan
 
   var moved = arrived(timetable, trip, profile, wait.station, now)
   if moved.position is not :arrived(_) { moved.position = :waiting(wait) }
