@@ -90,9 +90,13 @@ pub fn arrived(
     result.plan == before.plan[1..]
   }
 
-  // She keeps the rest of her plan, from the last leg that starts here.
+  // Wherever she gets off, she keeps all of her plan from when it first brings her here.
   claim if is_news and station != before.destination {
-    result.plan == before.plan[before.plan.find_last_where(leg => leg.from == station) else 0..]
+    if before.plan.find_where(leg => leg.to == station) is some(ridden) {
+      result.plan == before.plan[ridden + 1..]
+    } else {
+      result.plan == before.plan
+    }
   }
 
   if trip.situation(profile, now).is_in(station) { return trip }
@@ -107,8 +111,9 @@ pub fn arrived(
     near.push(stop.platform)
   }
 
-  if trip.plan.find_last_where(leg => leg.from == station) is some(at) {
-    trip.plan.remove_range(0, at)
+  // Her plan may come back through this station later.
+  if trip.plan.find_where(leg => leg.to == station) is some(ridden) {
+    trip.plan.remove_range(0, ridden + 1)
   }
 
   // She sets off for the platform that she last heard of, even if staff have moved her train since.
