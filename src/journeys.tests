@@ -111,6 +111,38 @@ test "a journey needs two known stations, and can be removed" {
   })
 }
 
+test "if she comes to her first station late, she isn't sent to a train that she can't reach" {
+  with_journey("brig", (_, ann) => {
+    expect ann.put("/journey", `{"from":"bern","to":"brig","ready_at":"2027-03-01T10:15:00Z"}`)
+        .status()
+      == 200
+    expect ask(ann).text_at("plan.0.train") == "RE1"
+
+    // The walk to platform 9 may take five minutes, and RE1 leaves at 10:36.
+    wait_until("10:35:30")
+    _ = arrive(ann, "bern")
+    expect ask(ann).text_at("plan.0.train") == "RE2"
+  })
+}
+
+test "if she comes there early, she's offered the trains that she can now catch" {
+  with_journey("brig", (_, ann) => {
+    expect ann.put("/journey", `{"from":"bern","to":"brig","ready_at":"2027-03-01T11:15:00Z"}`)
+        .status()
+      == 200
+    expect ask(ann).text_at("plan.0.train") == "RE2"
+
+    wait_until("10:30")
+    _ = arrive(ann, "bern")
+    expect ask(ann).text_at("plan.0.train") == "RE1"
+
+    // Saying so again doesn't start her walk again.
+    wait_until("10:35")
+    _ = arrive(ann, "bern")
+    expect ask(ann).text_at("plan.0.train") == "RE1"
+  })
+}
+
 test "a confirmation has to name a real stop, and a mistaken one can be corrected" {
   with_journey("brig", (_, ann) => {
     expect board(ann, "RE1", "rear", "brig").status() == 400
