@@ -1,6 +1,6 @@
 // Drawn journeys on which things go wrong. Staff report delays, platforms, cancellations, walking
-// times and extra trains, and she takes the wrong section, misses trains and confirms late. An
-// observer judges every reply that she gets.
+// times and extra trains, and she sets off early or late, takes the wrong section, misses trains
+// and confirms late. An observer judges every reply that she gets.
 import random
 import ./arrival
 import ./journey { Journey }
@@ -29,6 +29,8 @@ type Event =
   | kept_by_an_allowance
   | seconds_short_on_foot
   | seconds_short_aboard
+  | came_early
+  | came_late
   | wrong_section
   | missed_train
   | late_confirmation
@@ -50,14 +52,15 @@ fn World.new(seed: u64) -> World {
   var rng = random.new(seed)
   timetable = model.random_railway(edit rng, stations, trains)
   now = sample.at("09:20")
-  place = observer.Place.on_foot(Walk { station: "a", near: [], to: none, since: now })
+  ready_at = now + 1m * rng.below(3) * rng.below(10)
+  place = observer.Place.on_foot(Walk { station: "a", near: [], to: none, since: ready_at })
   var seen = Seen { destination: "b", place, walker: Walker { pace: 100, min_minutes: 2 }, now }
 
   // The journey with the most changes has the most to go wrong.
   seen.destination = stations[1..5].max_by(
     destination => Seen { ..seen, destination }.best(timetable)?.1 else 0
   ) else "b"
-  trip = Journey("a", seen.destination, now)
+  trip = Journey("a", seen.destination, ready_at)
   var world = World { rng, state: State { timetable }, trip, profile: Profile {}, seen }
   world.change_profile()
   world
@@ -285,8 +288,19 @@ fn World.act(edit self) {
   } else if @rng.chance(0.3) {
     platform = if @rng.chance(0.8) { stop.platform } else { model.pick(edit @rng, model.platforms) }
     @trip = progress.reached_platform(railway, @trip, @profile, Waiting { station, platform }, now)
-    @seen.place = :on_platform(station, platform)
+    @seen.reaches(station, platform)
   }
+}
+
+// She says that she has come to the station where she's on foot, which she may have said before.
+fn World.come_in(edit self) {
+  :on_foot(walk) = copy @seen.place else return
+  if not @seen.has_confirmed {
+    @events.add(if @seen.now < walk.since { :came_early } else { :came_late })
+  }
+
+  @trip = progress.arrived(@state.timetable, @trip, @profile, walk.station, @seen.now)
+  @seen.comes_in()
 }
 
 fn travel(seed: u64) -> Set<Event> {
@@ -306,6 +320,7 @@ fn travel(seed: u64) -> Set<Event> {
     }
 
     for _ in 0..world.rng.below(unrest) { world.disrupt() }
+    if world.rng.chance(0.2) { world.come_in() }
     if world.rng.chance(0.6) { world.act() }
     if world.seen.place is :done {
       expect world.trip.position == :arrived(world.seen.now)
@@ -337,7 +352,7 @@ test "whichever ride is canceled, she gets the right plan in its place" (seed: u
   for destination in stations[1..] {
     var world = copy start
     world.seen.destination = destination
-    world.trip = Journey("a", destination, world.seen.now)
+    world.trip.destination = destination
     _ = world.ask()
     for leg in world.seen.plan {
       var broken = copy world

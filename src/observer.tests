@@ -22,6 +22,7 @@ pub data Seen {
   plan: List<Leg> = [],
   fallbacks: List<(Leg, List<Leg>)> = [],
   changes: List<(Text, Text, Text)> = [],  // A station and two platforms.
+  has_confirmed: Bool = false,  // Until she does, `place` is only where she expected to be.
 }
 
 pub fn station_of(railway: Timetable, id: Str) -> Station {
@@ -175,7 +176,22 @@ pub fn Seen.mended(self, railway: Timetable) -> List<Leg>? {
   mended
 }
 
+// She says that she has come to the station where she's on foot, which is news only once.
+pub fn Seen.comes_in(edit self) {
+  if not @has_confirmed and copy @place is :on_foot(walk) {
+    @place = :on_foot(Walk { ..walk, since: @now })
+  }
+
+  @has_confirmed = true
+}
+
+pub fn Seen.reaches(edit self, station: Str, platform: Str) {
+  @has_confirmed = true
+  @place = :on_platform(station, platform)
+}
+
 pub fn Seen.boards(edit self, seat: Aboard) {
+  @has_confirmed = true
   @place = :on_train(seat)
   at = @plan.find_where(leg => (leg.train, leg.section) == (seat.train, seat.section))
     else @plan.find_where(leg => leg.train == seat.train)
