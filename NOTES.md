@@ -26,6 +26,7 @@
 Where she is
 - She has one journey at a time. Starting another replaces it.
 - She is where she last confirmed, whatever the plan or the timetable says. A later confirmation corrects a mistaken one.
+- She's taken to be at her first station from `ready_at`, or from when she starts the journey. If she confirms her arrival there, her walk counts from then instead. Confirming an arrival again changes nothing.
 - Until she confirms her arrival she counts as aboard, and is replanned from the stops that are left.
 - She can step off again where she boarded, until the train leaves.
 - A section whose remaining stops are all canceled is taken to stay at its last one.

@@ -46,7 +46,7 @@ Bodies are JSON, and `?` marks a field that may be left out. An error is `{"erro
 | `PUT`, `GET`, `DELETE /journey` | `from`, `to`, `ready_at?` | Start a journey, see where she is, or remove it |
 | `POST /journey/instruction` | | Revise the plan, and get the `instruction`, `expected_arrival`, `plan_number` and `plan`, whose rides each have their `change` and `fallback` |
 | `POST /journey/boarding` | `train`, `section`, `station` | Confirm that she's aboard |
-| `POST /journey/arrival` | `station` | Confirm that she has got off |
+| `POST /journey/arrival` | `station` | Confirm that she has got off, or has come to her first station |
 | `POST /journey/platform` | `station`, `platform` | Confirm that she has reached a platform |
 | `POST`, `GET /journey/invitations` | `name` | Invite a relative and get their `token`, or list invitations |
 | `DELETE /journey/invitations/:id` | | Withdraw one |

@@ -17,9 +17,10 @@ pub data Journey {
   told_changes: List<Change> = [],  // Those of her plan, with the platforms that she last heard.
 }
 
-// She'll be somewhere in the station `from` at `ready_at`.
+// She expects to be somewhere in the station `from` at `ready_at`.
 pub fn Journey.new(from: Str, destination: Str, ready_at: Moment) -> Journey {
-  Journey { destination, position: :walking(Walking { station: from, since: ready_at }) }
+  walk = Walking { station: from, since: ready_at, is_forecast: true }
+  Journey { destination, position: :walking(walk) }
 }
 
 pub fn Journey.situation(self, profile: Profile, now: Moment) -> Situation {

@@ -16,6 +16,7 @@ pub data Walking {
   to: Platform? = none,
   since: Moment,
   is_told_change: Bool = false,  // She began it by stepping off, for a change that she knew of.
+  is_forecast: Bool = false,     // It starts her journey, and she hasn't yet said that she's there.
 }
 
 pub data Waiting { station: Text, platform: Platform }
@@ -27,7 +28,7 @@ pub data Change { station: Text, from: Platform, to: Platform }
 pub fn Walking.stopped(self) -> Walking {
   var near = copy @near
   if @to is some(abandoned) and not near.is_empty() { near.push_unique(abandoned) }
-  Walking { station: @station, near, to: none, since: @since, is_told_change: false }
+  Walking { ..self, near, to: none, is_told_change: false }
 }
 
 // Sends her to a platform, which is a new walk unless she's on her way there.

@@ -54,7 +54,7 @@ spec fn starts_walk(
     none
   }
 
-  (walk.station, walk.since) == (station, now)
+  (walk.station, walk.since, walk.is_forecast) == (station, now, false)
     and (if left is some(ride) { walk.near == [ride.end().platform] })
     and (if left is none and timetable.stations.has(station) { walk.near.is_empty() })
     and (if walk.to is some(to) {
@@ -79,7 +79,19 @@ pub fn arrived(
   spec is_news = not before.situation(profile, now).is_in(station)
 
   claim result.destination == before.destination and result.told_changes == before.told_changes
-  claim if not is_news { result == before }
+
+  // Her word replaces the time at which she expected to be here. Saying it again changes nothing.
+  claim if not is_news {
+    if before.position is :walking(walk) and walk.is_forecast {
+      result == Journey {
+        ..before,
+        position: :walking(Walking { ..walk, since: now, is_forecast: false }),
+      }
+    } else {
+      result == before
+    }
+  }
+
   claim if is_news and station == before.destination { result.position is :arrived(_) }
   claim if is_news and station != before.destination {
     result.position is :walking(walk) and starts_walk(timetable, before, walk, station, now)
@@ -99,7 +111,14 @@ pub fn arrived(
     }
   }
 
-  if trip.situation(profile, now).is_in(station) { return trip }
+  if trip.situation(profile, now).is_in(station) {
+    if trip.position is :walking(walk) and walk.is_forecast {
+      trip.position = :walking(Walking { ..walk, since: now, is_forecast: false })
+    }
+
+    return trip
+  }
+
   if station == trip.destination {
     if trip.position is not :arrived(_) { trip.position = :arrived(now) }
     return trip

@@ -111,6 +111,7 @@ spec fn is_sent_to(before: Position, after: Position, to: Platform?, now: Moment
       after == :walking(Walking { station: wait.station, near: [wait.platform], to, since: now })
     :walking(was) if was.to != to => after is :walking(walk)
       and (walk.station, walk.to, walk.is_told_change) == (was.station, to, false)
+      and walk.is_forecast == was.is_forecast
       and walk.since == (if to is none { was.since } else { max(was.since, now) })
       and every from: Platform {
         walk.near.has(from) == (was.near.has(from) or (was.to == from and not was.near.is_empty()))
