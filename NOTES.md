@@ -34,7 +34,7 @@ Where she is
 
 Changes
 - Every change takes at least a minute, and a change of coaches takes the walk from a platform to itself.
-- A listed walk applies both ways unless the way back is listed. If it's listed twice, the longer time counts.
+- A listed walk applies both ways unless the way back is listed. If it's listed twice, the longer time counts. It counts even if a way by a third platform would be quicker.
 - If her platform isn't known, as at the start, she's allowed the longest walk to the one that she needs.
 - If she's sent elsewhere during a walk, the new walk counts from then, and from the farther end of the old one. The same goes for any walk after she was told `no_route`.
 - Once she has confirmed a platform, she can take any train there at once.

@@ -171,11 +171,22 @@ fn found(railway: Timetable, her: Situation) -> Outcome? {
 fn expect_to_arrive_as_promised(railway: Timetable, profile: Profile, from: Str, to: Str) {
   var now = sample.at("09:20")
   var trip = Journey(from, to, now)
-  promised = revision.revise(railway, trip, profile, now).itinerary?.arrival() else return
+  var promised = revision.revise(railway, trip, profile, now).itinerary?.arrival() else return
+  var plans = 1
   while trip.position is not :arrived(_) {
     revised = revision.revise(railway, trip, profile, now)
     trip = revised.journey
-    expect trip.plan_number == 1 and now <= promised
+
+    // Boarding puts her on another platform, from which a better train may be within reach.
+    if trip.plan_number > plans {
+      sooner = revised.itinerary?.arrival() else panic("a new plan has an arrival")
+      expect trip.plan[0].from == trip.plan[0].to
+      expect promised - sooner > 1m * profile.threshold_minutes
+      promised = sooner
+      plans += 1
+    }
+
+    expect trip.plan_number == plans and now <= promised
     (next, leg) = (instruction.next(railway, revised), trip.plan[0])
     if next.details is some(details) and now < details.time {
       now += 30s
@@ -183,7 +194,8 @@ fn expect_to_arrive_as_promised(railway: Timetable, profile: Profile, from: Str,
       seat = Aboard { train: leg.train, section: leg.section, boarded_at: next.station }
       trip = progress.boarded(trip, seat)
     } else {
-      expect next.kind is :get_off | :change_coaches
+      off = if leg.from == leg.to { instruction.Kind.get_off_early } else { :get_off }
+      expect next.kind == off or next.kind is :change_coaches
       trip = progress.arrived(railway, trip, profile, next.station, now)
     }
   }
@@ -191,9 +203,7 @@ fn expect_to_arrive_as_promised(railway: Timetable, profile: Profile, from: Str,
   expect trip.position == :arrived(promised)
 }
 
-test "if nothing is reported, following the instructions gets her there as first promised" (
-  seed: u64,
-) {
+test "if nothing is reported, following the instructions gets her there as promised" (seed: u64) {
   var rng = random.new(seed)
   ids: List<Text> = ["a", "b", "c", "d", "e", "f", "g", "h"]
   railway = random_railway(edit rng, ids)

@@ -56,6 +56,22 @@ test "the plan holds while she walks, but a new platform starts a new walk" {
     == legs("RE2 front bern brig")
 }
 
+test "a listed walk counts even if it's quicker by another platform, until she's on that one" {
+  var timetable = sample.with_trains([
+    ("slow", "A=bern 5 10:32, brig 1 12:00"),
+    ("fast", "A=bern 9 10:34, brig 1 11:54"),
+  ])
+
+  // It's five minutes from platform 4 to platform 9, but two from either to platform 5.
+  waits = Journey { destination: "brig", position: sample.waiting("bern", "4") }
+  trip = revise(timetable, waits, Profile {}, at("10:30")).journey
+  expect trip.plan == legs("slow A bern brig")
+
+  on_board = Journey { ..trip, position: aboard("slow", "A", "bern") }
+  expect revise(timetable, on_board, Profile {}, at("10:32")).journey.plan
+    == legs("slow A bern bern, fast A bern brig")
+}
+
 test "a journey can be planned days ahead" {
   revised = revise(railway(), Journey("zurich", "brig", at("09:00")), Profile {}, at("09:00") - 72h)
   expect revised.itinerary?.arrival() == at("12:00")
