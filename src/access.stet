@@ -44,7 +44,14 @@ pub fn own_invitations(state: State, viewer: Viewer) -> List<(Text, Invitation)>
 
 // A relative gets no Viewer, which could read the whole journey.
 pub fn shared_arrival(state: State, token_hash: [u8; 32], now: Moment) -> ExpectedArrival? {
-  claim if result is not none { state.inviter(token_hash) is not none }
+  // It's the arrival of the traveler who made the invitation, and of nobody else.
+  claim if result is some(shown) {
+    state.inviter(token_hash) is some(id)
+      and state.travelers.row(id) is some(stored)
+      and stored.read(private_rows.read_as(id)) is some(hers)
+      and hers.journey is some(trip)
+      and shown == arrival.expected(state.timetable, trip, hers.profile, now)
+  }
 
   own = own_record(state, Viewer { reader: private_rows.read_as(try state.inviter(token_hash)) })
   arrival.expected(state.timetable, try own.journey, own.profile, now)
