@@ -7,10 +7,23 @@
 - **Do the seconds of stepping off count against a change?** Not if she was told of that change,
   between the same two platforms. Otherwise one that just fits would be lost as the doors open. So
   for such a change, and no other, rule 1 counts from the start of the minute in which she steps off.
+  At worst she's sent on a walk of one minute with a second left.
+- **Should boarding and arrival alone teach it that she's slow?** They can only make her pace faster,
+  since the time until she boards includes the wait. A slower pace is learned only if she also
+  confirms reaching the platform, which the spec doesn't ask of her. Missed trains could count instead.
+- **Where is a train whose remaining stops are canceled after it was due to leave?** It's taken to be
+  held at its last stop, so she's told to get off there and is given trains from there, though it may
+  have left. The alternative is `no_route` until she confirms where she is.
+- **Should a corrected timetable keep its reports?** It doesn't: correcting one platform makes a
+  canceled or late section run on time again, with no warning. Keeping them would instead add an old
+  delay to new times.
+- **What if she forgets to confirm her arrival?** She counts as carried past her stop, and her relative
+  sees the arrival of a train back. The alternative is to assume that she followed the plan.
 - **Can she walk through a train from one section to another?** It's assumed that she can't. She
   changes coaches on the platform, at a stop that's long enough for it.
 - **What is a "gain"?** Only minutes of arrival at her destination. Fewer changes just break a tie.
-- **How long are past trains kept?** Until staff remove or replace them. Nothing expires by itself.
+- **How long are past trains kept?** Until staff remove or replace them. Nothing expires by itself,
+  and each day of a national timetable takes about 10 MB of memory.
 
 ## Rules that must always hold
 1. I'm never offered a change with less time than I need between those platforms.
@@ -36,6 +49,7 @@ Changes
 - Every change takes at least a minute, and a change of coaches takes the walk from a platform to itself.
 - A listed walk applies both ways unless the way back is listed. If it's listed twice, the longer time counts. It counts even if a way by a third platform would be quicker.
 - If her platform isn't known, as at the start, she's allowed the longest walk to the one that she needs.
+- A platform that she confirms is taken as she spells it, so "04" gets none of the walks listed for "4".
 - If she's sent elsewhere during a walk, the new walk counts from then, and from the farther end of the old one. The same goes for any walk after she was told `no_route`.
 - Once she has confirmed a platform, she can take any train there at once.
 - When she gets off, she's taken to set off for the platform that she was last told of in that station.
@@ -57,8 +71,9 @@ Timetables and wording
 - A delay is counted from the timetable, is at most a day, and replaces earlier ones from its stop onward. One that would make the train arrive before it left is refused.
 - Sending a train again keeps the reports of each section that hasn't changed, and clears those of the others.
 - A station can be changed but not removed. Its departures are listed for an hour either side of now.
-- For "de-ch" the templates are those of "de-ch", else "de", else English. They show Swiss time, and JSON has UTC.
+- For "de-ch" the templates are those of "de-ch", else "de", else English. They show Swiss time with no date, even for a train tomorrow, and JSON has UTC.
 
 Relatives
 - Whoever has an invitation's token may use it. It's shown once, and a journey has at most 100.
+- When she deletes her account, its invitations end a moment after the reply.
 - They see the destination and the arrival of the plan that she's following, or of its replacement if it's broken.

@@ -70,7 +70,7 @@ calls `GET /arrivals/:token`, with no account.
 - Each change leaves at least her minimum, and enough whole minutes for the walk at her pace. So does
   the walk to the first train, from every platform that she may be on.
 - If she's aboard, it starts in her own section. She leaves that at a stop that it hasn't left (or
-  where it ends), and which lets people off or is where she boarded.
+  at the last that isn't canceled, however late), and which lets people off or is where she boarded.
 - The plan that she's already following gets two allowances of under a minute. Its trains are there
   for all of the minute in which they leave, and a change between the two platforms that she was told
   of counts from the start of the minute in which she steps off.
@@ -86,21 +86,25 @@ fail.
   platforms and walks in the saved timetable. So is each fallback, but from the missed train's
   platform, a minute after it has left. That there is a fallback whenever there could be is only tested.
 - A plan that she can follow is replaced only by one that arrives earlier by more than her threshold.
-  A broken plan gives way to the last of its saved fallbacks that she can follow, on the same terms.
+  A broken plan gives way, on the same terms, to the last of its saved fallbacks that she can follow
+  and that gives her no ride that she could skip.
 - The instruction has the station, platform, time, train and section of that plan's next step, and
   its text has each of them in the template's place for it. She isn't told to get off while a stop
-  comes before hers. The rides and fallbacks in the reply are the checked ones. Showing a time on a
-  Swiss clock, choosing her language, and calling an exit "early" are only tested.
+  comes before hers. The rides and fallbacks in the reply are the checked ones. The minutes shown for
+  a change, showing a time on a Swiss clock, choosing her language, and calling an exit "early" are
+  only tested.
 - The journey that's handed back for saving has the plan and the changes that she was told of, and
   starts any new walk no sooner than now.
 - A confirmation puts her where she says. Boarding as she was told keeps her plan, and getting off
-  keeps its legs from that station on. What another boarding does to the plan is only tested.
+  where a ride ends keeps every later ride. What another boarding does to the plan is only tested, and
+  so is that confirming her arrival at her first station starts her walk from then.
 - A report that's accepted changes the stops that it's about, and no others. Sending a train again
   is only tested.
 - A learned pace lies between her old pace and that of the walk. Timing the walk is only tested.
 - A traveler's record is opened only for her, or to work out her expected arrival for the holder of
-  a standing invitation. While she can follow her plan, that's the plan's arrival. Replacing or
-  removing a journey ends its invitations. Signing in and withdrawing an invitation are only tested.
+  an invitation that she made and that still stands. While she can follow her plan, that's the plan's
+  arrival. Replacing or removing a journey ends its invitations. Signing in and withdrawing an
+  invitation are only tested.
 - On every route, only staff change the timetable and the templates, a traveler changes only her own
   rows, and no station is removed.
 
@@ -115,9 +119,9 @@ most 100 invitations.
 **Only tested.**
 - The search finds the earliest arrival with the fewest rides. It's compared with a planner that
   tries every sequence of rides.
-- On drawn journeys with delays, new platforms, cancellations, extra trains, wrong sections, missed
-  trains and late confirmations, an observer with a planner of its own judges every plan, fallback
-  and instruction. These call the planner directly, and don't learn her pace.
+- On drawn journeys with delays, new platforms, cancellations, extra trains, early and late starts,
+  wrong sections, missed trains and late confirmations, an observer with a planner of its own judges
+  every plan, fallback and instruction. These call the planner directly, and don't learn her pace.
 - No reply to anyone else shows that she's on a journey, and a relative's doesn't show where she is.
 - Simultaneous requests, crashes and disk faults.
 - With 1,600 stations and 11,520 trains a day, a plan of eight rides with its fallbacks takes about
