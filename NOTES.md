@@ -1,13 +1,6 @@
 # Notes
 
 ## Open questions
-- **What are "her required whole minutes"?** They could be a number that she chooses, or the walk at
-  her pace. Both are honored: the staff's walking time is scaled by her pace and rounded up, and is
-  never less than the minimum that she chose.
-- **Do the seconds of stepping off count against a change?** Not if she was told of that change,
-  between the same two platforms. Otherwise one that just fits would be lost as the doors open. So
-  for such a change, and no other, rule 1 counts from the start of the minute in which she steps off.
-  At worst she's sent on a walk of one minute with a second left.
 - **Should boarding and arrival alone teach it that she's slow?** They can only make her pace faster,
   since the time until she boards includes the wait. A slower pace is learned only if she also
   confirms reaching the platform, which the spec doesn't ask of her. Missed trains could count instead.
@@ -17,13 +10,6 @@
 - **Should a corrected timetable keep its reports?** It doesn't: correcting one platform makes a
   canceled or late section run on time again, with no warning. Keeping them would instead add an old
   delay to new times.
-- **What if she forgets to confirm her arrival?** She counts as carried past her stop, and her relative
-  sees the arrival of a train back. The alternative is to assume that she followed the plan.
-- **Can she walk through a train from one section to another?** It's assumed that she can't. She
-  changes coaches on the platform, at a stop that's long enough for it.
-- **What is a "gain"?** Only minutes of arrival at her destination. Fewer changes just break a tie.
-- **How long are past trains kept?** Until staff remove or replace them. Nothing expires by itself,
-  and each day of a national timetable takes about 10 MB of memory.
 
 ## Rules that must always hold
 1. I'm never offered a change with less time than I need between those platforms.
@@ -40,12 +26,14 @@ Where she is
 - She has one journey at a time. Starting another replaces it.
 - She is where she last confirmed, whatever the plan or the timetable says. A later confirmation corrects a mistaken one.
 - She's taken to be at her first station from `ready_at`, or from when she starts the journey. If she confirms her arrival there, her walk counts from then instead. Confirming an arrival again changes nothing.
-- Until she confirms her arrival she counts as aboard, and is replanned from the stops that are left.
+- Until she confirms her arrival she counts as aboard, and is replanned from the stops that are left. So if she forgets, she counts as carried past her stop, and her relative sees the arrival of a train back.
 - She can step off again where she boarded, until the train leaves.
 - A section whose remaining stops are all canceled is taken to stay at its last one.
 - If staff remove her train, she gets `no_route` until she confirms where she is.
 
 Changes
+- Her required minutes are the staff's walking time, scaled by her pace and rounded up, and never less than the minimum that she chose.
+- She can't walk through a train. She changes coaches on the platform, at a stop that's long enough for it.
 - Every change takes at least a minute, and a change of coaches takes the walk from a platform to itself.
 - A listed walk applies both ways unless the way back is listed. If it's listed twice, the longer time counts. It counts even if a way by a third platform would be quicker.
 - If her platform isn't known, as at the start, she's allowed the longest walk to the one that she needs.
@@ -53,9 +41,10 @@ Changes
 - If she's sent elsewhere during a walk, the new walk counts from then, and from the farther end of the old one. The same goes for any walk after she was told `no_route`.
 - Once she has confirmed a platform, she can take any train there at once.
 - When she gets off, she's taken to set off for the platform that she was last told of in that station.
-- A new plan is timed to the second, and so is every walk that's new to her. In the plan that she's following, a train is there for all of the minute in which it leaves, and a change between the two platforms that she was told of counts from the start of the minute in which she steps off.
+- A new plan is timed to the second, and so is every walk that's new to her. In the plan that she's following, a train is there for all of the minute in which it leaves, and a change between the two platforms that she was told of counts from the start of the minute in which she steps off. Rule 1 counts from then for such a change and no other, so at worst she's sent on a walk of one minute with a second left.
 
 Plans
+- A gain is only minutes of arrival at her destination. Fewer changes just break a tie.
 - A plan and its fallbacks use departures from the hour in which she can set off, and the 24 after it.
 - A fallback is the best way onward from the missed train's platform, a minute after it has left. It's worked out afresh each time.
 - A broken plan gives way to its fallback, unless another plan beats that by more than her threshold. A fallback is passed over if it would give her rides that she could skip, by staying aboard or by boarding a later train sooner.
@@ -70,6 +59,7 @@ Timetables and wording
 - Times are whole minutes. A train has up to 8 sections of up to 200 stops, and a section calls at a station once, so a circular run is two trains.
 - A delay is counted from the timetable, is at most a day, and replaces earlier ones from its stop onward. One that would make the train arrive before it left is refused.
 - Sending a train again keeps the reports of each section that hasn't changed, and clears those of the others.
+- A past train is kept until staff remove or replace it. Each day of a national timetable takes about 10 MB of memory.
 - A station can be changed but not removed. Its departures are listed for an hour either side of now.
 - For "de-ch" the templates are those of "de-ch", else "de", else English. They show Swiss time with no date, even for a train tomorrow, and JSON has UTC.
 
