@@ -1,9 +1,10 @@
 // Whole journeys on the real server. A scene starts just after 09:00.
 import tasks
-import server/scenarios { Reply, TestClient, anonymous, becomes_true, kill, start, wait }
+import server/scenarios { TestClient, becomes_true, kill, start }
 import ./main
-import ./sample { at }
-import ./scenes { sign_up, supply_railway }
+import ./scenes {
+  arrive, ask, board, delay, invite, look, reach, sign_up, supply_railway, wait_until,
+}
 
 with scenarios
 
@@ -14,30 +15,6 @@ fn with_journey(destination: Str, scene: fn(TestClient, TestClient)) {
     expect ann.put("/journey", `{"from":"zurich","to":"` + destination + `"}`).status() == 200
     scene(admin, ann)
   })
-}
-
-fn ask(ann: TestClient) -> Reply { ann.post("/journey/instruction", "") }
-
-fn delay(admin: TestClient, train: Str, station: Str, minutes: Int) {
-  body = json.object().put("station", station).put("minutes", minutes).finish()
-  expect admin.post("/trains/{train}/delays", body).status() == 204
-}
-
-// A wait is in whole milliseconds, so without the extra one it could end just short.
-fn wait_until(clock: Str) { wait(at(clock) - Clock.now() + 1ms) }
-
-fn board(ann: TestClient, train: Str, section: Str, station: Str) -> Reply {
-  body = json.object().put("train", train).put("section", section).put("station", station)
-  ann.post("/journey/boarding", body.finish())
-}
-
-fn arrive(ann: TestClient, station: Str) -> Reply {
-  ann.post("/journey/arrival", json.object().put("station", station).finish())
-}
-
-fn reach(ann: TestClient, station: Str, platform: Str) -> Reply {
-  body = json.object().put("station", station).put("platform", platform)
-  ann.post("/journey/platform", body.finish())
 }
 
 test "a plan shows each change, with the minutes that she has and needs, and its fallback" {
@@ -235,10 +212,6 @@ test "she's guided across the country in her language, though she boards the wro
     expect ask(ann).int_at("plan_number") == 2
   })
 }
-
-fn invite(ann: TestClient) -> Reply { ann.post("/journey/invitations", `{"name":"Mum"}`) }
-
-fn look(invited: Reply) -> Reply { anonymous().get("/arrivals/{invited.text_at("token")}") }
 
 test "a relative sees just her expected arrival, which follows delays before she has asked" {
   with_journey("brig", (admin, ann) => {

@@ -1,7 +1,8 @@
 // Steps that the server's tests share.
 import json { Json }
-import server/scenarios { TestClient, anonymous, as_user }
-import ./sample
+import server/scenarios { Reply, TestClient, anonymous, as_user, wait }
+import ./sample { at }
+import ./timetable { Timetable }
 import ./train { Train }
 import ./wording
 
@@ -34,9 +35,11 @@ pub fn train_json(run: Train) -> Text {
   json.encode(SentTrain { name: run.name, sections })
 }
 
-// Supplies the sample railway, and returns the admin who did.
-pub fn supply_railway() -> TestClient {
-  (admin, railway) = (log_in("admin"), sample.railway())
+pub fn supply_railway() -> TestClient { supply(sample.railway()) }
+
+// Returns the admin who supplied it.
+pub fn supply(railway: Timetable) -> TestClient {
+  admin = log_in("admin")
   for (id, place) in railway.stations.all().to_list() {
     expect admin.put("/stations/{id}", json.encode(place)).status() == 204
   }
@@ -47,6 +50,34 @@ pub fn supply_railway() -> TestClient {
 
   admin
 }
+
+pub fn ask(ann: TestClient) -> Reply { ann.post("/journey/instruction", "") }
+
+pub fn delay(admin: TestClient, train: Str, station: Str, minutes: Int) {
+  body = json.object().put("station", station).put("minutes", minutes).finish()
+  expect admin.post("/trains/{train}/delays", body).status() == 204
+}
+
+// A wait is in whole milliseconds, so without the extra one it could end just short.
+pub fn wait_until(clock: Str) { wait(at(clock) - Clock.now() + 1ms) }
+
+pub fn board(ann: TestClient, train: Str, section: Str, station: Str) -> Reply {
+  body = json.object().put("train", train).put("section", section).put("station", station)
+  ann.post("/journey/boarding", body.finish())
+}
+
+pub fn arrive(ann: TestClient, station: Str) -> Reply {
+  ann.post("/journey/arrival", json.object().put("station", station).finish())
+}
+
+pub fn reach(ann: TestClient, station: Str, platform: Str) -> Reply {
+  body = json.object().put("station", station).put("platform", platform)
+  ann.post("/journey/platform", body.finish())
+}
+
+pub fn invite(ann: TestClient) -> Reply { ann.post("/journey/invitations", `{"name":"Mum"}`) }
+
+pub fn look(invited: Reply) -> Reply { anonymous().get("/arrivals/{invited.text_at("token")}") }
 
 pub const german: Text = json.encode(wording.Templates {
   go_to_platform: `Gehen Sie in {station} zu Gleis {platform}. {train} fährt um {time}.`,
