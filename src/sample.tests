@@ -77,6 +77,17 @@ pub fn railway() -> Timetable {
   ])
 }
 
+// A way from Zurich to Thun, with six minutes for the walk of five in Bern, and another an hour
+// later.
+pub fn hourly() -> Timetable {
+  with_trains([
+    ("IC10", "A=zurich 31 09:30, olten 7 10:00 10:02, bern 4 10:30"),
+    ("IC11", "A=zurich 31 10:30, olten 7 11:00 11:02, bern 4 11:30"),
+    ("RE10", "A=bern 9 10:36, thun 1 10:55"),
+    ("RE11", "A=bern 9 11:36, thun 1 11:55"),
+  ])
+}
+
 pub fn report(edit timetable: Timetable, id: Str, station: Str, news: Report) {
   run = timetable.trains.get(id) else panic("there's no such train")
   timetable.trains.put(id, running.with_report(run, station, none, news))

@@ -53,6 +53,16 @@ pub fn supply(railway: Timetable) -> TestClient {
 
 pub fn ask(ann: TestClient) -> Reply { ann.post("/journey/instruction", "") }
 
+pub fn cancel(admin: TestClient, train: Str, station: Str, is_canceled: Bool = true) {
+  body = json.object().put("station", station).put("onward", true).put("is_canceled", is_canceled)
+  expect admin.post("/trains/{train}/cancellations", body.finish()).status() == 204
+}
+
+pub fn move(admin: TestClient, train: Str, station: Str, platform: Str) {
+  body = json.object().put("station", station).put("platform", platform).finish()
+  expect admin.post("/trains/{train}/platforms", body).status() == 204
+}
+
 pub fn delay(admin: TestClient, train: Str, station: Str, minutes: Int) {
   body = json.object().put("station", station).put("minutes", minutes).finish()
   expect admin.post("/trains/{train}/delays", body).status() == 204
@@ -78,6 +88,21 @@ pub fn reach(ann: TestClient, station: Str, platform: Str) -> Reply {
 pub fn invite(ann: TestClient) -> Reply { ann.post("/journey/invitations", `{"name":"Mum"}`) }
 
 pub fn look(invited: Reply) -> Reply { anonymous().get("/arrivals/{invited.text_at("token")}") }
+
+// Supplies the hourly railway, and returns the admin and Ann, who has boarded IC10 for Thun.
+pub fn set_off_on_ic10() -> (TestClient, TestClient) {
+  (admin, ann) = (supply(sample.hourly()), sign_up("ann"))
+  expect ann.put("/journey", `{"from":"zurich","to":"thun"}`).status() == 200
+  expect_arrival(ann, "10:55")
+  wait_until("09:30")
+  expect board(ann, "IC10", "A", "zurich").status() == 200
+  expect_arrival(ann, "10:55")
+  (admin, ann)
+}
+
+pub fn expect_arrival(ann: TestClient, clock: Str) {
+  expect ask(ann).text_at("expected_arrival") == "2027-03-01T{clock}:00.000Z"
+}
 
 pub const german: Text = json.encode(wording.Templates {
   go_to_platform: `Gehen Sie in {station} zu Gleis {platform}. {train} fährt um {time}.`,

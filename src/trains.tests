@@ -1,0 +1,85 @@
+// Staff send a train again, on the real server.
+import tasks
+import server/scenarios { Reply, TestClient }
+import ./main
+import ./sample { at }
+import ./scenes { cancel, delay, expect_arrival, move, wait_until }
+
+with scenarios
+
+// Gives the scene the admin, and Ann, who is aboard IC10 at 09:40.
+fn under_way(scene: fn(TestClient, TestClient)) {
+  scenarios.run(main.main, settings: scenes.settings, () => {
+    (admin, ann) = scenes.set_off_on_ic10()
+    wait_until("09:40")
+    scene(admin, ann)
+  })
+}
+
+fn send(admin: TestClient, id: Str, sections: Str, clears: Bool = false) -> Reply {
+  body = scenes.train_json(sample.train_of(id, sections))
+  admin.put("/trains/{id}", if clears { `{"clear_reports":true,` + body[1..] } else { body })
+}
+
+fn stops(admin: TestClient, id: Str) -> List<Stop> {
+  json.decode<Train>(admin.get("/trains/{id}").body).sections[0].stops
+}
+
+test "a canceled train stays canceled when its platform is corrected" {
+  under_way((admin, ann) => {
+    cancel(admin, "RE10", "bern")
+    expect_arrival(ann, "11:55")
+
+    expect send(admin, "RE10", "A=bern 9 10:36, thun 2 10:55").status() == 204
+    expect stops(admin, "RE10").map(stop => (stop.platform, stop.is_canceled))
+      == [("9", true), ("2", true)]
+    expect_arrival(ann, "11:55")
+  })
+}
+
+test "a corrected platform replaces the reported one at its own stop, and the delay stays" {
+  under_way((admin, ann) => {
+    delay(admin, "IC10", "olten", 10)
+    move(admin, "IC10", "olten", "8")
+    for (sent, shown) in [("7", "8"), ("6", "6")] {
+      corrected = "A=zurich 31 09:30, olten {sent} 10:00 10:02, bern 5 10:30"
+      expect send(admin, "IC10", corrected).status() == 204
+      expect stops(admin, "IC10").map(stop => (stop.platform, stop.arrival))
+        == [("31", at("09:30")), (shown, at("10:10")), ("5", at("10:40"))]
+      expect_arrival(ann, "11:55")
+    }
+  })
+}
+
+test "a section with reports gets other times or another name only if staff clear them" {
+  under_way((admin, ann) => {
+    delay(admin, "IC10", "olten", 10)
+    expect_arrival(ann, "11:55")
+
+    before = admin.get("/trains/IC10").body
+    retimed = "A=zurich 31 09:30, olten 7 10:00 10:02, bern 4 10:31"
+    for sections in [retimed, "B=zurich 31 09:30, olten 7 10:00 10:02, bern 4 10:30"] {
+      refusal = send(admin, "IC10", sections)
+      expect refusal.status() == 409 and refusal.text_at("error") == "has_reports"
+      expect admin.get("/trains/IC10").body == before
+    }
+
+    expect stops(admin, "IC10")[2].arrival == at("10:40")
+    expect send(admin, "IC10", retimed, clears: true).status() == 204
+    expect stops(admin, "IC10").map(stop => stop.arrival) == [at("09:30"), at("10:00"), at("10:31")]
+    expect_arrival(ann, "10:55")
+  })
+}
+
+test "reports that are made while a platform is corrected aren't lost" {
+  under_way((admin, _) => {
+    _ = simulate(only: [], () => tasks.map_index(3, i => match i {
+      0 => delay(admin, "RE10", "bern", 3)
+      1 => cancel(admin, "RE10", "thun")
+      else => expect send(admin, "RE10", "A=bern 9 10:36, thun 2 10:55").status() == 204
+    }))
+
+    expect stops(admin, "RE10").map(stop => (stop.platform, stop.departure, stop.is_canceled))
+      == [("9", at("10:39"), false), ("2", at("10:58"), true)]
+  })
+}
