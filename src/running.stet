@@ -93,9 +93,30 @@ fn reported_stops(take stops: List<Stop>, at: Size, report: Report) -> List<Stop
   stops
 }
 
+// Whether `stop` still has all that was reported of `was`. Only another planned platform ends a
+// reported one.
+spec fn keeps_reports(was: Stop, stop: Stop) -> Bool {
+  (stop.station, stop.arrival, stop.departure) == (was.station, was.arrival, was.departure)
+    and (stop.planned_arrival, stop.planned_departure)
+      == (was.planned_arrival, was.planned_departure)
+    and stop.is_canceled == was.is_canceled
+    and if stop.planned_platform == was.planned_platform { stop.platform == was.platform }
+}
+
 // Staff may send a timetable again, which mustn't make a late or canceled train look punctual. So a
 // section that's planned as it was before keeps its reports.
 pub fn with_earlier_reports(take run: Train, earlier: Train) -> Train {
+  // Whatever is sent, no report is lost.
+  claim every name: Text {
+    if succeeds
+        and earlier.section(name) is some(known)
+        and known.stops.any(was => was != as_planned(was)) {
+      result.section(name) is some(kept)
+        and kept.stops.size == known.stops.size
+        and every i, was in known.stops { keeps_reports(was, kept.stops[i]) }
+    }
+  }
+
   for edit section in run.sections {
     known = earlier.section(section.name) else continue
     if known.stops.map(stop => as_planned(stop)) == section.stops { section = known }
