@@ -7,9 +7,6 @@
 - **Where is a train whose remaining stops are canceled after it was due to leave?** It's taken to be
   held at its last stop, so she's told to get off there and is given trains from there, though it may
   have left. The alternative is `no_route` until she confirms where she is.
-- **Should a corrected timetable keep its reports?** It doesn't: correcting one platform makes a
-  canceled or late section run on time again, with no warning. Keeping them would instead add an old
-  delay to new times.
 
 ## Rules that must always hold
 1. I'm never offered a change with less time than I need between those platforms.
@@ -20,6 +17,7 @@
 5. Nobody else sees or changes my journey. A relative whom I invite sees only my expected arrival,
    and only until I withdraw the invitation or the journey is removed or replaced.
 6. Only staff change timetables, walking times, delays and templates.
+7. A delay or a cancellation never disappears unless staff withdraw it, clear it or remove the train.
 
 ## Other rules
 Where she is
@@ -58,7 +56,9 @@ Pace
 Timetables and wording
 - Times are whole minutes. A train has up to 8 sections of up to 200 stops, and a section calls at a station once, so a circular run is two trains.
 - A delay is counted from the timetable, is at most a day, and replaces earlier ones from its stop onward. One that would make the train arrive before it left is refused.
-- Sending a train again keeps the reports of each section that hasn't changed, and clears those of the others.
+- When a train is sent again, a section with the same name, stations and planned times keeps all its reports, except that a corrected platform replaces a reported one at that stop.
+- A section has reports if any stop is canceled, or has a time or platform other than planned. Changing its stations or times, renaming it or leaving it out is then refused with 409 `has_reports`, and nothing changes.
+- With `clear_reports`, the whole train is saved as sent, with no reports.
 - A past train is kept until staff remove or replace it. Each day of a national timetable takes about 10 MB of memory.
 - A station can be changed but not removed. Its departures are listed for an hour either side of now.
 - For "de-ch" the templates are those of "de-ch", else "de", else English. They show Swiss time with no date, even for a train tomorrow, and JSON has UTC.

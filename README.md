@@ -58,7 +58,7 @@ calls `GET /arrivals/:token`, with no account.
 | Staff | Send |
 |-|-|
 | `PUT /stations/:id` | `name`, `walk_seconds` for any walk that isn't listed, `walks?` of `from`, `to`, `seconds` |
-| `PUT`, `DELETE /trains/:id` | One dated run: `name`, and `sections` of `name` and `stops`. A stop has `station`, `platform`, `arrival?`, `departure?`, `may_board?`, `may_alight?`. A train divides where its sections' stops differ |
+| `PUT`, `DELETE /trains/:id` | One dated run: `name`, `sections` of `name` and `stops`, and `clear_reports?`. A stop has `station`, `platform`, `arrival?`, `departure?`, `may_board?`, `may_alight?`. A train divides where its sections' stops differ. Sending it again keeps its reports, or gets 409 `has_reports` if a section with reports has other stations or times, or is missing. `clear_reports` drops them all |
 | `POST /trains/:id/delays` | `station`, `minutes`, `section?`, `departure_only?` |
 | `POST /trains/:id/platforms` | `station`, `platform`, `section?` |
 | `POST /trains/:id/cancellations` | `station`, `section?`, `onward?`, `is_canceled?` (false restores it) |
@@ -98,8 +98,10 @@ fail.
 - A confirmation puts her where she says. Boarding as she was told keeps her plan, and getting off
   where a ride ends keeps every later ride. What another boarding does to the plan is only tested, and
   so is that confirming her arrival at her first station starts her walk from then.
-- A report that's accepted changes the stops that it's about, and no others. Sending a train again
-  is only tested.
+- A report that's accepted changes the stops that it's about, and no others.
+- A train that's sent again gets the timetable that was sent. It loses no delay or cancellation, and
+  no reported platform unless that stop's platform was corrected. That a corrected platform replaces
+  a reported one, that nothing else is refused, and `clear_reports` are only tested.
 - A learned pace lies between her old pace and that of the walk. Timing the walk is only tested.
 - A traveler's record is opened only for her, or to work out her expected arrival for the holder of
   an invitation that she made and that still stands. While she can follow her plan, that's the plan's

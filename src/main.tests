@@ -24,7 +24,10 @@ fn set_up_customer(name: Str) -> Customer {
   }
 
   expect admin.put("/templates/de", scenes.german).status() == 204
-  expect admin.put("/trains/night", scenes.night_train).status() == 204
+  for clears in [`{"clear_reports":false,`, `{"clear_reports":true,`] {
+    expect admin.put("/trains/night", clears + scenes.night_train[1..]).status() == 204
+  }
+
   trip = `{"from":"zurich","to":"brig","ready_at":"2027-03-01T09:10:00Z"}`
   expect owner.put("/journey", trip).status() == 200
   expect owner.post("/journey/instruction", "").status() == 200

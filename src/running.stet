@@ -93,6 +93,23 @@ fn reported_stops(take stops: List<Stop>, at: Size, report: Report) -> List<Stop
   stops
 }
 
+pub data HasReports {}
+
+spec fn as_planned(stop: Stop) -> Stop {
+  Stop {
+    ..stop,
+    platform: stop.planned_platform,
+    arrival: stop.planned_arrival,
+    departure: stop.planned_departure,
+    is_canceled: false,
+  }
+}
+
+spec fn is_planned_as(section: Section, sent: Section) -> Bool {
+  (section.name, section.stops.size) == (sent.name, sent.stops.size)
+    and every i, stop in sent.stops { as_planned(section.stops[i]) == as_planned(stop) }
+}
+
 // Whether `stop` still has all that was reported of `was`. Only another planned platform ends a
 // reported one.
 spec fn keeps_reports(was: Stop, stop: Stop) -> Bool {
@@ -104,8 +121,9 @@ spec fn keeps_reports(was: Stop, stop: Stop) -> Bool {
 }
 
 // Staff may send a timetable again, which mustn't make a late or canceled train look punctual. So a
-// section that's planned as it was before keeps its reports.
-pub fn with_earlier_reports(take run: Train, earlier: Train) -> Train {
+// section with the same name, stations and planned times keeps its reports. Fails if any other
+// section has some.
+pub fn with_earlier_reports(run: Train, earlier: Train) -> Train {
   // Whatever is sent, no report is lost.
   claim every name: Text {
     if succeeds
@@ -117,20 +135,62 @@ pub fn with_earlier_reports(take run: Train, earlier: Train) -> Train {
     }
   }
 
-  for edit section in run.sections {
-    known = earlier.section(section.name) else continue
-    if known.stops.map(stop => as_planned(stop)) == section.stops { section = known }
+  // Apart from those, it's the train that was sent.
+  claim if succeeds {
+    result.name == run.name
+      and result.sections.size == run.sections.size
+      and every i, sent in run.sections { is_planned_as(result.sections[i], sent) }
   }
 
-  run
+  for known in earlier.sections {
+    if not known.stops.any(stop => has_reports(stop)) { continue }
+    sent = run.section(known.name) else fail HasReports {}
+    if not is_same_run(sent, known) { fail HasReports {} }
+  }
+
+  sections = run.sections.map(sent => {
+    known = earlier.section(sent.name) else return sent
+    if is_same_run(sent, known) { corrected(known, sent) } else { sent }
+  })
+
+  Train { name: run.name, sections }
 }
 
-fn as_planned(stop: Stop) -> Stop {
-  Stop {
-    ..stop,
-    platform: stop.planned_platform,
-    arrival: stop.planned_arrival,
-    departure: stop.planned_departure,
-    is_canceled: false,
+fn has_reports(stop: Stop) -> Bool {
+  stop.is_canceled
+    or stop.platform != stop.planned_platform
+    or (stop.arrival, stop.departure) != (stop.planned_arrival, stop.planned_departure)
+}
+
+fn is_same_run(sent: Section, known: Section) -> Bool {
+  sent.stops.size == known.stops.size and every i, stop in sent.stops {
+    was = known.stops[i]
+    stop.station == was.station
+      and (stop.planned_arrival, stop.planned_departure)
+        == (was.planned_arrival, was.planned_departure)
   }
+}
+
+// Takes from `sent` all that may differ between two plans of the same run.
+fn corrected(known: Section, sent: Section) -> Section {
+  require is_same_run(sent, known)
+  claim is_planned_as(result, sent)
+  claim every i, was in known.stops { keeps_reports(was, result.stops[i]) }
+
+  stops = List.filled_by(known.stops.size, i => {
+    (was, stop) = (known.stops[i], sent.stops[i])
+    Stop {
+      ..was,
+      platform: if stop.planned_platform == was.planned_platform {
+        was.platform
+      } else {
+        stop.platform
+      },
+      planned_platform: stop.planned_platform,
+      may_board: stop.may_board,
+      may_alight: stop.may_alight,
+    }
+  })
+
+  Section { name: sent.name, stops }
 }

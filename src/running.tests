@@ -54,14 +54,57 @@ test "a report has to name a stop of the section" {
   expect with_report(dividing(), "thun", "middle", :arrives_late(1)) fails :no_such_stop
 }
 
-test "a new timetable clears the reports only of a section that it changes" {
-  var reported = dividing(), resent = dividing()
-  for news in [Report.arrives_late(7), :moves_to("5"), :cancels(true, false)] {
-    reported = with_report(reported, "thun", none, news)
+fn any_report() -> Report {
+  each(Report.arrives_late(7), :leaves_late(7), :moves_to("5"), :cancels(true, false))
+}
+
+test "a correction has the same effect as if staff had made it before their report" {
+  (station, news) = (each("bern", "spiez", "zweisimmen"), any_report())
+  var resent = dividing()
+  resent.name = "RE 1"
+  edit stop = resent.sections[1].stops[each(0..4)]
+  match each(0..4) {
+    0 => stop.may_board = false
+    1 => stop.may_alight = false
+    2 => stop = Stop { ..stop, platform: "12", planned_platform: "12" }
+    else => {}
   }
 
-  expect with_earlier_reports(resent, reported) == reported
-  resent.sections[1].stops[1].may_board = false
-  expect with_earlier_reports(resent, reported).sections
-    == [reported.sections[0], resent.sections[1]]
+  is_replaced = news is :moves_to(_) and stop.station == station and stop.platform == "12"
+  if each(false, true) { resent.sections.reverse() }
+  expect with_earlier_reports(resent, with_report(dividing(), station, "rear", news))
+    == if is_replaced { resent } else { with_report(resent, station, "rear", news) }
+}
+
+test "a section can be retimed, rerouted, renamed or left out only while it has no reports" {
+  var resent = dividing()
+  edit stops = resent.sections[1].stops
+  match each(0..7) {
+    0 => stops[2] = Stop { ..stops[2], arrival: at("11:06"), planned_arrival: at("11:06") }
+    1 => stops[2] = Stop { ..stops[2], departure: at("11:13"), planned_departure: at("11:13") }
+    2 => stops[3].station = "olten"
+    3 => stops.truncate(3)
+    4 => stops.push(Stop { ..stops[3], station: "olten" })
+    5 => resent.sections[1].name = "back"
+    else => resent.sections.truncate(1)
+  }
+
+  news = any_report()
+  expect with_earlier_reports(
+    resent,
+    with_report(dividing(), "thun", "rear", news),
+  ) fails HasReports {}
+  expect with_earlier_reports(resent, with_report(dividing(), "thun", "front", news))
+    == with_report(resent, "thun", "front", news)
+}
+
+test "a section whose reports were withdrawn can be changed again" {
+  (news, withdrawal) = each(
+    (Report.arrives_late(7), Report.arrives_late(0)),
+    (:moves_to("5"), :moves_to("1")),
+    (:cancels(true, true), :cancels(false, true)),
+  )
+  earlier = with_report(with_report(dividing(), "thun", none, news), "thun", none, withdrawal)
+  other = sample.train_of("RE1", "A=bern 9 10:40, thun 1 11:00")
+  expect with_earlier_reports(other, earlier) == other
 }

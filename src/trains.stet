@@ -36,7 +36,7 @@ type NewStops = List<NewStop> where 2 <= it.size <= 200
 data NewSection { name: SectionName, stops: NewStops }
 
 type NewSections = List<NewSection> where 1 <= it.size <= 8
-data NewTrain is Json { name: Name, sections: NewSections }
+data NewTrain is Json { name: Name, sections: NewSections, clear_reports: Bool = false }
 
 fn NewStop.to_stop(self) -> Stop {
   arrival = @arrival else @departure else fail error.bad_request("a stop needs a time")
@@ -76,8 +76,15 @@ fn save(staff: Staff<Text>, request: Request, id: Id, new: NewTrain) -> Response
   run = new.to_train()
   database.write(request, staff, (state, _) => {
     error.check(state.timetable.has_stations_of(run), "the train calls at an unknown station")
-    earlier = state.timetable.trains.get(id) else run
-    state.timetable.trains.put(id, running.with_earlier_reports(run, earlier))
+    earlier = if new.clear_reports { run } else { state.timetable.trains.get(id) else run }
+    reported = running.with_earlier_reports(run, earlier) catch _ {
+      fail error.conflict(
+        "a section with reports has to keep its name, stations and times, unless you send clear_reports",
+        code: "has_reports",
+      )
+    }
+
+    state.timetable.trains.put(id, reported)
     http.empty(204)
   })
 }
