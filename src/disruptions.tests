@@ -26,6 +26,8 @@ type Event =
   | fallback_was_beaten
   | broke_without_a_fallback
   | no_route
+  | held_at_a_stop
+  | canceled_too_late_to_hold
   | kept_by_an_allowance
   | seconds_short_on_foot
   | seconds_short_aboard
@@ -101,7 +103,7 @@ fn World.disrupt(edit self) {
 
   run = @state.timetable.trains.get(id) else panic("it exists")
   section: Text? = if @rng.chance(0.2) { "A" } else { none }
-  reported = running.with_report(run, station, section, report) catch _ { return }
+  reported = running.with_report(run, station, section, report, @seen.now) catch _ { return }
   @state.timetable.trains.put(id, reported)
 }
 
@@ -123,6 +125,24 @@ fn World.move_her_train_late(edit self) {
   @seen.now = time
   sample.report(edit @state.timetable, next.train, next.from, :moves_to(to))
   _ = @ask()
+}
+
+// The rest of her section's run is canceled about when it's due to leave a stop.
+fn World.cut_her_run_short(edit self) {
+  :on_train(seat) = copy @seen.place else return
+  stops = stops_from(@state.timetable, seat.train, seat.section, seat.boarded_at)
+  at = stops.find_where(stop => stop.departure + 1m > @seen.now) else return
+  next = stops.get(at + 1) else return
+  gone = stops[at].departure + 1m
+  @seen.now = max(@seen.now, gone + 1s * @rng.between(-2, 1))
+  run = @state.timetable.trains.get(seat.train) else panic("it exists")
+  cut = running.with_report(run, next.station, seat.section, :cancels(true, true), @seen.now)
+  @state.timetable.trains.put(seat.train, cut)
+  if @seen.now >= gone { @events.add(:canceled_too_late_to_hold) }
+
+  @seen.now += 1s * @rng.below(180)
+  exit = @ask().plan.first()?.ride.value.to.station
+  if exit == stops[at].station and @seen.now >= gone { @events.add(:held_at_a_stop) }
 }
 
 // It reaches her destination a little before her plan does, so the gain is close to her threshold.
@@ -310,6 +330,7 @@ fn travel(seed: u64) -> Set<Event> {
     if world.rng.chance(0.7) { due = world.ask().instruction.details?.time else due }
 
     if world.rng.chance(0.15) { world.move_her_train_late() }
+    if world.rng.chance(0.04) { world.cut_her_run_short() }
 
     // Most steps end close to the time of her instruction, where seconds count.
     now = world.seen.now + 1s * world.rng.below(50)

@@ -64,11 +64,20 @@ pub fn onward(
   best
 }
 
+// Whether a section has left `stop` by now. It stays there if it had nowhere left to go in its
+// minute.
+pub fn has_left(stop: Stop, later: [Stop], now: Moment) -> Bool {
+  could_go_on = later.any(next => {
+    not next.is_canceled or (next.canceled_at else stop.departure).round_down(1m) > stop.departure
+  })
+
+  could_go_on and stop.departure < now
+}
+
 pub fn from_aboard(railway: Timetable, her: Situation, stops: [Stop]) -> Outcome? {
   var best: Outcome? = none
   for at, stop in stops {
-    goes_on = stops[at + 1..].count(later => not later.is_canceled) > 0
-    if goes_on and stop.departure < her.now { continue }
+    if has_left(stop, stops[at + 1..], her.now) { continue }
     if at > 0 and (stop.is_canceled or not stop.may_alight) { continue }
     off = if at == 0 { her.now } else { max(her.now, stop.arrival) }
     best = better(best, onward(railway, her, stop.station, stop.platform, (off, 1)))

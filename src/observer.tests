@@ -83,10 +83,7 @@ pub fn Seen.arrival_by(
         return none
       }
 
-      if end.departure < clock and stops[exit + 1..].any(stop => not stop.is_canceled) {
-        return none
-      }
-
+      if model.has_left(end, stops[exit + 1..], clock) { return none }
       if exit > 0 and not doors_open { return none }
       if exit > 0 { time = max(time, end.arrival) }
       left = end

@@ -62,9 +62,9 @@ fn save(
   section: Text?,
   report: Report,
 ) -> Response {
-  database.write(request, staff, (state, _) => {
+  database.write(request, staff, (state, tx) => {
     run = error.found(state.timetable.trains.get(id))
-    reported = running.with_report(run, station, section, report) catch e {
+    reported = running.with_report(run, station, section, report, tx.now) catch e {
       fail match e {
         :no_such_stop => error.conflict("no such section calls there", code: "no_such_stop")
         :times_go_backward =>

@@ -6,7 +6,7 @@ import ./journey { Journey }
 import ./position { Change, Situation, Walking }
 import ./station { Platform, Station }
 import ./timetable { Timetable }
-import ./train { Stop }
+import ./train { Section, Stop }
 import ./traveler { Profile }
 import ./walking { Walker, is_enough }
 
@@ -87,12 +87,20 @@ pub spec fn can_ride(her: Situation, rides: [Ride]) -> Bool {
 pub spec fn can_start(her: Situation, ride: Ride) -> Bool {
   (start, end) = (ride.start(), ride.end())
   if her.position is :aboard(seat) {
-    is_last_stop = every later in ride.section.stops[ride.to + 1..] { later.is_canceled }
     (ride.train, ride.section.name, start.station) == (seat.train, seat.section, seat.boarded_at)
-      and (end.departure >= train_clock(her) or is_last_stop)
+      and (end.departure >= train_clock(her) or goes_no_further(ride.section, ride.to))
       and (ride.to == ride.from or (end.may_alight and not end.is_canceled))
   } else {
     is_open(ride) and can_reach(her, ride.place, start)
+  }
+}
+
+// Every later stop was canceled by the end of the minute in which it's due to leave this one.
+pub spec fn goes_no_further(section: Section, at: Int) -> Bool {
+  stop = section.stops.get(at) else return false
+  every i in at + 1..section.stops.size {
+    later = section.stops[i]
+    later.is_canceled and if later.canceled_at is some(time) { time - stop.departure < 1m }
   }
 }
 
@@ -198,5 +206,18 @@ pub proof fn no_new_walk_is_rushed(plan: Itinerary, from: Platform) {
         stop.departure,
       )
     }
+  }
+}
+
+// The harm, from her side: her section leaves a stop, and only then is a later one canceled. No
+// plan has her get off at the stop that's behind her.
+pub proof fn no_exit_is_behind_her(plan: Itinerary, later: Size) {
+  spec ride = plan.rides[0]
+
+  claim if plan.situation.position is :aboard(_)
+      and later > ride.to
+      and ride.section.stops.get(later) is some(stop)
+      and stop.canceled_at is some(time) {
+    not (time - ride.end().departure >= 1m and time <= plan.situation.now)
   }
 }

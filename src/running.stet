@@ -13,7 +13,7 @@ pub type Report =
 pub type ReportError = no_such_stop | times_go_backward
 
 // A stop after a report, which is about this stop or else about an earlier one of its section.
-spec fn after_report(stop: Stop, is_named: Bool, report: Report) -> Stop {
+spec fn after_report(stop: Stop, is_named: Bool, report: Report, now: Moment) -> Stop {
   match report {
     :arrives_late(minutes) | :leaves_late(minutes) => Stop {
       ..stop,
@@ -25,22 +25,29 @@ spec fn after_report(stop: Stop, is_named: Bool, report: Report) -> Stop {
       departure: stop.planned_departure + 1m * minutes,
     }
     :moves_to(platform) => if is_named { Stop { ..stop, platform } } else { stop }
-    :cancels(is_canceled, onward) => if is_named or onward {
-      Stop { ..stop, is_canceled }
+    // Saying it again changes nothing.
+    :cancels(is_canceled, onward) => if (is_named or onward) and is_canceled != stop.is_canceled {
+      Stop { ..stop, is_canceled, canceled_at: if is_canceled { now } else { none } }
     } else {
       stop
     }
   }
 }
 
-spec fn shows_report(before: [Stop], after: [Stop], at: Int, report: Report) -> Bool {
+spec fn shows_report(before: [Stop], after: [Stop], at: Int, report: Report, now: Moment) -> Bool {
   after.size == before.size and every i in 0..before.size {
-    after[i] == if i < at { before[i] } else { after_report(before[i], i == at, report) }
+    after[i] == if i < at { before[i] } else { after_report(before[i], i == at, report, now) }
   }
 }
 
 // Applies a report to the named section, or else to every section that calls at the station.
-pub fn with_report(run: Train, station: Str, only_section: Text?, report: Report) -> Train {
+pub fn with_report(
+  run: Train,
+  station: Str,
+  only_section: Text?,
+  report: Report,
+  now: Moment,
+) -> Train {
   claim if succeeds {
     result.name == run.name
       and result.sections.size == run.sections.size
@@ -48,7 +55,7 @@ pub fn with_report(run: Train, station: Str, only_section: Text?, report: Report
         after = result.sections[i]
         named = before.stops.find_where(stop => stop.station == station)
         if named is some(at) and (only_section else before.name) == before.name {
-          after.name == before.name and shows_report(before.stops, after.stops, at, report)
+          after.name == before.name and shows_report(before.stops, after.stops, at, report, now)
         } else {
           after == before
         }
@@ -59,7 +66,7 @@ pub fn with_report(run: Train, station: Str, only_section: Text?, report: Report
   for section in run.sections {
     is_meant = only_section is none or only_section == section.name
     if is_meant and section.find_stop(station) is some(at) {
-      stops = reported_stops(section.stops, at, report)
+      stops = reported_stops(section.stops, at, report, now)
       if not train.runs_forward(stops) { fail ReportError.times_go_backward }
       sections.push(Section { name: section.name, stops })
       is_found = true
@@ -72,8 +79,8 @@ pub fn with_report(run: Train, station: Str, only_section: Text?, report: Report
   Train { name: run.name, sections }
 }
 
-fn reported_stops(take stops: List<Stop>, at: Size, report: Report) -> List<Stop> {
-  claim shows_report(old stops, result, at, report)
+fn reported_stops(take stops: List<Stop>, at: Size, report: Report, now: Moment) -> List<Stop> {
+  claim shows_report(old stops, result, at, report, now)
 
   for i in at..stops.size {
     edit stop = stops[i]
@@ -86,7 +93,10 @@ fn reported_stops(take stops: List<Stop>, at: Size, report: Report) -> List<Stop
         stop.departure = stop.planned_departure + 1m * minutes
       }
       :moves_to(platform) => if i == at { stop.platform = platform }
-      :cancels(is_canceled, onward) => if i == at or onward { stop.is_canceled = is_canceled }
+      :cancels(is_canceled, onward) => if (i == at or onward) and stop.is_canceled != is_canceled {
+        stop.is_canceled = is_canceled
+        stop.canceled_at = if is_canceled { now } else { none }
+      }
     }
   }
 
@@ -102,6 +112,7 @@ spec fn as_planned(stop: Stop) -> Stop {
     arrival: stop.planned_arrival,
     departure: stop.planned_departure,
     is_canceled: false,
+    canceled_at: none,
   }
 }
 
@@ -116,7 +127,7 @@ spec fn keeps_reports(was: Stop, stop: Stop) -> Bool {
   (stop.station, stop.arrival, stop.departure) == (was.station, was.arrival, was.departure)
     and (stop.planned_arrival, stop.planned_departure)
       == (was.planned_arrival, was.planned_departure)
-    and stop.is_canceled == was.is_canceled
+    and (stop.is_canceled, stop.canceled_at) == (was.is_canceled, was.canceled_at)
     and if stop.planned_platform == was.planned_platform { stop.platform == was.platform }
 }
 
@@ -128,7 +139,7 @@ pub fn with_earlier_reports(run: Train, earlier: Train) -> Train {
   claim every name: Text {
     if succeeds
         and earlier.section(name) is some(known)
-        and known.stops.any(was => was != as_planned(was)) {
+        and known.stops.any(was => Stop { ..was, canceled_at: none } != as_planned(was)) {
       result.section(name) is some(kept)
         and kept.stops.size == known.stops.size
         and every i, was in known.stops { keeps_reports(was, kept.stops[i]) }

@@ -4,6 +4,10 @@ fn dividing() -> Train {
   sample.railway().trains.get("RE1") else panic("it's in the sample")
 }
 
+fn reported(run: Train, station: Str, section: Text?, news: Report) -> Train {
+  with_report(run, station, section, news, at("09:00"))
+}
+
 fn delays(section: Section) -> List<(Int, Int)> {
   section.stops.map(
     stop => (
@@ -14,44 +18,51 @@ fn delays(section: Section) -> List<(Int, Int)> {
 }
 
 test "a delay holds from its stop onward, in every section that calls there" {
-  run = with_report(dividing(), "thun", none, :arrives_late(7))
+  run = reported(dividing(), "thun", none, :arrives_late(7))
   for section in run.sections { expect delays(section) == [(0, 0), (7, 7), (7, 7), (7, 7)] }
 }
 
 test "one section can be held after the train has divided" {
-  run = with_report(dividing(), "spiez", "rear", :leaves_late(9))
+  run = reported(dividing(), "spiez", "rear", :leaves_late(9))
   expect run.sections[0] == dividing().sections[0]
   expect delays(run.sections[1]) == [(0, 0), (0, 0), (0, 9), (9, 9)]
 }
 
 test "a new delay replaces the older ones from its stop onward, and isn't added to them" {
-  var run = with_report(dividing(), "spiez", none, :arrives_late(2))
-  for _ in 0..2 { run = with_report(run, "thun", none, :arrives_late(20)) }
+  var run = reported(dividing(), "spiez", none, :arrives_late(2))
+  for _ in 0..2 { run = reported(run, "thun", none, :arrives_late(20)) }
 
   expect delays(run.sections[0]) == [(0, 0), (20, 20), (20, 20), (20, 20)]
-  expect with_report(run, "thun", none, :arrives_late(0)) == dividing()
+  expect reported(run, "thun", none, :arrives_late(0)) == dividing()
 }
 
 test "a train can't make up so much time that it arrives before it left" {
-  run = with_report(dividing(), "thun", none, :arrives_late(20))
-  expect with_report(run, "spiez", none, :arrives_late(0)) fails :times_go_backward
-  expect with_report(run, "spiez", none, :arrives_late(15)).sections[0].stops[2].arrival
-    == at("11:20")
+  run = reported(dividing(), "thun", none, :arrives_late(20))
+  expect reported(run, "spiez", none, :arrives_late(0)) fails :times_go_backward
+  expect reported(run, "spiez", none, :arrives_late(15)).sections[0].stops[2].arrival == at("11:20")
 }
 
 test "a platform changes at one stop, and a cancellation covers one or all that are left" {
-  moved = with_report(dividing(), "thun", none, :moves_to("5"))
+  moved = reported(dividing(), "thun", none, :moves_to("5"))
   expect moved.sections[1].stops.map(stop => stop.platform) == ["9", "5", "3", "1"]
 
   onward = each(false, true)
-  run = with_report(dividing(), "spiez", none, :cancels(true, onward))
+  run = reported(dividing(), "spiez", none, :cancels(true, onward))
   expect run.sections[0].stops.map(stop => stop.lets_off()) == [true, true, false, not onward]
-  expect with_report(run, "spiez", none, :cancels(false, onward)) == dividing()
+  expect reported(run, "spiez", none, :cancels(false, onward)) == dividing()
+}
+
+test "each stop keeps the time at which it was first canceled, even if that wasn't saved" {
+  var run = with_report(dividing(), "spiez", none, :cancels(true, false), at("10:00"))
+  run.sections[0].stops[3].is_canceled = true
+  run = with_report(run, "thun", none, :cancels(true, true), at("10:20"))
+  expect run.sections[0].stops.map(stop => stop.canceled_at)
+    == [none, at("10:20"), at("10:00"), none]
 }
 
 test "a report has to name a stop of the section" {
-  expect with_report(dividing(), "brig", "rear", :arrives_late(1)) fails :no_such_stop
-  expect with_report(dividing(), "thun", "middle", :arrives_late(1)) fails :no_such_stop
+  expect reported(dividing(), "brig", "rear", :arrives_late(1)) fails :no_such_stop
+  expect reported(dividing(), "thun", "middle", :arrives_late(1)) fails :no_such_stop
 }
 
 fn any_report() -> Report {
@@ -72,8 +83,8 @@ test "a correction has the same effect as if staff had made it before their repo
 
   is_replaced = news is :moves_to(_) and stop.station == station and stop.platform == "12"
   if each(false, true) { resent.sections.reverse() }
-  expect with_earlier_reports(resent, with_report(dividing(), station, "rear", news))
-    == if is_replaced { resent } else { with_report(resent, station, "rear", news) }
+  expect with_earlier_reports(resent, reported(dividing(), station, "rear", news))
+    == if is_replaced { resent } else { reported(resent, station, "rear", news) }
 }
 
 test "a section can be retimed, rerouted, renamed or left out only while it has no reports" {
@@ -92,10 +103,10 @@ test "a section can be retimed, rerouted, renamed or left out only while it has 
   news = any_report()
   expect with_earlier_reports(
     resent,
-    with_report(dividing(), "thun", "rear", news),
+    reported(dividing(), "thun", "rear", news),
   ) fails HasReports {}
-  expect with_earlier_reports(resent, with_report(dividing(), "thun", "front", news))
-    == with_report(resent, "thun", "front", news)
+  expect with_earlier_reports(resent, reported(dividing(), "thun", "front", news))
+    == reported(resent, "thun", "front", news)
 }
 
 test "a section whose reports were withdrawn can be changed again" {
@@ -104,7 +115,7 @@ test "a section whose reports were withdrawn can be changed again" {
     (:moves_to("5"), :moves_to("1")),
     (:cancels(true, true), :cancels(false, true)),
   )
-  earlier = with_report(with_report(dividing(), "thun", none, news), "thun", none, withdrawal)
+  earlier = reported(reported(dividing(), "thun", none, news), "thun", none, withdrawal)
   other = sample.train_of("RE1", "A=bern 9 10:40, thun 1 11:00")
   expect with_earlier_reports(other, earlier) == other
 }

@@ -88,9 +88,9 @@ pub fn hourly() -> Timetable {
   ])
 }
 
-pub fn report(edit timetable: Timetable, id: Str, station: Str, news: Report) {
+pub fn report(edit timetable: Timetable, id: Str, station: Str, news: Report, now: Str = "09:00") {
   run = timetable.trains.get(id) else panic("there's no such train")
-  timetable.trains.put(id, running.with_report(run, station, none, news))
+  timetable.trains.put(id, running.with_report(run, station, none, news, at(now)))
 }
 
 // Reads legs such as "IC1 A zurich bern, RE1 front bern brig".

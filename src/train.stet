@@ -1,5 +1,6 @@
 // One dated run of a train. Each section has its own stops, which is how a train divides.
 import json { Json }
+import server/store
 import ./station { Id, Name, Platform }
 
 // As it's shown to travelers, such as "A" or "1-4".
@@ -17,7 +18,11 @@ pub data Stop {
   may_board: Bool = true,
   may_alight: Bool = true,
   is_canceled: Bool = false,
+  canceled_at: Moment? = none,  // Earlier releases saved their cancellations without this.
 }
+
+pub Stop is store.Row
+pub Stop is Json { skip canceled_at }
 
 pub fn Stop.lets_on(self) -> Bool { @may_board and not @is_canceled }
 pub fn Stop.lets_off(self) -> Bool { @may_alight and not @is_canceled }
