@@ -4,9 +4,6 @@
 - **Should boarding and arrival alone teach it that she's slow?** They can only make her pace faster,
   since the time until she boards includes the wait. A slower pace is learned only if she also
   confirms reaching the platform, which the spec doesn't ask of her. Missed trains could count instead.
-- **Where is a train whose remaining stops are canceled after it was due to leave?** It's taken to be
-  held at its last stop, so she's told to get off there and is given trains from there, though it may
-  have left. The alternative is `no_route` until she confirms where she is.
 
 ## Rules that must always hold
 1. I'm never offered a change with less time than I need between those platforms.
@@ -18,6 +15,8 @@
    and only until I withdraw the invitation or the journey is removed or replaced.
 6. Only staff change timetables, walking times, delays and templates.
 7. A delay or a cancellation never disappears unless staff withdraw it, clear it or remove the train.
+8. I'm never told to get off at a stop that my section had left before the rest of its run was
+   canceled.
 
 ## Other rules
 Where she is
@@ -26,7 +25,9 @@ Where she is
 - She's taken to be at her first station from `ready_at`, or from when she starts the journey. If she confirms her arrival there, her walk counts from then instead. Confirming an arrival again changes nothing.
 - Until she confirms her arrival she counts as aboard, and is replanned from the stops that are left. So if she forgets, she counts as carried past her stop, and her relative sees the arrival of a train back.
 - She can step off again where she boarded, until the train leaves.
-- A section whose remaining stops are all canceled is taken to stay at its last one.
+- A section is held at a stop only if every later stop was canceled by the end of the minute in which it's due to leave there, delays included. So staff can say that it's still there by reporting a late departure.
+- If it had left by then, she gets `no_route` and her relative no estimate, until she confirms where she is or a report gives her somewhere to get off.
+- Repeating a cancellation changes nothing, but one that's withdrawn and made again counts from the second time. One that was saved without a time counts as made in time.
 - If staff remove her train, she gets `no_route` until she confirms where she is.
 
 Changes

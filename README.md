@@ -69,8 +69,9 @@ calls `GET /arrivals/:token`, with no account.
 [src/rules.stet](src/rules.stet) says when she *can follow* a plan:
 - Each change leaves at least her minimum, and enough whole minutes for the walk at her pace. So does
   the walk to the first train, from every platform that she may be on.
-- If she's aboard, it starts in her own section. She leaves that at a stop that it hasn't left (or
-  at the last that isn't canceled, however late), and which lets people off or is where she boarded.
+- If she's aboard, it starts in her own section. She leaves that at a stop that it hasn't left, and
+  which lets people off or is where she boarded. It never leaves its last stop, or one where all the
+  later stops were canceled by the end of the minute in which it was due to leave.
 - The plan that she's already following gets two allowances of under a minute. Its trains are there
   for all of the minute in which they leave, and a change between the two platforms that she was told
   of counts from the start of the minute in which she steps off.
@@ -81,7 +82,8 @@ fail.
 
 **Proved.**
 - The check accepts exactly the plans that she can follow. A walk that's new to her is timed by the
-  real clock, with no allowance.
+  real clock, with no allowance. No plan has her get off at a stop that her section had left before a
+  later one was canceled. A cancellation that was saved without a time counts as made in time.
 - Her plan is checked against her own saved position, pace and minimum, and against the trains,
   platforms and walks in the saved timetable. So is each fallback, but from the missed train's
   platform, a minute after it has left. That there is a fallback whenever there could be is only tested.
@@ -98,7 +100,8 @@ fail.
 - A confirmation puts her where she says. Boarding as she was told keeps her plan, and getting off
   where a ride ends keeps every later ride. What another boarding does to the plan is only tested, and
   so is that confirming her arrival at her first station starts her walk from then.
-- A report that's accepted changes the stops that it's about, and no others.
+- A report that's accepted changes the stops that it's about, and no others. A cancellation keeps
+  the time at which it was first made.
 - A train that's sent again gets the timetable that was sent. It loses no delay or cancellation, and
   no reported platform unless that stop's platform was corrected. That a corrected platform replaces
   a reported one, that nothing else is refused, and `clear_reports` are only tested.

@@ -330,7 +330,7 @@ fn travel(seed: u64) -> Set<Event> {
     if world.rng.chance(0.7) { due = world.ask().instruction.details?.time else due }
 
     if world.rng.chance(0.15) { world.move_her_train_late() }
-    if world.rng.chance(0.04) { world.cut_her_run_short() }
+    if world.rng.chance(0.1) { world.cut_her_run_short() }
 
     // Most steps end close to the time of her instruction, where seconds count.
     now = world.seen.now + 1s * world.rng.below(50)

@@ -108,12 +108,12 @@ pub fn Situation.can_catch(self, place: Station, stop: Stop) -> Bool {
 }
 
 // When she can step off at stop `at` of the section that she boarded at stop `boarded`, if she
-// still can. A section whose later stops are all canceled stays where it is.
+// still can.
 pub fn exit_time(section: Section, boarded: Size, at: Size, now: Moment) -> Moment? {
   require at < section.stops.size
 
   stop = section.stops[at]
-  has_left = stop.departure < now and section.stops[at + 1..].any(later => not later.is_canceled)
+  has_left = stop.departure < now and not section.ends_at(at)
   if at < boarded or has_left { return none }
   if at == boarded { return now }
   if stop.lets_off() { max(stop.arrival, now) } else { none }

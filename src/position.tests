@@ -55,3 +55,14 @@ test "she can leave only at a stop that her section hasn't left, and that lets p
   section.stops[1].may_alight = false
   expect exits(section, 0, "09:45") == [none, none, none]
 }
+
+test "a section is held only if each later stop was canceled before its minute was over" {
+  var run = sample.train_of("IC", "A=olten 1 10:00 10:02, bern 1 10:30, thun 1 10:50")
+  edit section = run.sections[0]
+  for edit stop in section.stops[1..] { stop.is_canceled = true }
+
+  // The other stop's cancellation has no time, like those that earlier releases saved.
+  (time, is_held) = each(("09:00", true), ("10:02:59", true), ("10:03", false))
+  section.stops[each(1, 2)].canceled_at = at(time)
+  expect exits(section, 0, "10:20") == [if is_held { at("10:20") } else { none }, none, none]
+}

@@ -18,7 +18,7 @@ pub data Stop {
   may_board: Bool = true,
   may_alight: Bool = true,
   is_canceled: Bool = false,
-  canceled_at: Moment? = none,  // Earlier releases saved their cancellations without this.
+  canceled_at: Moment? = none,  // A cancellation that was saved without this counts as in time.
 }
 
 pub Stop is store.Row
@@ -39,6 +39,17 @@ pub fn runs_forward(stops: [Stop]) -> Bool {
 // A section calls at a station at most once, so the station identifies the stop.
 pub fn Section.find_stop(self, station: Str) -> Size? {
   @stops.find_where(stop => stop.station == station)
+}
+
+// Whether it never leaves this stop, as at the end of its run. It's held at an earlier one if every
+// later stop was canceled by the end of the minute in which it's due to leave.
+pub fn Section.ends_at(self, at: Size) -> Bool {
+  require at < @stops.size
+
+  departure = @stops[at].departure
+  @stops[at + 1..].all(
+    later => later.is_canceled and (later.canceled_at else departure) - departure < 1m
+  )
 }
 
 pub fn Train.section(self, name: Str) -> read Section? {
