@@ -1,0 +1,94 @@
+// She gets off IC10 in Bern for RE10, and may miss it. These run on the real server.
+import tasks
+import server/scenarios { TestClient, kill, start }
+import ./main
+import ./scenes { arrive, ask, board, cancel, delay, reach, wait_until }
+
+with scenarios
+
+// Gives the scene the admin and Ann, who has got off in Bern at 10:30. RE10 is `late` minutes late.
+fn in_bern(late: Int = 0, scene: fn(TestClient, TestClient)) {
+  scenarios.run(main.main, settings: scenes.settings, () => {
+    (admin, ann) = scenes.set_off_on_ic10()
+    wait_until("09:40")
+    delay(admin, "RE10", "bern", late)
+    _ = ask(ann)
+
+    wait_until("10:30")
+    expect arrive(ann, "bern").status() == 200
+    expect next_train(ann) == "RE10"
+    scene(admin, ann)
+  })
+}
+
+fn next_train(ann: TestClient) -> Text { ask(ann).text_at("plan.0.train") }
+fn pace_of(ann: TestClient) -> Int { ann.get("/profile").int_at("pace_percent") }
+
+fn pace_after_boarding(ann: TestClient, train: Str, clock: Str) -> Int {
+  wait_until(clock)
+  expect board(ann, train, "A", "bern").status() == 200
+  _ = ask(ann)
+  pace_of(ann)
+}
+
+test "a missed change slows her pace by a quarter, once" {
+  (asks, restarts) = (each(false, true), each(false, true))
+  in_bern((admin, ann) => {
+    wait_until("10:39")
+    if asks { expect next_train(ann) == "RE11" }
+    if restarts {
+      kill()
+      start([])
+    }
+
+    expect pace_after_boarding(ann, "RE11", "11:35") == 125
+    expect pace_after_boarding(ann, "RE11", "11:35:10") == 125
+
+    // From IC11 she has the same walk again, once RE11 is late enough for it.
+    delay(admin, "RE11", "bern", 30)
+    _ = board(ann, "IC11", "A", "olten")
+    expect ask(ann).int_at("plan.1.change.required_minutes") == 7
+  })
+}
+
+test "it counts once if she confirms twice while she asks" {
+  in_bern((_, ann) => {
+    wait_until("11:35")
+    statuses = simulate(only: [], () => tasks.map_index(3, i => {
+      if i == 0 { ask(ann).status() } else { board(ann, "RE11", "A", "bern").status() }
+    }))
+
+    expect statuses == [200, 200, 200] and pace_of(ann) == 125
+  })
+}
+
+test "it's no miss if she only confirms that train late" {
+  in_bern((_, ann) => {
+    wait_until("10:39")
+    expect next_train(ann) == "RE11"
+    expect pace_after_boarding(ann, "RE10", "10:39:10") == 100
+  })
+}
+
+test "it's no miss if that train was canceled" {
+  in_bern((admin, ann) => {
+    wait_until("10:33")
+    cancel(admin, "RE10", "bern")
+    expect next_train(ann) == "RE11"
+    expect pace_after_boarding(ann, "RE11", "11:35") == 100
+  })
+}
+
+test "if she confirms the platform, only her timed walk counts" {
+  in_bern((_, ann) => {
+    wait_until("10:37")
+    _ = reach(ann, "bern", "9")
+    expect next_train(ann) == "RE11"
+    expect pace_after_boarding(ann, "RE11", "11:35") == 120
+  })
+}
+
+test "it's no miss if she had more than five minutes to spare" {
+  (late, pace) = each((4, 125), (5, 100))
+  in_bern(late, (_, ann) => expect pace_after_boarding(ann, "RE11", "11:35") == pace)
+}
