@@ -1,9 +1,7 @@
 # Notes
 
 ## Open questions
-- **Should boarding and arrival alone teach it that she's slow?** They can only make her pace faster,
-  since the time until she boards includes the wait. A slower pace is learned only if she also
-  confirms reaching the platform, which the spec doesn't ask of her. Missed trains could count instead.
+None.
 
 ## Rules that must always hold
 1. I'm never offered a change with less time than I need between those platforms.
@@ -17,6 +15,7 @@
 7. A delay or a cancellation never disappears unless staff withdraw it, clear it or remove the train.
 8. I'm never told to get off at a stop that my section had left before the rest of its run was
    canceled.
+9. A missed change never makes my pace faster.
 
 ## Other rules
 Where she is
@@ -51,8 +50,10 @@ Plans
 
 Pace
 - Pace runs from 50 to 500 percent of the staff's walking times. She can set it, and learning goes on from there.
-- It's learned from a walk that she was sent on, between two known platforms. A walk outside that range is ignored.
-- A slower walk moves it halfway, and a faster one a quarter of the way. A walk that ends with boarding can only make it faster, since it includes the wait.
+- It's learned from a missed change, as README.md defines it, and from a walk that she was sent on, between two known platforms. A walk outside that range is ignored.
+- A slower walk moves it halfway, and a faster one a quarter of the way. Unless she has missed a change, a walk that ends with boarding can only make it faster, since it includes the wait.
+- For a miss, her required minutes are those of her profile when she boards. Another train, section or platform, or `no_route`, counts as being told something else, and a new time doesn't.
+- A train that's held in the station hasn't left, so she can't miss it, and nor can she miss one that staff have removed. If they remove the train that she came on, its platform is the one that it had when she got off.
 
 Timetables and wording
 - Times are whole minutes. A train has up to 8 sections of up to 200 stops, and a section calls at a station once, so a circular run is two trains.

@@ -65,6 +65,25 @@ calls `GET /arrivals/:token`, with no account.
 | `PUT /templates/:language` | A text for each of `go_to_platform`, `board`, `stay_aboard`, `get_off`, `get_off_early`, `change_coaches`, `arrived` and `no_route`. It may use `{station}`, and all but the last two `{platform}`, `{time}`, `{train}` and `{section}` |
 | `PUT /staff/:name` (the admin only) | `is_staff` |
 
+## Learning from a missed change
+Why she missed a train can't be known, so there's one rule. She has missed a change when all of this
+is true, by the timetable as it stands when she boards:
+- She confirmed getting off for a change that she was told of, between those same two platforms, and
+  they're different platforms.
+- From the minute in which she got off, it left her required minutes and at most 5 more.
+- That train left from that platform, with the stop not canceled, and she wasn't told anything else
+  until its minute was over.
+- After that minute she confirms boarding another train in that station, having confirmed no platform
+  or other place in between.
+
+That boarding raises her pace by a quarter, rounded up, to at most 500, and teaches nothing else. A
+miss counts once.
+
+The rule has limits. It takes her to be slow even if she stopped for coffee, let a full train go, or
+confirmed getting off before the doors opened. It learns nothing from a miss with more than 5 minutes to
+spare, from her first train, or if she doesn't confirm getting off. A quarter may be too little, so
+she can miss the same change again. She can always set her pace with `PATCH /profile`.
+
 ## What's proved, checked and tested
 [src/rules.stet](src/rules.stet) says when she *can follow* a plan:
 - Each change leaves at least her minimum, and enough whole minutes for the walk at her pace. So does
@@ -105,7 +124,9 @@ fail.
 - A train that's sent again gets the timetable that was sent. It loses no delay or cancellation, and
   no reported platform unless that stop's platform was corrected. That a corrected platform replaces
   a reported one, that nothing else is refused, and `clear_reports` are only tested.
-- A learned pace lies between her old pace and that of the walk. Timing the walk is only tested.
+- A pace that's learned from a walk lies between her old pace and that of the walk. A missed change
+  adds a quarter, up to 500, and never makes her faster. No other boarding slows her, and one that's
+  repeated teaches nothing. Timing the walk, and deciding that she missed a change, are only tested.
 - A traveler's record is opened only for her, or to work out her expected arrival for the holder of
   an invitation that she made and that still stands. While she can follow her plan, that's the plan's
   arrival. Replacing or removing a journey ends its invitations. Signing in and withdrawing an
@@ -127,6 +148,7 @@ most 100 invitations.
 - On drawn journeys with delays, new platforms, cancellations, extra trains, early and late starts,
   wrong sections, missed trains and late confirmations, an observer with a planner of its own judges
   every plan, fallback and instruction. These call the planner directly, and don't learn her pace.
+- On drawn changes on the real server, a diary of what she did and heard judges whether she missed one.
 - No reply to anyone else shows that she's on a journey, and a relative's doesn't show where she is.
 - Simultaneous requests, crashes and disk faults.
 - With 1,600 stations and 11,520 trains a day, a plan of eight rides with its fallbacks takes about

@@ -159,9 +159,8 @@ fn traveling(state: State, tx: Tx) -> (Traveler, Journey) {
 }
 
 fn save_progress(edit state: State, tx: Tx, take own: Traveler, moved: Journey) -> Response {
-  before = error.found(own.journey).position
-  own.profile.pace_percent =
-    pace.learn(state.timetable, own.profile.pace_percent, before, moved.position, tx.now)
+  before = error.found(own.journey).situation(own.profile, tx.now)
+  own.profile.pace_percent = pace.learn(state.timetable, before, moved.position)
   own.journey = moved
   state.save_traveler(tx, own)
   http.json_of(200, replies.whereabouts(moved))

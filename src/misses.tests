@@ -2,7 +2,7 @@
 import tasks
 import server/scenarios { TestClient, kill, start }
 import ./main
-import ./scenes { arrive, ask, board, cancel, delay, reach, wait_until }
+import ./scenes { arrive, ask, board, cancel, delay, move, reach, wait_until }
 
 with scenarios
 
@@ -77,6 +77,39 @@ test "it's no miss if that train was canceled" {
     expect next_train(ann) == "RE11"
     expect pace_after_boarding(ann, "RE11", "11:35") == 100
   })
+}
+
+test "it's no miss if she was told something else before that train's minute was over" {
+  (clock, pace) = each(("10:36:59", 100), ("10:37", 125))
+  in_bern((admin, ann) => {
+    wait_until(clock)
+    move(admin, "RE10", "bern", "10")
+    expect next_train(ann) == "RE11"
+    move(admin, "RE10", "bern", "9")
+    expect pace_after_boarding(ann, "RE11", "11:35") == pace
+  })
+}
+
+test "it goes by the timetable as it is when she boards" {
+  change = each(0..5)
+  in_bern((admin, ann) => {
+    wait_until("10:39")
+    expect next_train(ann) == "RE11"
+    match change {
+      0 => delay(admin, "RE10", "bern", 3)  // It was still there when she was sent away.
+      1 => move(admin, "IC10", "bern", "5")
+      2 => expect admin.delete("/trains/RE10").status() == 204
+      3 => expect admin.delete("/trains/IC10").status() == 204
+      else => cancel(admin, "RE10", "thun")
+    }
+
+    expect pace_after_boarding(ann, "RE11", "11:35") == [100, 100, 100, 125, 125][change]
+  })
+}
+
+test "it's no miss until that train's minute is over" {
+  (clock, pace) = each(("10:36:59", 100), ("10:37", 125))
+  in_bern((_, ann) => expect pace_after_boarding(ann, "RE11", clock) == pace)
 }
 
 test "if she confirms the platform, only her timed walk counts" {

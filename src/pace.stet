@@ -1,21 +1,34 @@
-// Learns a traveler's pace from the walks that she confirms.
-import ./position { Position }
+// Learns a traveler's pace from the walks that she confirms, and the changes that she misses.
+import ./position { Aboard, Position, Situation }
 import ./timetable { Timetable }
 import ./walking { Pace }
 
-// Her pace after she confirms that she has moved from `before` to `after`.
-pub fn learn(
-  timetable: Timetable,
-  pace: Pace,
-  before: Position,
-  after: Position,
-  now: Moment,
-) -> Pace {
+// With more minutes to spare than this, it probably wasn't the walk that made her miss a train.
+const max_spare_minutes = 5
+
+// Her pace once she confirms that she has moved on from her situation to `after`.
+pub fn learn(timetable: Timetable, her: Situation, after: Position) -> Pace {
+  spec known = her.walker.pace
+
+  // A missed change adds a quarter, and no other boarding slows her.
+  claim if after is :aboard(seat) {
+    if has_missed(timetable, her, seat) {
+      result == min(500, known + known.ceil_div(4)) and result >= known
+    } else {
+      result <= known
+    }
+  }
+
+  // A confirmation ends her walk, so repeating it teaches nothing.
+  claim if her.position is not :walking(_) { result == known }
+
+  (pace, before, now) = (her.walker.pace, her.position, her.now)
   match after {
     :waiting(wait) => {
       seen = timed_walk(timetable, before, wait.station, wait.platform, now) else return pace
       adjusted(pace, seen)
     }
+    :aboard(seat) if has_missed(timetable, her, seat) => min((pace * 5).ceil_div(4), 500)
     // The time until she boards includes any wait, so it can only show that she's faster.
     :aboard(seat) => {
       stop = timetable.stop(seat.train, seat.section, seat.boarded_at) else return pace
@@ -24,6 +37,33 @@ pub fn learn(
     }
     :walking(_) | :arrived(_) => pace
   }
+}
+
+// Whether taking this seat shows that she missed a tight change, by the timetable as it is now.
+fn has_missed(timetable: Timetable, her: Situation, seat: Aboard) -> Bool {
+  :walking(walk) = her.position else return false
+  meant = walk.connection else return false
+  change = meant.change
+  if seat.train == meant.train or seat.boarded_at != change.station { return false }
+
+  // Staff may have removed the train that she came on.
+  came_in = timetable.stop(meant.left.train, meant.left.section, change.station)
+  if (came_in?.platform else meant.left_on) != change.from or change.from == change.to {
+    return false
+  }
+
+  run = timetable.trains.get(meant.train) else return false
+  section = run.section(meant.section) else return false
+  at = section.find_stop(change.station) else return false
+  stop = section.stops[at]
+  if stop.platform != change.to or stop.is_canceled or section.ends_at(at) { return false }
+
+  seconds = timetable.station(change.station).seconds_between(change.from, change.to)
+  spare = stop.departure - meant.got_off.round_down(1m) - 1m * her.walker.required_minutes(seconds)
+  gone = stop.departure + 1m
+  0s <= spare <= 1m * max_spare_minutes
+    and her.now >= gone
+    and (meant.told_otherwise else gone) >= gone
 }
 
 // The pace of a walk that has just ended on this platform. Only a walk that she was sent on, from

@@ -7,7 +7,7 @@ fn set_off() -> Walking {
 }
 
 fn after(position: Position, now: Str, walk: Walking = set_off()) -> Pace {
-  learn(railway(), 100, :walking(walk), position, at(now))
+  learn(railway(), sample.situation(:walking(walk), now, "brig"), position)
 }
 
 test "a slow walk moves her pace halfway, and a fast one a quarter of the way" {

@@ -17,12 +17,25 @@ pub data Walking {
   since: Moment,
   is_told_change: Bool = false,  // She began it by stepping off, for a change that she knew of.
   is_forecast: Bool = false,     // It starts her journey, and she hasn't yet said that she's there.
+  connection: Connection? = none,
 }
 
 pub data Waiting { station: Text, platform: Platform }
 
 // The walk between two rides.
 pub data Change { station: Text, from: Platform, to: Platform }
+
+// A change that she was told of and has got off for, and the section that it leads to. It's kept
+// wherever she's sent next, and ends when she confirms a boarding, a platform or another station.
+pub data Connection {
+  change: Change,
+  train: Text,
+  section: Text,
+  left: Aboard,
+  left_on: Platform,  // as the timetable had it then
+  got_off: Moment,
+  told_otherwise: Moment? = none,  // When she was first told anything but to catch it.
+}
 
 // Ends the walk that she was on, if any. She may be at either end of it.
 pub fn Walking.stopped(self) -> Walking {

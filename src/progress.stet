@@ -3,7 +3,7 @@
 // rest.
 import ./itinerary { Leg }
 import ./journey { Journey }
-import ./position { Aboard, Waiting, Walking }
+import ./position { Aboard, Connection, Waiting, Walking }
 import ./rules
 import ./station { Platform }
 import ./timetable { Timetable }
@@ -138,7 +138,23 @@ pub fn arrived(
   // She sets off for the platform that she last heard of, even if staff have moved her train since.
   told = trip.told_changes.first_where(change => change.station == station)
   is_told_change = told is some(change) and near == [change.from]
-  trip.position = :walking(Walking { station, near, to: told?.to, since: now, is_told_change })
+  var walk = Walking { station, near, to: told?.to, since: now, is_told_change }
+  if trip.position is :aboard(left)
+      and near is [left_on]
+      and told is some(change)
+      and trip.plan.first() is some(next)
+      and next.from == station {
+    walk.connection = Connection {
+      change,
+      train: next.train,
+      section: next.section,
+      left,
+      left_on,
+      got_off: now,
+    }
+  }
+
+  trip.position = :walking(walk)
   trip
 }
 

@@ -68,12 +68,16 @@ pub fn revise(timetable: Timetable, trip: Journey, profile: Profile, now: Moment
   best = search.best_itinerary(edit trains, situation)
 
   chosen = choose(current, best, profile.threshold_minutes)
-    else return Revision { journey: stranded(trip) }
+    else return Revision { journey: stranded(trip, now) }
   plan = chosen.legs()
   onward = fallbacks.find(edit trains, chosen)
   told = Journey {
     destination: trip.destination,
-    position: sent_to(trip.position, chosen.rides[0].start().platform, now),
+    position: sent_to(
+      told_to_take(trip.position, chosen.rides[0], now),
+      chosen.rides[0].start().platform,
+      now,
+    ),
     plan,
     plan_number: trip.plan_number + if plan == trip.plan { 0 } else { 1 },
     fallbacks: fallbacks.to_save(plan, onward),
@@ -116,7 +120,10 @@ spec fn is_sent_to(before: Position, after: Position, to: Platform?, now: Moment
       and every from: Platform {
         walk.near.has(from) == (was.near.has(from) or (was.to == from and not was.near.is_empty()))
       }
-    :walking(was) if to is none => after == :walking(Walking { ..was, is_told_change: false })
+    :walking(was) if to is none => after is :walking(walk)
+      and walk == Walking { ..was, is_told_change: false, connection: walk.connection }
+    :walking(was) => after is :walking(walk)
+      and walk == Walking { ..was, connection: walk.connection }
     else => after == before
   }
 }
@@ -141,10 +148,23 @@ fn choose(current: Itinerary?, best: Itinerary?, threshold: Minutes) -> Itinerar
 
 // With no way onward the old plan stays on file, since the next report may mend it. But she's told
 // to go nowhere, so its walks will be new to her then.
-fn stranded(take trip: Journey) -> Journey {
+fn stranded(take trip: Journey, now: Moment) -> Journey {
+  trip.position = told_to_take(trip.position, none, now)
   if trip.position is :walking(walk) { trip.position = :walking(walk.stopped()) }
   trip.told_changes = []
   trip
+}
+
+// Notes when she's first told anything but to catch the connection that she got off for.
+fn told_to_take(take position: Position, next: read Ride?, now: Moment) -> Position {
+  if edit position is :walking(walk) and edit walk.connection is some(meant) {
+    is_same = next is some(ride)
+      and (ride.train, ride.section.name) == (meant.train, meant.section)
+      and ride.start().platform == meant.change.to
+    if not is_same and meant.told_otherwise is none { meant.told_otherwise = now }
+  }
+
+  position
 }
 
 // A walk starts when she's told of it.
