@@ -99,7 +99,20 @@ fn supply_timetable(admin: web.Client) {
 
   stops = stops_along(List.filled_by(200, n => "{n / side}-{n % side}"), 1, first_hour + 2h)
   sections = List.filled_by(8, n => Section { name: "{n}", stops })
-  put(admin, "/trains/longest", Train { name: "Longest", sections })
+  var longest = Train { name: "Longest", sections }
+  put(admin, "/trains/longest", longest)
+
+  // Its cancellations outlast a correction.
+  canceled = web.Request { method: "POST", body: :json(`{"station":"0-1","onward":true}`) }
+  _ = admin.request("/trains/longest/cancellations", canceled)
+  for edit section in longest.sections { section.stops[199].platform = "2" }
+  began = Clock.monotonic()
+  put(admin, "/trains/longest", longest)
+  Console.print("correcting the longest train took {Clock.monotonic() - began}")
+  shown = admin.get("/trains/longest")
+  if shown.body.utf8_lossy().count(`"is_canceled":true`) != 8 * 199 {
+    panic("a cancellation is lost")
+  }
 }
 
 data NewJourney is Json { from: Text, to: Text }
