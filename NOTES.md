@@ -1,7 +1,10 @@
 # Notes
 
 ## Open questions
-None.
+- **Should a section that's cut short by sending it again count as canceled?** It doesn't, since a
+  section without reports changes freely. If staff drop its last stop that way after it has left the
+  one before, that becomes the end of its run, and she's told to get off there. Rule 8 holds only if
+  they report a cancellation. The alternative is to refuse such a change once the section has set off.
 
 ## Rules that must always hold
 1. I'm never offered a change with less time than I need between those platforms.
