@@ -1,24 +1,30 @@
 # Notes
 
 ## Open questions
-- **Should a section that's cut short by sending it again count as canceled?** It doesn't, since a
-  section without reports changes freely. If staff drop its last stop that way after it has left the
-  one before, that becomes the end of its run, and she's told to get off there. Rule 8 holds only if
-  they report a cancellation. The alternative is to refuse such a change once the section has set off.
+- **Is she still in the hall once she has been sent from it to a platform?** She is, until she confirms
+  a platform or a train, since the ticket puts her there whenever her platform isn't known. So if she
+  has gone up by a lift that then breaks, and hasn't said so, she can be sent to another platform. The
+  alternative is to count each platform that she was sent to, which would give `no_route` to someone
+  who is still in the hall.
 
 ## Rules that must always hold
 1. I'm never offered a change with less time than I need between those platforms.
 2. I'm only told to leave a train where my own section still stops and lets people off.
 3. A plan that still works is only replaced if I'd arrive earlier by more than my threshold.
 4. If trains can get me there within a day, I have a plan, and a fallback for each train that I
-   could miss.
+   could miss. While I travel step-free, only ways without stairs count, and none that changes at my
+   destination.
 5. Nobody else sees or changes my journey. A relative whom I invite sees only my expected arrival,
    and only until I withdraw the invitation or the journey is removed or replaced.
-6. Only staff change timetables, walking times, delays and templates.
+6. Only staff change timetables, walking times, accesses, lifts, delays and templates.
 7. A delay or a cancellation never disappears unless staff withdraw it, clear it or remove the train.
 8. I'm never told to get off at a stop that my section had left before the rest of its run was
    canceled.
 9. A missed change never makes my pace faster.
+10. While I travel step-free, no plan or fallback needs stairs or a broken lift, from where I am to
+    the hall at my destination.
+11. Every walk leaves me time for the lifts and ramps that it needs.
+12. A broken lift stays broken until staff say that it works.
 
 ## Other rules
 Where she is
@@ -30,6 +36,7 @@ Where she is
 - A section is held at a stop only if every later stop was canceled by the end of the minute in which it's due to leave there, delays included. So staff can say that it's still there by reporting a late departure.
 - If it had left by then, she gets `no_route` and her relative no estimate, until she confirms where she is or a report gives her somewhere to get off.
 - Repeating a cancellation changes nothing, but one that's withdrawn and made again counts from the second time. One that was saved without a time counts as made in time.
+- Staff have to report a cancellation for rule 8 to hold. If they drop a section's last stop by sending the train again, the stop before is the end of its run, and she's told to get off there even if it has left.
 - If staff remove her train, she gets `no_route` until she confirms where she is.
 
 Changes
@@ -43,6 +50,23 @@ Changes
 - Once she has confirmed a platform, she can take any train there at once.
 - When she gets off, she's taken to set off for the platform that she was last told of in that station.
 - A new plan is timed to the second, and so is every walk that's new to her. In the plan that she's following, a train is there for all of the minute in which it leaves, and a change between the two platforms that she was told of counts from the start of the minute in which she steps off. Rule 1 counts from then for such a change and no other, so at worst she's sent on a walk of one minute with a second left.
+
+Step-free travel, while her profile has `step_free`
+- A walk along one platform, or between two that one access lists, takes the staff's time, even if that access's lift is broken.
+- Any other walk needs a working access at each end, and adds the extra seconds of both. She takes the quickest. On a tie, one without a lift wins, and then the first listed.
+- If her platform isn't known she's in the hall, and is allowed the longest walk plus the access to her train's platform.
+- That total is her walking time for required minutes, for learning her pace and for missed changes. A walk with no step-free way teaches nothing.
+- A walk that's under way counts from when it began, at its present length. Until she confirms where she is, each platform that she may be on needs a way.
+- Her last platform needs a working access, which adds nothing to her expected arrival. She may ride past her destination and come back, but never changes there.
+- A plan that needs stairs is broken. After a repair, or when she turns `step_free` off, her threshold applies as usual.
+- A ride's `lifts` are those on the walk to it, in order, from the platform that she was last known to be on, or from the hall. A fallback's start from the missed train's platform. A lift that she takes at both ends is listed twice.
+- With `no_route`, `arrival_with_stairs` is the earliest arrival of a new plan with stairs. She has just been told to go nowhere, so its first walk counts from now, even if she was on it.
+- If there is such a plan, her text is the `needs_stairs` template, or that language's `no_route` if it has none. The instruction's kind is still `no_route`.
+
+Lifts
+- A platform that no access lists has only stairs. An access without a lift always works, and so does a new lift.
+- A lift belongs to its station, so the same id in another station is another lift.
+- Sending a station again keeps its outages. Leaving out a broken lift is refused with 409 `has_reports`, and nothing changes.
 
 Plans
 - A gain is only minutes of arrival at her destination. Fewer changes just break a tie.
