@@ -57,7 +57,7 @@ calls `GET /arrivals/:token`, with no account.
 
 | Staff | Send |
 |-|-|
-| `PUT /stations/:id` | `name`, `walk_seconds` for any walk that isn't listed, `walks?` of `from`, `to`, `seconds` |
+| `PUT /stations/:id` | `name`, `walk_seconds` for any walk that isn't listed, `walks?` of `from`, `to`, `seconds`, and up to 200 `accesses?`. An access joins 1 to 32 `platforms` to the hall without stairs, and has `extra_seconds` (0 to 3,600) and `lift?` |
 | `PUT`, `DELETE /trains/:id` | One dated run: `name`, `sections` of `name` and `stops`, and `clear_reports?`. A stop has `station`, `platform`, `arrival?`, `departure?`, `may_board?`, `may_alight?`. A train divides where its sections' stops differ. Sending it again keeps its reports, or gets 409 `has_reports` if a section with reports has other stations or times, or is missing. `clear_reports` drops them all |
 | `POST /trains/:id/delays` | `station`, `minutes`, `section?`, `departure_only?` |
 | `POST /trains/:id/platforms` | `station`, `platform`, `section?` |

@@ -140,7 +140,7 @@ test "a member may save a station only while the admin has made them staff" with
     expect admin.put("/staff/admin", `{"is_staff":false}`).status() == 409
     expect admin.put("/staff/sam", `{"is_staff":false}`).status() == 204
     expect sam.put("/stations/BN", bern).status() == 403
-    expect sam.get("/stations/BN").body == bern
+    expect sam.get("/stations/BN").body == bern.replace("]\}", `],"accesses":[]}`)
     expect sam.get("/stations").body == `{"stations":[{"id":"BN","name":"Bern"}]}`
   })
 }

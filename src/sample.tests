@@ -3,7 +3,7 @@ import time
 import ./itinerary { Leg }
 import ./position { Aboard, Position, Situation, Waiting }
 import ./running { Report }
-import ./station { Station, Walk }
+import ./station { Access, Station, Walk }
 import ./timetable { Timetable }
 import ./train { Section, Stop, Train }
 import ./walking { Pace, Walker }
@@ -86,6 +86,41 @@ pub fn hourly() -> Timetable {
     ("RE10", "A=bern 9 10:36, thun 1 10:55"),
     ("RE11", "A=bern 9 11:36, thun 1 11:55"),
   ])
+}
+
+// From Zurich to Thun by lifts and ramps. Spiez has only stairs.
+pub fn with_lifts() -> Timetable {
+  var railway = with_trains([
+    ("IC10", "A=zurich 31 09:30, olten 7 10:00 10:02, bern 4 10:30"),
+    ("IR", "A=olten 8 10:04, thun 2 11:20"),
+    ("RE10", "A=bern 9 10:36, thun 1 10:55"),
+    ("S1", "A=bern 9 10:38, thun 1 11:02, spiez 1 11:12"),
+    ("S2", "A=bern 9 10:45, thun 2 11:09"),
+    ("R1", "A=thun 1 11:05, spiez 1 11:12"),
+    ("R2", "A=spiez 1 11:15, thun 2 11:25"),
+  ])
+  for (id, accesses) in [
+    ("zurich", "31 60 Z"),
+    ("olten", "7+8 60 O"),
+    ("bern", "4 60 B4, 9 60 B9, 9 240"),
+    ("thun", "1 30 T1, 2 0"),
+  ] {
+    railway.stations.put(id, Station { ..railway.station(id), accesses: accesses_of(accesses) })
+  }
+
+  railway
+}
+
+// Reads accesses such as "7+8 60 O, 9 240": the platforms, the extra seconds and any lift.
+pub fn accesses_of(text: Str) -> List<Access> {
+  text.split(',').map(access => {
+    words = access.words().list()
+    Access {
+      platforms: words[0].split('+').map(platform => copy platform),
+      extra_seconds: words[1].to_int() else panic("that isn't a number"),
+      lift: words.get(2),
+    }
+  })
 }
 
 pub fn report(edit timetable: Timetable, id: Str, station: Str, news: Report, now: Str = "09:00") {

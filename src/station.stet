@@ -1,9 +1,9 @@
-// A station, and the time that it takes to walk between its platforms.
+// A station, the time that it takes to walk between its platforms, and its ways without stairs.
 import json { Json }
 
 const id_bytes = ascii_set_where(c => c is 'a'..='z' | 'A'..='Z' | '0'..='9' | '-' | '_' | ':')
 
-// Staff choose the ids of stations and trains.
+// Staff choose the ids of stations, lifts and trains.
 pub type Id = Text
   where 1 <= it.size <= 64 and it.bytes.all(byte => id_bytes.has(byte)),
     "must be 1 to 64 letters, digits, dashes, underscores or colons"
@@ -18,8 +18,21 @@ pub data Walk { from: Platform, to: Platform, seconds: WalkSeconds }
 
 type Walks = List<Walk> where it.size <= 2_500
 
+type Platforms = List<Platform> where 1 <= it.size <= 32
+type ExtraSeconds = Int where 0 <= it <= 3_600
+
+// Joins its platforms to the hall without stairs. One with no lift, such as a ramp, always works.
+pub data Access { platforms: Platforms, extra_seconds: ExtraSeconds, lift: Id? = none }
+
+type Accesses = List<Access> where it.size <= 200
+
 // `walk_seconds` is for every walk that isn't listed, including one along a single platform.
-pub data Station is Json { name: Name, walk_seconds: WalkSeconds, walks: Walks = [] }
+pub data Station is Json {
+  name: Name,
+  walk_seconds: WalkSeconds,
+  walks: Walks = [],
+  accesses: Accesses = [],
+}
 
 spec fn Station.lists(self, from: Str, to: Str) -> Bool {
   any walk in @walks { walk.from == from and walk.to == to }
