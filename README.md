@@ -50,14 +50,15 @@ Bodies are JSON, and `?` marks a field that may be left out. An error is `{"erro
 | `POST /journey/platform` | `station`, `platform` | Confirm that she has reached a platform |
 | `POST`, `GET /journey/invitations` | `name` | Invite a relative and get their `token`, or list invitations |
 | `DELETE /journey/invitations/:id` | | Withdraw one |
-| `GET /stations`, `/stations/:id`, `/stations/:id/departures`, `/trains/:id`, `/templates/:language` | | Read what staff supplied. Pass the list's `next` as `?from=` |
+| `GET /stations`, `/stations/:id`, `/stations/:id/departures`, `/stations/:id/lifts`, `/trains/:id`, `/templates/:language` | | Read what staff supplied. Pass the list's `next` as `?from=` |
 
 A client asks for the instruction after each confirmation, and every so often in between. A relative
 calls `GET /arrivals/:token`, with no account.
 
 | Staff | Send |
 |-|-|
-| `PUT /stations/:id` | `name`, `walk_seconds` for any walk that isn't listed, `walks?` of `from`, `to`, `seconds`, and up to 200 `accesses?`. An access joins 1 to 32 `platforms` to the hall without stairs, and has `extra_seconds` (0 to 3,600) and `lift?` |
+| `PUT /stations/:id` | `name`, `walk_seconds` for any walk that isn't listed, `walks?` of `from`, `to`, `seconds`, and up to 200 `accesses?`. An access joins 1 to 32 `platforms` to the hall without stairs, and has `extra_seconds` (0 to 3,600) and `lift?`. Sending it again keeps its outages, or gets 409 `has_reports` if a broken lift is left out |
+| `PUT /stations/:id/lifts/:lift` | `is_working` |
 | `PUT`, `DELETE /trains/:id` | One dated run: `name`, `sections` of `name` and `stops`, and `clear_reports?`. A stop has `station`, `platform`, `arrival?`, `departure?`, `may_board?`, `may_alight?`. A train divides where its sections' stops differ. Sending it again keeps its reports, or gets 409 `has_reports` if a section with reports has other stations or times, or is missing. `clear_reports` drops them all |
 | `POST /trains/:id/delays` | `station`, `minutes`, `section?`, `departure_only?` |
 | `POST /trains/:id/platforms` | `station`, `platform`, `section?` |

@@ -1,9 +1,10 @@
-// Staff describe a station's accesses, on the real server.
-import json
-import server/scenarios { TestClient }
+// Staff describe a station's accesses and report on its lifts, on the real server.
+import json { Json }
+import tasks
+import server/scenarios { Reply, TestClient, kill, start }
 import ./main
 import ./sample
-import ./scenes { sign_up }
+import ./scenes { break_lift, repair_lift, report_lift, sign_up }
 
 with scenarios
 
@@ -43,5 +44,77 @@ test "an access that's outside the limits is refused" {
       access = json.object().put("platforms", names).put("extra_seconds", 3_600).finish()
       expect send_bern(admin, "[{List.filled(count, access).join(",")}]") == status
     }
+  })
+}
+
+// Sends Bern with accesses such as "4 60 B4, 9 240".
+fn resend_bern(admin: TestClient, accesses: Str) -> Reply {
+  bern = Station { name: "Bern", walk_seconds: 120, accesses: sample.accesses_of(accesses) }
+  admin.put("/stations/bern", json.encode(bern))
+}
+
+data Listed is Json { lifts: List<Lift> }
+
+fn broken_in_bern(ann: TestClient) -> List<Text> {
+  listed = json.decode<Listed>(ann.get("/stations/bern/lifts").body)
+  listed.lifts.filter(lift => not lift.is_working).map(lift => lift.id)
+}
+
+test "a station lists each lift once, by id, and a new one works" {
+  with_lifts((admin, ann) => {
+    break_lift(admin, "bern", "B9")
+    expect resend_bern(admin, "9 60 B9, 1 0, 4 60 T1, 10 60 B9, 2 5 A").status() == 204
+    break_lift(admin, "thun", "T1")
+    expect ann.get("/stations/bern/lifts").body
+      == `{"lifts":[{"id":"A","is_working":true},{"id":"B9","is_working":false},`
+        + `{"id":"T1","is_working":true}]}`
+    expect ann.get("/stations/spiez/lifts").body == `{"lifts":[]}`
+    expect ann.get("/stations/paris/lifts").status() == 404
+  })
+}
+
+test "a broken lift stays broken until staff say that it works" {
+  with_lifts((admin, ann) => {
+    for _ in 0..2 { break_lift(admin, "bern", "B9") }
+    expect resend_bern(admin, "4 60 B4, 9 90 B9, 9 240").status() == 204
+    expect broken_in_bern(ann) == ["B9"]
+    kill()
+    start([])
+    expect broken_in_bern(ann) == ["B9"]
+
+    before = ann.get("/stations/bern")
+    expect before.int_at("accesses.1.extra_seconds") == 90
+    refused = resend_bern(admin, "4 60 B4, 9 240")
+    expect refused.status() == 409 and refused.text_at("error") == "has_reports"
+    expect ann.get("/stations/bern").body == before.body and broken_in_bern(ann) == ["B9"]
+
+    repair_lift(admin, "bern", "B9")
+    expect broken_in_bern(ann) == []
+    expect resend_bern(admin, "4 60 B4, 9 240").status() == 204
+  })
+}
+
+test "only staff report on a lift, and only on one that exists" {
+  with_lifts((admin, ann) => {
+    expect report_lift(admin, "bern", "B5", false).status() == 404
+    expect report_lift(admin, "paris", "B4", false).status() == 404
+    expect report_lift(ann, "bern", "B4", false).status() == 403
+    expect admin.put("/stations/bern/lifts/B4", `{}`).status() == 400
+    expect send_bern(admin, `[],"broken_lifts":["B4"]`) == 400
+    expect broken_in_bern(ann) == []
+  })
+}
+
+test "a lift that breaks as its station is sent without it is either kept or unknown" {
+  with_lifts((admin, ann) => {
+    statuses = simulate(only: [], () => tasks.map_index(3, i => match i {
+      0 => report_lift(admin, "bern", "B4", false).status()
+      1 => report_lift(admin, "bern", "B9", false).status()
+      else => resend_bern(admin, "4 60 B4, 9 240").status()
+    }))
+
+    is_kept = statuses[1] == 204
+    expect statuses == if is_kept { [204, 204, 409] } else { [204, 404, 204] }
+    expect broken_in_bern(ann).join(" ") == if is_kept { "B4 B9" } else { "B4" }
   })
 }

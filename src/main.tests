@@ -23,6 +23,11 @@ fn set_up_customer(name: Str) -> Customer {
     expect admin.post("/trains/RE2/{kind}", body).status() == 204
   }
 
+  interlaken = `{"name":"Interlaken","walk_seconds":60,`
+    + `"accesses":[{"platforms":["1"],"extra_seconds":30,"lift":"I1"}]}`
+  expect admin.put("/stations/interlaken", interlaken).status() == 204
+  scenes.break_lift(admin, "interlaken", "I1")
+
   expect admin.put("/templates/de", scenes.german).status() == 204
   for clears in [`{"clear_reports":false,`, `{"clear_reports":true,`] {
     expect admin.put("/trains/night", clears + scenes.night_train[1..]).status() == 204
@@ -47,6 +52,7 @@ fn set_up_customer(name: Str) -> Customer {
     staff_only: [
       "PUT /staff/:name",
       "PUT /stations/:id",
+      "PUT /stations/:id/lifts/:lift",
       "PUT /templates/:language",
       "POST PUT DELETE /trains/*",
     ],

@@ -68,6 +68,19 @@ pub fn delay(admin: TestClient, train: Str, station: Str, minutes: Int) {
   expect admin.post("/trains/{train}/delays", body).status() == 204
 }
 
+pub fn report_lift(staff: TestClient, station: Str, lift: Str, is_working: Bool) -> Reply {
+  body = json.object().put("is_working", is_working).finish()
+  staff.put("/stations/{station}/lifts/{lift}", body)
+}
+
+pub fn break_lift(admin: TestClient, station: Str, lift: Str) {
+  expect report_lift(admin, station, lift, false).status() == 204
+}
+
+pub fn repair_lift(admin: TestClient, station: Str, lift: Str) {
+  expect report_lift(admin, station, lift, true).status() == 204
+}
+
 // A wait is in whole milliseconds, so without the extra one it could end just short.
 pub fn wait_until(clock: Str) { wait(at(clock) - Clock.now() + 1ms) }
 

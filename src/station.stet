@@ -1,5 +1,6 @@
 // A station, the time that it takes to walk between its platforms, and its ways without stairs.
 import json { Json }
+import server/store
 
 const id_bytes = ascii_set_where(c => c is 'a'..='z' | 'A'..='Z' | '0'..='9' | '-' | '_' | ':')
 
@@ -27,12 +28,18 @@ pub data Access { platforms: Platforms, extra_seconds: ExtraSeconds, lift: Id? =
 type Accesses = List<Access> where it.size <= 200
 
 // `walk_seconds` is for every walk that isn't listed, including one along a single platform.
-pub data Station is Json {
+pub data Station {
   name: Name,
   walk_seconds: WalkSeconds,
   walks: Walks = [],
   accesses: Accesses = [],
+  broken_lifts: List<Id> = [],
 }
+
+pub Station is store.Row
+
+// Outages come only from reports, so they aren't sent or shown with the station.
+pub Station is Json { skip broken_lifts }
 
 spec fn Station.lists(self, from: Str, to: Str) -> Bool {
   any walk in @walks { walk.from == from and walk.to == to }

@@ -1,8 +1,9 @@
-// The routes for stations and their walking times.
+// The routes for stations, their walking times and their lifts.
 import error
 import json { Json }
 import server/http { Request, Response, SignedIn, Staff }
 import server/verbs { Verbs }
+import ./lifts { Lift }
 import ./state { database }
 import ./station { Id, Station }
 
@@ -13,6 +14,9 @@ pub fn add_routes(edit router: http.Router<Text>) {
     // allow(mass-assignment): staff supply every field of a station.
     group.write("PUT /stations/:id", save)
   })
+
+  router.read("GET /stations/:id/lifts", list_lifts)
+  router.write("PUT /stations/:id/lifts/:lift", report_lift)
 }
 
 data Wanted is http.Query { from: Text = "" }
@@ -34,7 +38,32 @@ fn show(_: SignedIn<Text>, id: Id) -> Station {
 
 fn save(staff: Staff<Text>, request: Request, id: Id, station: Station) -> Response {
   database.write(request, staff, (state, _) => {
-    state.timetable.stations.put(id, station)
+    earlier = state.timetable.stations.get(id) else station
+    reported = lifts.with_earlier_reports(station, earlier)
+      else fail error.conflict("a broken lift can't be left out", code: "has_reports")
+    state.timetable.stations.put(id, reported)
+    http.empty(204)
+  })
+}
+
+data Lifts is Json { lifts: List<Lift> }
+
+fn list_lifts(_: SignedIn<Text>, id: Id) -> Lifts {
+  Lifts { lifts: lifts.list(error.found(database.state().timetable.stations.get(id))) }
+}
+
+data LiftReport is Json { is_working: Bool }
+
+fn report_lift(
+  staff: Staff<Text>,
+  request: Request,
+  id: Id,
+  lift: Id,
+  sent: LiftReport,
+) -> Response {
+  database.write(request, staff, (state, _) => {
+    place = error.found(state.timetable.stations.get(id))
+    state.timetable.stations.put(id, error.found(lifts.with_report(place, lift, sent.is_working)))
     http.empty(204)
   })
 }
