@@ -42,7 +42,7 @@ Bodies are JSON, and `?` marks a field that may be left out. An error is `{"erro
 |-|-|-|
 | `POST /join`, `POST /login` | `name`, `password` | Get a bearer token |
 | `POST /logout`, `DELETE /me` | `password?` | End the session, or the account and its data |
-| `GET`, `PATCH /profile` | `language?`, `pace_percent?`, `min_change_minutes?`, `threshold_minutes?` | See or change her settings, at first en, 100, 2 and 5 |
+| `GET`, `PATCH /profile` | `language?`, `pace_percent?`, `min_change_minutes?`, `threshold_minutes?`, `step_free?` | See or change her settings, at first en, 100, 2, 5 and false |
 | `PUT`, `GET`, `DELETE /journey` | `from`, `to`, `ready_at?` | Start a journey, see where she is, or remove it |
 | `POST /journey/instruction` | | Revise the plan, and get the `instruction`, `expected_arrival`, `plan_number` and `plan`, whose rides each have their `change` and `fallback` |
 | `POST /journey/boarding` | `train`, `section`, `station` | Confirm that she's aboard |
@@ -65,6 +65,16 @@ calls `GET /arrivals/:token`, with no account.
 | `POST /trains/:id/cancellations` | `station`, `section?`, `onward?`, `is_canceled?` (false restores it) |
 | `PUT /templates/:language` | A text for each of `go_to_platform`, `board`, `stay_aboard`, `get_off`, `get_off_early`, `change_coaches`, `arrived` and `no_route`. It may use `{station}`, and all but the last two `{platform}`, `{time}`, `{train}` and `{section}` |
 | `PUT /staff/:name` (the admin only) | `is_staff` |
+
+## Traveling step-free
+While her profile has `step_free`, her plans and fallbacks use only lifts that work and ways that need
+none, as far as the hall at her destination. A platform that no access lists has only stairs.
+
+It can't know how far she has come on a walk. One that's under way counts from when it began, at its
+present length, and until she confirms where she is, each platform that she may be on needs a way. So
+if a lift breaks just after she has used it, she may get a later train or `no_route`, until she confirms
+her platform. If her platform isn't known, as at the start, she counts as in the hall until she confirms
+one, wherever she has been sent.
 
 ## Learning from a missed change
 Why she missed a train can't be known, so there's one rule. She has missed a change when all of this

@@ -9,9 +9,16 @@ import ./walking
 // A ride as a plan saves it. It has no times or platforms, so it follows the staff's reports.
 pub data Leg { train: Text, section: Text, from: Text, to: Text }
 
-// A leg as the timetable has it now. `place` is the station where it starts.
-pub data Ride { train: Text, name: Text, section: Section, from: Size, to: Size, place: Station }
-  where from <= to < section.stops.size
+// A leg as the timetable has it now. It starts in the station `place`, and ends in `end_place`.
+pub data Ride {
+  train: Text,
+  name: Text,
+  section: Section,
+  from: Size,
+  to: Size,
+  place: Station,
+  end_place: Station,
+} where from <= to < section.stops.size
 
 pub fn Ride.start(self) -> read Stop { @section.stops[@from] }
 pub fn Ride.end(self) -> read Stop { @section.stops[@to] }
@@ -32,7 +39,8 @@ fn look_up(timetable: Timetable, leg: Leg) -> Ride? {
   section = try run.section(leg.section)
   (from, to) = (try section.find_stop(leg.from), try section.find_stop(leg.to))
   if to < from { return none }
-  Ride { train: leg.train, name: run.name, section, from, to, place: timetable.station(leg.from) }
+  (place, end_place) = (timetable.station(leg.from), timetable.station(leg.to))
+  Ride { train: leg.train, name: run.name, section, from, to, place, end_place }
 }
 
 // Rides that she can really make, from where she is to her destination. She's off the first of
@@ -77,7 +85,7 @@ fn check_rides(situation: Situation, take rides: List<Ride>) -> Itinerary? {
   claim (result is not none) == rules.can_ride(situation, rides)
   claim if result is some(checked) { checked.situation == situation and checked.rides == rides }
 
-  if (try rides.last()).end().station != situation.destination { return none }
+  if not ends_journey(situation, rides) { return none }
   var first_exit = try end_of_first_ride(situation, rides[0])
   if situation.position is :aboard(_) and rides.get(1) is some(next) {
     is_new = not situation.told_changes.has(change_between(rides[0], next))
@@ -90,6 +98,20 @@ fn check_rides(situation: Situation, take rides: List<Ride>) -> Itinerary? {
   }
 
   Itinerary { situation, rides, first_exit }
+}
+
+// Getting off at her destination ends her journey, so a step-free plan that has to come back to it
+// can't change there.
+fn ends_journey(situation: Situation, rides: [Ride]) -> Bool {
+  claim result == rules.can_finish(situation, rides)
+
+  last = rides.last() else return false
+  (walker, destination) = (situation.walker, situation.destination)
+  if walker.step_free and rides[..rides.size - 1].any(ride => ride.end().station == destination) {
+    return false
+  }
+
+  last.end().station == destination and walker.can_leave(last.end_place, last.end().platform)
 }
 
 fn end_of_first_ride(situation: Situation, ride: Ride) -> Moment? {
@@ -111,7 +133,7 @@ fn can_change(walker: walking.Walker, left: Stop, off: Moment, next: Ride) -> Bo
 
   start = next.start()
   if start.station != left.station or not next.takes_passengers() { return false }
-  walker.has_time(next.place.seconds_between(left.platform, start.platform), off, start.departure)
+  walker.can_walk(next.place, left.platform, start.platform, off, start.departure)
 }
 
 fn Ride.takes_passengers(self) -> Bool { @from < @to and @start().lets_on() and @end().lets_off() }

@@ -63,3 +63,11 @@ test "legs that don't join up, go backward or end elsewhere aren't a plan" {
   )
   expect arrival(railway(), her, plan) is none
 }
+
+test "a step-free plan can't change at her destination, even along one platform" {
+  var her = situation(aboard("S1", "A", "bern"), "10:40", "thun")
+  her.walker.step_free = true
+  expect arrival(sample.with_lifts(), her, "S1 A bern spiez, R2 A spiez thun") == at("11:25")
+  expect arrival(sample.with_lifts(), her, "S1 A bern thun, R1 A thun spiez, R2 A spiez thun")
+    is none
+}

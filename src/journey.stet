@@ -24,7 +24,12 @@ pub fn Journey.new(from: Str, destination: Str, ready_at: Moment) -> Journey {
 }
 
 pub fn Journey.situation(self, profile: Profile, now: Moment) -> Situation {
-  walker = Walker { pace: profile.pace_percent, min_minutes: profile.min_change_minutes }
+  walker = Walker {
+    pace: profile.pace_percent,
+    min_minutes: profile.min_change_minutes,
+    step_free: profile.step_free,
+  }
+
   Situation { position: @position, destination: @destination, walker, now }
 }
 

@@ -12,7 +12,7 @@ fn with_server(scenario: fn()) { scenarios.run(main, settings: scenes.settings, 
 
 fn set_up_customer(name: Str) -> Customer {
   (owner, spare) = (sign_up(name), log_in(name))
-  expect owner.patch("/profile", `{"language":"de"}`).status() == 200
+  expect owner.patch("/profile", `{"language":"de","step_free":false}`).status() == 200
   admin = supply_railway()
   reports = [
     ("delays", `{"station":"thun","section":"rear","minutes":1,"departure_only":true}`),
@@ -128,7 +128,8 @@ test "a profile keeps the fields that a change leaves out, and survives a crash"
     kill()
     start([])
     expect ann.get("/profile").body
-      == `{"language":"fr","pace_percent":150,"min_change_minutes":2,"threshold_minutes":5}`
+      == `{"language":"fr","pace_percent":150,"min_change_minutes":2,"threshold_minutes":5,`
+        + `"step_free":false}`
   })
 }
 

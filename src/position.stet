@@ -1,6 +1,6 @@
 // Where a traveler last said that she was, and which trains she can catch or leave from there.
 import ./rules
-import ./station { Platform, Station, WalkSeconds }
+import ./station { Platform, Station }
 import ./train { Section, Stop }
 import ./walking { Walker }
 
@@ -50,19 +50,6 @@ pub fn Walking.sent_to(self, platform: Platform, now: Moment) -> Walking {
   Walking { ..@stopped(), to: platform, since: max(@since, now) }
 }
 
-// The longest walk that she may have ahead of her.
-pub fn Walking.seconds_to(self, place: Station, platform: Str) -> WalkSeconds {
-  claim every from in @near { result >= place.seconds_between(from, platform) }
-  claim if @near.is_empty() {
-    result == place.longest_walk_to(platform)
-  } else {
-    any from in @near { result == place.seconds_between(from, platform) }
-  }
-
-  @near.map(from => place.seconds_between(from, platform)).max()
-    else place.longest_walk_to(platform)
-}
-
 // All that decides which plans she can follow, apart from the timetable. A new plan is timed to the
 // second. The one that she's following gets two allowances, since the timetable is in whole
 // minutes: its trains are there for all of the minute in which they leave, and a change that she
@@ -103,10 +90,8 @@ pub fn Situation.can_catch(self, place: Station, stop: Stop) -> Bool {
   if stop.departure < @earliest_departure() or not @is_in(stop.station) { return false }
   match @position {
     :aboard(_) | :arrived(_) => false
-    :waiting(wait) => {
-      seconds = place.seconds_between(wait.platform, stop.platform)
-      wait.platform == stop.platform or @walker.has_time(seconds, @now, stop.departure)
-    }
+    :waiting(wait) => wait.platform == stop.platform
+      or @walker.can_walk(place, wait.platform, stop.platform, @now, stop.departure)
     :walking(walk) => {
       sent = walk.sent_to(stop.platform, @now)
       since = if @is_following and sent.is_told_change {
@@ -115,7 +100,12 @@ pub fn Situation.can_catch(self, place: Station, stop: Stop) -> Bool {
         sent.since
       }
 
-      @walker.has_time(sent.seconds_to(place, stop.platform), since, stop.departure)
+      if sent.near.is_empty() {
+        seconds = @walker.seconds_from_hall(place, stop.platform) else return false
+        return @walker.has_time(seconds, since, stop.departure)
+      }
+
+      sent.near.all(from => @walker.can_walk(place, from, stop.platform, since, stop.departure))
     }
   }
 }

@@ -180,9 +180,11 @@ fn rides(plan: Itinerary) -> List<RideReply> {
 
 fn change_before(plan: Itinerary, at: Size) -> Change {
   (left, next) = (plan.rides[at - 1].end(), plan.rides[at])
-  seconds = next.place.seconds_between(left.platform, next.start().platform)
+  walker = plan.situation.walker
+  seconds = walker.seconds_between(next.place, left.platform, next.start().platform)
+    else panic("each change of a checked plan has a way")
   Change {
     minutes: (next.start().departure - plan.exit_time(at - 1)).seconds() / 60,
-    required_minutes: plan.situation.walker.required_minutes(seconds),
+    required_minutes: walker.required_minutes(seconds),
   }
 }

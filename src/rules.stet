@@ -4,7 +4,7 @@
 import ./itinerary { Itinerary, Leg, Ride }
 import ./journey { Journey }
 import ./position { Change, Situation, Walking }
-import ./station { Platform, Station }
+import ./station { Access, Platform, Station }
 import ./timetable { Timetable }
 import ./train { Section, Stop }
 import ./traveler { Profile }
@@ -20,7 +20,11 @@ pub spec fn situation_of(
   Situation {
     position: trip.position,
     destination: trip.destination,
-    walker: Walker { pace: profile.pace_percent, min_minutes: profile.min_change_minutes },
+    walker: Walker {
+      pace: profile.pace_percent,
+      min_minutes: profile.min_change_minutes,
+      step_free: profile.step_free,
+    },
     now,
     is_following,
     told_changes: if is_following { trip.told_changes } else { [] },
@@ -58,8 +62,9 @@ pub spec fn ride_for(timetable: Timetable, leg: Leg) -> Ride? {
   from = try section.stops.find_where(stop => stop.station == leg.from)
   to = try section.stops.find_where(stop => stop.station == leg.to)
   place = try timetable.stations.row(leg.from)
+  end_place = try timetable.stations.row(leg.to)
   if from <= to {
-    Ride { train: leg.train, name: run.name, section, from, to, place }
+    Ride { train: leg.train, name: run.name, section, from, to, place, end_place }
   } else {
     none
   }
@@ -75,10 +80,21 @@ pub spec fn is_as_reported(timetable: Timetable, plan: Itinerary) -> Bool {
 
 pub spec fn can_ride(her: Situation, rides: [Ride]) -> Bool {
   rides.size > 0
-    and rides[rides.size - 1].end().station == her.destination
+    and can_finish(her, rides)
     and can_start(her, rides[0])
     and every i in 1..rides.size {
       allows_change(her.walker, rides[i - 1].end(), time_off(her, rides, i - 1), rides[i])
+    }
+}
+
+// The last ride ends at her destination. If she travels step-free, no other does, and she can get
+// from its platform to the hall.
+pub spec fn can_finish(her: Situation, rides: [Ride]) -> Bool {
+  last = rides.last() else return false
+  last.end().station == her.destination
+    and if her.walker.step_free {
+      has_access(last.end_place, last.end().platform)
+        and every i in 0..rides.size - 1 { rides[i].end().station != her.destination }
     }
 }
 
@@ -126,10 +142,9 @@ pub spec fn time_off(her: Situation, rides: [Ride], at: Int) -> Moment {
 pub spec fn can_reach(her: Situation, place: Station, stop: Stop) -> Bool {
   stop.departure >= train_clock(her) and match her.position {
     :waiting(wait) => {
-      seconds = place.seconds_between(wait.platform, stop.platform)
       wait.station == stop.station
         and (wait.platform == stop.platform
-          or is_enough(her.walker, seconds, her.now, stop.departure))
+          or can_cross(her.walker, place, wait.platform, stop.platform, her.now, stop.departure))
     }
     :walking(walk) => walk.station == stop.station and can_walk(her, walk, place, stop)
     :aboard(_) | :arrived(_) => false
@@ -148,28 +163,86 @@ spec fn can_walk(her: Situation, walk: Walking, place: Station, stop: Stop) -> B
   }
 
   if walk.near.is_empty() {
-    return is_enough(her.walker, place.longest_walk_to(stop.platform), set_off, stop.departure)
+    return can_come_from_hall(her.walker, place, stop.platform, set_off, stop.departure)
   }
 
   (every from in walk.near {
-    is_enough(her.walker, place.seconds_between(from, stop.platform), set_off, stop.departure)
+    can_cross(her.walker, place, from, stop.platform, set_off, stop.departure)
   })
     and if walk.to is some(abandoned) and abandoned != stop.platform {
-      is_enough(
-        her.walker,
-        place.seconds_between(abandoned, stop.platform),
-        set_off,
-        stop.departure,
-      )
+      can_cross(her.walker, place, abandoned, stop.platform, set_off, stop.departure)
     }
 }
 
 pub spec fn allows_change(walker: Walker, left: Stop, off: Moment, next: Ride) -> Bool {
   start = next.start()
-  seconds = next.place.seconds_between(left.platform, start.platform)
   left.station == start.station
     and is_open(next)
-    and is_enough(walker, seconds, off, start.departure)
+    and can_cross(walker, next.place, left.platform, start.platform, off, start.departure)
+}
+
+// Whether some way that she can take between two platforms leaves her enough time.
+pub spec fn can_cross(
+  walker: Walker,
+  place: Station,
+  from: Platform,
+  to: Platform,
+  since: Moment,
+  until: Moment,
+) -> Bool {
+  seconds = place.seconds_between(from, to)
+  if not walker.step_free or is_level(place, from, to) {
+    return is_enough(walker, seconds, since, until)
+  }
+
+  any down in place.accesses {
+    serves(place, down, from) and any up in place.accesses {
+      serves(place, up, to)
+        and is_enough(walker, seconds + down.extra_seconds + up.extra_seconds, since, until)
+    }
+  }
+}
+
+pub spec fn can_come_from_hall(
+  walker: Walker,
+  place: Station,
+  to: Platform,
+  since: Moment,
+  until: Moment,
+) -> Bool {
+  seconds = place.longest_walk_to(to)
+  if not walker.step_free { return is_enough(walker, seconds, since, until) }
+  any up in place.accesses {
+    serves(place, up, to) and is_enough(walker, seconds + up.extra_seconds, since, until)
+  }
+}
+
+pub spec fn is_level(place: Station, from: Platform, to: Platform) -> Bool {
+  from == to
+    or any access in place.accesses { access.platforms.has(from) and access.platforms.has(to) }
+}
+
+// Whether this access works, and joins the platform to the hall.
+pub spec fn serves(place: Station, access: Access, platform: Platform) -> Bool {
+  access.platforms.has(platform) and every lift in place.broken_lifts { access.lift != lift }
+}
+
+pub spec fn has_access(place: Station, platform: Platform) -> Bool {
+  any access in place.accesses { serves(place, access, platform) }
+}
+
+// No other is quicker. One that's as quick has a lift where this has none, or else is like it in
+// that and is listed later.
+pub spec fn is_best_access(place: Station, at: Int, platform: Platform) -> Bool {
+  best = place.accesses.get(at) else return false
+  serves(place, best, platform) and every i, other in place.accesses {
+    if serves(place, other, platform) {
+      other.extra_seconds >= best.extra_seconds
+        and if other.extra_seconds == best.extra_seconds {
+          if (other.lift is none) == (best.lift is none) { at <= i } else { best.lift is none }
+        }
+    }
+  }
 }
 
 spec fn is_open(ride: Ride) -> Bool {

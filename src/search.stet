@@ -5,14 +5,14 @@ import ./itinerary { Itinerary, Leg }
 import ./network { Hop, Network }
 import ./position { Aboard, Situation }
 import ./rules
-import ./station { Station }
+import ./station { Platform, Station }
 import ./train { Stop }
 
 // The way onto a trip that takes the fewest rides so far. `after` is a position in `Search.exits`.
 data Boarding { stop: Size, rides: Int, after: Size? }
 
 // A way to get off a train, at the end of `leg`.
-data Exit { leg: Leg, platform: Text, time: Moment, rides: Int, after: Size? }
+data Exit { leg: Leg, platform: Platform, time: Moment, rides: Int, after: Size? }
 
 // A station that she can get to, and the positions in `Search.exits` of the ways there.
 data Reached { place: Station, exits: List<Size> = [] }
@@ -112,8 +112,9 @@ fn Search.try_boarding(edit self, hop: Hop, stop: Stop) {
   for index in here.exits {
     exit = @exits[index]
     if boarding is some(known) and known.rides <= exit.rides + 1 { continue }
-    seconds = here.place.seconds_between(exit.platform, stop.platform)
-    if @situation.walker.has_time(seconds, exit.time, stop.departure) {
+    if @situation.walker.can_walk(
+      here.place, exit.platform, stop.platform, exit.time, stop.departure,
+    ) {
       boarding = Boarding { stop: hop.stop, rides: exit.rides + 1, after: index }
     }
   }
@@ -130,16 +131,20 @@ fn Search.has_exit_as_good(self, stop: Stop, rides: Int) -> Bool {
 
 fn Search.add_exit(edit self, trains: Network, take exit: Exit) {
   (index, id) = (@exits.size, exit.leg.to)
-  @reached
-    .get_or_insert_by(id, () => Reached { place: trains.timetable.station(id) }).exits
-    .push(index)
+  edit here = @reached.get_or_insert_by(id, () => Reached { place: trains.timetable.station(id) })
+
+  // She never changes at her destination, so a platform there is no use unless she can leave it.
+  is_destination = id == @situation.destination
+  if is_destination and not @situation.walker.can_leave(here.place, exit.platform) { return }
+
+  here.exits.push(index)
   is_better = if @best is some(best) {
     (exit.time, exit.rides) < (@exits[best].time, @exits[best].rides)
   } else {
     true
   }
 
-  if id == @situation.destination and is_better { @best = index }
+  if is_destination and is_better { @best = index }
   @exits.push(exit)
 }
 

@@ -1,6 +1,7 @@
 // A station, the time that it takes to walk between its platforms, and its ways without stairs.
 import json { Json }
 import server/store
+import ./rules
 
 const id_bytes = ascii_set_where(c => c is 'a'..='z' | 'A'..='Z' | '0'..='9' | '-' | '_' | ':')
 
@@ -118,3 +119,31 @@ pub fn Station.longest_walk_to(self, platform: Str) -> WalkSeconds {
 
   longest
 }
+
+// Whether she can walk from one to the other without going by the hall, and so without any lift.
+pub fn Station.is_level(self, from: Platform, to: Platform) -> Bool {
+  claim result == rules.is_level(self, from, to)
+
+  from == to or @accesses.any(access => access.platforms.has(from) and access.platforms.has(to))
+}
+
+// The quickest working access to a platform. On a tie, one without a lift wins, and then the first.
+pub fn Station.best_access(self, platform: Platform) -> read Access? {
+  claim if result is some(best) {
+    any at, access in @accesses { access == best and rules.is_best_access(self, at, platform) }
+  } else {
+    not rules.has_access(self, platform)
+  }
+
+  var best: Size? = none
+  for at, access in @accesses {
+    if best is some(known) and @accesses[known].rank() <= access.rank() { continue }
+    if not access.platforms.has(platform) { continue }
+    if access.lift is some(lift) and @broken_lifts.has(lift) { continue }
+    best = at
+  }
+
+  @accesses[try best]
+}
+
+fn Access.rank(self) -> (Int, Bool) { (@extra_seconds, @lift is not none) }

@@ -13,6 +13,7 @@ pub data Profile is Json {
   pace_percent: Pace = 100,
   min_change_minutes: Minutes = 2,
   threshold_minutes: Minutes = 5,
+  step_free: Bool = false,
 }
 
 pub data Traveler { profile: Profile = Profile {}, journey: Journey? = none }

@@ -1,0 +1,190 @@
+// Ann travels step-free from Zurich to Thun, on the real server. She asks after each step.
+import json
+import server/scenarios { Reply, TestClient }
+import ./main
+import ./sample
+import ./scenes {
+  arrive, ask, board, break_lift, cancel, expect_arrival, invite, look, move, reach, repair_lift,
+  sign_up, wait_until,
+}
+import ./station { Station }
+
+with scenarios
+
+// Gives the scene the admin and Ann, who is in Zurich from `ready_at`.
+fn in_zurich(ready_at: Str = "09:00:00", scene: fn(TestClient, TestClient)) {
+  scenarios.run(main.main, settings: scenes.settings, () => {
+    (admin, ann) = (scenes.supply(sample.with_lifts()), sign_up("ann"))
+    expect ann.patch("/profile", `{"step_free":true}`).json_at("step_free") == "true"
+    trip = `{"from":"zurich","to":"thun","ready_at":"2027-03-01T` + ready_at + `Z"}`
+    expect ann.put("/journey", trip).status() == 200
+    scene(admin, ann)
+  })
+}
+
+// She boarded at 09:30, and it's now 09:40.
+fn on_ic10(scene: fn(TestClient, TestClient)) {
+  in_zurich((admin, ann) => {
+    expect_arrival(ann, "11:02")
+    wait_until("09:30")
+    expect board(ann, "IC10", "A", "zurich").status() == 200
+    expect_arrival(ann, "11:02")
+    wait_until("09:40")
+    scene(admin, ann)
+  })
+}
+
+// She got off on platform 4 at 10:30, and is on her way to S1.
+fn in_bern(scene: fn(TestClient, TestClient)) {
+  on_ic10((admin, ann) => {
+    wait_until("10:30")
+    expect arrive(ann, "bern").status() == 200
+    expect trains(ask(ann)) == "S1"
+    scene(admin, ann)
+  })
+}
+
+fn trains(advice: Reply) -> Text {
+  List.filled_by(advice.int_at("plan.size"), at => advice.text_at("plan.{at}.train")).join(" ")
+}
+
+// Her plan has one change.
+fn expect_plan(ann: TestClient, rides: Str, required_minutes: Int, arrival: Str) {
+  advice = ask(ann)
+  expect trains(advice) == rides
+  expect advice.int_at("plan.1.change.required_minutes") == required_minutes
+  expect advice.text_at("expected_arrival") == "2027-03-01T{arrival}:00.000Z"
+}
+
+fn expect_no_route(ann: TestClient) { expect ask(ann).text_at("instruction.kind") == "no_route" }
+
+fn allow_stairs(ann: TestClient) {
+  expect ann.patch("/profile", `{"step_free":false}`).status() == 200
+}
+
+test "her walks leave time for the lifts" {
+  in_zurich(each("09:00:00", "09:27:00"), (_, ann) => {
+    expect_plan(ann, "IC10 S1", 7, "11:02")
+    expect ask(ann).text_at("plan.1.fallback.rides.0.train") == "S2"
+  })
+}
+
+test "she isn't sent from the hall with a second too little for the lift" {
+  in_zurich("09:27:01", (_, ann) => expect_no_route(ann))
+}
+
+test "broken lifts are nothing to someone who takes the stairs" {
+  in_zurich((admin, ann) => {
+    allow_stairs(ann)
+    lifts = [("zurich", "Z"), ("olten", "O"), ("bern", "B4"), ("bern", "B9"), ("thun", "T1")]
+    for (station, lift) in lifts { break_lift(admin, station, lift) }
+
+    expect_plan(ann, "IC10 RE10", 5, "10:55")
+  })
+}
+
+test "a broken lift sends her by the ramp, and after a repair her threshold applies" {
+  threshold = each(5, 7)
+  on_ic10((admin, ann) => {
+    expect ann.patch("/profile", "\{\"threshold_minutes\":{threshold}\}").status() == 200
+    break_lift(admin, "bern", "B9")
+    expect_plan(ann, "IC10 S2", 10, "11:09")
+
+    wait_until("09:45")
+    repair_lift(admin, "bern", "B9")
+    if threshold == 5 {
+      expect_plan(ann, "IC10 S1", 7, "11:02")
+    } else {
+      expect_plan(ann, "IC10 S2", 7, "11:09")
+    }
+  })
+}
+
+test "she gets off early for a change that needs no lift" {
+  on_ic10((admin, ann) => {
+    break_lift(admin, "olten", "O")
+    expect_plan(ann, "IC10 S1", 7, "11:02")
+    break_lift(admin, "bern", "B4")
+    expect look(invite(ann)).text_at("expected_arrival") == "2027-03-01T11:20:00.000Z"
+    expect_plan(ann, "IC10 IR", 2, "11:20")
+    expect ask(ann).text_at("instruction.text")
+      == "Your plan has changed. Get off early, at Olten, at 11:00."
+  })
+}
+
+test "past that change she has no route, until she allows stairs" {
+  on_ic10((admin, ann) => {
+    wait_until("10:10")
+    break_lift(admin, "bern", "B4")
+    expect_no_route(ann)
+    expect look(invite(ann)).body
+      == `{"destination":"Thun","expected_arrival":null,"has_arrived":false}`
+
+    wait_until("10:11")
+    allow_stairs(ann)
+    expect_plan(ann, "IC10 RE10", 5, "10:55")
+  })
+}
+
+test "her last platform needs a way to the hall" {
+  on_ic10((admin, ann) => {
+    break_lift(admin, "thun", "T1")
+    expect_plan(ann, "IC10 S2", 7, "11:09")
+    wait_until("09:45")
+    move(admin, "S2", "thun", "1")
+    expect_plan(ann, "IC10 IR", 2, "11:20")
+  })
+}
+
+test "she rides past her destination and comes back, but never changes there" {
+  in_bern((admin, ann) => {
+    wait_until("10:37")
+    expect board(ann, "S1", "A", "bern").status() == 200
+    expect_arrival(ann, "11:02")
+
+    wait_until("10:40")
+    break_lift(admin, "thun", "T1")
+    expect_plan(ann, "S1 R2", 2, "11:25")
+    expect ask(ann).text_at("instruction.text") == "Stay aboard until Spiez, at 12:12."
+
+    wait_until("10:45")
+    cancel(admin, "S1", "spiez")
+    expect_no_route(ann)
+  })
+}
+
+test "a walk that's under way counts from when it began, at its present length" {
+  in_bern((admin, ann) => {
+    wait_until(each("10:32", "10:37"))
+    break_lift(admin, "bern", "B9")
+    expect trains(ask(ann)) == "S2"
+  })
+}
+
+test "she has no route from a platform that she may still be on, until she confirms another" {
+  in_bern((admin, ann) => {
+    wait_until("10:32")
+    break_lift(admin, "bern", "B4")
+    expect_no_route(ann)
+
+    wait_until("10:37:42")
+    expect reach(ann, "bern", "9").status() == 200
+    expect ask(ann).text_at("instruction.text")
+      == "Board section A of S1 on platform 9. It leaves at 11:38."
+  })
+}
+
+test "the platform that she was heading for needs a way too, if she's sent to another" {
+  in_bern((admin, ann) => {
+    move(admin, "S1", "bern", "4")
+    move(admin, "S2", "bern", "4")
+    no_ramp = sample.accesses_of("4 60 B4, 9 60 B9")
+    bern = Station { ..sample.with_lifts().station("bern"), accesses: no_ramp }
+    expect admin.put("/stations/bern", json.encode(bern)).status() == 204
+    break_lift(admin, "bern", "B9")
+    expect_no_route(ann)
+
+    expect reach(ann, "bern", "4").status() == 200
+    expect trains(ask(ann)) == "S1"
+  })
+}
