@@ -81,7 +81,8 @@ Why she missed a train can't be known, so there's one rule. She has missed a cha
 is true, by the timetable as it stands when she boards:
 - She confirmed getting off for a change that she was told of, between those same two platforms, and
   they're different platforms.
-- From the minute in which she got off, it left her required minutes and at most 5 more.
+- From the minute in which she got off, it left her required minutes and at most 5 more. If she travels
+  step-free, it has such a way, and those minutes include its lifts and ramps.
 - That train left from that platform, with the stop not canceled, and she wasn't told anything else
   until its minute was over.
 - After that minute she confirms boarding another train in that station, having confirmed no platform

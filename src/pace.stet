@@ -1,5 +1,6 @@
 // Learns a traveler's pace from the walks that she confirms, and the changes that she misses.
 import ./position { Aboard, Position, Situation }
+import ./station { Platform }
 import ./timetable { Timetable }
 import ./walking { Pace }
 
@@ -22,17 +23,17 @@ pub fn learn(timetable: Timetable, her: Situation, after: Position) -> Pace {
   // A confirmation ends her walk, so repeating it teaches nothing.
   claim if her.position is not :walking(_) { result == known }
 
-  (pace, before, now) = (her.walker.pace, her.position, her.now)
+  pace = her.walker.pace
   match after {
     :waiting(wait) => {
-      seen = timed_walk(timetable, before, wait.station, wait.platform, now) else return pace
+      seen = timed_walk(timetable, her, wait.station, wait.platform) else return pace
       adjusted(pace, seen)
     }
     :aboard(seat) if has_missed(timetable, her, seat) => min((pace * 5).ceil_div(4), 500)
     // The time until she boards includes any wait, so it can only show that she's faster.
     :aboard(seat) => {
       stop = timetable.stop(seat.train, seat.section, seat.boarded_at) else return pace
-      seen = timed_walk(timetable, before, stop.station, stop.platform, now) else return pace
+      seen = timed_walk(timetable, her, stop.station, stop.platform) else return pace
       if seen < pace { adjusted(pace, seen) } else { pace }
     }
     :walking(_) | :arrived(_) => pace
@@ -58,7 +59,8 @@ fn has_missed(timetable: Timetable, her: Situation, seat: Aboard) -> Bool {
   stop = section.stops[at]
   if stop.platform != change.to or stop.is_canceled or section.ends_at(at) { return false }
 
-  seconds = timetable.station(change.station).seconds_between(change.from, change.to)
+  seconds = her.walker.seconds_between(timetable.station(change.station), change.from, change.to)
+    else return false
   spare = stop.departure - meant.got_off.round_down(1m) - 1m * her.walker.required_minutes(seconds)
   gone = stop.departure + 1m
   0s <= spare <= 1m * max_spare_minutes
@@ -69,18 +71,12 @@ fn has_missed(timetable: Timetable, her: Situation, seat: Aboard) -> Bool {
 // The pace of a walk that has just ended on this platform. Only a walk that she was sent on, from
 // one known platform to another, says anything. So does only a pace that someone could walk at,
 // since the rest are late confirmations and stops for coffee.
-fn timed_walk(
-  timetable: Timetable,
-  before: Position,
-  station: Str,
-  platform: Str,
-  now: Moment,
-) -> Pace? {
-  :walking(walk) = before else return none
+fn timed_walk(timetable: Timetable, her: Situation, station: Str, platform: Platform) -> Pace? {
+  :walking(walk) = her.position else return none
   [from] = walk.near else return none
   if walk.station != station or walk.to != platform or from == platform { return none }
-  standard = timetable.station(station).seconds_between(from, platform)
-  Pace.of(((now - walk.since).seconds() * 100).ceil_div(standard))
+  standard = try her.walker.seconds_between(timetable.station(station), from, platform)
+  Pace.of(((her.now - walk.since).seconds() * 100).ceil_div(standard))
 }
 
 // A missed train costs more than a wait, so a slow walk counts for more than a fast one.

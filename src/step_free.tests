@@ -58,6 +58,8 @@ fn expect_plan(ann: TestClient, rides: Str, required_minutes: Int, arrival: Str)
 
 fn expect_no_route(ann: TestClient) { expect ask(ann).text_at("instruction.kind") == "no_route" }
 
+fn pace_of(ann: TestClient) -> Int { ann.get("/profile").int_at("pace_percent") }
+
 fn allow_stairs(ann: TestClient) {
   expect ann.patch("/profile", `{"step_free":false}`).status() == 200
 }
@@ -171,6 +173,7 @@ test "she has no route from a platform that she may still be on, until she confi
     expect reach(ann, "bern", "9").status() == 200
     expect ask(ann).text_at("instruction.text")
       == "Board section A of S1 on platform 9. It leaves at 11:38."
+    expect pace_of(ann) == 100
   })
 }
 
@@ -186,5 +189,26 @@ test "the platform that she was heading for needs a way too, if she's sent to an
 
     expect reach(ann, "bern", "4").status() == 200
     expect trains(ask(ann)) == "S1"
+  })
+}
+
+// She doesn't ask after a lift has broken, so she's still on her way to S1.
+test "her walk is timed against its present length, and teaches nothing if it has no way" {
+  (broken, pace) = each(("", 105), ("B9", 95), ("B4", 100))
+  in_bern((admin, ann) => {
+    if not broken.is_empty() { break_lift(admin, "bern", broken) }
+    wait_until("10:37:42")
+    expect reach(ann, "bern", "9").status() == 200
+    expect pace_of(ann) == pace
+  })
+}
+
+test "a missed change slows her only if it had a way, and time for the lifts" {
+  (broken, pace) = each(("", 125), ("B9", 100), ("B4", 100))
+  in_bern((admin, ann) => {
+    if not broken.is_empty() { break_lift(admin, "bern", broken) }
+    wait_until("10:44")
+    expect board(ann, "S2", "A", "bern").status() == 200
+    expect pace_of(ann) == pace
   })
 }
