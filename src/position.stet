@@ -8,8 +8,9 @@ pub type Position = aboard(Aboard) | walking(Walking) | waiting(Waiting) | arriv
 
 pub data Aboard { train: Text, section: Text, boarded_at: Text }
 
-// She is somewhere among the platforms in `near`, or anywhere in the station if that's empty.
-// Since `since` she has been on her way to `to`, or has been free to go if there's none.
+// She is somewhere among the platforms in `near`, or anywhere in the station if that's empty. The
+// first is where she was last known to be. Since `since` she has been on her way to `to`, or has
+// been free to go if there's none.
 pub data Walking {
   station: Text,
   near: List<Platform> = [],

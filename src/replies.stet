@@ -6,6 +6,7 @@ import ./itinerary { Itinerary }
 import ./journey { Journey }
 import ./revision { Revision }
 import ./rules
+import ./station { Id, Platform }
 import ./timetable { Timetable }
 import ./wording { Templates }
 
@@ -47,7 +48,15 @@ pub data Call { station: Text, platform: Text, time: Moment }
 // For a ride that follows a change, the minutes that she has for it and the minutes that she needs.
 pub data Change { minutes: Int, required_minutes: Int }
 
-pub data RideReply { train: Text, name: Text, section: Text, from: Call, to: Call, change: Change? }
+pub data RideReply {
+  train: Text,
+  name: Text,
+  section: Text,
+  from: Call,
+  to: Call,
+  change: Change?,
+  lifts: List<Id>,
+}
 
 pub data FallbackReply { expected_arrival: Moment, rides: List<RideReply> }
 
@@ -116,6 +125,9 @@ spec fn shows_ride(sent: RideReply, plan: Itinerary, at: Int) -> Bool {
     and (sent.from.station, sent.from.platform, sent.from.time)
       == (start.station, start.platform, start.departure)
     and (sent.to.station, sent.to.platform, sent.to.time) == (end.station, end.platform, off)
+    and (every lift in sent.lifts {
+      plan.situation.walker.step_free and not ride.place.broken_lifts.has(lift)
+    })
     and if at > 0 {
       sent.change is some(change) and change.minutes >= change.required_minutes
     }
@@ -174,6 +186,7 @@ fn rides(plan: Itinerary) -> List<RideReply> {
       from: Call { station: start.station, platform: start.platform, time: start.departure },
       to: Call { station: end.station, platform: end.platform, time: plan.exit_time(at) },
       change: if at == 0 { none } else { change_before(plan, at) },
+      lifts: lifts_before(plan, at),
     }
   })
 }
@@ -187,4 +200,17 @@ fn change_before(plan: Itinerary, at: Size) -> Change {
     minutes: (next.start().departure - plan.exit_time(at - 1)).seconds() / 60,
     required_minutes: walker.required_minutes(seconds),
   }
+}
+
+// Those on the walk to this ride, from the platform that she was last known to be on.
+fn lifts_before(plan: Itinerary, at: Size) -> List<Id> {
+  from: Platform? = match plan.situation.position {
+    _ if at > 0 => plan.rides[at - 1].end().platform
+    :waiting(wait) => wait.platform
+    :walking(walk) => walk.near.first()
+    :aboard(_) | :arrived(_) => return []
+  }
+
+  ride = plan.rides[at]
+  plan.situation.walker.lifts_between(ride.place, from, ride.start().platform)
 }

@@ -39,19 +39,26 @@ fn in_bern(scene: fn(TestClient, TestClient)) {
   on_ic10((admin, ann) => {
     wait_until("10:30")
     expect arrive(ann, "bern").status() == 200
-    expect trains(ask(ann)) == "S1"
+    expect rides(ask(ann)) == "B4 B9 S1"
     scene(admin, ann)
   })
 }
 
-fn trains(advice: Reply) -> Text {
-  List.filled_by(advice.int_at("plan.size"), at => advice.text_at("plan.{at}.train")).join(" ")
+// Each train follows the lifts on the walk to it, as in "Z IC10, B4 B9 S1".
+fn rides(advice: Reply, path: Str = "plan") -> Text {
+  each_ride = List.filled_by(advice.int_at("{path}.size"), at => {
+    var words = json.decode<List<Text>>(advice.json_at("{path}.{at}.lifts"))
+    words.push(advice.text_at("{path}.{at}.train"))
+    words.join(" ")
+  })
+
+  each_ride.join(", ")
 }
 
 // Her plan has one change.
-fn expect_plan(ann: TestClient, rides: Str, required_minutes: Int, arrival: Str) {
+fn expect_plan(ann: TestClient, plan: Str, required_minutes: Int, arrival: Str) {
   advice = ask(ann)
-  expect trains(advice) == rides
+  expect rides(advice) == plan
   expect advice.int_at("plan.1.change.required_minutes") == required_minutes
   expect advice.text_at("expected_arrival") == "2027-03-01T{arrival}:00.000Z"
 }
@@ -66,8 +73,8 @@ fn allow_stairs(ann: TestClient) {
 
 test "her walks leave time for the lifts" {
   in_zurich(each("09:00:00", "09:27:00"), (_, ann) => {
-    expect_plan(ann, "IC10 S1", 7, "11:02")
-    expect ask(ann).text_at("plan.1.fallback.rides.0.train") == "S2"
+    expect_plan(ann, "Z IC10, B4 B9 S1", 7, "11:02")
+    expect rides(ask(ann), "plan.1.fallback.rides") == "S2"
   })
 }
 
@@ -81,7 +88,7 @@ test "broken lifts are nothing to someone who takes the stairs" {
     lifts = [("zurich", "Z"), ("olten", "O"), ("bern", "B4"), ("bern", "B9"), ("thun", "T1")]
     for (station, lift) in lifts { break_lift(admin, station, lift) }
 
-    expect_plan(ann, "IC10 RE10", 5, "10:55")
+    expect_plan(ann, "IC10, RE10", 5, "10:55")
   })
 }
 
@@ -90,14 +97,14 @@ test "a broken lift sends her by the ramp, and after a repair her threshold appl
   on_ic10((admin, ann) => {
     expect ann.patch("/profile", "\{\"threshold_minutes\":{threshold}\}").status() == 200
     break_lift(admin, "bern", "B9")
-    expect_plan(ann, "IC10 S2", 10, "11:09")
+    expect_plan(ann, "IC10, B4 S2", 10, "11:09")
 
     wait_until("09:45")
     repair_lift(admin, "bern", "B9")
     if threshold == 5 {
-      expect_plan(ann, "IC10 S1", 7, "11:02")
+      expect_plan(ann, "IC10, B4 B9 S1", 7, "11:02")
     } else {
-      expect_plan(ann, "IC10 S2", 7, "11:09")
+      expect_plan(ann, "IC10, B4 B9 S2", 7, "11:09")
     }
   })
 }
@@ -105,10 +112,10 @@ test "a broken lift sends her by the ramp, and after a repair her threshold appl
 test "she gets off early for a change that needs no lift" {
   on_ic10((admin, ann) => {
     break_lift(admin, "olten", "O")
-    expect_plan(ann, "IC10 S1", 7, "11:02")
+    expect_plan(ann, "IC10, B4 B9 S1", 7, "11:02")
     break_lift(admin, "bern", "B4")
     expect look(invite(ann)).text_at("expected_arrival") == "2027-03-01T11:20:00.000Z"
-    expect_plan(ann, "IC10 IR", 2, "11:20")
+    expect_plan(ann, "IC10, IR", 2, "11:20")
     expect ask(ann).text_at("instruction.text")
       == "Your plan has changed. Get off early, at Olten, at 11:00."
   })
@@ -124,17 +131,17 @@ test "past that change she has no route, until she allows stairs" {
 
     wait_until("10:11")
     allow_stairs(ann)
-    expect_plan(ann, "IC10 RE10", 5, "10:55")
+    expect_plan(ann, "IC10, RE10", 5, "10:55")
   })
 }
 
 test "her last platform needs a way to the hall" {
   on_ic10((admin, ann) => {
     break_lift(admin, "thun", "T1")
-    expect_plan(ann, "IC10 S2", 7, "11:09")
+    expect_plan(ann, "IC10, B4 B9 S2", 7, "11:09")
     wait_until("09:45")
     move(admin, "S2", "thun", "1")
-    expect_plan(ann, "IC10 IR", 2, "11:20")
+    expect_plan(ann, "IC10, IR", 2, "11:20")
   })
 }
 
@@ -146,7 +153,7 @@ test "she rides past her destination and comes back, but never changes there" {
 
     wait_until("10:40")
     break_lift(admin, "thun", "T1")
-    expect_plan(ann, "S1 R2", 2, "11:25")
+    expect_plan(ann, "S1, R2", 2, "11:25")
     expect ask(ann).text_at("instruction.text") == "Stay aboard until Spiez, at 12:12."
 
     wait_until("10:45")
@@ -159,7 +166,7 @@ test "a walk that's under way counts from when it began, at its present length" 
   in_bern((admin, ann) => {
     wait_until(each("10:32", "10:37"))
     break_lift(admin, "bern", "B9")
-    expect trains(ask(ann)) == "S2"
+    expect rides(ask(ann)) == "B4 S2"
   })
 }
 
@@ -173,6 +180,7 @@ test "she has no route from a platform that she may still be on, until she confi
     expect reach(ann, "bern", "9").status() == 200
     expect ask(ann).text_at("instruction.text")
       == "Board section A of S1 on platform 9. It leaves at 11:38."
+    expect rides(ask(ann)) == "S1"
     expect pace_of(ann) == 100
   })
 }
@@ -188,7 +196,7 @@ test "the platform that she was heading for needs a way too, if she's sent to an
     expect_no_route(ann)
 
     expect reach(ann, "bern", "4").status() == 200
-    expect trains(ask(ann)) == "S1"
+    expect rides(ask(ann)) == "S1"
   })
 }
 
@@ -210,5 +218,22 @@ test "a missed change slows her only if it had a way, and time for the lifts" {
     wait_until("10:44")
     expect board(ann, "S2", "A", "bern").status() == 200
     expect pace_of(ann) == pace
+  })
+}
+
+test "a fallback lists its lifts, from the platform of the train that she missed" {
+  on_ic10((admin, ann) => {
+    move(admin, "S2", "bern", "4")
+    scenes.delay(admin, "S2", "bern", 1)
+    expect rides(ask(ann), "plan.1.fallback.rides") == "B9 B4 S2"
+  })
+}
+
+test "once she has a route again, her lifts are those from where she was last known to be" {
+  in_bern((admin, ann) => {
+    break_lift(admin, "bern", "B4")
+    expect_no_route(ann)
+    repair_lift(admin, "bern", "B4")
+    expect rides(ask(ann)) == "B4 B9 S1"
   })
 }

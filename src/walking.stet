@@ -1,6 +1,6 @@
 // How long one traveler needs to get from one platform to another.
 import ./rules
-import ./station { Platform, Station }
+import ./station { Id, Platform, Station }
 
 // Her walking time as a percentage of the staff's, so 150 takes half as long again.
 pub type Pace = Int where 50 <= it <= 500
@@ -23,6 +23,21 @@ pub fn Walker.seconds_between(self, place: Station, from: Platform, to: Platform
 pub fn Walker.seconds_from_hall(self, place: Station, to: Platform) -> WaySeconds? {
   seconds = place.longest_walk_to(to)
   if @step_free { seconds + (try place.best_access(to)).extra_seconds } else { seconds }
+}
+
+// The lifts that she takes on a walk that has a way, in order. `from` is none for the hall.
+pub fn Walker.lifts_between(self, place: Station, from: Platform?, to: Platform) -> List<Id> {
+  claim every lift in result { @step_free and not place.broken_lifts.has(lift) }
+
+  var lifts = List<Id>()
+  if not @step_free { return lifts }
+  if from is some(start) {
+    if place.is_level(start, to) { return lifts }
+    if place.best_access(start)?.lift is some(down) { lifts.push(down) }
+  }
+
+  if place.best_access(to)?.lift is some(up) { lifts.push(up) }
+  lifts
 }
 
 // Whether she can get from this platform to the hall.
