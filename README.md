@@ -44,7 +44,7 @@ Bodies are JSON, and `?` marks a field that may be left out. An error is `{"erro
 | `POST /logout`, `DELETE /me` | `password?` | End the session, or the account and its data |
 | `GET`, `PATCH /profile` | `language?`, `pace_percent?`, `min_change_minutes?`, `threshold_minutes?`, `step_free?` | See or change her settings, at first en, 100, 2, 5 and false |
 | `PUT`, `GET`, `DELETE /journey` | `from`, `to`, `ready_at?` | Start a journey, see where she is, or remove it |
-| `POST /journey/instruction` | | Revise the plan, and get the `instruction`, `expected_arrival`, `plan_number` and `plan`, whose rides each have their `change`, `lifts` and `fallback` |
+| `POST /journey/instruction` | | Revise the plan, and get the `instruction`, `expected_arrival`, `arrival_with_stairs`, `plan_number` and `plan`, whose rides each have their `change`, `lifts` and `fallback` |
 | `POST /journey/boarding` | `train`, `section`, `station` | Confirm that she's aboard |
 | `POST /journey/arrival` | `station` | Confirm that she has got off, or has come to her first station |
 | `POST /journey/platform` | `station`, `platform` | Confirm that she has reached a platform |
@@ -63,13 +63,14 @@ calls `GET /arrivals/:token`, with no account.
 | `POST /trains/:id/delays` | `station`, `minutes`, `section?`, `departure_only?` |
 | `POST /trains/:id/platforms` | `station`, `platform`, `section?` |
 | `POST /trains/:id/cancellations` | `station`, `section?`, `onward?`, `is_canceled?` (false restores it) |
-| `PUT /templates/:language` | A text for each of `go_to_platform`, `board`, `stay_aboard`, `get_off`, `get_off_early`, `change_coaches`, `arrived` and `no_route`. It may use `{station}`, and all but the last two `{platform}`, `{time}`, `{train}` and `{section}` |
+| `PUT /templates/:language` | A text for each of `go_to_platform`, `board`, `stay_aboard`, `get_off`, `get_off_early`, `change_coaches`, `arrived` and `no_route`. It may use `{station}`, and all but the last two `{platform}`, `{time}`, `{train}` and `{section}`. There's also `needs_stairs?`, which may use `{station}` |
 | `PUT /staff/:name` (the admin only) | `is_staff` |
 
 ## Traveling step-free
 While her profile has `step_free`, her plans and fallbacks use only lifts that work and ways that need
 none, as far as the hall at her destination. A platform that no access lists has only stairs. Each
-ride's `lifts` are those on the walk to it, in order.
+ride's `lifts` are those on the walk to it, in order. If she gets `no_route` and a plan with stairs would
+get her there, `arrival_with_stairs` says when, and her text comes from `needs_stairs`.
 
 It can't know how far she has come on a walk. One that's under way counts from when it began, at its
 present length, and until she confirms where she is, each platform that she may be on needs a way. So

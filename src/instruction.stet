@@ -19,7 +19,13 @@ pub type Kind =
 pub data Details { platform: Platform, time: Moment, train: Text, section: Text }
 
 // `station` is a name. With no plan there are no details, and it's her destination's.
-pub data Instruction { kind: Kind, station: Text, details: Details? = none }
+// `needs_stairs` is for a `no_route` where there would be a way with stairs.
+pub data Instruction {
+  kind: Kind,
+  station: Text,
+  details: Details? = none,
+  needs_stairs: Bool = false,
+}
 
 // Whether this names the next step of the plan: where its first ride ends if she's aboard, and
 // otherwise where it starts.
@@ -28,6 +34,7 @@ pub spec fn Instruction.follows(self, timetable: Timetable, revised: Revision) -
     has_arrived = revised.journey.position is :arrived(_)
     return @kind == (if has_arrived { Kind.arrived } else { :no_route })
       and @details is none
+      and @needs_stairs == (revised.with_stairs is not none)
       and timetable.stations.row(revised.journey.destination)?.name == @station
   }
 
@@ -68,7 +75,8 @@ pub fn next(timetable: Timetable, revised: Revision) -> Instruction {
   trip = revised.journey
   plan = revised.itinerary else {
     kind: Kind = if trip.position is :arrived(_) { :arrived } else { :no_route }
-    return Instruction { kind, station: timetable.station(trip.destination).name }
+    station = timetable.station(trip.destination).name
+    return Instruction { kind, station, needs_stairs: revised.with_stairs is not none }
   }
 
   (position, ride) = (plan.situation.position, plan.rides[0])

@@ -74,6 +74,7 @@ pub data InstructionReply {
 pub data Advice {
   instruction: InstructionReply,
   expected_arrival: Moment?,
+  arrival_with_stairs: Moment?,
   plan_number: Int,
   plan: List<PlannedRide>,
 }
@@ -91,10 +92,12 @@ pub spec fn Advice.tells(
     kind: @instruction.kind,
     station: @instruction.station,
     details: @instruction.details,
+    needs_stairs: @arrival_with_stairs is not none,
   }
 
   said.follows(timetable, revised)
     and templates.words(said, @instruction.text)
+    and @arrival_with_stairs == revised.with_stairs?.arrival()
     and @plan_number == revised.journey.plan_number
     and if revised.itinerary is some(plan) {
       @expected_arrival == plan.arrival() and shows_plan(@plan, plan, revised.fallbacks)
@@ -151,6 +154,7 @@ pub fn advice(
       details: next.details,
     },
     expected_arrival: revised.itinerary?.arrival(),
+    arrival_with_stairs: revised.with_stairs?.arrival(),
     plan_number: revised.journey.plan_number,
     plan: if revised.itinerary is some(plan) { planned_rides(plan, revised.fallbacks) } else { [] },
   }

@@ -12,11 +12,13 @@ import ./traveler { Profile }
 import ./walking { Minutes }
 
 // The journey as it stands once she has been told of `itinerary`, which is none if there's no way
-// to her destination or she's there. `fallbacks` has an entry for each of its rides.
+// to her destination or she's there. `fallbacks` has an entry for each of its rides. If there's no
+// step-free way, `with_stairs` is the best new plan that she'd get by allowing them.
 pub data Revision {
   journey: Journey,
   itinerary: Itinerary? = none,
   fallbacks: List<Itinerary?> = [],
+  with_stairs: Itinerary? = none,
 }
 
 // Whether the plan and its fallbacks start from her saved position, at her own pace and minimum,
@@ -61,14 +63,28 @@ pub fn revise(timetable: Timetable, trip: Journey, profile: Profile, now: Moment
       and is_sent_to(trip.position, result.journey.position, none, now)
   }
 
+  // A way with stairs stands in for no plan, and she can still take it once she has been told that.
+  claim if result.with_stairs is some(other) {
+    her = rules.situation_of(result.journey, Profile { ..profile, step_free: false }, now, false)
+    profile.step_free
+      and result.itinerary is none
+      and other.situation == her
+      and rules.is_as_reported(timetable, other)
+  }
+
   situation = trip.situation(profile, now)
   var trains = Network(timetable, situation.start_time())
   current = trip.workable_plan(timetable, profile, now)
     else fallbacks.mend(timetable, situation, trip.plan, trip.fallbacks)
   best = search.best_itinerary(edit trains, situation)
 
-  chosen = choose(current, best, profile.threshold_minutes)
-    else return Revision { journey: stranded(trip, now) }
+  chosen = choose(current, best, profile.threshold_minutes) else {
+    stopped = stranded(trip, now)
+    if not profile.step_free { return Revision { journey: stopped } }
+    by_stairs = stopped.situation(Profile { ..profile, step_free: false }, now)
+    return Revision { journey: stopped, with_stairs: search.best_itinerary(edit trains, by_stairs) }
+  }
+
   plan = chosen.legs()
   onward = fallbacks.find(edit trains, chosen)
   told = Journey {

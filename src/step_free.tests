@@ -61,9 +61,19 @@ fn expect_plan(ann: TestClient, plan: Str, required_minutes: Int, arrival: Str) 
   expect rides(advice) == plan
   expect advice.int_at("plan.1.change.required_minutes") == required_minutes
   expect advice.text_at("expected_arrival") == "2027-03-01T{arrival}:00.000Z"
+  expect advice.json_at("arrival_with_stairs") == "null"
 }
 
-fn expect_no_route(ann: TestClient) { expect ask(ann).text_at("instruction.kind") == "no_route" }
+fn expect_no_route(ann: TestClient, with_stairs: Str) {
+  // Asking again changes nothing.
+  for _ in 0..2 {
+    advice = ask(ann)
+    expect advice.text_at("instruction.kind") == "no_route"
+    expect advice.text_at("arrival_with_stairs") == "2027-03-01T{with_stairs}:00.000Z"
+  }
+}
+
+fn hear(ann: TestClient) -> Text { ask(ann).text_at("instruction.text") }
 
 fn pace_of(ann: TestClient) -> Int { ann.get("/profile").int_at("pace_percent") }
 
@@ -79,7 +89,7 @@ test "her walks leave time for the lifts" {
 }
 
 test "she isn't sent from the hall with a second too little for the lift" {
-  in_zurich("09:27:01", (_, ann) => expect_no_route(ann))
+  in_zurich("09:27:01", (_, ann) => expect_no_route(ann, with_stairs: "10:55"))
 }
 
 test "broken lifts are nothing to someone who takes the stairs" {
@@ -116,8 +126,7 @@ test "she gets off early for a change that needs no lift" {
     break_lift(admin, "bern", "B4")
     expect look(invite(ann)).text_at("expected_arrival") == "2027-03-01T11:20:00.000Z"
     expect_plan(ann, "IC10, IR", 2, "11:20")
-    expect ask(ann).text_at("instruction.text")
-      == "Your plan has changed. Get off early, at Olten, at 11:00."
+    expect hear(ann) == "Your plan has changed. Get off early, at Olten, at 11:00."
   })
 }
 
@@ -125,7 +134,8 @@ test "past that change she has no route, until she allows stairs" {
   on_ic10((admin, ann) => {
     wait_until("10:10")
     break_lift(admin, "bern", "B4")
-    expect_no_route(ann)
+    expect_no_route(ann, with_stairs: "10:55")
+    expect hear(ann) == "No step-free way to Thun is known from here. Please ask the staff."
     expect look(invite(ann)).body
       == `{"destination":"Thun","expected_arrival":null,"has_arrived":false}`
 
@@ -154,11 +164,11 @@ test "she rides past her destination and comes back, but never changes there" {
     wait_until("10:40")
     break_lift(admin, "thun", "T1")
     expect_plan(ann, "S1, R2", 2, "11:25")
-    expect ask(ann).text_at("instruction.text") == "Stay aboard until Spiez, at 12:12."
+    expect hear(ann) == "Stay aboard until Spiez, at 12:12."
 
     wait_until("10:45")
     cancel(admin, "S1", "spiez")
-    expect_no_route(ann)
+    expect_no_route(ann, with_stairs: "11:02")
   })
 }
 
@@ -174,12 +184,13 @@ test "she has no route from a platform that she may still be on, until she confi
   in_bern((admin, ann) => {
     wait_until("10:32")
     break_lift(admin, "bern", "B4")
-    expect_no_route(ann)
+
+    // She has been told to go nowhere, so by the stairs she'd set off now, too late for RE10.
+    expect_no_route(ann, with_stairs: "11:02")
 
     wait_until("10:37:42")
     expect reach(ann, "bern", "9").status() == 200
-    expect ask(ann).text_at("instruction.text")
-      == "Board section A of S1 on platform 9. It leaves at 11:38."
+    expect hear(ann) == "Board section A of S1 on platform 9. It leaves at 11:38."
     expect rides(ask(ann)) == "S1"
     expect pace_of(ann) == 100
   })
@@ -193,7 +204,7 @@ test "the platform that she was heading for needs a way too, if she's sent to an
     bern = Station { ..sample.with_lifts().station("bern"), accesses: no_ramp }
     expect admin.put("/stations/bern", json.encode(bern)).status() == 204
     break_lift(admin, "bern", "B9")
-    expect_no_route(ann)
+    expect_no_route(ann, with_stairs: "10:55")
 
     expect reach(ann, "bern", "4").status() == 200
     expect rides(ask(ann)) == "S1"
@@ -232,8 +243,35 @@ test "a fallback lists its lifts, from the platform of the train that she missed
 test "once she has a route again, her lifts are those from where she was last known to be" {
   in_bern((admin, ann) => {
     break_lift(admin, "bern", "B4")
-    expect_no_route(ann)
+    expect_no_route(ann, with_stairs: "10:55")
     repair_lift(admin, "bern", "B4")
     expect rides(ask(ann)) == "B4 B9 S1"
+  })
+}
+
+test "if stairs wouldn't help, or she has arrived, nothing is said of them" {
+  on_ic10((admin, ann) => {
+    cancel(admin, "IC10", "olten")
+    expect ask(ann).json_at("arrival_with_stairs") == "null"
+    expect hear(ann) == "No train to Thun is known from here. Please ask the staff."
+
+    _ = arrive(ann, "thun")
+    expect ask(ann).json_at("arrival_with_stairs") == "null"
+  })
+}
+
+test "a language without a text for stairs uses its own for no route" {
+  on_ic10((admin, ann) => {
+    expect admin.put("/templates/de", scenes.german).status() == 204
+    expect ann.patch("/profile", `{"language":"de"}`).status() == 200
+    wait_until("10:10")
+    break_lift(admin, "bern", "B4")
+    expect hear(ann) == "Keine Verbindung nach Thun."
+
+    german = `{"needs_stairs":"Kein stufenloser Weg nach {station}.",` + scenes.german[1..]
+    expect admin.put("/templates/de", german).status() == 204
+    expect hear(ann) == "Kein stufenloser Weg nach Thun."
+    wrong = german.replace("stufenloser", `{platform}`)
+    expect admin.put("/templates/de", wrong).status() == 400
   })
 }

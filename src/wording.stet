@@ -1,7 +1,7 @@
 // Puts an instruction into a traveler's language.
 import json { Json }
 import tzdata
-import ./instruction { Instruction, Kind }
+import ./instruction { Instruction }
 
 const ride_names: [Str] = ["station", "platform", "time", "train", "section"]
 
@@ -22,6 +22,7 @@ pub data Templates is Json {
   change_coaches: RideTemplate,
   arrived: EndTemplate,
   no_route: EndTemplate,
+  needs_stairs: EndTemplate? = none,  // Without it, `no_route` is used.
 }
 
 // For as long as staff have supplied no English of their own.
@@ -34,6 +35,7 @@ pub const english = Templates {
   change_coaches: `At {station}, at {time}, step out and change to section {section} of {train}.`,
   arrived: `You have arrived in {station}.`,
   no_route: `No train to {station} is known from here. Please ask the staff.`,
+  needs_stairs: `No step-free way to {station} is known from here. Please ask the staff.`,
 }
 
 fn is_template(text: Str, names: [Str]) -> Bool {
@@ -69,8 +71,8 @@ fn fill(template: Str, values: [(Str, Str)]) -> Text? {
   }
 }
 
-fn Templates.for_kind(self, kind: Kind) -> Str {
-  match kind {
+fn Templates.for_instruction(self, next: Instruction) -> Str {
+  match next.kind {
     :go_to_platform => @go_to_platform
     :board => @board
     :stay_aboard => @stay_aboard
@@ -78,6 +80,7 @@ fn Templates.for_kind(self, kind: Kind) -> Str {
     :get_off_early => @get_off_early
     :change_coaches => @change_coaches
     :arrived => @arrived
+    :no_route if next.needs_stairs and @needs_stairs is some(template) => template
     :no_route => @no_route
   }
 }
@@ -92,7 +95,7 @@ pub spec fn Templates.words(self, next: Instruction, text: Str) -> Bool {
     :get_off_early => @get_off_early
     :change_coaches => @change_coaches
     :arrived => @arrived
-    :no_route => @no_route
+    :no_route => if next.needs_stairs { @needs_stairs else @no_route } else { @no_route }
   }
 
   details = next.details else return text.bytes == filled_in(template, [("station", next.station)])
@@ -108,7 +111,7 @@ pub spec fn Templates.words(self, next: Instruction, text: Str) -> Bool {
 pub fn Templates.say(self, next: Instruction) -> Text {
   claim @words(next, result)
 
-  template = @for_kind(next.kind)
+  template = @for_instruction(next)
   text = if next.details is some(details) {
     clock = swiss_clock(details.time)
     fill(template, [
