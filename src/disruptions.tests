@@ -1,9 +1,10 @@
 // Drawn journeys on which things go wrong. Staff report delays, platforms, cancellations, walking
-// times and extra trains, and she sets off early or late, takes the wrong section, misses trains
-// and confirms late. An observer judges every reply that she gets.
+// times, lifts and extra trains, and she sets off early or late, takes the wrong section, misses
+// trains and confirms late. An observer judges every reply that she gets.
 import random
 import ./arrival
 import ./journey { Journey }
+import ./lifts
 import ./model
 import ./observer { Seen, Walk, legs_of, station_of, stops_from }
 import ./position { Aboard, Waiting }
@@ -38,32 +39,44 @@ type Event =
   | late_confirmation
   | arrived
 
+// The same, for journeys with lifts.
+type LiftEvent =
+  | plan_lost_to_a_lift
+  | lift_broke_as_she_walked
+  | only_with_stairs
+  | rides_past_her_destination
+  | two_lifts
+
 type World {
   rng: random.Rng,
   state: State,
   trip: Journey,
   profile: Profile,
   seen: Seen,
+  has_lifts: Bool,  // If so, she mostly travels step-free.
   events: Set<Event> = Set(),
+  lift_events: Set<LiftEvent> = Set(),
 }
 
 const stations: List<Text> = ["a", "b", "c", "d", "e", "f", "g", "h", "i", "j", "k", "l"]
 const trains = 24
 
-fn World.new(seed: u64) -> World {
+fn World.new(seed: u64, has_lifts: Bool) -> World {
   var rng = random.new(seed)
-  timetable = model.random_railway(edit rng, stations, trains)
+  var timetable = model.random_railway(edit rng, stations, trains)
+  if has_lifts { model.add_accesses(edit rng, edit timetable) }
   now = sample.at("09:20")
   ready_at = now + 1m * rng.below(3) * rng.below(10)
   place = observer.Place.on_foot(Walk { station: "a", near: [], to: none, since: ready_at })
-  var seen = Seen { destination: "b", place, walker: Walker { pace: 100, min_minutes: 2 }, now }
+  walker = Walker { pace: 100, min_minutes: 2, step_free: has_lifts }
+  var seen = Seen { destination: "b", place, walker, now }
 
   // The journey with the most changes has the most to go wrong.
   seen.destination = stations[1..5].max_by(
     destination => Seen { ..seen, destination }.best(timetable)?.1 else 0
   ) else "b"
   trip = Journey("a", seen.destination, ready_at)
-  var world = World { rng, state: State { timetable }, trip, profile: Profile {}, seen }
+  var world = World { rng, state: State { timetable }, trip, profile: Profile {}, seen, has_lifts }
   world.change_profile()
   world
 }
@@ -73,9 +86,14 @@ fn World.change_profile(edit self) {
     pace_percent: @rng.between(50, 150),
     min_change_minutes: @rng.below(4),
     threshold_minutes: @rng.choice([0, 2, 3, 10]) else 0,
+    step_free: @has_lifts and @rng.chance(0.8),
   }
 
-  @seen.walker = Walker { pace: @profile.pace_percent, min_minutes: @profile.min_change_minutes }
+  @seen.walker = Walker {
+    pace: @profile.pace_percent,
+    min_minutes: @profile.min_change_minutes,
+    step_free: @profile.step_free,
+  }
 }
 
 // Most reports are about a stop of her plan or of a fallback.
@@ -85,6 +103,10 @@ fn World.disrupt(edit self) {
   if @rng.chance(0.8) and @rng.choice(legs) is some(leg) {
     id = leg.train
     station = if @rng.chance(0.5) { leg.from } else { leg.to }
+  }
+
+  if @has_lifts and @rng.chance(0.4) {
+    return @report_lift(station, model.pick(edit @rng, model.lift_ids), @rng.chance(0.8))
   }
 
   report: Report = match @rng.below(23) {
@@ -105,6 +127,36 @@ fn World.disrupt(edit self) {
   section: Text? = if @rng.chance(0.2) { "A" } else { none }
   reported = running.with_report(run, station, section, report, @seen.now) catch _ { return }
   @state.timetable.trains.put(id, reported)
+}
+
+fn World.report_lift(edit self, station: Str, lift: Str, is_working: Bool) {
+  worked = @seen.arrival_by(@state.timetable, @seen.plan, is_following: true) is not none
+  reported = lifts.with_report(station_of(@state.timetable, station), lift, is_working) else return
+  @state.timetable.stations.put(station, reported)
+  if worked and @seen.arrival_by(@state.timetable, @seen.plan, is_following: true) is none {
+    is_here = @seen.place is :on_foot(walk) and walk.station == station
+    @lift_events.add(if is_here { :lift_broke_as_she_walked } else { :plan_lost_to_a_lift })
+  }
+}
+
+// It serves a platform where she's to board, or her last one. Then a train may come back to her
+// destination from the stop after it.
+fn World.break_a_lift_on_her_way(edit self) {
+  is_last = @rng.chance(0.6)
+  leg = copy (if is_last { @seen.plan.last() } else { @rng.choice(@seen.plan) }) else return
+  station = if is_last { leg.to } else { leg.from }
+  stops = stops_from(@state.timetable, leg.train, leg.section, station)
+  stop = stops.first() else return
+  way = model.way(station_of(@state.timetable, station), @seen.walker, none, stop.platform)
+  @report_lift(station, way?.first()?.lift else return, is_working: false)
+
+  if station == @seen.destination and stops.get(1) is some(next) {
+    place = station_of(@state.timetable, station)
+    platform = model.platforms.first_where(other => model.has_way_out(place, @seen.walker, other))
+      else return
+    calls = "A={next.station} {next.platform} 10:00, {station} {platform} 10:00"
+    @add_train(calls, next.arrival + 1m * @rng.between(2, 6))
+  }
 }
 
 // Her next train moves when she has just enough time for the new walk, or a few seconds too little.
@@ -150,7 +202,12 @@ fn World.add_extra_train(edit self, from: Str) {
   promised = @seen.arrival_by(@state.timetable, @seen.plan, is_following: true) else return
   if from == @seen.destination { return }
   time = promised.round_down(1m) - 1m * @rng.below(5)
-  var run = sample.train_of("Extra", "A={from} 1 10:00, {@seen.destination} 1 10:00")
+  @add_train("A={from} 1 10:00, {@seen.destination} 1 10:00", time)
+}
+
+// It makes all of its calls at `time`.
+fn World.add_train(edit self, calls: Str, time: Moment) {
+  var run = sample.train_of("Extra", calls)
   run.sections[0].stops = run.sections[0].stops.map(stop => Stop {
     ..stop,
     planned_arrival: time,
@@ -162,6 +219,19 @@ fn World.add_extra_train(edit self, from: Str) {
   @state.timetable.trains.put("X{@state.timetable.trains.size()}", run)
 }
 
+fn lifts_to(state: State, seen: Seen, rides: [RideReply], at: Size) -> List<Text> {
+  from: Str? = match seen.place {
+    _ if at > 0 => rides[at - 1].to.platform
+    :on_platform(_, platform) => platform
+    :on_foot(walk) => walk.near.first()
+    :on_train(_) | :done => return []
+  }
+
+  to = rides[at].from
+  way = model.way(station_of(state.timetable, to.station), seen.walker, from, to.platform)
+  (way else panic("she has no way to this ride")).filter_map(access => access.lift)
+}
+
 // Each ride that she's sent has the platforms and times that staff last reported.
 fn expect_as_reported(state: State, seen: Seen, rides: [RideReply]) {
   for at, ride in rides {
@@ -170,6 +240,7 @@ fn expect_as_reported(state: State, seen: Seen, rides: [RideReply]) {
     expect (ride.from.platform, ride.from.time) == (stops[0].platform, stops[0].departure)
     expect ride.to.platform == end.platform
     expect ride.to.time == end.arrival or (at == 0 and seen.place is :on_train(_))
+    expect ride.lifts == lifts_to(state, seen, rides, at)
     if at == 0 { continue }
     left = rides[at - 1].to
     needed = model.change_time(
@@ -262,6 +333,28 @@ fn World.expect_right_instruction(self, advice: Advice) {
   }
 }
 
+// She has heard this already, so with no route she's on her way to no platform.
+fn World.expect_right_stairs(edit self, advice: Advice) {
+  by_stairs = Seen { ..@seen, walker: Walker { ..@seen.walker, step_free: false } }
+  arrival = if advice.plan.is_empty() { by_stairs.best(@state.timetable)?.0 } else { none }
+  expect advice.arrival_with_stairs == arrival
+  expect advice.instruction.text.starts_with("No step-free way") == (arrival is not none)
+  if arrival is not none { @lift_events.add(:only_with_stairs) }
+}
+
+fn World.note_lifts(edit self, advice: Advice) {
+  for planned in advice.plan {
+    ride = planned.ride.value
+    if ride.lifts.size == 2 { @lift_events.add(:two_lifts) }
+    stops = stops_from(@state.timetable, ride.train, ride.section, ride.from.station)
+    passed = stops[..stops.find_where(stop => stop.station == ride.to.station) else 0]
+    if passed.any(stop => stop.station == @seen.destination and stop.lets_off())
+        and @profile.step_free {
+      @lift_events.add(:rides_past_her_destination)
+    }
+  }
+}
+
 fn World.ask(edit self) -> Advice {
   revised = revision.revise(@state.timetable, @trip, @profile, @seen.now)
   advice = replies.advice(@state.timetable, revised, "en", wording.english)
@@ -270,6 +363,8 @@ fn World.ask(edit self) -> Advice {
   @expect_right_instruction(advice)
   @trip = revised.journey
   @seen.hears(advice)
+  @expect_right_stairs(advice)
+  @note_lifts(advice)
   advice
 }
 
@@ -323,14 +418,15 @@ fn World.come_in(edit self) {
   @seen.comes_in()
 }
 
-fn travel(seed: u64) -> Set<Event> {
-  var world = World(seed), due = world.seen.now
+fn travel(seed: u64, has_lifts: Bool = false) -> World {
+  var world = World(seed, has_lifts), due = world.seen.now
   unrest = world.rng.between(2, 6)
   for _ in 0..60 {
     if world.rng.chance(0.7) { due = world.ask().instruction.details?.time else due }
 
     if world.rng.chance(0.15) { world.move_her_train_late() }
     if world.rng.chance(0.1) { world.cut_her_run_short() }
+    if has_lifts and world.rng.chance(0.3) { world.break_a_lift_on_her_way() }
 
     // Most steps end close to the time of her instruction, where seconds count.
     now = world.seen.now + 1s * world.rng.below(50)
@@ -350,7 +446,7 @@ fn travel(seed: u64) -> Set<Event> {
     }
   }
 
-  world.events
+  world
 }
 
 test "whatever goes wrong, each reply has the plan, fallbacks and instruction that the rules ask for" (
@@ -362,14 +458,49 @@ test "whatever goes wrong, each reply has the plan, fallbacks and instruction th
 
 test "the drawn journeys run into every kind of trouble" {
   set_time_limit(120s)
-  journeys = List.filled_by(100, seed => travel(u64(seed)))
+  journeys = List.filled_by(100, seed => travel(u64(seed)).events)
   expect Event.all.filter(event => journeys.count(events => events.has(event)) < 3) == []
+}
+
+test "so it does if she travels step-free, and lifts break down" (seed: u64) {
+  set_time_limit(120s)
+  _ = travel(seed, has_lifts: true)
+}
+
+// The journeys above mostly end where a train does, so she can seldom ride past her destination.
+fn lose_lifts(seed: u64) -> Set<LiftEvent> {
+  var world = World(seed, has_lifts: true)
+  start = copy world
+  for destination in stations[1..] {
+    world = World { ..copy start, rng: world.rng, lift_events: world.lift_events }
+    world.seen.destination = destination
+    world.trip.destination = destination
+    _ = world.ask()
+    for _ in 0..3 {
+      world.break_a_lift_on_her_way()
+      _ = world.ask()
+    }
+  }
+
+  world.lift_events
+}
+
+test "wherever she's going, she gets the right plan as the lifts on her way break" (seed: u64) {
+  set_time_limit(120s)
+  _ = lose_lifts(seed)
+}
+
+test "those journeys run into every kind of trouble with lifts" {
+  set_time_limit(120s)
+  journeys = List.filled_by(50, seed => travel(u64(seed), has_lifts: true).lift_events)
+    + List.filled_by(20, seed => lose_lifts(u64(seed)))
+  expect LiftEvent.all.filter(event => journeys.count(events => events.has(event)) < 3) == []
 }
 
 // The journeys above seldom lose a ride far down the line, where a fallback has most to keep.
 test "whichever ride is canceled, she gets the right plan in its place" (seed: u64) {
   set_time_limit(120s)
-  start = World(seed)
+  start = World(seed, has_lifts: false)
   for destination in stations[1..] {
     var world = copy start
     world.seen.destination = destination

@@ -9,7 +9,7 @@ import ./progress
 import ./revision
 import ./sample
 import ./search
-import ./station { Station, Walk }
+import ./station { Access, Station, Walk }
 import ./timetable { Timetable }
 import ./train { Section, Stop, Train }
 import ./traveler { Profile }
@@ -24,13 +24,48 @@ pub fn better(a: Outcome?, b: Outcome?) -> Outcome? {
   if a is some(first) and b is some(second) and second < first { b } else { a else b }
 }
 
-pub fn change_time(place: Station, walker: Walker, from: Str, to: Str) -> Duration {
+fn staff_seconds(place: Station, from: Str, to: Str) -> Int {
   listed = place.walks.first_where(walk => walk.from == from and walk.to == to)
     else place.walks.first_where(walk => walk.from == to and walk.to == from)
+  listed?.seconds else place.walk_seconds
+}
+
+// Those that work, in the order in which she prefers them.
+fn accesses_to(place: Station, platform: Str) -> List<Access> {
+  place.accesses
+    .filter(access => access.platforms.any(listed => listed == platform))
+    .filter(access => not place.broken_lifts.any(broken => access.lift == broken))
+    .sorted_by(access => access.extra_seconds * 2 + if access.lift is none { 0 } else { 1 })
+}
+
+// The accesses that she takes, if she has a way. She's in the hall if `from` is none.
+pub fn way(place: Station, walker: Walker, from: Str?, to: Str) -> List<Access>? {
+  if not walker.step_free or from == to { return [] }
+  start = from else return [try accesses_to(place, to).first()]
+  for access in place.accesses {
+    if [start, to].all(end => access.platforms.any(listed => listed == end)) { return [] }
+  }
+
+  [try accesses_to(place, start).first(), try accesses_to(place, to).first()]
+}
+
+// A walk with no way takes longer than any railway here runs.
+pub fn change_time(place: Station, walker: Walker, from: Str?, to: Str) -> Duration {
+  accesses = way(place, walker, from, to) else return 1_000h
+  var seconds = staff_seconds(place, from else "the hall", to)
+  if from is none {
+    for start in platforms { seconds = max(seconds, staff_seconds(place, start, to)) }
+  }
+
+  seconds += accesses.sum(access => access.extra_seconds)
   var minutes = Int(walker.min_minutes)
-  while minutes * 6_000 < (listed?.seconds else place.walk_seconds) * walker.pace { minutes += 1 }
+  while minutes * 6_000 < seconds * walker.pace { minutes += 1 }
 
   1m * minutes
+}
+
+pub fn has_way_out(place: Station, walker: Walker, platform: Str) -> Bool {
+  not walker.step_free or not accesses_to(place, platform).is_empty()
 }
 
 // She has just got off a train on this platform, unless she has taken none yet.
@@ -41,9 +76,12 @@ pub fn onward(
   platform: Str,
   so_far: Outcome,
 ) -> Outcome? {
-  if id == her.destination { return so_far }
-  (time, rides) = so_far
   place = railway.stations.get(id) else panic("it exists")
+  if id == her.destination {
+    return if has_way_out(place, her.walker, platform) { so_far } else { none }
+  }
+
+  (time, rides) = so_far
   var best: Outcome? = none
   for run in railway.trains.all().values() {
     for section in run.sections {
@@ -146,17 +184,44 @@ pub fn random_railway(edit rng: random.Rng, ids: [Text], trains: Int = 10) -> Ti
   railway
 }
 
+pub const lift_ids: List<Text> = ["K", "L", "M"]
+
+// Accesses often tie, share a lift or leave a platform out, and some of their lifts are broken.
+pub fn add_accesses(edit rng: random.Rng, edit railway: Timetable) {
+  for (id, place) in railway.stations.all().to_list() {
+    var accesses = List<Access>()
+    for _ in 0..rng.between(2, 7) {
+      var joined = copy platforms
+      rng.shuffle(edit joined)
+      accesses.push(Access {
+        platforms: if rng.chance(0.2) { [joined[0], joined[1]] } else { [joined[0]] },
+        extra_seconds: 30 * rng.below(4),
+        lift: if rng.chance(0.75) { pick(edit rng, lift_ids) } else { none },
+      })
+    }
+
+    broken_lifts = accesses.filter_map(access => access.lift).filter(_ => rng.chance(0.1))
+    railway.stations.put(id, Station { ..place, accesses, broken_lifts })
+  }
+}
+
 // Few railways have a change that only a later train onto a nearer platform makes, so try many.
 test "the search finds the best of all the plans that she could follow" (seed: u64) {
   var rng = random.new(seed)
-  for _ in 0..8 { compare_on_a_railway(edit rng) }
+  for _ in 0..8 { compare_on_a_railway(edit rng, step_free: false) }
 }
 
-fn compare_on_a_railway(edit rng: random.Rng) {
+test "so it does if she travels step-free" (seed: u64) {
+  var rng = random.new(seed)
+  for _ in 0..8 { compare_on_a_railway(edit rng, step_free: true) }
+}
+
+fn compare_on_a_railway(edit rng: random.Rng, step_free: Bool) {
   ids: List<Text> = ["a", "b", "c", "d", "e", "f", "g", "h"]
-  railway = random_railway(edit rng, ids)
+  var railway = random_railway(edit rng, ids)
+  add_accesses(edit rng, edit railway)
   for destination in ids[1..] {
-    walker = Walker { pace: rng.between(50, 200), min_minutes: rng.below(4) }
+    walker = Walker { pace: rng.between(50, 200), min_minutes: rng.below(4), step_free }
     (now, platform) = (sample.at("09:25") + 20s * rng.below(120), pick(edit rng, platforms))
     var her = Situation { position: sample.waiting("a", platform), destination, walker, now }
     expect found(railway, her) == onward(railway, her, "a", platform, (now, 0))
@@ -215,9 +280,13 @@ fn expect_to_arrive_as_promised(railway: Timetable, profile: Profile, from: Str,
 test "if nothing is reported, following the instructions gets her there as promised" (seed: u64) {
   var rng = random.new(seed)
   ids: List<Text> = ["a", "b", "c", "d", "e", "f", "g", "h"]
-  railway = random_railway(edit rng, ids)
+  var railway = random_railway(edit rng, ids)
   profile = Profile { pace_percent: rng.between(50, 200), min_change_minutes: rng.below(4) }
-  expect_to_arrive_as_promised(railway, profile, "a", pick(edit rng, ids[1..]))
+  destination = pick(edit rng, ids[1..])
+  expect_to_arrive_as_promised(railway, profile, "a", destination)
+
+  add_accesses(edit rng, edit railway)
+  expect_to_arrive_as_promised(railway, Profile { ..profile, step_free: true }, "a", destination)
 }
 
 // Her only way is through "a", where she hasn't time to walk from one train to the other.

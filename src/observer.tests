@@ -54,11 +54,9 @@ fn Seen.can_reach(self, railway: Timetable, stop: Stop, is_following: Bool) -> B
         since = if is_following and walk.is_eased { walk.since.round_down(1m) } else { walk.since }
       }
 
-      if starts.is_empty() { starts = model.platforms + ["the hall"] }
-      walk.station == stop.station
-        and starts.all(
-          from => since + model.change_time(place, @walker, from, stop.platform) <= stop.departure
-        )
+      longest = starts.map(from => model.change_time(place, @walker, from, stop.platform)).max()
+        else model.change_time(place, @walker, none, stop.platform)
+      walk.station == stop.station and since + longest <= stop.departure
     }
     :on_train(_) | :done => false
   }
@@ -92,6 +90,7 @@ pub fn Seen.arrival_by(
 
     if not doors_open or not start.may_board or start.is_canceled { return none }
     if left is some(off) {
+      if @walker.step_free and off.station == @destination { return none }
       is_known = is_following and @changes.has((off.station, off.platform, start.platform))
       if at == 1 and @place is :on_train(_) and not is_known { time = max(time, @now) }
       walk =
@@ -105,7 +104,9 @@ pub fn Seen.arrival_by(
     time = end.arrival
   }
 
-  if left?.station == @destination { time } else { none }
+  last = try left
+  can_leave = model.has_way_out(station_of(railway, last.station), @walker, last.platform)
+  if last.station == @destination and can_leave { time } else { none }
 }
 
 // The best of all the plans that she could newly be given.
