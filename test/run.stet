@@ -1,5 +1,6 @@
 // Runs the built server with a timetable of Switzerland's size: 1,600 stations on a grid, and a day
-// of 11,520 trains. It also sends the largest station and train that the server accepts.
+// of 11,520 trains. It also sends the largest station and train that the server accepts, and plans
+// with and without stairs.
 import exec
 import json { Json }
 import settings
@@ -11,14 +12,21 @@ data Login is Json { name: Text, password: Text }
 data Session is Json { token: Text }
 
 data Walk { from: Text, to: Text, seconds: Int }
-data Station is Json { name: Text, walk_seconds: Int, walks: List<Walk> }
+data Access { platforms: List<Text>, extra_seconds: Int, lift: Text }
+data Station is Json { name: Text, walk_seconds: Int, walks: List<Walk>, accesses: List<Access> }
 data Stop { station: Text, platform: Text, arrival: Moment, departure: Moment }
 data Section { name: Text, stops: List<Stop> }
 data Train is Json { name: Text, sections: List<Section> }
 
 data Fallback { expected_arrival: Moment }
-data Ride { train: Text, fallback: Fallback? }
-data Advice is Json { expected_arrival: Moment?, plan_number: Int, plan: List<Ride> }
+data Ride { train: Text, lifts: List<Text>, fallback: Fallback? }
+
+data Advice is Json {
+  expected_arrival: Moment?,
+  arrival_with_stairs: Moment?,
+  plan_number: Int,
+  plan: List<Ride>,
+}
 
 const side = 40
 
@@ -60,7 +68,15 @@ fn station_with(platforms: Int) -> Station {
     }
   }
 
-  Station { name: "Station", walk_seconds: 120, walks }
+  // Trains use platforms 0 to 3, and no access joins two of those.
+  (count, width) = if platforms == 50 { (200, 32) } else { (platforms, 1) }
+  accesses = List.filled_by(count, n => Access {
+    platforms: List.filled_by(width, at => if at == width - 1 { "{n % 4}" } else { "{4 + at}" }),
+    extra_seconds: 30 + count - n,
+    lift: "L{n}",
+  })
+
+  Station { name: "Station", walk_seconds: 120, walks, accesses }
 }
 
 fn stops_along(stations: [Text], platform: Int, start: Moment) -> List<Stop> {
@@ -124,9 +140,35 @@ fn ask(traveler: web.Client) -> Advice {
   advice
 }
 
+data Lift is Json { is_working: Bool }
+data Lifts is Json { lifts: List<Lift> }
+
+// Her destination is one of the largest stations, and then all of its lifts break.
+fn travel_step_free(admin: web.Client, bo: web.Client) {
+  _ = bo.request("/profile", web.Request { method: "PATCH", body: :json(`{"step_free":true}`) })
+  put(bo, "/journey", NewJourney { from: "0-0", to: "37-20" })
+  across = ask(bo)
+  if across.plan.first()?.lifts.size != 1 { panic("there's no plan by the lift") }
+
+  _ = tasks.map_index(200, max_tasks: 16, n => {
+    put(admin, "/stations/37-20/lifts/L{n}", Lift { is_working: false })
+  })
+
+  put(admin, "/stations/37-20", station_with(50))
+  if bo.get_json<Lifts>("/stations/37-20/lifts").lifts.count(lift => not lift.is_working) != 200 {
+    panic("an outage is lost")
+  }
+
+  stranded = ask(bo)
+  if stranded.expected_arrival is not none { panic("a plan needs a broken lift") }
+  if stranded.arrival_with_stairs is none { panic("there's no way by the stairs") }
+}
+
 fn main() {
   var server = start()
-  supply_timetable(sign_in("/login", "admin"))
+  admin = sign_in("/login", "admin")
+  supply_timetable(admin)
+  travel_step_free(admin, sign_in("/join", "bo"))
   ann = sign_in("/join", "ann")
   _ = ann.get("/stations/0-0/departures")
 
