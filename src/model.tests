@@ -201,7 +201,7 @@ pub fn add_accesses(edit rng: random.Rng, edit railway: Timetable) {
     }
 
     broken_lifts = accesses.filter_map(access => access.lift).filter(_ => rng.chance(0.1))
-    railway.stations.put(id, Station { ..place, accesses, broken_lifts })
+    railway.stations.put(id, Station { ..place, accesses: Frozen.of(accesses), broken_lifts })
   }
 }
 

@@ -3,7 +3,7 @@ import time
 import ./itinerary { Leg }
 import ./position { Aboard, Position, Situation, Waiting }
 import ./running { Report }
-import ./station { Access, Station, Walk }
+import ./station { Access, Accesses, Station, Walk }
 import ./timetable { Timetable }
 import ./train { Section, Stop, Train }
 import ./walking { Pace, Walker }
@@ -112,8 +112,8 @@ pub fn with_lifts() -> Timetable {
 }
 
 // Reads accesses such as "7+8 60 O, 9 240": the platforms, the extra seconds and any lift.
-pub fn accesses_of(text: Str) -> List<Access> {
-  text.split(',').map(access => {
+pub fn accesses_of(text: Str) -> Frozen<Accesses> {
+  accesses = text.split(',').map(access => {
     words = access.words().list()
     Access {
       platforms: words[0].split('+').map(platform => copy platform),
@@ -121,6 +121,8 @@ pub fn accesses_of(text: Str) -> List<Access> {
       lift: words.get(2),
     }
   })
+
+  Frozen.of(accesses)
 }
 
 pub fn report(edit timetable: Timetable, id: Str, station: Str, news: Report, now: Str = "09:00") {

@@ -26,14 +26,14 @@ type ExtraSeconds = Int where 0 <= it <= 3_600
 // Joins its platforms to the hall without stairs. One with no lift, such as a ramp, always works.
 pub data Access { platforms: Platforms, extra_seconds: ExtraSeconds, lift: Id? = none }
 
-type Accesses = List<Access> where it.size <= 200
+pub type Accesses = List<Access> where it.size <= 200
 
 // `walk_seconds` is for every walk that isn't listed, including one along a single platform.
 pub data Station {
   name: Name,
   walk_seconds: WalkSeconds,
   walks: Walks = [],
-  accesses: Accesses = [],
+  accesses: Frozen<Accesses> = Frozen.of([]),  // A search copies each station that it reaches.
   broken_lifts: List<Id> = [],
 }
 
