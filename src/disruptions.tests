@@ -357,7 +357,7 @@ fn World.note_lifts(edit self, advice: Advice) {
 
 fn World.ask(edit self) -> Advice {
   revised = revision.revise(@state.timetable, @trip, @profile, @seen.now)
-  advice = replies.advice(@state.timetable, revised, "en", wording.english)
+  advice = replies.advice(@state.timetable, revised, "en", wording.english())
   @expect_right_plan(advice)
   @expect_right_fallbacks(advice)
   @expect_right_instruction(advice)

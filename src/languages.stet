@@ -19,7 +19,7 @@ pub fn closest(state: State, wanted: Str) -> (Text, Templates) {
     if state.templates.get(language) is some(templates) { return (language, templates) }
   }
 
-  ("en", wording.english)
+  ("en", wording.english())
 }
 
 fn show(_: SignedIn<Text>, language: Language) -> Templates {

@@ -294,3 +294,29 @@ pub proof fn no_exit_is_behind_her(plan: Itinerary, later: Size) {
     not (time - ride.end().departure >= 1m and time <= plan.situation.now)
   }
 }
+
+// The harm, from her side: she can't take stairs. Wherever a plan has her on a platform, she either
+// stays level, or there's an access that isn't broken to take her down and another to take her up.
+pub proof fn no_plan_needs_stairs(plan: Itinerary, at: Size, from: Platform) {
+  spec her = plan.situation
+
+  claim if her.walker.step_free and plan.rides.get(at) is some(ride) {
+    to = ride.start().platform
+    may_be_there = if at > 0 {
+      from == plan.rides[at - 1].end().platform
+    } else {
+      match her.position {
+        :waiting(wait) => from == wait.platform
+        :walking(walk) => walk.near.has(from) or (walk.to == from and not walk.near.is_empty())
+        :aboard(_) | :arrived(_) => false
+      }
+    }
+
+    is_in_hall = at == 0 and her.position is :walking(walk) and walk.near.is_empty()
+    (if may_be_there and not is_level(ride.place, from, to) {
+      has_access(ride.place, from) and has_access(ride.place, to)
+    })
+      and (if is_in_hall { has_access(ride.place, to) })
+      and if at == plan.rides.size - 1 { has_access(ride.end_place, ride.end().platform) }
+  }
+}

@@ -51,7 +51,8 @@ test "only staff change the timetable and the templates" {
   role = each(0, 1)
   expect is_allowed("bo", state => state.timetable.stations.put("BN", bern), role) == (role == 1)
   expect is_allowed("bo", state => state.timetable.trains.remove("IC1"), role) == (role == 1)
-  expect is_allowed("bo", state => state.templates.put("en", wording.english), role) == (role == 1)
+  expect is_allowed("bo", state => state.templates.put("en", wording.english()), role)
+    == (role == 1)
 }
 
 test "a train's stations always exist" {

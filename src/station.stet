@@ -137,6 +137,16 @@ pub fn Station.best_access(self, platform: Platform) -> read Access? {
 
   var best: Size? = none
   for at, access in @accesses {
+    invariant if best is some(known) {
+      known < at and rules.serves(self, @accesses[known], platform)
+    }
+
+    invariant every i, done in @accesses[..at] {
+      if rules.serves(self, done, platform) {
+        best is some(known) and (@accesses[known].rank(), known) <= (done.rank(), i)
+      }
+    }
+
     if best is some(known) and @accesses[known].rank() <= access.rank() { continue }
     if not access.platforms.has(platform) { continue }
     if access.lift is some(lift) and @broken_lifts.has(lift) { continue }

@@ -25,17 +25,20 @@ pub data Templates is Json {
   needs_stairs: EndTemplate? = none,  // Without it, `no_route` is used.
 }
 
-// For as long as staff have supplied no English of their own.
-pub const english = Templates {
-  go_to_platform: `In {station}, go to platform {platform} for {train} at {time}, section {section}.`,
-  board: `Board section {section} of {train} on platform {platform}. It leaves at {time}.`,
-  stay_aboard: `Stay aboard until {station}, at {time}.`,
-  get_off: `Get off at {station}, at {time}.`,
-  get_off_early: `Your plan has changed. Get off early, at {station}, at {time}.`,
-  change_coaches: `At {station}, at {time}, step out and change to section {section} of {train}.`,
-  arrived: `You have arrived in {station}.`,
-  no_route: `No train to {station} is known from here. Please ask the staff.`,
-  needs_stairs: `No step-free way to {station} is known from here. Please ask the staff.`,
+// For as long as staff have supplied no English of their own. It isn't a constant, since a proof
+// would then have to show that each text is a template, and can't work that out.
+pub fn english() -> Templates {
+  Templates {
+    go_to_platform: `In {station}, go to platform {platform} for {train} at {time}, section {section}.`,
+    board: `Board section {section} of {train} on platform {platform}. It leaves at {time}.`,
+    stay_aboard: `Stay aboard until {station}, at {time}.`,
+    get_off: `Get off at {station}, at {time}.`,
+    get_off_early: `Your plan has changed. Get off early, at {station}, at {time}.`,
+    change_coaches: `At {station}, at {time}, step out and change to section {section} of {train}.`,
+    arrived: `You have arrived in {station}.`,
+    no_route: `No train to {station} is known from here. Please ask the staff.`,
+    needs_stairs: `No step-free way to {station} is known from here. Please ask the staff.`,
+  }
 }
 
 fn is_template(text: Str, names: [Str]) -> Bool {

@@ -7,13 +7,13 @@ fn boarding(time: Moment, train: Str = "RE1") -> Instruction {
 }
 
 test "times are shown as Swiss clocks show them, in winter and in summer" {
-  expect english.say(boarding(at("10:36")))
+  expect english().say(boarding(at("10:36")))
     == "Board section rear of RE1 on platform 9. It leaves at 11:36."
-  expect english.say(boarding(at("10:36") + 24h * 100)).ends_with("12:36.")
+  expect english().say(boarding(at("10:36") + 24h * 100)).ends_with("12:36.")
 }
 
 test "a name that looks like a placeholder is shown as it is" {
-  expect english.say(boarding(at("10:36"), train: `{time}`)).contains(`of {time} on`)
+  expect english().say(boarding(at("10:36"), train: `{time}`)).contains(`of {time} on`)
 }
 
 test "a template can't have an unknown name or a stray brace" {
