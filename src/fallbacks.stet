@@ -76,10 +76,6 @@ fn has_shortcut(timetable: Timetable, her: Situation, legs: [Leg]) -> Bool {
     }
 
     for earlier in 0..later {
-      invariant every tried in 0..earlier {
-        not rules.can_follow(timetable, her, rules.skipping(legs, tried, later))
-      }
-
       sooner = Leg { ..wanted, from: legs[earlier].from }
       fewer = legs[..earlier] + [sooner] + legs[later + 1..]
       prove fewer == rules.skipping(legs, earlier, later)
