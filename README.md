@@ -105,6 +105,9 @@ she can miss the same change again. She can always set her pace with `PATCH /pro
 - If she's aboard, it starts in her own section. She leaves that at a stop that it hasn't left, and
   which lets people off or is where she boarded. It never leaves its last stop, or one where all the
   later stops were canceled by the end of the minute in which it was due to leave.
+- If she travels step-free, each of those walks is along one platform, is between two that one access
+  lists, or has a working access at each end, whose extra seconds count. From the hall it has one to her
+  platform. Her last platform has a working access, and she doesn't change at her destination.
 - The plan that she's already following gets two allowances of under a minute. Its trains are there
   for all of the minute in which they leave, and a change between the two platforms that she was told
   of counts from the start of the minute in which she steps off.
@@ -117,9 +120,12 @@ fail.
 - The check accepts exactly the plans that she can follow. A walk that's new to her is timed by the
   real clock, with no allowance. No plan has her get off at a stop that her section had left before a
   later one was canceled. A cancellation that was saved without a time counts as made in time.
-- Her plan is checked against her own saved position, pace and minimum, and against the trains,
-  platforms and walks in the saved timetable. So is each fallback, but from the missed train's
-  platform, a minute after it has left. That there is a fallback whenever there could be is only tested.
+- No step-free plan that passes it needs stairs or a broken lift, from any platform that she may be on,
+  or the hall, to the hall at her destination.
+- Her plan is checked against her own saved position, pace, minimum and `step_free`, and against the
+  trains, platforms, walks, accesses and outages in the saved timetable. So is each fallback, but from
+  the missed train's platform, a minute after it has left. That there is a fallback whenever there could
+  be is only tested.
 - A plan that she can follow is replaced only by one that arrives earlier by more than her threshold.
   A broken plan gives way, on the same terms, to the last of its saved fallbacks that she can follow
   and that gives her no ride that she could skip.
@@ -128,6 +134,11 @@ fail.
   comes before hers. The rides and fallbacks in the reply are the checked ones. The minutes shown for
   a change, showing a time on a Swiss clock, choosing her language, and calling an exit "early" are
   only tested.
+- A ride's `lifts` has no broken one, and is empty unless she travels step-free. That it has just those
+  on her way, in order, is only tested.
+- `arrival_with_stairs` is given only if she travels step-free and has no plan. It's the arrival of a
+  checked plan with stairs, from where she is, and her text then comes from `needs_stairs` if her
+  templates have it. That it's the earliest, and is given whenever there is one, is only tested.
 - The journey that's handed back for saving has the plan and the changes that she was told of, and
   starts any new walk no sooner than now.
 - A confirmation puts her where she says. Boarding as she was told keeps her plan, and getting off
@@ -138,6 +149,8 @@ fail.
 - A train that's sent again gets the timetable that was sent. It loses no delay or cancellation, and
   no reported platform unless that stop's platform was corrected. That a corrected platform replaces
   a reported one, that nothing else is refused, and `clear_reports` are only tested.
+- A report on a lift changes that lift and nothing else. A station that's sent again keeps its outages,
+  and is refused exactly if it leaves out a broken lift. The list of lifts is only tested.
 - A pace that's learned from a walk lies between her old pace and that of the walk. A missed change
   adds a quarter, up to 500, and never makes her faster. No other boarding slows her, and one that's
   repeated teaches nothing. Timing the walk, and deciding that she missed a change, are only tested.
@@ -145,8 +158,8 @@ fail.
   an invitation that she made and that still stands. While she can follow her plan, that's the plan's
   arrival. Replacing or removing a journey ends its invitations. Signing in and withdrawing an
   invitation are only tested.
-- On every route, only staff change the timetable and the templates, a traveler changes only her own
-  rows, and no station is removed.
+- On every route, only staff change the timetable, the lifts and the templates, a traveler changes only
+  her own rows, and no station is removed.
 
 The proofs stop at the handlers. It's only tested that those pass on the caller, the clock and the
 request's fields, and save and send the result. A reply goes by the clock and the timetable as its
@@ -158,12 +171,14 @@ most 100 invitations.
 
 **Only tested.**
 - The search finds the earliest arrival with the fewest rides. It's compared with a planner that
-  tries every sequence of rides.
-- On drawn journeys with delays, new platforms, cancellations, extra trains, early and late starts,
-  wrong sections, missed trains and late confirmations, an observer with a planner of its own judges
-  every plan, fallback and instruction. These call the planner directly, and don't learn her pace.
+  tries every sequence of rides, with and without stairs.
+- On drawn journeys with delays, new platforms, cancellations, extra trains, broken lifts, early and
+  late starts, wrong sections, missed trains and late confirmations, an observer with a planner of its
+  own judges every plan, fallback and instruction. These call the planner directly, and don't learn her
+  pace.
 - On drawn changes on the real server, a diary of what she did and heard judges whether she missed one.
+  Those take the stairs, so learning her pace on step-free walks has only examples.
 - No reply to anyone else shows that she's on a journey, and a relative's doesn't show where she is.
 - Simultaneous requests, crashes and disk faults.
 - With 1,600 stations and 11,520 trains a day, a plan of eight rides with its fallbacks takes about
-  0.1 s.
+  0.1 s, with or without stairs.
