@@ -1,11 +1,10 @@
 # Notes
 
 ## Open questions
-- **Is she still in the hall once she has been sent from it to a platform?** She is, until she confirms
-  a platform or a train, since the ticket puts her there whenever her platform isn't known. So if she
-  has gone up by a lift that then breaks, and hasn't said so, she can be sent to another platform. The
-  alternative is to count each platform that she was sent to, which would give `no_route` to someone
-  who is still in the hall.
+- **Should a step-free traveler's `exit` avoid a platform that she can't leave?** It doesn't, since the
+  ticket chooses the stop without regard to accesses, and rule 10 is about plans and fallbacks. So if
+  the lift from her platform in Bern breaks, she's still told to get off there, and to ask the staff.
+  The alternative is to prefer a stop with a working access, which may be far from any connection.
 
 ## Rules that must always hold
 1. I'm never offered a change with less time than I need between those platforms.
@@ -25,6 +24,8 @@
     the hall at my destination.
 11. Every walk leaves me time for the lifts and ramps that it needs.
 12. A broken lift stays broken until staff say that it works.
+13. Being given an `exit` never changes my plan, or what my relative sees.
+14. While I have a plan, I'm given no `exit`.
 
 ## Other rules
 Where she is
@@ -55,6 +56,7 @@ Step-free travel, while her profile has `step_free`
 - A walk along one platform, or between two that one access lists, takes the staff's time, even if that access's lift is broken.
 - Any other walk needs a working access at each end, and adds the extra seconds of both. She takes the quickest. On a tie, one without a lift wins, and then the first listed.
 - If her platform isn't known she's in the hall, and is allowed the longest walk plus the access to her train's platform.
+- She counts as in the hall until she confirms a platform or a train, wherever she has been sent.
 - That total is her walking time for required minutes, for learning her pace and for missed changes. A walk with no step-free way teaches nothing.
 - A walk that's under way counts from when it began, at its present length. Until she confirms where she is, each platform that she may be on needs a way.
 - Her last platform needs a working access, which adds nothing to her expected arrival. She may ride past her destination and come back, but never changes there.
@@ -74,6 +76,14 @@ Plans
 - A fallback is the best way onward from the missed train's platform, a minute after it has left. It's worked out afresh each time.
 - A broken plan gives way to its fallback, unless another plan beats that by more than her threshold. A fallback is passed over if it would give her rides that she could skip, by staying aboard or by boarding a later train sooner.
 - She's told to stay aboard until her stop is the next one. It's "early" if it comes before the stop in her previous plan.
+
+Her `exit`, while she's aboard and gets `no_route`
+- It's the stop where her last plan had her leave this train, or else the last stop of her section. Rules 2 and 8 hold for it, so only a stop where she can still get off counts, and a run that's cut short ends at the last of those.
+- It's null if there's no such stop, or if staff have removed her train, her section or the stop where she boarded.
+- Stepping out to change coaches counts as leaving the train. If her plan leaves it more than once, she gets the first of those stops that still counts.
+- A ride that a confirmation has put behind her is no longer in her last plan, even if she then corrects that confirmation.
+- As in the plan that she's following, her train is there for all of the minute in which it leaves, and she can step off where she boarded until then. Once it has come in, `time` is the present minute.
+- Her text is the `no_route` or `needs_stairs` text, a space, and the `stay_aboard` text for that stop, or `get_off` once it's the next one. It's never "early".
 
 Pace
 - Pace runs from 50 to 500 percent of the staff's walking times. She can set it, and learning goes on from there.
