@@ -75,6 +75,7 @@ pub data Advice {
   instruction: InstructionReply,
   expected_arrival: Moment?,
   arrival_with_stairs: Moment?,
+  exit: Call?,
   plan_number: Int,
   plan: List<PlannedRide>,
 }
@@ -155,6 +156,10 @@ pub fn advice(
     },
     expected_arrival: revised.itinerary?.arrival(),
     arrival_with_stairs: revised.with_stairs?.arrival(),
+    exit: revised.exit.map(exit => {
+      stop = exit.ride.end()
+      Call { station: stop.station, platform: stop.platform, time: exit.time }
+    }),
     plan_number: revised.journey.plan_number,
     plan: if revised.itinerary is some(plan) { planned_rides(plan, revised.fallbacks) } else { [] },
   }

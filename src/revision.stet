@@ -1,4 +1,5 @@
 // Decides whether a traveler keeps her plan or gets another.
+import ./exits { Exit }
 import ./fallbacks
 import ./itinerary { Itinerary, Ride }
 import ./journey { Journey }
@@ -13,12 +14,14 @@ import ./walking { Minutes }
 
 // The journey as it stands once she has been told of `itinerary`, which is none if there's no way
 // to her destination or she's there. `fallbacks` has an entry for each of its rides. If there's no
-// step-free way, `with_stairs` is the best new plan that she'd get by allowing them.
+// step-free way, `with_stairs` is the best new plan that she'd get by allowing them. `exit` is
+// where she gets off if she's aboard with no plan. It isn't saved.
 pub data Revision {
   journey: Journey,
   itinerary: Itinerary? = none,
   fallbacks: List<Itinerary?> = [],
   with_stairs: Itinerary? = none,
+  exit: Exit? = none,
 }
 
 // Whether the plan and its fallbacks start from her saved position, at her own pace and minimum,
@@ -79,10 +82,11 @@ pub fn revise(timetable: Timetable, trip: Journey, profile: Profile, now: Moment
   best = search.best_itinerary(edit trains, situation)
 
   chosen = choose(current, best, profile.threshold_minutes) else {
-    stopped = stranded(trip, now)
-    if not profile.step_free { return Revision { journey: stopped } }
+    (stopped, exit) = (stranded(trip, now), exits.find(timetable, trip, now))
+    if not profile.step_free { return Revision { journey: stopped, exit } }
     by_stairs = stopped.situation(Profile { ..profile, step_free: false }, now)
-    return Revision { journey: stopped, with_stairs: search.best_itinerary(edit trains, by_stairs) }
+    with_stairs = search.best_itinerary(edit trains, by_stairs)
+    return Revision { journey: stopped, with_stairs, exit }
   }
 
   plan = chosen.legs()

@@ -1,0 +1,204 @@
+// Ann has no route from the train that she's on, on the real server. The timetable is in UTC, so
+// her texts are an hour ahead of it.
+import json
+import server/scenarios { TestClient, kill, start }
+import ./main
+import ./sample
+import ./scenes {
+  arrive, ask, board, break_lift, cancel, delay, expect_arrival, invite, look, move, sign_up,
+  wait_until,
+}
+import ./station { Station }
+import ./train { Stop }
+
+with scenarios
+
+fn railway() -> Timetable {
+  var timetable = sample.with_trains([
+    ("IC", "A=zurich 31 09:30, olten 7 10:00 10:02, bern 4 10:30 10:34, fribourg 2 10:56"),
+    ("RE", "A=bern 9 10:40, thun 1 10:59"),
+  ])
+  timetable.stations.put("fribourg", Station { name: "Fribourg", walk_seconds: 120 })
+  for (id, listed) in [("zurich", "31 0"), ("bern", "4 0, 9 0 B9"), ("thun", "1 0")] {
+    accesses = sample.accesses_of(listed)
+    timetable.stations.put(id, Station { ..timetable.station(id), walks: [], accesses })
+  }
+
+  timetable
+}
+
+// Gives the scene the admin and Ann, who is in Zurich, going to Thun, and hasn't asked yet.
+fn in_zurich(profile: Str = `{}`, scene: fn(TestClient, TestClient)) {
+  scenarios.run(main.main, settings: scenes.settings, () => {
+    (admin, ann) = (scenes.supply(railway()), sign_up("ann"))
+    expect ann.patch("/profile", profile).status() == 200
+    expect ann.put("/journey", `{"from":"zurich","to":"thun"}`).status() == 200
+    scene(admin, ann)
+  })
+}
+
+// She boarded at 09:30 with a plan, and it's now 09:40.
+fn on_ic(profile: Str = `{}`, scene: fn(TestClient, TestClient)) {
+  in_zurich(profile, (admin, ann) => {
+    expect_plan(ann)
+    wait_until("09:30")
+    expect board(ann, "IC", "A", "zurich").status() == 200
+    expect_plan(ann)
+    wait_until("09:40")
+    scene(admin, ann)
+  })
+}
+
+// RE has just been canceled, and she has heard that.
+fn without_re(scene: fn(TestClient, TestClient)) {
+  on_ic((admin, ann) => {
+    cancel(admin, "RE", "bern")
+    expect_exit(ann, "bern", "4", "10:30")
+    scene(admin, ann)
+  })
+}
+
+fn expect_plan(ann: TestClient) {
+  expect_arrival(ann, "10:59")
+  advice = ask(ann)
+  expect (advice.text_at("plan.0.train"), advice.text_at("plan.1.train")) == ("IC", "RE")
+  expect advice.int_at("plan_number") == 1 and advice.json_at("exit") == "null"
+}
+
+// Returns her `exit`, as JSON.
+fn expect_no_route(ann: TestClient) -> Text {
+  advice = ask(ann)
+  expect advice.text_at("instruction.kind") == "no_route"
+  expect advice.text_at("instruction.station") == "Thun"
+  expect not advice.json_at("instruction").contains("details")
+  expect advice.json_at("plan") == "[]" and advice.json_at("expected_arrival") == "null"
+  expect look(invite(ann)).body
+    == `{"destination":"Thun","expected_arrival":null,"has_arrived":false}`
+  advice.json_at("exit")
+}
+
+fn expect_exit(ann: TestClient, station: Str, platform: Str, clock: Str) {
+  time = "2027-03-01T{clock}:00.000Z"
+  expect expect_no_route(ann)
+    == json.object().put("station", station).put("platform", platform).put("time", time).finish()
+}
+
+fn expect_no_exit(ann: TestClient) { expect expect_no_route(ann) == "null" }
+
+test "her exit is where her plan had her get off, even after a restart" {
+  without_re((_, ann) => {
+    expect ask(ann).int_at("plan_number") == 1
+
+    kill()
+    start([])
+    wait_until("10:10")
+    expect_exit(ann, "bern", "4", "10:30")
+  })
+}
+
+test "her exit follows the staff's reports" {
+  without_re((admin, ann) => {
+    wait_until("09:45")
+    delay(admin, "IC", "olten", 6)
+    move(admin, "IC", "bern", "5")
+    expect_exit(ann, "bern", "5", "10:36")
+  })
+}
+
+test "once her connection is restored, she has her old plan and no exit" {
+  without_re((admin, ann) => {
+    wait_until("09:50")
+    cancel(admin, "RE", "bern", is_canceled: false)
+    expect_plan(ann)
+  })
+}
+
+test "she has no exit once she has got off" {
+  without_re((_, ann) => {
+    wait_until("10:30")
+    expect arrive(ann, "bern").status() == 200
+    expect_no_exit(ann)
+  })
+}
+
+test "if she never had a plan, her exit is her section's last stop" {
+  in_zurich((admin, ann) => {
+    cancel(admin, "RE", "bern")
+    expect_no_exit(ann)
+    wait_until("09:30")
+    expect board(ann, "IC", "A", "zurich").status() == 200
+    expect_exit(ann, "fribourg", "2", "10:56")
+  })
+}
+
+test "she has an exit if there's only a way with stairs" {
+  on_ic(`{"step_free":true}`, (admin, ann) => {
+    break_lift(admin, "bern", "B9")
+    expect_exit(ann, "bern", "4", "10:30")
+    expect ask(ann).text_at("arrival_with_stairs") == "2027-03-01T10:59:00.000Z"
+  })
+}
+
+test "once her train has left the planned stop, her exit is the last one" {
+  without_re((_, ann) => {
+    wait_until("10:34:59")
+    expect_exit(ann, "bern", "4", "10:34")
+    wait_until("10:35")
+    expect_exit(ann, "fribourg", "2", "10:56")
+  })
+}
+
+test "her exit is never a canceled stop" {
+  without_re((admin, ann) => {
+    expect admin.post("/trains/IC/cancellations", `{"station":"bern"}`).status() == 204
+    expect_exit(ann, "fribourg", "2", "10:56")
+    cancel(admin, "IC", "fribourg")
+    expect_exit(ann, "olten", "7", "10:00")
+
+    // Her train is held there.
+    wait_until("10:20")
+    expect_exit(ann, "olten", "7", "10:20")
+  })
+}
+
+test "she has no exit if her train had left its last stop, or staff remove it" {
+  is_removed = each(false, true)
+  without_re((admin, ann) => {
+    wait_until("10:03")
+    if is_removed {
+      expect admin.delete("/trains/IC").status() == 204
+    } else {
+      cancel(admin, "IC", "bern")
+    }
+
+    expect_no_exit(ann)
+  })
+}
+
+// Her exit's station, if she boarded in Bern with this plan.
+fn exit_from(timetable: Timetable, train: Str, section: Str, plan: Str, now: Str) -> Text? {
+  position = sample.aboard(train, section, "bern")
+  trip = Journey { destination: "olten", position, plan: sample.legs(plan) }
+  find(timetable, trip, sample.at(now))?.ride.end().station
+}
+
+test "her exit is in the section that she's in, and only a plan for her own train counts" {
+  timetable = sample.railway()
+  expect exit_from(timetable, "RE1", "rear", "RE1 rear bern brig", "10:40") == "zweisimmen"
+  expect exit_from(timetable, "RE2", "front", "RE1 front bern thun", "11:40") == "brig"
+}
+
+test "stepping out to change coaches is leaving her train" {
+  timetable = sample.railway()
+  plan = "RE1 rear bern thun, RE1 front thun spiez"
+  expect exit_from(timetable, "RE1", "rear", plan, "10:40") == "thun"
+  expect exit_from(timetable, "RE1", "rear", plan, "10:57") == "spiez"
+}
+
+test "her exit lets people off, or is where she boarded" {
+  var timetable = sample.railway(), run = sample.train_of("Night", "A=bern 1 10:00, thun 1 10:20")
+  run.sections[0].stops = run.sections[0].stops.map(stop => Stop { ..stop, may_alight: false })
+  timetable.trains.put("Night", run)
+  expect exit_from(timetable, "Night", "A", "Night A bern thun", "10:00:59") == "bern"
+  expect exit_from(timetable, "Night", "A", "Night A bern thun", "10:01") is none
+}
