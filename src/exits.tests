@@ -10,6 +10,7 @@ import ./scenes {
 }
 import ./station { Station }
 import ./train { Stop }
+import ./wording { Templates }
 
 with scenarios
 
@@ -83,16 +84,53 @@ fn expect_exit(ann: TestClient, station: Str, platform: Str, clock: Str) {
     == json.object().put("station", station).put("platform", platform).put("time", time).finish()
 }
 
-fn expect_no_exit(ann: TestClient) { expect expect_no_route(ann) == "null" }
+const no_train = "No train to Thun is known from here. Please ask the staff."
+
+fn hear(ann: TestClient) -> Text { ask(ann).text_at("instruction.text") }
+
+fn expect_no_exit(ann: TestClient) {
+  expect expect_no_route(ann) == "null"
+  expect hear(ann) == no_train
+}
 
 test "her exit is where her plan had her get off, even after a restart" {
   without_re((_, ann) => {
+    expect hear(ann) == "{no_train} Stay aboard until Bern, at 11:30."
     expect ask(ann).int_at("plan_number") == 1
 
     kill()
     start([])
     wait_until("10:10")
     expect_exit(ann, "bern", "4", "10:30")
+    expect hear(ann) == "{no_train} Get off at Bern, at 11:30."
+  })
+}
+
+test "she stays aboard while the doors could still open at an earlier stop" {
+  without_re((admin, ann) => {
+    wait_until("10:02:59")
+    expect hear(ann) == "{no_train} Stay aboard until Bern, at 11:30."
+    wait_until("10:03")
+    expect hear(ann) == "{no_train} Get off at Bern, at 11:30."
+
+    delay(admin, "IC", "olten", 6)
+    expect hear(ann) == "{no_train} Stay aboard until Bern, at 11:36."
+    expect admin.post("/trains/IC/cancellations", `{"station":"olten"}`).status() == 204
+    expect hear(ann) == "{no_train} Get off at Bern, at 11:36."
+  })
+}
+
+test "she's told of her exit in her language" {
+  on_ic(`{"language":"de"}`, (admin, ann) => {
+    german = json.encode(Templates {
+      ..json.decode<Templates>(scenes.german),
+      no_route: `Kein Zug nach {station}.`,
+      stay_aboard: `Bleiben Sie bis {station} in {train}, Gleis {platform}, {time}.`,
+    })
+
+    expect admin.put("/templates/de", german).status() == 204
+    cancel(admin, "RE", "bern")
+    expect hear(ann) == "Kein Zug nach Thun. Bleiben Sie bis Bern in IC, Gleis 4, 11:30."
   })
 }
 
@@ -110,6 +148,7 @@ test "once her connection is restored, she has her old plan and no exit" {
     wait_until("09:50")
     cancel(admin, "RE", "bern", is_canceled: false)
     expect_plan(ann)
+    expect hear(ann) == "Stay aboard until Bern, at 11:30."
   })
 }
 
@@ -128,6 +167,7 @@ test "if she never had a plan, her exit is her section's last stop" {
     wait_until("09:30")
     expect board(ann, "IC", "A", "zurich").status() == 200
     expect_exit(ann, "fribourg", "2", "10:56")
+    expect hear(ann) == "{no_train} Stay aboard until Fribourg, at 11:56."
   })
 }
 
@@ -136,6 +176,8 @@ test "she has an exit if there's only a way with stairs" {
     break_lift(admin, "bern", "B9")
     expect_exit(ann, "bern", "4", "10:30")
     expect ask(ann).text_at("arrival_with_stairs") == "2027-03-01T10:59:00.000Z"
+    expect hear(ann)
+      == "No step-free way to Thun is known from here. Please ask the staff. Stay aboard until Bern, at 11:30."
   })
 }
 
@@ -154,6 +196,7 @@ test "her exit is never a canceled stop" {
     expect_exit(ann, "fribourg", "2", "10:56")
     cancel(admin, "IC", "fribourg")
     expect_exit(ann, "olten", "7", "10:00")
+    expect hear(ann) == "{no_train} Get off at Olten, at 11:00."
 
     // Her train is held there.
     wait_until("10:20")

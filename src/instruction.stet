@@ -1,5 +1,6 @@
 // The one thing that a traveler should do next.
-import ./itinerary { Itinerary }
+import ./exits { Exit }
+import ./itinerary { Itinerary, Ride }
 import ./revision { Revision }
 import ./rules
 import ./station { Platform }
@@ -97,7 +98,7 @@ pub fn next(timetable: Timetable, revised: Revision) -> Instruction {
 fn on_the_train(timetable: Timetable, plan: Itinerary, exits_early: Bool) -> Instruction {
   ride = plan.rides[0]
   var kind = Kind.stay_aboard, section = ride.section.name
-  if is_time_to_leave(plan) {
+  if is_time_to_leave(ride, plan.first_exit, plan.situation.now) {
     if plan.rides.get(1) is some(following) and following.train == ride.train {
       kind = :change_coaches
       section = following.section.name
@@ -118,10 +119,25 @@ fn on_the_train(timetable: Timetable, plan: Itinerary, exits_early: Bool) -> Ins
   }
 }
 
+// What she's told after `no_route`, if she has an exit.
+pub fn for_exit(exit: Exit) -> Instruction {
+  ride = exit.ride
+  Instruction {
+    kind: if is_time_to_leave(ride, exit.time, exit.now) { :get_off } else { :stay_aboard },
+    station: ride.end_place.name,
+    details: Details {
+      platform: ride.end().platform,
+      time: exit.time,
+      train: ride.name,
+      section: ride.section.name,
+    },
+  }
+}
+
 // She isn't told to leave while the doors could still open at an earlier stop.
-fn is_time_to_leave(plan: Itinerary) -> Bool {
-  (ride, minute) = (plan.rides[0], plan.situation.now.round_down(1m))
-  plan.first_exit <= plan.situation.now
+fn is_time_to_leave(ride: Ride, off: Moment, now: Moment) -> Bool {
+  minute = now.round_down(1m)
+  off <= now
     or ride.section.stops[ride.from..ride.to].all(
       stop => stop.is_canceled or stop.departure < minute
     )

@@ -146,10 +146,13 @@ pub fn advice(
   claim result.tells(timetable, revised, templates)
 
   next = instruction.next(timetable, revised)
+  var text = templates.say(next)
+  if revised.exit is some(exit) { text += " " + templates.say(instruction.for_exit(exit)) }
+
   Advice {
     instruction: InstructionReply {
       kind: next.kind,
-      text: templates.say(next),
+      text,
       language,
       station: next.station,
       details: next.details,

@@ -135,7 +135,8 @@ test "past that change she has no route, until she allows stairs" {
     wait_until("10:10")
     break_lift(admin, "bern", "B4")
     expect_no_route(ann, with_stairs: "10:55")
-    expect hear(ann) == "No step-free way to Thun is known from here. Please ask the staff."
+    expect hear(ann)
+      == "No step-free way to Thun is known from here. Please ask the staff. Get off at Bern, at 11:30."
     expect look(invite(ann)).body
       == `{"destination":"Thun","expected_arrival":null,"has_arrived":false}`
 
@@ -266,11 +267,11 @@ test "a language without a text for stairs uses its own for no route" {
     expect ann.patch("/profile", `{"language":"de"}`).status() == 200
     wait_until("10:10")
     break_lift(admin, "bern", "B4")
-    expect hear(ann) == "Keine Verbindung nach Thun."
+    expect hear(ann) == "Keine Verbindung nach Thun. Steigen Sie um 11:30 in Bern aus."
 
     german = `{"needs_stairs":"Kein stufenloser Weg nach {station}.",` + scenes.german[1..]
     expect admin.put("/templates/de", german).status() == 204
-    expect hear(ann) == "Kein stufenloser Weg nach Thun."
+    expect hear(ann) == "Kein stufenloser Weg nach Thun. Steigen Sie um 11:30 in Bern aus."
     wrong = german.replace("stufenloser", `{platform}`)
     expect admin.put("/templates/de", wrong).status() == 400
   })
