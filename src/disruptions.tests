@@ -9,7 +9,7 @@ import ./model
 import ./observer { Seen, Walk, legs_of, station_of, stops_from }
 import ./position { Aboard, Waiting }
 import ./progress
-import ./replies { Advice, RideReply }
+import ./replies { Advice, Call, RideReply }
 import ./revision
 import ./running { Report }
 import ./sample
@@ -27,6 +27,9 @@ type Event =
   | fallback_was_beaten
   | broke_without_a_fallback
   | no_route
+  | exit_as_planned
+  | exit_at_the_last_stop
+  | aboard_with_no_exit
   | held_at_a_stop
   | canceled_too_late_to_hold
   | kept_by_an_allowance
@@ -333,6 +336,33 @@ fn World.expect_right_instruction(self, advice: Advice) {
   }
 }
 
+// With no route she's told where to get off, and that changes nothing else.
+fn World.expect_right_exit(edit self, advice: Advice, told: Journey) {
+  (railway, now, text) = (@state.timetable, @seen.now, advice.instruction.text)
+  if not advice.plan.is_empty() {
+    expect advice.exit is none
+    return
+  }
+
+  expect (told.plan, told.fallbacks) == (@trip.plan, @trip.fallbacks)
+  expect arrival.expected(railway, told, @profile, now).expected_arrival is none
+  stops = @seen.stops_to_exit(railway) else {
+    expect advice.exit is none and text.ends_with("ask the staff.")
+    if @seen.place is :on_train(_) { @events.add(:aboard_with_no_exit) }
+    return
+  }
+
+  (before, end, minute) = (stops[..stops.size - 1], stops[stops.size - 1], now.round_down(1m))
+  time = if before.is_empty() { minute } else { max(end.arrival, minute) }
+  expect advice.exit == Call { station: end.station, platform: end.platform, time }
+
+  stays = time > now and before.any(stop => not stop.is_canceled and stop.departure >= minute)
+  words = if stays { "Stay aboard until" } else { "Get off at" }
+  expect text.contains("ask the staff. {words} {end.station}, at ")
+  is_planned = @seen.plan.first()?.to == end.station
+  @events.add(if is_planned { :exit_as_planned } else { :exit_at_the_last_stop })
+}
+
 // She has heard this already, so with no route she's on her way to no platform.
 fn World.expect_right_stairs(edit self, advice: Advice) {
   by_stairs = Seen { ..@seen, walker: Walker { ..@seen.walker, step_free: false } }
@@ -361,6 +391,7 @@ fn World.ask(edit self) -> Advice {
   @expect_right_plan(advice)
   @expect_right_fallbacks(advice)
   @expect_right_instruction(advice)
+  @expect_right_exit(advice, revised.journey)
   @trip = revised.journey
   @seen.hears(advice)
   @expect_right_stairs(advice)

@@ -146,6 +146,22 @@ pub fn Seen.best(self, railway: Timetable) -> Outcome? {
   best
 }
 
+// Her section's stops as far as the one where she gets off if she has no route, if there is one.
+pub fn Seen.stops_to_exit(self, railway: Timetable) -> List<Stop>? {
+  :on_train(seat) = @place else return none
+  stops = stops_from(railway, seat.train, seat.section, seat.boarded_at)
+  var open = List<Size>()
+  for at, stop in stops {
+    if model.has_left(stop, stops[at + 1..], @now.round_down(1m)) { continue }
+    if at == 0 or (stop.may_alight and not stop.is_canceled) { open.push(at) }
+  }
+
+  planned = @plan
+    .filter(leg => leg.train == seat.train)
+    .flat_map(leg => open.filter(at => stops[at].station == leg.to))
+  stops[..(try (planned.first() else open.last())) + 1]
+}
+
 // Whether she could do without some of these rides, by boarding a later one's section sooner.
 pub fn Seen.could_skip_a_ride(self, railway: Timetable, legs: [Leg]) -> Bool {
   for at, wanted in legs {
