@@ -19,11 +19,13 @@ data Section { name: Text, stops: List<Stop> }
 data Train is Json { name: Text, sections: List<Section> }
 
 data Fallback { expected_arrival: Moment }
+data Exit { station: Text }
 data Ride { train: Text, lifts: List<Text>, fallback: Fallback? }
 
 data Advice is Json {
   expected_arrival: Moment?,
   arrival_with_stairs: Moment?,
+  exit: Exit?,
   plan_number: Int,
   plan: List<Ride>,
 }
@@ -58,6 +60,10 @@ fn sign_in(path: Url, name: Str) -> web.Client {
 
 fn put<T: Json>(api: web.Client, path: Url, body: T) {
   _ = api.request(path, web.Request { method: "PUT", body: :json(json.encode(body)) })
+}
+
+fn post<T: Json>(api: web.Client, path: Url, body: T) {
+  _ = api.request(path, web.Request { method: "POST", body: :json(json.encode(body)) })
 }
 
 fn station_with(platforms: Int) -> Station {
@@ -164,11 +170,26 @@ fn travel_step_free(admin: web.Client, bo: web.Client) {
   if stranded.arrival_with_stairs is none { panic("there's no way by the stairs") }
 }
 
+data Boarding is Json { train: Text, section: Text, station: Text }
+data Cancellation is Json { station: Text, is_canceled: Bool, onward: Bool = true }
+
+// She's on the longest train, with no way to the island. Then staff restore all but its last stop.
+fn ride_with_no_route(admin: web.Client, cy: web.Client) {
+  put(cy, "/journey", NewJourney { from: "0-0", to: "island" })
+  post(cy, "/journey/boarding", Boarding { train: "longest", section: "7", station: "0-0" })
+  if ask(cy).exit?.station != "0-0" { panic("she isn't told to step off a canceled train") }
+
+  post(admin, "/trains/longest/cancellations", Cancellation { station: "0-1", is_canceled: false })
+  post(admin, "/trains/longest/cancellations", Cancellation { station: "4-39", is_canceled: true })
+  if ask(cy).exit?.station != "4-38" { panic("her exit isn't her section's last stop") }
+}
+
 fn main() {
   var server = start()
   admin = sign_in("/login", "admin")
   supply_timetable(admin)
   travel_step_free(admin, sign_in("/join", "bo"))
+  ride_with_no_route(admin, sign_in("/join", "cy"))
   ann = sign_in("/join", "ann")
   _ = ann.get("/stations/0-0/departures")
 
