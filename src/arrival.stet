@@ -25,6 +25,11 @@ pub fn expected(
     result.expected_arrival == rules.arrival_by(timetable, her, trip.plan)
   }
 
+  // An exit isn't an arrival.
+  claim if revision.revise(timetable, trip, profile, now) returns revised {
+    if revised.exit is not none { result.expected_arrival is none }
+  }
+
   destination = timetable.station(trip.destination).name
   if trip.position is :arrived(time) {
     return ExpectedArrival { destination, expected_arrival: time, has_arrived: true }

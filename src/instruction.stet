@@ -51,10 +51,7 @@ pub spec fn Instruction.follows(self, timetable: Timetable, revised: Revision) -
   }
 
   (stop, off) = (ride.end(), rules.time_off(her, plan.rides, 0))
-  has_stop_before = off > her.now and any earlier in ride.section.stops[ride.from..ride.to] {
-    not earlier.is_canceled and earlier.departure >= her.now.round_down(1m)
-  }
-
+  has_stop_before = stops_on_the_way(ride, off, her.now)
   changes_coaches = not has_stop_before and plan.rides.get(1)?.train == ride.train
   section = plan.rides[if changes_coaches { 1 } else { 0 }].section.name
   is_right_kind = match @kind {
@@ -68,6 +65,13 @@ pub spec fn Instruction.follows(self, timetable: Timetable, revised: Revision) -
     and timetable.stations.row(stop.station)?.name == @station
     and (details.platform, details.time) == (stop.platform, off)
     and (details.train, details.section) == (ride.name, section)
+}
+
+// Whether the doors could still open before the end of this ride, which she's off at `off`.
+spec fn stops_on_the_way(ride: Ride, off: Moment, now: Moment) -> Bool {
+  off > now and any earlier in ride.section.stops[ride.from..ride.to] {
+    not earlier.is_canceled and earlier.departure >= now.round_down(1m)
+  }
 }
 
 pub fn next(timetable: Timetable, revised: Revision) -> Instruction {
@@ -121,6 +125,14 @@ fn on_the_train(timetable: Timetable, plan: Itinerary, exits_early: Bool) -> Ins
 
 // What she's told after `no_route`, if she has an exit.
 pub fn for_exit(exit: Exit) -> Instruction {
+  // She stays aboard by the same rule as in a plan.
+  claim result.kind
+    == if stops_on_the_way(exit.ride, exit.time, exit.now) { Kind.stay_aboard } else { :get_off }
+  claim result.station == exit.ride.end_place.name
+    and result.details is some(details)
+    and (details.platform, details.time) == (exit.ride.end().platform, exit.time)
+    and (details.train, details.section) == (exit.ride.name, exit.ride.section.name)
+
   ride = exit.ride
   Instruction {
     kind: if is_time_to_leave(ride, exit.time, exit.now) { :get_off } else { :stay_aboard },

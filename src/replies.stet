@@ -82,7 +82,7 @@ pub data Advice {
 
 pub Advice is Json { writes_null = true }
 
-// Whether this is the revision, as she's sent it: its instruction, its plan and its fallbacks.
+// Whether this is the revision, as she's sent it: its instruction, exit, plan and fallbacks.
 pub spec fn Advice.tells(
   self,
   timetable: Timetable,
@@ -97,7 +97,15 @@ pub spec fn Advice.tells(
   }
 
   said.follows(timetable, revised)
-    and templates.words(said, @instruction.text)
+    and (if revised.exit is some(exit) {
+      stop = exit.ride.end()
+      @exit is some(call)
+        and (call.station, call.platform, call.time) == (stop.station, stop.platform, exit.time)
+        and @instruction.text.bytes
+          == templates.words(said) + [' '] + templates.words(instruction.for_exit(exit))
+    } else {
+      @exit is none and @instruction.text.bytes == templates.words(said)
+    })
     and @arrival_with_stairs == revised.with_stairs?.arrival()
     and @plan_number == revised.journey.plan_number
     and if revised.itinerary is some(plan) {

@@ -75,6 +75,15 @@ pub fn revise(timetable: Timetable, trip: Journey, profile: Profile, now: Moment
       and rules.is_as_reported(timetable, other)
   }
 
+  // She has an exit only if she has no plan, and then her journey is saved as for any `no_route`.
+  claim if result.itinerary is none {
+    exits.is_right(timetable, rules.situation_of(trip, profile, now, true), trip.plan, result.exit)
+  } else {
+    result.exit is none
+  }
+
+  claim if result.exit is not none { result.journey == Journey { ..trip, told_changes: [] } }
+
   situation = trip.situation(profile, now)
   var trains = Network(timetable, situation.start_time())
   current = trip.workable_plan(timetable, profile, now)

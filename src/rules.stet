@@ -111,6 +111,14 @@ pub spec fn can_start(her: Situation, ride: Ride) -> Bool {
   }
 }
 
+// The ride that she's on, as far as this station, if she can still get off there.
+pub spec fn ride_to(timetable: Timetable, her: Situation, station: Text) -> Ride? {
+  :aboard(seat) = her.position else return none
+  leg = Leg { train: seat.train, section: seat.section, from: seat.boarded_at, to: station }
+  ride = try ride_for(timetable, leg)
+  if can_start(her, ride) { ride } else { none }
+}
+
 // Every later stop was canceled by the end of the minute in which it's due to leave this one.
 pub spec fn goes_no_further(section: Section, at: Int) -> Bool {
   stop = section.stops.get(at) else return false

@@ -88,8 +88,8 @@ fn Templates.for_instruction(self, next: Instruction) -> Str {
   }
 }
 
-// Whether `text` is the template for this kind of instruction, with each value in its own place.
-pub spec fn Templates.words(self, next: Instruction, text: Str) -> Bool {
+// The template for this kind of instruction, with each value in its own place.
+pub spec fn Templates.words(self, next: Instruction) -> [u8] {
   template = match next.kind {
     :go_to_platform => @go_to_platform[..]
     :board => @board
@@ -101,8 +101,8 @@ pub spec fn Templates.words(self, next: Instruction, text: Str) -> Bool {
     :no_route => if next.needs_stairs { @needs_stairs else @no_route } else { @no_route }
   }
 
-  details = next.details else return text.bytes == filled_in(template, [("station", next.station)])
-  text.bytes == filled_in(template, [
+  details = next.details else return filled_in(template, [("station", next.station)])
+  filled_in(template, [
     ("station", next.station),
     ("platform", details.platform),
     ("time", swiss_clock(details.time)),
@@ -112,7 +112,7 @@ pub spec fn Templates.words(self, next: Instruction, text: Str) -> Bool {
 }
 
 pub fn Templates.say(self, next: Instruction) -> Text {
-  claim @words(next, result)
+  claim result.bytes == @words(next)
 
   template = @for_instruction(next)
   text = if next.details is some(details) {
