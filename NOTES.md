@@ -63,7 +63,7 @@ Step-free travel, while her profile has `step_free`
 - A plan that needs stairs is broken. After a repair, or when she turns `step_free` off, her threshold applies as usual.
 - A ride's `lifts` are those on the walk to it, in order, from the platform that she was last known to be on, or from the hall. A fallback's start from the missed train's platform. A lift that she takes at both ends is listed twice.
 - With `no_route`, `arrival_with_stairs` is the earliest arrival of a new plan with stairs. She has just been told to go nowhere, so its first walk counts from now, even if she was on it.
-- If there is such a plan, her text is the `needs_stairs` template, or that language's `no_route` if it has none. The instruction's kind is still `no_route`.
+- If there is such a plan, her text starts with the `needs_stairs` template, or that language's `no_route` if it has none. The instruction's kind is still `no_route`.
 
 Lifts
 - A platform that no access lists has only stairs. An access without a lift always works, and so does a new lift.

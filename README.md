@@ -44,7 +44,7 @@ Bodies are JSON, and `?` marks a field that may be left out. An error is `{"erro
 | `POST /logout`, `DELETE /me` | `password?` | End the session, or the account and its data |
 | `GET`, `PATCH /profile` | `language?`, `pace_percent?`, `min_change_minutes?`, `threshold_minutes?`, `step_free?` | See or change her settings, at first en, 100, 2, 5 and false |
 | `PUT`, `GET`, `DELETE /journey` | `from`, `to`, `ready_at?` | Start a journey, see where she is, or remove it |
-| `POST /journey/instruction` | | Revise the plan, and get the `instruction`, `expected_arrival`, `arrival_with_stairs`, `plan_number` and `plan`, whose rides each have their `change`, `lifts` and `fallback` |
+| `POST /journey/instruction` | | Revise the plan, and get the `instruction`, `expected_arrival`, `arrival_with_stairs`, `exit`, `plan_number` and `plan`, whose rides each have their `change`, `lifts` and `fallback` |
 | `POST /journey/boarding` | `train`, `section`, `station` | Confirm that she's aboard |
 | `POST /journey/arrival` | `station` | Confirm that she has got off, or has come to her first station |
 | `POST /journey/platform` | `station`, `platform` | Confirm that she has reached a platform |
@@ -65,6 +65,17 @@ calls `GET /arrivals/:token`, with no account.
 | `POST /trains/:id/cancellations` | `station`, `section?`, `onward?`, `is_canceled?` (false restores it) |
 | `PUT /templates/:language` | A text for each of `go_to_platform`, `board`, `stay_aboard`, `get_off`, `get_off_early`, `change_coaches`, `arrived` and `no_route`. It may use `{station}`, and all but the last two `{platform}`, `{time}`, `{train}` and `{section}`. There's also `needs_stairs?`, which may use `{station}` |
 | `PUT /staff/:name` (the admin only) | `is_staff` |
+
+## With no route, on a train
+If she's aboard and gets `no_route`, `exit` has the `station`, `platform` and `time` at which to get off.
+It's the stop where her last plan had her leave this train, or else her section's last stop, and only a
+stop where she can still get off counts. It's null if there's none, and at all other times. Her text
+goes on with `stay_aboard` for that stop, or `get_off` once it's the next one:
+
+> No train to Thun is known from here. Please ask the staff. Stay aboard until Bern, at 10:30.
+
+An exit isn't a plan. She has no expected arrival, and if she travels step-free, its platform may have
+only stairs.
 
 ## Traveling step-free
 While her profile has `step_free`, her plans and fallbacks use only lifts that work and ways that need
@@ -139,6 +150,12 @@ fail.
 - `arrival_with_stairs` is given only if she travels step-free and has no plan. It's the arrival of a
   checked plan with stairs, from where she is, and her text then comes from `needs_stairs` if her
   templates have it. That it's the earliest, and is given whenever there is one, is only tested.
+- She has an `exit` exactly if she's aboard with no plan, and her section has a stop where she can still
+  get off, as in a plan that she's following. Of those, it's the first where her saved plan leaves this
+  train, or else the last. It has that stop's platform and time from the saved timetable, and her text
+  ends with `stay_aboard` or `get_off` for it, by the same rule as in a plan.
+- When she's given an `exit`, her saved plan, its number, its fallbacks and her position stay as they
+  were. While she's due one, her relative gets no expected arrival.
 - The journey that's handed back for saving has the plan and the changes that she was told of, and
   starts any new walk no sooner than now.
 - A confirmation puts her where she says. Boarding as she was told keeps her plan, and getting off
@@ -174,7 +191,7 @@ most 100 invitations.
   tries every sequence of rides, with and without stairs.
 - On drawn journeys with delays, new platforms, cancellations, extra trains, broken lifts, early and
   late starts, wrong sections, missed trains and late confirmations, an observer with a planner of its
-  own judges every plan, fallback and instruction. These call the planner directly, and don't learn her
+  own judges every plan, fallback, exit and instruction. These call the planner directly, and don't learn her
   pace.
 - On drawn changes on the real server, a diary of what she did and heard judges whether she missed one.
   Those take the stairs, so learning her pace on step-free walks has only examples.
