@@ -110,78 +110,91 @@ spare, from her first train, or if she doesn't confirm getting off. A quarter ma
 she can miss the same change again. She can always set her pace with `PATCH /profile`.
 
 ## What's proved, checked and tested
-[src/rules.stet](src/rules.stet) says when she *can follow* a plan:
+The search for a plan isn't proved. Instead, every plan and fallback is **checked on every call**, before
+she's told of it, and the request fails if the search proposed a bad one. The check is proved to accept
+exactly the plans that she *can follow*, which [src/rules.stet](src/rules.stet) defines:
 - Each change leaves at least her minimum, and enough whole minutes for the walk at her pace. So does
   the walk to the first train, from every platform that she may be on.
-- If she's aboard, it starts in her own section. She leaves that at a stop that it hasn't left, and
-  which lets people off or is where she boarded. It never leaves its last stop, or one where all the
-  later stops were canceled by the end of the minute in which it was due to leave.
-- If she travels step-free, each of those walks is along one platform, is between two that one access
-  lists, or has a working access at each end, whose extra seconds count. From the hall it has one to her
-  platform. Her last platform has a working access, and she doesn't change at her destination.
+- She gets on and off only at stops that allow it and aren't canceled, except that she can step off
+  again where she boarded.
+- If she's aboard, the plan starts in her own section, and she gets off at a stop that it hasn't left.
+  A section counts as staying at its last stop. It also stays at an earlier one, if all the later stops
+  were canceled by the end of the minute in which it was due to leave.
+- If she travels step-free, each walk is along one platform, is between two that one access lists, or
+  has a working access at each end, whose extra seconds count. Her last platform has a working access,
+  and so does her first if she starts from the hall. She doesn't change at her destination.
 - The plan that she's already following gets two allowances of under a minute. Its trains are there
   for all of the minute in which they leave, and a change between the two platforms that she was told
   of counts from the start of the minute in which she steps off.
 
-**Checked on every call, by a check that's proved.** Every plan and fallback passes it before she's
-told of it, since the search itself isn't proved. If the search proposed a bad one, the request would
-fail.
-
-**Proved.**
-- The check accepts exactly the plans that she can follow. A walk that's new to her is timed by the
-  real clock, with no allowance. No plan has her get off at a stop that her section had left before a
-  later one was canceled. A cancellation that was saved without a time counts as made in time.
-- No step-free plan that passes it needs stairs or a broken lift, from any platform that she may be on,
-  or the hall, to the hall at her destination.
-- Her plan is checked against her own saved position, pace, minimum and `step_free`, and against the
-  trains, platforms, walks, accesses and outages in the saved timetable. So is each fallback, but from
-  the missed train's platform, a minute after it has left. That there is a fallback whenever there could
-  be is only tested.
+**Proved about her plan.**
+- It's checked against her own saved position, pace, minimum and `step_free`, and against the saved
+  timetable, walks and lifts. So is each fallback, but from the missed train's platform, a minute after
+  it has left. That she gets a plan and fallbacks whenever there are any is only tested.
+- A walk that's new to her is timed by the real clock, with no allowance.
+- No plan has her get off at a stop that her section had left before a later one was canceled. That
+  takes a cancellation: a stop that staff drop by sending the train again doesn't count.
+- No step-free plan needs stairs or a broken lift, from where she counts as being to the hall at her
+  destination.
 - A plan that she can follow is replaced only by one that arrives earlier by more than her threshold.
-  A broken plan gives way, on the same terms, to the last of its saved fallbacks that she can follow
-  and that gives her no ride that she could skip.
-- The instruction has the station, platform, time, train and section of that plan's next step, and
-  its text has each of them in the template's place for it. She isn't told to get off while a stop
-  comes before hers. The rides and fallbacks in the reply are the checked ones. The minutes shown for
-  a change, showing a time on a Swiss clock, choosing her language, and calling an exit "early" are
-  only tested.
+- A broken plan gives way to a saved fallback, unless another plan beats that by more than her
+  threshold. It's the last fallback that she can follow and that gives her no ride that she could skip.
+- What's saved is the plan and the changes that she was told of. A new walk starts no sooner than now.
+
+**Proved about what she's told.**
+- The instruction has the station, platform, time, train and section of her plan's next step, and its
+  text has each of them in the template's place for it. For a change of coaches, the platform is the one
+  where she steps out. Showing a time on a Swiss clock, choosing her language, and calling a stop
+  "early" are only tested.
+- She isn't told to get off while a stop comes before hers.
+- The rides and fallbacks in the reply are the checked ones. The minutes shown for a change are only
+  tested.
 - A ride's `lifts` has no broken one, and is empty unless she travels step-free. That it has just those
   on her way, in order, is only tested.
 - `arrival_with_stairs` is given only if she travels step-free and has no plan. It's the arrival of a
   checked plan with stairs, from where she is, and her text then comes from `needs_stairs` if her
   templates have it. That it's the earliest, and is given whenever there is one, is only tested.
-- She has an `exit` exactly if she's aboard with no plan, and her section has a stop where she can still
-  get off, as in a plan that she's following. Of those, it's the first where her saved plan leaves this
-  train, or else the last. It has that stop's platform and time from the saved timetable, and her text
-  ends with `stay_aboard` or `get_off` for it, by the same rule as in a plan.
-- When she's given an `exit`, her saved plan, its number, its fallbacks and her position stay as they
-  were. While she's due one, her relative gets no expected arrival.
-- The journey that's handed back for saving has the plan and the changes that she was told of, and
-  starts any new walk no sooner than now.
-- A confirmation puts her where she says. Boarding as she was told keeps her plan, and getting off
-  where a ride ends keeps every later ride. What another boarding does to the plan is only tested, and
-  so is that confirming her arrival at her first station starts her walk from then.
-- A report that's accepted changes the stops that it's about, and no others. A cancellation keeps
-  the time at which it was first made.
-- A train that's sent again gets the timetable that was sent. It loses no delay or cancellation, and
-  no reported platform unless that stop's platform was corrected. That a corrected platform replaces
-  a reported one, that nothing else is refused, and `clear_reports` are only tested.
+- She has an `exit` exactly if she's aboard with no plan, and can still get off somewhere. It's the first
+  such stop where her saved plan leaves this train, or else the last such stop of her section. It has
+  that stop's platform and time, and her text ends with `stay_aboard` or `get_off` for it.
+- An `exit` leaves her saved plan, its number, its fallbacks and her position as they were. While she's
+  due one, her relative gets no expected arrival.
+
+**Proved about what she confirms.**
+- A confirmation puts her where she says. Boarding the first ride of her plan keeps the plan, and getting
+  off where a ride ends keeps every later ride. What any other boarding does to the plan is only tested,
+  even if it's her next train and she just didn't confirm getting off. So is that her first walk starts
+  when she confirms coming to her first station.
+- A missed change adds a quarter to her pace, up to 500, and never makes her faster. No other boarding
+  slows her, and a repeated one teaches nothing. Deciding that she missed a change is only tested.
+- The formula for learning from a walk gives a pace between her old one and that of the walk. Timing the
+  walk, and that her pace is then set by that formula, are only tested.
+
+**Proved about what staff send.**
+- A report that's accepted changes the stops that it's about and no others. It reaches only sections that
+  call at its station. A cancellation keeps the time at which it was first made, and one that was saved
+  without a time counts as made in time.
+- A train that's sent again gets the timetable that was sent. Each section that it already had keeps its
+  delays and cancellations, and its reported platforms except where the platform was corrected. **A
+  section that's added gets none of them, even if the whole train was late or canceled**
+  ([REVIEWS.md](REVIEWS.md), bug 1). That a corrected platform replaces a reported one, that a train is
+  refused only to save its reports, and `clear_reports` are only tested.
 - A report on a lift changes that lift and nothing else. A station that's sent again keeps its outages,
   and is refused exactly if it leaves out a broken lift. The list of lifts is only tested.
-- A pace that's learned from a walk lies between her old pace and that of the walk. A missed change
-  adds a quarter, up to 500, and never makes her faster. No other boarding slows her, and one that's
-  repeated teaches nothing. Timing the walk, and deciding that she missed a change, are only tested.
-- A traveler's record is opened only for her, or to work out her expected arrival for the holder of
-  an invitation that she made and that still stands. While she can follow her plan, that's the plan's
-  arrival. Replacing or removing a journey ends its invitations. Signing in and withdrawing an
-  invitation are only tested.
-- On every route, only staff change the timetable, the lifts and the templates, a traveler changes only
-  her own rows, and no station is removed.
 
-The proofs stop at the handlers. It's only tested that those pass on the caller, the clock and the
-request's fields, and save and send the result. A reply goes by the clock and the timetable as its
-request read them, so a report that comes in during the search shows in the next one. The proofs
-assume that the store works as it says, and cover calls that return.
+**Proved about who sees and changes what.**
+- A traveler's record is opened only for her, or to work out her expected arrival for a relative. That a
+  token leads to the traveler who made the invitation, and to nobody once it's withdrawn, is only tested.
+- While she can follow her plan, her relative sees that plan's arrival. That they see its replacement's
+  once it's broken is only tested.
+- Replacing or removing a journey ends its invitations.
+- On every route, only staff change the timetable, the lifts and the templates, a traveler changes only
+  her own rows, and no station is removed. Signing in and appointing staff are only tested.
+
+**Where the proofs stop.** They go by where she last confirmed that she was, and by what staff have
+reported. It's only tested that each route passes on the caller, the clock and the request's fields,
+and saves and sends the result. A report that comes in during a search shows in the next reply. The
+proofs assume that the store works as it says, and don't rule out that a request fails.
 
 **Checked on every change to the data.** A train calls only at known stations, and a journey has at
 most 100 invitations.
