@@ -111,6 +111,24 @@ pub fn with_lifts() -> Timetable {
   railway
 }
 
+// From Zurich to Thun, with five minutes in Bern. The walk there takes two, but eight from platform
+// 12. Platform 4 needs the lift B4, and 12 and Fribourg have only stairs.
+pub fn through_bern() -> Timetable {
+  var railway = with_trains([
+    ("IC", "A=zurich 31 09:30, olten 7 10:00 10:02, bern 4 10:30, fribourg 2 10:56"),
+    ("RE", "A=bern 9 10:35, thun 1 10:59"),
+    ("RE2", "A=bern 9 11:35, thun 1 11:59"),
+  ])
+  railway.stations.put("fribourg", Station { name: "Fribourg", walk_seconds: 120 })
+  far = Walk { from: "12", to: "9", seconds: 480 }
+  railway.stations.put("bern", Station { name: "Bern", walk_seconds: 120, walks: [far] })
+  for (id, accesses) in [("zurich", "31 0"), ("olten", "7 0"), ("bern", "4 0 B4, 9 0"), ("thun", "1 0")] {
+    railway.stations.put(id, Station { ..railway.station(id), accesses: accesses_of(accesses) })
+  }
+
+  railway
+}
+
 // Reads accesses such as "7+8 60 O, 9 240": the platforms, the extra seconds and any lift.
 pub fn accesses_of(text: Str) -> Frozen<Accesses> {
   accesses = text.split(',').map(access => {

@@ -117,6 +117,27 @@ pub fn expect_arrival(ann: TestClient, clock: Str) {
   expect ask(ann).text_at("expected_arrival") == "2027-03-01T{clock}:00.000Z"
 }
 
+// Supplies this railway, and returns the admin and Ann, who has boarded IC for Thun at 09:30.
+pub fn set_off_on_ic(railway: Timetable, profile: Str = `{}`) -> (TestClient, TestClient) {
+  (admin, ann) = (supply(railway), sign_up("ann"))
+  expect ann.patch("/profile", profile).status() == 200
+  expect ann.put("/journey", `{"from":"zurich","to":"thun"}`).status() == 200
+  _ = ask(ann)
+  wait_until("09:30")
+  expect board(ann, "IC", "A", "zurich").status() == 200
+  _ = ask(ann)
+  (admin, ann)
+}
+
+// Her relative looks first, and so before her plan is revised.
+pub fn expect_trains(ann: TestClient, trains: Str, arrival: Str) {
+  time = "2027-03-01T{arrival}:00.000Z"
+  expect look(invite(ann)).text_at("expected_arrival") == time
+  advice = ask(ann)
+  planned = List.filled_by(advice.int_at("plan.size"), i => advice.text_at("plan.{i}.train"))
+  expect (planned.join(" "), advice.text_at("expected_arrival")) == (trains, time)
+}
+
 pub const german: Text = json.encode(wording.Templates {
   go_to_platform: `Gehen Sie in {station} zu Gleis {platform}. {train} fährt um {time}.`,
   board: `Steigen Sie in den Zugteil {section} von {train} ein.`,
