@@ -40,6 +40,7 @@ type Event =
   | wrong_section
   | missed_train
   | late_confirmation
+  | moved_after_she_got_off
   | arrived
 
 // The same, for journeys with lifts.
@@ -180,6 +181,14 @@ fn World.move_her_train_late(edit self) {
   @seen.now = time
   sample.report(edit @state.timetable, next.train, next.from, :moves_to(to))
   _ = @ask()
+}
+
+// Staff report the platform of the train that she has already left.
+fn World.move_the_train_she_left(edit self) {
+  :on_foot(walk) = copy @seen.place else return
+  seat = walk.left else return
+  to = model.pick(edit @rng, model.platforms)
+  sample.report(edit @state.timetable, seat.train, walk.station, :moves_to(to))
 }
 
 // The rest of her section's run is canceled about when it's due to leave a stop.
@@ -386,6 +395,7 @@ fn World.note_lifts(edit self, advice: Advice) {
 }
 
 fn World.ask(edit self) -> Advice {
+  if @seen.checks_her_platform(@state.timetable) { @events.add(:moved_after_she_got_off) }
   revised = revision.revise(@state.timetable, @trip, @profile, @seen.now)
   advice = replies.advice(@state.timetable, revised, "en", wording.english())
   @expect_right_plan(advice)
@@ -413,7 +423,7 @@ fn World.act(edit self) {
     if now < stop.arrival and stop.station != seat.boarded_at { return }
     if now - stop.arrival > 1m { @events.add(:late_confirmation) }
     @trip = progress.arrived(railway, @trip, @profile, stop.station, now)
-    return @seen.gets_off(stop)
+    return @seen.gets_off(seat, stop)
   }
 
   station = match @seen.place {
@@ -456,6 +466,7 @@ fn travel(seed: u64, has_lifts: Bool = false) -> World {
     if world.rng.chance(0.7) { due = world.ask().instruction.details?.time else due }
 
     if world.rng.chance(0.15) { world.move_her_train_late() }
+    if world.rng.chance(0.3) { world.move_the_train_she_left() }
     if world.rng.chance(0.1) { world.cut_her_run_short() }
     if has_lifts and world.rng.chance(0.3) { world.break_a_lift_on_her_way() }
 

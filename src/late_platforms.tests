@@ -1,8 +1,11 @@
 // Staff report IC's platform in Bern after Ann has got off there. These run on the real server.
-import server/scenarios { TestClient, kill, start }
+import json
+import random
+import server/scenarios { TestClient, kill, start, wait }
 import ./main
+import ./model
 import ./sample
-import ./scenes { arrive, ask, expect_trains, invite, look, move, reach, wait_until }
+import ./scenes { arrive, ask, board, expect_trains, invite, look, move, reach, wait_until }
 
 with scenarios
 
@@ -64,4 +67,38 @@ test "a platform that she confirms outranks the report" {
     move_ic(admin, "12", "10:30:05")
     expect_trains(ann, "RE", "10:59")
   })
+}
+
+// What her relative and she are told, and her pace after the walk. She gets off at 10:30:20,
+// between two reports or after both.
+fn outcome(seed: u64, is_reported_late: Bool) -> (Text, Text, Int) {
+  var rng = random.new(seed), told: (Text, Text, Int) = ("", "", 0)
+  scenarios.run(main.main, settings: scenes.settings, () => {
+    profile = json.object()
+      .put("step_free", rng.chance(0.3))
+      .put("min_change_minutes", rng.choice([0, 2, 5]) else 0)
+    (admin, ann) = scenes.set_off_on_ic(sample.through_bern(), profile.finish())
+    platforms: List<Text> = ["4", "5", "9", "12"]
+    move_ic(admin, model.pick(edit rng, platforms), "10:30:10")
+    last = model.pick(edit rng, platforms)
+    if not is_reported_late { move_ic(admin, last, "10:30:15") }
+    wait_until("10:30:20")
+    expect arrive(ann, "bern").status() == 200
+    if is_reported_late { move_ic(admin, last, "10:30:25") }
+
+    wait_until("10:30:30")
+    (shown, advice) = (look(invite(ann)).body, ask(ann).body)
+    wait(1m * rng.between(1, 12))
+    _ = if rng.chance(0.5) { reach(ann, "bern", "9") } else { board(ann, "RE2", "A", "bern") }
+    told = (shown, advice, ann.get("/profile").int_at("pace_percent"))
+  })
+
+  told
+}
+
+test "it makes no difference whether a platform is reported before or after she gets off" (
+  seed: u64,
+) {
+  set_time_limit(120s)
+  expect outcome(seed, is_reported_late: true) == outcome(seed, is_reported_late: false)
 }

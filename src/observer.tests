@@ -10,7 +10,16 @@ import ./train { Stop }
 import ./walking { Walker }
 
 // She's at one of `near`, or anywhere if that's empty. `is_eased` is for a change that she knew of.
-pub data Walk { station: Text, near: List<Text>, to: Text?, since: Moment, is_eased: Bool = false }
+// If she got off the section `left`, the first of `near` is its platform.
+pub data Walk {
+  station: Text,
+  near: List<Text>,
+  to: Text?,
+  since: Moment,
+  is_eased: Bool = false,
+  left: Aboard? = none,
+  told_from: Text? = none,  // Where the change that she knew of starts, while she's on that walk.
+}
 
 pub type Place = on_train(Aboard) | on_foot(Walk) | on_platform(Text, Text) | done
 
@@ -215,7 +224,7 @@ pub fn Seen.boards(edit self, seat: Aboard) {
 }
 
 // She gets off her train at this stop.
-pub fn Seen.gets_off(edit self, stop: Stop) {
+pub fn Seen.gets_off(edit self, seat: Aboard, stop: Stop) {
   told = @changes.first_where(((station, _, _)) => station == stop.station)
   @place = if stop.station == @destination {
     :done
@@ -226,6 +235,8 @@ pub fn Seen.gets_off(edit self, stop: Stop) {
       to: told?.2,
       since: @now,
       is_eased: told?.1 == stop.platform,
+      left: seat,
+      told_from: told?.1,
     })
   }
 
@@ -233,6 +244,16 @@ pub fn Seen.gets_off(edit self, stop: Stop) {
   for at in 1..@plan.size {
     if @plan[at].from == stop.station { return @plan.remove_range(0, at) }
   }
+}
+
+// She got off wherever staff now say that her section came in. Returns whether that's news.
+pub fn Seen.checks_her_platform(edit self, railway: Timetable) -> Bool {
+  :on_foot(walk) = copy @place else return false
+  seat = walk.left else return false
+  platform = stops_from(railway, seat.train, seat.section, walk.station)[0].platform
+  near = [platform] + walk.near[1..]
+  @place = :on_foot(Walk { ..walk, near, is_eased: walk.told_from == platform })
+  platform != walk.near[0]
 }
 
 pub fn Seen.hears(edit self, advice: Advice) {
@@ -244,7 +265,7 @@ pub fn Seen.hears(edit self, advice: Advice) {
   to = rides.first()?.from.platform
   match copy @place {
     :on_foot(walk) if walk.to != to => @place =
-      :on_foot(Walk { station: walk.station, near: walk.ends(), to, since: max(walk.since, @now) })
+      :on_foot(Walk { station: walk.station, near: walk.ends(), to, since: max(walk.since, @now), left: walk.left })
     :on_platform(station, platform) if to is not none and to != platform =>
       @place = :on_foot(Walk { station, near: [platform], to, since: @now })
     else => {}
