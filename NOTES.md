@@ -26,6 +26,8 @@
 12. A broken lift stays broken until staff say that it works.
 13. Being given an `exit` never changes my plan, or what my relative sees.
 14. While I have a plan, I'm given no `exit`.
+15. I'm never offered less time than I need from the platform where staff say that I got off, unless
+    I've confirmed another place.
 
 ## Other rules
 Where she is
@@ -33,6 +35,8 @@ Where she is
 - She is where she last confirmed, whatever the plan or the timetable says. A later confirmation corrects a mistaken one.
 - She's taken to be at her first station from `ready_at`, or from when she starts the journey. If she confirms her arrival there, her walk counts from then instead. Confirming an arrival again changes nothing.
 - Until she confirms her arrival she counts as aboard, and is replanned from the stops that are left. So if she forgets, she counts as carried past her stop, and her relative sees the arrival of a train back.
+- Until she confirms a platform, a train or another station, she got off on whichever platform staff now give for her section's stop. That goes for plans, lifts, her relative's estimate and learning her pace. Her walk still counts from when it began.
+- If staff then remove that stop or its train, she got off on the platform that it had when she last asked for her instruction, or else when she got off. A missed change has its own rule for this, under Pace.
 - She can step off again where she boarded, until the train leaves.
 - A section is held at a stop only if every later stop was canceled by the end of the minute in which it's due to leave there, delays included. So staff can say that it's still there by reporting a late departure.
 - If it had left by then, she gets `no_route` and her relative no estimate, until she confirms where she is or a report gives her somewhere to get off.

@@ -66,6 +66,15 @@ calls `GET /arrivals/:token`, with no account.
 | `PUT /templates/:language` | A text for each of `go_to_platform`, `board`, `stay_aboard`, `get_off`, `get_off_early`, `change_coaches`, `arrived` and `no_route`. It may use `{station}`, and all but the last two `{platform}`, `{time}`, `{train}` and `{section}`. There's also `needs_stairs?`, which may use `{station}` |
 | `PUT /staff/:name` (the admin only) | `is_staff` |
 
+## The platform where she got off
+Confirming an arrival names only the station. Until she confirms a platform, a train or another station,
+she got off on whichever platform staff now give for her section's stop, even if they report it later.
+Her plans, her lifts, her relative's estimate and learning her pace all go by it, and her walk still
+counts from when it began.
+
+Staff may be wrong. She can then get a later train or `no_route` for no good reason, or too little time.
+She can put that right by confirming her platform, with `POST /journey/platform`.
+
 ## With no route, on a train
 If she's aboard and gets `no_route`, `exit` has the `station`, `platform` and `time` at which to get off.
 It's the stop where her last plan had her leave this train, or else her section's last stop, and only a
@@ -131,6 +140,9 @@ exactly the plans that she *can follow*, which [src/rules.stet](src/rules.stet) 
 - It's checked against her own saved position, pace, minimum and `step_free`, and against the saved
   timetable, walks and lifts. So is each fallback, but from the missed train's platform, a minute after
   it has left. That she gets a plan and fallbacks whenever there are any is only tested.
+- Once she has got off, and until she confirms another place, her plan leaves her a way and enough time
+  from the platform that staff now give for her section's stop. That her lifts and her pace go by that
+  platform too is only tested.
 - A walk that's new to her is timed by the real clock, with no allowance.
 - No plan has her get off at a stop that her section had left before a later one was canceled. That
   takes a cancellation: a stop that staff drop by sending the train again doesn't count.
@@ -203,9 +215,9 @@ most 100 invitations.
 - The search finds the earliest arrival with the fewest rides. It's compared with a planner that
   tries every sequence of rides, with and without stairs.
 - On drawn journeys with delays, new platforms, cancellations, extra trains, broken lifts, early and
-  late starts, wrong sections, missed trains and late confirmations, an observer with a planner of its
-  own judges every plan, fallback, exit and instruction. These call the planner directly, and don't learn her
-  pace.
+  late starts, wrong sections, missed trains, late confirmations and late reports, an observer with a
+  planner of its own judges every plan, fallback, exit and instruction. These call the planner directly,
+  and don't learn her pace.
 - On drawn changes on the real server, a diary of what she did and heard judges whether she missed one.
   Those take the stairs, so learning her pace on step-free walks has only examples.
 - No reply to anyone else shows that she's on a journey, and a relative's doesn't show where she is.

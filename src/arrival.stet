@@ -18,7 +18,7 @@ pub fn expected(
   profile: Profile,
   now: Moment,
 ) -> ExpectedArrival {
-  spec her = rules.situation_of(trip, profile, now, is_following: true)
+  spec her = rules.situation_of(timetable, trip, profile, now, is_following: true)
 
   claim result.has_arrived == (trip.position is :arrived(_))
   claim if rules.can_follow(timetable, her, trip.plan) {

@@ -37,7 +37,7 @@ pub spec fn is_right(timetable: Timetable, her: Situation, plan: [Leg], found: E
 // nowhere to get off.
 pub fn find(timetable: Timetable, trip: Journey, now: Moment) -> Exit? {
   claim every profile: Profile {
-    is_right(timetable, rules.situation_of(trip, profile, now, true), trip.plan, result)
+    is_right(timetable, rules.situation_of(timetable, trip, profile, now, true), trip.plan, result)
   }
 
   :aboard(seat) = trip.position else return none

@@ -23,19 +23,23 @@ pub fn Journey.new(from: Str, destination: Str, ready_at: Moment) -> Journey {
   Journey { destination, position: :walking(walk) }
 }
 
-pub fn Journey.situation(self, profile: Profile, now: Moment) -> Situation {
+pub fn Journey.situation(self, timetable: Timetable, profile: Profile, now: Moment) -> Situation {
   walker = Walker {
     pace: profile.pace_percent,
     min_minutes: profile.min_change_minutes,
     step_free: profile.step_free,
   }
 
-  Situation { position: @position, destination: @destination, walker, now }
+  Situation { position: @position.as_reported(timetable), destination: @destination, walker, now }
 }
 
 // Her situation as it bears on the plan that she was last given.
-pub fn Journey.following(self, profile: Profile, now: Moment) -> Situation {
-  Situation { ..@situation(profile, now), is_following: true, told_changes: @told_changes }
+pub fn Journey.following(self, timetable: Timetable, profile: Profile, now: Moment) -> Situation {
+  Situation {
+    ..@situation(timetable, profile, now),
+    is_following: true,
+    told_changes: @told_changes,
+  }
 }
 
 // Returns none if she can no longer follow the plan that she was last given.
@@ -45,5 +49,5 @@ pub fn Journey.workable_plan(
   profile: Profile,
   now: Moment,
 ) -> Itinerary? {
-  itinerary.check(timetable, @following(profile, now), @plan)
+  itinerary.check(timetable, @following(timetable, profile, now), @plan)
 }

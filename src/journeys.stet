@@ -159,7 +159,7 @@ fn traveling(state: State, tx: Tx) -> (Traveler, Journey) {
 }
 
 fn save_progress(edit state: State, tx: Tx, take own: Traveler, moved: Journey) -> Response {
-  before = error.found(own.journey).situation(own.profile, tx.now)
+  before = error.found(own.journey).situation(state.timetable, own.profile, tx.now)
   own.profile.pace_percent = pace.learn(state.timetable, before, moved.position)
   own.journey = moved
   state.save_traveler(tx, own)

@@ -6,6 +6,7 @@ import ./main
 import ./model
 import ./sample
 import ./scenes { arrive, ask, board, expect_trains, invite, look, move, reach, wait_until }
+import ./station { Station }
 
 with scenarios
 
@@ -101,4 +102,28 @@ test "it makes no difference whether a platform is reported before or after she 
 ) {
   set_time_limit(120s)
   expect outcome(seed, is_reported_late: true) == outcome(seed, is_reported_late: false)
+}
+
+test "her lifts are those from the reported platform" {
+  in_bern(`{"step_free":true}`, (admin, ann) => {
+    bern = Station {
+      name: "Bern",
+      walk_seconds: 120,
+      accesses: sample.accesses_of("4 0 B4, 5 0 B5, 9 0"),
+    }
+
+    expect admin.put("/stations/bern", json.encode(bern)).status() == 204
+    expect ask(ann).json_at("plan.0.lifts") == `["B4"]`
+    move_ic(admin, "5", "10:30:05")
+    expect ask(ann).json_at("plan.0.lifts") == `["B5"]`
+  })
+}
+
+test "if staff remove her train, she stays where they last had it" {
+  in_bern((admin, ann) => {
+    move_ic(admin, "12", "10:30:05")
+    expect_trains(ann, "RE2", "11:59")
+    expect admin.delete("/trains/IC").status() == 204
+    expect_trains(ann, "RE2", "11:59")
+  })
 }

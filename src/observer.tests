@@ -264,8 +264,13 @@ pub fn Seen.hears(edit self, advice: Advice) {
 
   to = rides.first()?.from.platform
   match copy @place {
-    :on_foot(walk) if walk.to != to => @place =
-      :on_foot(Walk { station: walk.station, near: walk.ends(), to, since: max(walk.since, @now), left: walk.left })
+    :on_foot(walk) if walk.to != to => @place = :on_foot(Walk {
+      station: walk.station,
+      near: walk.ends(),
+      to,
+      since: max(walk.since, @now),
+      left: walk.left,
+    })
     :on_platform(station, platform) if to is not none and to != platform =>
       @place = :on_foot(Walk { station, near: [platform], to, since: @now })
     else => {}

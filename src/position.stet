@@ -1,6 +1,8 @@
 // Where a traveler last said that she was, and which trains she can catch or leave from there.
+import server/store
 import ./rules
 import ./station { Platform, Station }
+import ./timetable { Timetable }
 import ./train { Section, Stop }
 import ./walking { Walker }
 
@@ -19,7 +21,44 @@ pub data Walking {
   is_told_change: Bool = false,  // She began it by stepping off, for a change that she knew of.
   is_forecast: Bool = false,     // It starts her journey, and she hasn't yet said that she's there.
   connection: Connection? = none,
+  alighting: Alighting? = none,
 }
+
+// She came by getting off this section, and hasn't said on which platform. Staff may yet report
+// another one, so this has what it takes to work out `near` and `is_told_change` again.
+pub data Alighting {
+  seat: Aboard,
+  told_from: Platform? = none,  // The start of a change that she knew of, while she's on that walk.
+  given_up: List<Platform> = [],  // The ends of the walks that she has given up since.
+}
+
+pub Walking is store.Row {
+  version = 2
+
+  fn upgrade(take old: WalkingV1) -> Walking {
+    WalkingV1 { station, near, to, since, is_told_change, is_forecast, connection } = take old
+    alighting = connection.map(meant => Alighting {
+      seat: meant.left,
+      told_from: if is_told_change { meant.change.from } else { none },
+      given_up: near.filter(platform => platform != meant.left_on),
+    })
+
+    Walking { station, near, to, since, is_told_change, is_forecast, connection, alighting }
+  }
+}
+
+// As earlier releases saved it. Only its connection says which section she got off.
+data WalkingV1 {
+  station: Text,
+  near: List<Platform> = [],
+  to: Platform? = none,
+  since: Moment,
+  is_told_change: Bool = false,
+  is_forecast: Bool = false,
+  connection: Connection? = none,
+}
+
+pub WalkingV1 is store.Row
 
 pub data Waiting { station: Text, platform: Platform }
 
@@ -38,11 +77,31 @@ pub data Connection {
   told_otherwise: Moment? = none,  // When she was first told anything but to catch it.
 }
 
+// Where she is, if she got off on the platform that staff now give for her section's stop. If they
+// give none, it's as it was.
+pub fn Position.as_reported(self, timetable: Timetable) -> Position {
+  claim result == rules.position_of(timetable, self)
+
+  :walking(walk) = self else return self
+  off = walk.alighting else return self
+  stop = timetable.stop(off.seat.train, off.seat.section, walk.station) else return self
+  :walking(Walking {
+    ..walk,
+    near: [stop.platform] + off.given_up.filter(end => end != stop.platform),
+    is_told_change: off.told_from == stop.platform,
+  })
+}
+
 // Ends the walk that she was on, if any. She may be at either end of it.
 pub fn Walking.stopped(self) -> Walking {
-  var near = copy @near
+  var near = copy @near, alighting = copy @alighting
   if @to is some(abandoned) and not near.is_empty() { near.push_unique(abandoned) }
-  Walking { ..self, near, to: none, is_told_change: false }
+  if @to is some(abandoned) and edit alighting is some(off) {
+    off.given_up.push_unique(abandoned)
+    off.told_from = none
+  }
+
+  Walking { ..self, near, to: none, is_told_change: false, alighting }
 }
 
 // Sends her to a platform, which is a new walk unless she's on her way there.

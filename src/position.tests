@@ -66,3 +66,33 @@ test "a section is held only if each later stop was canceled before its minute w
   section.stops[each(1, 2)].canceled_at = at(time)
   expect exits(section, 0, "10:20") == [if is_held { at("10:20") } else { none }, none, none]
 }
+
+const on_ic = Aboard { train: "IC", section: "A", boarded_at: "zurich" }
+
+fn near_as_reported(walk: Walking, platform: Platform) -> List<Platform> {
+  var railway = sample.through_bern()
+  sample.report(edit railway, "IC", "bern", :moves_to(platform))
+  if Position.walking(walk).as_reported(railway) is :walking(moved) { moved.near } else { [] }
+}
+
+test "a report moves where she got off, even if that wasn't known, and not where she was sent" {
+  near: List<Platform> = if each(false, true) { ["4"] } else { [] }
+  off = Walking { station: "bern", near, since: at("10:30"), alighting: Alighting { seat: on_ic } }
+  walk = off.sent_to("4", at("10:30")).sent_to("9", at("10:31"))
+  expect near_as_reported(walk, "12") == ["12", "4"]
+  expect near_as_reported(walk, "4") == ["4"]
+}
+
+test "a change that an earlier release saved follows reports too" {
+  connection = Connection {
+    change: Change { station: "bern", from: "4", to: "9" },
+    train: "RE",
+    section: "A",
+    left: on_ic,
+    left_on: "4",
+    got_off: at("10:30"),
+  }
+
+  saved = WalkingV1 { station: "bern", near: ["4", "9"], to: "1", since: at("10:31"), connection }
+  expect near_as_reported(Walking.upgrade(saved), "12") == ["12", "9"]
+}

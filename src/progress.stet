@@ -3,7 +3,7 @@
 // rest.
 import ./itinerary { Leg }
 import ./journey { Journey }
-import ./position { Aboard, Connection, Waiting, Walking }
+import ./position { Aboard, Alighting, Connection, Waiting, Walking }
 import ./rules
 import ./station { Platform }
 import ./timetable { Timetable }
@@ -35,7 +35,7 @@ pub fn boarded(take trip: Journey, seat: Aboard) -> Journey {
 }
 
 // The walk starts now, from her own section's platform, and leads only where she has been told to
-// go.
+// go. It notes which section that was.
 spec fn starts_walk(
   timetable: Timetable,
   trip: Journey,
@@ -56,6 +56,7 @@ spec fn starts_walk(
 
   (walk.station, walk.since, walk.is_forecast) == (station, now, false)
     and (if left is some(ride) { walk.near == [ride.end().platform] })
+    and walk.alighting?.seat == (if trip.position is :aboard(seat) { some(seat) } else { none })
     and (if left is none and timetable.stations.has(station) { walk.near.is_empty() })
     and (if walk.to is some(to) {
       any told in trip.told_changes { told.station == station and told.to == to }
@@ -76,7 +77,7 @@ pub fn arrived(
   now: Moment,
 ) -> Journey {
   spec before = old trip
-  spec is_news = not before.situation(profile, now).is_in(station)
+  spec is_news = not before.situation(timetable, profile, now).is_in(station)
 
   claim result.destination == before.destination and result.told_changes == before.told_changes
 
@@ -111,7 +112,7 @@ pub fn arrived(
     }
   }
 
-  if trip.situation(profile, now).is_in(station) {
+  if trip.situation(timetable, profile, now).is_in(station) {
     if trip.position is :walking(walk) and walk.is_forecast {
       trip.position = :walking(Walking { ..walk, since: now, is_forecast: false })
     }
@@ -139,6 +140,7 @@ pub fn arrived(
   told = trip.told_changes.first_where(change => change.station == station)
   is_told_change = told is some(change) and near == [change.from]
   var walk = Walking { station, near, to: told?.to, since: now, is_told_change }
+  if trip.position is :aboard(seat) { walk.alighting = Alighting { seat, told_from: told?.from } }
   if trip.position is :aboard(left)
       and near is [left_on]
       and told is some(change)

@@ -35,12 +35,14 @@ pub spec fn Revision.is_for(
 ) -> Bool {
   plan = @itinerary else return true
   is_following = plan.situation.is_following and plan.legs() == trip.plan
-  plan.situation == rules.situation_of(trip, profile, now, is_following)
+  plan.situation == rules.situation_of(timetable, trip, profile, now, is_following)
     and rules.is_as_reported(timetable, plan)
     and fallbacks.are_for(timetable, plan, @fallbacks)
 }
 
 pub fn revise(timetable: Timetable, trip: Journey, profile: Profile, now: Moment) -> Revision {
+  spec place = rules.position_of(timetable, trip.position)
+
   claim result.is_for(timetable, trip, profile, now)
 
   // A plan that she can follow is kept, unless the new one gains more than her threshold.
@@ -48,8 +50,12 @@ pub fn revise(timetable: Timetable, trip: Journey, profile: Profile, now: Moment
 
   // So is the fallback that mends a broken one.
   claim if trip.workable_plan(timetable, profile, now) is none
-      and fallbacks.mend(timetable, trip.situation(profile, now), trip.plan, trip.fallbacks)
-        is some(mended) {
+      and fallbacks.mend(
+        timetable,
+        trip.situation(timetable, profile, now),
+        trip.plan,
+        trip.fallbacks,
+      ) is some(mended) {
     result.itinerary is some(chosen)
       and (chosen == mended or gains_enough(mended.arrival(), chosen, profile.threshold_minutes))
   }
@@ -60,15 +66,20 @@ pub fn revise(timetable: Timetable, trip: Journey, profile: Profile, now: Moment
     result.journey.plan == chosen.legs()
       and result.journey.told_changes == chosen.changes()
       and result.journey.fallbacks == fallbacks.to_save(chosen.legs(), result.fallbacks)
-      and is_sent_to(trip.position, result.journey.position, chosen.rides[0].start().platform, now)
+      and is_sent_to(place, result.journey.position, chosen.rides[0].start().platform, now)
   } else {
-    result.journey.told_changes.is_empty()
-      and is_sent_to(trip.position, result.journey.position, none, now)
+    result.journey.told_changes.is_empty() and is_sent_to(place, result.journey.position, none, now)
   }
 
   // A way with stairs stands in for no plan, and she can still take it once she has been told that.
   claim if result.with_stairs is some(other) {
-    her = rules.situation_of(result.journey, Profile { ..profile, step_free: false }, now, false)
+    her = rules.situation_of(
+      timetable,
+      result.journey,
+      Profile { ..profile, step_free: false },
+      now,
+      false,
+    )
     profile.step_free
       and result.itinerary is none
       and other.situation == her
@@ -77,23 +88,28 @@ pub fn revise(timetable: Timetable, trip: Journey, profile: Profile, now: Moment
 
   // She has an exit only if she has no plan, and then her journey is saved as for any `no_route`.
   claim if result.itinerary is none {
-    exits.is_right(timetable, rules.situation_of(trip, profile, now, true), trip.plan, result.exit)
+    exits.is_right(
+      timetable,
+      rules.situation_of(timetable, trip, profile, now, true),
+      trip.plan,
+      result.exit,
+    )
   } else {
     result.exit is none
   }
 
   claim if result.exit is not none { result.journey == Journey { ..trip, told_changes: [] } }
 
-  situation = trip.situation(profile, now)
+  situation = trip.situation(timetable, profile, now)
   var trains = Network(timetable, situation.start_time())
   current = trip.workable_plan(timetable, profile, now)
     else fallbacks.mend(timetable, situation, trip.plan, trip.fallbacks)
   best = search.best_itinerary(edit trains, situation)
 
   chosen = choose(current, best, profile.threshold_minutes) else {
-    (stopped, exit) = (stranded(trip, now), exits.find(timetable, trip, now))
+    (stopped, exit) = (stranded(trip, situation.position, now), exits.find(timetable, trip, now))
     if not profile.step_free { return Revision { journey: stopped, exit } }
-    by_stairs = stopped.situation(Profile { ..profile, step_free: false }, now)
+    by_stairs = stopped.situation(timetable, Profile { ..profile, step_free: false }, now)
     with_stairs = search.best_itinerary(edit trains, by_stairs)
     return Revision { journey: stopped, with_stairs, exit }
   }
@@ -103,7 +119,7 @@ pub fn revise(timetable: Timetable, trip: Journey, profile: Profile, now: Moment
   told = Journey {
     destination: trip.destination,
     position: sent_to(
-      told_to_take(trip.position, chosen.rides[0], now),
+      told_to_take(situation.position, chosen.rides[0], now),
       chosen.rides[0].start().platform,
       now,
     ),
@@ -124,7 +140,7 @@ pub spec fn keeps_unless_beaten(
   now: Moment,
   revised: Revision,
 ) -> Bool {
-  her = rules.situation_of(trip, profile, now, is_following: true)
+  her = rules.situation_of(timetable, trip, profile, now, is_following: true)
   if not rules.can_follow(timetable, her, trip.plan) { return true }
   chosen = revised.itinerary else return false
   is_kept = chosen.legs() == trip.plan and revised.journey.plan_number == trip.plan_number
@@ -177,8 +193,8 @@ fn choose(current: Itinerary?, best: Itinerary?, threshold: Minutes) -> Itinerar
 
 // With no way onward the old plan stays on file, since the next report may mend it. But she's told
 // to go nowhere, so its walks will be new to her then.
-fn stranded(take trip: Journey, now: Moment) -> Journey {
-  trip.position = told_to_take(trip.position, none, now)
+fn stranded(take trip: Journey, position: Position, now: Moment) -> Journey {
+  trip.position = told_to_take(position, none, now)
   if trip.position is :walking(walk) { trip.position = :walking(walk.stopped()) }
   trip.told_changes = []
   trip

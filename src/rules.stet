@@ -3,7 +3,7 @@
 // it has to stay that way: a slip in shared code would change both.
 import ./itinerary { Itinerary, Leg, Ride }
 import ./journey { Journey }
-import ./position { Change, Situation, Walking }
+import ./position { Aboard, Change, Position, Situation, Walking }
 import ./station { Access, Platform, Station }
 import ./timetable { Timetable }
 import ./train { Section, Stop }
@@ -12,13 +12,14 @@ import ./walking { Walker, is_enough }
 
 // Her situation, from what's saved about her.
 pub spec fn situation_of(
+  timetable: Timetable,
   trip: Journey,
   profile: Profile,
   now: Moment,
   is_following: Bool,
 ) -> Situation {
   Situation {
-    position: trip.position,
+    position: position_of(timetable, trip.position),
     destination: trip.destination,
     walker: Walker {
       pace: profile.pace_percent,
@@ -29,6 +30,23 @@ pub spec fn situation_of(
     is_following,
     told_changes: if is_following { trip.told_changes } else { [] },
   }
+}
+
+// Until she confirms another place, she got off on whichever platform staff now give for her
+// section's stop. She may also be at the end of any walk that she has given up.
+pub spec fn position_of(timetable: Timetable, saved: Position) -> Position {
+  :walking(walk) = saved else return saved
+  off = walk.alighting else return saved
+  platform = platform_of(timetable, off.seat, walk.station) else return saved
+  near = [platform] + off.given_up.filter(end => end != platform)
+  if near.size > Size.max_items() { return saved }  // No real list is that long.
+  :walking(Walking { ..walk, near, is_told_change: off.told_from == platform })
+}
+
+pub spec fn platform_of(timetable: Timetable, seat: Aboard, station: Text) -> Platform? {
+  run = try timetable.trains.row(seat.train)
+  section = run.sections[try run.sections.find_where(part => part.name == seat.section)]
+  section.stops[try section.stops.find_where(stop => stop.station == station)].platform
 }
 
 // Whether she can make these legs, one after another, from where she is to her destination.
@@ -287,6 +305,28 @@ pub proof fn no_new_walk_is_rushed(plan: Itinerary, from: Platform) {
         stop.departure,
       )
     }
+  }
+}
+
+// The harm, from her side: staff say on which platform her train came in, and she has confirmed no
+// other place. Whenever they said it, she has a way from there and the minutes that she needs.
+pub proof fn no_walk_ignores_her_platform(timetable: Timetable, saved: Walking, plan: Itinerary) {
+  spec her = plan.situation
+  spec next = plan.rides[0]
+
+  claim if her.position == position_of(timetable, :walking(saved))
+      and saved.alighting is some(off)
+      and off.given_up.size < Size.max_items()
+      and platform_of(timetable, off.seat, saved.station) is some(from) {
+    stop = next.start()
+    can_cross(
+      her.walker,
+      next.place,
+      from,
+      stop.platform,
+      saved.since.round_down(1m),
+      stop.departure,
+    )
   }
 }
 

@@ -122,7 +122,12 @@ pub fn through_bern() -> Timetable {
   railway.stations.put("fribourg", Station { name: "Fribourg", walk_seconds: 120 })
   far = Walk { from: "12", to: "9", seconds: 480 }
   railway.stations.put("bern", Station { name: "Bern", walk_seconds: 120, walks: [far] })
-  for (id, accesses) in [("zurich", "31 0"), ("olten", "7 0"), ("bern", "4 0 B4, 9 0"), ("thun", "1 0")] {
+  for (id, accesses) in [
+    ("zurich", "31 0"),
+    ("olten", "7 0"),
+    ("bern", "4 0 B4, 9 0"),
+    ("thun", "1 0"),
+  ] {
     railway.stations.put(id, Station { ..railway.station(id), accesses: accesses_of(accesses) })
   }
 
