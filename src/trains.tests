@@ -3,7 +3,8 @@ import tasks
 import server/scenarios { Reply, TestClient }
 import ./main
 import ./sample { at }
-import ./scenes { cancel, delay, expect_arrival, move, wait_until }
+import ./scenes { cancel, delay, expect_arrival, expect_trains, move, wait_until }
+import ./timetable { Timetable }
 
 with scenarios
 
@@ -81,5 +82,53 @@ test "reports that are made while a platform is corrected aren't lost" {
 
     expect stops(admin, "RE10").map(stop => (stop.platform, stop.departure, stop.is_canceled))
       == [("9", at("10:39"), false), ("2", at("10:58"), true)]
+  })
+}
+
+const re = "A=bern 9 10:35, thun 1 10:59"
+
+// As `under_way`, on this railway.
+fn on_ic(railway: Timetable, scene: fn(TestClient, TestClient)) {
+  scenarios.run(main.main, settings: scenes.settings, () => {
+    (admin, ann) = scenes.set_off_on_ic(railway)
+    wait_until("09:40")
+    scene(admin, ann)
+  })
+}
+
+fn expect_refusal(admin: TestClient, id: Str, sections: Str) {
+  before = admin.get("/trains/{id}").body
+  refusal = send(admin, id, sections)
+  expect refusal.status() == 409 and refusal.text_at("error") == "has_reports"
+  expect admin.get("/trains/{id}").body == before
+}
+
+test "a train with reports gets a new section only if staff clear them" {
+  on_ic(sample.through_bern(), (admin, ann) => {
+    cancel(admin, "RE", "bern")
+    doubled = "{re}; B=bern 9 10:35, thun 1 10:59"
+    expect_refusal(admin, "RE", doubled)
+    expect_trains(ann, "IC RE2", "11:59")
+
+    expect send(admin, "RE", doubled, clears: true).status() == 204
+    expect_arrival(ann, "10:59")
+    expect send(admin, "RE2", "A=bern 9 11:35, thun 1 11:59; B=bern 9 11:35, thun 1 11:59").status()
+      == 204
+
+    delay(admin, "IC", "zurich", 20)
+    calls = "zurich 31 09:30, olten 7 10:00 10:02, bern 4 10:30, fribourg 2 10:56"
+    expect_refusal(admin, "IC", "A={calls}; B={calls}")
+  })
+}
+
+test "its other sections get no new station, but may get other times" {
+  var railway = sample.through_bern()
+  railway.trains.put("RE", sample.train_of("RE", "{re}; B=thun 1 11:05, spiez 1 11:15"))
+  on_ic(railway, (admin, ann) => {
+    cancel(admin, "RE", "bern")
+    expect_refusal(admin, "RE", "{re}; B=bern 9 10:35, thun 1 11:05, spiez 1 11:15")
+    expect_trains(ann, "IC RE2", "11:59")
+    expect send(admin, "RE", "{re}; B=thun 1 11:05, spiez 1 11:16").status() == 204
+    expect_trains(ann, "IC RE2", "11:59")
   })
 }
