@@ -116,6 +116,10 @@ spec fn as_planned(stop: Stop) -> Stop {
   }
 }
 
+spec fn is_reported(section: Section) -> Bool {
+  section.stops.any(stop => Stop { ..stop, canceled_at: none } != as_planned(stop))
+}
+
 spec fn is_planned_as(section: Section, sent: Section) -> Bool {
   (section.name, section.stops.size) == (sent.name, sent.stops.size)
     and every i, stop in sent.stops { as_planned(section.stops[i]) == as_planned(stop) }
@@ -137,16 +141,26 @@ spec fn keeps_reports(was: Stop, stop: Stop) -> Bool {
 pub fn with_earlier_reports(run: Train, earlier: Train) -> Train {
   // Whatever is sent, no report is lost.
   claim every name: Text {
-    if succeeds
-        and earlier.section(name) is some(known)
-        and known.stops.any(was => Stop { ..was, canceled_at: none } != as_planned(was)) {
+    if succeeds and earlier.section(name) is some(known) and is_reported(known) {
       result.section(name) is some(kept)
         and kept.stops.size == known.stops.size
         and every i, was in known.stops { keeps_reports(was, kept.stops[i]) }
     }
   }
 
-  // Apart from those, it's the train that was sent.
+  // Nor is there a new way round one. While there's any, each section calls only where it did.
+  claim if succeeds and earlier.sections.any(known => is_reported(known)) {
+    every section in result.sections {
+      earlier.section(section.name) is some(known) and every stop in section.stops {
+        any was in known.stops { was.station == stop.station }
+      }
+    }
+  }
+
+  // A train with no reports is never refused.
+  claim if fails { earlier.sections.any(known => is_reported(known)) }
+
+  // Apart from its reports, it's the train that was sent.
   claim if succeeds {
     result.name == run.name
       and result.sections.size == run.sections.size
