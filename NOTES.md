@@ -28,6 +28,7 @@
 14. While I have a plan, I'm given no `exit`.
 15. I'm never offered less time than I need from the platform where staff say that I got off, unless
     I've confirmed another place.
+16. Adding a section or a station never gets round a train's reports, unless staff clear them.
 
 ## Other rules
 Where she is
@@ -101,6 +102,7 @@ Timetables and wording
 - A delay is counted from the timetable, is at most a day, and replaces earlier ones from its stop onward. One that would make the train arrive before it left is refused.
 - When a train is sent again, a section with the same name, stations and planned times keeps all its reports, except that a corrected platform replaces a reported one at that stop.
 - A section has reports if any stop is canceled, or has a time or platform other than planned. Changing its stations or times, renaming it or leaving it out is then refused with 409 `has_reports`, and nothing changes.
+- While any section has reports, a new section, or a station that's new to any section, is refused in the same way. Renaming a section makes it a new one.
 - With `clear_reports`, the whole train is saved as sent, with no reports.
 - A past train is kept until staff remove or replace it. Each day of a national timetable takes about 10 MB of memory.
 - A station can be changed but not removed. Its departures are listed for an hour either side of now.

@@ -59,7 +59,7 @@ calls `GET /arrivals/:token`, with no account.
 |-|-|
 | `PUT /stations/:id` | `name`, `walk_seconds` for any walk that isn't listed, `walks?` of `from`, `to`, `seconds`, and up to 200 `accesses?`. An access joins 1 to 32 `platforms` to the hall without stairs, and has `extra_seconds` (0 to 3,600) and `lift?`. Sending it again keeps its outages, or gets 409 `has_reports` if a broken lift is left out |
 | `PUT /stations/:id/lifts/:lift` | `is_working` |
-| `PUT`, `DELETE /trains/:id` | One dated run: `name`, `sections` of `name` and `stops`, and `clear_reports?`. A stop has `station`, `platform`, `arrival?`, `departure?`, `may_board?`, `may_alight?`. A train divides where its sections' stops differ. Sending it again keeps its reports, or gets 409 `has_reports` if a section with reports has other stations or times, or is missing. `clear_reports` drops them all |
+| `PUT`, `DELETE /trains/:id` | One dated run: `name`, `sections` of `name` and `stops`, and `clear_reports?`. A stop has `station`, `platform`, `arrival?`, `departure?`, `may_board?`, `may_alight?`. A train divides where its sections' stops differ. Sending it again keeps its reports, or gets 409 `has_reports` if a section with reports has other stations or times, or is missing. So does a new section, or a new station in any section, while the train has any. `clear_reports` drops them all |
 | `POST /trains/:id/delays` | `station`, `minutes`, `section?`, `departure_only?` |
 | `POST /trains/:id/platforms` | `station`, `platform`, `section?` |
 | `POST /trains/:id/cancellations` | `station`, `section?`, `onward?`, `is_canceled?` (false restores it) |
@@ -187,10 +187,10 @@ exactly the plans that she *can follow*, which [src/rules.stet](src/rules.stet) 
   call at its station. A cancellation keeps the time at which it was first made, and one that was saved
   without a time counts as made in time.
 - A train that's sent again gets the timetable that was sent. Each section that it already had keeps its
-  delays and cancellations, and its reported platforms except where the platform was corrected. **A
-  section that's added gets none of them, even if the whole train was late or canceled**
-  ([REVIEWS.md](REVIEWS.md), bug 1). That a corrected platform replaces a reported one, that a train is
-  refused only to save its reports, and `clear_reports` are only tested.
+  delays and cancellations, and its reported platforms except where the platform was corrected. While
+  it has any reports, it gains no section, and no section gains a station. A train with none is never
+  refused for this. That a corrected platform replaces a reported one, that other changes to a train with
+  reports are accepted, and `clear_reports` are only tested.
 - A report on a lift changes that lift and nothing else. A station that's sent again keeps its outages,
   and is refused exactly if it leaves out a broken lift. The list of lifts is only tested.
 

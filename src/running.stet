@@ -137,7 +137,7 @@ spec fn keeps_reports(was: Stop, stop: Stop) -> Bool {
 
 // Staff may send a timetable again, which mustn't make a late or canceled train look punctual. So a
 // section with the same name, stations and planned times keeps its reports. Fails if any other
-// section has some.
+// section has some, or if the train has some and gains a section or a station, which they'd miss.
 pub fn with_earlier_reports(run: Train, earlier: Train) -> Train {
   // Whatever is sent, no report is lost.
   claim every name: Text {
@@ -167,8 +167,11 @@ pub fn with_earlier_reports(run: Train, earlier: Train) -> Train {
       and every i, sent in run.sections { is_planned_as(result.sections[i], sent) }
   }
 
+  is_disrupted = earlier.sections.any(known => has_reports(known))
+  if is_disrupted and run.sections.any(sent => adds_calls(sent, earlier)) { fail HasReports {} }
+
   for known in earlier.sections {
-    if not known.stops.any(stop => has_reports(stop)) { continue }
+    if not has_reports(known) { continue }
     sent = run.section(known.name) else fail HasReports {}
     if not is_same_run(sent, known) { fail HasReports {} }
   }
@@ -181,10 +184,18 @@ pub fn with_earlier_reports(run: Train, earlier: Train) -> Train {
   Train { name: run.name, sections }
 }
 
-fn has_reports(stop: Stop) -> Bool {
-  stop.is_canceled
-    or stop.platform != stop.planned_platform
-    or (stop.arrival, stop.departure) != (stop.planned_arrival, stop.planned_departure)
+fn has_reports(section: Section) -> Bool {
+  section.stops.any(stop => {
+    stop.is_canceled
+      or stop.platform != stop.planned_platform
+      or (stop.arrival, stop.departure) != (stop.planned_arrival, stop.planned_departure)
+  })
+}
+
+// Whether this section is new to the train, or has a station that's new to it.
+fn adds_calls(sent: Section, earlier: Train) -> Bool {
+  known = earlier.section(sent.name) else return true
+  sent.stops.any(stop => known.find_stop(stop.station) is none)
 }
 
 fn is_same_run(sent: Section, known: Section) -> Bool {

@@ -87,16 +87,13 @@ test "a correction has the same effect as if staff had made it before their repo
     == if is_replaced { resent } else { reported(resent, station, "rear", news) }
 }
 
-test "a section can be retimed, rerouted, renamed or left out only while it has no reports" {
+test "a section can be retimed, cut short or left out only while it has no reports" {
   var resent = dividing()
   edit stops = resent.sections[1].stops
-  match each(0..7) {
+  match each(0..4) {
     0 => stops[2] = Stop { ..stops[2], arrival: at("11:06"), planned_arrival: at("11:06") }
     1 => stops[2] = Stop { ..stops[2], departure: at("11:13"), planned_departure: at("11:13") }
-    2 => stops[3].station = "olten"
-    3 => stops.truncate(3)
-    4 => stops.push(Stop { ..stops[3], station: "olten" })
-    5 => resent.sections[1].name = "back"
+    2 => stops.truncate(3)
     else => resent.sections.truncate(1)
   }
 
@@ -107,6 +104,22 @@ test "a section can be retimed, rerouted, renamed or left out only while it has 
   ) fails HasReports {}
   expect with_earlier_reports(resent, reported(dividing(), "thun", "front", news))
     == reported(resent, "thun", "front", news)
+}
+
+test "a section can be rerouted, extended, renamed or added only while the train has no reports" {
+  var resent = dividing()
+  edit stops = resent.sections[1].stops
+  match each(0..5) {
+    0 => stops[3].station = "olten"
+    1 => stops[3].station = "brig"  // The other section already calls there.
+    2 => stops.push(Stop { ..stops[3], station: "olten" })
+    3 => resent.sections[1].name = "back"
+    else => resent.sections.push(Section { name: "middle", stops })
+  }
+
+  earlier = reported(dividing(), "thun", each("front", "rear"), any_report())
+  expect with_earlier_reports(resent, earlier) fails HasReports {}
+  expect with_earlier_reports(resent, dividing()) == resent
 }
 
 test "a section whose reports were withdrawn can be changed again" {

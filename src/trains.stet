@@ -79,7 +79,7 @@ fn save(staff: Staff<Text>, request: Request, id: Id, new: NewTrain) -> Response
     earlier = if new.clear_reports { run } else { state.timetable.trains.get(id) else run }
     reported = running.with_earlier_reports(run, earlier) catch _ {
       fail error.conflict(
-        "a section with reports has to keep its name, stations and times, unless you send clear_reports",
+        "a train with reports can't gain a section or a station, and a section with reports has to keep its name, stations and times, unless you send clear_reports",
         code: "has_reports",
       )
     }
