@@ -218,6 +218,51 @@ test "she has no exit if her train had left its last stop, or staff remove it" {
   })
 }
 
+const step_free = `{"step_free":true}`
+
+test "a step-free exit is onto a platform that she can leave, if there is one" {
+  has_ramp = each(false, true)
+  var timetable = sample.through_bern()
+  if has_ramp {
+    accesses = sample.accesses_of("2 0")
+    timetable.stations.put("fribourg", Station { ..timetable.station("fribourg"), accesses })
+  }
+
+  scenarios.run(main.main, settings: scenes.settings, () => {
+    (admin, ann) = scenes.set_off_on_ic(timetable, step_free)
+    wait_until("09:40")
+    break_lift(admin, "bern", "B4")
+    if has_ramp {
+      expect_exit(ann, "fribourg", "2", "10:56")
+      wait_until("10:10")
+      return expect_exit(ann, "fribourg", "2", "10:56")
+    }
+
+    expect_exit(ann, "olten", "7", "10:00")
+    expect hear(ann)
+      == "No step-free way to Thun is known from here. Please ask the staff. Get off at Olten, at 11:00."
+    wait_until("10:10")
+    expect_exit(ann, "bern", "4", "10:30")
+  })
+}
+
+test "if she can leave no platform, her exit is her destination" {
+  scenarios.run(main.main, settings: scenes.settings, () => {
+    (admin, ann) = (scenes.supply(sample.through_bern()), sign_up("ann"))
+    break_lift(admin, "bern", "B4")
+    expect ann.patch("/profile", step_free).status() == 200
+    expect ann.put("/journey", `{"from":"zurich","to":"bern"}`).status() == 200
+    expect ask(ann).text_at("instruction.kind") == "no_route"
+    wait_until("09:30")
+    expect board(ann, "IC", "A", "zurich").status() == 200
+
+    for (clock, station) in [("09:40", "olten"), ("10:10", "bern"), ("10:31", "fribourg")] {
+      wait_until(clock)
+      expect ask(ann).text_at("exit.station") == station
+    }
+  })
+}
+
 // Her exit's station, if she boarded in Bern with this plan.
 fn exit_from(timetable: Timetable, train: Str, section: Str, plan: Str, now: Str) -> Text? {
   position = sample.aboard(train, section, "bern")
