@@ -50,6 +50,7 @@ type LiftEvent =
   | only_with_stairs
   | rides_past_her_destination
   | two_lifts
+  | exit_moved_by_stairs
 
 type World {
   rng: random.Rng,
@@ -368,6 +369,8 @@ fn World.expect_right_exit(edit self, advice: Advice, told: Journey) {
   stays = time > now and before.any(stop => not stop.is_canceled and stop.departure >= minute)
   words = if stays { "Stay aboard until" } else { "Get off at" }
   expect text.contains("ask the staff. {words} {end.station}, at ")
+  by_stairs = Seen { ..@seen, walker: Walker { ..@seen.walker, step_free: false } }
+  if by_stairs.stops_to_exit(railway) != stops { @lift_events.add(:exit_moved_by_stairs) }
   is_planned = @seen.plan.first()?.to == end.station
   @events.add(if is_planned { :exit_as_planned } else { :exit_at_the_last_stop })
 }

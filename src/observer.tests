@@ -165,6 +165,15 @@ pub fn Seen.stops_to_exit(self, railway: Timetable) -> List<Stop>? {
     if at == 0 or (stop.may_alight and not stop.is_canceled) { open.push(at) }
   }
 
+  with_way_out = open.filter(
+    at => model.has_way_out(station_of(railway, stops[at].station), @walker, stops[at].platform)
+  )
+  if not with_way_out.is_empty() {
+    open = with_way_out
+  } else if open.any(at => stops[at].station == @destination) {
+    open.retain(at => stops[at].station == @destination)
+  }
+
   planned = @plan
     .filter(leg => leg.train == seat.train)
     .flat_map(leg => open.filter(at => stops[at].station == leg.to))

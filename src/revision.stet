@@ -98,6 +98,16 @@ pub fn revise(timetable: Timetable, trip: Journey, profile: Profile, now: Moment
     result.exit is none
   }
 
+  // If she can't take stairs, she's never sent where she'd be stuck while there's anywhere else.
+  claim if profile.step_free and result.exit is some(exit) {
+    her = rules.situation_of(timetable, trip, profile, now, true)
+    every station: Text {
+      if rules.ride_to(timetable, her, station) is some(other) and rules.ends_with_access(other) {
+        rules.ends_with_access(exit.ride)
+      }
+    }
+  }
+
   claim if result.exit is not none { result.journey == Journey { ..trip, told_changes: [] } }
 
   situation = trip.situation(timetable, profile, now)

@@ -257,6 +257,8 @@ pub spec fn has_access(place: Station, platform: Platform) -> Bool {
   any access in place.accesses { serves(place, access, platform) }
 }
 
+pub spec fn ends_with_access(ride: Ride) -> Bool { has_access(ride.end_place, ride.end().platform) }
+
 // No other is quicker. One that's as quick has a lift where this has none, or else is like it in
 // that and is listed later.
 pub spec fn is_best_access(place: Station, at: Int, platform: Platform) -> Bool {
