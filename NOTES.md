@@ -1,10 +1,7 @@
 # Notes
 
 ## Open questions
-- **Should a step-free traveler's `exit` avoid a platform that she can't leave?** It doesn't, since the
-  ticket chooses the stop without regard to accesses, and rule 10 is about plans and fallbacks. So if
-  the lift from her platform in Bern breaks, she's still told to get off there, and to ask the staff.
-  The alternative is to prefer a stop with a working access, which may be far from any connection.
+None.
 
 ## Rules that must always hold
 1. I'm never offered a change with less time than I need between those platforms.
@@ -29,6 +26,8 @@
 15. I'm never offered less time than I need from the platform where staff say that I got off, unless
     I've confirmed another place.
 16. Adding a section or a station never gets round a train's reports, unless staff clear them.
+17. While I travel step-free, my `exit` has a working access whenever any stop where I can still get
+    off has one.
 
 ## Other rules
 Where she is
@@ -84,6 +83,7 @@ Plans
 
 Her `exit`, while she's aboard and gets `no_route`
 - It's the stop where her last plan had her leave this train, or else the last stop of her section. Rules 2 and 8 hold for it, so only a stop where she can still get off counts, and a run that's cut short ends at the last of those.
+- While she travels step-free it's chosen in that way, but among the stops whose platform has a working access. If there's none, it's her destination if she can still get off there, and otherwise it's chosen among them all.
 - It's null if there's no such stop, or if staff have removed her train, her section or the stop where she boarded.
 - Stepping out to change coaches counts as leaving the train. If her plan leaves it more than once, she gets the first of those stops that still counts.
 - A ride that a confirmation has put behind her is no longer in her last plan, even if she then corrects that confirmation.

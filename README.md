@@ -83,8 +83,9 @@ goes on with `stay_aboard` for that stop, or `get_off` once it's the next one:
 
 > No train to Thun is known from here. Please ask the staff. Stay aboard until Bern, at 10:30.
 
-An exit isn't a plan. She has no expected arrival, and if she travels step-free, its platform may have
-only stairs.
+If she travels step-free, it's chosen among the stops whose platform has a working access. If there's
+none, it's her destination if she can still get off there, or else the usual stop, and its platform then
+has only stairs. An exit isn't a plan, so she has no expected arrival.
 
 ## Traveling step-free
 While her profile has `step_free`, her plans and fallbacks use only lifts that work and ways that need
@@ -169,6 +170,8 @@ exactly the plans that she *can follow*, which [src/rules.stet](src/rules.stet) 
 - She has an `exit` exactly if she's aboard with no plan, and can still get off somewhere. It's the first
   such stop where her saved plan leaves this train, or else the last such stop of her section. It has
   that stop's platform and time, and her text ends with `stay_aboard` or `get_off` for it.
+- If she travels step-free, only those of these stops count whose platform has a working access. If none
+  has, it's her destination if that's one of them, and otherwise they all count.
 - An `exit` leaves her saved plan, its number, its fallbacks and her position as they were. While she's
   due one, her relative gets no expected arrival.
 

@@ -267,7 +267,7 @@ test "if she can leave no platform, her exit is her destination" {
 fn exit_from(timetable: Timetable, train: Str, section: Str, plan: Str, now: Str) -> Text? {
   position = sample.aboard(train, section, "bern")
   trip = Journey { destination: "olten", position, plan: sample.legs(plan) }
-  find(timetable, trip, sample.at(now))?.ride.end().station
+  find(timetable, trip, Profile {}, sample.at(now))?.ride.end().station
 }
 
 test "her exit is in the section that she's in, and only a plan for her own train counts" {

@@ -117,7 +117,8 @@ pub fn revise(timetable: Timetable, trip: Journey, profile: Profile, now: Moment
   best = search.best_itinerary(edit trains, situation)
 
   chosen = choose(current, best, profile.threshold_minutes) else {
-    (stopped, exit) = (stranded(trip, situation.position, now), exits.find(timetable, trip, now))
+    (stopped, exit) =
+      (stranded(trip, situation.position, now), exits.find(timetable, trip, profile, now))
     if not profile.step_free { return Revision { journey: stopped, exit } }
     by_stairs = stopped.situation(timetable, Profile { ..profile, step_free: false }, now)
     with_stairs = search.best_itinerary(edit trains, by_stairs)
