@@ -1,12 +1,20 @@
-// Ann is bound for Luzern, and IR comes back from Bern through Olten. These run on the real server.
+// Where she changes between two trains that meet in several stations.
+import random
 import server/scenarios { Reply, TestClient }
 import ./main
+import ./model
+import ./network { Network }
+import ./observer { Seen }
+import ./position { Aboard, Situation }
 import ./sample
 import ./scenes { ask, sign_up, wait_until }
+import ./search
 import ./station { Station }
+import ./walking { Walker }
 
 with scenarios
 
+// Ann is bound for Luzern, on the real server. IR comes back from Bern through Olten.
 fn in_zurich(scene: fn(TestClient, TestClient)) {
   var railway = sample.through_bern()
   railway.stations.put("luzern", Station { name: "Luzern", walk_seconds: 120 })
@@ -52,4 +60,45 @@ test "a plan that she's following isn't altered for an easier change" {
     advice = ask(ann)
     expect change_in(advice, "plan") == "IC bern IR" and advice.int_at("plan_number") == 1
   })
+}
+
+// Returns how many plans had a choice of stations for each of two changes in a row.
+fn judge_a_line(seed: u64) -> Int {
+  var rng = random.new(seed), choices = 0
+  ids: List<Text> = ["a", "b", "c", "d", "e", "f", "g", "h", "i", "j"]
+  var railway = model.random_line(edit rng, ids, trains: 16)
+  model.add_accesses(edit rng, edit railway)
+  for (train, run) in railway.trains.all().to_list() {
+    start = run.sections[0].stops[0]
+    seat = Aboard { train, section: "A", boarded_at: start.station }
+    now = start.departure + 1s * rng.between(-300, 600)
+    walker = Walker {
+      pace: rng.between(50, 150),
+      min_minutes: rng.below(4),
+      step_free: rng.chance(0.3),
+    }
+
+    destination = model.pick(edit rng, ids[5..])
+    var trains = Network(railway, now)
+    her = Situation { position: :aboard(seat), destination, walker, now }
+    legs = search.best_itinerary(edit trains, her)?.legs() else continue
+
+    seen = Seen { destination, place: :on_train(seat), walker, now }
+    seen.expect_easiest_changes(railway, legs)
+    if legs.size > 2 and [0, 1].all(at => seen.places_to_change(railway, legs, at).size > 1) {
+      choices += 1
+    }
+  }
+
+  choices
+}
+
+test "on any line, each change is the easiest, though moving one gives the next other choices" (
+  seed: u64,
+) {
+  _ = judge_a_line(seed)
+}
+
+test "the drawn lines often give her such choices" {
+  expect List.filled_by(100, seed => judge_a_line(u64(seed))).sum() >= 20
 }

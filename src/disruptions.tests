@@ -285,6 +285,7 @@ fn World.expect_right_plan(edit self, advice: Advice) {
   } else if best is some((time, count)) {
     expect (advice.expected_arrival, legs.size) == (time, count)
     expect seen.arrival_by(railway, legs) == time
+    seen.expect_easiest_changes(railway, legs)
     if kept is not none { @events.add(:replaced_for_a_gain) }
     if kept is none and promised is not none { @events.add(:fallback_was_beaten) }
     if promised is none and not seen.plan.is_empty() { @events.add(:broke_without_a_fallback) }
@@ -327,6 +328,7 @@ fn World.expect_right_fallbacks(self, advice: Advice) {
       == late.best(@state.timetable)
     onward = planned.fallback else continue
     expect late.arrival_by(@state.timetable, legs_of(onward.rides)) == onward.expected_arrival
+    late.expect_easiest_changes(@state.timetable, legs_of(onward.rides))
     expect_as_reported(@state, late, onward.rides)
   }
 }

@@ -184,6 +184,20 @@ pub fn random_railway(edit rng: random.Rng, ids: [Text], trains: Int = 10) -> Ti
   railway
 }
 
+// Each train runs some way along one line, in either direction, so most pairs share several stops.
+pub fn random_line(edit rng: random.Rng, ids: [Text], trains: Int) -> Timetable {
+  var railway = random_railway(edit rng, ids, trains: 0)
+  for number in 0..trains {
+    first = rng.below(ids.size - 4)
+    var route = copy ids[first..first + 5]
+    if rng.chance(0.3) { route.reverse() }
+    stops = random_stops(edit rng, route, sample.at("09:30") + 1m * (10 * first + rng.below(30)))
+    railway.trains.put("T{number}", Train { name: "T", sections: [Section { name: "A", stops }] })
+  }
+
+  railway
+}
+
 pub const lift_ids: List<Text> = ["K", "L", "M"]
 
 // Accesses often tie, share a lift or leave a platform out, and some of their lifts are broken.

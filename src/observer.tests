@@ -194,6 +194,35 @@ pub fn Seen.could_skip_a_ride(self, railway: Timetable, legs: [Leg]) -> Bool {
   false
 }
 
+// The stations where she could make the change after the leg at `at`, and leave the rest as it is.
+// They're in the order that she comes to them, each with her whole minutes to spare.
+pub fn Seen.places_to_change(self, railway: Timetable, legs: [Leg], at: Size) -> List<(Text, Int)> {
+  (leg, next) = (legs[at], legs[at + 1])
+  var places = List<(Text, Int)>()
+  for number, off in stops_from(railway, leg.train, leg.section, leg.from) {
+    var moved = copy legs
+    moved[at].to = off.station
+    moved[at + 1].from = off.station
+    if @arrival_by(railway, moved) is none { continue }
+
+    on = stops_from(railway, next.train, next.section, off.station)[0]
+    walk = model.change_time(station_of(railway, off.station), @walker, off.platform, on.platform)
+    free_at = if number == 0 { @now } else { max(off.arrival, @now) }
+    places.push((off.station, (on.departure - free_at - walk).seconds() / 60))
+  }
+
+  places
+}
+
+// Each change of a new plan is in the first of the stations with the most minutes to spare.
+pub fn Seen.expect_easiest_changes(self, railway: Timetable, legs: [Leg]) {
+  for at in 0..legs.size - 1 {
+    places = @places_to_change(railway, legs, at)
+    most = places.map(place => place.1).max()
+    expect places.first_where(place => place.1 == most)?.0 == legs[at].to
+  }
+}
+
 // Her plan up to the last train whose fallback she can still follow, and then that fallback.
 pub fn Seen.mended(self, railway: Timetable) -> List<Leg>? {
   var mended: List<Leg>? = none
