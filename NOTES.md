@@ -76,6 +76,8 @@ Lifts
 
 Plans
 - A gain is only minutes of arrival at her destination. Fewer changes just break a tie.
+- In a new plan, and in every fallback, each change is at the station with the most minutes to spare, of those where she could change between those two sections and leave the rest as it is. On a tie it's the first that she comes to. Minutes to spare are a change's `minutes` less its `required_minutes`.
+- The earliest arrival and the fewest rides come before that. A plan that she's following, or that a fallback mends, isn't altered for it.
 - A plan and its fallbacks use departures from the hour in which she can set off, and the 24 after it.
 - A fallback is the best way onward from the missed train's platform, a minute after it has left. It's worked out afresh each time.
 - A broken plan gives way to its fallback, unless another plan beats that by more than her threshold. A fallback is passed over if it would give her rides that she could skip, by staying aboard or by boarding a later train sooner.

@@ -217,6 +217,8 @@ most 100 invitations.
 **Only tested.**
 - The search finds the earliest arrival with the fewest rides. It's compared with a planner that
   tries every sequence of rides, with and without stairs.
+- In a new plan or a fallback, each change is at the station where she has the most minutes to spare
+  between those two sections. On drawn railways, an observer tries every other station.
 - On drawn journeys with delays, new platforms, cancellations, extra trains, broken lifts, early and
   late starts, wrong sections, missed trains, late confirmations and late reports, an observer with a
   planner of its own judges every plan, fallback, exit and instruction. These call the planner directly,

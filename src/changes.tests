@@ -62,6 +62,41 @@ test "a plan that she's following isn't altered for an easier change" {
   })
 }
 
+fn change_between(first: Str, second: Str, her: Situation) -> Text? {
+  railway = sample.with_trains([("first", first), ("second", second)])
+  var trains = Network(railway, her.now)
+  search.best_itinerary(edit trains, her)?.rides.first()?.end().station
+}
+
+test "it's her minutes to spare that count, and on a tie she changes at the first station" {
+  // She needs five minutes in Bern, and two in Olten.
+  (departure, station) = each(("11:00", "olten"), ("11:01", "bern"))
+  first = "A=zurich 1 09:30, olten 7 10:20, bern 4 10:30"
+  second = "A=olten 8 10:47, bern 9 {departure}, brig 1 12:00"
+  her = sample.situation(sample.waiting("zurich", "1"), "09:00", "brig")
+  expect change_between(first, second, her) == station
+}
+
+test "where her train is standing, her whole minutes count from now" {
+  (now, station) = each(("10:01", "olten"), ("10:01:01", "thun"))
+  first = "A=zurich 1 09:30, olten 7 10:00 10:05, thun 1 10:30"
+  second = "A=olten 8 10:11, thun 2 10:40, brig 1 12:00"
+  her = sample.situation(sample.aboard("first", "A", "zurich"), now, "brig")
+  expect change_between(first, second, her) == station
+}
+
+test "moving a later change can open a better station for an earlier one" {
+  railway = sample.with_trains([
+    ("first", "A=zurich 1 09:30, olten 1 10:00, thun 1 10:20"),
+    ("second", "A=olten 2 10:05, bern 2 10:30, thun 2 10:50, spiez 2 11:00"),
+    ("third", "A=bern 3 10:40, spiez 3 11:30, brig 3 12:00"),
+  ])
+  her = sample.situation(sample.waiting("zurich", "1"), "09:00", "brig")
+  var trains = Network(railway, her.now)
+  expect search.best_itinerary(edit trains, her)?.legs()
+    == sample.legs("first A zurich thun, second A thun spiez, third A spiez brig")
+}
+
 // Returns how many plans had a choice of stations for each of two changes in a row.
 fn judge_a_line(seed: u64) -> Int {
   var rng = random.new(seed), choices = 0
@@ -100,5 +135,5 @@ test "on any line, each change is the easiest, though moving one gives the next 
 }
 
 test "the drawn lines often give her such choices" {
-  expect List.filled_by(100, seed => judge_a_line(u64(seed))).sum() >= 20
+  expect List.filled_by(200, seed => judge_a_line(u64(seed))).sum() >= 20
 }

@@ -58,7 +58,8 @@ test "in the wrong section she changes coaches, or gets off early if she's too s
   expect tell(railway(), edit trip, "11:00") == "change_coaches Spiez 3 front"
 
   trip = in_the_wrong_section()
-  expect tell(railway(), edit trip, "10:40", pace: 250) == "get_off_early Thun 1 rear"
+  expect tell(railway(), edit trip, "10:40", pace: 250) == "stay_aboard Spiez 3 rear"
+  expect tell(railway(), edit trip, "11:00", pace: 250) == "get_off_early Spiez 3 rear"
 }
 
 test "she's told when she has arrived, and when there's no way onward" {

@@ -49,7 +49,7 @@ test "stepping off onto a platform that she didn't expect is timed to the second
 test "if she gets off too late or somewhere else, she's replanned from there" {
   expect told(off_at("bern", "10:32"), "10:32").plan == legs("RE2 front bern brig")
   expect told(off_at("olten", "10:00"), "10:01").plan
-    == legs("S1 A olten thun, RE2 front thun brig")
+    == legs("S1 A olten spiez, RE2 front spiez brig")
 }
 
 test "getting off as she was told keeps a plan that comes back through that station" {

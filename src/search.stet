@@ -1,6 +1,7 @@
 // Finds the earliest arrival, and among those the one with the fewest rides. It goes through the
 // departures once, in order of time, noting which trips she could be on and where she could get
 // off.
+import ./changes
 import ./itinerary { Itinerary, Leg }
 import ./network { Hop, Network }
 import ./position { Aboard, Situation }
@@ -25,7 +26,8 @@ type Search {
   best: Size? = none,
 }
 
-// Returns none if the network has no way to her destination.
+// Each of its changes is the easiest between those two sections. Returns none if the network has no
+// way to her destination.
 pub fn best_itinerary(edit trains: Network, situation: Situation) -> Itinerary? {
   claim identical(trains.timetable, (old trains).timetable)
   claim if result is some(plan) {
@@ -33,8 +35,12 @@ pub fn best_itinerary(edit trains: Network, situation: Situation) -> Itinerary? 
   }
 
   legs = try propose(edit trains, situation)
-  itinerary.check(trains.timetable, situation, legs)
+  fastest = itinerary.check(trains.timetable, situation, legs)
     else panic("the search proposed a plan that she can't follow")
+  eased = changes.easiest(trains.timetable, fastest)
+  if eased == legs { return fastest }
+  itinerary.check(trains.timetable, situation, eased)
+    else panic("a change was moved to where she can't make it")
 }
 
 fn propose(edit trains: Network, situation: Situation) -> List<Leg>? {

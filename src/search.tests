@@ -31,7 +31,7 @@ test "in the wrong section she changes coaches where there's time, or else takes
   expect best(railway(), situation(wrong, "10:40", "brig"))
     == legs("RE1 rear bern spiez, RE1 front spiez brig")
   expect best(railway(), situation(wrong, "10:40", "brig", pace: 250))
-    == legs("RE1 rear bern thun, RE2 front thun brig")
+    == legs("RE1 rear bern spiez, RE2 front spiez brig")
 }
 
 test "the search looks a day ahead" {
