@@ -1,0 +1,37 @@
+// RE is canceled just before IC stops in Bern, where Ann was to change. These run on the real
+// server. The timetable is in UTC, so her texts are an hour ahead of it.
+import server/scenarios { TestClient }
+import ./main
+import ./sample
+import ./scenes { ask, cancel, expect_trains, wait_until }
+
+with scenarios
+
+// Gives the scene Ann, who hasn't asked since. `extra` has the calls of another train.
+fn without_re(extra: Str?, clock: Str, scene: fn(TestClient)) {
+  var railway = sample.through_bern()
+  if extra is some(calls) { railway.trains.put("S", sample.train_of("S", calls)) }
+  scenarios.run(main.main, settings: scenes.settings, () => {
+    (admin, ann) = scenes.set_off_on_ic(railway)
+    wait_until("10:29:50")
+    cancel(admin, "RE", "bern")
+    wait_until(clock)
+    scene(ann)
+  })
+}
+
+test "she gets off for her fallback in all of the minute in which her train leaves" {
+  extra: Str? = each(none, "A=fribourg 1 11:30, thun 1 12:30", "A=bern 10 10:32, thun 1 11:05")
+  without_re(extra, each("10:30:05", "10:30:59"), ann => {
+    expect_trains(ann, "IC RE2", "11:59")
+    expect ask(ann).text_at("instruction.text") == "Get off at Bern, at 11:30."
+  })
+}
+
+test "after that minute her train has left" {
+  without_re(none, "10:31", ann => {
+    advice = ask(ann)
+    expect advice.text_at("instruction.kind") == "no_route"
+    expect advice.text_at("exit.station") == "fribourg"
+  })
+}
