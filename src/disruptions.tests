@@ -33,6 +33,7 @@ type Event =
   | held_at_a_stop
   | canceled_too_late_to_hold
   | kept_by_an_allowance
+  | replanned_as_her_train_leaves
   | seconds_short_on_foot
   | seconds_short_aboard
   | came_early
@@ -184,6 +185,16 @@ fn World.move_her_train_late(edit self) {
   _ = @ask()
 }
 
+// Her connection is canceled, and she next asks about when her own train is due to leave there.
+fn World.cancel_her_connection_late(edit self) {
+  :on_train(seat) = copy @seen.place else return
+  next = copy @seen.plan.get(1) else return
+  stop = stops_from(@state.timetable, seat.train, seat.section, next.from).first() else return
+  @seen.now = max(@seen.now, stop.departure + 1s * @rng.between(-5, 65))
+  sample.report(edit @state.timetable, next.train, next.from, :cancels(true, false))
+  _ = @ask()
+}
+
 // Staff report the platform of the train that she has already left.
 fn World.move_the_train_she_left(edit self) {
   :on_foot(walk) = copy @seen.place else return
@@ -304,6 +315,9 @@ fn World.expect_right_plan(edit self, advice: Advice) {
   is_new = not legs.is_empty() and legs != seen.plan
   expect advice.plan_number == @trip.plan_number + if is_new { 1 } else { 0 }
   if is_new { expect not seen.could_skip_a_ride(railway, legs) }
+  if is_new and Seen { ..seen, plan: [] }.arrival_by(railway, legs) is none {
+    @events.add(:replanned_as_her_train_leaves)
+  }
 
   relative = arrival.expected(railway, @trip, @profile, seen.now)
   expect relative.expected_arrival == (kept else advice.expected_arrival)
@@ -472,6 +486,7 @@ fn travel(seed: u64, has_lifts: Bool = false) -> World {
 
     if world.rng.chance(0.15) { world.move_her_train_late() }
     if world.rng.chance(0.3) { world.move_the_train_she_left() }
+    if world.rng.chance(0.1) { world.cancel_her_connection_late() }
     if world.rng.chance(0.1) { world.cut_her_run_short() }
     if has_lifts and world.rng.chance(0.3) { world.break_a_lift_on_her_way() }
 

@@ -112,10 +112,17 @@ pub fn has_left(stop: Stop, later: [Stop], now: Moment) -> Bool {
   could_go_on and stop.departure < now
 }
 
-pub fn from_aboard(railway: Timetable, her: Situation, stops: [Stop]) -> Outcome? {
+// In the `planned` stations her train is there for all of the minute in which it leaves.
+pub fn from_aboard(
+  railway: Timetable,
+  her: Situation,
+  stops: [Stop],
+  planned: [Text] = [],
+) -> Outcome? {
   var best: Outcome? = none
   for at, stop in stops {
-    if has_left(stop, stops[at + 1..], her.now) { continue }
+    clock = if planned.has(stop.station) { her.now.round_down(1m) } else { her.now }
+    if has_left(stop, stops[at + 1..], clock) { continue }
     if at > 0 and (stop.is_canceled or not stop.may_alight) { continue }
     off = if at == 0 { her.now } else { max(her.now, stop.arrival) }
     best = better(best, onward(railway, her, stop.station, stop.platform, (off, 1)))

@@ -71,6 +71,11 @@ fn Seen.can_reach(self, railway: Timetable, stop: Stop, is_following: Bool) -> B
   }
 }
 
+// Where her last plan had her leave this train.
+fn Seen.planned_exits(self, seat: Aboard) -> List<Text> {
+  @plan.filter(leg => leg.train == seat.train).map(leg => leg.to)
+}
+
 // When these legs get her there, if she can follow them.
 pub fn Seen.arrival_by(
   self,
@@ -90,7 +95,8 @@ pub fn Seen.arrival_by(
         return none
       }
 
-      if model.has_left(end, stops[exit + 1..], clock) { return none }
+      doors_clock = if @planned_exits(seat).has(leg.to) { @now.round_down(1m) } else { clock }
+      if model.has_left(end, stops[exit + 1..], doors_clock) { return none }
       if exit > 0 and not doors_open { return none }
       if exit > 0 { time = max(time, end.arrival) }
       left = end
@@ -132,6 +138,7 @@ pub fn Seen.best(self, railway: Timetable) -> Outcome? {
       railway,
       her,
       stops_from(railway, seat.train, seat.section, seat.boarded_at),
+      @planned_exits(seat),
     )
   }
 
@@ -174,9 +181,7 @@ pub fn Seen.stops_to_exit(self, railway: Timetable) -> List<Stop>? {
     open.retain(at => stops[at].station == @destination)
   }
 
-  planned = @plan
-    .filter(leg => leg.train == seat.train)
-    .flat_map(leg => open.filter(at => stops[at].station == leg.to))
+  planned = @planned_exits(seat).flat_map(id => open.filter(at => stops[at].station == id))
   stops[..(try (planned.first() else open.last())) + 1]
 }
 
