@@ -54,7 +54,8 @@ Changes
 - If she's sent elsewhere during a walk, the new walk counts from then, and from the farther end of the old one. The same goes for any walk after she was told `no_route`.
 - Once she has confirmed a platform, she can take any train there at once.
 - When she gets off, she's taken to set off for the platform that she was last told of in that station.
-- A new plan is timed to the second, and so is every walk that's new to her. In the plan that she's following, a train is there for all of the minute in which it leaves, and a change between the two platforms that she was told of counts from the start of the minute in which she steps off. Rule 1 counts from then for such a change and no other, so at worst she's sent on a walk of one minute with a second left.
+- Where her last plan had her leave this train, she can get off for all of the minute in which it leaves, even for a new or mended plan. Those are the stops that count as planned for her `exit`.
+- Otherwise a new or mended plan is timed to the second, and so is every walk that's new to her. In the plan that she's following, a train is there for all of the minute in which it leaves, and a change between the two platforms that she was told of counts from the start of the minute in which she steps off. Rule 1 counts from then for such a change and no other, so at worst she's sent on a walk of one minute with a second left.
 
 Step-free travel, while her profile has `step_free`
 - A walk along one platform, or between two that one access lists, takes the staff's time, even if that access's lift is broken.

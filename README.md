@@ -136,6 +136,8 @@ exactly the plans that she *can follow*, which [src/rules.stet](src/rules.stet) 
 - The plan that she's already following gets two allowances of under a minute. Its trains are there
   for all of the minute in which they leave, and a change between the two platforms that she was told
   of counts from the start of the minute in which she steps off.
+- Any other plan gets one. Where her last plan had her leave her train, she can get off for all of the
+  minute in which it leaves. The walk from there is still timed to the second.
 
 **Proved about her plan.**
 - It's checked against her own saved position, pace, minimum and `step_free`, and against the saved

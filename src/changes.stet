@@ -1,6 +1,5 @@
 // Chooses where she changes, if the two sections meet in more than one station.
 import ./itinerary { Itinerary, Leg }
-import ./position
 import ./timetable { Timetable }
 
 // The same sections, with each change where she has the most minutes to spare.
@@ -32,7 +31,7 @@ fn easiest_station(timetable: Timetable, plan: Itinerary, legs: [Leg], at: Size)
   var best: (Text, Int)? = none
   for index, left in section.stops {
     off = if at == 0 and her.position is :aboard(_) {
-      position.exit_time(section, boarded, index, her.now) else continue
+      her.exit_time(section, boarded, index) else continue
     } else {
       if index <= boarded or not left.lets_off() { continue }
       left.arrival

@@ -121,7 +121,7 @@ fn end_of_first_ride(situation: Situation, ride: Ride) -> Moment? {
   if situation.position is :aboard(seat) {
     if (ride.train, ride.section.name) != (seat.train, seat.section) { return none }
     if ride.start().station != seat.boarded_at { return none }
-    return position.exit_time(ride.section, ride.from, ride.to, situation.earliest_departure())
+    return situation.exit_time(ride.section, ride.from, ride.to)
   }
 
   can_board = ride.takes_passengers() and situation.can_catch(ride.place, ride.start())

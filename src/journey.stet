@@ -30,7 +30,13 @@ pub fn Journey.situation(self, timetable: Timetable, profile: Profile, now: Mome
     step_free: profile.step_free,
   }
 
-  Situation { position: @position.as_reported(timetable), destination: @destination, walker, now }
+  Situation {
+    position: @position.as_reported(timetable),
+    destination: @destination,
+    walker,
+    now,
+    last_plan: @plan,
+  }
 }
 
 // Her situation as it bears on the plan that she was last given.

@@ -35,3 +35,15 @@ test "after that minute her train has left" {
     expect advice.text_at("exit.station") == "fribourg"
   })
 }
+
+test "any other stop is timed to the second" {
+  (clock, trains, arrival) = each(("10:01:59", "IC S", "10:50"), ("10:02:01", "IC RE2", "11:59"))
+  scenarios.run(main.main, settings: scenes.settings, () => {
+    (admin, ann) = scenes.set_off_on_ic(sample.through_bern())
+    cancel(admin, "RE", "bern")
+    extra = sample.train_of("S", "A=olten 8 10:10, thun 1 10:50")
+    expect admin.put("/trains/S", scenes.train_json(extra)).status() == 204
+    wait_until(clock)
+    expect_trains(ann, trains, arrival)
+  })
+}

@@ -1,5 +1,6 @@
 // Where a traveler last said that she was, and which trains she can catch or leave from there.
 import server/store
+import ./itinerary { Leg }
 import ./rules
 import ./station { Platform, Station }
 import ./timetable { Timetable }
@@ -110,10 +111,11 @@ pub fn Walking.sent_to(self, platform: Platform, now: Moment) -> Walking {
   Walking { ..@stopped(), to: platform, since: max(@since, now) }
 }
 
-// All that decides which plans she can follow, apart from the timetable. A new plan is timed to the
-// second. The one that she's following gets two allowances, since the timetable is in whole
-// minutes: its trains are there for all of the minute in which they leave, and a change that she
-// was told of counts from the start of the minute in which she steps off. No other walk gets any.
+// All that decides which plans she can follow, apart from the timetable. The one that she's
+// following gets two allowances, since the timetable is in whole minutes: its trains are there for
+// all of the minute in which they leave, and a change that she was told of counts from the start of
+// the minute in which she steps off. No other walk gets any. A new plan is timed to the second,
+// except that her own train is there for all of that minute where `last_plan` had her leave it.
 pub data Situation {
   position: Position,
   destination: Text,
@@ -121,6 +123,7 @@ pub data Situation {
   now: Moment,
   is_following: Bool = false,
   told_changes: List<Change> = [],
+  last_plan: List<Leg> = [],
 }
 
 // A train that's due to leave before this has gone.
@@ -168,6 +171,16 @@ pub fn Situation.can_catch(self, place: Station, stop: Stop) -> Bool {
       sent.near.all(from => @walker.can_walk(place, from, stop.platform, since, stop.departure))
     }
   }
+}
+
+// When this plan could have her step off at stop `at` of her own section, if it still can.
+pub fn Situation.exit_time(self, section: Section, boarded: Size, at: Size) -> Moment? {
+  require at < section.stops.size
+
+  is_planned = @position is :aboard(seat)
+    and @last_plan.any(leg => leg.train == seat.train and leg.to == section.stops[at].station)
+  clock = if is_planned { @now.round_down(1m) } else { @earliest_departure() }
+  max(try exit_time(section, boarded, at, clock), @earliest_departure())
 }
 
 // When she can step off at stop `at` of the section that she boarded at stop `boarded`, if she

@@ -25,7 +25,7 @@ pub data Revision {
 }
 
 // Whether the plan and its fallbacks start from her saved position, at her own pace and minimum,
-// and have the trains, platforms and walks of this timetable. Only her old plan gets any allowance.
+// and have the trains, platforms and walks of this timetable. Only her old plan counts as followed.
 pub spec fn Revision.is_for(
   self,
   timetable: Timetable,

@@ -29,6 +29,7 @@ pub spec fn situation_of(
     now,
     is_following,
     told_changes: if is_following { trip.told_changes } else { [] },
+    last_plan: trip.plan,
   }
 }
 
@@ -122,7 +123,8 @@ pub spec fn can_start(her: Situation, ride: Ride) -> Bool {
   (start, end) = (ride.start(), ride.end())
   if her.position is :aboard(seat) {
     (ride.train, ride.section.name, start.station) == (seat.train, seat.section, seat.boarded_at)
-      and (end.departure >= train_clock(her) or goes_no_further(ride.section, ride.to))
+      and (end.departure >= exit_clock(her, seat, end.station)
+        or goes_no_further(ride.section, ride.to))
       and (ride.to == ride.from or (end.may_alight and not end.is_canceled))
   } else {
     is_open(ride) and can_reach(her, ride.place, start)
@@ -149,6 +151,12 @@ pub spec fn goes_no_further(section: Section, at: Int) -> Bool {
 // The trains of the plan that she's following are there for all of the minute in which they leave.
 pub spec fn train_clock(her: Situation) -> Moment {
   if her.is_following { her.now.round_down(1m) } else { her.now }
+}
+
+// So is her own train, in any plan, where her last plan had her leave it.
+spec fn exit_clock(her: Situation, seat: Aboard, station: Text) -> Moment {
+  was_planned = any leg in her.last_plan { leg.train == seat.train and leg.to == station }
+  if was_planned { her.now.round_down(1m) } else { train_clock(her) }
 }
 
 // When she's off the ride at this position. That's not before now, unless she's stepping off at her
@@ -342,6 +350,21 @@ pub proof fn no_exit_is_behind_her(plan: Itinerary, later: Size) {
       and ride.section.stops.get(later) is some(stop)
       and stop.canceled_at is some(time) {
     not (time - ride.end().departure >= 1m and time <= plan.situation.now)
+  }
+}
+
+// The harm, from her side: she has no route, and is told to get off where her last plan said. Any
+// new plan may have her get off there too, so a train from there isn't overlooked.
+pub proof fn a_planned_exit_is_open_to_any_plan(
+  timetable: Timetable,
+  trip: Journey,
+  profile: Profile,
+  now: Moment,
+  leg: Leg,
+) {
+  claim if trip.position is :aboard(seat) and trip.plan.has(leg) and leg.train == seat.train {
+    ride_to(timetable, situation_of(timetable, trip, profile, now, is_following: false), leg.to)
+      == ride_to(timetable, situation_of(timetable, trip, profile, now, is_following: true), leg.to)
   }
 }
 

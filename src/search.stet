@@ -78,7 +78,7 @@ fn Search.add_own_exits(edit self, trains: Network, seat: Aboard) {
   section = run.section(seat.section) else return
   boarded = section.find_stop(seat.boarded_at) else return
   for at, stop in section.stops {
-    time = position.exit_time(section, boarded, at, @situation.now) else continue
+    time = @situation.exit_time(section, boarded, at) else continue
     leg = Leg { train: seat.train, section: seat.section, from: seat.boarded_at, to: stop.station }
     @add_exit(trains, Exit { leg, platform: stop.platform, time, rides: 1, after: none })
   }
