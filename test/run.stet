@@ -19,13 +19,13 @@ data Section { name: Text, stops: List<Stop> }
 data Train is Json { name: Text, sections: List<Section> }
 
 data Fallback { expected_arrival: Moment }
-data Exit { station: Text }
-data Ride { train: Text, lifts: List<Text>, fallback: Fallback? }
+data Call { station: Text }
+data Ride { train: Text, to: Call, lifts: List<Text>, fallback: Fallback? }
 
 data Advice is Json {
   expected_arrival: Moment?,
   arrival_with_stairs: Moment?,
-  exit: Exit?,
+  exit: Call?,
   plan_number: Int,
   plan: List<Ride>,
 }
@@ -184,12 +184,41 @@ fn ride_with_no_route(admin: web.Client, cy: web.Client) {
   if ask(cy).exit?.station != "4-38" { panic("her exit isn't her section's last stop") }
 }
 
+// Each of the longest train's stops has to be looked at, to see whether she can leave its platform.
+fn ride_step_free_with_no_route(bo: web.Client) {
+  put(bo, "/journey", NewJourney { from: "0-0", to: "island" })
+  post(bo, "/journey/boarding", Boarding { train: "longest", section: "7", station: "0-0" })
+  if ask(bo).exit?.station != "4-38" { panic("her exit isn't the last one with an access") }
+}
+
+// Two trains meet in 198 stations, and she has longest in the last. No other calls at either end.
+fn change_between_long_trains(admin: web.Client, di: web.Client) {
+  for id in ["west", "east"] { put(admin, "/stations/{id}", station_with(4)) }
+  shared = List.filled_by(198, n => "{10 + n / side}-{n % side}")
+  start = Clock.now().round_down(1h) + 2h
+  first = stops_along(["west"] + shared, 1, start)
+  var second = stops_along(shared + ["east"], 2, start + 10m)
+  for edit stop in second[197..] {
+    stop = Stop { ..stop, arrival: stop.arrival + 5m, departure: stop.departure + 5m }
+  }
+
+  for (name, stops) in [("first", first), ("second", second)] {
+    put(admin, "/trains/{name}", Train { name, sections: [Section { name: "A", stops }] })
+  }
+
+  put(di, "/journey", NewJourney { from: "west", to: "east" })
+  if ask(di).plan.first()?.to.station != shared[197] { panic("she has a tighter change") }
+}
+
 fn main() {
   var server = start()
   admin = sign_in("/login", "admin")
   supply_timetable(admin)
-  travel_step_free(admin, sign_in("/join", "bo"))
+  bo = sign_in("/join", "bo")
+  travel_step_free(admin, bo)
   ride_with_no_route(admin, sign_in("/join", "cy"))
+  ride_step_free_with_no_route(bo)
+  change_between_long_trains(admin, sign_in("/join", "di"))
   ann = sign_in("/join", "ann")
   _ = ann.get("/stations/0-0/departures")
 
