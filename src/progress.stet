@@ -61,6 +61,11 @@ spec fn starts_walk(
     and (if walk.to is some(to) {
       any told in trip.told_changes { told.station == station and told.to == to }
     })
+    and (if walk.alighting?.told_from is some(from) {
+      any told in trip.told_changes {
+        told.station == station and told.from == from and walk.to == told.to
+      }
+    })
     and if walk.is_told_change {
       any told in trip.told_changes {
         told.station == station and walk.near == [told.from] and walk.to == told.to

@@ -172,6 +172,7 @@ spec fn is_sent_to(before: Position, after: Position, to: Platform?, now: Moment
     :walking(was) if was.to != to => after is :walking(walk)
       and (walk.station, walk.to, walk.is_told_change) == (was.station, to, false)
       and walk.is_forecast == was.is_forecast
+      and keeps_alighting(was, walk)
       and walk.since == (if to is none { was.since } else { max(was.since, now) })
       and every from: Platform {
         walk.near.has(from) == (was.near.has(from) or (was.to == from and not was.near.is_empty()))
@@ -182,6 +183,17 @@ spec fn is_sent_to(before: Position, after: Position, to: Platform?, now: Moment
       and walk == Walking { ..was, connection: walk.connection }
     else => after == before
   }
+}
+
+// A later report on her platform still counts, and doesn't undo giving up the walk that she was on.
+spec fn keeps_alighting(was: Walking, walk: Walking) -> Bool {
+  before = was.alighting else return walk.alighting is none
+  walk.alighting is some(after)
+    and after.seat == before.seat
+    and after.told_from == (if was.to is none { before.told_from } else { none })
+    and every end: Platform {
+      after.given_up.has(end) == (before.given_up.has(end) or was.to == end)
+    }
 }
 
 fn choose(current: Itinerary?, best: Itinerary?, threshold: Minutes) -> Itinerary? {
