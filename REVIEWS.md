@@ -1,4 +1,5 @@
 # Reviews
+Bugs 1, 3 and 4, and the owner's cases 1 to 3, have since been fixed. The rest stay as they were.
 
 ## 2027-01-09, at 879a0b5
 All of this was seen on the built server, with the real clock. Times are shifted here for reading.
