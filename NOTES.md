@@ -4,8 +4,11 @@
 None.
 
 ## Rules that must always hold
-1. I'm never offered a change with less time than I need between those platforms.
-2. I'm only told to leave a train where my own section still stops and lets people off.
+1. I'm never offered a change or a walk with less time than I need, including the time for its lifts
+   and ramps. It starts from the platform where staff say that I got off, unless I've confirmed
+   another place.
+2. I'm only told to leave a train where my own section still stops and lets people off, and never at
+   a stop that it had left before the rest of its run was canceled.
 3. A plan that still works is only replaced if I'd arrive earlier by more than my threshold.
 4. If trains can get me there within a day, I have a plan, and a fallback for each train that I
    could miss. While I travel step-free, only ways without stairs count, and none that changes at my
@@ -14,19 +17,14 @@ None.
    and only until I withdraw the invitation or the journey is removed or replaced.
 6. Only staff change timetables, walking times, accesses, lifts, delays and templates.
 7. A delay or a cancellation never disappears unless staff withdraw it, clear it or remove the train.
-8. I'm never told to get off at a stop that my section had left before the rest of its run was
-   canceled.
-9. A missed change never makes my pace faster.
-10. While I travel step-free, no plan or fallback needs stairs or a broken lift, from where I am to
-    the hall at my destination.
-11. Every walk leaves me time for the lifts and ramps that it needs.
-12. A broken lift stays broken until staff say that it works.
-13. Being given an `exit` never changes my plan, or what my relative sees.
-14. While I have a plan, I'm given no `exit`.
-15. I'm never offered less time than I need from the platform where staff say that I got off, unless
-    I've confirmed another place.
-16. Adding a section or a station never gets round a train's reports, unless staff clear them.
-17. While I travel step-free, my `exit` has a working access whenever any stop where I can still get
+   Until then, adding a section or a station never gets round a train's reports. A broken lift stays
+   broken until staff say that it works.
+8. A missed change never makes my pace faster.
+9. While I travel step-free, no plan or fallback needs stairs or a broken lift, from where I am to
+   the hall at my destination.
+10. I'm given an `exit` only while I have no plan, and it never changes my saved plan or what my
+    relative sees.
+11. While I travel step-free, my `exit` has a working access whenever any stop where I can still get
     off has one.
 
 ## Other rules
@@ -41,7 +39,7 @@ Where she is
 - A section is held at a stop only if every later stop was canceled by the end of the minute in which it's due to leave there, delays included. So staff can say that it's still there by reporting a late departure.
 - If it had left by then, she gets `no_route` and her relative no estimate, until she confirms where she is or a report gives her somewhere to get off.
 - Repeating a cancellation changes nothing, but one that's withdrawn and made again counts from the second time. One that was saved without a time counts as made in time.
-- Staff have to report a cancellation for rule 8 to hold. If they drop a section's last stop by sending the train again, the stop before is the end of its run, and she's told to get off there even if it has left.
+- Staff have to report a cancellation for rule 2 to hold. If they drop a section's last stop by sending the train again, the stop before is the end of its run, and she's told to get off there even if it has left.
 - If staff remove her train, she gets `no_route` until she confirms where she is.
 
 Changes
@@ -82,10 +80,10 @@ Plans
 - A plan and its fallbacks use departures from the hour in which she can set off, and the 24 after it.
 - A fallback is the best way onward from the missed train's platform, a minute after it has left. It's worked out afresh each time.
 - A broken plan gives way to its fallback, unless another plan beats that by more than her threshold. A fallback is passed over if it would give her rides that she could skip, by staying aboard or by boarding a later train sooner.
-- She's told to stay aboard until her stop is the next one. It's "early" if it comes before the stop in her previous plan.
+- She's told to stay aboard until her stop is the next one. It's "early" if it comes before the stop where her previous plan had her leave this train, or if her section doesn't call at that stop.
 
 Her `exit`, while she's aboard and gets `no_route`
-- It's the stop where her last plan had her leave this train, or else the last stop of her section. Rules 2 and 8 hold for it, so only a stop where she can still get off counts, and a run that's cut short ends at the last of those.
+- It's the stop where her last plan had her leave this train, or else the last stop of her section. Rule 2 holds for it, so only a stop where she can still get off counts, and a run that's cut short ends at the last of those.
 - While she travels step-free it's chosen in that way, but among the stops whose platform has a working access. If there's none, it's her destination if she can still get off there, and otherwise it's chosen among them all.
 - It's null if there's no such stop, or if staff have removed her train, her section or the stop where she boarded.
 - Stepping out to change coaches counts as leaving the train. If her plan leaves it more than once, she gets the first of those stops that still counts.
