@@ -1,13 +1,12 @@
 // Where she changes between two trains that meet in several stations.
 import random
 import server/scenarios { Reply, TestClient }
-import ./main
 import ./model
 import ./network { Network }
 import ./observer { Seen }
 import ./position { Aboard, Situation }
-import ./sample
-import ./scenes { ask, sign_up, wait_until }
+import ./sample { stamp }
+import ./scenes { ask, sign_up, wait_until, with_server }
 import ./search
 import ./station { Station }
 import ./walking { Walker }
@@ -26,7 +25,7 @@ fn in_zurich(scene: fn(TestClient, TestClient)) {
     railway.trains.put(id, sample.train_of(id, calls))
   }
 
-  scenarios.run(main.main, settings: scenes.settings, () => {
+  with_server(() => {
     (admin, ann) = (scenes.supply(railway), sign_up("ann"))
     expect ann.put("/journey", `{"from":"zurich","to":"luzern"}`).status() == 200
     scene(admin, ann)
@@ -44,9 +43,9 @@ test "she changes where she has the most time, in her plan and in its fallback" 
     advice = ask(ann)
     expect change_in(advice, "plan") == "IC olten IR"
     expect advice.int_at("plan.1.change.minutes") == 62
-    expect advice.text_at("expected_arrival") == "2027-03-01T11:40:00.000Z"
+    expect advice.text_at("expected_arrival") == stamp("11:40")
     expect change_in(advice, "plan.0.fallback.rides") == "IC3 olten IR3"
-    expect advice.text_at("plan.0.fallback.expected_arrival") == "2027-03-01T13:40:00.000Z"
+    expect advice.text_at("plan.0.fallback.expected_arrival") == stamp("13:40")
   })
 }
 

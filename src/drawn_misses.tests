@@ -3,10 +3,9 @@
 import json
 import random
 import server/scenarios { TestClient, wait }
-import ./main
 import ./model
 import ./sample { at }
-import ./scenes { arrive, ask, board, cancel, delay, move, reach, wait_until }
+import ./scenes { arrive, ask, board, cancel, delay, move, reach, wait_until, with_server }
 import ./station { Station, Walk }
 import ./train { Stop, Train }
 import ./walking { Walker }
@@ -168,7 +167,7 @@ fn Diary.change(edit self) -> Verdict {
 
 fn draw(seed: u64) -> Verdict {
   var verdict = Verdict.missed
-  scenarios.run(main.main, settings: scenes.settings, () => {
+  with_server(() => {
     var diary = Diary(seed)
     verdict = diary.change()
   })

@@ -2,11 +2,10 @@
 // her texts are an hour ahead of it.
 import json
 import server/scenarios { TestClient, kill, start }
-import ./main
-import ./sample
+import ./sample { stamp }
 import ./scenes {
-  arrive, ask, board, break_lift, cancel, delay, expect_arrival, invite, look, move, sign_up,
-  wait_until,
+  arrive, ask, board, break_lift, cancel, delay, expect_arrival, expect_no_route, hear, move,
+  sign_up, wait_until, with_server,
 }
 import ./station { Station }
 import ./train { Stop }
@@ -30,7 +29,7 @@ fn railway() -> Timetable {
 
 // Gives the scene the admin and Ann, who is in Zurich, going to Thun, and hasn't asked yet.
 fn in_zurich(profile: Str = `{}`, scene: fn(TestClient, TestClient)) {
-  scenarios.run(main.main, settings: scenes.settings, () => {
+  with_server(() => {
     (admin, ann) = (scenes.supply(railway()), sign_up("ann"))
     expect ann.patch("/profile", profile).status() == 200
     expect ann.put("/journey", `{"from":"zurich","to":"thun"}`).status() == 200
@@ -66,30 +65,15 @@ fn expect_plan(ann: TestClient) {
   expect advice.int_at("plan_number") == 1 and advice.json_at("exit") == "null"
 }
 
-// Returns her `exit`, as JSON.
-fn expect_no_route(ann: TestClient) -> Text {
-  advice = ask(ann)
-  expect advice.text_at("instruction.kind") == "no_route"
-  expect advice.text_at("instruction.station") == "Thun"
-  expect not advice.json_at("instruction").contains("details")
-  expect advice.json_at("plan") == "[]" and advice.json_at("expected_arrival") == "null"
-  expect look(invite(ann)).body
-    == `{"destination":"Thun","expected_arrival":null,"has_arrived":false}`
-  advice.json_at("exit")
-}
-
 fn expect_exit(ann: TestClient, station: Str, platform: Str, clock: Str) {
-  time = "2027-03-01T{clock}:00.000Z"
-  expect expect_no_route(ann)
-    == json.object().put("station", station).put("platform", platform).put("time", time).finish()
+  exit = json.object().put("station", station).put("platform", platform).put("time", stamp(clock))
+  expect expect_no_route(ann).json_at("exit") == exit.finish()
 }
 
 const no_train = "No train to Thun is known from here. Please ask the staff."
 
-fn hear(ann: TestClient) -> Text { ask(ann).text_at("instruction.text") }
-
 fn expect_no_exit(ann: TestClient) {
-  expect expect_no_route(ann) == "null"
+  expect expect_no_route(ann).json_at("exit") == "null"
   expect hear(ann) == no_train
 }
 
@@ -175,7 +159,7 @@ test "she has an exit if there's only a way with stairs" {
   on_ic(`{"step_free":true}`, (admin, ann) => {
     break_lift(admin, "bern", "B9")
     expect_exit(ann, "bern", "4", "10:30")
-    expect ask(ann).text_at("arrival_with_stairs") == "2027-03-01T10:59:00.000Z"
+    expect ask(ann).text_at("arrival_with_stairs") == stamp("10:59")
     expect hear(ann)
       == "No step-free way to Thun is known from here. Please ask the staff. Stay aboard until Bern, at 11:30."
   })
@@ -228,7 +212,7 @@ test "a step-free exit is onto a platform that she can leave, if there is one" {
     timetable.stations.put("fribourg", Station { ..timetable.station("fribourg"), accesses })
   }
 
-  scenarios.run(main.main, settings: scenes.settings, () => {
+  with_server(() => {
     (admin, ann) = scenes.set_off_on_ic(timetable, step_free)
     wait_until("09:40")
     break_lift(admin, "bern", "B4")
@@ -247,7 +231,7 @@ test "a step-free exit is onto a platform that she can leave, if there is one" {
 }
 
 test "if she can leave no platform, her exit is her destination" {
-  scenarios.run(main.main, settings: scenes.settings, () => {
+  with_server(() => {
     (admin, ann) = (scenes.supply(sample.through_bern()), sign_up("ann"))
     break_lift(admin, "bern", "B4")
     expect ann.patch("/profile", step_free).status() == 200

@@ -1,16 +1,17 @@
-// Whole journeys on the real server. A scene starts just after 09:00.
+// Whole journeys on the real server.
 import tasks
 import server/scenarios { TestClient, becomes_true, kill, start }
-import ./main
+import ./sample { stamp }
 import ./scenes {
-  arrive, ask, board, delay, invite, look, reach, sign_up, supply_railway, wait_until,
+  arrive, ask, board, delay, expect_arrival, hear, invite, look, pace_of, reach, sign_up,
+  start_journey, supply_railway, wait_until, with_server,
 }
 
 with scenarios
 
 // Gives the scene the admin, and Ann, who is in Zurich and going to `destination`.
 fn with_journey(destination: Str, scene: fn(TestClient, TestClient)) {
-  scenarios.run(main.main, settings: scenes.settings, () => {
+  with_server(() => {
     (admin, ann) = (supply_railway(), sign_up("ann"))
     expect ann.put("/journey", `{"from":"zurich","to":"` + destination + `"}`).status() == 200
     scene(admin, ann)
@@ -20,14 +21,14 @@ fn with_journey(destination: Str, scene: fn(TestClient, TestClient)) {
 test "a plan shows each change, with the minutes that she has and needs, and its fallback" {
   with_journey("brig", (_, ann) => {
     advice = ask(ann)
-    expect advice.text_at("expected_arrival") == "2027-03-01T12:00:00.000Z"
+    expect advice.text_at("expected_arrival") == stamp("12:00")
     expect advice.text_at("plan.1.section") == "front"
     expect advice.json_at("plan.1.change") == `{"minutes":6,"required_minutes":5}`
     expect advice.text_at("plan.1.fallback.rides.0.train") == "RE2"
-    expect advice.text_at("plan.1.fallback.expected_arrival") == "2027-03-01T13:00:00.000Z"
+    expect advice.text_at("plan.1.fallback.expected_arrival") == stamp("13:00")
 
     expect ann.patch("/profile", `{"pace_percent":130}`).status() == 200
-    expect ask(ann).text_at("expected_arrival") == "2027-03-01T13:00:00.000Z"
+    expect_arrival(ann, "13:00")
   })
 }
 
@@ -79,7 +80,7 @@ test "a journey needs two known stations, and can be removed" {
     expect ann.put("/journey", `{"from":"zurich","to":"zurich"}`).status() == 400
     expect ann.get("/journey").text_at("destination") == "brig"
 
-    later = `{"from":"zurich","to":"brig","ready_at":"2027-03-01T10:45:00+01:00"}`
+    later = `{"from":"zurich","to":"brig","ready_at":"` + sample.date + `T10:45:00+01:00"}`
     expect ann.put("/journey", later).status() == 200
     expect ask(ann).json_at("expected_arrival") == "null"
 
@@ -90,9 +91,7 @@ test "a journey needs two known stations, and can be removed" {
 
 test "if she comes to her first station late, she isn't sent to a train that she can't reach" {
   with_journey("brig", (_, ann) => {
-    expect ann.put("/journey", `{"from":"bern","to":"brig","ready_at":"2027-03-01T10:15:00Z"}`)
-        .status()
-      == 200
+    start_journey(ann, "bern", "brig", ready_at: "10:15")
     expect ask(ann).text_at("plan.0.train") == "RE1"
 
     // The walk to platform 9 may take five minutes, and RE1 leaves at 10:36.
@@ -104,9 +103,7 @@ test "if she comes to her first station late, she isn't sent to a train that she
 
 test "if she comes there early, she's offered the trains that she can now catch" {
   with_journey("brig", (_, ann) => {
-    expect ann.put("/journey", `{"from":"bern","to":"brig","ready_at":"2027-03-01T11:15:00Z"}`)
-        .status()
-      == 200
+    start_journey(ann, "bern", "brig", ready_at: "11:15")
     expect ask(ann).text_at("plan.0.train") == "RE2"
 
     wait_until("10:30")
@@ -128,7 +125,7 @@ test "a confirmation has to name a real stop, and a mistaken one can be correcte
 
     wait_until("09:31")
     expect board(ann, "IC1", "A", "zurich").text_at("status") == "aboard"
-    expect ask(ann).text_at("expected_arrival") == "2027-03-01T12:00:00.000Z"
+    expect_arrival(ann, "12:00")
   })
 }
 
@@ -139,7 +136,7 @@ test "whatever fails, a boarding that was acknowledged is kept" {
     }))
 
     if replies[0].end is :status(200) { expect ann.get("/journey").text_at("train") == "IC1" }
-    expect ask(ann).text_at("expected_arrival") == "2027-03-01T12:00:00.000Z"
+    expect_arrival(ann, "12:00")
   })
 }
 
@@ -153,7 +150,7 @@ test "a slow walk is learned once, and the rest of the journey allows for it" {
     _ = arrive(ann, "bern")
     wait_until("10:49:59")
     _ = simulate(only: [], () => tasks.map_index(2, _ => reach(ann, "bern", "9").status()))
-    expect ann.get("/profile").int_at("pace_percent") == 250
+    expect pace_of(ann) == 250
 
     // She now needs five minutes along the platform in Spiez, where the front leaves after four.
     wait_until("11:40")
@@ -174,8 +171,6 @@ test "she isn't sent to another platform with five seconds for a walk of a minut
     expect hear(ann) == "Board section front of RE2 on platform 9. It leaves at 12:36."
   })
 }
-
-fn hear(ann: TestClient) -> Text { ask(ann).text_at("instruction.text") }
 
 test "she's guided across the country in her language, though she boards the wrong section" {
   with_journey("brig", (admin, ann) => {
@@ -218,20 +213,20 @@ test "a relative sees just her expected arrival, which follows delays before she
     invited = invite(ann)
     _ = ask(ann)
     expect look(invited).body
-      == `{"destination":"Brig","expected_arrival":"2027-03-01T12:00:00.000Z","has_arrived":false}`
+      == `{"destination":"Brig","expected_arrival":"` + stamp("12:00") + `","has_arrived":false}`
 
     delay(admin, "IC1", "bern", 10)
-    expect look(invited).text_at("expected_arrival") == "2027-03-01T13:00:00.000Z"
+    expect look(invited).text_at("expected_arrival") == stamp("13:00")
     _ = ask(ann)
 
     // She hasn't heard that the faster plan works again, so she isn't following it.
     delay(admin, "IC1", "bern", 0)
-    expect look(invited).text_at("expected_arrival") == "2027-03-01T13:00:00.000Z"
+    expect look(invited).text_at("expected_arrival") == stamp("13:00")
 
     wait_until("13:02")
     _ = arrive(ann, "brig")
     expect look(invited).json_at("has_arrived") == "true"
-    expect look(invited).text_at("expected_arrival").starts_with("2027-03-01T13:02")
+    expect look(invited).text_at("expected_arrival").starts_with("{sample.date}T13:02")
   })
 }
 

@@ -1,9 +1,8 @@
 // RE is canceled just before IC stops in Bern, where Ann was to change. These run on the real
 // server. The timetable is in UTC, so her texts are an hour ahead of it.
 import server/scenarios { TestClient }
-import ./main
 import ./sample
-import ./scenes { ask, cancel, expect_trains, wait_until }
+import ./scenes { cancel, expect_no_route, expect_trains, hear, wait_until, with_server }
 
 with scenarios
 
@@ -11,7 +10,7 @@ with scenarios
 fn without_re(extra: Str?, clock: Str, scene: fn(TestClient)) {
   var railway = sample.through_bern()
   if extra is some(calls) { railway.trains.put("S", sample.train_of("S", calls)) }
-  scenarios.run(main.main, settings: scenes.settings, () => {
+  with_server(() => {
     (admin, ann) = scenes.set_off_on_ic(railway)
     wait_until("10:29:50")
     cancel(admin, "RE", "bern")
@@ -24,21 +23,19 @@ test "she gets off for her fallback in all of the minute in which her train leav
   extra: Str? = each(none, "A=fribourg 1 11:30, thun 1 12:30", "A=bern 10 10:32, thun 1 11:05")
   without_re(extra, each("10:30:05", "10:30:59"), ann => {
     expect_trains(ann, "IC RE2", "11:59")
-    expect ask(ann).text_at("instruction.text") == "Get off at Bern, at 11:30."
+    expect hear(ann) == "Get off at Bern, at 11:30."
   })
 }
 
 test "after that minute her train has left" {
   without_re(none, "10:31", ann => {
-    advice = ask(ann)
-    expect advice.text_at("instruction.kind") == "no_route"
-    expect advice.text_at("exit.station") == "fribourg"
+    expect expect_no_route(ann).text_at("exit.station") == "fribourg"
   })
 }
 
 test "any other stop is timed to the second" {
   (clock, trains, arrival) = each(("10:01:59", "IC S", "10:50"), ("10:02:01", "IC RE2", "11:59"))
-  scenarios.run(main.main, settings: scenes.settings, () => {
+  with_server(() => {
     (admin, ann) = scenes.set_off_on_ic(sample.through_bern())
     cancel(admin, "RE", "bern")
     extra = sample.train_of("S", "A=olten 8 10:10, thun 1 10:50")

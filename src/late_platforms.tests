@@ -2,17 +2,19 @@
 import json
 import random
 import server/scenarios { TestClient, kill, start, wait }
-import ./main
 import ./model
-import ./sample
-import ./scenes { arrive, ask, board, expect_trains, invite, look, move, reach, wait_until }
+import ./sample { stamp }
+import ./scenes {
+  arrive, ask, board, expect_no_route, expect_trains, invite, look, move, pace_of, reach,
+  wait_until, with_server,
+}
 import ./station { Station }
 
 with scenarios
 
 // Gives the scene the admin and Ann, who got off at 10:30 and has been sent to RE.
 fn in_bern(profile: Str = `{}`, scene: fn(TestClient, TestClient)) {
-  scenarios.run(main.main, settings: scenes.settings, () => {
+  with_server(() => {
     (admin, ann) = scenes.set_off_on_ic(sample.through_bern(), profile)
     wait_until("10:30")
     expect arrive(ann, "bern").status() == 200
@@ -36,17 +38,14 @@ test "her walk and her pace count from the platform that staff report after she 
 
     wait_until("10:38")
     expect reach(ann, "bern", "9").status() == 200
-    expect ann.get("/profile").int_at("pace_percent") == 100
+    expect pace_of(ann) == 100
   })
 }
 
 test "she has no step-free way from a reported platform that has only stairs" {
   in_bern(`{"step_free":true}`, (admin, ann) => {
     move_ic(admin, "12", "10:30:05")
-    expect look(invite(ann)).json_at("expected_arrival") == "null"
-    advice = ask(ann)
-    expect advice.text_at("instruction.kind") == "no_route"
-    expect advice.text_at("arrival_with_stairs") == "2027-03-01T11:59:00.000Z"
+    expect expect_no_route(ann).text_at("arrival_with_stairs") == stamp("11:59")
   })
 }
 
@@ -74,7 +73,7 @@ test "a platform that she confirms outranks the report" {
 // between two reports or after both.
 fn outcome(seed: u64, is_reported_late: Bool) -> (Text, Text, Int) {
   var rng = random.new(seed), told: (Text, Text, Int) = ("", "", 0)
-  scenarios.run(main.main, settings: scenes.settings, () => {
+  with_server(() => {
     profile = json.object()
       .put("step_free", rng.chance(0.3))
       .put("min_change_minutes", rng.choice([0, 2, 5]) else 0)
@@ -91,7 +90,7 @@ fn outcome(seed: u64, is_reported_late: Bool) -> (Text, Text, Int) {
     (shown, advice) = (look(invite(ann)).body, ask(ann).body)
     wait(1m * rng.between(1, 12))
     _ = if rng.chance(0.5) { reach(ann, "bern", "9") } else { board(ann, "RE2", "A", "bern") }
-    told = (shown, advice, ann.get("/profile").int_at("pace_percent"))
+    told = (shown, advice, pace_of(ann))
   })
 
   told

@@ -2,17 +2,14 @@
 import json { Json }
 import tasks
 import server/scenarios { Reply, TestClient, kill, start }
-import ./main
 import ./sample
-import ./scenes { break_lift, repair_lift, report_lift, sign_up }
+import ./scenes { break_lift, repair_lift, report_lift, sign_up, with_server }
 
 with scenarios
 
 // Gives the scene the admin and Ann.
 fn with_lifts(scene: fn(TestClient, TestClient)) {
-  scenarios.run(main.main, settings: scenes.settings, () => {
-    scene(scenes.supply(sample.with_lifts()), sign_up("ann"))
-  })
+  with_server(() => { scene(scenes.supply(sample.with_lifts()), sign_up("ann")) })
 }
 
 fn send_bern(admin: TestClient, accesses: Str) -> Int {

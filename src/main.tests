@@ -5,10 +5,8 @@ import server/access_test { Customer }
 import server/request_search
 import server/scenarios { anonymous, day, kill, start, wait }
 import server/two_worlds
-import ./sample
-import ./scenes { log_in, sign_up, supply_railway }
-
-fn with_server(scenario: fn()) { scenarios.run(main, settings: scenes.settings, scenario) }
+import ./sample { stamp }
+import ./scenes { log_in, sign_up, supply_railway, with_server }
 
 fn set_up_customer(name: Str) -> Customer {
   (owner, spare) = (sign_up(name), log_in(name))
@@ -30,11 +28,10 @@ fn set_up_customer(name: Str) -> Customer {
 
   expect admin.put("/templates/de", scenes.german).status() == 204
   for clears in [`{"clear_reports":false,`, `{"clear_reports":true,`] {
-    expect admin.put("/trains/night", clears + scenes.night_train[1..]).status() == 204
+    expect admin.put("/trains/night", clears + scenes.night_train()[1..]).status() == 204
   }
 
-  trip = `{"from":"zurich","to":"brig","ready_at":"2027-03-01T09:10:00Z"}`
-  expect owner.put("/journey", trip).status() == 200
+  scenes.start_journey(owner, "zurich", "brig", ready_at: "09:10")
   expect owner.post("/journey/instruction", "").status() == 200
   steps = [
     ("platform", `{"station":"zurich","platform":"31"}`),
@@ -100,7 +97,7 @@ test "a relative can't tell where Ann is, if she'd arrive at the same time" with
       () => ann.post("/journey/boarding", `{"train":"IC1","section":"A","station":"zurich"}`),
       () => ann.post("/journey/boarding", `{"train":"RE1","section":"rear","station":"bern"}`),
     )
-    expect mum.get("/arrivals/{token}").text_at("expected_arrival") == "2027-03-01T11:05:00.000Z"
+    expect mum.get("/arrivals/{token}").text_at("expected_arrival") == stamp("11:05")
     for outsider in [mum, admin, anonymous()] {
       _ = outsider.post("/journey/platform", `{"station":"bern","platform":"9"}`)
       _ = outsider.put("/staff/ann", `{"is_staff":false}`)
@@ -183,7 +180,7 @@ test "a train that couldn't run is refused" with scenarios {
       ("thun", "bern"),
       ("10:20:00", "09:20:00"),
       ("10:20:00", "10:20:30"),
-      ("2027", "9999"),
+      (sample.date, "9999-01-01"),
       (`"B"`, `"A"`),
     ]
     for (right, wrong) in mistakes {
@@ -210,7 +207,7 @@ test "reports that are sent at the same time all take effect" with scenarios {
 
     _ = supply_railway()  // Sending the timetable again loses none of them.
     run = admin.get("/trains/IC1")
-    expect run.text_at("sections.0.stops.2.arrival") == "2027-03-01T10:35:00.000Z"
+    expect run.text_at("sections.0.stops.2.arrival") == stamp("10:35")
     expect run.text_at("sections.0.stops.2.platform") == "8"
     expect run.json_at("sections.0.stops.1.is_canceled") == "true"
     expect admin.post("/trains/IC1/delays", `{"station":"brig","minutes":5}`).status() == 409
@@ -220,7 +217,7 @@ test "reports that are sent at the same time all take effect" with scenarios {
 test "nobody is sent to get on or off where the timetable forbids it" with scenarios {
   with_server(() => {
     (admin, ann) = (supply_railway(), sign_up("ann"))
-    expect admin.put("/trains/night", scenes.night_train).status() == 204
+    expect admin.put("/trains/night", scenes.night_train()).status() == 204
     wait(12h)
     for (from, to, rides) in [
       ("zurich", "olten", 1),

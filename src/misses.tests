@@ -1,14 +1,13 @@
 // She gets off IC10 in Bern for RE10, and may miss it. These run on the real server.
 import tasks
 import server/scenarios { TestClient, kill, start }
-import ./main
-import ./scenes { arrive, ask, board, cancel, delay, move, reach, wait_until }
+import ./scenes { arrive, ask, board, cancel, delay, move, pace_of, reach, wait_until, with_server }
 
 with scenarios
 
 // Gives the scene the admin and Ann, who has got off in Bern at 10:30. RE10 is `late` minutes late.
 fn in_bern(late: Int = 0, scene: fn(TestClient, TestClient)) {
-  scenarios.run(main.main, settings: scenes.settings, () => {
+  with_server(() => {
     (admin, ann) = scenes.set_off_on_ic10()
     wait_until("09:40")
     delay(admin, "RE10", "bern", late)
@@ -22,7 +21,6 @@ fn in_bern(late: Int = 0, scene: fn(TestClient, TestClient)) {
 }
 
 fn next_train(ann: TestClient) -> Text { ask(ann).text_at("plan.0.train") }
-fn pace_of(ann: TestClient) -> Int { ann.get("/profile").int_at("pace_percent") }
 
 fn pace_after_boarding(ann: TestClient, train: Str, clock: Str) -> Int {
   wait_until(clock)

@@ -1,24 +1,20 @@
 // Staff cancel the rest of her train's run, on the real server. It's due to leave Olten at 10:02.
 import server/scenarios { TestClient, kill, start }
-import ./main
 import ./sample
-import ./scenes { arrive, ask, cancel, expect_arrival, invite, look, wait_until }
+import ./scenes {
+  arrive, ask, cancel, expect_arrival, expect_no_route, hear, wait_until, with_server,
+}
 
 with scenarios
 
 // Gives the scene the admin and Ann, once staff have canceled IC10's stop in Bern at this time.
 fn canceled_at(clock: Str, scene: fn(TestClient, TestClient)) {
-  scenarios.run(main.main, settings: scenes.settings, () => {
+  with_server(() => {
     (admin, ann) = scenes.set_off_on_ic10()
     wait_until(clock)
     cancel(admin, "IC10", "bern")
     scene(admin, ann)
   })
-}
-
-fn expect_no_route(ann: TestClient) {
-  expect look(invite(ann)).json_at("expected_arrival") == "null"
-  expect ask(ann).text_at("instruction.kind") == "no_route"
 }
 
 fn expect_to_get_off_in_olten(ann: TestClient) {
@@ -30,15 +26,14 @@ fn expect_to_get_off_in_olten(ann: TestClient) {
 
 test "if it had left by then, she has no route until she says where she is" {
   canceled_at("10:20", (_, ann) => {
-    expect_no_route(ann)
+    _ = expect_no_route(ann)
     kill()
     start([])
-    expect_no_route(ann)
+    _ = expect_no_route(ann)
 
     wait_until("10:25")
     _ = arrive(ann, "olten")
-    expect ask(ann).text_at("instruction.text")
-      == "In Olten, go to platform 7 for IC11 at 12:02, section A."
+    expect hear(ann) == "In Olten, go to platform 7 for IC11 at 12:02, section A."
     expect_arrival(ann, "11:55")
   })
 }
@@ -54,7 +49,7 @@ test "it's held if that was in the minute in which it was due to leave, however 
 
 test "a second later it has left, unless staff report a late departure" {
   canceled_at("10:03:00", (admin, ann) => {
-    expect_no_route(ann)
+    _ = expect_no_route(ann)
     late = `{"station":"olten","minutes":30,"departure_only":true}`
     expect admin.post("/trains/IC10/delays", late).status() == 204
     expect_to_get_off_in_olten(ann)
@@ -70,7 +65,7 @@ test "a cancellation that's withdrawn and made again counts from the second time
     expect_arrival(ann, "10:55")
     wait_until("10:20")
     cancel(admin, "IC10", "bern")
-    expect_no_route(ann)
+    _ = expect_no_route(ann)
 
     cancel(admin, "IC10", "bern", is_canceled: false)
     expect_arrival(ann, "10:55")
@@ -81,6 +76,6 @@ test "correcting a platform doesn't make a late cancellation timely" {
   canceled_at("10:20", (admin, ann) => {
     corrected = sample.train_of("IC10", "A=zurich 31 09:30, olten 7 10:00 10:02, bern 5 10:30")
     expect admin.put("/trains/IC10", scenes.train_json(corrected)).status() == 204
-    expect_no_route(ann)
+    _ = expect_no_route(ann)
   })
 }

@@ -8,11 +8,17 @@ import ./timetable { Timetable }
 import ./train { Section, Stop, Train }
 import ./walking { Pace, Walker }
 
-// A time such as "10:04" on the day that scenes run, in UTC. Swiss clocks are an hour ahead.
-pub fn at(clock: Str) -> Moment {
+// The day on which scenes run.
+pub const date = "2027-03-01"
+
+// A time of that day such as "10:04" or "10:04:30", as JSON has it. It's in UTC, and Swiss clocks
+// are an hour ahead.
+pub fn stamp(clock: Str) -> Text {
   seconds = if clock.size == 5 { ":00" } else { "" }
-  time.parse("2027-03-01T{clock}{seconds}Z") else panic("that isn't a time")
+  "{date}T{clock}{seconds}.000Z"
 }
+
+pub fn at(clock: Str) -> Moment { time.parse(stamp(clock)) else panic("that isn't a time") }
 
 // Reads a stop such as "bern 4 10:00 10:04". The departure may be left out.
 fn stop_of(line: Str) -> Stop {

@@ -1,12 +1,16 @@
-// Steps that the server's tests share.
+// The set-up and the steps that the server's tests share. A scene starts just after 09:00.
 import json { Json }
 import server/scenarios { Reply, TestClient, anonymous, as_user, wait }
-import ./sample { at }
+import ./main
+import ./sample { at, stamp }
 import ./timetable { Timetable }
 import ./train { Train }
 import ./wording
 
-pub const settings: List<Text> = ["ADMIN_NAME=admin", "ADMIN_PASSWORD=admin password"]
+// Runs the real server, on a simulated network, disk and clock.
+pub fn with_server(scene: fn()) {
+  scenarios.run(main.main, settings: ["ADMIN_NAME=admin", "ADMIN_PASSWORD=admin password"], scene)
+}
 
 pub fn sign_up(name: Str) -> TestClient {
   as_user(name).with_login(anonymous().post("/join", "name={name}&password={name}+password", :form))
@@ -51,7 +55,18 @@ pub fn supply(railway: Timetable) -> TestClient {
   admin
 }
 
+// She expects to be in the station `from` at `ready_at`, or else is there now.
+pub fn start_journey(ann: TestClient, from: Str, to: Str, ready_at: Str? = none) {
+  var body = json.object().put("from", from).put("to", to)
+  if ready_at is some(clock) { body = body.put("ready_at", stamp(clock)) }
+  expect ann.put("/journey", body.finish()).status() == 200
+}
+
 pub fn ask(ann: TestClient) -> Reply { ann.post("/journey/instruction", "") }
+
+pub fn hear(ann: TestClient) -> Text { ask(ann).text_at("instruction.text") }
+
+pub fn pace_of(ann: TestClient) -> Int { ann.get("/profile").int_at("pace_percent") }
 
 pub fn cancel(admin: TestClient, train: Str, station: Str, is_canceled: Bool = true) {
   body = json.object().put("station", station).put("onward", true).put("is_canceled", is_canceled)
@@ -114,7 +129,7 @@ pub fn set_off_on_ic10() -> (TestClient, TestClient) {
 }
 
 pub fn expect_arrival(ann: TestClient, clock: Str) {
-  expect ask(ann).text_at("expected_arrival") == "2027-03-01T{clock}:00.000Z"
+  expect ask(ann).text_at("expected_arrival") == stamp(clock)
 }
 
 // Supplies this railway, and returns the admin and Ann, who has boarded IC for Thun at 09:30.
@@ -131,11 +146,27 @@ pub fn set_off_on_ic(railway: Timetable, profile: Str = `{}`) -> (TestClient, Te
 
 // Her relative looks first, and so before her plan is revised.
 pub fn expect_trains(ann: TestClient, trains: Str, arrival: Str) {
-  time = "2027-03-01T{arrival}:00.000Z"
+  time = stamp(arrival)
   expect look(invite(ann)).text_at("expected_arrival") == time
   advice = ask(ann)
   planned = List.filled_by(advice.int_at("plan.size"), i => advice.text_at("plan.{i}.train"))
   expect (planned.join(" "), advice.text_at("expected_arrival")) == (trains, time)
+}
+
+// She has no way to Thun, and her relative has no estimate, before she asks or after. Returns what
+// she's sent.
+pub fn expect_no_route(ann: TestClient) -> Reply {
+  invited = invite(ann)
+  no_estimate = `{"destination":"Thun","expected_arrival":null,"has_arrived":false}`
+  expect look(invited).body == no_estimate
+
+  advice = ask(ann)
+  expect advice.text_at("instruction.kind") == "no_route"
+  expect advice.text_at("instruction.station") == "Thun"
+  expect not advice.json_at("instruction").contains("details")
+  expect advice.json_at("plan") == "[]" and advice.json_at("expected_arrival") == "null"
+  expect look(invited).body == no_estimate
+  advice
 }
 
 pub const german: Text = json.encode(wording.Templates {
@@ -149,9 +180,12 @@ pub const german: Text = json.encode(wording.Templates {
   no_route: `Keine Verbindung nach {station}.`,
 })
 
-// It only sets down in Olten, and only picks up in Bern.
-pub const night_train = `{"name":"Night","sections":[{"name":"A","stops":[`
-  + `{"station":"zurich","platform":"1","departure":"2027-03-01T22:00:00Z"},`
-  + `{"station":"olten","platform":"1","arrival":"2027-03-01T22:30:00Z","may_board":false},`
-  + `{"station":"bern","platform":"1","departure":"2027-03-01T23:00:00Z","may_alight":false},`
-  + `{"station":"brig","platform":"1","arrival":"2027-03-02T00:30:00Z"}]}]}`
+// It only sets down in Olten, only picks up in Bern, and runs past midnight.
+pub fn night_train() -> Text {
+  body = `{"name":"Night","sections":[{"name":"A","stops":[`
+    + `{"station":"zurich","platform":"1","departure":"{date}T22:00:00Z"},`
+    + `{"station":"olten","platform":"1","arrival":"{date}T22:30:00Z","may_board":false},`
+    + `{"station":"bern","platform":"1","departure":"{date}T23:00:00Z","may_alight":false},`
+    + `{"station":"brig","platform":"1","arrival":"{end}"}]}]}`
+  body.replace(`{date}`, sample.date).replace(`{end}`, "{at("00:30") + 24h}")
+}

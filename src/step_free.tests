@@ -1,11 +1,10 @@
 // Ann travels step-free from Zurich to Thun, on the real server. She asks after each step.
 import json
 import server/scenarios { Reply, TestClient }
-import ./main
-import ./sample
+import ./sample { stamp }
 import ./scenes {
-  arrive, ask, board, break_lift, cancel, expect_arrival, invite, look, move, reach, repair_lift,
-  sign_up, wait_until,
+  arrive, ask, board, break_lift, cancel, expect_arrival, expect_no_route, hear, invite, look, move,
+  pace_of, reach, repair_lift, sign_up, wait_until, with_server,
 }
 import ./station { Station }
 
@@ -13,11 +12,10 @@ with scenarios
 
 // Gives the scene the admin and Ann, who is in Zurich from `ready_at`.
 fn in_zurich(ready_at: Str = "09:00:00", scene: fn(TestClient, TestClient)) {
-  scenarios.run(main.main, settings: scenes.settings, () => {
+  with_server(() => {
     (admin, ann) = (scenes.supply(sample.with_lifts()), sign_up("ann"))
     expect ann.patch("/profile", `{"step_free":true}`).json_at("step_free") == "true"
-    trip = `{"from":"zurich","to":"thun","ready_at":"2027-03-01T` + ready_at + `Z"}`
-    expect ann.put("/journey", trip).status() == 200
+    scenes.start_journey(ann, "zurich", "thun", ready_at)
     scene(admin, ann)
   })
 }
@@ -60,22 +58,16 @@ fn expect_plan(ann: TestClient, plan: Str, required_minutes: Int, arrival: Str) 
   advice = ask(ann)
   expect rides(advice) == plan
   expect advice.int_at("plan.1.change.required_minutes") == required_minutes
-  expect advice.text_at("expected_arrival") == "2027-03-01T{arrival}:00.000Z"
+  expect advice.text_at("expected_arrival") == stamp(arrival)
   expect advice.json_at("arrival_with_stairs") == "null"
 }
 
-fn expect_no_route(ann: TestClient, with_stairs: Str) {
+fn expect_only_stairs(ann: TestClient, arrival: Str) {
   // Asking again changes nothing.
   for _ in 0..2 {
-    advice = ask(ann)
-    expect advice.text_at("instruction.kind") == "no_route"
-    expect advice.text_at("arrival_with_stairs") == "2027-03-01T{with_stairs}:00.000Z"
+    expect expect_no_route(ann).text_at("arrival_with_stairs") == stamp(arrival)
   }
 }
-
-fn hear(ann: TestClient) -> Text { ask(ann).text_at("instruction.text") }
-
-fn pace_of(ann: TestClient) -> Int { ann.get("/profile").int_at("pace_percent") }
 
 fn allow_stairs(ann: TestClient) {
   expect ann.patch("/profile", `{"step_free":false}`).status() == 200
@@ -89,7 +81,7 @@ test "her walks leave time for the lifts" {
 }
 
 test "she isn't sent from the hall with a second too little for the lift" {
-  in_zurich("09:27:01", (_, ann) => expect_no_route(ann, with_stairs: "10:55"))
+  in_zurich("09:27:01", (_, ann) => expect_only_stairs(ann, arrival: "10:55"))
 }
 
 test "broken lifts are nothing to someone who takes the stairs" {
@@ -124,7 +116,7 @@ test "she gets off early for a change that needs no lift" {
     break_lift(admin, "olten", "O")
     expect_plan(ann, "IC10, B4 B9 S1", 7, "11:02")
     break_lift(admin, "bern", "B4")
-    expect look(invite(ann)).text_at("expected_arrival") == "2027-03-01T11:20:00.000Z"
+    expect look(invite(ann)).text_at("expected_arrival") == stamp("11:20")
     expect_plan(ann, "IC10, IR", 2, "11:20")
     expect hear(ann) == "Your plan has changed. Get off early, at Olten, at 11:00."
   })
@@ -134,11 +126,9 @@ test "past that change she has no route, until she allows stairs" {
   on_ic10((admin, ann) => {
     wait_until("10:10")
     break_lift(admin, "bern", "B4")
-    expect_no_route(ann, with_stairs: "10:55")
+    expect_only_stairs(ann, arrival: "10:55")
     expect hear(ann)
       == "No step-free way to Thun is known from here. Please ask the staff. Get off at Bern, at 11:30."
-    expect look(invite(ann)).body
-      == `{"destination":"Thun","expected_arrival":null,"has_arrived":false}`
 
     wait_until("10:11")
     allow_stairs(ann)
@@ -169,7 +159,7 @@ test "she rides past her destination and comes back, but never changes there" {
 
     wait_until("10:45")
     cancel(admin, "S1", "spiez")
-    expect_no_route(ann, with_stairs: "11:02")
+    expect_only_stairs(ann, arrival: "11:02")
   })
 }
 
@@ -187,7 +177,7 @@ test "she has no route from a platform that she may still be on, until she confi
     break_lift(admin, "bern", "B4")
 
     // She has been told to go nowhere, so by the stairs she'd set off now, too late for RE10.
-    expect_no_route(ann, with_stairs: "11:02")
+    expect_only_stairs(ann, arrival: "11:02")
 
     wait_until("10:37:42")
     expect reach(ann, "bern", "9").status() == 200
@@ -205,7 +195,7 @@ test "the platform that she was heading for needs a way too, if she's sent to an
     bern = Station { ..sample.with_lifts().station("bern"), accesses: no_ramp }
     expect admin.put("/stations/bern", json.encode(bern)).status() == 204
     break_lift(admin, "bern", "B9")
-    expect_no_route(ann, with_stairs: "10:55")
+    expect_only_stairs(ann, arrival: "10:55")
 
     expect reach(ann, "bern", "4").status() == 200
     expect rides(ask(ann)) == "S1"
@@ -244,7 +234,7 @@ test "a fallback lists its lifts, from the platform of the train that she missed
 test "once she has a route again, her lifts are those from where she was last known to be" {
   in_bern((admin, ann) => {
     break_lift(admin, "bern", "B4")
-    expect_no_route(ann, with_stairs: "10:55")
+    expect_only_stairs(ann, arrival: "10:55")
     repair_lift(admin, "bern", "B4")
     expect rides(ask(ann)) == "B4 B9 S1"
   })

@@ -1,16 +1,15 @@
 // Staff send a train again, on the real server.
 import tasks
 import server/scenarios { Reply, TestClient }
-import ./main
 import ./sample { at }
-import ./scenes { cancel, delay, expect_arrival, expect_trains, move, wait_until }
+import ./scenes { cancel, delay, expect_arrival, expect_trains, move, wait_until, with_server }
 import ./timetable { Timetable }
 
 with scenarios
 
 // Gives the scene the admin, and Ann, who is aboard IC10 at 09:40.
 fn under_way(scene: fn(TestClient, TestClient)) {
-  scenarios.run(main.main, settings: scenes.settings, () => {
+  with_server(() => {
     (admin, ann) = scenes.set_off_on_ic10()
     wait_until("09:40")
     scene(admin, ann)
@@ -89,7 +88,7 @@ const re = "A=bern 9 10:35, thun 1 10:59"
 
 // As `under_way`, on this railway.
 fn on_ic(railway: Timetable, scene: fn(TestClient, TestClient)) {
-  scenarios.run(main.main, settings: scenes.settings, () => {
+  with_server(() => {
     (admin, ann) = scenes.set_off_on_ic(railway)
     wait_until("09:40")
     scene(admin, ann)
