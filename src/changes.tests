@@ -1,35 +1,30 @@
 // Where she changes between two trains that meet in several stations.
 import random
-import server/scenarios { Reply, TestClient }
+import server/scenarios { Reply }
 import ./model
 import ./network { Network }
 import ./observer { Seen }
 import ./position { Aboard, Situation }
 import ./sample { stamp }
-import ./scenes { ask, sign_up, wait_until, with_server }
+import ./scenes { ask, in_zurich, wait_until }
 import ./search
-import ./station { Station }
 import ./walking { Walker }
 
 with scenarios
 
-// Ann is bound for Luzern, on the real server. IR comes back from Bern through Olten.
-fn in_zurich(scene: fn(TestClient, TestClient)) {
+// IR comes back from Bern through Olten, on its way to Luzern.
+fn with_luzern() -> Timetable {
   var railway = sample.through_bern()
-  railway.stations.put("luzern", Station { name: "Luzern", walk_seconds: 120 })
+  sample.add_station(edit railway, "Luzern")
   for (id, calls) in [
     ("IR", "A=bern 9 10:32, olten 8 11:00 11:02, luzern 1 11:40"),
     ("IC3", "A=zurich 31 11:30, olten 7 12:00 12:02, bern 4 12:30, fribourg 2 12:56"),
     ("IR3", "A=bern 9 12:32, olten 8 13:00 13:02, luzern 1 13:40"),
   ] {
-    railway.trains.put(id, sample.train_of(id, calls))
+    sample.put_train(edit railway, id, calls)
   }
 
-  with_server(() => {
-    (admin, ann) = (scenes.supply(railway), sign_up("ann"))
-    expect ann.put("/journey", `{"from":"zurich","to":"luzern"}`).status() == 200
-    scene(admin, ann)
-  })
+  railway
 }
 
 // The two trains of the rides at `path`, and the station between them.
@@ -39,7 +34,7 @@ fn change_in(advice: Reply, path: Str) -> Text {
 }
 
 test "she changes where she has the most time, in her plan and in its fallback" {
-  in_zurich((_, ann) => {
+  in_zurich(with_luzern(), "luzern", (_, ann) => {
     advice = ask(ann)
     expect change_in(advice, "plan") == "IC olten IR"
     expect advice.int_at("plan.1.change.minutes") == 62
@@ -50,7 +45,7 @@ test "she changes where she has the most time, in her plan and in its fallback" 
 }
 
 test "a plan that she's following isn't altered for an easier change" {
-  in_zurich((admin, ann) => {
+  in_zurich(with_luzern(), "luzern", (admin, ann) => {
     expect admin.post("/trains/IR/cancellations", `{"station":"olten"}`).status() == 204
     expect change_in(ask(ann), "plan") == "IC bern IR"
 

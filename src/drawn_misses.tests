@@ -5,7 +5,7 @@ import random
 import server/scenarios { TestClient, wait }
 import ./model
 import ./sample { at }
-import ./scenes { arrive, ask, board, cancel, delay, move, reach, wait_until, with_server }
+import ./scenes { arrive, ask, board, by_ic10, cancel, delay, move, reach, under_way, wait_until }
 import ./station { Station, Walk }
 import ./train { Stop, Train }
 import ./walking { Walker }
@@ -109,9 +109,8 @@ fn Diary.walker(self) -> Walker {
 }
 
 // Whatever her pace, she needs up to six minutes from platform 4 to platform 9.
-fn Diary.new(seed: u64) -> Diary {
+fn Diary.new(seed: u64, admin: TestClient, ann: TestClient) -> Diary {
   var rng = random.new(seed)
-  (admin, ann) = scenes.set_off_on_ic10()
   pace = rng.between(50, 500)
   walk = Walk { from: "4", to: "9", seconds: rng.between(180, 360) * 100 / pace }
   bern = Station { name: "Bern", walk_seconds: 24_000 / pace, walks: [walk] }
@@ -167,8 +166,8 @@ fn Diary.change(edit self) -> Verdict {
 
 fn draw(seed: u64) -> Verdict {
   var verdict = Verdict.missed
-  with_server(() => {
-    var diary = Diary(seed)
+  under_way(by_ic10(), (admin, ann) => {
+    var diary = Diary(seed, admin, ann)
     verdict = diary.change()
   })
 

@@ -4,65 +4,32 @@ import json
 import server/scenarios { TestClient, kill, start }
 import ./sample { stamp }
 import ./scenes {
-  arrive, ask, board, break_lift, cancel, delay, expect_arrival, expect_no_route, hear, move,
-  sign_up, wait_until, with_server,
+  Route, ask, board, break_lift, by_ic, cancel, delay, expect_first_plan, expect_no_route,
+  get_off_in_bern, hear, in_zurich, move, step_free, under_way, wait_until,
 }
-import ./station { Station }
 import ./train { Stop }
 import ./wording { Templates }
 
 with scenarios
 
-fn railway() -> Timetable {
-  var timetable = sample.with_trains([
-    ("IC", "A=zurich 31 09:30, olten 7 10:00 10:02, bern 4 10:30 10:34, fribourg 2 10:56"),
-    ("RE", "A=bern 9 10:40, thun 1 10:59"),
-  ])
-  timetable.stations.put("fribourg", Station { name: "Fribourg", walk_seconds: 120 })
-  for (id, listed) in [("zurich", "31 0"), ("bern", "4 0, 9 0 B9"), ("thun", "1 0")] {
-    accesses = sample.accesses_of(listed)
-    timetable.stations.put(id, Station { ..timetable.station(id), walks: [], accesses })
-  }
-
-  timetable
-}
-
-// Gives the scene the admin and Ann, who is in Zurich, going to Thun, and hasn't asked yet.
-fn in_zurich(profile: Str = `{}`, scene: fn(TestClient, TestClient)) {
-  with_server(() => {
-    (admin, ann) = (scenes.supply(railway()), sign_up("ann"))
-    expect ann.patch("/profile", profile).status() == 200
-    expect ann.put("/journey", `{"from":"zurich","to":"thun"}`).status() == 200
-    scene(admin, ann)
-  })
-}
-
-// She boarded at 09:30 with a plan, and it's now 09:40.
-fn on_ic(profile: Str = `{}`, scene: fn(TestClient, TestClient)) {
-  in_zurich(profile, (admin, ann) => {
-    expect_plan(ann)
-    wait_until("09:30")
-    expect board(ann, "IC", "A", "zurich").status() == 200
-    expect_plan(ann)
-    wait_until("09:40")
-    scene(admin, ann)
-  })
+// Here IC stands in Bern until 10:34, RE is the last train from there, and its platform needs the
+// lift B9.
+fn last_train(profile: Str = `{}`) -> Route {
+  var route = by_ic(profile)
+  calls = "A=zurich 31 09:30, olten 7 10:00 10:02, bern 4 10:30 10:34, fribourg 2 10:56"
+  sample.put_train(edit route.railway, "IC", calls)
+  route.railway.trains.remove("RE2")
+  sample.set_accesses(edit route.railway, "bern", "4 0, 9 0 B9")
+  route
 }
 
 // RE has just been canceled, and she has heard that.
 fn without_re(scene: fn(TestClient, TestClient)) {
-  on_ic((admin, ann) => {
+  under_way(last_train(), (admin, ann) => {
     cancel(admin, "RE", "bern")
     expect_exit(ann, "bern", "4", "10:30")
     scene(admin, ann)
   })
-}
-
-fn expect_plan(ann: TestClient) {
-  expect_arrival(ann, "10:59")
-  advice = ask(ann)
-  expect (advice.text_at("plan.0.train"), advice.text_at("plan.1.train")) == ("IC", "RE")
-  expect advice.int_at("plan_number") == 1 and advice.json_at("exit") == "null"
 }
 
 fn expect_exit(ann: TestClient, station: Str, platform: Str, clock: Str) {
@@ -105,7 +72,7 @@ test "she stays aboard while the doors could still open at an earlier stop" {
 }
 
 test "she's told of her exit in her language" {
-  on_ic(`{"language":"de"}`, (admin, ann) => {
+  under_way(last_train(`{"language":"de"}`), (admin, ann) => {
     german = json.encode(Templates {
       ..json.decode<Templates>(scenes.german),
       no_route: `Kein Zug nach {station}.`,
@@ -131,21 +98,20 @@ test "once her connection is restored, she has her old plan and no exit" {
   without_re((admin, ann) => {
     wait_until("09:50")
     cancel(admin, "RE", "bern", is_canceled: false)
-    expect_plan(ann)
+    expect_first_plan(ann, last_train())
     expect hear(ann) == "Stay aboard until Bern, at 11:30."
   })
 }
 
 test "she has no exit once she has got off" {
   without_re((_, ann) => {
-    wait_until("10:30")
-    expect arrive(ann, "bern").status() == 200
+    get_off_in_bern(ann)
     expect_no_exit(ann)
   })
 }
 
 test "if she never had a plan, her exit is her section's last stop" {
-  in_zurich((admin, ann) => {
+  in_zurich(last_train().railway, (admin, ann) => {
     cancel(admin, "RE", "bern")
     expect_no_exit(ann)
     wait_until("09:30")
@@ -156,7 +122,7 @@ test "if she never had a plan, her exit is her section's last stop" {
 }
 
 test "she has an exit if there's only a way with stairs" {
-  on_ic(`{"step_free":true}`, (admin, ann) => {
+  under_way(last_train(step_free), (admin, ann) => {
     break_lift(admin, "bern", "B9")
     expect_exit(ann, "bern", "4", "10:30")
     expect ask(ann).text_at("arrival_with_stairs") == stamp("10:59")
@@ -202,19 +168,11 @@ test "she has no exit if her train had left its last stop, or staff remove it" {
   })
 }
 
-const step_free = `{"step_free":true}`
-
 test "a step-free exit is onto a platform that she can leave, if there is one" {
   has_ramp = each(false, true)
-  var timetable = sample.through_bern()
-  if has_ramp {
-    accesses = sample.accesses_of("2 0")
-    timetable.stations.put("fribourg", Station { ..timetable.station("fribourg"), accesses })
-  }
-
-  with_server(() => {
-    (admin, ann) = scenes.set_off_on_ic(timetable, step_free)
-    wait_until("09:40")
+  var route = by_ic(step_free)
+  if has_ramp { sample.set_accesses(edit route.railway, "fribourg", "2 0") }
+  under_way(route, (admin, ann) => {
     break_lift(admin, "bern", "B4")
     if has_ramp {
       expect_exit(ann, "fribourg", "2", "10:56")
@@ -231,11 +189,8 @@ test "a step-free exit is onto a platform that she can leave, if there is one" {
 }
 
 test "if she can leave no platform, her exit is her destination" {
-  with_server(() => {
-    (admin, ann) = (scenes.supply(sample.through_bern()), sign_up("ann"))
+  in_zurich(sample.through_bern(), "bern", step_free, (admin, ann) => {
     break_lift(admin, "bern", "B4")
-    expect ann.patch("/profile", step_free).status() == 200
-    expect ann.put("/journey", `{"from":"zurich","to":"bern"}`).status() == 200
     expect ask(ann).text_at("instruction.kind") == "no_route"
     wait_until("09:30")
     expect board(ann, "IC", "A", "zurich").status() == 200

@@ -1,25 +1,16 @@
 // Whole journeys on the real server.
 import tasks
-import server/scenarios { TestClient, becomes_true, kill, start }
-import ./sample { stamp }
+import server/scenarios { becomes_true, kill, start }
+import ./sample { railway, stamp }
 import ./scenes {
-  arrive, ask, board, delay, expect_arrival, hear, invite, look, pace_of, reach, sign_up,
-  start_journey, supply_railway, wait_until, with_server,
+  arrive, ask, board, delay, expect_arrival, hear, in_zurich, invite, look, pace_of, reach,
+  start_journey, wait_until,
 }
 
 with scenarios
 
-// Gives the scene the admin, and Ann, who is in Zurich and going to `destination`.
-fn with_journey(destination: Str, scene: fn(TestClient, TestClient)) {
-  with_server(() => {
-    (admin, ann) = (supply_railway(), sign_up("ann"))
-    expect ann.put("/journey", `{"from":"zurich","to":"` + destination + `"}`).status() == 200
-    scene(admin, ann)
-  })
-}
-
 test "a plan shows each change, with the minutes that she has and needs, and its fallback" {
-  with_journey("brig", (_, ann) => {
+  in_zurich(railway(), "brig", (_, ann) => {
     advice = ask(ann)
     expect advice.text_at("expected_arrival") == stamp("12:00")
     expect advice.text_at("plan.1.section") == "front"
@@ -33,7 +24,7 @@ test "a plan shows each change, with the minutes that she has and needs, and its
 }
 
 test "the plan that she was told of is the one to beat, even after a crash" {
-  with_journey("zweisimmen", (admin, ann) => {
+  in_zurich(railway(), "zweisimmen", (admin, ann) => {
     delay(admin, "RE1", "thun", 20)
     expect ask(ann).text_at("plan.1.train") == "S1"
 
@@ -47,7 +38,7 @@ test "the plan that she was told of is the one to beat, even after a crash" {
 }
 
 test "asking for an instruction doesn't undo a change that she makes at the same time" {
-  with_journey("brig", (_, ann) => {
+  in_zurich(railway(), "brig", (_, ann) => {
     statuses = simulate(only: [], () => tasks.map_index(3, i => match i {
       0 => ask(ann).status()
       1 => ann.put("/journey", `{"from":"zurich","to":"olten"}`).status()
@@ -61,7 +52,7 @@ test "asking for an instruction doesn't undo a change that she makes at the same
 }
 
 test "a platform that moves as she asks is in her next instruction, and her plan stays" {
-  with_journey("brig", (admin, ann) => {
+  in_zurich(railway(), "brig", (admin, ann) => {
     moved = `{"station":"zurich","platform":"32"}`
     statuses = simulate(only: [], () => tasks.map_index(3, i => {
       if i == 0 { admin.post("/trains/IC1/platforms", moved).status() } else { ask(ann).status() }
@@ -75,7 +66,7 @@ test "a platform that moves as she asks is in her next instruction, and her plan
 }
 
 test "a journey needs two known stations, and can be removed" {
-  with_journey("brig", (_, ann) => {
+  in_zurich(railway(), "brig", (_, ann) => {
     expect ann.put("/journey", `{"from":"zurich","to":"paris"}`).status() == 400
     expect ann.put("/journey", `{"from":"zurich","to":"zurich"}`).status() == 400
     expect ann.get("/journey").text_at("destination") == "brig"
@@ -90,7 +81,7 @@ test "a journey needs two known stations, and can be removed" {
 }
 
 test "if she comes to her first station late, she isn't sent to a train that she can't reach" {
-  with_journey("brig", (_, ann) => {
+  in_zurich(railway(), "brig", (_, ann) => {
     start_journey(ann, "bern", "brig", ready_at: "10:15")
     expect ask(ann).text_at("plan.0.train") == "RE1"
 
@@ -102,7 +93,7 @@ test "if she comes to her first station late, she isn't sent to a train that she
 }
 
 test "if she comes there early, she's offered the trains that she can now catch" {
-  with_journey("brig", (_, ann) => {
+  in_zurich(railway(), "brig", (_, ann) => {
     start_journey(ann, "bern", "brig", ready_at: "11:15")
     expect ask(ann).text_at("plan.0.train") == "RE2"
 
@@ -118,7 +109,7 @@ test "if she comes there early, she's offered the trains that she can now catch"
 }
 
 test "a confirmation has to name a real stop, and a mistaken one can be corrected" {
-  with_journey("brig", (_, ann) => {
+  in_zurich(railway(), "brig", (_, ann) => {
     expect board(ann, "RE1", "rear", "brig").status() == 400
     expect arrive(ann, "paris").status() == 400
     expect arrive(ann, "brig").text_at("status") == "arrived"
@@ -130,7 +121,7 @@ test "a confirmation has to name a real stop, and a mistaken one can be correcte
 }
 
 test "whatever fails, a boarding that was acknowledged is kept" {
-  with_journey("brig", (_, ann) => {
+  in_zurich(railway(), "brig", (_, ann) => {
     replies = simulate(() => tasks.map_index(2, i => {
       if i == 0 { board(ann, "IC1", "A", "zurich") } else { ask(ann) }
     }))
@@ -141,7 +132,7 @@ test "whatever fails, a boarding that was acknowledged is kept" {
 }
 
 test "a slow walk is learned once, and the rest of the journey allows for it" {
-  with_journey("brig", (admin, ann) => {
+  in_zurich(railway(), "brig", (admin, ann) => {
     expect admin.delete("/trains/RE1").status() == 204
     _ = board(ann, "IC1", "A", "zurich")
     expect ask(ann).text_at("plan.1.train") == "RE2"
@@ -160,7 +151,7 @@ test "a slow walk is learned once, and the rest of the journey allows for it" {
 }
 
 test "she isn't sent to another platform with five seconds for a walk of a minute" {
-  with_journey("brig", (admin, ann) => {
+  in_zurich(railway(), "brig", (admin, ann) => {
     expect admin.put("/stations/bern", `{"name":"Bern","walk_seconds":60}`).status() == 204
     expect ann.patch("/profile", `{"min_change_minutes":1}`).status() == 200
     _ = reach(ann, "bern", "9")
@@ -173,7 +164,7 @@ test "she isn't sent to another platform with five seconds for a walk of a minut
 }
 
 test "she's guided across the country in her language, though she boards the wrong section" {
-  with_journey("brig", (admin, ann) => {
+  in_zurich(railway(), "brig", (admin, ann) => {
     expect ann.patch("/profile", `{"language":"de-ch"}`).status() == 200
     expect hear(ann) == "In Zurich, go to platform 31 for IC1 at 10:30, section A."
     expect ann.get("/templates/de").status() == 404
@@ -209,7 +200,7 @@ test "she's guided across the country in her language, though she boards the wro
 }
 
 test "a relative sees just her expected arrival, which follows delays before she has asked" {
-  with_journey("brig", (admin, ann) => {
+  in_zurich(railway(), "brig", (admin, ann) => {
     invited = invite(ann)
     _ = ask(ann)
     expect look(invited).body
@@ -231,7 +222,7 @@ test "a relative sees just her expected arrival, which follows delays before she
 }
 
 test "an invitation ends when it's withdrawn, or with its journey or her account" {
-  with_journey("brig", (_, ann) => {
+  in_zurich(railway(), "brig", (_, ann) => {
     (first, second) = (invite(ann), invite(ann))
     expect ann.delete("/journey/invitations/{first.text_at("id")}").status() == 204
     expect look(first).status() == 404 and look(second).status() == 200

@@ -5,19 +5,17 @@ import server/scenarios { TestClient, kill, start, wait }
 import ./model
 import ./sample { stamp }
 import ./scenes {
-  arrive, ask, board, expect_no_route, expect_trains, invite, look, move, pace_of, reach,
-  wait_until, with_server,
+  arrive, ask, board, by_ic, expect_no_route, expect_trains, get_off_in_bern, invite, look, move,
+  pace_of, reach, step_free, under_way, wait_until,
 }
 import ./station { Station }
 
 with scenarios
 
-// Gives the scene the admin and Ann, who got off at 10:30 and has been sent to RE.
-fn in_bern(profile: Str = `{}`, scene: fn(TestClient, TestClient)) {
-  with_server(() => {
-    (admin, ann) = scenes.set_off_on_ic(sample.through_bern(), profile)
-    wait_until("10:30")
-    expect arrive(ann, "bern").status() == 200
+// She got off in Bern at 10:30, and has been sent to RE.
+fn walking_to_re(profile: Str = `{}`, scene: fn(TestClient, TestClient)) {
+  under_way(by_ic(profile), (admin, ann) => {
+    get_off_in_bern(ann)
     expect_trains(ann, "RE", "10:59")
     scene(admin, ann)
   })
@@ -29,7 +27,7 @@ fn move_ic(admin: TestClient, platform: Str, clock: Str) {
 }
 
 test "her walk and her pace count from the platform that staff report after she gets off" {
-  in_bern((admin, ann) => {
+  walking_to_re((admin, ann) => {
     move_ic(admin, "12", "10:30:05")
     expect_trains(ann, "RE2", "11:59")
     kill()
@@ -43,14 +41,14 @@ test "her walk and her pace count from the platform that staff report after she 
 }
 
 test "she has no step-free way from a reported platform that has only stairs" {
-  in_bern(`{"step_free":true}`, (admin, ann) => {
+  walking_to_re(step_free, (admin, ann) => {
     move_ic(admin, "12", "10:30:05")
     expect expect_no_route(ann).text_at("arrival_with_stairs") == stamp("11:59")
   })
 }
 
 test "she gets her train back if staff take the report back" {
-  in_bern((admin, ann) => {
+  walking_to_re((admin, ann) => {
     move_ic(admin, "12", "10:30:05")
     expect_trains(ann, "RE2", "11:59")
     move_ic(admin, "4", "10:31")
@@ -60,7 +58,7 @@ test "she gets her train back if staff take the report back" {
 }
 
 test "a platform that she confirms outranks the report" {
-  in_bern((admin, ann) => {
+  walking_to_re((admin, ann) => {
     wait_until("10:30:02")
     expect reach(ann, "bern", "4").status() == 200
     expect_trains(ann, "RE", "10:59")
@@ -73,11 +71,10 @@ test "a platform that she confirms outranks the report" {
 // between two reports or after both.
 fn outcome(seed: u64, is_reported_late: Bool) -> (Text, Text, Int) {
   var rng = random.new(seed), told: (Text, Text, Int) = ("", "", 0)
-  with_server(() => {
-    profile = json.object()
-      .put("step_free", rng.chance(0.3))
-      .put("min_change_minutes", rng.choice([0, 2, 5]) else 0)
-    (admin, ann) = scenes.set_off_on_ic(sample.through_bern(), profile.finish())
+  profile = json.object()
+    .put("step_free", rng.chance(0.3))
+    .put("min_change_minutes", rng.choice([0, 2, 5]) else 0)
+  under_way(by_ic(profile.finish()), (admin, ann) => {
     platforms: List<Text> = ["4", "5", "9", "12"]
     move_ic(admin, model.pick(edit rng, platforms), "10:30:10")
     last = model.pick(edit rng, platforms)
@@ -104,7 +101,7 @@ test "it makes no difference whether a platform is reported before or after she 
 }
 
 test "her lifts are those from the reported platform" {
-  in_bern(`{"step_free":true}`, (admin, ann) => {
+  walking_to_re(step_free, (admin, ann) => {
     bern = Station {
       name: "Bern",
       walk_seconds: 120,
@@ -119,7 +116,7 @@ test "her lifts are those from the reported platform" {
 }
 
 test "if staff remove her train, she stays where they last had it" {
-  in_bern((admin, ann) => {
+  walking_to_re((admin, ann) => {
     move_ic(admin, "12", "10:30:05")
     expect_trains(ann, "RE2", "11:59")
     expect admin.delete("/trains/IC").status() == 204

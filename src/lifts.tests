@@ -2,15 +2,10 @@
 import json { Json }
 import tasks
 import server/scenarios { Reply, TestClient, kill, start }
-import ./sample
-import ./scenes { break_lift, repair_lift, report_lift, sign_up, with_server }
+import ./sample { with_lifts }
+import ./scenes { break_lift, on_railway, repair_lift, report_lift }
 
 with scenarios
-
-// Gives the scene the admin and Ann.
-fn with_lifts(scene: fn(TestClient, TestClient)) {
-  with_server(() => { scene(scenes.supply(sample.with_lifts()), sign_up("ann")) })
-}
 
 fn send_bern(admin: TestClient, accesses: Str) -> Int {
   body = `{"name":"Bern","walk_seconds":120,"accesses":` + accesses + `}`
@@ -18,7 +13,7 @@ fn send_bern(admin: TestClient, accesses: Str) -> Int {
 }
 
 test "a station shows its accesses" {
-  with_lifts((_, ann) => {
+  on_railway(with_lifts(), (_, ann) => {
     expect ann.get("/stations/thun").body
       == `{"name":"Thun","walk_seconds":120,"walks":[],"accesses":[`
         + `{"platforms":["1"],"extra_seconds":30,"lift":"T1"},{"platforms":["2"],"extra_seconds":0}]}`
@@ -26,7 +21,7 @@ test "a station shows its accesses" {
 }
 
 test "an access that's outside the limits is refused" {
-  with_lifts((admin, _) => {
+  on_railway(with_lifts(), (admin, _) => {
     for wrong in [
       `[{"platforms":[],"extra_seconds":60}]`,
       `[{"platforms":["4"],"extra_seconds":3601}]`,
@@ -58,7 +53,7 @@ fn broken_in_bern(ann: TestClient) -> List<Text> {
 }
 
 test "a station lists each lift once, by id, and a new one works" {
-  with_lifts((admin, ann) => {
+  on_railway(with_lifts(), (admin, ann) => {
     break_lift(admin, "bern", "B9")
     expect resend_bern(admin, "9 60 B9, 1 0, 4 60 T1, 10 60 B9, 2 5 A").status() == 204
     break_lift(admin, "thun", "T1")
@@ -71,7 +66,7 @@ test "a station lists each lift once, by id, and a new one works" {
 }
 
 test "a broken lift stays broken until staff say that it works" {
-  with_lifts((admin, ann) => {
+  on_railway(with_lifts(), (admin, ann) => {
     for _ in 0..2 { break_lift(admin, "bern", "B9") }
     expect resend_bern(admin, "4 60 B4, 9 90 B9, 9 240").status() == 204
     expect broken_in_bern(ann) == ["B9"]
@@ -92,7 +87,7 @@ test "a broken lift stays broken until staff say that it works" {
 }
 
 test "only staff report on a lift, and only on one that exists" {
-  with_lifts((admin, ann) => {
+  on_railway(with_lifts(), (admin, ann) => {
     expect report_lift(admin, "bern", "B5", false).status() == 404
     expect report_lift(admin, "paris", "B4", false).status() == 404
     expect report_lift(ann, "bern", "B4", false).status() == 403
@@ -103,7 +98,7 @@ test "only staff report on a lift, and only on one that exists" {
 }
 
 test "a lift that breaks as its station is sent without it is either kept or unknown" {
-  with_lifts((admin, ann) => {
+  on_railway(with_lifts(), (admin, ann) => {
     statuses = simulate(only: [], () => tasks.map_index(3, i => match i {
       0 => report_lift(admin, "bern", "B4", false).status()
       1 => report_lift(admin, "bern", "B9", false).status()

@@ -1,20 +1,18 @@
 // She gets off IC10 in Bern for RE10, and may miss it. These run on the real server.
 import tasks
 import server/scenarios { TestClient, kill, start }
-import ./scenes { arrive, ask, board, cancel, delay, move, pace_of, reach, wait_until, with_server }
+import ./scenes {
+  ask, board, by_ic10, cancel, delay, get_off_in_bern, move, pace_of, reach, under_way, wait_until,
+}
 
 with scenarios
 
-// Gives the scene the admin and Ann, who has got off in Bern at 10:30. RE10 is `late` minutes late.
-fn in_bern(late: Int = 0, scene: fn(TestClient, TestClient)) {
-  with_server(() => {
-    (admin, ann) = scenes.set_off_on_ic10()
-    wait_until("09:40")
+// She has got off in Bern at 10:30, and is on her way to RE10, which is `late` minutes late.
+fn walking_to_re10(late: Int = 0, scene: fn(TestClient, TestClient)) {
+  under_way(by_ic10(), (admin, ann) => {
     delay(admin, "RE10", "bern", late)
     _ = ask(ann)
-
-    wait_until("10:30")
-    expect arrive(ann, "bern").status() == 200
+    get_off_in_bern(ann)
     expect next_train(ann) == "RE10"
     scene(admin, ann)
   })
@@ -31,7 +29,7 @@ fn pace_after_boarding(ann: TestClient, train: Str, clock: Str) -> Int {
 
 test "a missed change slows her pace by a quarter, once" {
   (asks, restarts) = (each(false, true), each(false, true))
-  in_bern((admin, ann) => {
+  walking_to_re10((admin, ann) => {
     wait_until("10:39")
     if asks { expect next_train(ann) == "RE11" }
     if restarts {
@@ -50,7 +48,7 @@ test "a missed change slows her pace by a quarter, once" {
 }
 
 test "it counts once if she confirms twice while she asks" {
-  in_bern((_, ann) => {
+  walking_to_re10((_, ann) => {
     wait_until("11:35")
     statuses = simulate(only: [], () => tasks.map_index(3, i => {
       if i == 0 { ask(ann).status() } else { board(ann, "RE11", "A", "bern").status() }
@@ -61,7 +59,7 @@ test "it counts once if she confirms twice while she asks" {
 }
 
 test "it's no miss if she only confirms that train late" {
-  in_bern((_, ann) => {
+  walking_to_re10((_, ann) => {
     wait_until("10:39")
     expect next_train(ann) == "RE11"
     expect pace_after_boarding(ann, "RE10", "10:39:10") == 100
@@ -69,7 +67,7 @@ test "it's no miss if she only confirms that train late" {
 }
 
 test "it's no miss if that train was canceled" {
-  in_bern((admin, ann) => {
+  walking_to_re10((admin, ann) => {
     wait_until("10:33")
     cancel(admin, "RE10", "bern")
     expect next_train(ann) == "RE11"
@@ -79,7 +77,7 @@ test "it's no miss if that train was canceled" {
 
 test "it's no miss if she was told something else before that train's minute was over" {
   (clock, pace) = each(("10:36:59", 100), ("10:37", 125))
-  in_bern((admin, ann) => {
+  walking_to_re10((admin, ann) => {
     wait_until(clock)
     move(admin, "RE10", "bern", "10")
     expect next_train(ann) == "RE11"
@@ -90,7 +88,7 @@ test "it's no miss if she was told something else before that train's minute was
 
 test "it goes by the timetable as it is when she boards" {
   change = each(0..5)
-  in_bern((admin, ann) => {
+  walking_to_re10((admin, ann) => {
     wait_until("10:39")
     expect next_train(ann) == "RE11"
     match change {
@@ -107,11 +105,11 @@ test "it goes by the timetable as it is when she boards" {
 
 test "it's no miss until that train's minute is over" {
   (clock, pace) = each(("10:36:59", 100), ("10:37", 125))
-  in_bern((_, ann) => expect pace_after_boarding(ann, "RE11", clock) == pace)
+  walking_to_re10((_, ann) => expect pace_after_boarding(ann, "RE11", clock) == pace)
 }
 
 test "if she confirms the platform, only her timed walk counts" {
-  in_bern((_, ann) => {
+  walking_to_re10((_, ann) => {
     wait_until("10:37")
     _ = reach(ann, "bern", "9")
     expect next_train(ann) == "RE11"
@@ -121,5 +119,5 @@ test "if she confirms the platform, only her timed walk counts" {
 
 test "it's no miss if she had more than five minutes to spare" {
   (late, pace) = each((4, 125), (5, 100))
-  in_bern(late, (_, ann) => expect pace_after_boarding(ann, "RE11", "11:35") == pace)
+  walking_to_re10(late, (_, ann) => expect pace_after_boarding(ann, "RE11", "11:35") == pace)
 }

@@ -2,15 +2,14 @@
 import server/scenarios { TestClient, kill, start }
 import ./sample
 import ./scenes {
-  arrive, ask, cancel, expect_arrival, expect_no_route, hear, wait_until, with_server,
+  arrive, ask, by_ic10, cancel, expect_arrival, expect_no_route, hear, under_way, wait_until,
 }
 
 with scenarios
 
-// Gives the scene the admin and Ann, once staff have canceled IC10's stop in Bern at this time.
+// Staff have canceled IC10's stop in Bern at this time.
 fn canceled_at(clock: Str, scene: fn(TestClient, TestClient)) {
-  with_server(() => {
-    (admin, ann) = scenes.set_off_on_ic10()
+  under_way(by_ic10(), (admin, ann) => {
     wait_until(clock)
     cancel(admin, "IC10", "bern")
     scene(admin, ann)

@@ -59,9 +59,22 @@ pub fn with_trains(trains: [(Str, Str)]) -> Timetable {
     railway.stations.put(name.lower_ascii(), Station { name, walk_seconds: 120, walks })
   }
 
-  for (id, sections) in trains { railway.trains.put(id, train_of(id, sections)) }
+  for (id, sections) in trains { put_train(edit railway, id, sections) }
 
   railway
+}
+
+// Any walk there takes two minutes, and it has only stairs.
+pub fn add_station(edit timetable: Timetable, name: Str) {
+  timetable.stations.put(name.lower_ascii(), Station { name, walk_seconds: 120 })
+}
+
+pub fn put_train(edit timetable: Timetable, id: Str, sections: Str) {
+  timetable.trains.put(id, train_of(id, sections))
+}
+
+pub fn set_accesses(edit timetable: Timetable, id: Str, accesses: Str) {
+  timetable.stations.put(id, Station { ..timetable.station(id), accesses: accesses_of(accesses) })
 }
 
 // IC1 meets RE1 in Bern with six minutes for a walk of five. RE1 and RE2 divide in Spiez. S1 is
@@ -111,7 +124,7 @@ pub fn with_lifts() -> Timetable {
     ("bern", "4 60 B4, 9 60 B9, 9 240"),
     ("thun", "1 30 T1, 2 0"),
   ] {
-    railway.stations.put(id, Station { ..railway.station(id), accesses: accesses_of(accesses) })
+    set_accesses(edit railway, id, accesses)
   }
 
   railway
@@ -125,7 +138,7 @@ pub fn through_bern() -> Timetable {
     ("RE", "A=bern 9 10:35, thun 1 10:59"),
     ("RE2", "A=bern 9 11:35, thun 1 11:59"),
   ])
-  railway.stations.put("fribourg", Station { name: "Fribourg", walk_seconds: 120 })
+  add_station(edit railway, "Fribourg")
   far = Walk { from: "12", to: "9", seconds: 480 }
   railway.stations.put("bern", Station { name: "Bern", walk_seconds: 120, walks: [far] })
   for (id, accesses) in [
@@ -134,7 +147,7 @@ pub fn through_bern() -> Timetable {
     ("bern", "4 0 B4, 9 0"),
     ("thun", "1 0"),
   ] {
-    railway.stations.put(id, Station { ..railway.station(id), accesses: accesses_of(accesses) })
+    set_accesses(edit railway, id, accesses)
   }
 
   railway

@@ -12,6 +12,55 @@ pub fn with_server(scene: fn()) {
   scenarios.run(main.main, settings: ["ADMIN_NAME=admin", "ADMIN_PASSWORD=admin password"], scene)
 }
 
+// This and the scenes below are given the admin, who has supplied the railway, and Ann.
+pub fn on_railway(railway: Timetable, scene: fn(TestClient, TestClient)) {
+  with_server(() => scene(supply(railway), sign_up("ann")))
+}
+
+// She has started her journey, and hasn't asked for an instruction yet.
+pub fn in_zurich(
+  railway: Timetable,
+  destination: Str = "thun",
+  profile: Str = `{}`,
+  ready_at: Str? = none,
+  scene: fn(TestClient, TestClient),
+) {
+  on_railway(railway, (admin, ann) => {
+    expect ann.patch("/profile", profile).status() == 200
+    start_journey(ann, "zurich", destination, ready_at)
+    scene(admin, ann)
+  })
+}
+
+// The plan from Zurich to Thun that she's first given, on this railway and with this profile.
+pub data Route { railway: Timetable, profile: Text = `{}`, trains: Text, arrival: Text }
+
+pub const step_free = `{"step_free":true}`
+
+pub fn by_ic10() -> Route {
+  Route { railway: sample.hourly(), trains: "IC10 RE10", arrival: "10:55" }
+}
+
+pub fn by_ic(profile: Str = `{}`) -> Route {
+  Route { railway: sample.through_bern(), profile, trains: "IC RE", arrival: "10:59" }
+}
+
+pub fn by_lifts() -> Route {
+  Route { railway: sample.with_lifts(), profile: step_free, trains: "IC10 S1", arrival: "11:02" }
+}
+
+// She boarded the route's first train at 09:30, and it's now 09:40.
+pub fn under_way(route: Route, scene: fn(TestClient, TestClient)) {
+  in_zurich(route.railway, profile: route.profile, (admin, ann) => {
+    expect_first_plan(ann, route)
+    wait_until("09:30")
+    expect board(ann, route.trains.cut(' ').0, "A", "zurich").status() == 200
+    expect_first_plan(ann, route)
+    wait_until("09:40")
+    scene(admin, ann)
+  })
+}
+
 pub fn sign_up(name: Str) -> TestClient {
   as_user(name).with_login(anonymous().post("/join", "name={name}&password={name}+password", :form))
 }
@@ -42,7 +91,7 @@ pub fn train_json(run: Train) -> Text {
 pub fn supply_railway() -> TestClient { supply(sample.railway()) }
 
 // Returns the admin who supplied it.
-pub fn supply(railway: Timetable) -> TestClient {
+fn supply(railway: Timetable) -> TestClient {
   admin = log_in("admin")
   for (id, place) in railway.stations.all().to_list() {
     expect admin.put("/stations/{id}", json.encode(place)).status() == 204
@@ -108,6 +157,12 @@ pub fn arrive(ann: TestClient, station: Str) -> Reply {
   ann.post("/journey/arrival", json.object().put("station", station).finish())
 }
 
+// Every route has her do this.
+pub fn get_off_in_bern(ann: TestClient) {
+  wait_until("10:30")
+  expect arrive(ann, "bern").status() == 200
+}
+
 pub fn reach(ann: TestClient, station: Str, platform: Str) -> Reply {
   body = json.object().put("station", station).put("platform", platform)
   ann.post("/journey/platform", body.finish())
@@ -117,40 +172,27 @@ pub fn invite(ann: TestClient) -> Reply { ann.post("/journey/invitations", `{"na
 
 pub fn look(invited: Reply) -> Reply { anonymous().get("/arrivals/{invited.text_at("token")}") }
 
-// Supplies the hourly railway, and returns the admin and Ann, who has boarded IC10 for Thun.
-pub fn set_off_on_ic10() -> (TestClient, TestClient) {
-  (admin, ann) = (supply(sample.hourly()), sign_up("ann"))
-  expect ann.put("/journey", `{"from":"zurich","to":"thun"}`).status() == 200
-  expect_arrival(ann, "10:55")
-  wait_until("09:30")
-  expect board(ann, "IC10", "A", "zurich").status() == 200
-  expect_arrival(ann, "10:55")
-  (admin, ann)
-}
-
 pub fn expect_arrival(ann: TestClient, clock: Str) {
   expect ask(ann).text_at("expected_arrival") == stamp(clock)
 }
 
-// Supplies this railway, and returns the admin and Ann, who has boarded IC for Thun at 09:30.
-pub fn set_off_on_ic(railway: Timetable, profile: Str = `{}`) -> (TestClient, TestClient) {
-  (admin, ann) = (supply(railway), sign_up("ann"))
-  expect ann.patch("/profile", profile).status() == 200
-  expect ann.put("/journey", `{"from":"zurich","to":"thun"}`).status() == 200
-  _ = ask(ann)
-  wait_until("09:30")
-  expect board(ann, "IC", "A", "zurich").status() == 200
-  _ = ask(ann)
-  (admin, ann)
+// Such as "IC RE".
+fn trains_of(advice: Reply) -> Text {
+  List.filled_by(advice.int_at("plan.size"), i => advice.text_at("plan.{i}.train")).join(" ")
 }
 
 // Her relative looks first, and so before her plan is revised.
 pub fn expect_trains(ann: TestClient, trains: Str, arrival: Str) {
-  time = stamp(arrival)
-  expect look(invite(ann)).text_at("expected_arrival") == time
+  expect look(invite(ann)).text_at("expected_arrival") == stamp(arrival)
   advice = ask(ann)
-  planned = List.filled_by(advice.int_at("plan.size"), i => advice.text_at("plan.{i}.train"))
-  expect (planned.join(" "), advice.text_at("expected_arrival")) == (trains, time)
+  expect (trains_of(advice), advice.text_at("expected_arrival")) == (trains, stamp(arrival))
+}
+
+pub fn expect_first_plan(ann: TestClient, route: Route) {
+  advice = ask(ann)
+  expect trains_of(advice) == route.trains
+  expect advice.text_at("expected_arrival") == stamp(route.arrival)
+  expect advice.int_at("plan_number") == 1 and advice.json_at("exit") == "null"
 }
 
 // She has no way to Thun, and her relative has no estimate, before she asks or after. Returns what

@@ -3,40 +3,18 @@ import json
 import server/scenarios { Reply, TestClient }
 import ./sample { stamp }
 import ./scenes {
-  arrive, ask, board, break_lift, cancel, expect_arrival, expect_no_route, hear, invite, look, move,
-  pace_of, reach, repair_lift, sign_up, wait_until, with_server,
+  arrive, ask, board, break_lift, by_lifts, cancel, expect_arrival, expect_no_route,
+  get_off_in_bern, hear, in_zurich, invite, look, move, on_railway, pace_of, reach, repair_lift,
+  step_free, under_way, wait_until,
 }
 import ./station { Station }
 
 with scenarios
 
-// Gives the scene the admin and Ann, who is in Zurich from `ready_at`.
-fn in_zurich(ready_at: Str = "09:00:00", scene: fn(TestClient, TestClient)) {
-  with_server(() => {
-    (admin, ann) = (scenes.supply(sample.with_lifts()), sign_up("ann"))
-    expect ann.patch("/profile", `{"step_free":true}`).json_at("step_free") == "true"
-    scenes.start_journey(ann, "zurich", "thun", ready_at)
-    scene(admin, ann)
-  })
-}
-
-// She boarded at 09:30, and it's now 09:40.
-fn on_ic10(scene: fn(TestClient, TestClient)) {
-  in_zurich((admin, ann) => {
-    expect_arrival(ann, "11:02")
-    wait_until("09:30")
-    expect board(ann, "IC10", "A", "zurich").status() == 200
-    expect_arrival(ann, "11:02")
-    wait_until("09:40")
-    scene(admin, ann)
-  })
-}
-
-// She got off on platform 4 at 10:30, and is on her way to S1.
-fn in_bern(scene: fn(TestClient, TestClient)) {
-  on_ic10((admin, ann) => {
-    wait_until("10:30")
-    expect arrive(ann, "bern").status() == 200
+// She got off on platform 4 in Bern at 10:30, and is on her way to S1.
+fn walking_to_s1(scene: fn(TestClient, TestClient)) {
+  under_way(by_lifts(), (admin, ann) => {
+    get_off_in_bern(ann)
     expect rides(ask(ann)) == "B4 B9 S1"
     scene(admin, ann)
   })
@@ -73,19 +51,28 @@ fn allow_stairs(ann: TestClient) {
   expect ann.patch("/profile", `{"step_free":false}`).status() == 200
 }
 
+test "her profile shows that she travels step-free" {
+  on_railway(sample.with_lifts(), (_, ann) => {
+    expect ann.patch("/profile", step_free).json_at("step_free") == "true"
+  })
+}
+
 test "her walks leave time for the lifts" {
-  in_zurich(each("09:00:00", "09:27:00"), (_, ann) => {
+  ready_at = each("09:00:00", "09:27:00")
+  in_zurich(sample.with_lifts(), "thun", step_free, ready_at, (_, ann) => {
     expect_plan(ann, "Z IC10, B4 B9 S1", 7, "11:02")
     expect rides(ask(ann), "plan.1.fallback.rides") == "S2"
   })
 }
 
 test "she isn't sent from the hall with a second too little for the lift" {
-  in_zurich("09:27:01", (_, ann) => expect_only_stairs(ann, arrival: "10:55"))
+  in_zurich(sample.with_lifts(), profile: step_free, ready_at: "09:27:01", (_, ann) => {
+    expect_only_stairs(ann, arrival: "10:55")
+  })
 }
 
 test "broken lifts are nothing to someone who takes the stairs" {
-  in_zurich((admin, ann) => {
+  in_zurich(sample.with_lifts(), profile: step_free, (admin, ann) => {
     allow_stairs(ann)
     lifts = [("zurich", "Z"), ("olten", "O"), ("bern", "B4"), ("bern", "B9"), ("thun", "T1")]
     for (station, lift) in lifts { break_lift(admin, station, lift) }
@@ -96,7 +83,7 @@ test "broken lifts are nothing to someone who takes the stairs" {
 
 test "a broken lift sends her by the ramp, and after a repair her threshold applies" {
   threshold = each(5, 7)
-  on_ic10((admin, ann) => {
+  under_way(by_lifts(), (admin, ann) => {
     expect ann.patch("/profile", "\{\"threshold_minutes\":{threshold}\}").status() == 200
     break_lift(admin, "bern", "B9")
     expect_plan(ann, "IC10, B4 S2", 10, "11:09")
@@ -112,7 +99,7 @@ test "a broken lift sends her by the ramp, and after a repair her threshold appl
 }
 
 test "she gets off early for a change that needs no lift" {
-  on_ic10((admin, ann) => {
+  under_way(by_lifts(), (admin, ann) => {
     break_lift(admin, "olten", "O")
     expect_plan(ann, "IC10, B4 B9 S1", 7, "11:02")
     break_lift(admin, "bern", "B4")
@@ -123,7 +110,7 @@ test "she gets off early for a change that needs no lift" {
 }
 
 test "past that change she has no route, until she allows stairs" {
-  on_ic10((admin, ann) => {
+  under_way(by_lifts(), (admin, ann) => {
     wait_until("10:10")
     break_lift(admin, "bern", "B4")
     expect_only_stairs(ann, arrival: "10:55")
@@ -137,7 +124,7 @@ test "past that change she has no route, until she allows stairs" {
 }
 
 test "her last platform needs a way to the hall" {
-  on_ic10((admin, ann) => {
+  under_way(by_lifts(), (admin, ann) => {
     break_lift(admin, "thun", "T1")
     expect_plan(ann, "IC10, B4 B9 S2", 7, "11:09")
     wait_until("09:45")
@@ -147,7 +134,7 @@ test "her last platform needs a way to the hall" {
 }
 
 test "she rides past her destination and comes back, but never changes there" {
-  in_bern((admin, ann) => {
+  walking_to_s1((admin, ann) => {
     wait_until("10:37")
     expect board(ann, "S1", "A", "bern").status() == 200
     expect_arrival(ann, "11:02")
@@ -164,7 +151,7 @@ test "she rides past her destination and comes back, but never changes there" {
 }
 
 test "a walk that's under way counts from when it began, at its present length" {
-  in_bern((admin, ann) => {
+  walking_to_s1((admin, ann) => {
     wait_until(each("10:32", "10:37"))
     break_lift(admin, "bern", "B9")
     expect rides(ask(ann)) == "B4 S2"
@@ -172,7 +159,7 @@ test "a walk that's under way counts from when it began, at its present length" 
 }
 
 test "she has no route from a platform that she may still be on, until she confirms another" {
-  in_bern((admin, ann) => {
+  walking_to_s1((admin, ann) => {
     wait_until("10:32")
     break_lift(admin, "bern", "B4")
 
@@ -188,7 +175,7 @@ test "she has no route from a platform that she may still be on, until she confi
 }
 
 test "the platform that she was heading for needs a way too, if she's sent to another" {
-  in_bern((admin, ann) => {
+  walking_to_s1((admin, ann) => {
     move(admin, "S1", "bern", "4")
     move(admin, "S2", "bern", "4")
     no_ramp = sample.accesses_of("4 60 B4, 9 60 B9")
@@ -205,7 +192,7 @@ test "the platform that she was heading for needs a way too, if she's sent to an
 // She doesn't ask after a lift has broken, so she's still on her way to S1.
 test "her walk is timed against its present length, and teaches nothing if it has no way" {
   (broken, pace) = each(("", 105), ("B9", 95), ("B4", 100))
-  in_bern((admin, ann) => {
+  walking_to_s1((admin, ann) => {
     if not broken.is_empty() { break_lift(admin, "bern", broken) }
     wait_until("10:37:42")
     expect reach(ann, "bern", "9").status() == 200
@@ -215,7 +202,7 @@ test "her walk is timed against its present length, and teaches nothing if it ha
 
 test "a missed change slows her only if it had a way, and time for the lifts" {
   (broken, pace) = each(("", 125), ("B9", 100), ("B4", 100))
-  in_bern((admin, ann) => {
+  walking_to_s1((admin, ann) => {
     if not broken.is_empty() { break_lift(admin, "bern", broken) }
     wait_until("10:44")
     expect board(ann, "S2", "A", "bern").status() == 200
@@ -224,7 +211,7 @@ test "a missed change slows her only if it had a way, and time for the lifts" {
 }
 
 test "a fallback lists its lifts, from the platform of the train that she missed" {
-  on_ic10((admin, ann) => {
+  under_way(by_lifts(), (admin, ann) => {
     move(admin, "S2", "bern", "4")
     scenes.delay(admin, "S2", "bern", 1)
     expect rides(ask(ann), "plan.1.fallback.rides") == "B9 B4 S2"
@@ -232,7 +219,7 @@ test "a fallback lists its lifts, from the platform of the train that she missed
 }
 
 test "once she has a route again, her lifts are those from where she was last known to be" {
-  in_bern((admin, ann) => {
+  walking_to_s1((admin, ann) => {
     break_lift(admin, "bern", "B4")
     expect_only_stairs(ann, arrival: "10:55")
     repair_lift(admin, "bern", "B4")
@@ -241,7 +228,7 @@ test "once she has a route again, her lifts are those from where she was last kn
 }
 
 test "if stairs wouldn't help, or she has arrived, nothing is said of them" {
-  on_ic10((admin, ann) => {
+  under_way(by_lifts(), (admin, ann) => {
     cancel(admin, "IC10", "olten")
     expect ask(ann).json_at("arrival_with_stairs") == "null"
     expect hear(ann) == "No train to Thun is known from here. Please ask the staff."
@@ -252,7 +239,7 @@ test "if stairs wouldn't help, or she has arrived, nothing is said of them" {
 }
 
 test "a language without a text for stairs uses its own for no route" {
-  on_ic10((admin, ann) => {
+  under_way(by_lifts(), (admin, ann) => {
     expect admin.put("/templates/de", scenes.german).status() == 204
     expect ann.patch("/profile", `{"language":"de"}`).status() == 200
     wait_until("10:10")

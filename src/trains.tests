@@ -2,19 +2,9 @@
 import tasks
 import server/scenarios { Reply, TestClient }
 import ./sample { at }
-import ./scenes { cancel, delay, expect_arrival, expect_trains, move, wait_until, with_server }
-import ./timetable { Timetable }
+import ./scenes { by_ic, by_ic10, cancel, delay, expect_arrival, expect_trains, move, under_way }
 
 with scenarios
-
-// Gives the scene the admin, and Ann, who is aboard IC10 at 09:40.
-fn under_way(scene: fn(TestClient, TestClient)) {
-  with_server(() => {
-    (admin, ann) = scenes.set_off_on_ic10()
-    wait_until("09:40")
-    scene(admin, ann)
-  })
-}
 
 fn send(admin: TestClient, id: Str, sections: Str, clears: Bool = false) -> Reply {
   body = scenes.train_json(sample.train_of(id, sections))
@@ -26,7 +16,7 @@ fn stops(admin: TestClient, id: Str) -> List<Stop> {
 }
 
 test "a canceled train stays canceled when its platform is corrected" {
-  under_way((admin, ann) => {
+  under_way(by_ic10(), (admin, ann) => {
     cancel(admin, "RE10", "bern")
     expect_arrival(ann, "11:55")
 
@@ -38,7 +28,7 @@ test "a canceled train stays canceled when its platform is corrected" {
 }
 
 test "a corrected platform replaces the reported one at its own stop, and the delay stays" {
-  under_way((admin, ann) => {
+  under_way(by_ic10(), (admin, ann) => {
     delay(admin, "IC10", "olten", 10)
     move(admin, "IC10", "olten", "8")
     for (sent, shown) in [("7", "8"), ("6", "6")] {
@@ -52,7 +42,7 @@ test "a corrected platform replaces the reported one at its own stop, and the de
 }
 
 test "a section with reports gets other times or another name only if staff clear them" {
-  under_way((admin, ann) => {
+  under_way(by_ic10(), (admin, ann) => {
     delay(admin, "IC10", "olten", 10)
     expect_arrival(ann, "11:55")
 
@@ -72,7 +62,7 @@ test "a section with reports gets other times or another name only if staff clea
 }
 
 test "reports that are made while a platform is corrected aren't lost" {
-  under_way((admin, _) => {
+  under_way(by_ic10(), (admin, _) => {
     _ = simulate(only: [], () => tasks.map_index(3, i => match i {
       0 => delay(admin, "RE10", "bern", 3)
       1 => cancel(admin, "RE10", "thun")
@@ -86,15 +76,6 @@ test "reports that are made while a platform is corrected aren't lost" {
 
 const re = "A=bern 9 10:35, thun 1 10:59"
 
-// As `under_way`, on this railway.
-fn on_ic(railway: Timetable, scene: fn(TestClient, TestClient)) {
-  with_server(() => {
-    (admin, ann) = scenes.set_off_on_ic(railway)
-    wait_until("09:40")
-    scene(admin, ann)
-  })
-}
-
 fn expect_refusal(admin: TestClient, id: Str, sections: Str) {
   before = admin.get("/trains/{id}").body
   refusal = send(admin, id, sections)
@@ -103,7 +84,7 @@ fn expect_refusal(admin: TestClient, id: Str, sections: Str) {
 }
 
 test "a train with reports gets a new section only if staff clear them" {
-  on_ic(sample.through_bern(), (admin, ann) => {
+  under_way(by_ic(), (admin, ann) => {
     cancel(admin, "RE", "bern")
     doubled = "{re}; B=bern 9 10:35, thun 1 10:59"
     expect_refusal(admin, "RE", doubled)
@@ -120,10 +101,10 @@ test "a train with reports gets a new section only if staff clear them" {
   })
 }
 
-test "its other sections get no new station, but may get other times" {
-  var railway = sample.through_bern()
-  railway.trains.put("RE", sample.train_of("RE", "{re}; B=thun 1 11:05, spiez 1 11:15"))
-  on_ic(railway, (admin, ann) => {
+test "the other sections of a train with reports get no new station, but may get other times" {
+  var route = by_ic()
+  sample.put_train(edit route.railway, "RE", "{re}; B=thun 1 11:05, spiez 1 11:15")
+  under_way(route, (admin, ann) => {
     cancel(admin, "RE", "bern")
     expect_refusal(admin, "RE", "{re}; B=bern 9 10:35, thun 1 11:05, spiez 1 11:15")
     expect_trains(ann, "IC RE2", "11:59")
