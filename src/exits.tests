@@ -154,6 +154,17 @@ test "her exit is never a canceled stop" {
   })
 }
 
+test "she can get off a train that's cut short where it stands, unless that stop is canceled too" {
+  canceled_from = each("olten", "bern")
+  under_way(by_ic(), (admin, ann) => {
+    wait_until("10:01")
+    cancel(admin, "IC", canceled_from)
+    if canceled_from == "olten" { return expect_no_exit(ann) }
+    expect_exit(ann, "olten", "7", "10:01")
+    expect hear(ann) == "{no_train} Get off at Olten, at 11:01."
+  })
+}
+
 test "she has no exit if her train had left its last stop, or staff remove it" {
   is_removed = each(false, true)
   without_re((admin, ann) => {

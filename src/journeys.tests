@@ -1,4 +1,5 @@
 // Whole journeys on the real server.
+import json
 import tasks
 import server/scenarios { becomes_true, kill, start }
 import ./sample { railway, stamp }
@@ -6,6 +7,7 @@ import ./scenes {
   arrive, ask, board, delay, expect_arrival, hear, in_zurich, invite, look, pace_of, reach,
   start_journey, wait_until,
 }
+import ./wording { Templates }
 
 with scenarios
 
@@ -196,6 +198,15 @@ test "she's guided across the country in her language, though she boards the wro
     _ = arrive(ann, "brig")
     expect hear(ann) == "Willkommen in Brig."
     expect ask(ann).int_at("plan_number") == 2
+  })
+}
+
+test "without templates in her language, she gets the staff's English ones" {
+  in_zurich(sample.through_bern(), profile: `{"language":"fr-ch"}`, (admin, ann) => {
+    english = Templates { ..wording.english(), go_to_platform: `Platform {platform}, please.` }
+    expect admin.put("/templates/en", json.encode(english)).status() == 204
+    expect hear(ann) == "Platform 31, please."
+    expect ask(ann).text_at("instruction.language") == "en"
   })
 }
 

@@ -123,3 +123,46 @@ test "if staff remove her train, she stays where they last had it" {
     expect_trains(ann, "RE2", "11:59")
   })
 }
+
+test "if they remove it before she has asked again, she stays where she last heard of it" {
+  walking_to_re((admin, ann) => {
+    move_ic(admin, "12", "10:30:05")
+    wait_until("10:30:10")
+    expect admin.delete("/trains/IC").status() == 204
+    wait_until("10:30:15")
+    expect_trains(ann, "RE", "10:59")
+  })
+}
+
+test "a miss goes by the reported platform, or by the one that she got off on if her train is gone" {
+  (is_removed, pace) = each((false, 100), (true, 125))
+  walking_to_re((admin, ann) => {
+    move_ic(admin, "12", "10:37")
+    expect_trains(ann, "RE2", "11:59")
+    if is_removed {
+      wait_until("10:40")
+      expect admin.delete("/trains/IC").status() == 204
+      expect_trains(ann, "RE2", "11:59")
+    }
+
+    wait_until("11:35")
+    expect board(ann, "RE2", "A", "bern").status() == 200
+    expect pace_of(ann) == pace
+  })
+}
+
+test "she may be at the end of a walk that she gave up, even after a restart and a report" {
+  walking_to_re((admin, ann) => {
+    wait_until("10:30:10")
+    move(admin, "RE", "bern", "10")
+    expect_trains(ann, "RE", "10:59")
+    kill()
+    start([])
+
+    move_ic(admin, "5", "10:30:20")
+    expect_trains(ann, "RE", "10:59")
+    wait_until("10:30:30")
+    move(admin, "RE", "bern", "12")
+    expect_trains(ann, "RE2", "11:59")
+  })
+}

@@ -6,7 +6,8 @@ import server/request_search
 import server/scenarios { anonymous, day, kill, start, wait }
 import server/two_worlds
 import ./sample { stamp }
-import ./scenes { log_in, sign_up, supply_railway, with_server }
+import ./scenes { log_in, on_railway, sign_up, supply_railway, with_server }
+import ./timetable { Timetable }
 
 fn set_up_customer(name: Str) -> Customer {
   (owner, spare) = (sign_up(name), log_in(name))
@@ -166,6 +167,51 @@ test "a station lists each section that leaves within the hour" with scenarios {
     expect admin.delete("/trains/RE1").status() == 204
     expect ann.get("/trains/RE1").status() == 404
     expect ann.get("/stations/bern/departures").int_at("departures.size") == 0
+  })
+}
+
+test "a station's departures have the reported times and platforms" with scenarios {
+  on_railway(sample.through_bern(), (admin, ann) => {
+    scenes.wait_until("10:00")
+    scenes.delay(admin, "RE", "bern", 5)
+    scenes.move(admin, "RE", "bern", "10")
+
+    board = ann.get("/stations/bern/departures")
+    listed = List.filled_by(board.int_at("departures.size"), at => {
+      ["train", "platform", "time", "to"].map(field => board.text_at("departures.{at}.{field}"))
+    })
+
+    expect listed.map(fields => fields.join(" "))
+      == ["IC 4 {stamp("10:30")} fribourg", "RE 10 {stamp("10:40")} thun"]
+  })
+}
+
+test "stations are listed in order, 200 at a time" with scenarios {
+  var railway = Timetable {}
+  for number in 0..=200 { sample.add_station(edit railway, "S{number.zero_pad(3)}") }
+
+  on_railway(railway, (_, ann) => {
+    first = ann.get("/stations")
+    expect first.int_at("stations.size") == 200
+    for at in 0..200 {
+      expect first.text_at("stations.{at}.id") == "s{at.zero_pad(3)}"
+    }
+
+    expect ann.get("/stations?from={first.text_at("next")}").body
+      == `{"stations":[{"id":"s200","name":"S200"}]}`
+  })
+}
+
+test "a delay doesn't reach a section that joins the train later" with scenarios {
+  var railway = sample.through_bern()
+  sample.add_station(edit railway, "Luzern")
+  joined = "olten 1 10:10, luzern 1 10:50"
+  sample.put_train(edit railway, "J", "A=zurich 1 09:40, {joined}; B=fribourg 1 09:20, {joined}")
+  on_railway(railway, (admin, ann) => {
+    scenes.delay(admin, "J", "zurich", 20)
+    run = ann.get("/trains/J")
+    expect run.text_at("sections.0.stops.2.arrival") == stamp("11:10")
+    expect run.text_at("sections.1.stops.2.arrival") == stamp("10:50")
   })
 }
 
