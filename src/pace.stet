@@ -43,25 +43,25 @@ pub fn learn(timetable: Timetable, her: Situation, after: Position) -> Pace {
 // Whether taking this seat shows that she missed a tight change, by the timetable as it is now.
 fn has_missed(timetable: Timetable, her: Situation, seat: Aboard) -> Bool {
   :walking(walk) = her.position else return false
-  meant = walk.connection else return false
-  change = meant.change
-  if seat.train == meant.train or seat.boarded_at != change.station { return false }
+  change = walk.change else return false
+  meant = change.connection else return false
+  left = walk.left else return false
+  if seat.train == meant.train or seat.boarded_at != walk.station { return false }
 
   // Staff may have removed the train that she came on.
-  came_in = timetable.stop(meant.left.train, meant.left.section, change.station)
-  if (came_in?.platform else meant.left_on) != change.from or change.from == change.to {
-    return false
-  }
+  came_in = timetable.stop(left.train, left.section, walk.station)?.platform else meant.got_off_on
+  if came_in != change.from or change.from == change.to { return false }
 
   run = timetable.trains.get(meant.train) else return false
   section = run.section(meant.section) else return false
-  at = section.find_stop(change.station) else return false
+  at = section.find_stop(walk.station) else return false
   stop = section.stops[at]
   if stop.platform != change.to or stop.is_canceled or section.ends_at(at) { return false }
 
-  seconds = her.walker.seconds_between(timetable.station(change.station), change.from, change.to)
+  seconds = her.walker.seconds_between(timetable.station(walk.station), change.from, change.to)
     else return false
-  spare = stop.departure - meant.got_off.round_down(1m) - 1m * her.walker.required_minutes(seconds)
+  spare =
+    stop.departure - meant.got_off_at.round_down(1m) - 1m * her.walker.required_minutes(seconds)
   gone = stop.departure + 1m
   0s <= spare <= 1m * max_spare_minutes
     and her.now >= gone
@@ -73,7 +73,8 @@ fn has_missed(timetable: Timetable, her: Situation, seat: Aboard) -> Bool {
 // since the rest are late confirmations and stops for coffee.
 fn timed_walk(timetable: Timetable, her: Situation, station: Str, platform: Platform) -> Pace? {
   :walking(walk) = her.position else return none
-  [from] = walk.near else return none
+  from = try walk.from
+  if walk.given_up.any(end => end != from) { return none }
   if walk.station != station or walk.to != platform or from == platform { return none }
   standard = try her.walker.seconds_between(timetable.station(station), from, platform)
   Pace.of(((her.now - walk.since).seconds() * 100).ceil_div(standard))

@@ -3,7 +3,7 @@ import ./sample { aboard, at, railway, waiting }
 
 // The walk from platform 4 to platform 9 in Bern takes five minutes at the standard pace.
 fn set_off() -> Walking {
-  Walking { station: "bern", near: ["4"], to: "9", since: at("10:30") }
+  Walking { station: "bern", from: "4", to: "9", since: at("10:30") }
 }
 
 fn after(position: Position, now: Str, walk: Walking = set_off()) -> Pace {
@@ -27,9 +27,9 @@ test "a time that nobody would walk in is ignored" {
 
 test "a walk with an unknown start or another end is ignored" {
   walk = each(
-    Walking { ..set_off(), near: [] },
-    Walking { ..set_off(), near: ["4", "1"] },
-    Walking { ..set_off(), near: ["9"] },
+    Walking { ..set_off(), from: none },
+    Walking { ..set_off(), given_up: ["1"] },
+    Walking { ..set_off(), from: "9" },
     Walking { ..set_off(), to: "1" },
     Walking { ..set_off(), to: none },
     Walking { ..set_off(), station: "olten" },

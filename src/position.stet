@@ -1,6 +1,7 @@
 // Where a traveler last said that she was, and which trains she can catch or leave from there.
 import server/store
 import ./itinerary { Leg }
+import ./old_walks { WalkingV2 }
 import ./rules
 import ./station { Platform, Station }
 import ./timetable { Timetable }
@@ -11,98 +12,74 @@ pub type Position = aboard(Aboard) | walking(Walking) | waiting(Waiting) | arriv
 
 pub data Aboard { train: Text, section: Text, boarded_at: Text }
 
-// She is somewhere among the platforms in `near`, or anywhere in the station if that's empty. The
-// first is where she was last known to be. Since `since` she has been on her way to `to`, or has
-// been free to go if there's none.
+// She's on foot. Since `since` she has been on her way to `to`, or has been free to go if there's
+// none. All of this ends when she confirms a boarding, a platform or another station.
 pub data Walking {
   station: Text,
-  near: List<Platform> = [],
+  // Where she was last known to be. If that's none, she may be anywhere in the station.
+  from: Platform? = none,
+  // The ends of the walks that she has given up since then. She may be at any of them.
+  given_up: List<Platform> = [],
   to: Platform? = none,
   since: Moment,
-  is_told_change: Bool = false,  // She began it by stepping off, for a change that she knew of.
-  is_forecast: Bool = false,     // It starts her journey, and she hasn't yet said that she's there.
-  connection: Connection? = none,
-  alighting: Alighting? = none,
-}
-
-// She came by getting off this section, and hasn't said on which platform. Staff may yet report
-// another one, so this has what it takes to work out `near` and `is_told_change` again.
-pub data Alighting {
-  seat: Aboard,
-  told_from: Platform? = none,  // The start of a change that she knew of, while she's on that walk.
-  given_up: List<Platform> = [],  // The ends of the walks that she has given up since.
+  // It starts her journey, and she hasn't yet said that she's there.
+  is_forecast: Bool = false,
+  // The section that she got off. `from` follows its platform, as `Position.as_reported` says.
+  left: Aboard? = none,
+  change: ToldChange? = none,
 }
 
 pub Walking is store.Row {
-  version = 2
-
-  fn upgrade(take old: WalkingV1) -> Walking {
-    WalkingV1 { station, near, to, since, is_told_change, is_forecast, connection } = take old
-    alighting = connection.map(meant => Alighting {
-      seat: meant.left,
-      told_from: if is_told_change { meant.change.from } else { none },
-      given_up: near.filter(platform => platform != meant.left_on),
-    })
-
-    Walking { station, near, to, since, is_told_change, is_forecast, connection, alighting }
-  }
+  version = 3
+  fn upgrade(take old: WalkingV2) -> Walking { old.upgraded() }
 }
 
-// As earlier releases saved it. Only its connection says which section she got off.
-data WalkingV1 {
-  station: Text,
-  near: List<Platform> = [],
-  to: Platform? = none,
-  since: Moment,
-  is_told_change: Bool = false,
-  is_forecast: Bool = false,
+// The change that she got off for, with the platforms that she had heard. Reports don't alter them.
+pub data ToldChange {
+  from: Platform,
+  to: Platform,
+  is_under_way: Bool,  // She's still on the walk that she began by stepping off.
+  // It's none if her own platform wasn't known, or her plan didn't go on from here.
   connection: Connection? = none,
 }
 
-pub WalkingV1 is store.Row
+// The section that her change leads to, and what it takes to judge whether she missed it.
+pub data Connection {
+  train: Text,
+  section: Text,
+  // These stay as they were when she got off, though her walk's `since` and `from` may move on. If
+  // staff remove the train that she came on, her plans go by `from`, and a miss by `got_off_on`.
+  got_off_at: Moment,
+  got_off_on: Platform,
+  told_otherwise: Moment? = none,  // When she was first told anything but to catch it.
+}
 
 pub data Waiting { station: Text, platform: Platform }
 
 // The walk between two rides.
 pub data Change { station: Text, from: Platform, to: Platform }
 
-// A change that she was told of and has got off for, and the section that it leads to. It's kept
-// wherever she's sent next, and ends when she confirms a boarding, a platform or another station.
-pub data Connection {
-  change: Change,
-  train: Text,
-  section: Text,
-  left: Aboard,
-  left_on: Platform,  // as the timetable had it then
-  got_off: Moment,
-  told_otherwise: Moment? = none,  // When she was first told anything but to catch it.
-}
-
 // Where she is, if she got off on the platform that staff now give for her section's stop. If they
-// give none, it's as it was.
+// give none, it's the one that was saved when she last asked, or else when she got off.
 pub fn Position.as_reported(self, timetable: Timetable) -> Position {
   claim result == rules.position_of(timetable, self)
 
   :walking(walk) = self else return self
-  off = walk.alighting else return self
-  stop = timetable.stop(off.seat.train, off.seat.section, walk.station) else return self
-  :walking(Walking {
-    ..walk,
-    near: [stop.platform] + off.given_up.filter(end => end != stop.platform),
-    is_told_change: off.told_from == stop.platform,
-  })
+  seat = walk.left else return self
+  stop = timetable.stop(seat.train, seat.section, walk.station) else return self
+  :walking(Walking { ..walk, from: stop.platform })
+}
+
+// Whether she began this walk by stepping off, between the two platforms that she had been told of.
+pub fn Walking.is_told_change(self) -> Bool {
+  @change is some(told) and told.is_under_way and @from == told.from
 }
 
 // Ends the walk that she was on, if any. She may be at either end of it.
-pub fn Walking.stopped(self) -> Walking {
-  var near = copy @near, alighting = copy @alighting
-  if @to is some(abandoned) and not near.is_empty() { near.push_unique(abandoned) }
-  if @to is some(abandoned) and edit alighting is some(off) {
-    off.given_up.push_unique(abandoned)
-    off.told_from = none
-  }
-
-  Walking { ..self, near, to: none, is_told_change: false, alighting }
+pub fn Walking.stopped(take self) -> Walking {
+  if @to.take() is some(abandoned) { @given_up.push_unique(abandoned) }
+  if edit @change is some(told) { told.is_under_way = false }
+  self
 }
 
 // Sends her to a platform, which is a new walk unless she's on her way there.
@@ -157,18 +134,21 @@ pub fn Situation.can_catch(self, place: Station, stop: Stop) -> Bool {
       or @walker.can_walk(place, wait.platform, stop.platform, @now, stop.departure)
     :walking(walk) => {
       sent = walk.sent_to(stop.platform, @now)
-      since = if @is_following and sent.is_told_change {
+      since = if @is_following and sent.is_told_change() {
         sent.since.round_down(1m)
       } else {
         sent.since
       }
 
-      if sent.near.is_empty() {
+      from = sent.from else {
         seconds = @walker.seconds_from_hall(place, stop.platform) else return false
         return @walker.has_time(seconds, since, stop.departure)
       }
 
-      sent.near.all(from => @walker.can_walk(place, from, stop.platform, since, stop.departure))
+      @walker.can_walk(place, from, stop.platform, since, stop.departure)
+        and sent.given_up.all(
+          end => @walker.can_walk(place, end, stop.platform, since, stop.departure)
+        )
     }
   }
 }

@@ -18,14 +18,14 @@ test "on a platform she can catch a train there at once, and any other after the
 }
 
 test "a walk that she has begun counts from when she set off" {
-  position = Position.walking(Walking { station: "bern", near: ["4"], to: "9", since: at("10:00") })
+  position = Position.walking(Walking { station: "bern", from: "4", to: "9", since: at("10:00") })
   expect can_catch(position, "10:04", "9", "10:05")
   expect not can_catch(position, "10:01", "9", "10:04")
   expect not can_catch(position, "10:07", "9", "10:06")
 }
 
 test "a different walk counts from now, and from the farther end of the one she gives up" {
-  position = Position.walking(Walking { station: "bern", near: ["1"], to: "4", since: at("10:00") })
+  position = Position.walking(Walking { station: "bern", from: "1", to: "4", since: at("10:00") })
   expect can_catch(position, "10:01", "9", "10:06")
   expect not can_catch(position, "10:01", "9", "10:05")
 }
@@ -69,30 +69,14 @@ test "a section is held only if each later stop was canceled before its minute w
 
 const on_ic = Aboard { train: "IC", section: "A", boarded_at: "zurich" }
 
-fn near_as_reported(walk: Walking, platform: Platform) -> List<Platform> {
+test "a report moves where she got off, even if that wasn't known, and not where she was sent" {
+  from: Platform? = each(none, "4")
+  off = Walking { station: "bern", from, since: at("10:30"), left: on_ic }
+  walk = off.sent_to("4", at("10:30")).sent_to("9", at("10:31"))
+
+  platform: Platform = each("12", "4")
   var railway = sample.through_bern()
   sample.report(edit railway, "IC", "bern", :moves_to(platform))
-  if Position.walking(walk).as_reported(railway) is :walking(moved) { moved.near } else { [] }
-}
-
-test "a report moves where she got off, even if that wasn't known, and not where she was sent" {
-  near: List<Platform> = if each(false, true) { ["4"] } else { [] }
-  off = Walking { station: "bern", near, since: at("10:30"), alighting: Alighting { seat: on_ic } }
-  walk = off.sent_to("4", at("10:30")).sent_to("9", at("10:31"))
-  expect near_as_reported(walk, "12") == ["12", "4"]
-  expect near_as_reported(walk, "4") == ["4"]
-}
-
-test "a change that an earlier release saved follows reports too" {
-  connection = Connection {
-    change: Change { station: "bern", from: "4", to: "9" },
-    train: "RE",
-    section: "A",
-    left: on_ic,
-    left_on: "4",
-    got_off: at("10:30"),
-  }
-
-  saved = WalkingV1 { station: "bern", near: ["4", "9"], to: "1", since: at("10:31"), connection }
-  expect near_as_reported(Walking.upgrade(saved), "12") == ["12", "9"]
+  expect Position.walking(walk).as_reported(railway)
+    == :walking(Walking { ..walk, from: platform, given_up: ["4"] })
 }

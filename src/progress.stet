@@ -3,7 +3,7 @@
 // rest.
 import ./itinerary { Leg }
 import ./journey { Journey }
-import ./position { Aboard, Alighting, Connection, Waiting, Walking }
+import ./position { Aboard, Connection, ToldChange, Waiting, Walking }
 import ./rules
 import ./station { Platform }
 import ./timetable { Timetable }
@@ -55,20 +55,16 @@ spec fn starts_walk(
   }
 
   (walk.station, walk.since, walk.is_forecast) == (station, now, false)
-    and (if left is some(ride) { walk.near == [ride.end().platform] })
-    and walk.alighting?.seat == (if trip.position is :aboard(seat) { some(seat) } else { none })
-    and (if left is none and timetable.stations.has(station) { walk.near.is_empty() })
+    and walk.given_up.is_empty()
+    and (if left is some(ride) { walk.from == ride.end().platform })
+    and walk.left == (if trip.position is :aboard(seat) { some(seat) } else { none })
+    and (if left is none and timetable.stations.has(station) { walk.from is none })
     and (if walk.to is some(to) {
       any told in trip.told_changes { told.station == station and told.to == to }
     })
-    and (if walk.alighting?.told_from is some(from) {
-      any told in trip.told_changes {
-        told.station == station and told.from == from and walk.to == told.to
-      }
-    })
-    and if walk.is_told_change {
-      any told in trip.told_changes {
-        told.station == station and walk.near == [told.from] and walk.to == told.to
+    and if walk.change is some(change) {
+      walk.to == change.to and any told in trip.told_changes {
+        (told.station, told.from, told.to) == (station, change.from, change.to)
       }
     }
 }
@@ -130,39 +126,34 @@ pub fn arrived(
     return trip
   }
 
-  var near = List<Platform>()
-  if trip.position is :aboard(seat)
-      and timetable.stop(seat.train, seat.section, station) is some(stop) {
-    near.push(stop.platform)
-  }
-
   // Her plan may come back through this station later.
   if trip.plan.find_where(leg => leg.to == station) is some(ridden) {
     trip.plan.remove_range(0, ridden + 1)
   }
 
-  // She sets off for the platform that she last heard of, even if staff have moved her train since.
+  trip.position = :walking(first_walk(timetable, trip, station, now))
+  trip
+}
+
+// She sets off for the platform that she last heard of, even if staff have moved her train since.
+// Her plan has to have lost the rides that are behind her.
+fn first_walk(timetable: Timetable, trip: Journey, station: Str, now: Moment) -> Walking {
   told = trip.told_changes.first_where(change => change.station == station)
-  is_told_change = told is some(change) and near == [change.from]
-  var walk = Walking { station, near, to: told?.to, since: now, is_told_change }
-  if trip.position is :aboard(seat) { walk.alighting = Alighting { seat, told_from: told?.from } }
-  if trip.position is :aboard(left)
-      and near is [left_on]
-      and told is some(change)
+  walk = Walking { station, to: told?.to, since: now }
+  :aboard(seat) = trip.position else return walk
+
+  from = timetable.stop(seat.train, seat.section, station)?.platform
+  connection = if from is some(got_off_on)
       and trip.plan.first() is some(next)
       and next.from == station {
-    walk.connection = Connection {
-      change,
-      train: next.train,
-      section: next.section,
-      left,
-      left_on,
-      got_off: now,
-    }
+    Connection { train: next.train, section: next.section, got_off_at: now, got_off_on }
+  } else {
+    none
   }
 
-  trip.position = :walking(walk)
-  trip
+  change =
+    told.map(heard => ToldChange { from: heard.from, to: heard.to, is_under_way: true, connection })
+  Walking { ..walk, from, left: seat, change }
 }
 
 pub fn reached_platform(

@@ -227,7 +227,7 @@ fn lifts_before(plan: Itinerary, at: Size) -> List<Id> {
   from: Platform? = match plan.situation.position {
     _ if at > 0 => plan.rides[at - 1].end().platform
     :waiting(wait) => wait.platform
-    :walking(walk) => walk.near.first()
+    :walking(walk) => walk.from
     :aboard(_) | :arrived(_) => return []
   }
 

@@ -168,31 +168,32 @@ spec fn gains_enough(promised: Moment, other: Itinerary, threshold: Int) -> Bool
 spec fn is_sent_to(before: Position, after: Position, to: Platform?, now: Moment) -> Bool {
   match before {
     :waiting(wait) if to is not none and to != wait.platform =>
-      after == :walking(Walking { station: wait.station, near: [wait.platform], to, since: now })
-    :walking(was) if was.to != to => after is :walking(walk)
-      and (walk.station, walk.to, walk.is_told_change) == (was.station, to, false)
-      and walk.is_forecast == was.is_forecast
-      and keeps_alighting(was, walk)
-      and walk.since == (if to is none { was.since } else { max(was.since, now) })
-      and every from: Platform {
-        walk.near.has(from) == (was.near.has(from) or (was.to == from and not was.near.is_empty()))
-      }
-    :walking(was) if to is none => after is :walking(walk)
-      and walk == Walking { ..was, is_told_change: false, connection: walk.connection }
-    :walking(was) => after is :walking(walk)
-      and walk == Walking { ..was, connection: walk.connection }
+      after == :walking(Walking { station: wait.station, from: wait.platform, to, since: now })
+    :walking(was) => after is :walking(walk) and walks_to(was, walk, to, now)
     else => after == before
   }
 }
 
-// A later report on her platform still counts, and doesn't undo giving up the walk that she was on.
-spec fn keeps_alighting(was: Walking, walk: Walking) -> Bool {
-  before = was.alighting else return walk.alighting is none
-  walk.alighting is some(after)
-    and after.seat == before.seat
-    and after.told_from == (if was.to is none { before.told_from } else { none })
-    and every end: Platform {
-      after.given_up.has(end) == (before.given_up.has(end) or was.to == end)
+// She stays on the walk that she was on, or else gives it up, and with it any change that she got
+// off for. Either way, a later report on her platform still counts.
+spec fn walks_to(was: Walking, walk: Walking, to: Platform?, now: Moment) -> Bool {
+  goes_on = to is not none and was.to == to
+  (walk.station, walk.from, walk.to) == (was.station, was.from, to)
+    and (walk.is_forecast, walk.left) == (was.is_forecast, was.left)
+    and walk.since == (if goes_on or to is none { was.since } else { max(was.since, now) })
+    and (if goes_on or was.to is none {
+      walk.given_up == was.given_up
+    } else {
+      every end: Platform {
+        walk.given_up.has(end) == (was.given_up.has(end) or was.to == end)
+      }
+    })
+    and if was.change is some(told) {
+      walk.change is some(kept)
+        and (kept.from, kept.to) == (told.from, told.to)
+        and kept.is_under_way == (told.is_under_way and goes_on)
+    } else {
+      walk.change is none
     }
 }
 
@@ -225,10 +226,12 @@ fn stranded(take trip: Journey, position: Position, now: Moment) -> Journey {
 
 // Notes when she's first told anything but to catch the connection that she got off for.
 fn told_to_take(take position: Position, next: read Ride?, now: Moment) -> Position {
-  if edit position is :walking(walk) and edit walk.connection is some(meant) {
+  if edit position is :walking(walk)
+      and edit walk.change is some(change)
+      and edit change.connection is some(meant) {
     is_same = next is some(ride)
       and (ride.train, ride.section.name) == (meant.train, meant.section)
-      and ride.start().platform == meant.change.to
+      and ride.start().platform == change.to
     if not is_same and meant.told_otherwise is none { meant.told_otherwise = now }
   }
 
@@ -240,7 +243,7 @@ fn sent_to(position: Position, platform: Str, now: Moment) -> Position {
   match position {
     :walking(walk) => :walking(walk.sent_to(platform, now))
     :waiting(wait) if wait.platform != platform =>
-      :walking(Walking { station: wait.station, near: [wait.platform], to: platform, since: now })
+      :walking(Walking { station: wait.station, from: wait.platform, to: platform, since: now })
     :waiting(_) | :aboard(_) | :arrived(_) => position
   }
 }

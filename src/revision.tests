@@ -96,7 +96,7 @@ test "a walk that's new to her is timed to the second, wherever she is" {
   var timetable = with_short_walks()
   position = each(
     sample.waiting("thun", "9"),
-    :walking(Walking { station: "thun", near: ["8"], since: at("10:30") }),
+    :walking(Walking { station: "thun", from: "8", since: at("10:30") }),
     aboard("in", "A", "bern"),
   )
   trip = told(timetable, Journey { destination: "brig", position }, "10:30")

@@ -34,14 +34,12 @@ pub spec fn situation_of(
 }
 
 // Until she confirms another place, she got off on whichever platform staff now give for her
-// section's stop. She may also be at the end of any walk that she has given up.
+// section's stop.
 pub spec fn position_of(timetable: Timetable, saved: Position) -> Position {
   :walking(walk) = saved else return saved
-  off = walk.alighting else return saved
-  platform = platform_of(timetable, off.seat, walk.station) else return saved
-  near = [platform] + off.given_up.filter(end => end != platform)
-  if near.size > Size.max_items() { return saved }  // No real list is that long.
-  :walking(Walking { ..walk, near, is_told_change: off.told_from == platform })
+  seat = walk.left else return saved
+  platform = platform_of(timetable, seat, walk.station) else return saved
+  :walking(Walking { ..walk, from: platform })
 }
 
 pub spec fn platform_of(timetable: Timetable, seat: Aboard, station: Text) -> Platform? {
@@ -190,19 +188,21 @@ pub spec fn can_reach(her: Situation, place: Station, stop: Stop) -> Bool {
 spec fn can_walk(her: Situation, walk: Walking, place: Station, stop: Stop) -> Bool {
   set_off = if walk.to != stop.platform {
     max(walk.since, her.now)
-  } else if her.is_following and walk.is_told_change {
+  } else if her.is_following
+      and walk.change is some(told)
+      and told.is_under_way
+      and walk.from == told.from {
     walk.since.round_down(1m)
   } else {
     walk.since
   }
 
-  if walk.near.is_empty() {
-    return can_come_from_hall(her.walker, place, stop.platform, set_off, stop.departure)
-  }
-
-  (every from in walk.near {
-    can_cross(her.walker, place, from, stop.platform, set_off, stop.departure)
-  })
+  from = walk.from
+    else return can_come_from_hall(her.walker, place, stop.platform, set_off, stop.departure)
+  can_cross(her.walker, place, from, stop.platform, set_off, stop.departure)
+    and (every end in walk.given_up {
+      can_cross(her.walker, place, end, stop.platform, set_off, stop.departure)
+    })
     and if walk.to is some(abandoned) and abandoned != stop.platform {
       can_cross(her.walker, place, abandoned, stop.platform, set_off, stop.departure)
     }
@@ -290,6 +290,11 @@ spec fn is_open(ride: Ride) -> Bool {
     and not end.is_canceled
 }
 
+// Whether it's where she was last known to be, or the end of a walk that she has been on since.
+spec fn has_walked_by(walk: Walking, platform: Platform) -> Bool {
+  walk.from == platform or walk.given_up.has(platform) or walk.to == platform
+}
+
 // The harm, from her side: she's at `from`, and hears of a walk to another platform for the first
 // time. Whichever plan it's in, she has all the minutes that she needs for it, by the real clock.
 pub proof fn no_new_walk_is_rushed(plan: Itinerary, from: Platform) {
@@ -300,8 +305,8 @@ pub proof fn no_new_walk_is_rushed(plan: Itinerary, from: Platform) {
     stop = next.start()
     is_new = match her.position {
       :waiting(wait) => from == wait.platform and from != stop.platform
-      :walking(walk) => walk.to != stop.platform
-        and (walk.near.is_empty() or walk.near.has(from) or walk.to == from)
+      :walking(walk) =>
+        walk.to != stop.platform and (walk.from is none or has_walked_by(walk, from))
       :aboard(_) => from == plan.rides[0].end().platform
         and not her.told_changes.has(Change { station: stop.station, from, to: stop.platform })
       :arrived(_) => true
@@ -325,9 +330,8 @@ pub proof fn no_walk_ignores_her_platform(timetable: Timetable, saved: Walking, 
   spec next = plan.rides[0]
 
   claim if her.position == position_of(timetable, :walking(saved))
-      and saved.alighting is some(off)
-      and off.given_up.size < Size.max_items()
-      and platform_of(timetable, off.seat, saved.station) is some(from) {
+      and saved.left is some(seat)
+      and platform_of(timetable, seat, saved.station) is some(from) {
     stop = next.start()
     can_cross(
       her.walker,
@@ -380,12 +384,12 @@ pub proof fn no_plan_needs_stairs(plan: Itinerary, at: Size, from: Platform) {
     } else {
       match her.position {
         :waiting(wait) => from == wait.platform
-        :walking(walk) => walk.near.has(from) or (walk.to == from and not walk.near.is_empty())
+        :walking(walk) => walk.from is not none and has_walked_by(walk, from)
         :aboard(_) | :arrived(_) => false
       }
     }
 
-    is_in_hall = at == 0 and her.position is :walking(walk) and walk.near.is_empty()
+    is_in_hall = at == 0 and her.position is :walking(walk) and walk.from is none
     (if may_be_there and not is_level(ride.place, from, to) {
       has_access(ride.place, from) and has_access(ride.place, to)
     })
