@@ -1,13 +1,12 @@
 // Decides whether a traveler keeps her plan or gets another.
 import ./exits { Exit }
 import ./fallbacks
-import ./itinerary { Itinerary, Ride }
+import ./itinerary { Itinerary }
 import ./journey { Journey }
 import ./network { Network }
-import ./position { Position, Situation, Walking }
 import ./rules
 import ./search
-import ./station { Platform }
+import ./telling
 import ./timetable { Timetable }
 import ./traveler { Profile }
 import ./walking { Minutes }
@@ -41,7 +40,7 @@ pub spec fn Revision.is_for(
 }
 
 pub fn revise(timetable: Timetable, trip: Journey, profile: Profile, now: Moment) -> Revision {
-  spec place = rules.position_of(timetable, trip.position)
+  spec her = rules.situation_of(timetable, trip, profile, now, is_following: true)
 
   claim result.is_for(timetable, trip, profile, now)
 
@@ -61,19 +60,11 @@ pub fn revise(timetable: Timetable, trip: Journey, profile: Profile, now: Moment
   }
 
   // What's saved is what she's told, so that's what the next revision starts from.
-  claim result.journey.destination == trip.destination
-  claim if result.itinerary is some(chosen) {
-    result.journey.plan == chosen.legs()
-      and result.journey.told_changes == chosen.changes()
-      and result.journey.fallbacks == fallbacks.to_save(chosen.legs(), result.fallbacks)
-      and is_sent_to(place, result.journey.position, chosen.rides[0].start().platform, now)
-  } else {
-    result.journey.told_changes.is_empty() and is_sent_to(place, result.journey.position, none, now)
-  }
+  claim telling.is_recorded(result.journey, her, result.itinerary, result.fallbacks)
 
   // A way with stairs stands in for no plan, and she can still take it once she has been told that.
   claim if result.with_stairs is some(other) {
-    her = rules.situation_of(
+    by_stairs = rules.situation_of(
       timetable,
       result.journey,
       Profile { ..profile, step_free: false },
@@ -82,25 +73,19 @@ pub fn revise(timetable: Timetable, trip: Journey, profile: Profile, now: Moment
     )
     profile.step_free
       and result.itinerary is none
-      and other.situation == her
+      and other.situation == by_stairs
       and rules.is_as_reported(timetable, other)
   }
 
   // She has an exit only if she has no plan, and then her journey is saved as for any `no_route`.
   claim if result.itinerary is none {
-    exits.is_right(
-      timetable,
-      rules.situation_of(timetable, trip, profile, now, true),
-      trip.plan,
-      result.exit,
-    )
+    exits.is_right(timetable, her, trip.plan, result.exit)
   } else {
     result.exit is none
   }
 
   // If she can't take stairs, she's never sent where she'd be stuck while there's anywhere else.
   claim if profile.step_free and result.exit is some(exit) {
-    her = rules.situation_of(timetable, trip, profile, now, true)
     every station: Text {
       if rules.ride_to(timetable, her, station) is some(other) and rules.ends_with_access(other) {
         rules.ends_with_access(exit.ride)
@@ -118,29 +103,15 @@ pub fn revise(timetable: Timetable, trip: Journey, profile: Profile, now: Moment
 
   chosen = choose(current, best, profile.threshold_minutes) else {
     (stopped, exit) =
-      (stranded(trip, situation.position, now), exits.find(timetable, trip, profile, now))
+      (telling.record(trip, situation, none, []), exits.find(timetable, trip, profile, now))
     if not profile.step_free { return Revision { journey: stopped, exit } }
     by_stairs = stopped.situation(timetable, Profile { ..profile, step_free: false }, now)
     with_stairs = search.best_itinerary(edit trains, by_stairs)
     return Revision { journey: stopped, with_stairs, exit }
   }
 
-  plan = chosen.legs()
   onward = fallbacks.find(edit trains, chosen)
-  told = Journey {
-    destination: trip.destination,
-    position: sent_to(
-      told_to_take(situation.position, chosen.rides[0], now),
-      chosen.rides[0].start().platform,
-      now,
-    ),
-    plan,
-    plan_number: trip.plan_number + if plan == trip.plan { 0 } else { 1 },
-    fallbacks: fallbacks.to_save(plan, onward),
-    exits_early: exits_early(trip, chosen.rides[0]),
-    told_changes: chosen.changes(),
-  }
-
+  told = telling.record(trip, situation, chosen, onward)
   Revision { journey: told, itinerary: chosen, fallbacks: onward }
 }
 
@@ -163,40 +134,6 @@ spec fn gains_enough(promised: Moment, other: Itinerary, threshold: Int) -> Bool
   promised.micros() - other.arrival().micros() > threshold * 60_000_000
 }
 
-// Being told of a platform, or of none, moves her nowhere. If it starts a walk, that counts from
-// now at the earliest, and from everywhere that she may be.
-spec fn is_sent_to(before: Position, after: Position, to: Platform?, now: Moment) -> Bool {
-  match before {
-    :waiting(wait) if to is not none and to != wait.platform =>
-      after == :walking(Walking { station: wait.station, from: wait.platform, to, since: now })
-    :walking(was) => after is :walking(walk) and walks_to(was, walk, to, now)
-    else => after == before
-  }
-}
-
-// She stays on the walk that she was on, or else gives it up, and with it any change that she got
-// off for. Either way, a later report on her platform still counts.
-spec fn walks_to(was: Walking, walk: Walking, to: Platform?, now: Moment) -> Bool {
-  goes_on = to is not none and was.to == to
-  (walk.station, walk.from, walk.to) == (was.station, was.from, to)
-    and (walk.is_forecast, walk.left) == (was.is_forecast, was.left)
-    and walk.since == (if goes_on or to is none { was.since } else { max(was.since, now) })
-    and (if goes_on or was.to is none {
-      walk.given_up == was.given_up
-    } else {
-      every end: Platform {
-        walk.given_up.has(end) == (was.given_up.has(end) or was.to == end)
-      }
-    })
-    and if was.change is some(told) {
-      walk.change is some(kept)
-        and (kept.from, kept.to) == (told.from, told.to)
-        and kept.is_under_way == (told.is_under_way and goes_on)
-    } else {
-      walk.change is none
-    }
-}
-
 fn choose(current: Itinerary?, best: Itinerary?, threshold: Minutes) -> Itinerary? {
   claim if current is some(kept) and best is some(other) {
     result == if gains_enough(kept.arrival(), other, threshold) { best } else { current }
@@ -213,46 +150,4 @@ fn choose(current: Itinerary?, best: Itinerary?, threshold: Minutes) -> Itinerar
   kept = current else return best
   other = best else return current
   if kept.arrival() - other.arrival() > 1m * threshold { best } else { current }
-}
-
-// With no way onward the old plan stays on file, since the next report may mend it. But she's told
-// to go nowhere, so its walks will be new to her then.
-fn stranded(take trip: Journey, position: Position, now: Moment) -> Journey {
-  trip.position = told_to_take(position, none, now)
-  if trip.position is :walking(walk) { trip.position = :walking(walk.stopped()) }
-  trip.told_changes = []
-  trip
-}
-
-// Notes when she's first told anything but to catch the connection that she got off for.
-fn told_to_take(take position: Position, next: read Ride?, now: Moment) -> Position {
-  if edit position is :walking(walk)
-      and edit walk.change is some(change)
-      and edit change.connection is some(meant) {
-    is_same = next is some(ride)
-      and (ride.train, ride.section.name) == (meant.train, meant.section)
-      and ride.start().platform == change.to
-    if not is_same and meant.told_otherwise is none { meant.told_otherwise = now }
-  }
-
-  position
-}
-
-// A walk starts when she's told of it.
-fn sent_to(position: Position, platform: Str, now: Moment) -> Position {
-  match position {
-    :walking(walk) => :walking(walk.sent_to(platform, now))
-    :waiting(wait) if wait.platform != platform =>
-      :walking(Walking { station: wait.station, from: wait.platform, to: platform, since: now })
-    :waiting(_) | :aboard(_) | :arrived(_) => position
-  }
-}
-
-// Whether `ride` takes her off her train before the stop that `trip` had planned, which her section
-// may not even reach.
-fn exits_early(trip: Journey, ride: Ride) -> Bool {
-  planned = trip.plan.first() else return false
-  if trip.position is not :aboard(_) or planned.train != ride.train { return false }
-  planned_exit = ride.section.find_stop(planned.to) else return true
-  if ride.to == planned_exit { trip.exits_early } else { ride.to < planned_exit }
 }

@@ -1,5 +1,6 @@
 import ./sample { aboard, at, legs, railway }
 import ./station { Station }
+import ./position { Walking }
 
 fn on_ic1(destination: Str, plan: Str) -> Journey {
   Journey { destination, position: aboard("IC1", "A", "zurich"), plan: legs(plan) }
