@@ -46,6 +46,15 @@ pub spec fn is_right(timetable: Timetable, her: Situation, plan: [Leg], found: E
     }
 }
 
+// The harm, from her side: she can't take stairs. She's never sent where she'd be stuck while
+// there's anywhere else.
+pub spec fn avoids_stairs(timetable: Timetable, her: Situation, exit: Exit) -> Bool {
+  if not her.walker.step_free or rules.ends_with_access(exit.ride) { return true }
+  every station: Text {
+    if rules.ride_to(timetable, her, station) is some(other) { not rules.ends_with_access(other) }
+  }
+}
+
 // A connection is most likely to turn up again where her last plan had her leave this train.
 // Failing that, she rides as far as she can. Returns none if she isn't aboard, or has nowhere to
 // get off.

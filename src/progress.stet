@@ -99,11 +99,6 @@ pub fn arrived(
     result.position is :walking(walk) and starts_walk(timetable, before, walk, station, now)
   }
 
-  // Getting off where her ride ends costs her none of the rides that come after it.
-  claim if is_news and station != before.destination and before.plan.first()?.to == station {
-    result.plan == before.plan[1..]
-  }
-
   // Wherever she gets off, she keeps all of her plan from when it first brings her here.
   claim if is_news and station != before.destination {
     if before.plan.find_where(leg => leg.to == station) is some(ridden) {
