@@ -31,7 +31,7 @@ fn easiest_station(timetable: Timetable, plan: Itinerary, legs: [Leg], at: Size)
   var best: (Text, Int)? = none
   for index, left in section.stops {
     off = if at == 0 and her.position is :aboard(_) {
-      her.exit_time(section, boarded, index) else continue
+      her.step_off_time(section, boarded, index) else continue
     } else {
       if index <= boarded or not left.lets_off() { continue }
       left.arrival

@@ -69,7 +69,8 @@ pub fn find(timetable: Timetable, trip: Journey, profile: Profile, now: Moment) 
   from = try section.find_stop(seat.boarded_at)
   place = timetable.station(seat.boarded_at)
 
-  var choice = open_stops(section, from, now)
+  following = trip.following(timetable, profile, now)
+  var choice = open_stops(following, section, from)
   spec open = choice
   if profile.step_free {
     choice = step_free_choice(timetable, section, choice, trip.destination)
@@ -80,7 +81,7 @@ pub fn find(timetable: Timetable, trip: Journey, profile: Profile, now: Moment) 
     if rules.ride_to(timetable, her, station) is some(ride) {
       section.find_stop(station) == ride.to
         and open.has(ride.to)
-        and rules.ends_with_access(ride) == is_level_exit(timetable, section.stops[ride.to])
+        and rules.ends_with_access(ride) == has_access_at(timetable, section.stops[ride.to])
     }
   }
 
@@ -105,7 +106,7 @@ pub fn find(timetable: Timetable, trip: Journey, profile: Profile, now: Moment) 
     section.stops[try choice.max()].station
   }
 
-  (to, time) = try way_off(section, from, station, now)
+  (to, time) = try way_off(following, section, from, station)
   end_place = timetable.station(station)
 
   // These show that it's the first planned candidate, or else the last.
@@ -129,21 +130,21 @@ pub fn find(timetable: Timetable, trip: Journey, profile: Profile, now: Moment) 
 }
 
 // The positions of the stops where she can still step off.
-fn open_stops(section: Section, boarded: Size, now: Moment) -> List<Size> {
+fn open_stops(her: Situation, section: Section, boarded: Size) -> List<Size> {
   claim every at in result { at < section.stops.size }
   claim every at, stop in section.stops {
-    result.has(at) == (way_off(section, boarded, stop.station, now)?.0 == at)
+    result.has(at) == (way_off(her, section, boarded, stop.station)?.0 == at)
   }
 
   var open = List<Size>()
   for at, stop in section.stops {
-    if way_off(section, boarded, stop.station, now)?.0 == at { open.push(at) }
+    if way_off(her, section, boarded, stop.station)?.0 == at { open.push(at) }
   }
 
   open
 }
 
-spec fn is_level_exit(timetable: Timetable, stop: Stop) -> Bool {
+spec fn has_access_at(timetable: Timetable, stop: Stop) -> Bool {
   timetable.stations.row(stop.station) is some(place) and rules.has_access(place, stop.platform)
 }
 
@@ -160,8 +161,8 @@ fn step_free_choice(
   claim every at: Size {
     result.has(at)
       == (open.has(at)
-        and if any other in open { is_level_exit(timetable, section.stops[other]) } {
-          is_level_exit(timetable, section.stops[at])
+        and if any other in open { has_access_at(timetable, section.stops[other]) } {
+          has_access_at(timetable, section.stops[at])
         } else if section.find_stop(destination) is some(end) and open.has(end) {
           at == end
         } else {
@@ -173,7 +174,7 @@ fn step_free_choice(
   for done, at in open {
     invariant every other: Size {
       level.has(other)
-        == (open[..done].has(other) and is_level_exit(timetable, section.stops[other]))
+        == (open[..done].has(other) and has_access_at(timetable, section.stops[other]))
     }
 
     stop = section.stops[at]
@@ -184,9 +185,8 @@ fn step_free_choice(
   if section.find_stop(destination) is some(at) and open.has(at) { [at] } else { open }
 }
 
-// The section's stop in this station and when she can step off there, if she still can. As in the
-// plan that she's following, her train is there for all of the minute in which it leaves.
-fn way_off(section: Section, boarded: Size, station: Str, now: Moment) -> (Size, Moment)? {
+// The section's stop in this station and when she can step off there, if she still can.
+fn way_off(her: Situation, section: Section, boarded: Size, station: Str) -> (Size, Moment)? {
   at = try section.find_stop(station)
-  (at, try position.exit_time(section, boarded, at, now.round_down(1m)))
+  (at, try her.step_off_time(section, boarded, at))
 }

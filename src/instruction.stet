@@ -148,9 +148,6 @@ pub fn for_exit(exit: Exit) -> Instruction {
 
 // She isn't told to leave while the doors could still open at an earlier stop.
 fn is_time_to_leave(ride: Ride, off: Moment, now: Moment) -> Bool {
-  minute = now.round_down(1m)
-  off <= now
-    or ride.section.stops[ride.from..ride.to].all(
-      stop => stop.is_canceled or stop.departure < minute
-    )
+  before = ride.section.stops[ride.from..ride.to]
+  off <= now or before.all(stop => stop.is_canceled or stop.is_minute_over(now))
 }

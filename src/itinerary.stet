@@ -121,7 +121,7 @@ fn end_of_first_ride(situation: Situation, ride: Ride) -> Moment? {
   if situation.position is :aboard(seat) {
     if (ride.train, ride.section.name) != (seat.train, seat.section) { return none }
     if ride.start().station != seat.boarded_at { return none }
-    return situation.exit_time(ride.section, ride.from, ride.to)
+    return situation.step_off_time(ride.section, ride.from, ride.to)
   }
 
   can_board = ride.takes_passengers() and situation.can_catch(ride.place, ride.start())
@@ -151,7 +151,7 @@ pub fn Itinerary.changes(self) -> List<Change> {
 }
 
 // When she's off the ride at this position.
-pub fn Itinerary.exit_time(self, ride: Size) -> Moment {
+pub fn Itinerary.time_off(self, ride: Size) -> Moment {
   claim result == rules.time_off(@situation, @rides, ride)
 
   if ride == 0 { @first_exit } else { @rides[ride].end().arrival }
@@ -160,5 +160,5 @@ pub fn Itinerary.exit_time(self, ride: Size) -> Moment {
 pub fn Itinerary.arrival(self) -> Moment {
   claim result == rules.time_off(@situation, @rides, @rides.size - 1)
 
-  @exit_time(@rides.size - 1)
+  @time_off(@rides.size - 1)
 }

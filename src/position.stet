@@ -88,11 +88,9 @@ pub fn Walking.sent_to(self, platform: Platform, now: Moment) -> Walking {
   Walking { ..@stopped(), to: platform, since: max(@since, now) }
 }
 
-// All that decides which plans she can follow, apart from the timetable. The one that she's
-// following gets two allowances, since the timetable is in whole minutes: its trains are there for
-// all of the minute in which they leave, and a change that she was told of counts from the start of
-// the minute in which she steps off. No other walk gets any. A new plan is timed to the second,
-// except that her own train is there for all of that minute where `last_plan` had her leave it.
+// All that decides which plans she can follow, apart from the timetable. Since that's in whole
+// minutes, the plan that she's following gets two allowances, which `is_past` and `counts_as_off`
+// make. Everything else is timed to the second.
 pub data Situation {
   position: Position,
   destination: Text,
@@ -103,9 +101,20 @@ pub data Situation {
   last_plan: List<Leg> = [],
 }
 
-// A train that's due to leave before this has gone.
-pub fn Situation.earliest_departure(self) -> Moment {
-  if @is_following { @now.round_down(1m) } else { @now }
+// Whether it's too late to get on or off at this stop. The trains of the plan that she's following
+// are there for all of their minute. So is her own, in any plan, where `last_plan` had her leave
+// it.
+fn Situation.is_past(self, stop: Stop) -> Bool {
+  is_planned = @is_following
+    or (@position is :aboard(seat)
+      and @last_plan.any(leg => leg.train == seat.train and leg.to == stop.station))
+  if is_planned { stop.is_minute_over(@now) } else { stop.departure < @now }
+}
+
+// In the plan that she's following, a change that she was told of counts from the start of the
+// minute in which she steps off.
+fn Situation.counts_as_off(self, time: Moment) -> Moment {
+  if @is_following { time.round_down(1m) } else { time }
 }
 
 // The earliest that she could set off.
@@ -127,19 +136,14 @@ pub fn Situation.is_in(self, station: Str) -> Bool {
 pub fn Situation.can_catch(self, place: Station, stop: Stop) -> Bool {
   claim result == rules.can_reach(self, place, stop)
 
-  if stop.departure < @earliest_departure() or not @is_in(stop.station) { return false }
+  if not @is_in(stop.station) or @is_past(stop) { return false }
   match @position {
     :aboard(_) | :arrived(_) => false
     :waiting(wait) => wait.platform == stop.platform
       or @walker.can_walk(place, wait.platform, stop.platform, @now, stop.departure)
     :walking(walk) => {
       sent = walk.sent_to(stop.platform, @now)
-      since = if @is_following and sent.is_told_change() {
-        sent.since.round_down(1m)
-      } else {
-        sent.since
-      }
-
+      since = if sent.is_told_change() { @counts_as_off(sent.since) } else { sent.since }
       from = sent.from else {
         seconds = @walker.seconds_from_hall(place, stop.platform) else return false
         return @walker.has_time(seconds, since, stop.departure)
@@ -153,24 +157,15 @@ pub fn Situation.can_catch(self, place: Station, stop: Stop) -> Bool {
   }
 }
 
-// When this plan could have her step off at stop `at` of her own section, if it still can.
-pub fn Situation.exit_time(self, section: Section, boarded: Size, at: Size) -> Moment? {
-  require at < section.stops.size
-
-  is_planned = @position is :aboard(seat)
-    and @last_plan.any(leg => leg.train == seat.train and leg.to == section.stops[at].station)
-  clock = if is_planned { @now.round_down(1m) } else { @earliest_departure() }
-  max(try exit_time(section, boarded, at, clock), @earliest_departure())
-}
-
 // When she can step off at stop `at` of the section that she boarded at stop `boarded`, if she
 // still can.
-pub fn exit_time(section: Section, boarded: Size, at: Size, now: Moment) -> Moment? {
+pub fn Situation.step_off_time(self, section: Section, boarded: Size, at: Size) -> Moment? {
   require at < section.stops.size
 
   stop = section.stops[at]
-  has_left = stop.departure < now and not section.ends_at(at)
+  has_left = @is_past(stop) and not section.ends_at(at)
   if at < boarded or has_left { return none }
-  if at == boarded { return now }
-  if stop.lets_off() { max(stop.arrival, now) } else { none }
+  at_once = @counts_as_off(@now)
+  if at == boarded { return at_once }
+  if stop.lets_off() { max(stop.arrival, at_once) } else { none }
 }

@@ -36,24 +36,25 @@ test "from an unknown place in the station she's given the longest walk to that 
   expect not can_catch(position, "08:00", "9", "10:04")
 }
 
-fn exits(section: Section, boarded: Size, now: Str) -> List<Moment?> {
-  List.filled_by(section.stops.size, stop => exit_time(section, boarded, stop, at(now)))
+fn times_off(section: Section, boarded: Size, now: Str) -> List<Moment?> {
+  her = sample.situation(sample.aboard("IC", "A", section.stops[boarded].station), now, "brig")
+  List.filled_by(section.stops.size, stop => her.step_off_time(section, boarded, stop))
 }
 
 test "she can leave only at a stop that her section hasn't left, and that lets people off" {
   var run = sample.train_of("IC", "A=zurich 1 09:30, olten 1 10:00 10:02, bern 1 10:30")
   edit section = run.sections[0]
-  expect exits(section, 0, "09:25") == [at("09:25"), at("10:00"), at("10:30")]
-  expect exits(section, 1, "09:25") == [none, at("09:25"), at("10:30")]
-  expect exits(section, 0, "10:01") == [none, at("10:01"), at("10:30")]
-  expect exits(section, 0, "10:02:01") == [none, none, at("10:30")]
-  expect exits(section, 0, "11:00") == [none, none, at("11:00")]
+  expect times_off(section, 0, "09:25") == [at("09:25"), at("10:00"), at("10:30")]
+  expect times_off(section, 1, "09:25") == [none, at("09:25"), at("10:30")]
+  expect times_off(section, 0, "10:01") == [none, at("10:01"), at("10:30")]
+  expect times_off(section, 0, "10:02:01") == [none, none, at("10:30")]
+  expect times_off(section, 0, "11:00") == [none, none, at("11:00")]
 
   section.stops[2].is_canceled = true
-  expect exits(section, 0, "10:10") == [none, at("10:10"), none]
+  expect times_off(section, 0, "10:10") == [none, at("10:10"), none]
 
   section.stops[1].may_alight = false
-  expect exits(section, 0, "09:45") == [none, none, none]
+  expect times_off(section, 0, "09:45") == [none, none, none]
 }
 
 test "a section is held only if each later stop was canceled before its minute was over" {
@@ -64,7 +65,7 @@ test "a section is held only if each later stop was canceled before its minute w
   // The other stop's cancellation has no time, like those that earlier releases saved.
   (time, is_held) = each(("09:00", true), ("10:02:59", true), ("10:03", false))
   section.stops[each(1, 2)].canceled_at = at(time)
-  expect exits(section, 0, "10:20") == [if is_held { at("10:20") } else { none }, none, none]
+  expect times_off(section, 0, "10:20") == [if is_held { at("10:20") } else { none }, none, none]
 }
 
 const on_ic = Aboard { train: "IC", section: "A", boarded_at: "zurich" }

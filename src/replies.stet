@@ -204,7 +204,7 @@ fn rides(plan: Itinerary) -> List<RideReply> {
       name: ride.name,
       section: ride.section.name,
       from: Call { station: start.station, platform: start.platform, time: start.departure },
-      to: Call { station: end.station, platform: end.platform, time: plan.exit_time(at) },
+      to: Call { station: end.station, platform: end.platform, time: plan.time_off(at) },
       change: if at == 0 { none } else { change_before(plan, at) },
       lifts: lifts_before(plan, at),
     }
@@ -217,7 +217,7 @@ fn change_before(plan: Itinerary, at: Size) -> Change {
   seconds = walker.seconds_between(next.place, left.platform, next.start().platform)
     else panic("each change of a checked plan has a way")
   Change {
-    minutes: (next.start().departure - plan.exit_time(at - 1)).seconds() / 60,
+    minutes: (next.start().departure - plan.time_off(at - 1)).seconds() / 60,
     required_minutes: walker.required_minutes(seconds),
   }
 }

@@ -4,13 +4,13 @@ import ./fallbacks
 import ./itinerary { Itinerary }
 import ./journey { Journey }
 import ./network { Network }
+import ./position { Situation }
 import ./rules
 import ./search
 import ./telling
 import ./timetable { Timetable }
 import ./traveler { Profile }
 import ./walking { Minutes }
-import ./position { Situation }
 
 // The journey as it stands once she has been told of `itinerary`, which is none if there's no way
 // to her destination or she's there. `fallbacks` has an entry for each of its rides. If there's no

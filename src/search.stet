@@ -9,19 +9,20 @@ import ./rules
 import ./station { Platform, Station }
 import ./train { Stop }
 
-// The way onto a trip that takes the fewest rides so far. `after` is a position in `Search.exits`.
+// The way onto a trip that takes the fewest rides so far. `after` is a position in
+// `Search.alightings`.
 data Boarding { stop: Size, rides: Int, after: Size? }
 
 // A way to get off a train, at the end of `leg`.
-data Exit { leg: Leg, platform: Platform, time: Moment, rides: Int, after: Size? }
+data Alighting { leg: Leg, platform: Platform, time: Moment, rides: Int, after: Size? }
 
-// A station that she can get to, and the positions in `Search.exits` of the ways there.
-data Reached { place: Station, exits: List<Size> = [] }
+// A station that she can get to, and the positions in `Search.alightings` of the ways there.
+data Reached { place: Station, alightings: List<Size> = [] }
 
 type Search {
   situation: Situation,
   boardings: List<Boarding?> = [],  // by trip
-  exits: List<Exit> = [],
+  alightings: List<Alighting> = [],
   reached: Map<Text, Reached> = Map(),
   best: Size? = none,
 }
@@ -46,7 +47,7 @@ pub fn best_itinerary(edit trains: Network, situation: Situation) -> Itinerary? 
 fn propose(edit trains: Network, situation: Situation) -> List<Leg>? {
   var search = Search { situation }
   match situation.position {
-    :aboard(seat) => search.add_own_exits(trains, seat)
+    :aboard(seat) => search.add_own_alightings(trains, seat)
     :walking(walk) => search.reached[walk.station] = Reached {
       place: trains.timetable.station(walk.station),
     }
@@ -60,7 +61,7 @@ fn propose(edit trains: Network, situation: Situation) -> List<Leg>? {
     trains.load_through(hour)
     search.boardings.grow_to(trains.trips.size, none)
     for hop in trains.hops_by_hour[hour] {
-      if search.best is some(best) and search.exits[best].time < hop.departure {
+      if search.best is some(best) and search.alightings[best].time < hop.departure {
         return search.legs_to(best)
       }
 
@@ -72,15 +73,15 @@ fn propose(edit trains: Network, situation: Situation) -> List<Leg>? {
 }
 
 // Staff may have removed her train, or changed it so that it no longer has her section or her stop.
-// Then there's no exit, until she says where she is.
-fn Search.add_own_exits(edit self, trains: Network, seat: Aboard) {
+// Then she can get off nowhere, until she says where she is.
+fn Search.add_own_alightings(edit self, trains: Network, seat: Aboard) {
   run = trains.timetable.trains.get(seat.train) else return
   section = run.section(seat.section) else return
   boarded = section.find_stop(seat.boarded_at) else return
   for at, stop in section.stops {
-    time = @situation.exit_time(section, boarded, at) else continue
+    time = @situation.step_off_time(section, boarded, at) else continue
     leg = Leg { train: seat.train, section: seat.section, from: seat.boarded_at, to: stop.station }
-    @add_exit(trains, Exit { leg, platform: stop.platform, time, rides: 1, after: none })
+    @add_alighting(trains, Alighting { leg, platform: stop.platform, time, rides: 1, after: none })
   }
 }
 
@@ -91,7 +92,7 @@ fn Search.follow(edit self, trains: Network, hop: Hop) {
 
   boarding = @boardings[hop.trip] else return
   next = stops[hop.stop + 1]
-  if not next.lets_off() or @has_exit_as_good(next, boarding.rides) { return }
+  if not next.lets_off() or @has_alighting_as_good(next, boarding.rides) { return }
   leg = Leg {
     train: trip.train,
     section: trip.section.name,
@@ -99,7 +100,7 @@ fn Search.follow(edit self, trains: Network, hop: Hop) {
     to: next.station,
   }
 
-  @add_exit(trains, Exit {
+  @add_alighting(trains, Alighting {
     leg,
     platform: next.platform,
     time: next.arrival,
@@ -115,50 +116,50 @@ fn Search.try_boarding(edit self, hop: Hop, stop: Stop) {
     boarding = Boarding { stop: hop.stop, rides: 1, after: none }
   }
 
-  for index in here.exits {
-    exit = @exits[index]
-    if boarding is some(known) and known.rides <= exit.rides + 1 { continue }
+  for index in here.alightings {
+    off = @alightings[index]
+    if boarding is some(known) and known.rides <= off.rides + 1 { continue }
     if @situation.walker.can_walk(
-      here.place, exit.platform, stop.platform, exit.time, stop.departure,
+      here.place, off.platform, stop.platform, off.time, stop.departure,
     ) {
-      boarding = Boarding { stop: hop.stop, rides: exit.rides + 1, after: index }
+      boarding = Boarding { stop: hop.stop, rides: off.rides + 1, after: index }
     }
   }
 }
 
-// Exits onto different platforms aren't compared, since the later one may have the shorter walk.
-fn Search.has_exit_as_good(self, stop: Stop, rides: Int) -> Bool {
+// Alightings on different platforms aren't compared, since the later one may have the shorter walk.
+fn Search.has_alighting_as_good(self, stop: Stop, rides: Int) -> Bool {
   here = @reached.get(stop.station) else return false
-  here.exits.any(index => {
-    exit = @exits[index]
-    exit.time <= stop.arrival and exit.rides <= rides and exit.platform == stop.platform
+  here.alightings.any(index => {
+    off = @alightings[index]
+    off.time <= stop.arrival and off.rides <= rides and off.platform == stop.platform
   })
 }
 
-fn Search.add_exit(edit self, trains: Network, take exit: Exit) {
-  (index, id) = (@exits.size, exit.leg.to)
+fn Search.add_alighting(edit self, trains: Network, take off: Alighting) {
+  (index, id) = (@alightings.size, off.leg.to)
   edit here = @reached.get_or_insert_by(id, () => Reached { place: trains.timetable.station(id) })
 
   // She never changes at her destination, so a platform there is no use unless she can leave it.
   is_destination = id == @situation.destination
-  if is_destination and not @situation.walker.can_leave(here.place, exit.platform) { return }
+  if is_destination and not @situation.walker.can_leave(here.place, off.platform) { return }
 
-  here.exits.push(index)
+  here.alightings.push(index)
   is_better = if @best is some(best) {
-    (exit.time, exit.rides) < (@exits[best].time, @exits[best].rides)
+    (off.time, off.rides) < (@alightings[best].time, @alightings[best].rides)
   } else {
     true
   }
 
   if is_destination and is_better { @best = index }
-  @exits.push(exit)
+  @alightings.push(off)
 }
 
 fn Search.legs_to(self, last: Size) -> List<Leg> {
   var legs = List<Leg>(), next: Size? = last
   while next is some(index) {
-    legs.push(@exits[index].leg)
-    next = @exits[index].after
+    legs.push(@alightings[index].leg)
+    next = @alightings[index].after
   }
 
   legs.reversed()

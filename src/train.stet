@@ -27,6 +27,10 @@ pub Stop is Json { skip canceled_at }
 pub fn Stop.lets_on(self) -> Bool { @may_board and not @is_canceled }
 pub fn Stop.lets_off(self) -> Bool { @may_alight and not @is_canceled }
 
+// The timetable is in whole minutes, so a train may still be there until the one in which it leaves
+// is over.
+pub fn Stop.is_minute_over(self, now: Moment) -> Bool { @departure < now.round_down(1m) }
+
 pub data Section { name: SectionName, stops: List<Stop> } where runs_forward(stops)
 
 pub data Train is Json { name: Name, sections: List<Section> }
