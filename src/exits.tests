@@ -2,12 +2,14 @@
 // her texts are an hour ahead of it.
 import json
 import server/scenarios { TestClient, kill, start }
+import ./journey { Journey }
 import ./sample { stamp }
 import ./scenes {
   Route, ask, board, break_lift, by_ic, cancel, delay, expect_first_plan, expect_no_route,
   get_off_in_bern, hear, in_zurich, move, step_free, under_way, wait_until,
 }
 import ./train { Stop }
+import ./traveler { Profile }
 import ./wording { Templates }
 
 with scenarios
@@ -217,7 +219,7 @@ test "if she can leave no platform, her exit is her destination" {
 fn exit_from(timetable: Timetable, train: Str, section: Str, plan: Str, now: Str) -> Text? {
   position = sample.aboard(train, section, "bern")
   trip = Journey { destination: "olten", position, plan: sample.legs(plan) }
-  find(timetable, trip, Profile {}, sample.at(now))?.ride.end().station
+  find(timetable, trip.following(timetable, Profile {}, sample.at(now)))?.ride.end().station
 }
 
 test "her exit is in the section that she's in, and only a plan for her own train counts" {

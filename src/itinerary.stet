@@ -31,7 +31,7 @@ fn change_between(ride: Ride, next: Ride) -> Change {
   Change { station: ride.end().station, from: ride.end().platform, to: next.start().platform }
 }
 
-fn look_up(timetable: Timetable, leg: Leg) -> Ride? {
+pub fn look_up(timetable: Timetable, leg: Leg) -> Ride? {
   claim result == rules.ride_for(timetable, leg)
   claim if result is some(ride) { ride.leg() == leg }
 

@@ -12,6 +12,11 @@ pub type Position = aboard(Aboard) | walking(Walking) | waiting(Waiting) | arriv
 
 pub data Aboard { train: Text, section: Text, boarded_at: Text }
 
+// The ride that she's on, as far as this station.
+pub fn Aboard.leg_to(self, station: Str) -> Leg {
+  Leg { train: @train, section: @section, from: @boarded_at, to: station }
+}
+
 // She's on foot. Since `since` she has been on her way to `to`, or has been free to go if there's
 // none. All of this ends when she confirms a boarding, a platform or another station.
 pub data Walking {

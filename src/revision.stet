@@ -41,7 +41,7 @@ pub fn revise(timetable: Timetable, trip: Journey, profile: Profile, now: Moment
 
   // A way with stairs or an exit only stands in for no plan, and an exit changes nothing else.
   claim result.has_right_stairs(timetable, profile, now)
-  claim if result.itinerary is none { exits.is_right(timetable, her, trip.plan, result.exit) }
+  claim if result.itinerary is none { exits.is_right(timetable, her, result.exit) }
   claim if result.exit is some(exit) { exits.avoids_stairs(timetable, her, exit) }
   claim if result.exit is not none {
     result.itinerary is none and result.journey == Journey { ..trip, told_changes: [] }
@@ -76,12 +76,13 @@ fn choose(current: Itinerary?, best: Itinerary?, threshold: Minutes) -> Itinerar
 // She has no route, or else has arrived. She still hears where to get off, and whether stairs would
 // get her there.
 fn without_plan(edit trains: Network, trip: Journey, profile: Profile, her: Situation) -> Revision {
+  (timetable, now) = (trains.timetable, her.now)
   journey = telling.record(trip, her, none, [])
-  exit = exits.find(trains.timetable, trip, profile, her.now)
+  exit = exits.find(timetable, trip.following(timetable, profile, now))
   if not profile.step_free { return Revision { journey, exit } }
 
   // She has just been told to go nowhere, so a way with stairs starts from that.
-  by_stairs = journey.situation(trains.timetable, Profile { ..profile, step_free: false }, her.now)
+  by_stairs = journey.situation(timetable, Profile { ..profile, step_free: false }, now)
   Revision { journey, with_stairs: search.best_itinerary(edit trains, by_stairs), exit }
 }
 

@@ -80,7 +80,7 @@ fn Search.add_own_alightings(edit self, trains: Network, seat: Aboard) {
   boarded = section.find_stop(seat.boarded_at) else return
   for at, stop in section.stops {
     time = @situation.step_off_time(section, boarded, at) else continue
-    leg = Leg { train: seat.train, section: seat.section, from: seat.boarded_at, to: stop.station }
+    leg = seat.leg_to(stop.station)
     @add_alighting(trains, Alighting { leg, platform: stop.platform, time, rides: 1, after: none })
   }
 }
