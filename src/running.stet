@@ -136,8 +136,7 @@ spec fn keeps_reports(was: Stop, stop: Stop) -> Bool {
 }
 
 // Staff may send a timetable again, which mustn't make a late or canceled train look punctual. So a
-// section with the same name, stations and planned times keeps its reports. Fails if any other
-// section has some, or if the train has some and gains a section or a station, which they'd miss.
+// section with the same name, stations and planned times keeps its reports.
 pub fn with_earlier_reports(run: Train, earlier: Train) -> Train {
   // Whatever is sent, no report is lost.
   claim every name: Text {
@@ -167,21 +166,25 @@ pub fn with_earlier_reports(run: Train, earlier: Train) -> Train {
       and every i, sent in run.sections { is_planned_as(result.sections[i], sent) }
   }
 
-  is_disrupted = earlier.sections.any(known => has_reports(known))
-  if is_disrupted and run.sections.any(sent => adds_calls(sent, earlier)) { fail HasReports {} }
-
-  for known in earlier.sections {
-    if not has_reports(known) { continue }
-    sent = run.section(known.name) else fail HasReports {}
-    if not is_same_run(sent, known) { fail HasReports {} }
-  }
-
+  if is_refused(run, earlier) { fail HasReports {} }
   sections = run.sections.map(sent => {
     known = earlier.section(sent.name) else return sent
     if is_same_run(sent, known) { corrected(known, sent) } else { sent }
   })
 
   Train { name: run.name, sections }
+}
+
+// A train is refused if it would lose a report, or get round one by a call that the report missed.
+fn is_refused(run: Train, earlier: Train) -> Bool {
+  if not earlier.sections.any(known => has_reports(known)) { return false }
+  earlier.sections.any(known => loses_reports(run, known))
+    or run.sections.any(sent => adds_calls(sent, earlier))
+}
+
+// Whether this section has reports, and is left out or is sent with other stations or times.
+fn loses_reports(run: Train, known: Section) -> Bool {
+  has_reports(known) and not (run.section(known.name) is some(sent) and is_same_run(sent, known))
 }
 
 fn has_reports(section: Section) -> Bool {

@@ -38,10 +38,13 @@ fn show(_: SignedIn<Text>, id: Id) -> Station {
 
 fn save(staff: Staff<Text>, request: Request, id: Id, station: Station) -> Response {
   database.write(request, staff, (state, _) => {
-    earlier = state.timetable.stations.get(id) else station
-    reported = lifts.with_earlier_reports(station, earlier)
-      else fail error.conflict("a broken lift can't be left out", code: "has_reports")
-    state.timetable.stations.put(id, reported)
+    saved = match state.timetable.stations.get(id) {
+      some(earlier) => lifts.with_earlier_reports(station, earlier)
+        else fail error.conflict("a broken lift can't be left out", code: "has_reports")
+      none => station
+    }
+
+    state.timetable.stations.put(id, saved)
     http.empty(204)
   })
 }

@@ -76,17 +76,23 @@ fn save(staff: Staff<Text>, request: Request, id: Id, new: NewTrain) -> Response
   run = new.to_train()
   database.write(request, staff, (state, _) => {
     error.check(state.timetable.has_stations_of(run), "the train calls at an unknown station")
-    earlier = if new.clear_reports { run } else { state.timetable.trains.get(id) else run }
-    reported = running.with_earlier_reports(run, earlier) catch _ {
-      fail error.conflict(
-        "a train with reports can't gain a section or a station, and a section with reports has to keep its name, stations and times, unless you send clear_reports",
-        code: "has_reports",
-      )
+    saved = match state.timetable.trains.get(id) {
+      some(earlier) if not new.clear_reports => sent_again(run, earlier)
+      else => run
     }
 
-    state.timetable.trains.put(id, reported)
+    state.timetable.trains.put(id, saved)
     http.empty(204)
   })
+}
+
+fn sent_again(run: Train, earlier: Train) -> Train {
+  running.with_earlier_reports(run, earlier) catch _ {
+    fail error.conflict(
+      "a train with reports can't gain a section or a station, and a section with reports has to keep its name, stations and times, unless you send clear_reports",
+      code: "has_reports",
+    )
+  }
 }
 
 fn remove(staff: Staff<Text>, request: Request, id: Id) -> Response {
