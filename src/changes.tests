@@ -1,7 +1,7 @@
 // Where she changes between two trains that meet in several stations.
 import random
 import server/scenarios { Reply }
-import ./model
+import ./drawn
 import ./network { Network }
 import ./observer { Seen }
 import ./position { Aboard, Situation }
@@ -95,8 +95,8 @@ test "moving a later change can open a better station for an earlier one" {
 fn judge_a_line(seed: u64) -> Int {
   var rng = random.new(seed), choices = 0
   ids: List<Text> = ["a", "b", "c", "d", "e", "f", "g", "h", "i", "j"]
-  var railway = model.random_line(edit rng, ids, trains: 16)
-  model.add_accesses(edit rng, edit railway)
+  var railway = drawn.random_line(edit rng, ids, trains: 16)
+  drawn.add_accesses(edit rng, edit railway)
   for (train, run) in railway.trains.all().to_list() {
     start = run.sections[0].stops[0]
     seat = Aboard { train, section: "A", boarded_at: start.station }
@@ -107,7 +107,7 @@ fn judge_a_line(seed: u64) -> Int {
       step_free: rng.chance(0.3),
     }
 
-    destination = model.pick(edit rng, ids[5..])
+    destination = drawn.pick(edit rng, ids[5..])
     var trains = Network(railway, now)
     her = Situation { position: :aboard(seat), destination, walker, now }
     legs = search.best_itinerary(edit trains, her)?.legs() else continue

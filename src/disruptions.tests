@@ -3,6 +3,7 @@
 // trains and confirms late. An observer judges every reply that she gets.
 import random
 import ./arrival
+import ./drawn
 import ./journey { Journey }
 import ./lifts
 import ./model
@@ -69,8 +70,8 @@ const trains = 24
 
 fn World.new(seed: u64, has_lifts: Bool) -> World {
   var rng = random.new(seed)
-  var timetable = model.random_railway(edit rng, stations, trains)
-  if has_lifts { model.add_accesses(edit rng, edit timetable) }
+  var timetable = drawn.random_railway(edit rng, stations, trains)
+  if has_lifts { drawn.add_accesses(edit rng, edit timetable) }
   now = sample.at("09:20")
   ready_at = now + 1m * rng.below(3) * rng.below(10)
   place = observer.Place.on_foot(Walk { station: "a", near: [], to: none, since: ready_at })
@@ -105,20 +106,20 @@ fn World.change_profile(edit self) {
 // Most reports are about a stop of her plan or of a fallback.
 fn World.disrupt(edit self) {
   legs = @seen.plan + @seen.plan + @seen.fallbacks.flat_map(((_, onward)) => onward)
-  var id = "T{@rng.below(trains)}", station = model.pick(edit @rng, stations)
+  var id = "T{@rng.below(trains)}", station = drawn.pick(edit @rng, stations)
   if @rng.chance(0.8) and @rng.choice(legs) is some(leg) {
     id = leg.train
     station = if @rng.chance(0.5) { leg.from } else { leg.to }
   }
 
   if @has_lifts and @rng.chance(0.4) {
-    return @report_lift(station, model.pick(edit @rng, model.lift_ids), @rng.chance(0.8))
+    return @report_lift(station, drawn.pick(edit @rng, drawn.lift_ids), @rng.chance(0.8))
   }
 
   report: Report = match @rng.below(23) {
     0..=3 => :arrives_late(@rng.below(4) * @rng.below(7))
     4..=7 => :leaves_late(@rng.below(4) * @rng.below(7))
-    8..=13 => :moves_to(model.pick(edit @rng, model.platforms))
+    8..=13 => :moves_to(drawn.pick(edit @rng, drawn.platforms))
     14..=16 => :cancels(@rng.chance(0.7), @rng.chance(0.3))
     17 => return @change_profile()
     18..=20 => return @add_extra_train(station)
@@ -158,7 +159,7 @@ fn World.break_a_lift_on_her_way(edit self) {
 
   if station == @seen.destination and stops.get(1) is some(next) {
     place = station_of(@state.timetable, station)
-    platform = model.platforms.first_where(other => model.has_way_out(place, @seen.walker, other))
+    platform = drawn.platforms.first_where(other => model.has_way_out(place, @seen.walker, other))
       else return
     calls = "A={next.station} {next.platform} 10:00, {station} {platform} 10:00"
     @add_train(calls, next.arrival + 1m * @rng.between(2, 6))
@@ -176,7 +177,7 @@ fn World.move_her_train_late(edit self) {
     stop.platform
   }
 
-  to = model.pick(edit @rng, model.platforms)
+  to = drawn.pick(edit @rng, drawn.platforms)
   walk = model.change_time(station_of(railway, next.from), @seen.walker, from, to)
   time = stop.departure - walk + 1s * @rng.between(-20, 59)
   if time < @seen.now { return }
@@ -199,7 +200,7 @@ fn World.cancel_her_connection_late(edit self) {
 fn World.move_the_train_she_left(edit self) {
   :on_foot(walk) = copy @seen.place else return
   seat = walk.left else return
-  to = model.pick(edit @rng, model.platforms)
+  to = drawn.pick(edit @rng, drawn.platforms)
   sample.report(edit @state.timetable, seat.train, walk.station, :moves_to(to))
 }
 
@@ -451,7 +452,7 @@ fn World.act(edit self) {
     else => return
   }
 
-  section = if @rng.chance(0.25) { model.pick(edit @rng, ["A", "B"]) } else { leg.section }
+  section = if @rng.chance(0.25) { drawn.pick(edit @rng, ["A", "B"]) } else { leg.section }
   stop = stops_from(railway, leg.train, section, station).first() else return
   if now >= stop.departure + 2m {
     @events.add(:missed_train)
@@ -461,7 +462,7 @@ fn World.act(edit self) {
     @trip = progress.boarded(@trip, seat)
     @seen.boards(seat)
   } else if @rng.chance(0.3) {
-    platform = if @rng.chance(0.8) { stop.platform } else { model.pick(edit @rng, model.platforms) }
+    platform = if @rng.chance(0.8) { stop.platform } else { drawn.pick(edit @rng, drawn.platforms) }
     @trip = progress.reached_platform(railway, @trip, @profile, Waiting { station, platform }, now)
     @seen.reaches(station, platform)
   }
@@ -524,7 +525,7 @@ test "the drawn journeys run into every kind of trouble" {
   expect Event.all.filter(event => journeys.count(events => events.has(event)) < 3) == []
 }
 
-test "so it does if she travels step-free, and lifts break down" (seed: u64) {
+test "each reply is as the rules ask if she travels step-free, and lifts break down" (seed: u64) {
   set_time_limit(120s)
   _ = travel(seed, has_lifts: true)
 }
@@ -552,7 +553,7 @@ test "wherever she's going, she gets the right plan as the lifts on her way brea
   _ = lose_lifts(seed)
 }
 
-test "those journeys run into every kind of trouble with lifts" {
+test "the drawn step-free journeys run into every kind of trouble with lifts" {
   set_time_limit(120s)
   journeys = List.filled_by(50, seed => travel(u64(seed), has_lifts: true).lift_events)
     + List.filled_by(20, seed => lose_lifts(u64(seed)))

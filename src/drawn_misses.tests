@@ -1,8 +1,9 @@
 // Drawn changes in Bern, on the real server. A diary of what she did and heard decides whether she
-// missed her train, by the rule in NOTES.md. It calls none of the real code.
+// missed her train, by the rule in README.md. It calls none of the real code.
 import json
 import random
 import server/scenarios { TestClient, wait }
+import ./drawn
 import ./model
 import ./sample { at }
 import ./scenes { arrive, ask, board, by_ic10, cancel, delay, move, reach, under_way, wait_until }
@@ -68,10 +69,10 @@ fn Diary.listen(edit self) {
 fn Diary.report(edit self) {
   match @rng.below(9) {
     0..=3 => delay(@admin, "RE10", "bern", @rng.below(7))
-    4 | 5 => move(@admin, "RE10", "bern", model.pick(edit @rng, ["4", "9", "10"]))
-    6 => move(@admin, "IC10", "bern", model.pick(edit @rng, ["4", "5"]))
+    4 | 5 => move(@admin, "RE10", "bern", drawn.pick(edit @rng, ["4", "9", "10"]))
+    6 => move(@admin, "IC10", "bern", drawn.pick(edit @rng, ["4", "5"]))
     else => {
-      station = model.pick(edit @rng, ["bern", "thun"])
+      station = drawn.pick(edit @rng, ["bern", "thun"])
       cancel(@admin, "RE10", station)
       @thun_canceled_at = @thun_canceled_at else @now
     }
@@ -159,7 +160,7 @@ fn Diary.change(edit self) -> Verdict {
     expect learned <= before.pace
   }
 
-  _ = board(@ann, model.pick(edit @rng, [train, "IC11"]), "A", station)
+  _ = board(@ann, drawn.pick(edit @rng, [train, "IC11"]), "A", station)
   expect @walker().pace == learned
   verdict
 }

@@ -2,7 +2,7 @@
 import json
 import random
 import server/scenarios { TestClient, kill, start, wait }
-import ./model
+import ./drawn
 import ./sample { stamp }
 import ./scenes {
   arrive, ask, board, by_ic, expect_no_route, expect_trains, get_off_in_bern, invite, look, move,
@@ -76,8 +76,8 @@ fn outcome(seed: u64, is_reported_late: Bool) -> (Text, Text, Int) {
     .put("min_change_minutes", rng.choice([0, 2, 5]) else 0)
   under_way(by_ic(profile.finish()), (admin, ann) => {
     platforms: List<Text> = ["4", "5", "9", "12"]
-    move_ic(admin, model.pick(edit rng, platforms), "10:30:10")
-    last = model.pick(edit rng, platforms)
+    move_ic(admin, drawn.pick(edit rng, platforms), "10:30:10")
+    last = drawn.pick(edit rng, platforms)
     if not is_reported_late { move_ic(admin, last, "10:30:15") }
     wait_until("10:30:20")
     expect arrive(ann, "bern").status() == 200

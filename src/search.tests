@@ -1,5 +1,9 @@
+import random
+import ./drawn
+import ./model { Outcome }
 import ./sample { aboard, at, legs, railway, situation, waiting }
 import ./timetable { Timetable }
+import ./walking { Walker }
 
 fn best(timetable: Timetable, her: Situation) -> List<Leg>? {
   var trains = Network(timetable, her.now)
@@ -60,4 +64,40 @@ test "of two plans that arrive together, the one with fewer rides wins" {
   var tied = timetable
   tied.trains.put("through", sample.train_of("IC", "A=zurich 1 10:00, spiez 1 11:00, brig 1 11:00"))
   expect best(tied, her) == legs("through A zurich brig")
+}
+
+// Few railways have a change that only a later train onto a nearer platform makes, so try many.
+test "the search finds the best of all the plans that she could follow" (seed: u64) {
+  var rng = random.new(seed)
+  for _ in 0..8 { compare_on_a_railway(edit rng, step_free: false) }
+}
+
+test "the search finds the best of all the step-free plans that she could follow" (seed: u64) {
+  var rng = random.new(seed)
+  for _ in 0..8 { compare_on_a_railway(edit rng, step_free: true) }
+}
+
+fn compare_on_a_railway(edit rng: random.Rng, step_free: Bool) {
+  ids: List<Text> = ["a", "b", "c", "d", "e", "f", "g", "h"]
+  var railway = drawn.random_railway(edit rng, ids)
+  drawn.add_accesses(edit rng, edit railway)
+  for destination in ids[1..] {
+    walker = Walker { pace: rng.between(50, 200), min_minutes: rng.below(4), step_free }
+    (now, platform) = (at("09:25") + 20s * rng.below(120), drawn.pick(edit rng, drawn.platforms))
+    var her = Situation { position: waiting("a", platform), destination, walker, now }
+    expect found(railway, her) == model.onward(railway, her, "a", platform, (now, 0))
+
+    id = "T{rng.below(10)}"
+    run = railway.trains.get(id) else panic("it exists")
+    section = run.sections[rng.below(2)]
+    stops = section.stops[rng.below(2)..]
+    her.position = aboard(id, section.name, stops[0].station)
+    expect found(railway, her) == model.from_aboard(railway, her, stops)
+  }
+}
+
+fn found(railway: Timetable, her: Situation) -> Outcome? {
+  var trains = Network(railway, her.now)
+  plan = try best_itinerary(edit trains, her)
+  (plan.arrival(), plan.rides.size)
 }
