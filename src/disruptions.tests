@@ -5,64 +5,31 @@ import random
 import ./arrival
 import ./drawn
 import ./journey { Journey }
+import ./judge { Answer }
 import ./lifts
 import ./model
-import ./observer { Seen, Walk, legs_of, station_of, stops_from }
+import ./observer { Seen, Walk, station_of, stops_from }
 import ./position { Aboard, Waiting }
 import ./progress
-import ./replies { Advice, Call, RideReply }
+import ./replies { Advice }
 import ./revision
 import ./running { Report }
 import ./sample
-import ./state { State }
+import ./tally { Event, LiftEvent, Tally }
+import ./timetable { Timetable }
 import ./train { Stop }
 import ./traveler { Profile }
 import ./walking { Walker }
 import ./wording
 
-// What a journey may run into. A test below makes sure that the drawn ones meet all of these.
-type Event =
-  | kept_despite_a_gain
-  | replaced_for_a_gain
-  | mended_by_a_fallback
-  | fallback_was_beaten
-  | broke_without_a_fallback
-  | no_route
-  | exit_as_planned
-  | exit_at_the_last_stop
-  | aboard_with_no_exit
-  | held_at_a_stop
-  | canceled_too_late_to_hold
-  | kept_by_an_allowance
-  | replanned_as_her_train_leaves
-  | seconds_short_on_foot
-  | seconds_short_aboard
-  | came_early
-  | came_late
-  | wrong_section
-  | missed_train
-  | late_confirmation
-  | moved_after_she_got_off
-  | arrived
-
-// The same, for journeys with lifts.
-type LiftEvent =
-  | plan_lost_to_a_lift
-  | lift_broke_as_she_walked
-  | only_with_stairs
-  | rides_past_her_destination
-  | two_lifts
-  | exit_moved_by_stairs
-
 type World {
   rng: random.Rng,
-  state: State,
+  railway: Timetable,
   trip: Journey,
   profile: Profile,
   seen: Seen,
   has_lifts: Bool,  // If so, she mostly travels step-free.
-  events: Set<Event> = Set(),
-  lift_events: Set<LiftEvent> = Set(),
+  tally: Tally = Tally {},
 }
 
 const stations: List<Text> = ["a", "b", "c", "d", "e", "f", "g", "h", "i", "j", "k", "l"]
@@ -83,7 +50,7 @@ fn World.new(seed: u64, has_lifts: Bool) -> World {
     destination => Seen { ..seen, destination }.best(timetable)?.1 else 0
   ) else "b"
   trip = Journey("a", seen.destination, ready_at)
-  var world = World { rng, state: State { timetable }, trip, profile: Profile {}, seen, has_lifts }
+  var world = World { rng, railway: timetable, trip, profile: Profile {}, seen, has_lifts }
   world.change_profile()
   world
 }
@@ -96,6 +63,7 @@ fn World.change_profile(edit self) {
     step_free: @has_lifts and @rng.chance(0.8),
   }
 
+  @seen.threshold = 1m * @profile.threshold_minutes
   @seen.walker = Walker {
     pace: @profile.pace_percent,
     min_minutes: @profile.min_change_minutes,
@@ -124,25 +92,25 @@ fn World.disrupt(edit self) {
     17 => return @change_profile()
     18..=20 => return @add_extra_train(station)
     else => {
-      var place = station_of(@state.timetable, station)
+      var place = station_of(@railway, station)
       place.walk_seconds = @rng.between(1, 240)
-      return @state.timetable.stations.put(station, place)
+      return @railway.stations.put(station, place)
     }
   }
 
-  run = @state.timetable.trains.get(id) else panic("it exists")
+  run = @railway.trains.get(id) else panic("it exists")
   section: Text? = if @rng.chance(0.2) { "A" } else { none }
   reported = running.with_report(run, station, section, report, @seen.now) catch _ { return }
-  @state.timetable.trains.put(id, reported)
+  @railway.trains.put(id, reported)
 }
 
 fn World.report_lift(edit self, station: Str, lift: Str, is_working: Bool) {
-  worked = @seen.arrival_by(@state.timetable, @seen.plan, is_following: true) is not none
-  reported = lifts.with_report(station_of(@state.timetable, station), lift, is_working) else return
-  @state.timetable.stations.put(station, reported)
-  if worked and @seen.arrival_by(@state.timetable, @seen.plan, is_following: true) is none {
+  worked = @seen.arrival_by(@railway, @seen.plan, is_following: true) is not none
+  reported = lifts.with_report(station_of(@railway, station), lift, is_working) else return
+  @railway.stations.put(station, reported)
+  if worked and @seen.arrival_by(@railway, @seen.plan, is_following: true) is none {
     is_here = @seen.place is :on_foot(walk) and walk.station == station
-    @lift_events.add(if is_here { :lift_broke_as_she_walked } else { :plan_lost_to_a_lift })
+    @tally.lift_events.add(if is_here { :lift_broke_as_she_walked } else { :plan_lost_to_a_lift })
   }
 }
 
@@ -152,13 +120,13 @@ fn World.break_a_lift_on_her_way(edit self) {
   is_last = @rng.chance(0.6)
   leg = copy (if is_last { @seen.plan.last() } else { @rng.choice(@seen.plan) }) else return
   station = if is_last { leg.to } else { leg.from }
-  stops = stops_from(@state.timetable, leg.train, leg.section, station)
+  stops = stops_from(@railway, leg.train, leg.section, station)
   stop = stops.first() else return
-  way = model.way(station_of(@state.timetable, station), @seen.walker, none, stop.platform)
+  way = model.way(station_of(@railway, station), @seen.walker, none, stop.platform)
   @report_lift(station, way?.first()?.lift else return, is_working: false)
 
   if station == @seen.destination and stops.get(1) is some(next) {
-    place = station_of(@state.timetable, station)
+    place = station_of(@railway, station)
     platform = drawn.platforms.first_where(other => model.has_way_out(place, @seen.walker, other))
       else return
     calls = "A={next.station} {next.platform} 10:00, {station} {platform} 10:00"
@@ -168,7 +136,7 @@ fn World.break_a_lift_on_her_way(edit self) {
 
 // Her next train moves when she has just enough time for the new walk, or a few seconds too little.
 fn World.move_her_train_late(edit self) {
-  (railway, is_aboard) = (copy @state.timetable, @seen.place is :on_train(_))
+  (railway, is_aboard) = (copy @railway, @seen.place is :on_train(_))
   next = @seen.plan.get(if is_aboard { 1 } else { 0 }) else return
   stop = stops_from(railway, next.train, next.section, next.from).first() else return
   from = if @seen.place is :on_train(seat) {
@@ -182,7 +150,7 @@ fn World.move_her_train_late(edit self) {
   time = stop.departure - walk + 1s * @rng.between(-20, 59)
   if time < @seen.now { return }
   @seen.now = time
-  sample.report(edit @state.timetable, next.train, next.from, :moves_to(to))
+  sample.report(edit @railway, next.train, next.from, :moves_to(to))
   _ = @ask()
 }
 
@@ -190,9 +158,9 @@ fn World.move_her_train_late(edit self) {
 fn World.cancel_her_connection_late(edit self) {
   :on_train(seat) = copy @seen.place else return
   next = copy @seen.plan.get(1) else return
-  stop = stops_from(@state.timetable, seat.train, seat.section, next.from).first() else return
+  stop = stops_from(@railway, seat.train, seat.section, next.from).first() else return
   @seen.now = max(@seen.now, stop.departure + 1s * @rng.between(-5, 65))
-  sample.report(edit @state.timetable, next.train, next.from, :cancels(true, false))
+  sample.report(edit @railway, next.train, next.from, :cancels(true, false))
   _ = @ask()
 }
 
@@ -201,30 +169,30 @@ fn World.move_the_train_she_left(edit self) {
   :on_foot(walk) = copy @seen.place else return
   seat = walk.left else return
   to = drawn.pick(edit @rng, drawn.platforms)
-  sample.report(edit @state.timetable, seat.train, walk.station, :moves_to(to))
+  sample.report(edit @railway, seat.train, walk.station, :moves_to(to))
 }
 
 // The rest of her section's run is canceled about when it's due to leave a stop.
 fn World.cut_her_run_short(edit self) {
   :on_train(seat) = copy @seen.place else return
-  stops = stops_from(@state.timetable, seat.train, seat.section, seat.boarded_at)
+  stops = stops_from(@railway, seat.train, seat.section, seat.boarded_at)
   at = stops.find_where(stop => stop.departure + 1m > @seen.now) else return
   next = stops.get(at + 1) else return
   gone = stops[at].departure + 1m
   @seen.now = max(@seen.now, gone + 1s * @rng.between(-2, 1))
-  run = @state.timetable.trains.get(seat.train) else panic("it exists")
+  run = @railway.trains.get(seat.train) else panic("it exists")
   cut = running.with_report(run, next.station, seat.section, :cancels(true, true), @seen.now)
-  @state.timetable.trains.put(seat.train, cut)
-  if @seen.now >= gone { @events.add(:canceled_too_late_to_hold) }
+  @railway.trains.put(seat.train, cut)
+  if @seen.now >= gone { @tally.events.add(:canceled_too_late_to_hold) }
 
   @seen.now += 1s * @rng.below(180)
   exit = @ask().plan.first()?.ride.value.to.station
-  if exit == stops[at].station and @seen.now >= gone { @events.add(:held_at_a_stop) }
+  if exit == stops[at].station and @seen.now >= gone { @tally.events.add(:held_at_a_stop) }
 }
 
 // It reaches her destination a little before her plan does, so the gain is close to her threshold.
 fn World.add_extra_train(edit self, from: Str) {
-  promised = @seen.arrival_by(@state.timetable, @seen.plan, is_following: true) else return
+  promised = @seen.arrival_by(@railway, @seen.plan, is_following: true) else return
   if from == @seen.destination { return }
   time = promised.round_down(1m) - 1m * @rng.below(5)
   @add_train("A={from} 1 10:00, {@seen.destination} 1 10:00", time)
@@ -241,197 +209,29 @@ fn World.add_train(edit self, calls: Str, time: Moment) {
     departure: time,
   })
 
-  @state.timetable.trains.put("X{@state.timetable.trains.size()}", run)
+  @railway.trains.put("X{@railway.trains.size()}", run)
 }
 
-fn lifts_to(state: State, seen: Seen, rides: [RideReply], at: Size) -> List<Text> {
-  from: Str? = match seen.place {
-    _ if at > 0 => rides[at - 1].to.platform
-    :on_platform(_, platform) => platform
-    :on_foot(walk) => walk.near.first()
-    :on_train(_) | :done => return []
-  }
-
-  to = rides[at].from
-  way = model.way(station_of(state.timetable, to.station), seen.walker, from, to.platform)
-  (way else panic("she has no way to this ride")).filter_map(access => access.lift)
-}
-
-// Each ride that she's sent has the platforms and times that staff last reported.
-fn expect_as_reported(state: State, seen: Seen, rides: [RideReply]) {
-  for at, ride in rides {
-    stops = stops_from(state.timetable, ride.train, ride.section, ride.from.station)
-    end = stops.first_where(stop => stop.station == ride.to.station) else panic("it calls there")
-    expect (ride.from.platform, ride.from.time) == (stops[0].platform, stops[0].departure)
-    expect ride.to.platform == end.platform
-    expect ride.to.time == end.arrival or (at == 0 and seen.place is :on_train(_))
-    expect ride.lifts == lifts_to(state, seen, rides, at)
-    if at == 0 { continue }
-    left = rides[at - 1].to
-    needed = model.change_time(
-      station_of(state.timetable, left.station),
-      seen.walker,
-      left.platform,
-      ride.from.platform,
-    )
-    change = ride.change else panic("a later ride has a change")
-    expect 1m * change.required_minutes == needed and change.minutes >= change.required_minutes
-  }
-}
-
-// She keeps a plan that works, or else its fallback, unless the best one gains enough.
-fn World.expect_right_plan(edit self, advice: Advice) {
-  (railway, seen) = (@state.timetable, @seen)
-  rides = advice.plan.map(planned => planned.ride.value)
-  expect_as_reported(@state, seen, rides)
-
-  (legs, best) = (legs_of(rides), seen.best(railway))
-  kept = seen.arrival_by(railway, seen.plan, is_following: true)
-  to_beat = if kept is none { seen.mended(railway) else [] } else { seen.plan }
-  promised = kept else seen.arrival_by(railway, to_beat)
-  if promised is some(time) and time - (best?.0 else time) <= 1m * @profile.threshold_minutes {
-    expect (legs, advice.expected_arrival) == (to_beat, time)
-    if kept is none { @events.add(:mended_by_a_fallback) }
-    if kept is not none and (best?.0 else time) < time { @events.add(:kept_despite_a_gain) }
-    if seen.arrival_by(railway, legs) is none { @events.add(:kept_by_an_allowance) }
-  } else if best is some((time, count)) {
-    expect (advice.expected_arrival, legs.size) == (time, count)
-    expect seen.arrival_by(railway, legs) == time
-    seen.expect_easiest_changes(railway, legs)
-    if kept is not none { @events.add(:replaced_for_a_gain) }
-    if kept is none and promised is not none { @events.add(:fallback_was_beaten) }
-    if promised is none and not seen.plan.is_empty() { @events.add(:broke_without_a_fallback) }
-  } else {
-    expect legs.is_empty() and advice.instruction.kind is :no_route
-    @events.add(:no_route)
-  }
-
-  a_moment_ago = Seen { ..seen, now: seen.now.round_down(1m) }
-  if kept is none and a_moment_ago.arrival_by(railway, seen.plan, is_following: true) is not none {
-    @events.add(
-      if seen.place is :on_train(_) { :seconds_short_aboard } else { :seconds_short_on_foot }
-    )
-  }
-
-  is_new = not legs.is_empty() and legs != seen.plan
-  expect advice.plan_number == @trip.plan_number + if is_new { 1 } else { 0 }
-  if is_new { expect not seen.could_skip_a_ride(railway, legs) }
-  if is_new and Seen { ..seen, plan: [] }.arrival_by(railway, legs) is none {
-    @events.add(:replanned_as_her_train_leaves)
-  }
-
-  relative = arrival.expected(railway, @trip, @profile, seen.now)
-  expect relative.expected_arrival == (kept else advice.expected_arrival)
-}
-
-// A train that she could miss has the best fallback that there is.
-fn World.expect_right_fallbacks(self, advice: Advice) {
-  for at, planned in advice.plan {
-    if at == 0 and @seen.place is :on_train(_) {
-      expect planned.fallback is none
-      continue
-    }
-
-    missed = planned.ride.value.from
-    late = Seen {
-      ..@seen,
-      place: :on_platform(missed.station, missed.platform),
-      now: missed.time + 1m,
-    }
-
-    expect planned.fallback.map(onward => (onward.expected_arrival, onward.rides.size))
-      == late.best(@state.timetable)
-    onward = planned.fallback else continue
-    expect late.arrival_by(@state.timetable, legs_of(onward.rides)) == onward.expected_arrival
-    late.expect_easiest_changes(@state.timetable, legs_of(onward.rides))
-    expect_as_reported(@state, late, onward.rides)
-  }
-}
-
-fn World.expect_right_instruction(self, advice: Advice) {
-  said = advice.instruction
-  ride = advice.plan.first()?.ride.value else return
-  details = said.details else panic("a plan's instruction has details")
-  call = if @seen.place is :on_train(_) { ride.to } else { ride.from }
-  expect (said.station, details.platform, details.time) == (call.station, call.platform, call.time)
-  expect details.section
-    == if said.kind is :change_coaches { advice.plan[1].ride.value.section } else { ride.section }
-  match @seen.place {
-    :on_train(_) => expect said.kind is :stay_aboard | :get_off | :get_off_early | :change_coaches
-    :on_platform(_, platform) if platform == call.platform => expect said.kind is :board
-    else => expect said.kind is :go_to_platform
-  }
-}
-
-// With no route she's told where to get off, and that changes nothing else.
-fn World.expect_right_exit(edit self, advice: Advice, told: Journey) {
-  (railway, now, text) = (@state.timetable, @seen.now, advice.instruction.text)
-  if not advice.plan.is_empty() {
-    expect advice.exit is none
-    return
-  }
-
-  expect (told.plan, told.fallbacks) == (@trip.plan, @trip.fallbacks)
-  expect arrival.expected(railway, told, @profile, now).expected_arrival is none
-  stops = @seen.stops_to_exit(railway) else {
-    expect advice.exit is none and text.ends_with("ask the staff.")
-    if @seen.place is :on_train(_) { @events.add(:aboard_with_no_exit) }
-    return
-  }
-
-  (before, end, minute) = (stops[..stops.size - 1], stops[stops.size - 1], now.round_down(1m))
-  time = if before.is_empty() { minute } else { max(end.arrival, minute) }
-  expect advice.exit == Call { station: end.station, platform: end.platform, time }
-
-  stays = time > now and before.any(stop => not stop.is_canceled and stop.departure >= minute)
-  words = if stays { "Stay aboard until" } else { "Get off at" }
-  expect text.contains("ask the staff. {words} {end.station}, at ")
-  by_stairs = Seen { ..@seen, walker: Walker { ..@seen.walker, step_free: false } }
-  if by_stairs.stops_to_exit(railway) != stops { @lift_events.add(:exit_moved_by_stairs) }
-  is_planned = @seen.plan.first()?.to == end.station
-  @events.add(if is_planned { :exit_as_planned } else { :exit_at_the_last_stop })
-}
-
-// She has heard this already, so with no route she's on her way to no platform.
-fn World.expect_right_stairs(edit self, advice: Advice) {
-  by_stairs = Seen { ..@seen, walker: Walker { ..@seen.walker, step_free: false } }
-  arrival = if advice.plan.is_empty() { by_stairs.best(@state.timetable)?.0 } else { none }
-  expect advice.arrival_with_stairs == arrival
-  expect advice.instruction.text.starts_with("No step-free way") == (arrival is not none)
-  if arrival is not none { @lift_events.add(:only_with_stairs) }
-}
-
-fn World.note_lifts(edit self, advice: Advice) {
-  for planned in advice.plan {
-    ride = planned.ride.value
-    if ride.lifts.size == 2 { @lift_events.add(:two_lifts) }
-    stops = stops_from(@state.timetable, ride.train, ride.section, ride.from.station)
-    passed = stops[..stops.find_where(stop => stop.station == ride.to.station) else 0]
-    if passed.any(stop => stop.station == @seen.destination and stop.lets_off())
-        and @profile.step_free {
-      @lift_events.add(:rides_past_her_destination)
-    }
-  }
-}
-
+// She asks the real planner, and her relative looks before and after.
 fn World.ask(edit self) -> Advice {
-  if @seen.checks_her_platform(@state.timetable) { @events.add(:moved_after_she_got_off) }
-  revised = revision.revise(@state.timetable, @trip, @profile, @seen.now)
-  advice = replies.advice(@state.timetable, revised, "en", wording.english())
-  @expect_right_plan(advice)
-  @expect_right_fallbacks(advice)
-  @expect_right_instruction(advice)
-  @expect_right_exit(advice, revised.journey)
+  now = @seen.now
+  revised = revision.revise(@railway, @trip, @profile, now)
+  answer = Answer {
+    advice: replies.advice(@railway, revised, "en", wording.english()),
+    saved_before: @trip,
+    saved_after: revised.journey,
+    estimate_before: arrival.expected(@railway, @trip, @profile, now).expected_arrival,
+    estimate_after: arrival.expected(@railway, revised.journey, @profile, now).expected_arrival,
+  }
+
+  judge.expect_right_answer(@railway, edit @seen, answer, edit @tally)
   @trip = revised.journey
-  @seen.hears(advice)
-  @expect_right_stairs(advice)
-  @note_lifts(advice)
-  advice
+  answer.advice
 }
 
 // She acts on the plan that she last heard, more or less.
 fn World.act(edit self) {
-  (railway, now) = (@state.timetable, @seen.now)
+  (railway, now) = (@railway, @seen.now)
   leg = copy @seen.plan.first() else return
   if @seen.place is :on_train(seat) {
     stops = stops_from(railway, seat.train, seat.section, seat.boarded_at)
@@ -441,7 +241,7 @@ fn World.act(edit self) {
     }
 
     if now < stop.arrival and stop.station != seat.boarded_at { return }
-    if now - stop.arrival > 1m { @events.add(:late_confirmation) }
+    if now - stop.arrival > 1m { @tally.events.add(:late_confirmation) }
     @trip = progress.arrived(railway, @trip, @profile, stop.station, now)
     return @seen.gets_off(seat, stop)
   }
@@ -455,9 +255,9 @@ fn World.act(edit self) {
   section = if @rng.chance(0.25) { drawn.pick(edit @rng, ["A", "B"]) } else { leg.section }
   stop = stops_from(railway, leg.train, section, station).first() else return
   if now >= stop.departure + 2m {
-    @events.add(:missed_train)
+    @tally.events.add(:missed_train)
   } else if now >= stop.arrival {
-    if section != leg.section { @events.add(:wrong_section) }
+    if section != leg.section { @tally.events.add(:wrong_section) }
     seat = Aboard { train: leg.train, section, boarded_at: station }
     @trip = progress.boarded(@trip, seat)
     @seen.boards(seat)
@@ -472,10 +272,10 @@ fn World.act(edit self) {
 fn World.come_in(edit self) {
   :on_foot(walk) = copy @seen.place else return
   if not @seen.has_confirmed {
-    @events.add(if @seen.now < walk.since { :came_early } else { :came_late })
+    @tally.events.add(if @seen.now < walk.since { :came_early } else { :came_late })
   }
 
-  @trip = progress.arrived(@state.timetable, @trip, @profile, walk.station, @seen.now)
+  @trip = progress.arrived(@railway, @trip, @profile, walk.station, @seen.now)
   @seen.comes_in()
 }
 
@@ -504,7 +304,7 @@ fn travel(seed: u64, has_lifts: Bool = false) -> World {
     if world.rng.chance(0.6) { world.act() }
     if world.seen.place is :done {
       expect world.trip.position == :arrived(world.seen.now)
-      world.events.add(:arrived)
+      world.tally.events.add(:arrived)
       break
     }
   }
@@ -521,7 +321,7 @@ test "whatever goes wrong, each reply has the plan, fallbacks and instruction th
 
 test "the drawn journeys run into every kind of trouble" {
   set_time_limit(120s)
-  journeys = List.filled_by(100, seed => travel(u64(seed)).events)
+  journeys = List.filled_by(100, seed => travel(u64(seed)).tally.events)
   expect Event.all.filter(event => journeys.count(events => events.has(event)) < 3) == []
 }
 
@@ -535,7 +335,7 @@ fn lose_lifts(seed: u64) -> Set<LiftEvent> {
   var world = World(seed, has_lifts: true)
   start = copy world
   for destination in stations[1..] {
-    world = World { ..copy start, rng: world.rng, lift_events: world.lift_events }
+    world = World { ..copy start, rng: world.rng, tally: world.tally }
     world.seen.destination = destination
     world.trip.destination = destination
     _ = world.ask()
@@ -545,7 +345,7 @@ fn lose_lifts(seed: u64) -> Set<LiftEvent> {
     }
   }
 
-  world.lift_events
+  world.tally.lift_events
 }
 
 test "wherever she's going, she gets the right plan as the lifts on her way break" (seed: u64) {
@@ -555,7 +355,7 @@ test "wherever she's going, she gets the right plan as the lifts on her way brea
 
 test "the drawn step-free journeys run into every kind of trouble with lifts" {
   set_time_limit(120s)
-  journeys = List.filled_by(50, seed => travel(u64(seed), has_lifts: true).lift_events)
+  journeys = List.filled_by(50, seed => travel(u64(seed), has_lifts: true).tally.lift_events)
     + List.filled_by(20, seed => lose_lifts(u64(seed)))
   expect LiftEvent.all.filter(event => journeys.count(events => events.has(event)) < 3) == []
 }
@@ -571,7 +371,7 @@ test "whichever ride is canceled, she gets the right plan in its place" (seed: u
     _ = world.ask()
     for leg in world.seen.plan {
       var broken = copy world
-      sample.report(edit broken.state.timetable, leg.train, leg.to, :cancels(true, false))
+      sample.report(edit broken.railway, leg.train, leg.to, :cancels(true, false))
       _ = broken.ask()
     }
   }

@@ -1,5 +1,6 @@
 // Someone who watches a journey from outside. They know what she confirmed, what she was sent and
-// what staff reported, and judge a plan by the rules in NOTES.md. This calls none of the real code.
+// what staff reported, and work out from the rules in README.md and NOTES.md which plans she can
+// follow. judge.tests holds each reply to that. This calls none of the real code.
 import ./itinerary { Leg }
 import ./model { Outcome }
 import ./position { Aboard, Situation }
@@ -27,6 +28,7 @@ pub data Seen {
   destination: Text,
   place: Place,
   walker: Walker,
+  threshold: Duration = 0s,
   now: Moment,
   plan: List<Leg> = [],
   fallbacks: List<(Leg, List<Leg>)> = [],
