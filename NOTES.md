@@ -39,7 +39,6 @@ Where she is
 - A section is held at a stop only if every later stop was canceled by the end of the minute in which it's due to leave there, delays included. So staff can say that it's still there by reporting a late departure.
 - If it had left by then, she gets `no_route` and her relative no estimate, until she confirms where she is or a report gives her somewhere to get off.
 - Repeating a cancellation changes nothing, but one that's withdrawn and made again counts from the second time. One that was saved without a time counts as made in time.
-- Staff have to report a cancellation for rule 2 to hold. If they drop a section's last stop by sending the train again, the stop before is the end of its run, and she's told to get off there even if it has left.
 - If staff remove her train, she gets `no_route` until she confirms where she is.
 
 Changes
@@ -69,9 +68,8 @@ Step-free travel, while her profile has `step_free`
 - If there is such a plan, her text starts with the `needs_stairs` template, or that language's `no_route` if it has none. The instruction's kind is still `no_route`.
 
 Lifts
-- A platform that no access lists has only stairs. An access without a lift always works, and so does a new lift.
+- An access without a lift always works, and so does a new lift.
 - A lift belongs to its station, so the same id in another station is another lift.
-- Sending a station again keeps its outages. Leaving out a broken lift is refused with 409 `has_reports`, and nothing changes.
 
 Plans
 - A gain is only minutes of arrival at her destination. Fewer changes just break a tie.
@@ -100,11 +98,8 @@ Pace
 
 Timetables and wording
 - Times are whole minutes. A train has up to 8 sections of up to 200 stops, and a section calls at a station once, so a circular run is two trains.
-- A delay is counted from the timetable, is at most a day, and replaces earlier ones from its stop onward. One that would make the train arrive before it left is refused.
-- When a train is sent again, a section with the same name, stations and planned times keeps all its reports, except that a corrected platform replaces a reported one at that stop.
-- A section has reports if any stop is canceled, or has a time or platform other than planned. Changing its stations or times, renaming it or leaving it out is then refused with 409 `has_reports`, and nothing changes.
-- While any section has reports, a new section, or a station that's new to any section, is refused in the same way. Renaming a section makes it a new one.
-- With `clear_reports`, the whole train is saved as sent, with no reports.
+- A delay is counted from the timetable, and is at most a day. One that would make the train arrive before it left is refused.
+- A section has reports if any stop is canceled, or has a time or platform other than planned. Renaming a section makes it a new one.
 - A past train is kept until staff remove or replace it. Each day of a national timetable takes about 10 MB of memory.
 - A station can be changed but not removed. Its departures are listed for an hour either side of now.
 - For "de-ch" the templates are those of "de-ch", else "de", else English. They show Swiss time with no date, even for a train tomorrow, and JSON has UTC.

@@ -57,14 +57,28 @@ calls `GET /arrivals/:token`, with no account.
 
 | Staff | Send |
 |-|-|
-| `PUT /stations/:id` | `name`, `walk_seconds` for any walk that isn't listed, `walks?` of `from`, `to`, `seconds`, and up to 200 `accesses?`. An access joins 1 to 32 `platforms` to the hall without stairs, and has `extra_seconds` (0 to 3,600) and `lift?`. Sending it again keeps its outages, or gets 409 `has_reports` if a broken lift is left out |
+| `PUT /stations/:id` | `name`, `walk_seconds` for any walk that isn't listed, `walks?` of `from`, `to`, `seconds`, and up to 200 `accesses?`. An access joins 1 to 32 `platforms` to the hall without stairs, and has `extra_seconds` (0 to 3,600) and `lift?` |
 | `PUT /stations/:id/lifts/:lift` | `is_working` |
-| `PUT`, `DELETE /trains/:id` | One dated run: `name`, `sections` of `name` and `stops`, and `clear_reports?`. A stop has `station`, `platform`, `arrival?`, `departure?`, `may_board?`, `may_alight?`. A train divides where its sections' stops differ. Sending it again keeps its reports, or gets 409 `has_reports` if a section with reports has other stations or times, or is missing. So does a new section, or a new station in any section, while the train has any. `clear_reports` drops them all |
+| `PUT`, `DELETE /trains/:id` | One dated run: `name`, `sections` of `name` and `stops`, and `clear_reports?`. A stop has `station`, `platform`, `arrival?`, `departure?`, `may_board?`, `may_alight?`. A train divides where its sections' stops differ |
 | `POST /trains/:id/delays` | `station`, `minutes`, `section?`, `departure_only?` |
 | `POST /trains/:id/platforms` | `station`, `platform`, `section?` |
 | `POST /trains/:id/cancellations` | `station`, `section?`, `onward?`, `is_canceled?` (false restores it) |
 | `PUT /templates/:language` | A text for each of `go_to_platform`, `board`, `stay_aboard`, `get_off`, `get_off_early`, `change_coaches`, `arrived` and `no_route`. It may use `{station}`, and all but the last two `{platform}`, `{time}`, `{train}` and `{section}`. There's also `needs_stairs?`, which may use `{station}` |
 | `PUT /staff/:name` (the admin only) | `is_staff` |
+
+## What staff need to know
+- A delay replaces earlier ones from its stop onward, and reaches only the sections that call at its
+  station.
+- To cut a run short, cancel its stops, starting after the one where the train stands. Canceling only
+  its first stop doesn't take off those who have boarded. Don't drop a last stop by sending the train
+  again, since travelers are then told to get off at the one before, even if the train has left it.
+- List every platform that an access serves. A platform that no access lists has only stairs.
+- A train that's sent again keeps its reports, except that a corrected platform replaces a reported one.
+  While it has any, it can't gain a section, and no section can gain a station. A section with reports
+  can't be left out or renamed, or get other stations or times. Such a train is refused with 409
+  `has_reports`, and nothing changes. With `clear_reports`, it's saved as sent, with no reports.
+- A station that's sent again keeps its outages, and is refused in the same way if it leaves out a
+  broken lift.
 
 ## The platform where she got off
 Confirming an arrival names only the station. Until she confirms a platform, a train or another station,
