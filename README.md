@@ -54,10 +54,10 @@ either right by confirming her platform.
 
 When she gets `no_route` and a plan with stairs would get her there, `arrival_with_stairs` says when,
 and her text comes from `needs_stairs`. If she's aboard, `exit` has the `station`, `platform` and `time`
-at which to get off, unless she can get off nowhere. Of the stops that are left to her, it's the one
-where her last plan had her leave this train, or else the last. If she travels step-free, only those
-with a working access count. If there's none, it's her destination if she can still get off there, or
-else they all count. An exit isn't a plan, so she has no expected arrival. Her text goes on with
+at which to get off, or is null if there's nowhere. Of the stops where she can still get off, it's the
+one where her last plan had her leave this train, or else the last. If she travels step-free, only those
+whose platform has a working access count. If none has, it's her destination if that's one of them, and
+otherwise they all count. An exit isn't a plan, so she has no expected arrival. Her text goes on with
 `stay_aboard` for that stop, or `get_off` once it's the next one:
 
 > No train to Thun is known from here. Please ask the staff. Stay aboard until Bern, at 10:30.
@@ -134,8 +134,8 @@ can follow, as [src/rules.stet](src/rules.stet) defines them. Each number below 
 
 | Rule | Proved | Only tested |
 |-|-|-|
-| 1. Time for each walk | Each walk leaves her minimum, and enough whole minutes at her pace, with its lifts and ramps. That holds from every platform that she may be on, including the one that staff now give for the train that she left. A walk that's new to her is timed to the second. | The minutes that are shown for a change are right. Her first walk starts when she confirms coming to her first station. |
-| 2. Where she gets off | If she's aboard, her plan starts in her own section. She gets on and off only at stops that allow it and aren't canceled, though she can step off where she boarded. No plan or `exit` uses a stop that her section has left, even if the rest of its run was canceled afterward. | A stop is called "early" when NOTES.md says. |
+| 1. Time for each walk | Each walk leaves her minimum, and enough whole minutes at her pace, with its lifts and ramps. That holds from every platform that she may be on, including the one that staff now give for the train that she left. A change that she was told of may count from the start of the minute in which she steps off, but a walk that's new to her is timed to the second. | The minutes that are shown for a change are right. Her first walk starts when she confirms coming to her first station. |
+| 2. Where she gets off | If she's aboard, her plan starts in her own section. She gets on and off only at stops that allow it and aren't canceled, though she can step off where she boarded. No plan or `exit` uses a stop that her section has left, even if the rest of its run was canceled afterward. A section counts as staying at its last stop. | A stop is called "early" when NOTES.md says. |
 | 3. Keeping her plan | A plan that she can follow is replaced only by one that arrives earlier by more than her threshold. So is the saved fallback that mends a broken plan. Boarding her plan's first ride keeps the plan, and getting off where a ride ends keeps every later ride. | Any other boarding keeps the rides that are still ahead of her. |
 | 4. A plan and fallbacks | She can follow each fallback from the missed train's platform, a minute after it has left. | She gets a plan and fallbacks whenever there are any. A new one has the earliest arrival, the fewest rides and the easiest changes. |
 | 5. Her privacy | Only she changes her rows. Her record is opened only for her, or to work out her expected arrival for a relative, which is that of her plan while she can follow it. Replacing or removing a journey ends its invitations. | Signing in works. A token leads to the traveler who made the invitation, and to nobody once it's withdrawn. Nobody else can tell that she's on a journey. A relative can't tell where she is, and sees the arrival of a broken plan's replacement. |
